@@ -1,0 +1,51 @@
+# Notes
+
+## Open questions
+The brief is silent on these. Each has the answer that the app gives today.
+
+- **Does every printing hold every song?** We take it that it does, and that a choir sings from one printing at a time.
+- **What if nobody has looked a place up in a printing?** Then we can't tell whether it differs, so it isn't listed. The choir is told how many such places there are, and is never told that its books are right.
+- **Who may be a conductor?** Anyone who confirms an email address may join and add a choir. To have the committee invite everyone instead, change share/joining.stet.
+
+## Rules that must always hold
+### The list
+1. A correction is on my choir's list only when the current reading differs from what our books have, counting our pencil marks. Whenever it's known to differ, it is on the list.
+2. If the committee changes its mind about something that we've pencilled, I'm told to erase that mark. I'm never told to pencil in what's already printed, or to erase what we never wrote.
+3. A tick records the reading that my screen showed, however old the screen is. If that's no longer right, the correction comes back.
+4. Only a choir's own conductors can tick for it, or undo its ticks. The committee and the admins can't.
+5. Nobody can record a pencil mark that the committee never asked for, or tick in someone else's name.
+
+### Corrections
+6. Only the committee changes the songs, the printings and the corrections.
+7. What the committee has once said is never rewritten or deleted. A change of mind is a new revision.
+8. A correction never moves to another song, measure or voice, since the pencil marks wouldn't move with it. One in the wrong place is withdrawn.
+9. No place has two corrections.
+10. A song or a printing isn't removed while a correction, a choir, a tick or a report needs it.
+
+### Choirs and reports
+11. I become a conductor of a choir only by adding it, or by asking to join and being let in by one of its conductors or the committee. Nobody lets themselves in.
+12. Only a choir's conductors choose its printing.
+13. Only the committee answers a report, and only once. Nobody changes what a report says, or sends one in someone else's name.
+
+### Who sees what
+| | Visitor | Conductor | Committee and admins |
+|-|-|-|-|
+| Songs, printings, corrections and their history | no | yes | yes |
+| The choirs' names | no | yes | yes |
+| A choir's list, ticks, conductors and requests to join | no | her own choirs' | every choir's |
+| A report and its answer | no | her own | all |
+| Email addresses | no | of those who ask to join her choir | all |
+
+Admins also give out roles. A member of the committee may conduct a choir like anyone else.
+
+## Other rules
+- A place is a song, a measure, a voice, what's wrong there (such as the pitch) and an optional detail (such as "beat 3").
+- Readings are compared as text, after tidying spaces and accents. Capitals count. Pitches are compared as notes, so `f#4` is `F♯4` and `H3` is `B3`, but `G♭4` isn't `F♯4`.
+- Withdrawing a correction means that every printing stands as printed, so its pencil marks have to be erased.
+- Pencil marks stay with the books. A choir that changes printing starts with none, and gets its old ones back if it changes back. A tick from an old screen goes to the printing that the screen showed.
+- Ticking what the books already have changes nothing. Only the latest tick at a place can be undone.
+- If a line changes while it's on the screen, the first press on it is stopped, so that nobody ticks a reading that they haven't read.
+- A conductor who worked from a printout can record a reading that the committee has since replaced.
+- No two choirs or printings share a name, and no two songs share both title and composer.
+- A choir always has a conductor. Its conductors or the committee can remove it, and its ticks go with it.
+- A report can be taken back until it's answered.
