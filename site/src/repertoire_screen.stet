@@ -1,0 +1,21 @@
+// The festival's songs.
+import ../../src/account
+import ./layout { Shell }
+import ./song_list { SongList }
+import ../../src/songs
+
+view RepertoireScreen() at "/repertoire" in Shell {
+  live songs = await Server.songs.list()
+  live may_edit = await Server.account.is_on_committee()
+
+  <title>"Repertoire"</title>
+  <header>
+    <hgroup>
+      <h1>"Repertoire"</h1>
+      <p>"The festival's songs, and the printings that choirs have of them."</p>
+    </hgroup>
+  </header>
+  <div class="columns">
+    <SongList songs={@songs} may_edit={@may_edit}/>
+  </div>
+}

@@ -1,0 +1,16 @@
+// What a visitor sees in place of any screen that needs an account.
+import icons { Icon }
+import ./sign_in { SignInForm }
+
+pub view Welcome() {
+  <main class="welcome">
+    <div class="stack">
+      <p class="eyebrow"><Icon name={icons.pencil_line}/>"For the song festival's choirs"</p>
+      <h1>"Pencil Marks for Every Printing"</h1>
+      <p class="muted">
+        "Thousands of singers, several printings, one reading. Choose the printing that your choir owns, and see exactly what to pencil in and what to erase."
+      </p>
+    </div>
+    <SignInForm/>
+  </main>
+}

@@ -1,0 +1,57 @@
+// The festival's songs. Everyone may list them, and the committee keeps the list.
+import calls { Edit, Seen }
+import extra/text_order
+import server/backend { Staff, Tx, User }
+import ../share/typed { Name }
+import ./state { State }
+
+pub data SongDetails { title: Name, composer: Name }
+pub data Song { key id: Text, details: SongDetails }
+
+pub fn find(db: State, id: Str) -> Song {
+  shown(id, db.songs.get(id) else fail calls.not_found("That song is no longer in the repertoire."))
+}
+
+pub fn by_title(db: State) -> List<Song> {
+  var songs = db.songs.all().map(row => shown(row.key(), row.value()))
+  text_order.sort_by(edit songs, song => song.details.title)
+  songs
+}
+
+fn shown(id: Str, saved: state.Song) -> Song {
+  Song { id, details: SongDetails { title: saved.title, composer: saved.composer } }
+}
+
+export query list(_: User, db: State) -> List<Song> { by_title(db) }
+
+export mutation add(_: Staff, edit db: State, edit tx: Tx, details: SongDetails) -> Text {
+  id = tx.new_id()
+  save(edit db, id, details)
+  id
+}
+
+export mutation update(
+  _: Staff,
+  edit db: State,
+  id: Text,
+  change: Edit<SongDetails>,
+) -> SongDetails {
+  details = change.over(find(db, id).details)
+  save(edit db, id, details)
+  details
+}
+
+export mutation remove(_: Staff, edit db: State, seen: Seen<Song>) {
+  id = seen.value.id
+  seen.check_unchanged(find(db, id))
+  db.songs.remove(id)
+}
+
+fn save(edit db: State, id: Str, details: SongDetails) {
+  song = state.Song { title: details.title, composer: details.composer }
+  if db.songs.find(it => it.identity, song.identity()) is some((other_id, _)) and other_id != id {
+    fail calls.invalid("That song is already in the repertoire.", field: "title")
+  }
+
+  db.songs.put(id, song)
+}
