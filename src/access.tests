@@ -13,6 +13,7 @@ test "each route keeps users apart" with scenarios {
     :shared("/_calls/account/join"),
     :shared("/_calls/reset/*"),
     :shared("/_calls/songs/list"),
+    :shared("/_calls/printings/list"),
   ])
 }
 
@@ -47,7 +48,11 @@ fn set_up_users(name: Str) -> Customer {
   Customer {
     people: [user],
     staff: [copy admin, copy clerk],  // They may see every user's data.
-    staff_only: ["/_calls/people/*", "/_calls/songs/* except /_calls/songs/list"],
+    staff_only: [
+      "/_calls/people/*",
+      "/_calls/songs/* except /_calls/songs/list",
+      "/_calls/printings/* except /_calls/printings/list",
+    ],
     refused: [(signed_out, "/_calls/account/my_name"), (clerk, only_for_admins)],
     leavers: [(leaver, admin.new_call(Server.people.set_disabled(leaver_id, true)))],
   }

@@ -3,7 +3,7 @@ import unicode
 import server/members
 import server/saved_state
 import server/store
-import ../share/typed { Name }
+import ../share/typed { Name, Remark }
 import ./roles { Role }
 
 pub type UserName = Text
@@ -22,10 +22,20 @@ pub SongIndexes is store.Indexes<Text, Song> {
   fn add_keys(edit self, _id: Text, song: Song) { @identity.add_unique(song.identity()) }
 }
 
+pub data Printing { name: Name, description: Remark }
+pub data PrintingIndexes { name: store.Index<Text> }
+
+pub PrintingIndexes is store.Indexes<Text, Printing> {
+  fn add_keys(edit self, _id: Text, printing: Printing) {
+    @name.add_unique(unicode.name_key(printing.name))
+  }
+}
+
 pub type State {
   // By user id. Show these to others, and not email addresses.
   pub names: store.Table<Text, UserName> = store.Table(),
   pub songs: store.Table<Text, Song, store.InMemory, SongIndexes> = store.Table(),
+  pub printings: store.Table<Text, Printing, store.InMemory, PrintingIndexes> = store.Table(),
 }
 
 pub State is store.Tables
@@ -49,13 +59,14 @@ pub State is saved_state.Stored {
   // This runs after every change. If a rule is broken, nothing is saved. `stet prove` shows that no
   // mutation can break one that has a `proved require`.
   fn rules(before: State, after: State, edit tx: saved_state.Tx) {
-    State { names, songs } = after
+    State { names, songs, printings } = after
     is_committee = tx.role >= Role.committee.rank()
 
     only_own_name = names.all_changes(before.names, (member_id, _, _) => member_id == tx.user_id)
     tx.guard_rule("only the committee can set someone else's name", only_own_name or is_committee)
 
     is_same_repertoire = songs.all_changes(before.songs, (_, _, _) => false)
+      and printings.all_changes(before.printings, (_, _, _) => false)
     kept_repertoire =
       tx.keeps_rule("only the committee changes the repertoire", is_committee or is_same_repertoire)
     proved require kept_repertoire

@@ -29,4 +29,6 @@ test "only the committee changes the repertoire" {
   other_song = Song { ..song, title: "Tuljak" }
   expect is_allowed(user, db => db.songs.put(each("koit", "new"), other_song)) == (user == "kai")
   expect is_allowed(user, db => db.songs.remove("koit")) == (user == "kai")
+  printing = Printing { name: "Third", description: "" }
+  expect is_allowed(user, db => db.printings.put("third", printing)) == (user == "kai")
 }

@@ -1,11 +1,14 @@
-// The festival's songs.
+// The festival's songs and printings.
 import ../../src/account
 import ./layout { Shell }
+import ./printing_list { PrintingList }
 import ./song_list { SongList }
 import ../../src/songs
+import ../../src/printings
 
 view RepertoireScreen() at "/repertoire" in Shell {
   live songs = await Server.songs.list()
+  live printings = await Server.printings.list()
   live may_edit = await Server.account.is_on_committee()
 
   <title>"Repertoire"</title>
@@ -17,5 +20,6 @@ view RepertoireScreen() at "/repertoire" in Shell {
   </header>
   <div class="columns">
     <SongList songs={@songs} may_edit={@may_edit}/>
+    <PrintingList printings={@printings} may_edit={@may_edit}/>
   </div>
 }

@@ -1,0 +1,59 @@
+// The printings that choirs hold. Everyone may list them, and the committee keeps the list.
+import calls { Edit, Seen }
+import unicode
+import extra/text_order
+import server/backend { Staff, Tx, User }
+import ../share/typed { Name, Remark }
+import ./state { State }
+
+// `description` tells a conductor how to recognize it, as by the color of its cover.
+pub data PrintingDetails { name: Name, description: Remark }
+pub data Printing { key id: Text, details: PrintingDetails }
+
+pub fn find(db: State, id: Str) -> Printing {
+  shown(id, db.printings.get(id) else fail calls.not_found("That printing has been removed."))
+}
+
+pub fn by_name(db: State) -> List<Printing> {
+  var printings = db.printings.all().map(row => shown(row.key(), row.value()))
+  text_order.sort_by(edit printings, printing => printing.details.name)
+  printings
+}
+
+fn shown(id: Str, saved: state.Printing) -> Printing {
+  Printing { id, details: PrintingDetails { name: saved.name, description: saved.description } }
+}
+
+export query list(_: User, db: State) -> List<Printing> { by_name(db) }
+
+export mutation add(_: Staff, edit db: State, edit tx: Tx, details: PrintingDetails) -> Text {
+  id = tx.new_id()
+  save(edit db, id, details)
+  id
+}
+
+export mutation update(
+  _: Staff,
+  edit db: State,
+  id: Text,
+  change: Edit<PrintingDetails>,
+) -> PrintingDetails {
+  details = change.over(find(db, id).details)
+  save(edit db, id, details)
+  details
+}
+
+export mutation remove(_: Staff, edit db: State, seen: Seen<Printing>) {
+  id = seen.value.id
+  seen.check_unchanged(find(db, id))
+  db.printings.remove(id)
+}
+
+fn save(edit db: State, id: Str, details: PrintingDetails) {
+  namesake = db.printings.find(it => it.name, unicode.name_key(details.name))
+  if namesake is some((other_id, _)) and other_id != id {
+    fail calls.invalid("Another printing has that name.", field: "name")
+  }
+
+  db.printings.put(id, state.Printing { name: details.name, description: details.description })
+}
