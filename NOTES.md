@@ -40,7 +40,7 @@ Admins also give out roles. A member of the committee may conduct a choir like a
 
 ## Other rules
 - A place is a song, a measure, a voice, what's wrong there (such as the pitch) and an optional detail (such as "beat 3").
-- Readings are compared as text, after tidying spaces and accents. Capitals count. Pitches are compared as notes, so `f#4` is `F♯4` and `H3` is `B3`, but `G♭4` isn't `F♯4`.
+- Readings are compared as text, after tidying spaces and accents. Capitals count. Pitches are compared as notes, so `f#4` and `fis1` are both `F♯4`, but `G♭4` isn't. A small letter before 1 or 2 is read as Estonian, so `c2` is `C5` and `b1` is `B♭4`.
 - Withdrawing a correction means that every printing stands as printed, so its pencil marks have to be erased.
 - Pencil marks stay with the books. A choir that changes printing starts with none, and gets its old ones back if it changes back. A tick from an old screen goes to the printing that the screen showed.
 - Ticking what the books already have changes nothing. Only the latest tick at a place can be undone.

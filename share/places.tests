@@ -1,0 +1,27 @@
+const place = Place {
+  song_id: "koit",
+  measure: 12,
+  voice: :alto_2,
+  aspect: :pitch,
+  detail: "beat 3",
+}
+
+expect place.label() == "m. 12, Alto II, beat 3"
+expect Place { ..place, detail: "" }.label() == "m. 12, Alto II"
+
+test "a place is the same however its detail is typed, and differs by each of its parts" {
+  expect Place { ..place, detail: each(" Beat  3", "beat3") }.identity() == place.identity()
+
+  other = each(
+    Place { ..place, song_id: "tuljak" },
+    Place { ..place, measure: 13 },
+    Place { ..place, voice: :alto_1 },
+    Place { ..place, aspect: :rhythm },
+    Place { ..place, detail: "beat 4" },
+  )
+  expect other.identity() != place.identity()
+}
+
+test "a section gets its own voices' corrections, and those for everyone" {
+  expect Voice.all.filter(voice => voice.concerns(:altos)) == [:all_voices, :alto, :alto_1, :alto_2]
+}
