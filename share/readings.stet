@@ -4,7 +4,7 @@ import ./notes
 import ./places { Aspect }
 import ./typed { is_filled }
 
-pub type TypedReading = Text
+pub type Reading = Text
   where is_filled(it) and it.char_count() <= 120, "Enter a reading of up to 120 characters."
 
 // Readings are compared as text, so each is saved in one spelling. Otherwise a stray space would

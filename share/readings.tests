@@ -9,7 +9,7 @@ expect tidy(:dynamics, "f") == "f"
 expect tidy(:words, "Ro\u{303}o\u{303}m\u{a0}") == "Rõõm"
 expect tidy(:words, "Eesti") != tidy(:words, "eesti")
 
-test "a tidy reading stays as it is" (aspect: Aspect, typed: TypedReading) {
+test "a tidy reading stays as it is" (aspect: Aspect, typed: Reading) {
   tidied = tidy(aspect, typed)
   expect tidy(aspect, tidied) == tidied and not tidied.is_empty()
 }

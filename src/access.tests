@@ -50,6 +50,7 @@ fn set_up_users(name: Str) -> Customer {
     staff: [copy admin, copy clerk],  // They may see every user's data.
     staff_only: [
       "/_calls/people/*",
+      "/_calls/rulings/*",
       "/_calls/songs/* except /_calls/songs/list",
       "/_calls/printings/* except /_calls/printings/list",
     ],

@@ -6,6 +6,7 @@ import ./account_mail
 import ./people
 import ./printings
 import ./reset
+import ./rulings
 import ./songs
 import ./state { database }
 
@@ -22,6 +23,7 @@ pub fn add(edit router: backend.Router) {
   people.add_routes(edit router)
   printings.add_routes(edit router)
   reset.add_routes(edit router)
+  rulings.add_routes(edit router)
   songs.add_routes(edit router)
   backend.add_sign_out(edit router, database)
   router.background(() => account_mail.send_codes(database))

@@ -12,6 +12,8 @@ pub fn find(db: State, id: Str) -> Song {
   shown(id, db.songs.get(id) else fail calls.not_found("That song is no longer in the repertoire."))
 }
 
+pub fn check_exists(db: State, id: Str) { _ = find(db, id) }
+
 pub fn by_title(db: State) -> List<Song> {
   var songs = db.songs.all().map(row => shown(row.key(), row.value()))
   text_order.sort_by(edit songs, song => song.details.title)
@@ -44,6 +46,10 @@ export mutation update(
 export mutation remove(_: Staff, edit db: State, seen: Seen<Song>) {
   id = seen.value.id
   seen.check_unchanged(find(db, id))
+  if db.needs_song(id) {
+    fail calls.invalid("That song has corrections, so it has to stay.")
+  }
+
   db.songs.remove(id)
 }
 

@@ -3,7 +3,10 @@ import unicode
 import server/members
 import server/saved_state
 import server/store
+import ../share/places { Place }
+import ../share/readings { Reading }
 import ../share/typed { Name, Remark }
+import ./pencil { Verdict }
 import ./roles { Role }
 
 pub type UserName = Text
@@ -31,11 +34,45 @@ pub PrintingIndexes is store.Indexes<Text, Printing> {
   }
 }
 
+// What has been said about the place is in its revisions.
+pub data Correction { place: Place }
+
+pub data CorrectionIndexes { identity: store.Index<(Text, Int, Text)>, song: store.Index<Text> }
+
+pub CorrectionIndexes is store.Indexes<Text, Correction> {
+  fn add_keys(edit self, _id: Text, correction: Correction) {
+    @identity.add_unique(correction.place.identity())
+    @song.add(correction.place.song_id)
+  }
+}
+
+// All that the committee says about one place.
+pub data Ruling {
+  reading: Reading,
+  printed: Map<Text, Reading>,  // By printing. One that nobody has looked at is left out.
+  note: Remark,
+  is_withdrawn: Bool = false,
+}
+
+pub fn Ruling.verdict(self, printing_id: Str) -> Verdict {
+  claim if @is_withdrawn { result.right is none } else { result.right == @reading }
+  claim result.printed == @printed.get(printing_id)
+
+  Verdict {
+    right: if @is_withdrawn { none } else { copy @reading },
+    printed: copy @printed.get(printing_id),
+  }
+}
+
+pub data Revision { ruling: Ruling, author_id: Text, at: Moment }
+
 pub type State {
   // By user id. Show these to others, and not email addresses.
   pub names: store.Table<Text, UserName> = store.Table(),
   pub songs: store.Table<Text, Song, store.InMemory, SongIndexes> = store.Table(),
   pub printings: store.Table<Text, Printing, store.InMemory, PrintingIndexes> = store.Table(),
+  pub corrections: store.Table<Text, Correction, store.InMemory, CorrectionIndexes> = store.Table(),
+  pub revisions: store.Table<(Text, Int), Revision> = store.Table(),  // by correction and number
 }
 
 pub State is store.Tables
@@ -59,7 +96,7 @@ pub State is saved_state.Stored {
   // This runs after every change. If a rule is broken, nothing is saved. `stet prove` shows that no
   // mutation can break one that has a `proved require`.
   fn rules(before: State, after: State, edit tx: saved_state.Tx) {
-    State { names, songs, printings } = after
+    State { names, songs, printings, corrections, revisions } = after
     is_committee = tx.role >= Role.committee.rank()
 
     only_own_name = names.all_changes(before.names, (member_id, _, _) => member_id == tx.user_id)
@@ -70,5 +107,40 @@ pub State is saved_state.Stored {
     kept_repertoire =
       tx.keeps_rule("only the committee changes the repertoire", is_committee or is_same_repertoire)
     proved require kept_repertoire
+
+    are_same_corrections = corrections.all_changes(before.corrections, (_, _, _) => false)
+      and revisions.all_changes(before.revisions, (_, _, _) => false)
+    kept_corrections =
+      tx.keeps_rule("only the committee makes corrections", is_committee or are_same_corrections)
+    proved require kept_corrections
+
+    is_past_fixed = corrections.all_old_rows(before.corrections, _ => false)
+      and revisions.all_old_rows(before.revisions, _ => false)
+    kept_past = tx.keeps_rule("a correction never moves, and its past never changes", is_past_fixed)
+    proved require kept_past
+  }
+
+  // These say that rows agree with one another. A new release tests them on all the saved rows.
+  fn invariants(before: State, after: State, edit checks: saved_state.Checks) {
+    State { songs, corrections, revisions, .. } = after
+
+    are_corrections_whole = corrections.all_changes(before.corrections, (id, _, row) => {
+      correction = row else return true
+      songs.has(correction.place.song_id) and revisions.has((id, 1))
+    })
+
+    checks.guard_rule("a correction has a song and a revision", are_corrections_whole)
+
+    are_in_sequence = revisions.all_changes(before.revisions, ((id, number), _, _) => {
+      corrections.has(id) and (number == 1 or revisions.has((id, number - 1)))
+    })
+
+    checks.guard_rule("a correction's revisions are numbered from 1", are_in_sequence)
+
+    are_songs_kept =
+      songs.all_changes(before.songs, (id, _, _) => songs.has(id) or not after.needs_song(id))
+    checks.guard_rule("a song that's needed isn't removed", are_songs_kept)
   }
 }
+
+pub fn State.needs_song(self, id: Str) -> Bool { @corrections.count_by(it => it.song, id) > 0 }

@@ -3,9 +3,22 @@
 
 const song = Song { title: "Koit", composer: "Mihkel Lüdig" }
 
+fn correction(song_id: Str, measure: Int) -> Correction {
+  Correction { place: Place { song_id, measure, voice: :alto, aspect: :pitch, detail: "" } }
+}
+
+fn revision(reading: Reading) -> Revision {
+  var printed = Map<Text, Reading>()
+  printed["first"] = "F4"
+  Revision { ruling: Ruling { reading, printed, note: "" }, author_id: "kai", at: Moment.epoch() }
+}
+
 fn sample_state() -> State {
   var sample = State {}
   sample.songs.insert("koit", song)
+  sample.songs.insert("unused", Song { ..song, title: "Unused" })
+  sample.corrections.insert("sharp", correction("koit", 12))
+  sample.revisions.insert(("sharp", 1), revision("F♯4"))
   sample
 }
 
@@ -28,7 +41,31 @@ test "only the committee changes the repertoire" {
   user = each("kai", "ann")
   other_song = Song { ..song, title: "Tuljak" }
   expect is_allowed(user, db => db.songs.put(each("koit", "new"), other_song)) == (user == "kai")
-  expect is_allowed(user, db => db.songs.remove("koit")) == (user == "kai")
+  expect is_allowed(user, db => db.songs.remove("unused")) == (user == "kai")
   printing = Printing { name: "Third", description: "" }
   expect is_allowed(user, db => db.printings.put("third", printing)) == (user == "kai")
+}
+
+fn add_correction(edit db: State, song_id: Str) {
+  db.corrections.insert("new", correction(song_id, 13))
+  db.revisions.insert(("new", 1), revision("G4"))
+}
+
+test "only the committee makes corrections" {
+  user = each("kai", "ann")
+  expect is_allowed(user, db => add_correction(edit db, "koit")) == (user == "kai")
+  expect is_allowed(user, db => db.revisions.put(("sharp", 2), revision("G4"))) == (user == "kai")
+}
+
+test "a correction never moves, and its past never changes" {
+  expect not is_allowed("kai", db => db.corrections.put("sharp", correction("koit", 13)))
+  expect not is_allowed("kai", db => db.revisions.put(("sharp", 1), revision("G4")))
+  expect not is_allowed("kai", db => db.revisions.remove(("sharp", 1)))
+}
+
+test "a correction keeps its song, and its revisions are numbered from 1" {
+  expect not is_allowed("kai", db => add_correction(edit db, "missing"))
+  expect not is_allowed("kai", db => db.songs.remove("koit"))
+  expect not is_allowed("kai", db => db.corrections.put("new", correction("koit", 13)))
+  expect not is_allowed("kai", db => db.revisions.put(("sharp", 3), revision("G4")))
 }

@@ -1,0 +1,39 @@
+// Reads and adds the revisions of a correction. They're numbered from 1, and the last is in force.
+import calls
+import server/backend { Tx }
+import ../share/places { Aspect, Place }
+import ../share/readings { Reading }
+import ./state { Revision, Ruling, State }
+
+// A correction as it stands.
+pub data Latest { id: Text, place: Place, number: Int, revision: Revision }
+
+pub fn latest(db: State, id: Str) -> Latest {
+  correction = db.corrections.get(id) else fail calls.not_found("There's no such correction.")
+  latest_at(db, id, correction.place)
+}
+
+pub fn all_latest(db: State) -> List<Latest> {
+  db.corrections.all().map(row => latest_at(db, row.key(), row.value().place))
+}
+
+fn latest_at(db: State, id: Str, place: Place) -> Latest {
+  number = db.revisions.count_under(id)
+  revision = db.revisions.get((id, number)) else panic("a correction has a revision")
+  Latest { id, place, number, revision }
+}
+
+// Oldest first.
+pub fn all_of(db: State, id: Str) -> List<Revision> { db.revisions.all().under(id).values() }
+
+// Saving a form as it was adds nothing to the history.
+pub fn add(edit db: State, tx: Tx, id: Str, ruling: Ruling) {
+  count = db.revisions.count_under(id)
+  if db.revisions.get((id, count))?.ruling == ruling { return }
+  db.revisions.insert((id, count + 1), Revision { ruling, author_id: tx.user_id, at: tx.now })
+}
+
+pub fn tidy_reading(aspect: Aspect, typed: Reading) -> Reading {
+  Reading.of(readings.tidy(aspect, typed))
+    else fail calls.invalid("That reading is too long. Split it into two corrections.")
+}

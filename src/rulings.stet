@@ -1,0 +1,94 @@
+// How the committee records corrections, and changes its mind.
+import calls { Edit, Seen }
+import server/backend { Staff, Tx }
+import ../share/places { Aspect, Place }
+import ../share/readings { Reading }
+import ../share/typed { Remark }
+import ./printings
+import ./revisions { Latest, tidy_reading }
+import ./songs
+import ./state { Ruling, State }
+
+// `says` is none if nobody has looked it up yet.
+pub data PrintedAs { key printing_id: Text, says: Reading? }
+
+// What the committee's form holds. It has a line for each printing.
+pub data Wording { reading: Reading, printed: List<PrintedAs>, note: Remark = "" }
+
+pub data NewCorrection { place: Place, wording: Wording }
+
+// A correction as someone saw it when they chose to withdraw or reinstate it.
+pub data Version { correction_id: Text, number: Int }
+
+pub fn wording_of(db: State, ruling: Ruling) -> Wording {
+  printed = printings.by_name(db).map(printing => PrintedAs {
+    printing_id: printing.id,
+    says: copy ruling.printed.get(printing.id),
+  })
+
+  Wording { reading: ruling.reading, printed, note: ruling.note }
+}
+
+fn ruling_of(db: State, aspect: Aspect, wording: Wording) -> Ruling {
+  var printed = Map<Text, Reading>()
+  for line in wording.printed {
+    says = line.says else continue
+    printed[printings.find(db, line.printing_id).id] = tidy_reading(aspect, says)
+  }
+
+  Ruling { reading: tidy_reading(aspect, wording.reading), printed, note: wording.note }
+}
+
+export mutation record(_: Staff, edit db: State, edit tx: Tx, correction: NewCorrection) -> Text {
+  add_correction(edit db, edit tx, correction)
+}
+
+pub fn add_correction(edit db: State, edit tx: Tx, correction: NewCorrection) -> Text {
+  place = correction.place
+  songs.check_exists(db, place.song_id)
+  if db.corrections.find(it => it.identity, place.identity()) is not none {
+    fail calls.invalid(
+      "That place already has a correction. Revise or reinstate that one, or say where in the measure this one is."
+    )
+  }
+
+  id = tx.new_id()
+  db.corrections.insert(id, state.Correction { place })
+  revisions.add(edit db, tx, id, ruling_of(db, place.aspect, correction.wording))
+  id
+}
+
+export mutation revise(
+  _: Staff,
+  edit db: State,
+  edit tx: Tx,
+  id: Text,
+  change: Edit<Wording>,
+) -> Wording {
+  current = in_force(db, id)
+  typed = change.over(wording_of(db, current.revision.ruling))
+  ruling = ruling_of(db, current.place.aspect, typed)
+  revisions.add(edit db, tx, id, ruling)
+  wording_of(db, ruling)
+}
+
+export mutation set_withdrawn(
+  _: Staff,
+  edit db: State,
+  edit tx: Tx,
+  seen: Seen<Version>,
+  is_withdrawn: Bool,
+) {
+  current = revisions.latest(db, seen.value.correction_id)
+  seen.check_unchanged(Version { correction_id: current.id, number: current.number })
+  revisions.add(edit db, tx, current.id, Ruling { ..current.revision.ruling, is_withdrawn })
+}
+
+fn in_force(db: State, id: Str) -> Latest {
+  current = revisions.latest(db, id)
+  if current.revision.ruling.is_withdrawn {
+    fail calls.invalid("This correction has been withdrawn. Reinstate it before you change it.")
+  }
+
+  current
+}
