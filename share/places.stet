@@ -58,3 +58,7 @@ pub fn Place.label(self) -> Text {
   detail = if @detail.is_blank() { "" } else { ", {@detail}" }
   "m. {@measure}, {@voice.label}{detail}"
 }
+
+pub fn Place.subject(self) -> Text {
+  if @detail.is_blank() { "{@aspect.label}" } else { "{@aspect.label}, {@detail}" }
+}

@@ -23,3 +23,6 @@
 .sign-in-again > .row { order: -1 }
 .sign-in-again::backdrop { background: var(--background) }
 fieldset[name=code] { display: contents }
+
+/* A reading, wherever it's shown */
+.reading { font-family: var(--font-heading); font-size: 1.2rem; font-weight: 600; overflow-wrap: anywhere }

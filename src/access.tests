@@ -12,6 +12,7 @@ test "each route keeps users apart" with scenarios {
   access_test.run(play, set_up_users, [
     :shared("/_calls/account/join"),
     :shared("/_calls/reset/*"),
+    :shared("/_calls/corrections/*"),
     :shared("/_calls/songs/list"),
     :shared("/_calls/printings/list"),
   ])

@@ -1,5 +1,6 @@
 // A small festival for scenes to start from.
 import calls { Edit, Seen }
+import test_tabs { BrowserTab, css }
 import server/scenarios { TestClient }
 import ../share/places { Aspect, Place, Voice }
 import ../share/readings { Reading }
@@ -7,6 +8,7 @@ import ./account { signed_in }
 import ./printings { PrintingDetails }
 import ./rulings { NewCorrection, PrintedAs, Version, Wording }
 import ./songs { SongDetails }
+import ./corrections
 
 // The committee's client, and the ids of two songs and two printings.
 pub data Festival { committee: TestClient, koit: Text, tuljak: Text, first: Text, second: Text }
@@ -57,4 +59,19 @@ pub fn Festival.record(self, place: Place, right: Str, first: Str, second: Str) 
 // The correction that most scenes use. Only the first printing is wrong.
 pub fn Festival.record_f_sharp(self) -> Text {
   @record(place_in(@koit, 12), "F#4", first: "F4", second: "F#4")
+}
+
+pub fn Festival.revise(self, id: Str, right: Str, first: Str, second: Str) {
+  saved = @committee.send(Server.corrections.one(id)).wording
+  _ = @committee.send(Server.rulings.revise(id, Edit.of(saved, @wording(right, first, second))))
+}
+
+pub fn Festival.withdraw(self, id: Str) {
+  seen = Seen.of(@committee.send(Server.corrections.one(id)).version)
+  @committee.send(Server.rulings.set_withdrawn(seen, true))
+}
+
+// What a column of the screen's table holds. The first is 1.
+pub fn column(tab: BrowserTab, number: Int) -> List<Text> {
+  tab.texts(css("tbody tr > :nth-child({number})"))
 }

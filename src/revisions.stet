@@ -17,6 +17,13 @@ pub fn all_latest(db: State) -> List<Latest> {
   db.corrections.all().map(row => latest_at(db, row.key(), row.value().place))
 }
 
+// A song's corrections, as a singer meets them.
+pub fn latest_in(db: State, song_id: Str) -> List<Latest> {
+  rows = db.corrections.all_with_key(it => it.song, song_id)
+  found = rows.map(row => latest_at(db, row.key(), row.value().place))
+  found.sorted_by(correction => correction.place.score_order())
+}
+
 fn latest_at(db: State, id: Str, place: Place) -> Latest {
   number = db.revisions.count_under(id)
   revision = db.revisions.get((id, number)) else panic("a correction has a revision")

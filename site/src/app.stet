@@ -2,9 +2,11 @@
 // import that file here.
 import calls { CallError }
 import site
-import ./layout { Layout }
 import ./account_screen
+import ./correction_screen
+import ./corrections_screen
 import ./home_screen
+import ./layout { Layout }
 import ./people_screen
 import ./repertoire_screen
 import ./reset_screens

@@ -38,6 +38,10 @@ pub view Shell(children: view()) in Layout {
     <header>
       <a class="brand" href="/"><Icon name={icons.pencil_line}/>"Pencil Marks"</a>
       <nav>
+        <a href="/corrections" aria-current={if @area == "corrections" { "page" }}>
+          <Icon name={icons.list_music}/>
+          "Corrections"
+        </a>
         <a href="/repertoire" aria-current={if @area == "repertoire" { "page" }}>
           <Icon name={icons.library}/>
           "Repertoire"

@@ -1,0 +1,77 @@
+// One correction: its reading, what each printing says, and its history.
+import locale
+import ../../src/corrections { Correction }
+import ../../src/history { Entry }
+import ./layout { Shell }
+
+view CorrectionScreen(id: Text) at "/corrections/{id}" in Shell {
+  live correction = await Server.corrections.one(id)
+  live place = @correction.place
+  live song = @correction.song.details
+
+  <title>"{@song.title}, {@place.label()}"</title>
+  <header>
+    <hgroup>
+      <h1>"{@song.title}, {@place.label()}"</h1>
+      <p>"{@song.composer} · {@place.aspect.label}"</p>
+    </hgroup>
+  </header>
+  if @correction.is_withdrawn {
+    <p class="alert warning">
+      "The committee has withdrawn this correction. Every printing stands as printed."
+    </p>
+  }
+  <div class="columns">
+    <section class="wide stack">
+      <Ruling correction={@correction}/>
+      <h2>"What each printing says"</h2>
+      <Printings correction={@correction}/>
+    </section>
+    <section class="stack">
+      <h2>"History"</h2>
+      <ol class="history">
+        for entry in @correction.history { <HistoryEntry entry={entry}/> }
+      </ol>
+    </section>
+  </div>
+}
+
+view Ruling(correction: Correction) {
+  <div class="card ruling" class.withdrawn={correction.is_withdrawn}>
+    <h2>
+      {if correction.is_withdrawn { "Withdrawn reading" } else { "Right reading" }}
+    </h2>
+    <p class="reading">{correction.wording.reading}</p>
+    if not correction.wording.note.is_blank() { <p class="muted">{correction.wording.note}</p> }
+  </div>
+}
+
+view Printings(correction: Correction) {
+  <ul class="list printed">
+    for printing in correction.printings {
+      says = correction.wording.printed.first_where(line => line.printing_id == printing.id)?.says
+      <li>
+        <div>
+          <strong>{printing.details.name}</strong><small>{printing.details.description}</small>
+        </div>
+        if says is some(reading) {
+          <span class="reading">{reading}</span>
+          if correction.is_withdrawn or reading == correction.wording.reading {
+            <span class="badge success">"Right as printed"</span>
+          } else {
+            <span class="badge danger">"Needs pencil"</span>
+          }
+        } else {
+          <span class="badge warning">"Not checked"</span>
+        }
+      </li>
+    }
+  </ul>
+}
+
+view HistoryEntry(entry: Entry) {
+  <li>
+    for i, change in entry.changes key i { <p>{change}</p> }
+    <small class="muted">"{entry.author} · {locale.date_time(entry.at)}"</small>
+  </li>
+}

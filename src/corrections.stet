@@ -1,0 +1,84 @@
+// The shared list of corrections, which everyone may read.
+import fields
+import server/backend { User }
+import ../share/places { Place }
+import ./history { Entry }
+import ./printings { Printing }
+import ./revisions { Latest }
+import ./rulings { Version, Wording }
+import ./songs { Song }
+import ./state { Ruling, State }
+
+// A correction is unchecked while there's a printing that nobody has looked at.
+pub table Status | label: Str {
+  in_force       | "In force"
+  unchecked      | "Not fully checked"
+  withdrawn      | "Withdrawn"
+}
+
+pub data Listed {
+  id: Text,
+  song: Text,
+  measure: Int,
+  voice: Text,
+  subject: Text,
+  reading: Text,
+  wrong_in: Text,
+  status: Status,
+  changed: Moment,
+}
+
+pub Listed is fields.Fields
+
+// In the order of the songs' titles, and then of the score.
+export query list(_: User, db: State) -> List<Listed> {
+  all_printings = printings.by_name(db)
+  songs.by_title(db).flat_map(song => {
+    revisions.latest_in(db, song.id).map(latest => listed(song, all_printings, latest))
+  })
+}
+
+fn listed(song: Song, all_printings: [Printing], latest: Latest) -> Listed {
+  (place, ruling) = (latest.place, latest.revision.ruling)
+  wrong = all_printings.filter(printing => ruling.verdict(printing.id).step(none) is not none)
+  Listed {
+    id: latest.id,
+    song: song.details.title,
+    measure: place.measure,
+    voice: place.voice.label,
+    subject: place.subject(),
+    reading: ruling.reading,
+    wrong_in: wrong.map(printing => copy printing.details.name).join(", "),
+    status: status_of(ruling, all_printings),
+    changed: latest.revision.at,
+  }
+}
+
+fn status_of(ruling: Ruling, all_printings: [Printing]) -> Status {
+  if ruling.is_withdrawn { return :withdrawn }
+  is_checked = all_printings.all(printing => ruling.printed.has(printing.id))
+  if is_checked { :in_force } else { :unchecked }
+}
+
+pub data Correction {
+  version: Version,
+  song: Song,
+  place: Place,
+  wording: Wording,
+  is_withdrawn: Bool,
+  printings: List<Printing>,
+  history: List<Entry>,
+}
+
+export query one(_: User, db: State, id: Text) -> Correction {
+  Latest { place, number, revision, .. } = revisions.latest(db, id)
+  Correction {
+    version: Version { correction_id: id, number },
+    song: songs.find(db, place.song_id),
+    place,
+    wording: rulings.wording_of(db, revision.ruling),
+    is_withdrawn: revision.ruling.is_withdrawn,
+    printings: printings.by_name(db),
+    history: history.of(db, id),
+  }
+}

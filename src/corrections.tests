@@ -1,0 +1,59 @@
+import test_tabs { css }
+import server/scenarios { anonymous }
+import ./account { joined }
+import ./helpers { add_printing, column, open_festival, place_in }
+import ./main { play }
+
+with scenarios
+
+test "the shared list is in score order, and says which printings are wrong" with test_tabs {
+  play(() => {
+    festival = open_festival()
+    tab = joined("ann").open_tab("/corrections")
+    expect tab.is_visible("The committee hasn't recorded any corrections yet.")
+
+    _ = festival.record(place_in(festival.tuljak, 2), "A4", first: "G4", second: "B4")
+    _ = festival.record_f_sharp()
+    _ = festival.record(place_in(festival.koit, 9, :bass), "D3", first: "", second: "E3")
+    festival.withdraw(festival.record(place_in(festival.koit, 9), "C4", first: "D4", second: ""))
+    tab.reload()
+
+    expect tab.texts(css("tbody a")) == ["Koit", "Koit", "Koit", "Tuljak"]
+    expect column(tab, 2) == ["9", "9", "12", "2"]
+    expect column(tab, 3) == ["Alto", "Bass", "Alto", "Alto"]
+    expect column(tab, 5) == ["C4", "D3", "F♯4", "A4"]
+    expect column(tab, 6)
+      == ["–", "Second printing", "First printing", "First printing, Second printing"]
+    expect column(tab, 7) == ["Withdrawn", "Not fully checked", "In force", "In force"]
+  })
+}
+
+test "a correction shows what each printing says, and how the committee got there" with test_tabs {
+  play(() => {
+    festival = open_festival()
+    id = festival.record(place_in(festival.koit, 12), "G4", first: "F4", second: "")
+    festival.revise(id, "F#4", first: "F4", second: "F#4")
+    festival.revise(id, "fis1", first: "f1", second: "fis1")  // This changes nothing.
+    _ = add_printing(festival.committee, "Third printing")
+
+    tab = joined("ann").open_tab("/corrections/{id}")
+    expect tab.texts(css("h1")) == ["Koit, m. 12, Alto"]
+    expect tab.texts(css(".ruling .reading")) == ["F♯4"]
+    expect tab.texts(css(".printed .reading")) == ["F4", "F♯4"]
+    expect tab.texts(css(".printed .badge")) == ["Needs pencil", "Right as printed", "Not checked"]
+    expect tab.count(css(".history li")) == 2
+    expect tab.texts(css(".history p")) == [
+      "Changed the reading from “G4” to “F♯4”.",
+      "Found “F♯4” in Second printing.",
+      "Recorded “G4” as the right reading.",
+    ]
+  })
+}
+
+test "a visitor can't read the corrections" {
+  play(() => {
+    id = open_festival().record_f_sharp()
+    expect anonymous().send(Server.corrections.list()) fails e and e.kind is :signed_out
+    expect anonymous().send(Server.corrections.one(id)) fails e and e.kind is :signed_out
+  })
+}
