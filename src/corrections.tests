@@ -50,6 +50,22 @@ test "a correction shows what each printing says, and how the committee got ther
   })
 }
 
+test "pitches are drawn in the voice's clef, and other readings aren't drawn" with test_tabs {
+  play(() => {
+    (festival, ann) = (open_festival(), joined("ann"))
+    id = festival.record(place_in(festival.koit, 1, :bass_2), "Bb2 C4", first: "", second: "")
+    tab = ann.open_tab("/corrections/{id}")
+    expect tab.attribute(css(".staff.bass ellipse:nth-of-type(1)"), "cy") == "24"
+    expect tab.attribute(css(".staff.bass ellipse:nth-of-type(2)"), "cy") == "-8"
+    expect tab.count(css(".staff .flat")) == 1 and tab.count(css(".staff .sharp")) == 0
+    expect tab.is_visible("B c¹")
+
+    forte = festival.record(place_in(festival.koit, 1, :bass, :dynamics), "f", "p", "f")
+    tab.visit("/corrections/{forte}")
+    expect tab.texts(css(".reading")) == ["f", "p", "f"] and tab.count(css(".staff")) == 0
+  })
+}
+
 test "a visitor can't read the corrections" {
   play(() => {
     id = open_festival().record_f_sharp()

@@ -3,6 +3,7 @@ import locale
 import ../../src/corrections { Correction }
 import ../../src/history { Entry }
 import ./layout { Shell }
+import ./notation { ReadingView }
 
 view CorrectionScreen(id: Text) at "/corrections/{id}" in Shell {
   live correction = await Server.corrections.one(id)
@@ -41,7 +42,11 @@ view Ruling(correction: Correction) {
     <h2>
       {if correction.is_withdrawn { "Withdrawn reading" } else { "Right reading" }}
     </h2>
-    <p class="reading">{correction.wording.reading}</p>
+    <ReadingView
+      reading={correction.wording.reading}
+      aspect={correction.place.aspect}
+      voice={correction.place.voice}
+    />
     if not correction.wording.note.is_blank() { <p class="muted">{correction.wording.note}</p> }
   </div>
 }
@@ -55,7 +60,11 @@ view Printings(correction: Correction) {
           <strong>{printing.details.name}</strong><small>{printing.details.description}</small>
         </div>
         if says is some(reading) {
-          <span class="reading">{reading}</span>
+          <ReadingView
+            reading={reading}
+            aspect={correction.place.aspect}
+            voice={correction.place.voice}
+          />
           if correction.is_withdrawn or reading == correction.wording.reading {
             <span class="badge success">"Right as printed"</span>
           } else {
