@@ -26,3 +26,10 @@ fieldset[name=code] { display: contents }
 
 /* A reading, wherever it's shown */
 .reading { font-family: var(--font-heading); font-size: 1.2rem; font-weight: 600; overflow-wrap: anywhere }
+
+/* Forms */
+.form-width { width: 100%; max-width: 44rem }
+dialog.roomy { width: 40rem }
+.fields { display: grid; grid-template-columns: repeat(auto-fit, minmax(8.5rem, 1fr)); gap: 1rem }
+.reading-field { display: grid; grid-template-columns: repeat(auto-fit, minmax(14rem, 1fr)); align-items: end; gap: .25rem 1rem }
+.reading-field > .row { min-height: 2.25rem }

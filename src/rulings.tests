@@ -1,5 +1,6 @@
 import tasks
-import server/scenarios
+import test_tabs { css }
+import server/scenarios { wait }
 import ./account { joined }
 import ./helpers { open_festival, place_in }
 import ./main { play }
@@ -86,5 +87,67 @@ test "a song that has a correction can't be removed, and one that's gone can't g
 
     kai.send(Server.songs.remove(Seen.of(tuljak)))
     expect festival.record(place_in(tuljak.id, 1), "G4", "", "") fails e and e.kind is :not_found
+  })
+}
+
+// ## Through the page
+
+test "the committee records a correction, revises it, withdraws it and reinstates it"
+    with test_tabs {
+  play(() => {
+    tab = open_festival().committee.open_tab("/corrections")
+    tab.click("Record a correction")
+    tab.type("Song", "Koit (Mihkel Lüdig)")
+    tab.type("Measure", "0")
+    tab.type("Voice", "Alto II")
+    tab.type("What's wrong", "Pitch")
+    tab.type("Right reading", "fis1")
+    tab.type("First printing", "F4")
+    expect tab.texts(css("form .badge")) == ["Needs pencil", "Not checked"]
+    tab.click("Second printing is right")
+    expect tab.texts(css("form .badge")) == ["Needs pencil", "Right as printed"]
+    tab.click("Record the correction")
+    expect tab.is_visible("Enter the measure's number.")
+    tab.type("Measure", "12")
+    tab.click("Record the correction")
+    expect tab.texts(css("h1")) == ["Koit, m. 12, Alto II"]
+    expect tab.texts(css(".reading")) == ["F♯4", "F4", "F♯4"]
+
+    tab.click("Revise")
+    tab.type("Right reading", "F4")
+    tab.click("Save the revision")
+    expect tab.texts(css(".printed .badge")) == ["Right as printed", "Needs pencil"]
+
+    tab.click("Withdraw")
+    tab.click("Withdraw it")
+    expect tab.texts(css(".printed .badge")) == ["Right as printed", "Right as printed"]
+    tab.click("Reinstate")
+    expect tab.texts(css(".history p"))[..2] == ["Reinstated it.", "Withdrew it."]
+  })
+}
+
+test "two who revise different parts of a correction both keep their change" with test_tabs {
+  play(() => {
+    festival = open_festival()
+    id = festival.record_f_sharp()
+    tab = festival.committee.open_tab("/corrections/{id}")
+    tab.click("Revise")
+    tab.type("Right reading", "G4")
+    festival.revise(id, "F#4", first: "E4", second: "F#4")
+    wait(2s)
+
+    // The first press is stopped, to show the other person's change.
+    tab.click("Save the revision")
+    tab.click("Save the revision")
+    expect tab.texts(css(".reading")) == ["G4", "E4", "F♯4"]
+  })
+}
+
+test "a conductor isn't offered the committee's buttons" with test_tabs {
+  play(() => {
+    tab = joined("ann").open_tab("/corrections/{open_festival().record_f_sharp()}")
+    expect tab.count(css("main button")) == 0
+    tab.visit("/corrections/new")
+    expect tab.is_visible("Only the repertoire committee records corrections.")
   })
 }

@@ -8,6 +8,7 @@ import ./corrections_screen
 import ./home_screen
 import ./layout { Layout }
 import ./people_screen
+import ./record_screen
 import ./repertoire_screen
 import ./reset_screens
 import ./welcome { Welcome }

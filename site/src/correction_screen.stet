@@ -1,12 +1,15 @@
 // One correction: its reading, what each printing says, and its history.
 import locale
+import ../../src/account
 import ../../src/corrections { Correction }
 import ../../src/history { Entry }
 import ./layout { Shell }
 import ./notation { ReadingView }
+import ./ruling_buttons { RulingButtons }
 
 view CorrectionScreen(id: Text) at "/corrections/{id}" in Shell {
   live correction = await Server.corrections.one(id)
+  live is_on_committee = await Server.account.is_on_committee()
   live place = @correction.place
   live song = @correction.song.details
 
@@ -16,6 +19,7 @@ view CorrectionScreen(id: Text) at "/corrections/{id}" in Shell {
       <h1>"{@song.title}, {@place.label()}"</h1>
       <p>"{@song.composer} · {@place.aspect.label}"</p>
     </hgroup>
+    if @is_on_committee { <RulingButtons correction={@correction}/> }
   </header>
   if @correction.is_withdrawn {
     <p class="alert warning">

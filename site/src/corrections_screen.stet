@@ -1,6 +1,8 @@
 // Every correction, in a table that can be searched, filtered and sorted.
+import icons { Icon }
 import locale
 import extra/data_table { DataTable, FilterOption, Query }
+import ../../src/account
 import ../../src/corrections { Listed, Status }
 import ./layout { Shell }
 
@@ -12,6 +14,7 @@ view CorrectionsScreen(
   edit page_size: Int = 50,
 ) at "/corrections" in Shell {
   live listed = await Server.corrections.list()
+  live is_on_committee = await Server.account.is_on_committee()
   live query = Query {
     search: @search,
     filter: @filter,
@@ -35,6 +38,11 @@ view CorrectionsScreen(
       <h1>"Corrections"</h1>
       <p>"The committee's readings, for every printing."</p>
     </hgroup>
+    if @is_on_committee {
+      <a class="button primary" href="/corrections/new">
+        <Icon name={icons.plus}/>"Record a correction"
+      </a>
+    }
   </header>
   if @listed.is_empty() {
     <p class="empty">"The committee hasn't recorded any corrections yet."</p>

@@ -1,0 +1,111 @@
+// The committee's forms for a new correction and for a change of mind.
+import editing { Draft }
+import ../../share/places { Aspect, Voice }
+import ../../share/readings { tidy }
+import ../../src/corrections { Correction }
+import ../../src/printings { Printing }
+import ../../src/rulings { NewCorrection, Wording }
+import ../../src/songs { Song }
+import ./layout { Field, SaveOrCancel }
+import ./notation { ReadingView }
+import ./place_fields { PlaceFields }
+
+pub view NewCorrectionForm(
+  songs: [Song],
+  printings: [Printing],
+  on.save: NewCorrection,
+  on.cancel,
+) {
+  var draft = Draft<NewCorrection>.blank().preset((edit new) => {
+    for printing in printings { new.wording.printed.add().printing_id.set(printing.id) }
+  })
+
+  <form edits={edit @draft} key={1} on.submit={await on.save(form)}>
+    <PlaceFields place={edit @draft.place} songs={songs}/>
+    <WordingFields
+      wording={edit @draft.wording}
+      printings={printings}
+      aspect={@draft.place.aspect.value() else :other}
+      voice={@draft.place.voice.value() else :all_voices}
+    />
+    <SaveOrCancel label="Record the correction" on.cancel={on.cancel()}/>
+  </form>
+}
+
+pub view RevisionForm(correction: Correction, on.close) {
+  live id = correction.version.correction_id
+  var draft = Draft.of(correction.wording)
+
+  <form
+    edits={edit @draft}
+    key={@id}
+    on.submit={
+      await Server.rulings.revise(@id, form)
+      on.close()
+    }
+  >
+    <WordingFields
+      wording={edit @draft}
+      printings={correction.printings}
+      aspect={correction.place.aspect}
+      voice={correction.place.voice}
+    />
+    <SaveOrCancel label="Save the revision" on.cancel={on.close()}/>
+  </form>
+}
+
+view WordingFields(
+  edit wording: Draft<Wording>,
+  printings: [Printing],
+  aspect: Aspect,
+  voice: Voice,
+) {
+  live right = tidy(aspect, @wording.reading.text())
+
+  <div class="reading-field">
+    <Field
+      label="Right reading"
+      placeholder={aspect.example}
+      value={edit @wording.reading}
+      required
+    />
+    <output><ReadingView reading={@right} aspect={aspect} voice={voice}/></output>
+  </div>
+  <fieldset>
+    <legend>"What each printing says there"</legend>
+    <p class="muted">"Leave a printing blank if nobody has looked yet."</p>
+    for i, line in @wording.printed {
+      printing = printings.first_where(it => it.id == line.printing_id.text())
+      name = printing?.details.name else "A printing that was removed"
+      <div class="reading-field">
+        <Field label={name} value={edit @wording.printed[i].says}/>
+        <div class="row">
+          <Comparison says={tidy(aspect, line.says.text())} right={@right}/>
+          if line.says.text().is_empty() and @wording.reading.value() is some(reading) {
+            <button
+              type="button"
+              class="small"
+              aria-label="{name} is right"
+              on.click={@wording.printed[i].says.set(reading)}
+            >
+              "It's right"
+            </button>
+          }
+        </div>
+      </div>
+    }
+  </fieldset>
+  <label>"Note for conductors" <textarea value={edit @wording.note}></textarea></label>
+}
+
+// Shows how the server will compare the two, so that a slip of spelling is seen before it's saved.
+view Comparison(says: Str, right: Str) {
+  if says.is_empty() {
+    <span class="badge warning">"Not checked"</span>
+  } else if says == right {
+    <span class="badge success">"Right as printed"</span>
+  } else {
+    <span class="badge danger">"Needs pencil"</span>
+    <span class="muted">{says}</span>
+  }
+}
