@@ -1,28 +1,36 @@
+import calls { Edit, Seen }
 import server/access_test { Customer }
-import server/scenarios { anonymous }
+import server/scenarios { TestClient, anonymous }
 import server/two_worlds
 import ./account { joined, signed_in }
+import ./corrections
+import ./helpers { add_choir, open_festival }
 import ./main { play }
 import ./people { invited }
+import ./rulings { Wording }
+import ./printings
 
-// This fails if a user can see or change what's another's, or use what's only for staff. It finds
-// each export by itself. What everyone is meant to see is listed here.
-test "each route keeps users apart" with scenarios {
+with scenarios
+
+// This fails if a conductor can see or change what's another's, or use what's only for the
+// committee. It finds each export by itself. What's meant for everyone is listed here.
+test "each route keeps conductors apart" {
   set_time_limit(5m)
-  access_test.run(play, set_up_users, [
+  access_test.run(play_with_a_correction, set_up_conductor, [
     :shared("/_calls/account/join"),
     :shared("/_calls/reset/*"),
     :shared("/_calls/corrections/*"),
     :shared("/_calls/songs/list"),
     :shared("/_calls/printings/list"),
+    :shared_input("/_calls/*", "printing_id"),
   ])
 }
 
-// The test above lets a `:shared` route send anything. This one plays a scene twice, changing only
-// a secret, and fails if any route then sends an outsider something different.
-test "only staff can tell what a member's email address is" with scenarios {
+// The test above lets a `:shared` route send anything. These play a scene twice, changing only a
+// secret, and fail if any route then sends an outsider something different.
+test "only the committee can tell what someone's email address is" {
   set_time_limit(5m)
-  two_worlds.run(play, worlds => {
+  two_worlds.run(play_with_a_correction, worlds => {
     (admin, (bo, _)) = (signed_in("admin"), invited("bo"))
     _ = worlds.secretly_either(
       owner: admin,
@@ -33,29 +41,57 @@ test "only staff can tell what a member's email address is" with scenarios {
   })
 }
 
-// List what a lower role may use after `except`, so that a route that's added later is refused too.
+fn play_with_a_correction(scene: fn()) {
+  play(() => {
+    _ = open_festival().record_f_sharp()
+    scene()
+  })
+}
+
+// What a lower role may use comes after `except`, so that a route that's added later is refused.
 const only_for_admins = """
   /_calls/people/* except /_calls/people/list /_calls/people/invite /_calls/people/withdraw
   /_calls/people/set_disabled
   """
 
-// This is called for each of two users, on one server. If the test can't make an export work, it
-// prints a line to add here, and a release waits for that.
-fn set_up_users(name: Str) -> Customer {
+const only_for_the_committee: List<Text> = [
+  "/_calls/people/*",
+  "/_calls/rulings/*",
+  "/_calls/songs/* except /_calls/songs/list",
+  "/_calls/printings/* except /_calls/printings/list",
+]
+
+// This is called for each of two conductors, on one server.
+fn set_up_conductor(name: Str) -> Customer {
   (user, signed_out, admin) = (joined(name), joined("old-{name}"), signed_in("admin"))
   expect signed_out.post("/_calls/sign_out", "").status() == 204
   ((clerk, _), (leaver, leaver_id)) =
     (invited("clerk-{name}", :committee), invited("left-{name}", :committee))
+
+  change_the_correction(admin)
+  set_up_choir(user, name)
   Customer {
     people: [user],
-    staff: [copy admin, copy clerk],  // They may see every user's data.
-    staff_only: [
-      "/_calls/people/*",
-      "/_calls/rulings/*",
-      "/_calls/songs/* except /_calls/songs/list",
-      "/_calls/printings/* except /_calls/printings/list",
-    ],
+    staff: [copy admin, copy clerk],  // They may see every conductor's data.
+    staff_only: only_for_the_committee,
     refused: [(signed_out, "/_calls/account/my_name"), (clerk, only_for_admins)],
     leavers: [(leaver, admin.new_call(Server.people.set_disabled(leaver_id, true)))],
   }
+}
+
+// The test can't make these requests up, so it copies them from here.
+fn change_the_correction(committee: TestClient) {
+  id = copy committee.send(Server.corrections.list())[0].id
+  saved = committee.send(Server.corrections.one(id)).wording
+  _ = committee.send(Server.rulings.revise(id, Edit.of(saved, Wording { ..saved, note: "A note" })))
+  for is_withdrawn in [true, false] {
+    seen = Seen.of(committee.send(Server.corrections.one(id)).version)
+    committee.send(Server.rulings.set_withdrawn(seen, is_withdrawn))
+  }
+}
+
+// A choir's name is public, so it leaves out the conductor's, which marks what's private to her.
+fn set_up_choir(conductor: TestClient, name: Str) {
+  printing_id = copy conductor.send(Server.printings.list())[0].id
+  _ = add_choir(conductor, "Choir {name.size}", printing_id)
 }

@@ -5,6 +5,7 @@ import server/scenarios { TestClient }
 import ../share/places { Aspect, Place, Voice }
 import ../share/readings { Reading }
 import ./account { signed_in }
+import ./choirs { ChoirDetails }
 import ./printings { PrintingDetails }
 import ./rulings { NewCorrection, PrintedAs, Version, Wording }
 import ./songs { SongDetails }
@@ -30,6 +31,10 @@ pub fn add_song(committee: TestClient, title: Str, composer: Str) -> Text {
 
 pub fn add_printing(committee: TestClient, name: Str) -> Text {
   committee.send(Server.printings.add(PrintingDetails { name, description: "" }))
+}
+
+pub fn add_choir(conductor: TestClient, name: Str, printing_id: Str) -> Text {
+  conductor.send(Server.choirs.add(ChoirDetails { name, printing_id }))
 }
 
 pub fn place_in(

@@ -46,6 +46,10 @@ export mutation update(
 export mutation remove(_: Staff, edit db: State, seen: Seen<Printing>) {
   id = seen.value.id
   seen.check_unchanged(find(db, id))
+  if db.needs_printing(id) {
+    fail calls.invalid("That printing is in use, so it has to stay.")
+  }
+
   db.printings.remove(id)
 }
 

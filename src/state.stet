@@ -66,6 +66,26 @@ pub fn Ruling.verdict(self, printing_id: Str) -> Verdict {
 
 pub data Revision { ruling: Ruling, author_id: Text, at: Moment }
 
+pub data Choir { name: Name, printing_id: Text }
+pub data ChoirIndexes { name: store.Index<Text>, printing: store.Index<Text> }
+
+pub ChoirIndexes is store.Indexes<Text, Choir> {
+  fn add_keys(edit self, _id: Text, choir: Choir) {
+    @name.add_unique(unicode.name_key(choir.name))
+    @printing.add(choir.printing_id)
+  }
+}
+
+// The ids of a choir and of a user.
+pub type MemberKey = (Text, Text)
+
+pub data Conductor { since: Moment }
+pub data ConductorIndexes { user: store.Index<Text> }
+
+pub ConductorIndexes is store.Indexes<MemberKey, Conductor> {
+  fn add_keys(edit self, key: MemberKey, _conductor: Conductor) { @user.add(key.1) }
+}
+
 pub type State {
   // By user id. Show these to others, and not email addresses.
   pub names: store.Table<Text, UserName> = store.Table(),
@@ -73,6 +93,9 @@ pub type State {
   pub printings: store.Table<Text, Printing, store.InMemory, PrintingIndexes> = store.Table(),
   pub corrections: store.Table<Text, Correction, store.InMemory, CorrectionIndexes> = store.Table(),
   pub revisions: store.Table<(Text, Int), Revision> = store.Table(),  // by correction and number
+  pub choirs: store.Table<Text, Choir, store.InMemory, ChoirIndexes> = store.Table(),
+  pub conductors: store.Table<MemberKey, Conductor, store.InMemory, ConductorIndexes> =
+    store.Table(),
 }
 
 pub State is store.Tables
@@ -96,7 +119,7 @@ pub State is saved_state.Stored {
   // This runs after every change. If a rule is broken, nothing is saved. `stet prove` shows that no
   // mutation can break one that has a `proved require`.
   fn rules(before: State, after: State, edit tx: saved_state.Tx) {
-    State { names, songs, printings, corrections, revisions } = after
+    State { names, songs, printings, corrections, revisions, choirs, conductors } = after
     is_committee = tx.role >= Role.committee.rank()
 
     only_own_name = names.all_changes(before.names, (member_id, _, _) => member_id == tx.user_id)
@@ -118,11 +141,29 @@ pub State is saved_state.Stored {
       and revisions.all_old_rows(before.revisions, _ => false)
     kept_past = tx.keeps_rule("a correction never moves, and its past never changes", is_past_fixed)
     proved require kept_past
+
+    only_own_choirs = choirs.all_changes(before.choirs, (id, old_choir, new_choir) => {
+      old_choir is none or before.conducts(tx.user_id, id) or (new_choir is none and is_committee)
+    })
+
+    kept_choirs = tx.keeps_rule("only its conductors choose a choir's printing", only_own_choirs)
+    proved require kept_choirs
+
+    are_conductors_let_in = conductors.all_changes(
+      before.conductors,
+      ((choir_id, user_id), _, row) => {
+        if row is none { return is_committee or before.conducts(tx.user_id, choir_id) }
+        user_id == tx.user_id and not before.choirs.has(choir_id)
+      },
+    )
+
+    kept_conductors = tx.keeps_rule("nobody lets themselves into a choir", are_conductors_let_in)
+    proved require kept_conductors
   }
 
   // These say that rows agree with one another. A new release tests them on all the saved rows.
   fn invariants(before: State, after: State, edit checks: saved_state.Checks) {
-    State { songs, corrections, revisions, .. } = after
+    State { songs, printings, corrections, revisions, choirs, conductors, .. } = after
 
     are_corrections_whole = corrections.all_changes(before.corrections, (id, _, row) => {
       correction = row else return true
@@ -140,7 +181,31 @@ pub State is saved_state.Stored {
     are_songs_kept =
       songs.all_changes(before.songs, (id, _, _) => songs.has(id) or not after.needs_song(id))
     checks.guard_rule("a song that's needed isn't removed", are_songs_kept)
+
+    are_printings_kept = printings.all_changes(before.printings, (id, _, _) => {
+      printings.has(id) or not after.needs_printing(id)
+    })
+
+    checks.guard_rule("a printing that's needed isn't removed", are_printings_kept)
+
+    are_choirs_whole = choirs.all_changes(before.choirs, (id, _, _) => after.is_choir_whole(id))
+      and conductors.all_changes(before.conductors, (key, _, _) => after.is_choir_whole(key.0))
+    checks.guard_rule("a choir has a printing and a conductor, or else is gone", are_choirs_whole)
   }
 }
 
 pub fn State.needs_song(self, id: Str) -> Bool { @corrections.count_by(it => it.song, id) > 0 }
+
+pub fn State.needs_printing(self, id: Str) -> Bool { @choirs.count_by(it => it.printing, id) > 0 }
+
+pub fn State.conducts(self, user_id: Str, choir_id: Str) -> Bool {
+  // The rules and the code both call this, so only this claim would notice a mistake in it.
+  claim result == (@conductors.row((choir_id, user_id)) is not none)
+
+  @conductors.has((choir_id, user_id))
+}
+
+fn State.is_choir_whole(self, id: Str) -> Bool {
+  choir = @choirs.get(id) else return @conductors.count_under(id) == 0
+  @printings.has(choir.printing_id) and @conductors.count_under(id) > 0
+}

@@ -13,12 +13,21 @@ fn revision(reading: Reading) -> Revision {
   Revision { ruling: Ruling { reading, printed, note: "" }, author_id: "kai", at: Moment.epoch() }
 }
 
+const conductor = Conductor { since: Moment.epoch() }
+
+// Ann conducts Elva, which has the first printing.
 fn sample_state() -> State {
   var sample = State {}
   sample.songs.insert("koit", song)
   sample.songs.insert("unused", Song { ..song, title: "Unused" })
   sample.corrections.insert("sharp", correction("koit", 12))
   sample.revisions.insert(("sharp", 1), revision("F♯4"))
+  for id in ["first", "second"] {
+    sample.printings.insert(id, Printing { name: id, description: "" })
+  }
+
+  sample.choirs.insert("elva", Choir { name: "Elva", printing_id: "first" })
+  sample.conductors.insert(("elva", "ann"), conductor)
   sample
 }
 
@@ -68,4 +77,34 @@ test "a correction keeps its song, and its revisions are numbered from 1" {
   expect not is_allowed("kai", db => db.songs.remove("koit"))
   expect not is_allowed("kai", db => db.corrections.put("new", correction("koit", 13)))
   expect not is_allowed("kai", db => db.revisions.put(("sharp", 3), revision("G4")))
+}
+
+fn remove_elva(edit db: State) {
+  db.choirs.remove("elva")
+  db.conductors.remove(("elva", "ann"))
+}
+
+test "only its conductors choose a choir's printing, though the committee may remove the choir" {
+  (user, changed) = (each("ann", "bo", "kai"), Choir { name: "Elva", printing_id: "second" })
+  expect is_allowed(user, db => db.choirs.put("elva", changed)) == (user == "ann")
+  expect is_allowed(user, db => remove_elva(edit db)) == (user != "bo")
+}
+
+fn add_choir(edit db: State, conductor_id: Str) {
+  db.choirs.put("new", Choir { name: "New", printing_id: "first" })
+  db.conductors.put(("new", conductor_id), conductor)
+}
+
+test "nobody lets themselves into a choir" {
+  user = each("bo", "kai")
+  expect is_allowed(user, db => add_choir(edit db, user))
+  expect not is_allowed(user, db => add_choir(edit db, "ann"))
+  expect not is_allowed(user, db => db.conductors.put(("elva", user), conductor))
+}
+
+test "a choir keeps a printing and a conductor" {
+  expect not is_allowed("kai", db => db.printings.remove("first"))
+  expect not is_allowed("ann", db => db.conductors.remove(("elva", "ann")))
+  expect not is_allowed("ann", db => db.choirs.remove("elva"))
+  expect not is_allowed("ann", db => db.choirs.put("elva", Choir { name: "Elva", printing_id: "" }))
 }

@@ -1,0 +1,75 @@
+// The choirs, and the printing that each of them owns.
+import calls { Edit, Seen }
+import unicode
+import extra/text_order
+import server/backend { Tx, User }
+import ../share/typed { Name }
+import ./access
+import ./printings
+import ./state { Conductor, State }
+
+pub data ChoirDetails { name: Name, printing_id: Text }
+pub data Choir { key id: Text, details: ChoirDetails }
+
+pub fn shown(id: Str, saved: state.Choir) -> Choir {
+  Choir { id, details: ChoirDetails { name: saved.name, printing_id: saved.printing_id } }
+}
+
+pub data OwnChoir { key id: Text, name: Text, printing: Text }
+
+export query mine(user: User, db: State) -> List<OwnChoir> {
+  var own = access.own_choir_ids(db, user).map(id => {
+    saved = access.choir(db, user, id, :read)
+    OwnChoir { id, name: saved.name, printing: printings.find(db, saved.printing_id).details.name }
+  })
+
+  text_order.sort_by(edit own, choir => choir.name)
+  own
+}
+
+pub data Settings { choir: Choir, may_conduct: Bool }
+
+export query settings(user: User, db: State, id: Text) -> Settings {
+  Settings {
+    choir: shown(id, access.choir(db, user, id, :read)),
+    may_conduct: access.may(db, user, id, :conduct),
+  }
+}
+
+export mutation add(user: User, edit db: State, edit tx: Tx, details: ChoirDetails) -> Text {
+  id = tx.new_id()
+  check_details(db, id, details)
+  db.choirs.insert(id, state.Choir { name: details.name, printing_id: details.printing_id })
+  db.conductors.insert((copy id, user.id), Conductor { since: tx.now })
+  id
+}
+
+export mutation update(
+  user: User,
+  edit db: State,
+  id: Text,
+  change: Edit<ChoirDetails>,
+) -> ChoirDetails {
+  details = change.over(shown(id, access.choir(db, user, id, :conduct)).details)
+  check_details(db, id, details)
+  db.choirs.put(id, state.Choir { name: details.name, printing_id: details.printing_id })
+  details
+}
+
+export mutation remove(user: User, edit db: State, seen: Seen<Choir>) {
+  id = seen.value.id
+  seen.check_unchanged(shown(id, access.choir(db, user, id, :manage)))
+  db.choirs.remove(id)
+  for key in db.conductors.keys_in(:under(id)) { db.conductors.remove(key) }
+}
+
+fn check_details(db: State, id: Str, details: ChoirDetails) {
+  if not db.printings.has(details.printing_id) {
+    fail calls.invalid("Choose one of the listed printings.", field: "printing_id")
+  }
+
+  namesake = db.choirs.find(it => it.name, unicode.name_key(details.name))
+  if namesake is some((other_id, _)) and other_id != id {
+    fail calls.invalid("A choir with that name is already here.", field: "name")
+  }
+}
