@@ -2,8 +2,9 @@
 // take `Staff`, which only lets the committee and the admins in.
 import calls
 import server/backend { User }
+import server/private_rows { Private }
 import ./roles { Role }
-import ./state { Choir, State }
+import ./state { Books, Choir, State, Tick }
 
 pub fn is_on_committee(user: User) -> Bool { user.role >= Role.committee.rank() }
 
@@ -29,12 +30,14 @@ pub fn may(db: State, user: User, choir_id: Str, action: ChoirAction) -> Bool {
   choir_rules(action, db.conducts(user.id, choir_id), is_on_committee(user))
 }
 
+const not_your_list = "Only this choir's conductors can see its list."
+
 // Returns the choir if `user` may do `action` to it. Otherwise the page shows why they may not.
 pub fn choir(db: State, user: User, id: Str, action: ChoirAction) -> Choir {
   saved = db.choirs.get(id) else fail calls.not_found("That choir has been removed.")
   if not may(db, user, id, action) {
     fail calls.forbidden(match action {
-      :read => "Only this choir's conductors can see its list."
+      :read => not_your_list
       :conduct | :manage => "Only this choir's conductors can do that."
     })
   }
@@ -44,4 +47,26 @@ pub fn choir(db: State, user: User, id: Str, action: ChoirAction) -> Choir {
 
 pub fn own_choir_ids(db: State, user: User) -> List<Text> {
   db.conductors.all_with_key(it => it.user, user.id).keys().map(key => copy key.0)
+}
+
+// Looks inside a row that a choir owns.
+pub fn choir_row<T>(db: State, user: User, stored: Private<T>) -> read T? {
+  from stored
+
+  claim if result is not none {
+    db.conducts(user.id, stored.owner) or user.role >= Role.committee.rank()
+  }
+
+  if not may(db, user, stored.owner, :read) { return none }
+  stored.read(private_rows.read_as(stored.owner))
+}
+
+pub data SavedTick { id: Text, tick: Tick }
+
+// The tick that says what the books have at a place. It's none if there has never been one.
+pub fn latest_tick(db: State, user: User, books: Books, correction_id: Str) -> SavedTick? {
+  at_place = db.ticks.all().under((books.choir_id, books.printing_id, correction_id))
+  [(key, stored)] = at_place.reversed().limit(1).to_list() else return none
+  tick = choir_row(db, user, stored) else fail calls.forbidden(not_your_list)
+  SavedTick { id: key.3, tick }
 }

@@ -4,11 +4,14 @@ import server/scenarios { TestClient, anonymous }
 import server/two_worlds
 import ./account { joined, signed_in }
 import ./corrections
-import ./helpers { add_choir, open_festival }
+import ./helpers { add_choir, open_festival, open_rehearsal, place_in }
 import ./main { play }
 import ./people { invited }
-import ./rulings { Wording }
+import ./rulings { NewCorrection, PrintedAs, Wording }
 import ./printings
+import ./ticks
+import ./sheets
+import ./songs
 
 with scenarios
 
@@ -23,6 +26,7 @@ test "each route keeps conductors apart" {
     :shared("/_calls/songs/list"),
     :shared("/_calls/printings/list"),
     :shared_input("/_calls/*", "printing_id"),
+    :shared_input("/_calls/*", "correction_id"),
   ])
 }
 
@@ -37,6 +41,20 @@ test "only the committee can tell what someone's email address is" {
       outsiders: [bo, anonymous()],
       () => admin.post_call(Server.people.invite("Ann", "ann@example.com", :conductor)),
       () => admin.post_call(Server.people.invite("Ann", "amy@example.com", :conductor)),
+    )
+  })
+}
+
+test "another conductor can't tell what a choir has ticked" {
+  set_time_limit(5m)
+  two_worlds.run(play, worlds => {
+    (elva, (bo, _)) = (open_rehearsal(), invited("bo"))
+    _ = add_choir(bo, "Pärnu", elva.festival.first)
+    ticking = Server.ticks.tick(elva.first_line())
+    _ = worlds.secretly(
+      owner: elva.ann,
+      outsiders: [bo, anonymous()],
+      () => elva.ann.post_call(ticking),
     )
   })
 }
@@ -68,8 +86,9 @@ fn set_up_conductor(name: Str) -> Customer {
   ((clerk, _), (leaver, leaver_id)) =
     (invited("clerk-{name}", :committee), invited("left-{name}", :committee))
 
-  change_the_correction(admin)
-  set_up_choir(user, name)
+  printing_id = copy user.send(Server.printings.list())[0].id
+  set_up_correction(admin, printing_id, measure: name.size)
+  set_up_choir(user, printing_id, name)
   Customer {
     people: [user],
     staff: [copy admin, copy clerk],  // They may see every conductor's data.
@@ -80,8 +99,10 @@ fn set_up_conductor(name: Str) -> Customer {
 }
 
 // The test can't make these requests up, so it copies them from here.
-fn change_the_correction(committee: TestClient) {
-  id = copy committee.send(Server.corrections.list())[0].id
+fn set_up_correction(committee: TestClient, printing_id: Str, measure: Int) {
+  place = place_in(committee.send(Server.songs.list())[0].id, measure)
+  wording = Wording { reading: "G4", printed: [PrintedAs { printing_id, says: "F4" }] }
+  id = committee.send(Server.rulings.record(NewCorrection { place, wording }))
   saved = committee.send(Server.corrections.one(id)).wording
   _ = committee.send(Server.rulings.revise(id, Edit.of(saved, Wording { ..saved, note: "A note" })))
   for is_withdrawn in [true, false] {
@@ -91,7 +112,9 @@ fn change_the_correction(committee: TestClient) {
 }
 
 // A choir's name is public, so it leaves out the conductor's, which marks what's private to her.
-fn set_up_choir(conductor: TestClient, name: Str) {
-  printing_id = copy conductor.send(Server.printings.list())[0].id
-  _ = add_choir(conductor, "Choir {name.size}", printing_id)
+fn set_up_choir(conductor: TestClient, printing_id: Str, name: Str) {
+  id = add_choir(conductor, "Choir {name.size}", printing_id)
+  line = Seen.of(conductor.send(Server.sheets.of_choir(id)).lines[0].instruction)
+  conductor.send(Server.ticks.undo(conductor.send(Server.ticks.tick(line)) else panic("it's new")))
+  _ = conductor.send(Server.ticks.tick(line))
 }

@@ -61,6 +61,7 @@ export mutation remove(user: User, edit db: State, seen: Seen<Choir>) {
   seen.check_unchanged(shown(id, access.choir(db, user, id, :manage)))
   db.choirs.remove(id)
   for key in db.conductors.keys_in(:under(id)) { db.conductors.remove(key) }
+  for key in db.ticks.keys_in(:under(id)) { db.ticks.remove(key) }
 }
 
 fn check_details(db: State, id: Str, details: ChoirDetails) {

@@ -4,12 +4,14 @@ import test_tabs { BrowserTab, css }
 import server/scenarios { TestClient }
 import ../share/places { Aspect, Place, Voice }
 import ../share/readings { Reading }
-import ./account { signed_in }
+import ./account { joined, signed_in }
 import ./choirs { ChoirDetails }
 import ./printings { PrintingDetails }
 import ./rulings { NewCorrection, PrintedAs, Version, Wording }
 import ./songs { SongDetails }
+import ./ticks { Instruction, TickId }
 import ./corrections
+import ./sheets
 
 // The committee's client, and the ids of two songs and two printings.
 pub data Festival { committee: TestClient, koit: Text, tuljak: Text, first: Text, second: Text }
@@ -74,6 +76,40 @@ pub fn Festival.revise(self, id: Str, right: Str, first: Str, second: Str) {
 pub fn Festival.withdraw(self, id: Str) {
   seen = Seen.of(@committee.send(Server.corrections.one(id)).version)
   @committee.send(Server.rulings.set_withdrawn(seen, true))
+}
+
+// Ann conducts the choir Elva, which has the first printing and hasn't marked the F sharp yet.
+pub data Rehearsal { festival: Festival, ann: TestClient, id: Text, sharp: Text }
+
+pub fn open_rehearsal() -> Rehearsal {
+  (festival, ann) = (open_festival(), joined("ann"))
+  Rehearsal {
+    id: add_choir(ann, "Elva", festival.first),
+    sharp: festival.record_f_sharp(),
+    festival,
+    ann,
+  }
+}
+
+// The choir's list, as in "erase F♯4, write G4".
+pub fn Rehearsal.steps(self) -> List<Text> {
+  @ann.send(Server.sheets.of_choir(@id)).lines.map(line => {
+    var parts = List<Text>()
+    if line.step.erase is some(mark) { parts.push("erase {mark}") }
+    if line.step.write is some(mark) { parts.push("write {mark}") }
+    parts.join(", ")
+  })
+}
+
+pub fn Rehearsal.first_line(self) -> Seen<Instruction> {
+  Seen.of(@ann.send(Server.sheets.of_choir(@id)).lines[0].instruction)
+}
+
+pub fn Rehearsal.tick_first(self) -> TickId? { @ann.send(Server.ticks.tick(@first_line())) }
+
+pub fn Rehearsal.choose_printing(self, printing_id: Str) {
+  saved = @ann.send(Server.choirs.settings(@id)).choir.details
+  _ = @ann.send(Server.choirs.update(@id, Edit.of(saved, ChoirDetails { ..saved, printing_id })))
 }
 
 // What a column of the screen's table holds. The first is 1.

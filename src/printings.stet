@@ -14,6 +14,8 @@ pub fn find(db: State, id: Str) -> Printing {
   shown(id, db.printings.get(id) else fail calls.not_found("That printing has been removed."))
 }
 
+pub fn check_exists(db: State, id: Str) { _ = find(db, id) }
+
 pub fn by_name(db: State) -> List<Printing> {
   var printings = db.printings.all().map(row => shown(row.key(), row.value()))
   text_order.sort_by(edit printings, printing => printing.details.name)

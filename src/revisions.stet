@@ -33,6 +33,18 @@ fn latest_at(db: State, id: Str, place: Place) -> Latest {
 // Oldest first.
 pub fn all_of(db: State, id: Str) -> List<Revision> { db.revisions.all().under(id).values() }
 
+// The number and the time of the revision since which nothing has changed for this printing.
+pub fn first_with_same_verdict(db: State, correction: Latest, printing_id: Str) -> (Int, Moment) {
+  verdict = correction.revision.ruling.verdict(printing_id)
+  var number = correction.number, at = correction.revision.at
+  while db.revisions.get((correction.id, number - 1)) is some(earlier) {
+    if earlier.ruling.verdict(printing_id) != verdict { break }
+    (number, at) = (number - 1, earlier.at)
+  }
+
+  (number, at)
+}
+
 // Saving a form as it was adds nothing to the history.
 pub fn add(edit db: State, tx: Tx, id: Str, ruling: Ruling) {
   count = db.revisions.count_under(id)

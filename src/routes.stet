@@ -9,8 +9,10 @@ import ./people
 import ./printings
 import ./reset
 import ./rulings
+import ./sheets
 import ./songs
 import ./state { database }
+import ./ticks
 
 // To keep one user from filling the server, add `calls_per_tenant` (`stet doc OVERLOAD`).
 pub fn config() -> http.Config {
@@ -28,7 +30,9 @@ pub fn add(edit router: backend.Router) {
   printings.add_routes(edit router)
   reset.add_routes(edit router)
   rulings.add_routes(edit router)
+  sheets.add_routes(edit router)
   songs.add_routes(edit router)
+  ticks.add_routes(edit router)
   backend.add_sign_out(edit router, database)
   router.background(() => account_mail.send_codes(database))
   router.background(() => account_mail.send_links(database))

@@ -1,6 +1,7 @@
 // What the server saves, and the rules that every change has to follow.
 import unicode
 import server/members
+import server/private_rows { Private }
 import server/saved_state
 import server/store
 import ../share/places { Place }
@@ -86,6 +87,25 @@ pub ConductorIndexes is store.Indexes<MemberKey, Conductor> {
   fn add_keys(edit self, key: MemberKey, _conductor: Conductor) { @user.add(key.1) }
 }
 
+// One choir's copies of one printing. Pencil marks belong to these.
+pub data Books { choir_id: Text, printing_id: Text }
+
+// The ids of the choir, the printing, the correction and the tick. Later ticks sort last.
+pub type TickKey = (Text, Text, Text, Text)
+
+pub fn Books.key(self, correction_id: Str, tick_id: Str) -> TickKey {
+  (@choir_id, @printing_id, correction_id, tick_id)
+}
+
+// `pencil` is the mark that the singers were left with. It's none if they only erased one.
+pub data Tick { revision: Int, pencil: Text?, conductor_id: Text, at: Moment }
+
+pub data TickIndexes { printing: store.Index<Text> }
+
+pub TickIndexes is store.Indexes<TickKey, Private<Tick>> {
+  fn add_keys(edit self, key: TickKey, _tick: Private<Tick>) { @printing.add(key.1) }
+}
+
 pub type State {
   // By user id. Show these to others, and not email addresses.
   pub names: store.Table<Text, UserName> = store.Table(),
@@ -96,6 +116,9 @@ pub type State {
   pub choirs: store.Table<Text, Choir, store.InMemory, ChoirIndexes> = store.Table(),
   pub conductors: store.Table<MemberKey, Conductor, store.InMemory, ConductorIndexes> =
     store.Table(),
+
+  // Each is owned by its choir.
+  pub ticks: store.Table<TickKey, Private<Tick>, store.InMemory, TickIndexes> = store.Table(),
 }
 
 pub State is store.Tables
@@ -119,7 +142,7 @@ pub State is saved_state.Stored {
   // This runs after every change. If a rule is broken, nothing is saved. `stet prove` shows that no
   // mutation can break one that has a `proved require`.
   fn rules(before: State, after: State, edit tx: saved_state.Tx) {
-    State { names, songs, printings, corrections, revisions, choirs, conductors } = after
+    State { names, songs, printings, corrections, revisions, choirs, conductors, ticks } = after
     is_committee = tx.role >= Role.committee.rank()
 
     only_own_name = names.all_changes(before.names, (member_id, _, _) => member_id == tx.user_id)
@@ -159,11 +182,30 @@ pub State is saved_state.Stored {
 
     kept_conductors = tx.keeps_rule("nobody lets themselves into a choir", are_conductors_let_in)
     proved require kept_conductors
+
+    only_own_ticks = ticks.all_changes(before.ticks, (key, _, row) => {
+      before.conducts(tx.user_id, key.0) or (row is none and not choirs.has(key.0))
+    })
+
+    kept_own_ticks = tx.keeps_rule("conductors tick only for their own choir", only_own_ticks)
+    proved require kept_own_ticks
+
+    are_ticks_true = ticks.all_changes(before.ticks, (key, old_row, new_row) => {
+      stored = new_row else return true
+      tick = stored.read(private_rows.read_as(key.0)) else return false
+      shown = revisions.get((key.2, tick.revision)) else return false
+      old_row is none
+        and tick.conductor_id == tx.user_id
+        and tick.pencil == shown.ruling.verdict(key.1).pencil()
+    })
+
+    kept_true_ticks = tx.keeps_rule("a tick records what its revision asked for", are_ticks_true)
+    proved require kept_true_ticks
   }
 
   // These say that rows agree with one another. A new release tests them on all the saved rows.
   fn invariants(before: State, after: State, edit checks: saved_state.Checks) {
-    State { songs, printings, corrections, revisions, choirs, conductors, .. } = after
+    State { songs, printings, corrections, revisions, choirs, conductors, ticks, .. } = after
 
     are_corrections_whole = corrections.all_changes(before.corrections, (id, _, row) => {
       correction = row else return true
@@ -191,12 +233,20 @@ pub State is saved_state.Stored {
     are_choirs_whole = choirs.all_changes(before.choirs, (id, _, _) => after.is_choir_whole(id))
       and conductors.all_changes(before.conductors, (key, _, _) => after.is_choir_whole(key.0))
     checks.guard_rule("a choir has a printing and a conductor, or else is gone", are_choirs_whole)
+
+    have_books = ticks.all_changes(before.ticks, (key, _, row) => {
+      row is none or (choirs.has(key.0) and printings.has(key.1))
+    })
+
+    checks.guard_rule("a tick has a choir and a printing", have_books)
   }
 }
 
 pub fn State.needs_song(self, id: Str) -> Bool { @corrections.count_by(it => it.song, id) > 0 }
 
-pub fn State.needs_printing(self, id: Str) -> Bool { @choirs.count_by(it => it.printing, id) > 0 }
+pub fn State.needs_printing(self, id: Str) -> Bool {
+  @choirs.count_by(it => it.printing, id) > 0 or @ticks.count_by(it => it.printing, id) > 0
+}
 
 pub fn State.conducts(self, user_id: Str, choir_id: Str) -> Bool {
   // The rules and the code both call this, so only this claim would notice a mistake in it.
@@ -206,6 +256,7 @@ pub fn State.conducts(self, user_id: Str, choir_id: Str) -> Bool {
 }
 
 fn State.is_choir_whole(self, id: Str) -> Bool {
-  choir = @choirs.get(id) else return @conductors.count_under(id) == 0
+  choir =
+    @choirs.get(id) else return @conductors.count_under(id) == 0 and @ticks.count_under(id) == 0
   @printings.has(choir.printing_id) and @conductors.count_under(id) > 0
 }

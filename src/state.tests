@@ -28,6 +28,7 @@ fn sample_state() -> State {
 
   sample.choirs.insert("elva", Choir { name: "Elva", printing_id: "first" })
   sample.conductors.insert(("elva", "ann"), conductor)
+  put_tick(edit sample, "1", tick)
   sample
 }
 
@@ -82,6 +83,7 @@ test "a correction keeps its song, and its revisions are numbered from 1" {
 fn remove_elva(edit db: State) {
   db.choirs.remove("elva")
   db.conductors.remove(("elva", "ann"))
+  db.ticks.remove(("elva", "first", "sharp", "1"))
 }
 
 test "only its conductors choose a choir's printing, though the committee may remove the choir" {
@@ -107,4 +109,29 @@ test "a choir keeps a printing and a conductor" {
   expect not is_allowed("ann", db => db.conductors.remove(("elva", "ann")))
   expect not is_allowed("ann", db => db.choirs.remove("elva"))
   expect not is_allowed("ann", db => db.choirs.put("elva", Choir { name: "Elva", printing_id: "" }))
+}
+
+const tick = Tick { revision: 1, pencil: "F♯4", conductor_id: "ann", at: Moment.epoch() }
+
+fn put_tick(edit db: State, id: Str, new_tick: Tick, owner: Str = "elva") {
+  db.ticks.put(("elva", "first", "sharp", id), Private(owner, new_tick))
+}
+
+test "conductors tick only for their own choir" {
+  user = each("ann", "bo", "kai")
+  own_tick = Tick { ..tick, conductor_id: user }
+  expect is_allowed(user, db => put_tick(edit db, "2", own_tick)) == (user == "ann")
+  expect is_allowed(user, db => db.ticks.remove(("elva", "first", "sharp", "1"))) == (user == "ann")
+}
+
+test "a tick records what its revision asked for, and isn't changed afterward" {
+  wrong = each(
+    Tick { ..tick, pencil: "G4" },
+    Tick { ..tick, pencil: none },
+    Tick { ..tick, revision: 2 },
+    Tick { ..tick, conductor_id: "bo" },
+  )
+  expect not is_allowed("ann", db => put_tick(edit db, "2", wrong))
+  expect not is_allowed("ann", db => put_tick(edit db, "2", tick, owner: "another choir"))
+  expect not is_allowed("ann", db => put_tick(edit db, "1", Tick { ..tick, at: tick.at + 1s }))
 }

@@ -1,0 +1,161 @@
+import tasks
+import server/scenarios { anonymous, kill, start, wait }
+import ./account { joined }
+import ./helpers { open_rehearsal }
+import ./main { play }
+import ./sheets
+import ./choirs
+
+with scenarios
+
+test "a tick takes a correction off the list, and undoing it brings it back" {
+  play(() => {
+    elva = open_rehearsal()
+    expect elva.steps() == ["write F♯4"]
+    id = elva.tick_first() else panic("it's a new mark")
+    expect elva.steps().is_empty()
+    for _ in 0..2 { elva.ann.send(Server.ticks.undo(id)) }
+    expect elva.steps() == ["write F♯4"]
+  })
+}
+
+test "a tick from an old screen records the reading that was shown" {
+  play(() => {
+    elva = open_rehearsal()
+    shown = elva.first_line()
+    elva.festival.revise(elva.sharp, "G4", first: "F4", second: "F#4")
+    wait(3h)
+    _ = elva.ann.send(Server.ticks.tick(shown))
+    expect elva.steps() == ["erase F♯4, write G4"]
+  })
+}
+
+test "a tick for a correction that has since been withdrawn leaves a mark to erase" {
+  play(() => {
+    elva = open_rehearsal()
+    shown = elva.first_line()
+    elva.festival.withdraw(elva.sharp)
+    expect elva.steps().is_empty()
+    _ = elva.ann.send(Server.ticks.tick(shown))
+    expect elva.steps() == ["erase F♯4"]
+    _ = elva.tick_first()
+    expect elva.steps().is_empty()
+  })
+}
+
+test "an old screen's erasing counts too, if the committee has changed its mind back" {
+  play(() => {
+    elva = open_rehearsal()
+    _ = elva.tick_first()
+    elva.festival.revise(elva.sharp, "F4", first: "F4", second: "F#4")
+    erasing = elva.first_line()
+    elva.festival.revise(elva.sharp, "F#4", first: "F4", second: "F#4")
+    expect elva.steps().is_empty()
+    _ = elva.ann.send(Server.ticks.tick(erasing))
+    expect elva.steps() == ["write F♯4"]
+  })
+}
+
+test "only the latest tick at a place can be undone, which restores the mark before it" {
+  play(() => {
+    elva = open_rehearsal()
+    first = elva.tick_first() else panic("it's a new mark")
+    elva.festival.revise(elva.sharp, "G4", first: "F4", second: "F#4")
+    second = elva.tick_first() else panic("it's a new mark")
+    expect elva.ann.send(Server.ticks.undo(first)) fails e and e.message.contains("ticked again")
+    elva.ann.send(Server.ticks.undo(second))
+    expect elva.steps() == ["erase F♯4, write G4"]
+  })
+}
+
+test "marks stay with the books that were shown when the choir changes printing" {
+  play(() => {
+    elva = open_rehearsal()
+    elva.festival.revise(elva.sharp, "F#4", first: "F4", second: "E4")
+    shown = elva.first_line()
+    elva.choose_printing(elva.festival.second)
+    _ = elva.ann.send(Server.ticks.tick(shown))
+    expect elva.steps() == ["write F♯4"]
+
+    first_printing = Seen.of(elva.ann.send(Server.printings.list())[0])
+    expect elva.festival.committee.send(Server.printings.remove(first_printing)) fails e
+      and e.message.contains("in use")
+    elva.choose_printing(elva.festival.first)
+    expect elva.steps().is_empty()
+  })
+}
+
+test "nobody but its conductor ticks for a choir or undoes its ticks, not even an admin" {
+  play(() => {
+    (elva, bo) = (open_rehearsal(), joined("bo"))
+    bos_choir = helpers.add_choir(bo, "Pärnu", elva.festival.first)
+    ticking = Server.ticks.tick(elva.first_line())
+    id = elva.tick_first() else panic("it's a new mark")
+
+    for other in [copy bo, copy elva.festival.committee] {
+      expect other.send(ticking) fails e
+        and e.message == "Only this choir's conductors can do that."
+      expect other.send(Server.ticks.undo(id)) fails e and e.kind is :forbidden
+    }
+
+    expect anonymous().send(ticking) fails e and e.kind is :signed_out
+    expect bo.send(Server.sheets.of_choir(elva.id)) fails e and e.kind is :forbidden
+    expect bo.send(Server.sheets.of_choir(bos_choir)).lines.size == 1
+  })
+}
+
+test "a tick for something that was never shown is refused" {
+  play(() => {
+    elva = open_rehearsal()
+    real = elva.first_line().value
+    forged = each(
+      Instruction { ..real, revision: 2 },
+      Instruction { ..real, correction_id: "made up" },
+      Instruction { ..real, books: Books { ..real.books, printing_id: "made up" } },
+    )
+    expect elva.ann.send(Server.ticks.tick(Seen.of(forged))) fails e and e.kind is :not_found
+  })
+}
+
+test "three ticks and a change of mind at once leave one mark, which has to be replaced" {
+  play(() => {
+    simulate(only: [], () => {
+      elva = open_rehearsal()
+      ticking = Server.ticks.tick(elva.first_line())
+      are_new = tasks.map_index(4, i => {
+        if i != 1 { return elva.ann.send(ticking) is not none }
+        elva.festival.revise(elva.sharp, "G4", first: "F4", second: "F#4")
+        false
+      })
+
+      expect are_new.count(it => it) == 1
+      expect elva.steps() == ["erase F♯4, write G4"]
+    })
+  })
+}
+
+test "a tick is saved once, even if the server crashes or its disk fails" {
+  play(() => {
+    elva = open_rehearsal()
+    (ticking, retrying) =
+      (Server.ticks.tick(elva.first_line()), elva.ann.with_header("idempotency-key", "tick"))
+    _ = simulate(() => retrying.post_call(ticking))
+    id = retrying.send(ticking) else panic("a repeated call gets the first one's answer")
+    kill()
+    start([])
+    expect elva.steps().is_empty()
+    elva.ann.send(Server.ticks.undo(id))
+    expect elva.steps() == ["write F♯4"]
+  })
+}
+
+test "a choir's ticks go with it, and a late one is told why" {
+  play(() => {
+    elva = open_rehearsal()
+    ticking = Server.ticks.tick(elva.first_line())
+    _ = elva.ann.send(ticking)
+    seen = Seen.of(elva.ann.send(Server.choirs.settings(elva.id)).choir)
+    elva.festival.committee.send(Server.choirs.remove(seen))
+    expect elva.ann.send(ticking) fails e and e.message == "That choir has been removed."
+  })
+}
