@@ -33,3 +33,7 @@ dialog.roomy { width: 40rem }
 .fields { display: grid; grid-template-columns: repeat(auto-fit, minmax(8.5rem, 1fr)); gap: 1rem }
 .reading-field { display: grid; grid-template-columns: repeat(auto-fit, minmax(14rem, 1fr)); align-items: end; gap: .25rem 1rem }
 .reading-field > .row { min-height: 2.25rem }
+
+/* Paper */
+@media print { .screen-only { display: none !important } }
+@media screen { .print-only { display: none !important } }

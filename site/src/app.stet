@@ -11,6 +11,7 @@ import ./people_screen
 import ./record_screen
 import ./repertoire_screen
 import ./reset_screens
+import ./sheet_screen
 import ./welcome { Welcome }
 
 const config = site.Config {}

@@ -1,0 +1,74 @@
+// One place on a choir's list: what the books have, what to do about it, and the button to tick.
+import calls
+import icons { Icon }
+import locale
+import ../../share/places { Place }
+import ../../src/sheets { Line }
+import ./notation { ReadingView }
+import ./ticking { tick }
+
+pub view LineCard(line: Line, may_tick: Bool) {
+  live place = line.place
+  live label = "{line.song.details.title}, {@place.label()}"
+  live verb = if line.step.write is none { "Erased" } else { "Marked" }
+
+  // If the line changes while it's on the screen, the singers may have marked the earlier reading.
+  // So the next press is stopped once.
+  live decision = calls.deciding_on(line.instruction)
+
+  <li class="line card" class.erasing={line.step.erase is not none}>
+    <a class="where" href="/corrections/{line.instruction.correction_id}">
+      <span class="measure"><small>"m."</small>{@place.measure}</span>
+      <span><strong>{@place.voice.label}</strong><small>{@place.subject()}</small></span>
+    </a>
+    <div class="what">
+      <div class="change">
+        if line.step.erase is some(mark) {
+          <Side class="erase" caption="Erase" reading={mark} place={@place}/>
+        } else if line.verdict.printed is some(print) {
+          <Side caption="Printed" reading={print} place={@place}/>
+        }
+        <Icon name={icons.arrow_right}/>
+        if line.step.write is some(mark) {
+          <Side class="write" caption="Pencil in" reading={mark} place={@place}/>
+        } else if line.verdict.printed is some(print) {
+          <Side caption="Sing as printed" reading={print} place={@place}/>
+        } else {
+          <p class="side">"Sing as printed"</p>
+        }
+      </div>
+      <Reason line={line}/>
+    </div>
+    if may_tick {
+      <button
+        class="screen-only"
+        aria-label="{@verb} {@label}, {@place.aspect.name}"
+        on.click={await tick(@decision.seen, "{@verb} {@label}")}
+      >
+        <Icon name={icons.check}/>
+        {@verb}
+      </button>
+    }
+    <span class="box print-only"></span>
+  </li>
+}
+
+view Side(caption: Str, reading: Str, place: Place, ...div) {
+  <div class="side" ...>
+    <small>{caption}</small>
+    <ReadingView reading={reading} aspect={place.aspect} voice={place.voice}/>
+  </div>
+}
+
+view Reason(line: Line) {
+  live day = locale.moment_date(line.since, :month_and_day)
+
+  if line.verdict.right is none {
+    <p class="reason">"The committee withdrew this correction on {@day}."</p>
+  } else {
+    if line.step.erase is not none {
+      <p class="reason">"The committee revised this on {@day}."</p>
+    }
+    if not line.note.is_blank() { <p class="reason">{line.note}</p> }
+  }
+}

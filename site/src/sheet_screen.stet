@@ -1,0 +1,112 @@
+// A choir's list: what to erase and pencil in, song by song.
+import icons { Icon }
+import ../../share/places { Section }
+import ../../src/sheets { Line, Sheet }
+import ./layout { Shell }
+import ./line_card { LineCard }
+import ./ticked_list { TickedList }
+
+// `section` is kept in the address, so that a link or a printout can be for the altos alone.
+view SheetScreen(id: Text, edit section: Section? = none) at "/choirs/{id}" in Shell {
+  live sheet = await Server.sheets.of_choir(id)
+  live lines = lines_for(@sheet.lines, @section)
+
+  <title>{@sheet.choir}</title>
+  <header>
+    <hgroup>
+      <h1>{@sheet.choir}</h1>
+      <p>{@sheet.printing.details.name}</p>
+    </hgroup>
+    <div class="row screen-only">
+      <button class="ghost" on.click={Window.print()}><Icon name={icons.printer}/>"Print"</button>
+    </div>
+  </header>
+  if not @sheet.may_tick {
+    <p class="alert">"You're looking on as the committee. Only the choir's conductors can tick."</p>
+  }
+  <Summary sheet={@sheet}/>
+  if not @sheet.lines.is_empty() {
+    <SectionPicker lines={@sheet.lines} chosen={edit @section}/>
+    if @section is some(chosen) {
+      <p class="print-only">"For the {chosen.name} only."</p>
+      if @lines.is_empty() {
+        <p class="empty">"There's nothing for the {chosen.name} to mark."</p>
+      }
+    }
+  }
+  for song_lines in by_song(@lines) key song_lines[0].song.id {
+    <SongPart lines={song_lines} may_tick={@sheet.may_tick}/>
+  }
+  <TickedList ticked={@sheet.ticked} may_undo={@sheet.may_tick}/>
+}
+
+fn lines_for(lines: [Line], section: Section?) -> List<Line> {
+  chosen = section else return copy lines
+  lines.filter(line => line.place.voice.concerns(chosen))
+}
+
+// The server sends each song's lines together.
+fn by_song(lines: [Line]) -> List<List<Line>> {
+  var groups = List<List<Line>>()
+  for i, line in lines {
+    if lines.get(i - 1)?.song.id != line.song.id { groups.push([]) }
+    groups[groups.size - 1].push(line)
+  }
+
+  groups
+}
+
+view Summary(sheet: Sheet) {
+  live left = sheet.lines.size
+  live erasures = sheet.lines.count(line => line.step.erase is not none)
+  live done = sheet.ticked.count(ticked => not ticked.is_outdated)
+
+  <div class="summary card" class.finished={@left == 0 and sheet.unchecked == 0}>
+    if @left > 0 {
+      <h2>"{@left.with_noun("place", "places")} to mark"</h2>
+      <p class="muted">"{@done} of {@done + @left} done"</p>
+      <progress aria-label="Places done" value={@done} max={@done + @left}></progress>
+    } else if sheet.unchecked == 0 {
+      <h2><Icon name={icons.circle_check}/>"Your books have every correction"</h2>
+    } else {
+      <h2>"Nothing to mark for now"</h2>
+    }
+    if @erasures > 0 {
+      <p class="danger">
+        <Icon name={icons.eraser}/>
+        "Bring erasers: the committee has changed its mind at {@erasures.with_noun("place", "places")}."
+      </p>
+    }
+    if sheet.unchecked > 0 {
+      <p class="warning">
+        <Icon name={icons.search}/>
+        "The committee has yet to check {sheet.unchecked.with_noun("place", "places")} in this printing, so more may come."
+      </p>
+    }
+  </div>
+}
+
+view SectionPicker(lines: [Line], edit chosen: Section?) {
+  <div class="segmented screen-only" role="group" aria-label="Whose corrections to show">
+    <button aria-pressed={@chosen is none} on.click={@chosen = none}>"Everyone"</button>
+    for section in Section.all {
+      <button aria-pressed={@chosen == section} on.click={@chosen = section}>
+        "{section.label} "
+        <small>{lines_for(lines, section).size}</small>
+      </button>
+    }
+  </div>
+}
+
+view SongPart(lines: [Line], may_tick: Bool) {
+  song = lines.first()?.song.details else return
+
+  <div class="song">
+    <h2>{song.title} <small>{song.composer}</small></h2>
+    <ol class="lines">
+      for line in lines key line.instruction.correction_id {
+        <LineCard line={line} may_tick={may_tick}/>
+      }
+    </ol>
+  </div>
+}

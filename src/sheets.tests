@@ -1,0 +1,147 @@
+import test_tabs { BrowserTab, css }
+import server/scenarios { becomes_true, wait }
+import ./account { joined }
+import ./helpers { Rehearsal, open_rehearsal, place_in }
+import ./main { play }
+
+with scenarios, test_tabs
+
+const mark_the_sharp = "Marked Koit, m. 12, Alto, pitch"
+
+fn open_sheet(elva: Rehearsal) -> BrowserTab { elva.ann.open_tab("/choirs/{elva.id}") }
+
+// The captions and readings on every line, as in "Printed F4 Pencil in F♯4".
+fn changes(tab: BrowserTab) -> Text {
+  tab.texts(css(".lines .side > small, .lines .side .reading")).join(" ")
+}
+
+test "the list has just what's wrong in the choir's printing, by song and measure" {
+  play(() => {
+    elva = open_rehearsal()
+    (festival, koit) = (elva.festival, elva.festival.koit)
+    _ = festival.record(place_in(festival.tuljak, 2, :bass, :dynamics), "pp", "p", "pp")
+    _ = festival.record(place_in(koit, 9, :all_voices, :words), "koit", "kolt", "koit")
+    _ = festival.record(place_in(koit, 20), "A4", first: "A4", second: "B4")
+    _ = festival.record(place_in(koit, 21), "A4", first: "", second: "B4")
+
+    tab = open_sheet(elva)
+    expect tab.texts(css(".song h2")) == ["KoitMihkel Lüdig", "TuljakMiina Härma"]
+    expect tab.texts(css(".measure")) == ["m.9", "m.12", "m.2"]
+    expect changes(tab)
+      == "Printed kolt Pencil in koit Printed F4 Pencil in F♯4 Printed p Pencil in pp"
+    expect tab.is_visible("3 places to mark") and tab.is_visible("0 of 3 done")
+    expect tab.has_text(css(".summary"), "yet to check 1 place in this printing")
+
+    expect tab.texts(css(".segmented small")) == ["1", "2", "1", "2"]
+    tab.click("Basses 2")
+    tab.reload()
+    expect tab.texts(css(".measure")) == ["m.9", "m.2"]
+  })
+}
+
+test "a conductor ticks a line off, and can undo that at once or later" {
+  play(() => {
+    tab = open_sheet(open_rehearsal())
+    tab.click(mark_the_sharp)
+    expect changes(tab) == "" and tab.is_visible("Your books have every correction")
+    tab.click(css(".toast button", text: "Undo"))
+    expect changes(tab) == "Printed F4 Pencil in F♯4"
+
+    tab.click(mark_the_sharp)
+    tab.click("Ticked off (1)")
+    expect tab.texts(css(".ticked small")) == ["Pencilled “F♯4” · ann · Mar 1"]
+    tab.click("Undo Koit, m. 12, Alto, pitch")
+    expect tab.is_visible("1 place to mark")
+  })
+}
+
+test "a choir isn't told that its books are right while a place is unchecked" {
+  play(() => {
+    elva = open_rehearsal()
+    elva.festival.revise(elva.sharp, "F#4", first: "", second: "F4")
+    tab = open_sheet(elva)
+    expect tab.texts(css(".summary h2")) == ["Nothing to mark for now"] and changes(tab) == ""
+  })
+}
+
+test "each change of mind tells the choir what to erase" {
+  play(() => {
+    elva = open_rehearsal()
+    _ = elva.festival.record(place_in(elva.festival.koit, 30), "A4", first: "B4", second: "")
+    tab = open_sheet(elva)
+    tab.click(mark_the_sharp)
+    tab.click("Marked Koit, m. 30, Alto, pitch")
+    wait(48h)
+
+    elva.festival.revise(elva.sharp, "G4", first: "F4", second: "F#4")
+    expect becomes_true(5s, () => changes(tab) == "Erase F♯4 Pencil in G4")
+    expect tab.is_visible("1 of 2 done") and tab.is_visible("The committee revised this on Mar 3.")
+    expect tab.is_visible("Bring erasers: the committee has changed its mind at 1 place.")
+    wait(1s)
+    tab.click(mark_the_sharp)
+
+    elva.festival.withdraw(elva.sharp)
+    expect becomes_true(5s, () => changes(tab) == "Erase G4 Sing as printed F4")
+    wait(1s)
+    tab.click("Erased Koit, m. 12, Alto, pitch")
+    expect tab.is_visible("Your books have every correction")
+  })
+}
+
+test "a tick that's overtaken by a change of mind records what the screen showed" {
+  play(() => {
+    elva = open_rehearsal()
+    tab = open_sheet(elva)
+    tab.set_network(:late_request(5s))
+    tab.click(mark_the_sharp)
+    elva.festival.revise(elva.sharp, "G4", first: "F4", second: "F#4")
+    tab.set_network(:ok)
+    wait(20s)
+    expect changes(tab) == "Erase F♯4 Pencil in G4"
+  })
+}
+
+test "a line that changes on the screen stops the first press, unless it's for another printing" {
+  play(() => {
+    elva = open_rehearsal()
+    (tab, is_new_reading) = (open_sheet(elva), each(true, false))
+    elva.festival.revise(elva.sharp, if is_new_reading { "G4" } else { "F#4" }, "F4", second: "E4")
+    wait(3s)
+    tab.click(mark_the_sharp)
+    if is_new_reading {
+      expect tab.has_text(css("body"), "That line changed while it was on your screen")
+      expect elva.steps() == ["write G4"]
+      tab.click(mark_the_sharp)
+    }
+
+    expect elva.steps().is_empty()
+  })
+}
+
+test "a tick is saved once whatever the network does, and stays on the list if it can't be" {
+  play(() => {
+    elva = open_rehearsal()
+    tab = open_sheet(elva)
+    tab.set_network(:offline)
+    tab.click(mark_the_sharp)
+    wait(1m)
+    expect tab.is_visible("1 place to mark") and tab.has_text(css("body"), "can't be reached")
+
+    tab.set_network(each(:lost_request(1), :lost_reply(1), :repeat(5s)))
+    tab.click(mark_the_sharp)
+    wait(45s)
+    tab.click("Ticked off (1)")
+    tab.click("Undo Koit, m. 12, Alto, pitch")
+    expect elva.steps() == ["write F♯4"]
+  })
+}
+
+test "the committee can look at a choir's list but has no button, and a stranger is turned away" {
+  play(() => {
+    elva = open_rehearsal()
+    office = elva.festival.committee.open_tab("/choirs/{elva.id}")
+    expect changes(office) == "Printed F4 Pencil in F♯4" and office.count(css(".line button")) == 0
+    stranger = joined("bo").open_tab("/choirs/{elva.id}")
+    expect stranger.is_visible("Only this choir's conductors can see its list.")
+  })
+}
