@@ -4,14 +4,13 @@ import server/scenarios { TestClient, anonymous }
 import server/two_worlds
 import ./account { joined, signed_in }
 import ./corrections
-import ./helpers { add_choir, open_festival, open_rehearsal, place_in }
+import ./helpers { add_choir, open_festival, open_rehearsal }
 import ./main { play }
 import ./people { invited }
-import ./rulings { NewCorrection, PrintedAs, Wording }
+import ./rulings { Wording }
 import ./printings
-import ./ticks
-import ./sheets
-import ./songs
+import ./ticks { Instruction }
+import ./state { Books }
 
 with scenarios
 
@@ -86,9 +85,11 @@ fn set_up_conductor(name: Str) -> Customer {
   ((clerk, _), (leaver, leaver_id)) =
     (invited("clerk-{name}", :committee), invited("left-{name}", :committee))
 
-  printing_id = copy user.send(Server.printings.list())[0].id
-  set_up_correction(admin, printing_id, measure: name.size)
-  set_up_choir(user, printing_id, name)
+  // The test may have added more by now, but the oldest ids sort first.
+  printing_id = user.send(Server.printings.list()).map(it => copy it.id).sorted()[0]
+  correction_id = user.send(Server.corrections.list()).map(it => copy it.id).sorted()[0]
+  change_correction(admin, correction_id)
+  set_up_choir(user, name, printing_id, correction_id)
   Customer {
     people: [user],
     staff: [copy admin, copy clerk],  // They may see every conductor's data.
@@ -99,22 +100,20 @@ fn set_up_conductor(name: Str) -> Customer {
 }
 
 // The test can't make these requests up, so it copies them from here.
-fn set_up_correction(committee: TestClient, printing_id: Str, measure: Int) {
-  place = place_in(committee.send(Server.songs.list())[0].id, measure)
-  wording = Wording { reading: "G4", printed: [PrintedAs { printing_id, says: "F4" }] }
-  id = committee.send(Server.rulings.record(NewCorrection { place, wording }))
-  saved = committee.send(Server.corrections.one(id)).wording
-  _ = committee.send(Server.rulings.revise(id, Edit.of(saved, Wording { ..saved, note: "A note" })))
+fn change_correction(committee: TestClient, id: Str) {
   for is_withdrawn in [true, false] {
     seen = Seen.of(committee.send(Server.corrections.one(id)).version)
     committee.send(Server.rulings.set_withdrawn(seen, is_withdrawn))
   }
+
+  saved = committee.send(Server.corrections.one(id)).wording
+  _ = committee.send(Server.rulings.revise(id, Edit.of(saved, Wording { ..saved, note: "A note" })))
 }
 
 // A choir's name is public, so it leaves out the conductor's, which marks what's private to her.
-fn set_up_choir(conductor: TestClient, printing_id: Str, name: Str) {
-  id = add_choir(conductor, "Choir {name.size}", printing_id)
-  line = Seen.of(conductor.send(Server.sheets.of_choir(id)).lines[0].instruction)
-  conductor.send(Server.ticks.undo(conductor.send(Server.ticks.tick(line)) else panic("it's new")))
-  _ = conductor.send(Server.ticks.tick(line))
+fn set_up_choir(conductor: TestClient, name: Str, printing_id: Str, correction_id: Str) {
+  books = Books { choir_id: add_choir(conductor, "Choir {name.size}", printing_id), printing_id }
+  ticking = Server.ticks.tick(Seen.of(Instruction { books, correction_id, revision: 1 }))
+  conductor.send(Server.ticks.undo(conductor.send(ticking) else panic("it's a new mark")))
+  _ = conductor.send(ticking)
 }

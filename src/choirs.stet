@@ -6,7 +6,9 @@ import server/backend { Tx, User }
 import ../share/typed { Name }
 import ./access
 import ./printings
-import ./state { Conductor, State }
+import ./revisions
+import ./state { Books, Conductor, State }
+import ./tallies { Tally }
 
 pub data ChoirDetails { name: Name, printing_id: Text }
 pub data Choir { key id: Text, details: ChoirDetails }
@@ -15,12 +17,19 @@ pub fn shown(id: Str, saved: state.Choir) -> Choir {
   Choir { id, details: ChoirDetails { name: saved.name, printing_id: saved.printing_id } }
 }
 
-pub data OwnChoir { key id: Text, name: Text, printing: Text }
+pub data OwnChoir { key id: Text, name: Text, printing: Text, tally: Tally }
 
 export query mine(user: User, db: State) -> List<OwnChoir> {
+  corrections = revisions.all_latest(db)
   var own = access.own_choir_ids(db, user).map(id => {
     saved = access.choir(db, user, id, :read)
-    OwnChoir { id, name: saved.name, printing: printings.find(db, saved.printing_id).details.name }
+    books = Books { choir_id: id, printing_id: saved.printing_id }
+    OwnChoir {
+      id,
+      name: saved.name,
+      printing: printings.find(db, saved.printing_id).details.name,
+      tally: tallies.of_books(db, user, books, corrections),
+    }
   })
 
   text_order.sort_by(edit own, choir => choir.name)

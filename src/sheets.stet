@@ -8,6 +8,7 @@ import ./printings { Printing }
 import ./revisions { Latest }
 import ./songs { Song }
 import ./state { Books, State }
+import ./tallies { Tally }
 import ./ticks { Instruction, TickId }
 
 pub data Line {
@@ -37,7 +38,7 @@ pub data Sheet {
   may_tick: Bool,
   lines: List<Line> = [],  // by song, and then in score order
   ticked: List<Ticked> = [],
-  unchecked: Int = 0,
+  tally: Tally = Tally {},
 }
 
 export query of_choir(user: User, db: State, choir_id: Text) -> Sheet {
@@ -67,10 +68,8 @@ fn Sheet.add(
   correction: Latest,
   saved: SavedTick?,
 ) {
-  pencil = saved?.tick.pencil
-  if correction.revision.ruling.verdict(books.printing_id).is_unchecked(pencil) { @unchecked += 1 }
-
-  line = current_line(db, books, song, correction, pencil)
+  @tally.add(correction.revision.ruling.verdict(books.printing_id), saved?.tick)
+  line = current_line(db, books, song, correction, saved?.tick.pencil)
   if saved is some(SavedTick { id, tick }) {
     @ticked.push(Ticked {
       id: TickId { books, correction_id: correction.id, id },

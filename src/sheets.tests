@@ -43,7 +43,7 @@ test "a conductor ticks a line off, and can undo that at once or later" {
   play(() => {
     tab = open_sheet(open_rehearsal())
     tab.click(mark_the_sharp)
-    expect changes(tab) == "" and tab.is_visible("Your books have every correction")
+    expect changes(tab) == "" and tab.is_visible("The books have every correction")
     tab.click(css(".toast button", text: "Undo"))
     expect changes(tab) == "Printed F4 Pencil in F♯4"
 
@@ -60,7 +60,7 @@ test "a choir isn't told that its books are right while a place is unchecked" {
     elva = open_rehearsal()
     elva.festival.revise(elva.sharp, "F#4", first: "", second: "F4")
     tab = open_sheet(elva)
-    expect tab.texts(css(".summary h2")) == ["Nothing to mark for now"] and changes(tab) == ""
+    expect tab.texts(css(".summary strong")) == ["Nothing to mark for now"] and changes(tab) == ""
   })
 }
 
@@ -84,7 +84,7 @@ test "each change of mind tells the choir what to erase" {
     expect becomes_true(5s, () => changes(tab) == "Erase G4 Sing as printed F4")
     wait(1s)
     tab.click("Erased Koit, m. 12, Alto, pitch")
-    expect tab.is_visible("Your books have every correction")
+    expect tab.is_visible("The books have every correction")
   })
 }
 

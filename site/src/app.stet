@@ -3,10 +3,12 @@
 import calls { CallError }
 import site
 import ./account_screen
+import ./choir_settings_screen
 import ./correction_screen
 import ./corrections_screen
 import ./home_screen
 import ./layout { Layout }
+import ./new_choir_screen
 import ./people_screen
 import ./record_screen
 import ./repertoire_screen

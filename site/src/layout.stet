@@ -38,6 +38,10 @@ pub view Shell(children: view()) in Layout {
     <header>
       <a class="brand" href="/"><Icon name={icons.pencil_line}/>"Pencil Marks"</a>
       <nav>
+        <a href="/" aria-current={if @area is "" | "choirs" { "page" }}>
+          <Icon name={icons.book_open_check}/>
+          "My choirs"
+        </a>
         <a href="/corrections" aria-current={if @area == "corrections" { "page" }}>
           <Icon name={icons.list_music}/>
           "Corrections"

@@ -1,9 +1,3 @@
-.summary { display: grid; grid-template-columns: 1fr auto; align-items: baseline; gap: .6rem 1rem }
-.summary > :is(progress, .danger, .warning) { grid-column: 1 / -1; width: 100% }
-.summary > :is(h2, .danger, .warning) { display: flex; align-items: center; gap: .5rem }
-.summary :global(svg) { flex: none }
-.finished h2 { color: var(--success) }
-
 .segmented { justify-self: start; max-width: 100%; overflow-x: auto }
 .segmented small { color: var(--muted-foreground) }
 

@@ -1,9 +1,10 @@
 // A choir's list: what to erase and pencil in, song by song.
 import icons { Icon }
 import ../../share/places { Section }
-import ../../src/sheets { Line, Sheet }
+import ../../src/sheets { Line }
 import ./layout { Shell }
 import ./line_card { LineCard }
+import ./tally_view { TallyView }
 import ./ticked_list { TickedList }
 
 // `section` is kept in the address, so that a link or a printout can be for the altos alone.
@@ -19,12 +20,15 @@ view SheetScreen(id: Text, edit section: Section? = none) at "/choirs/{id}" in S
     </hgroup>
     <div class="row screen-only">
       <button class="ghost" on.click={Window.print()}><Icon name={icons.printer}/>"Print"</button>
+      <a class="button ghost" href="/choirs/{id}/settings">
+        <Icon name={icons.settings}/>"Settings"
+      </a>
     </div>
   </header>
   if not @sheet.may_tick {
     <p class="alert">"You're looking on as the committee. Only the choir's conductors can tick."</p>
   }
-  <Summary sheet={@sheet}/>
+  <div class="card"><TallyView tally={@sheet.tally}/></div>
   if not @sheet.lines.is_empty() {
     <SectionPicker lines={@sheet.lines} chosen={edit @section}/>
     if @section is some(chosen) {
@@ -54,36 +58,6 @@ fn by_song(lines: [Line]) -> List<List<Line>> {
   }
 
   groups
-}
-
-view Summary(sheet: Sheet) {
-  live left = sheet.lines.size
-  live erasures = sheet.lines.count(line => line.step.erase is not none)
-  live done = sheet.ticked.count(ticked => not ticked.is_outdated)
-
-  <div class="summary card" class.finished={@left == 0 and sheet.unchecked == 0}>
-    if @left > 0 {
-      <h2>"{@left.with_noun("place", "places")} to mark"</h2>
-      <p class="muted">"{@done} of {@done + @left} done"</p>
-      <progress aria-label="Places done" value={@done} max={@done + @left}></progress>
-    } else if sheet.unchecked == 0 {
-      <h2><Icon name={icons.circle_check}/>"Your books have every correction"</h2>
-    } else {
-      <h2>"Nothing to mark for now"</h2>
-    }
-    if @erasures > 0 {
-      <p class="danger">
-        <Icon name={icons.eraser}/>
-        "Bring erasers: the committee has changed its mind at {@erasures.with_noun("place", "places")}."
-      </p>
-    }
-    if sheet.unchecked > 0 {
-      <p class="warning">
-        <Icon name={icons.search}/>
-        "The committee has yet to check {sheet.unchecked.with_noun("place", "places")} in this printing, so more may come."
-      </p>
-    }
-  </div>
 }
 
 view SectionPicker(lines: [Line], edit chosen: Section?) {
