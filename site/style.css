@@ -5,6 +5,11 @@
 
 :root {
   --font-heading: "Iowan Old Style", "Palatino Linotype", Palatino, Georgia, "Liberation Serif", serif;
+  --font-size: .9375rem;
+
+  /* Yellow like the pencil, and pink like its eraser. */
+  --pencil: light-dark(#fdf3cf, #3b3416);
+  --eraser: light-dark(#fde8e6, #43211f);
 }
 
 .eyebrow { display: flex; align-items: center; gap: .5rem; color: var(--primary-text); font-weight: 600 }
@@ -16,6 +21,7 @@
   max-width: 62rem; min-height: 100dvh; margin-inline: auto; padding: 2rem 1.25rem;
 }
 .welcome h1 { font-size: clamp(2rem, 5vw, 3rem); line-height: 1.1 }
+.example .pencilled { padding: .5rem .9rem 0; border-radius: var(--radius); background: var(--pencil) }
 .sign-in { width: 100%; max-width: 24rem; margin-inline: auto }
 .signed-out { visibility: hidden }
 .sign-in-again { width: 26rem; border: 0; background: none; box-shadow: none }

@@ -116,3 +116,27 @@ pub fn Rehearsal.choose_printing(self, printing_id: Str) {
 pub fn column(tab: BrowserTab, number: Int) -> List<Text> {
   tab.texts(css("tbody tr > :nth-child({number})"))
 }
+
+// A fuller festival, for looking at the screens with `stet eval`.
+pub fn busy_rehearsal() -> Rehearsal {
+  elva = open_rehearsal()
+  (festival, koit, tuljak) = (elva.festival, elva.festival.koit, elva.festival.tuljak)
+  isamaa = add_song(festival.committee, "Mu isamaa on minu arm", "Gustav Ernesaks")
+  _ = elva.tick_first()
+  festival.revise(elva.sharp, "G4", first: "F4", second: "F#4")
+  _ = festival.record(place_in(koit, 4, :soprano_1, :dynamics), "mp", first: "mf", second: "mp")
+  _ = elva.tick_first()
+  _ = festival.record(place_in(koit, 27, :bass_2), "Bb2 A2 G2", first: "B2 A2 G2", second: "")
+  _ = festival.record(place_in(isamaa, 18, :all_voices, :words), "sull’ lau-lan", "sul lau-lan", "")
+  _ = festival.record(place_in(isamaa, 31, :tenor_1), "Eb4", first: "C3", second: "Eb4")
+  _ = festival.record(place_in(tuljak, 40, :soprano), "A5", first: "", second: "G5")
+  place = Place { ..place_in(tuljak, 112, :alto_2, :rhythm), detail: "beats 1–2" }
+  _ = festival.record(
+    place,
+    "dotted quarter, eighth",
+    first: "two quarters",
+    second: "two quarters",
+  )
+  _ = add_choir(elva.ann, "Tartu Ülikooli Akadeemiline Naiskoor", festival.second)
+  elva
+}

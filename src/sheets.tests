@@ -6,7 +6,7 @@ import ./main { play }
 
 with scenarios, test_tabs
 
-const mark_the_sharp = "Marked Koit, m. 12, Alto, pitch"
+const mark_the_sharp = "Tick off Koit, m. 12, Alto, pitch"
 
 fn open_sheet(elva: Rehearsal) -> BrowserTab { elva.ann.open_tab("/choirs/{elva.id}") }
 
@@ -25,7 +25,7 @@ test "the list has just what's wrong in the choir's printing, by song and measur
     _ = festival.record(place_in(koit, 21), "A4", first: "", second: "B4")
 
     tab = open_sheet(elva)
-    expect tab.texts(css(".song h2")) == ["KoitMihkel Lüdig", "TuljakMiina Härma"]
+    expect tab.texts(css(".song h2")) == ["Koit Mihkel Lüdig", "Tuljak Miina Härma"]
     expect tab.texts(css(".measure")) == ["m.9", "m.12", "m.2"]
     expect changes(tab)
       == "Printed kolt Pencil in koit Printed F4 Pencil in F♯4 Printed p Pencil in pp"
@@ -36,6 +36,15 @@ test "the list has just what's wrong in the choir's printing, by song and measur
     tab.click("Basses 2")
     tab.reload()
     expect tab.texts(css(".measure")) == ["m.9", "m.2"]
+  })
+}
+
+test "a natural sign is drawn where it cancels the print's sharp, or an earlier note's" {
+  play(() => {
+    elva = open_rehearsal()
+    elva.festival.revise(elva.sharp, "F4 G#4 G4 A4", first: "F#4 G#4 G#4 A4", second: "")
+    tab = open_sheet(elva)
+    expect tab.count(css(".write .natural")) == 2 and tab.count(css(".natural")) == 2
   })
 }
 
@@ -70,7 +79,7 @@ test "each change of mind tells the choir what to erase" {
     _ = elva.festival.record(place_in(elva.festival.koit, 30), "A4", first: "B4", second: "")
     tab = open_sheet(elva)
     tab.click(mark_the_sharp)
-    tab.click("Marked Koit, m. 30, Alto, pitch")
+    tab.click("Tick off Koit, m. 30, Alto, pitch")
     wait(48h)
 
     elva.festival.revise(elva.sharp, "G4", first: "F4", second: "F#4")
@@ -83,7 +92,7 @@ test "each change of mind tells the choir what to erase" {
     elva.festival.withdraw(elva.sharp)
     expect becomes_true(5s, () => changes(tab) == "Erase G4 Sing as printed F4")
     wait(1s)
-    tab.click("Erased Koit, m. 12, Alto, pitch")
+    tab.click("Tick off Koit, m. 12, Alto, pitch")
     expect tab.is_visible("The books have every correction")
   })
 }

@@ -42,10 +42,10 @@ view CorrectionScreen(id: Text) at "/corrections/{id}" in Shell {
 }
 
 view Ruling(correction: Correction) {
-  <div class="card ruling" class.withdrawn={correction.is_withdrawn}>
-    <h2>
-      {if correction.is_withdrawn { "Withdrawn reading" } else { "Right reading" }}
-    </h2>
+  <h2>
+    {if correction.is_withdrawn { "Withdrawn reading" } else { "Right reading" }}
+  </h2>
+  <div class="ruling" class.withdrawn={correction.is_withdrawn}>
     <ReadingView
       reading={correction.wording.reading}
       aspect={correction.place.aspect}
@@ -75,6 +75,7 @@ view Printings(correction: Correction) {
             <span class="badge danger">"Needs pencil"</span>
           }
         } else {
+          <span></span>
           <span class="badge warning">"Not checked"</span>
         }
       </li>

@@ -15,9 +15,8 @@
 .side { display: grid; padding: .4rem .7rem; border-radius: var(--radius) }
 .side > small { font-size: .72rem; font-weight: 600; letter-spacing: .05em; text-transform: uppercase; color: var(--muted-foreground) }
 
-/* Yellow like the pencil, and pink like its eraser. */
-.write { background: light-dark(#fdf3cf, #3b3416) }
-.erase { background: light-dark(#fde8e6, #43211f) }
+.write { background: var(--pencil) }
+.erase { background: var(--eraser) }
 .erase :global(.reading) { text-decoration: line-through 1px }
 
 .reason { margin-block-start: .3rem; padding-inline: .7rem; font-size: .875rem; color: var(--muted-foreground); overflow-wrap: anywhere }

@@ -30,7 +30,13 @@ pub view LineCard(line: Line, may_tick: Bool) {
         }
         <Icon name={icons.arrow_right}/>
         if line.step.write is some(mark) {
-          <Side class="write" caption="Pencil in" reading={mark} place={@place}/>
+          <Side
+            class="write"
+            caption="Pencil in"
+            reading={mark}
+            place={@place}
+            instead_of={line.verdict.printed else ""}
+          />
         } else if line.verdict.printed is some(print) {
           <Side caption="Sing as printed" reading={print} place={@place}/>
         } else {
@@ -42,21 +48,26 @@ pub view LineCard(line: Line, may_tick: Bool) {
     if may_tick {
       <button
         class="screen-only"
-        aria-label="{@verb} {@label}, {@place.aspect.name}"
+        aria-label="Tick off {@label}, {@place.aspect.name}"
         on.click={await tick(@decision.seen, "{@verb} {@label}")}
       >
-        <Icon name={icons.check}/>
-        {@verb}
+        <Icon name={icons.square}/>
+        "Tick off"
       </button>
     }
     <span class="box print-only"></span>
   </li>
 }
 
-view Side(caption: Str, reading: Str, place: Place, ...div) {
+view Side(caption: Str, reading: Str, place: Place, instead_of: Str = "", ...div) {
   <div class="side" ...>
     <small>{caption}</small>
-    <ReadingView reading={reading} aspect={place.aspect} voice={place.voice}/>
+    <ReadingView
+      reading={reading}
+      aspect={place.aspect}
+      voice={place.voice}
+      instead_of={instead_of}
+    />
   </div>
 }
 

@@ -2,13 +2,18 @@
 import ../../share/notes { Note }
 import ../../share/places { Aspect, Voice }
 
-pub view ReadingView(reading: Str, aspect: Aspect, voice: Voice) {
+// `instead_of` is the reading that this replaces, whose sharps and flats may have to be canceled.
+pub view ReadingView(reading: Str, aspect: Aspect, voice: Voice, instead_of: Str = "") {
   live pitches = if aspect is :pitch { notes.parse(reading) } else { none }
 
   <span class="notation">
     if @pitches is some(pitches) {
       if pitches.size <= most_drawn {
-        <Staff pitches={pitches} clef={clef_for(voice, pitches)}/>
+        <Staff
+          pitches={pitches}
+          clef={clef_for(voice, pitches)}
+          replaced={notes.parse(instead_of) else []}
+        />
       }
       <span>
         <span class="reading">{reading}</span>
@@ -48,7 +53,11 @@ fn ledger_lines(y: Int) -> List<Int> {
   lines
 }
 
-view Staff(pitches: [Note], clef: Clef) {
+fn needs_natural(note: Note, earlier: [Note]) -> Bool {
+  earlier.any(other => other.letter == note.letter and other.accidental is not :natural)
+}
+
+view Staff(pitches: [Note], clef: Clef, replaced: [Note]) {
   live ys = pitches.map(note => clef.y_of(note))
   live top = min(-12, (@ys.min() else 0) - 12)
   live height = max(54, (@ys.max() else 0) + 10) - @top
@@ -65,19 +74,26 @@ view Staff(pitches: [Note], clef: Clef) {
     for y in [0, 8, 16, 24, 32] { <line x1="0" x2={@width} y1={y} y2={y}/> }
     <ClefSign clef={clef}/>
     for i, note in pitches key i {
-      <NoteHead note={note} x={56 + 30 * i} y={clef.y_of(note)}/>
+      <NoteHead
+        note={note}
+        x={56 + 30 * i}
+        y={clef.y_of(note)}
+        cancels={needs_natural(note, replaced + pitches[..i])}
+      />
     }
   </svg>
 }
 
-view NoteHead(note: Note, x: Int, y: Int) {
+view NoteHead(note: Note, x: Int, y: Int, cancels: Bool) {
   for line in ledger_lines(y) {
     <line class="ledger" x1={x - 9} x2={x + 9} y1={line} y2={line}/>
   }
   match note.accidental {
     :sharp => <path class="sharp" d="M{x - 16} {y - 9}v20m4 -21v20m-7 -12l10 -3m-10 10l10 -3"/>
     :flat => <path class="flat" d="M{x - 17} {y - 14}v19c9 -5 7 -12 0 -7"/>
-    :natural => {}
+    :natural => if cancels {
+      <path class="natural" d="M{x - 16} {y - 10}v15l5 -2m-5 -5l5 -2v15"/>
+    }
   }
   <ellipse cx={x} cy={y} rx="5.4" ry="3.8" transform="rotate(-20 {x} {y})"/>
 }

@@ -9,7 +9,7 @@ pub view SignInForm() {
 
   <div class="card stack sign-in">
     <h2>
-      {if @is_joining { "Join as a conductor" } else { "Welcome back" }}
+      {if @is_joining { "Join as a conductor" } else { "Welcome" }}
     </h2>
     if @is_joining {
       <JoinForm/>
