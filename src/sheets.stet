@@ -5,6 +5,7 @@ import ./access { SavedTick }
 import ./account
 import ./pencil { Step, Verdict }
 import ./printings { Printing }
+import ./replaced { Replaced }
 import ./revisions { Latest }
 import ./songs { Song }
 import ./state { Books, State }
@@ -38,6 +39,7 @@ pub data Sheet {
   may_tick: Bool,
   lines: List<Line> = [],  // by song, and then in score order
   ticked: List<Ticked> = [],
+  replaced: List<Replaced> = [],
   tally: Tally = Tally {},
 }
 
@@ -69,6 +71,7 @@ fn Sheet.add(
   saved: SavedTick?,
 ) {
   @tally.add(correction.revision.ruling.verdict(books.printing_id), saved?.tick)
+  @replaced.append(replaced.at(db, books, song.details.title, correction, saved?.tick))
   line = current_line(db, books, song, correction, saved?.tick.pencil)
   if saved is some(SavedTick { id, tick }) {
     @ticked.push(Ticked {

@@ -4,6 +4,7 @@ import ../../share/places { Section }
 import ../../src/sheets { Line }
 import ./layout { Shell }
 import ./line_card { LineCard }
+import ./replaced_list { ReplacedList }
 import ./tally_view { TallyView }
 import ./ticked_list { TickedList }
 
@@ -42,6 +43,7 @@ view SheetScreen(id: Text, edit section: Section? = none) at "/choirs/{id}" in S
     <SongPart lines={song_lines} may_tick={@sheet.may_tick}/>
   }
   <TickedList ticked={@sheet.ticked} may_undo={@sheet.may_tick}/>
+  if @sheet.may_tick { <ReplacedList replaced={@sheet.replaced}/> }
 }
 
 fn lines_for(lines: [Line], section: Section?) -> List<Line> {

@@ -7,7 +7,7 @@ pub fn tick(seen: Seen<Instruction>, confirmation: Text) {
   saved = await Server.ticks.tick(seen) catch refusal {
     if refusal.code != "changed_elsewhere" { fail refusal }
     fail calls.invalid(
-      "That line changed while it was on your screen, so it wasn't ticked. Check what your singers wrote, and press again."
+      "That line changed while it was on your screen, so it wasn't ticked. Press again once your singers have what it says now."
     )
   }
 

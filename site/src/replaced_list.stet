@@ -1,0 +1,43 @@
+// Lets a conductor who rehearsed from a printout record what it said.
+import calls { Seen }
+import locale
+import ../../src/replaced { Replaced }
+import ./ticking { tick }
+
+pub view ReplacedList(replaced: [Replaced]) {
+  if replaced.is_empty() { return }
+
+  <details class="screen-only">
+    <summary>"Did you mark from an older list?"</summary>
+    <p class="muted">
+      "The committee has replaced these. If your singers had already followed one, say so, and your list will show how to put it right."
+    </p>
+    <ul class="list replaced">
+      for row in replaced key "{row.instruction.correction_id} {row.instruction.revision}" {
+        <ReplacedRow replaced={row}/>
+      }
+    </ul>
+  </details>
+}
+
+view ReplacedRow(replaced: Replaced) {
+  live label = "{replaced.song}, {replaced.place.label()}"
+  live deed = match replaced.step.write {
+    some(mark) => "pencilled in “{mark}”"
+    none => "erased our mark"
+  }
+
+  <li>
+    <div>
+      <a href="/corrections/{replaced.instruction.correction_id}">{@label}</a>
+      <small>"Replaced {locale.date_time(replaced.until)}"</small>
+    </div>
+    <button
+      class="small"
+      aria-label="We {@deed} at {@label}"
+      on.click={await tick(Seen.of(replaced.instruction), "Recorded for {@label}")}
+    >
+      "We {@deed}"
+    </button>
+  </li>
+}
