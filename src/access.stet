@@ -4,9 +4,11 @@ import calls
 import server/backend { User }
 import server/private_rows { Private }
 import ./roles { Role }
-import ./state { Books, Choir, State, Tick }
+import ./state { Answer, Books, Choir, Report, State, Tick }
 
 pub fn is_on_committee(user: User) -> Bool { user.role >= Role.committee.rank() }
+
+// ## Choirs
 
 pub type ChoirAction =
   | read     // See its list and its conductors.
@@ -69,4 +71,47 @@ pub fn latest_tick(db: State, user: User, books: Books, correction_id: Str) -> S
   [(key, stored)] = at_place.reversed().limit(1).to_list() else return none
   tick = choir_row(db, user, stored) else fail calls.forbidden(not_your_list)
   SavedTick { id: key.3, tick }
+}
+
+// ## Reports
+
+// Looks inside a row that a person owns.
+pub fn personal_row<T>(user: User, stored: Private<T>) -> read T? {
+  from stored
+
+  claim if result is not none {
+    stored.owner == user.id or user.role >= Role.committee.rank()
+  }
+
+  if stored.owner != user.id and not is_on_committee(user) { return none }
+  stored.read(private_rows.read_as(stored.owner))
+}
+
+// Oldest first.
+pub fn report_ids(db: State, user: User) -> List<Text> {
+  if is_on_committee(user) { return db.reports.all().keys() }
+  db.reports.all_with_key(it => it.sender, user.id).keys()
+}
+
+// Returns the report with its sender's id. A stranger can't tell whether it exists.
+pub fn report(db: State, user: User, id: Str) -> (Text, Report) {
+  if db.reports.get(id) is some(stored) and personal_row(user, stored) is some(saved) {
+    return (copy stored.owner, copy saved)
+  }
+
+  fail calls.not_found("There's no such report. Its sender may have taken it back.")
+}
+
+pub fn answer(db: State, user: User, report_id: Str) -> Answer? {
+  stored = try db.answers.get(report_id)
+  copy personal_row(user, stored)
+}
+
+pub fn take_back_refusal(db: State, user: User, report_id: Str) -> Str? {
+  if db.reports.get(report_id)?.owner != user.id {
+    return "Only its sender can take a report back."
+  }
+
+  if db.answers.has(report_id) { return "The committee has already answered this report." }
+  none
 }

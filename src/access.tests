@@ -4,9 +4,10 @@ import server/scenarios { TestClient, anonymous }
 import server/two_worlds
 import ./account { joined, signed_in }
 import ./corrections
-import ./helpers { add_choir, open_festival, open_rehearsal }
+import ./helpers { add_choir, open_festival, open_rehearsal, place_in }
 import ./main { play }
 import ./people { invited }
+import ./reports { Mistake }
 import ./rulings { Wording }
 import ./printings
 import ./ticks { Instruction }
@@ -26,6 +27,7 @@ test "each route keeps conductors apart" {
     :shared("/_calls/printings/list"),
     :shared_input("/_calls/*", "printing_id"),
     :shared_input("/_calls/*", "correction_id"),
+    :shared_input("/_calls/*", "song_id"),
   ])
 }
 
@@ -58,6 +60,22 @@ test "another conductor can't tell what a choir has ticked" {
   })
 }
 
+test "another conductor can't tell that a mistake has been reported" {
+  set_time_limit(5m)
+  two_worlds.run(play, worlds => {
+    (festival, ann, (bo, _)) = (open_festival(), joined("ann"), invited("bo"))
+    place = place_in(festival.koit, 1)
+    sending = Server.reports.send(Mistake {
+      place,
+      printing_id: festival.first,
+      says: "F4",
+      should_be: none,
+    })
+
+    _ = worlds.secretly(owner: ann, outsiders: [bo, anonymous()], () => ann.post_call(sending))
+  })
+}
+
 fn play_with_a_correction(scene: fn()) {
   play(() => {
     _ = open_festival().record_f_sharp()
@@ -72,6 +90,7 @@ const only_for_admins = """
   """
 
 const only_for_the_committee: List<Text> = [
+  "/_calls/answers/*",
   "/_calls/people/*",
   "/_calls/rulings/*",
   "/_calls/songs/* except /_calls/songs/list",

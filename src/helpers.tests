@@ -7,6 +7,7 @@ import ../share/readings { Reading }
 import ./account { joined, signed_in }
 import ./choirs { ChoirDetails }
 import ./printings { PrintingDetails }
+import ./reports { Mistake }
 import ./rulings { NewCorrection, PrintedAs, Version, Wording }
 import ./songs { SongDetails }
 import ./ticks { Instruction, TickId }
@@ -76,6 +77,17 @@ pub fn Festival.revise(self, id: Str, right: Str, first: Str, second: Str) {
 pub fn Festival.withdraw(self, id: Str) {
   seen = Seen.of(@committee.send(Server.corrections.one(id)).version)
   @committee.send(Server.rulings.set_withdrawn(seen, true))
+}
+
+// Reports that the first printing of Koit lacks a sharp in the altos' part.
+pub fn Festival.report(self, sender: TestClient, measure: Int) -> Text {
+  place = place_in(@koit, measure)
+  sender.send(Server.reports.send(Mistake {
+    place,
+    printing_id: @first,
+    says: "f1",
+    should_be: "fis1",
+  }))
 }
 
 // Ann conducts the choir Elva, which has the first printing and hasn't marked the F sharp yet.

@@ -3,10 +3,12 @@ import server/backend
 import server/http
 import ./account
 import ./account_mail
+import ./answers
 import ./choirs
 import ./corrections
 import ./people
 import ./printings
+import ./reports
 import ./reset
 import ./rulings
 import ./sheets
@@ -24,10 +26,12 @@ pub fn config() -> http.Config {
 // A file's add_routes serves its queries and mutations.
 pub fn add(edit router: backend.Router) {
   account.add_routes(edit router)
+  answers.add_routes(edit router)
   choirs.add_routes(edit router)
   corrections.add_routes(edit router)
   people.add_routes(edit router)
   printings.add_routes(edit router)
+  reports.add_routes(edit router)
   reset.add_routes(edit router)
   rulings.add_routes(edit router)
   sheets.add_routes(edit router)

@@ -47,7 +47,7 @@ export mutation remove(_: Staff, edit db: State, seen: Seen<Song>) {
   id = seen.value.id
   seen.check_unchanged(find(db, id))
   if db.needs_song(id) {
-    fail calls.invalid("That song has corrections, so it has to stay.")
+    fail calls.invalid("That song has corrections or reports, so it has to stay.")
   }
 
   db.songs.remove(id)

@@ -106,6 +106,33 @@ pub TickIndexes is store.Indexes<TickKey, Private<Tick>> {
   fn add_keys(edit self, key: TickKey, _tick: Private<Tick>) { @printing.add(key.1) }
 }
 
+pub data Report {
+  place: Place,
+  printing_id: Text,
+  says: Reading,
+  should_be: Reading?,
+  comment: Remark,
+  at: Moment,
+}
+
+pub data ReportIndexes {
+  sender: store.Index<Text>,
+  song: store.Index<Text>,
+  printing: store.Index<Text>,
+}
+
+pub ReportIndexes is store.Indexes<Text, Private<Report>> {
+  fn add_keys(edit self, _id: Text, stored: Private<Report>) {
+    report = stored.read_for_index(@song)
+    @sender.add(stored.owner)
+    @song.add(report.place.song_id)
+    @printing.add(report.printing_id)
+  }
+}
+
+// `correction_id` is none if the report was declined.
+pub data Answer { correction_id: Text?, reply: Remark, author_id: Text, at: Moment }
+
 pub type State {
   // By user id. Show these to others, and not email addresses.
   pub names: store.Table<Text, UserName> = store.Table(),
@@ -119,6 +146,10 @@ pub type State {
 
   // Each is owned by its choir.
   pub ticks: store.Table<TickKey, Private<Tick>, store.InMemory, TickIndexes> = store.Table(),
+
+  // A report and its answer have the same id, and are owned by whoever sent the report.
+  pub reports: store.Table<Text, Private<Report>, store.InMemory, ReportIndexes> = store.Table(),
+  pub answers: store.Table<Text, Private<Answer>> = store.Table(),
 }
 
 pub State is store.Tables
@@ -142,7 +173,19 @@ pub State is saved_state.Stored {
   // This runs after every change. If a rule is broken, nothing is saved. `stet prove` shows that no
   // mutation can break one that has a `proved require`.
   fn rules(before: State, after: State, edit tx: saved_state.Tx) {
-    State { names, songs, printings, corrections, revisions, choirs, conductors, ticks } = after
+    State {
+      names,
+      songs,
+      printings,
+      corrections,
+      revisions,
+      choirs,
+      conductors,
+      ticks,
+      reports,
+      answers,
+    } = after
+
     is_committee = tx.role >= Role.committee.rank()
 
     only_own_name = names.all_changes(before.names, (member_id, _, _) => member_id == tx.user_id)
@@ -201,11 +244,37 @@ pub State is saved_state.Stored {
 
     kept_true_ticks = tx.keeps_rule("a tick records what its revision asked for", are_ticks_true)
     proved require kept_true_ticks
+
+    only_own_reports = reports.all_changes(before.reports, (_, old_row, new_row) => {
+      match (old_row, new_row) {
+        (none, some(row)) | (some(row), none) => row.owner == tx.user_id
+        else => false
+      }
+    })
+
+    kept_reports = tx.keeps_rule("a report is its sender's own words", only_own_reports)
+    proved require kept_reports
+
+    is_first_answer =
+      answers.all_changes(before.answers, (_, old_row, _) => is_committee and old_row is none)
+    kept_answers = tx.keeps_rule("only the committee answers a report, once", is_first_answer)
+    proved require kept_answers
   }
 
   // These say that rows agree with one another. A new release tests them on all the saved rows.
   fn invariants(before: State, after: State, edit checks: saved_state.Checks) {
-    State { songs, printings, corrections, revisions, choirs, conductors, ticks, .. } = after
+    State {
+      songs,
+      printings,
+      corrections,
+      revisions,
+      choirs,
+      conductors,
+      ticks,
+      reports,
+      answers,
+      ..,
+    } = after
 
     are_corrections_whole = corrections.all_changes(before.corrections, (id, _, row) => {
       correction = row else return true
@@ -239,13 +308,27 @@ pub State is saved_state.Stored {
     })
 
     checks.guard_rule("a tick has a choir and a printing", have_books)
+
+    have_reports = answers.all_changes(
+      before.answers,
+      (id, _, row) => row?.owner == reports.get(id)?.owner,
+    )
+      and reports.all_changes(
+        before.reports,
+        (id, _, row) => row is not none or not answers.has(id),
+      )
+    checks.guard_rule("an answer has a report, and is for its sender", have_reports)
   }
 }
 
-pub fn State.needs_song(self, id: Str) -> Bool { @corrections.count_by(it => it.song, id) > 0 }
+pub fn State.needs_song(self, id: Str) -> Bool {
+  @corrections.count_by(it => it.song, id) > 0 or @reports.count_by(it => it.song, id) > 0
+}
 
 pub fn State.needs_printing(self, id: Str) -> Bool {
-  @choirs.count_by(it => it.printing, id) > 0 or @ticks.count_by(it => it.printing, id) > 0
+  @choirs.count_by(it => it.printing, id) > 0
+    or @ticks.count_by(it => it.printing, id) > 0
+    or @reports.count_by(it => it.printing, id) > 0
 }
 
 pub fn State.conducts(self, user_id: Str, choir_id: Str) -> Bool {

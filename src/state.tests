@@ -29,6 +29,8 @@ fn sample_state() -> State {
   sample.choirs.insert("elva", Choir { name: "Elva", printing_id: "first" })
   sample.conductors.insert(("elva", "ann"), conductor)
   put_tick(edit sample, "1", tick)
+  for id in ["waiting", "answered"] { put_report(edit sample, id, "ann", "F4") }
+  put_answer(edit sample, "answered", "ann", "No")
   sample
 }
 
@@ -134,4 +136,31 @@ test "a tick records what its revision asked for, and isn't changed afterward" {
   expect not is_allowed("ann", db => put_tick(edit db, "2", wrong))
   expect not is_allowed("ann", db => put_tick(edit db, "2", tick, owner: "another choir"))
   expect not is_allowed("ann", db => put_tick(edit db, "1", Tick { ..tick, at: tick.at + 1s }))
+}
+
+fn put_report(edit db: State, id: Str, sender_id: Str, says: Reading) {
+  (place, at) = (correction("koit", 1).place, Moment.epoch())
+  report = Report { place, printing_id: "first", says, should_be: none, comment: "", at }
+  db.reports.put(id, Private(sender_id, report))
+}
+
+fn put_answer(edit db: State, id: Str, sender_id: Str, reply: Remark) {
+  answer = Answer { correction_id: none, reply, author_id: "kai", at: Moment.epoch() }
+  db.answers.put(id, Private(sender_id, answer))
+}
+
+test "a report is its sender's own words" {
+  user = each("ann", "bo", "kai")
+  expect is_allowed(user, db => put_report(edit db, "new", "ann", "G4")) == (user == "ann")
+  expect is_allowed(user, db => db.reports.remove("waiting")) == (user == "ann")
+  expect not is_allowed(user, db => put_report(edit db, "waiting", user, "G4"))
+  expect not is_allowed(user, db => db.reports.remove("answered"))
+}
+
+test "only the committee answers a report, once, and for its sender" {
+  user = each("ann", "kai")
+  expect is_allowed(user, db => put_answer(edit db, "waiting", "ann", "No")) == (user == "kai")
+  expect not is_allowed(user, db => put_answer(edit db, "answered", "ann", "Yes"))
+  expect not is_allowed(user, db => put_answer(edit db, "waiting", "bo", "No"))
+  expect not is_allowed(user, db => put_answer(edit db, "missing", "ann", "No"))
 }
