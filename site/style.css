@@ -35,6 +35,8 @@ fieldset[name=code] { display: contents }
 
 /* Forms */
 .form-width { width: 100%; max-width: 44rem }
+.known { display: block }
+.known p { margin: 0 }
 dialog.roomy { width: 40rem }
 .fields { display: grid; grid-template-columns: repeat(auto-fit, minmax(8.5rem, 1fr)); gap: 1rem }
 .reading-field { display: grid; grid-template-columns: repeat(auto-fit, minmax(14rem, 1fr)); align-items: end; gap: .25rem 1rem }

@@ -38,6 +38,13 @@ export query list(_: User, db: State) -> List<Listed> {
   })
 }
 
+// What's been recorded in one measure, so that nobody reports or records it a second time.
+export query in_measure(_: User, db: State, song_id: Text, measure: Int) -> List<Listed> {
+  song = songs.find(db, song_id)
+  found = revisions.latest_in(db, song_id).filter(latest => latest.place.measure == measure)
+  found.map(latest => listed(song, printings.by_name(db), latest))
+}
+
 fn listed(song: Song, all_printings: [Printing], latest: Latest) -> Listed {
   (place, ruling) = (latest.place, latest.revision.ruling)
   wrong = all_printings.filter(printing => ruling.verdict(printing.id).step(none) is not none)

@@ -37,11 +37,12 @@ pub data Report {
   printing: Text,
   sender: Text,
   at: Moment,
+  outcome: Outcome,
   answer: Answer?,
   may_take_back: Bool,
 }
 
-pub fn outcome_of(answer: Answer?) -> Outcome {
+fn outcome_of(answer: Answer?) -> Outcome {
   given = answer else return :waiting
   if given.correction_id is none { :declined } else { :accepted }
 }
@@ -66,6 +67,7 @@ fn shown(db: State, user: User, id: Str) -> Report {
     sender: account.name_of(db, sender_id),
     at,
     may_take_back: access.take_back_refusal(db, user, id) is none,
+    outcome: outcome_of(answer),
     answer,
   }
 }
@@ -101,7 +103,7 @@ fn listed(report: Report) -> ListedReport {
     printing: report.printing,
     sender: report.sender,
     sent: report.at,
-    outcome: outcome_of(report.answer),
+    outcome: report.outcome,
   }
 }
 

@@ -1,8 +1,9 @@
 import calls { Seen }
 import tasks
+import test_tabs { css }
 import server/scenarios
 import ./account { joined }
-import ./helpers { open_festival, place_in }
+import ./helpers { column, open_festival, open_rehearsal, place_in }
 import ./main { play }
 import ./rulings { NewCorrection }
 import ./answers
@@ -64,7 +65,7 @@ test "if a report is accepted and declined at once, one answer stands and nothin
       })
 
       expect replies.count(reply => reply.contains("Admin has already answered")) == 1
-      is_accepted = outcome_of(ann.send(Server.reports.one(id)).answer) is :accepted
+      is_accepted = ann.send(Server.reports.one(id)).outcome is :accepted
       expect is_accepted == (replies[0].status() == 200)
       expect is_accepted == (ann.send(Server.corrections.list()).size == 1)
     })
@@ -83,5 +84,51 @@ test "a report isn't referred to a withdrawn correction, and keeps its song and 
     sharp = festival.record_f_sharp()
     festival.withdraw(sharp)
     expect kai.send(Server.answers.refer(id, sharp)) fails e and e.message.contains("withdrawn")
+  })
+}
+
+// ## Through the page
+
+test "a conductor reports a mistake from her list, and takes it back" with test_tabs {
+  play(() => {
+    elva = open_rehearsal()
+    tab = elva.ann.open_tab("/choirs/{elva.id}")
+    tab.click("Report a mistake")
+    tab.type("Song", "Koit (Mihkel Lüdig)")
+    tab.type("Measure", "12")
+    expect tab.texts(css(".known a")) == ["Alto · Pitch · F♯4"]
+    tab.type("Measure", "13")
+    expect tab.count(css(".known")) == 0
+
+    tab.type("Voice", "Tenor")
+    tab.type("What's wrong", "Pitch")
+    tab.type("What it says", "a")
+    tab.type("What it should say, if you know", "A3")
+    tab.click("Send to the committee")
+    expect tab.is_visible("That's what the printing says already.")
+    tab.type("What it should say, if you know", "as")
+    tab.click("Send to the committee")
+    expect tab.texts(css("h1")) == ["Koit, m. 13, Tenor"] and tab.is_visible("First printing says")
+    expect tab.texts(css(".reading")) == ["A3", "A♭3"]
+
+    tab.click("Take back")
+    tab.click("Take it back")
+    expect tab.is_visible("There are no reports yet.")
+  })
+}
+
+test "waiting reports are listed first, and a conductor reads why hers was declined"
+    with test_tabs {
+  play(() => {
+    (festival, ann) = (open_festival(), joined("ann"))
+    ids = [1, 2, 3, 4].map(measure => festival.report(ann, measure))
+    festival.committee.send(Server.answers.decline(ids[3], "It's so in the manuscript."))
+    festival.committee.send(Server.answers.refer(ids[1], festival.record_f_sharp()))
+
+    tab = ann.open_tab("/reports")
+    expect column(tab, 2) == ["3", "1", "4", "2"]
+    expect tab.texts(css("tbody .badge")) == ["Waiting", "Waiting", "Declined", "Accepted"]
+    tab.visit("/reports/{ids[3]}")
+    expect tab.is_visible("It's so in the manuscript.") and tab.count(css("main button")) == 0
   })
 }

@@ -9,9 +9,12 @@ import ./corrections_screen
 import ./home_screen
 import ./layout { Layout }
 import ./new_choir_screen
+import ./new_report_screen
 import ./people_screen
 import ./record_screen
 import ./repertoire_screen
+import ./report_screen
+import ./reports_screen
 import ./reset_screens
 import ./sheet_screen
 import ./welcome { Welcome }

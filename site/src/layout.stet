@@ -46,6 +46,10 @@ pub view Shell(children: view()) in Layout {
           <Icon name={icons.list_music}/>
           "Corrections"
         </a>
+        <a href="/reports" aria-current={if @area == "reports" { "page" }}>
+          <Icon name={icons.flag}/>
+          "Reports"
+        </a>
         <a href="/repertoire" aria-current={if @area == "repertoire" { "page" }}>
           <Icon name={icons.library}/>
           "Repertoire"

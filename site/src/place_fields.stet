@@ -1,6 +1,7 @@
 // The fields that say where a mistake is.
 import editing { Draft }
 import ../../share/places { Aspect, Place, Voice }
+import ../../src/corrections { Listed }
 import ../../src/songs { Song }
 import ./layout { Field }
 
@@ -38,4 +39,25 @@ pub view PlaceFields(edit place: Draft<Place>, songs: [Song]) {
     </div>
     <Field label="Where in the measure" placeholder="beat 3" value={edit @place.detail}/>
   </div>
+  if @place.measure.value() is some(measure) and songs.any(it => it.id == @place.song_id.text()) {
+    <AlreadyKnown song_id={@place.song_id.text()} measure={measure}/>
+  }
+}
+
+view AlreadyKnown(song_id: Text, measure: Int) {
+  live known = Server.corrections.in_measure(song_id, measure)
+
+  if @known is some(found) and not found.is_empty() {
+    <div class="alert known">
+      <p>"The committee has already ruled on this measure:"</p>
+      for listed in found key listed.id {
+        <p><a href="/corrections/{listed.id}">{summary(listed)}</a></p>
+      }
+    </div>
+  }
+}
+
+pub fn summary(listed: Listed) -> Text {
+  ending = if listed.status is :withdrawn { " (withdrawn)" } else { "" }
+  "{listed.voice} · {listed.subject} · {listed.reading}{ending}"
 }

@@ -1,5 +1,5 @@
 // Lets a conductor who rehearsed from a printout record what it said.
-import calls { Seen }
+import calls
 import locale
 import ../../src/replaced { Replaced }
 import ./ticking { tick }
@@ -22,6 +22,7 @@ pub view ReplacedList(replaced: [Replaced]) {
 
 view ReplacedRow(replaced: Replaced) {
   live label = "{replaced.song}, {replaced.place.label()}"
+  live decision = calls.deciding_on(replaced.instruction)
   live deed = match replaced.step.write {
     some(mark) => "pencilled in “{mark}”"
     none => "erased our mark"
@@ -35,7 +36,7 @@ view ReplacedRow(replaced: Replaced) {
     <button
       class="small"
       aria-label="We {@deed} at {@label}"
-      on.click={await tick(Seen.of(replaced.instruction), "Recorded for {@label}")}
+      on.click={await tick(@decision.seen, "Recorded for {@label}")}
     >
       "We {@deed}"
     </button>

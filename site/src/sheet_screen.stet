@@ -20,6 +20,10 @@ view SheetScreen(id: Text, edit section: Section? = none) at "/choirs/{id}" in S
       <p>{@sheet.printing.details.name}</p>
     </hgroup>
     <div class="row screen-only">
+      <a class="button ghost" href="/reports/new?printing={@sheet.printing.id}">
+        <Icon name={icons.flag}/>
+        "Report a mistake"
+      </a>
       <button class="ghost" on.click={Window.print()}><Icon name={icons.printer}/>"Print"</button>
       <a class="button ghost" href="/choirs/{id}/settings">
         <Icon name={icons.settings}/>"Settings"
