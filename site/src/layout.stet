@@ -6,6 +6,7 @@ import widgets/dialog
 import widgets/menus
 import widgets/toasts
 import ../../src/account
+import ../../src/answers
 import ./sign_in { SignInAgain }
 
 // Goes around every screen.
@@ -49,6 +50,7 @@ pub view Shell(children: view()) in Layout {
         <a href="/reports" aria-current={if @area == "reports" { "page" }}>
           <Icon name={icons.flag}/>
           "Reports"
+          if @is_on_committee { <WaitingReports/> }
         </a>
         <a href="/repertoire" aria-current={if @area == "repertoire" { "page" }}>
           <Icon name={icons.library}/>
@@ -59,6 +61,14 @@ pub view Shell(children: view()) in Layout {
     </header>
     <main class="flow">children()</main>
   </div>
+}
+
+view WaitingReports() {
+  live count = Server.answers.waiting_count()
+
+  if @count is some(count) and count > 0 {
+    <span class="badge warning" title="Waiting for an answer">{count}</span>
+  }
 }
 
 view AccountMenu(name: Str, is_on_committee: Bool) {

@@ -2,13 +2,20 @@
 import locale
 import router
 import widgets/dialog
+import ../../src/account
+import ../../src/printings
 import ../../src/reports { Answer, Report }
+import ../../src/songs
+import ./answering { Answering }
 import ./layout { Shell }
 import ./notation { ReadingView }
 import ./reports_screen { OutcomeBadge }
 
 view ReportScreen(id: Text) at "/reports/{id}" in Shell {
   live report = await Server.reports.one(id)
+  live songs = await Server.songs.list()
+  live printings = await Server.printings.list()
+  live is_on_committee = await Server.account.is_on_committee()
   live heading = "{@report.song.details.title}, {@report.mistake.place.label()}"
 
   fn take_back() {
@@ -34,6 +41,8 @@ view ReportScreen(id: Text) at "/reports/{id}" in Shell {
       <h2>"The committee's answer " <OutcomeBadge outcome={@report.outcome}/></h2>
       if @report.answer is some(answer) {
         <AnswerView answer={answer}/>
+      } else if @is_on_committee {
+        <Answering report={@report} songs={@songs} printings={@printings}/>
       } else {
         <p class="muted">
           "The committee hasn't answered yet. Don't have anyone mark this until it has."

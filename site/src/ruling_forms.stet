@@ -4,6 +4,7 @@ import ../../share/places { Aspect, Voice }
 import ../../share/readings { tidy }
 import ../../src/corrections { Correction }
 import ../../src/printings { Printing }
+import ../../src/reports { Mistake }
 import ../../src/rulings { NewCorrection, Wording }
 import ../../src/songs { Song }
 import ./layout { Field, SaveOrCancel }
@@ -13,12 +14,12 @@ import ./place_fields { PlaceFields }
 pub view NewCorrectionForm(
   songs: [Song],
   printings: [Printing],
+  reported: Mistake? = none,
   on.save: NewCorrection,
   on.cancel,
 ) {
-  var draft = Draft<NewCorrection>.blank().preset((edit new) => {
-    for printing in printings { new.wording.printed.add().printing_id.set(printing.id) }
-  })
+  var draft =
+    Draft<NewCorrection>.blank().preset((edit new) => fill_in(edit new, printings, reported))
 
   <form edits={edit @draft} key={1} on.submit={await on.save(form)}>
     <PlaceFields place={edit @draft.place} songs={songs}/>
@@ -30,6 +31,20 @@ pub view NewCorrectionForm(
     />
     <SaveOrCancel label="Record the correction" on.cancel={on.cancel()}/>
   </form>
+}
+
+fn fill_in(edit new: Draft<NewCorrection>, printings: [Printing], reported: Mistake?) {
+  for printing in printings {
+    edit line = new.wording.printed.add()
+    line.printing_id.set(printing.id)
+    if reported is some(mistake) and mistake.printing_id == printing.id {
+      line.says.set(mistake.says)
+    }
+  }
+
+  mistake = reported else return
+  new.place.set(mistake.place)
+  if mistake.should_be is some(reading) { new.wording.reading.set(reading) }
 }
 
 pub view RevisionForm(correction: Correction, on.close) {
