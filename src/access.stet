@@ -32,11 +32,12 @@ pub fn may(db: State, user: User, choir_id: Str, action: ChoirAction) -> Bool {
   choir_rules(action, db.conducts(user.id, choir_id), is_on_committee(user))
 }
 
+const choir_is_gone = "That choir has been removed."
 const not_your_list = "Only this choir's conductors can see its list."
 
 // Returns the choir if `user` may do `action` to it. Otherwise the page shows why they may not.
 pub fn choir(db: State, user: User, id: Str, action: ChoirAction) -> Choir {
-  saved = db.choirs.get(id) else fail calls.not_found("That choir has been removed.")
+  saved = db.choirs.get(id) else fail calls.not_found(choir_is_gone)
   if not may(db, user, id, action) {
     fail calls.forbidden(match action {
       :read => not_your_list
@@ -45,6 +46,17 @@ pub fn choir(db: State, user: User, id: Str, action: ChoirAction) -> Choir {
   }
 
   saved
+}
+
+pub fn check_may_ask_to_join(db: State, user: User, choir_id: Str) {
+  if not db.choirs.has(choir_id) { fail calls.not_found(choir_is_gone) }
+  if db.conducts(user.id, choir_id) { fail calls.invalid("You already conduct that choir.") }
+}
+
+// Otherwise anyone on the committee could tick for any choir, by letting themselves in first.
+pub fn check_may_let_in(db: State, user: User, choir_id: Str, person_id: Str) {
+  _ = choir(db, user, choir_id, :manage)
+  if person_id == user.id { fail calls.forbidden("Someone else has to let you in.") }
 }
 
 pub fn own_choir_ids(db: State, user: User) -> List<Text> {

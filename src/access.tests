@@ -12,6 +12,7 @@ import ./rulings { Wording }
 import ./printings
 import ./ticks { Instruction }
 import ./state { Books }
+import ./conductors
 
 with scenarios
 
@@ -23,6 +24,10 @@ test "each route keeps conductors apart" {
     :shared("/_calls/account/join"),
     :shared("/_calls/reset/*"),
     :shared("/_calls/corrections/*"),
+    :shared("/_calls/conductors/directory"),
+    :shared("/_calls/conductors/ask"),
+    :shared("/_calls/conductors/asked"),
+    :shared("/_calls/conductors/stop_asking"),
     :shared("/_calls/songs/list"),
     :shared("/_calls/printings/list"),
     :shared_input("/_calls/*", "printing_id"),
@@ -107,6 +112,7 @@ fn set_up_conductor(name: Str) -> Customer {
   // The test may have added more by now, but the oldest ids sort first.
   printing_id = user.send(Server.printings.list()).map(it => copy it.id).sorted()[0]
   correction_id = user.send(Server.corrections.list()).map(it => copy it.id).sorted()[0]
+  admin.send(Server.people.invite("new-{name}", "new-{name}@example.com", :conductor))
   change_correction(admin, correction_id)
   set_up_choir(user, name, printing_id, correction_id)
   Customer {
@@ -135,4 +141,11 @@ fn set_up_choir(conductor: TestClient, name: Str, printing_id: Str, correction_i
   ticking = Server.ticks.tick(Seen.of(Instruction { books, correction_id, revision: 1 }))
   conductor.send(Server.ticks.undo(conductor.send(ticking) else panic("it's a new mark")))
   _ = conductor.send(ticking)
+
+  for helper in ["assistant", "applicant"] {
+    joined("{helper}-{name}").send(Server.conductors.ask(books.choir_id))
+  }
+
+  assistant = copy conductor.send(Server.conductors.team(books.choir_id)).applicants[0]
+  conductor.send(Server.conductors.let_in(books.choir_id, assistant.id))
 }

@@ -5,6 +5,7 @@ import ./account
 import ./account_mail
 import ./answers
 import ./choirs
+import ./conductors
 import ./corrections
 import ./people
 import ./printings
@@ -28,6 +29,7 @@ pub fn add(edit router: backend.Router) {
   account.add_routes(edit router)
   answers.add_routes(edit router)
   choirs.add_routes(edit router)
+  conductors.add_routes(edit router)
   corrections.add_routes(edit router)
   people.add_routes(edit router)
   printings.add_routes(edit router)

@@ -87,6 +87,13 @@ pub ConductorIndexes is store.Indexes<MemberKey, Conductor> {
   fn add_keys(edit self, key: MemberKey, _conductor: Conductor) { @user.add(key.1) }
 }
 
+pub data JoinRequest { email: Text }
+pub data JoinIndexes { user: store.Index<Text> }
+
+pub JoinIndexes is store.Indexes<MemberKey, Private<JoinRequest>> {
+  fn add_keys(edit self, key: MemberKey, _request: Private<JoinRequest>) { @user.add(key.1) }
+}
+
 // One choir's copies of one printing. Pencil marks belong to these.
 pub data Books { choir_id: Text, printing_id: Text }
 
@@ -144,7 +151,9 @@ pub type State {
   pub conductors: store.Table<MemberKey, Conductor, store.InMemory, ConductorIndexes> =
     store.Table(),
 
-  // Each is owned by its choir.
+  // These two are owned by their choir.
+  pub join_requests: store.Table<MemberKey, Private<JoinRequest>, store.InMemory, JoinIndexes> =
+    store.Table(),
   pub ticks: store.Table<TickKey, Private<Tick>, store.InMemory, TickIndexes> = store.Table(),
 
   // A report and its answer have the same id, and are owned by whoever sent the report.
@@ -181,6 +190,7 @@ pub State is saved_state.Stored {
       revisions,
       choirs,
       conductors,
+      join_requests,
       ticks,
       reports,
       answers,
@@ -215,13 +225,19 @@ pub State is saved_state.Stored {
     kept_choirs = tx.keeps_rule("only its conductors choose a choir's printing", only_own_choirs)
     proved require kept_choirs
 
-    are_conductors_let_in = conductors.all_changes(
-      before.conductors,
-      ((choir_id, user_id), _, row) => {
-        if row is none { return is_committee or before.conducts(tx.user_id, choir_id) }
-        user_id == tx.user_id and not before.choirs.has(choir_id)
-      },
-    )
+    only_own_requests = join_requests.all_changes(before.join_requests, (key, _, row) => {
+      key.1 == tx.user_id or (row is none and (is_committee or before.conducts(tx.user_id, key.0)))
+    })
+
+    kept_requests = tx.keeps_rule("nobody asks to join in another's name", only_own_requests)
+    proved require kept_requests
+
+    are_conductors_let_in = conductors.all_changes(before.conductors, (key, _, row) => {
+      may_manage = is_committee or before.conducts(tx.user_id, key.0)
+      if row is none { return may_manage }
+      if key.1 == tx.user_id { return not before.choirs.has(key.0) }
+      may_manage and before.join_requests.has(key)
+    })
 
     kept_conductors = tx.keeps_rule("nobody lets themselves into a choir", are_conductors_let_in)
     proved require kept_conductors
@@ -339,7 +355,9 @@ pub fn State.conducts(self, user_id: Str, choir_id: Str) -> Bool {
 }
 
 fn State.is_choir_whole(self, id: Str) -> Bool {
-  choir =
-    @choirs.get(id) else return @conductors.count_under(id) == 0 and @ticks.count_under(id) == 0
+  choir = @choirs.get(id)
+    else return @conductors.count_under(id) == 0
+      and @join_requests.count_under(id) == 0
+      and @ticks.count_under(id) == 0
   @printings.has(choir.printing_id) and @conductors.count_under(id) > 0
 }

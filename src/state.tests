@@ -28,6 +28,7 @@ fn sample_state() -> State {
 
   sample.choirs.insert("elva", Choir { name: "Elva", printing_id: "first" })
   sample.conductors.insert(("elva", "ann"), conductor)
+  for id in ["bo", "kai"] { ask_to_join(edit sample, id) }
   put_tick(edit sample, "1", tick)
   for id in ["waiting", "answered"] { put_report(edit sample, id, "ann", "F4") }
   put_answer(edit sample, "answered", "ann", "No")
@@ -85,6 +86,7 @@ test "a correction keeps its song, and its revisions are numbered from 1" {
 fn remove_elva(edit db: State) {
   db.choirs.remove("elva")
   db.conductors.remove(("elva", "ann"))
+  for id in ["bo", "kai"] { db.join_requests.remove(("elva", id)) }
   db.ticks.remove(("elva", "first", "sharp", "1"))
 }
 
@@ -104,6 +106,18 @@ test "nobody lets themselves into a choir" {
   expect is_allowed(user, db => add_choir(edit db, user))
   expect not is_allowed(user, db => add_choir(edit db, "ann"))
   expect not is_allowed(user, db => db.conductors.put(("elva", user), conductor))
+}
+
+fn ask_to_join(edit db: State, user_id: Str) {
+  db.join_requests.put(("elva", user_id), Private("elva", JoinRequest { email: "" }))
+}
+
+test "a choir's conductors or the committee let in those who have asked" {
+  user = each("ann", "cy", "kai")
+  expect is_allowed(user, db => db.conductors.put(("elva", "bo"), conductor)) == (user != "cy")
+  expect not is_allowed(user, db => db.conductors.put(("elva", "di"), conductor))
+  expect is_allowed(user, db => db.join_requests.remove(("elva", "bo"))) == (user != "cy")
+  expect is_allowed(user, db => ask_to_join(edit db, "cy")) == (user == "cy")
 }
 
 test "a choir keeps a printing and a conductor" {
