@@ -25,6 +25,7 @@ test "each route keeps conductors apart" {
     :shared("/_calls/reset/*"),
     :shared("/_calls/corrections/*"),
     :shared("/_calls/conductors/directory"),
+    :shared_reply("/_calls/conductors/applicant_counts"),  // Anyone may ask to join a choir.
     :shared("/_calls/conductors/ask"),
     :shared("/_calls/conductors/asked"),
     :shared("/_calls/conductors/stop_asking"),

@@ -81,6 +81,9 @@ fn check_details(db: State, id: Str, details: ChoirDetails) {
 
   namesake = db.choirs.find(it => it.name, unicode.name_key(details.name))
   if namesake is some((other_id, _)) and other_id != id {
-    fail calls.invalid("A choir with that name is already here.", field: "name")
+    fail calls.invalid(
+      "A choir with that name is already here. You can ask to join it.",
+      field: "name",
+    )
   }
 }

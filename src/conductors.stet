@@ -25,6 +25,11 @@ export query asked(user: User, db: State) -> List<ChoirName> {
   })
 }
 
+// How many are waiting to be let into each of the user's own choirs.
+export query applicant_counts(user: User, db: State) -> Map<Text, Int> {
+  Map.of(access.own_choir_ids(db, user), id => (copy id, db.join_requests.count_under(id)))
+}
+
 // Anyone can choose any name, so the request has the address that they've confirmed.
 export mutation ask(user: User, edit db: State, edit tx: Tx, choir_id: Text) {
   access.check_may_ask_to_join(db, user, choir_id)

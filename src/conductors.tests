@@ -1,5 +1,6 @@
 import tasks
-import server/scenarios { TestClient }
+import test_tabs { css, role }
+import server/scenarios { TestClient, becomes_true }
 import ./account { joined }
 import ./helpers { Rehearsal, open_rehearsal }
 import ./main { play }
@@ -79,5 +80,41 @@ test "a request to join goes with its choir" {
     elva.ann.send(Server.choirs.remove(seen))
     expect bo.send(Server.conductors.asked()).is_empty()
     expect bo.send(Server.conductors.ask(elva.id)) fails e and e.kind is :not_found
+  })
+}
+
+// ## Through the page
+
+test "a conductor finds her choir, is let in, and later leaves" with test_tabs {
+  play(() => {
+    elva = open_rehearsal()
+    (ann, bo) = (elva.ann.open_tab("/"), joined("bo").open_tab("/choirs/new"))
+    bo.type("Find your choir", "elv")
+    bo.click(role(:option, "Elva"))
+    bo.click("Ask to join")
+    expect bo.texts(css(".asked h2")) == ["Elva"]
+
+    expect becomes_true(5s, () => ann.is_visible("1 conductor asks to join"))
+    expect ann.count(css(".asked")) == 0
+    ann.click("1 conductor asks to join")
+    ann.click("Let in bo@example.com")
+    expect ann.texts(css(".team strong")) == ["ann", "bo"]
+    expect becomes_true(5s, () => bo.is_visible("1 place to mark"))
+
+    bo.visit("/choirs/{elva.id}/settings")
+    bo.click("Leave this choir")
+    bo.click("Yes")
+    expect bo.address() == "/" and bo.count(css(".choirs li")) == 0
+  })
+}
+
+test "someone who is turned away stops waiting" with test_tabs {
+  play(() => {
+    (elva, bo) = (open_rehearsal(), joined("bo"))
+    _ = ask_to_join(elva, bo)
+    ann = elva.ann.open_tab("/choirs/{elva.id}/settings")
+    ann.click("Turn away bo@example.com")
+    expect ann.texts(css(".team strong")) == ["ann"] and ann.count(css(".team button")) == 0
+    expect bo.send(Server.conductors.asked()).is_empty()
   })
 }

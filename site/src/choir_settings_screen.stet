@@ -1,15 +1,18 @@
-// A choir's name and printing, and the way to remove it.
+// A choir's name, printing and conductors, and the way to remove it.
 import calls
 import router
 import widgets/dialog
 import ../../src/choirs { Choir }
+import ../../src/conductors
 import ../../src/printings
 import ./choir_forms { ChoirEditor }
 import ./layout { Shell }
+import ./team { TeamView }
 
 view ChoirSettingsScreen(id: Text) at "/choirs/{id}/settings" in Shell {
   live settings = await Server.choirs.settings(id)
   live printings = await Server.printings.list()
+  live team = await Server.conductors.team(id)
   live name = @settings.choir.details.name
 
   <title>"Settings for {@name}"</title>
@@ -24,8 +27,9 @@ view ChoirSettingsScreen(id: Text) at "/choirs/{id}/settings" in Shell {
         <ChoirEditor choir={@settings.choir} printings={@printings}/>
       </section>
     }
+    <TeamView choir_id={id} team={@team}/>
   </div>
-  <section><RemoveChoir choir={@settings.choir}/></section>
+  <RemoveChoir choir={@settings.choir}/>
 }
 
 view RemoveChoir(choir: Choir) {
@@ -44,5 +48,5 @@ view RemoveChoir(choir: Choir) {
     router.replace("/")
   }
 
-  <p><button class="ghost danger" on.click={await remove()}>"Remove this choir"</button></p>
+  <p><button class="link danger" on.click={await remove()}>"Remove this choir"</button></p>
 }
