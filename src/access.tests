@@ -98,6 +98,7 @@ const only_for_admins = """
 const only_for_the_committee: List<Text> = [
   "/_calls/answers/*",
   "/_calls/people/*",
+  "/_calls/progress/*",
   "/_calls/rulings/*",
   "/_calls/songs/* except /_calls/songs/list",
   "/_calls/printings/* except /_calls/printings/list",

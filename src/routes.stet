@@ -9,6 +9,7 @@ import ./conductors
 import ./corrections
 import ./people
 import ./printings
+import ./progress
 import ./reports
 import ./reset
 import ./rulings
@@ -33,6 +34,7 @@ pub fn add(edit router: backend.Router) {
   corrections.add_routes(edit router)
   people.add_routes(edit router)
   printings.add_routes(edit router)
+  progress.add_routes(edit router)
   reports.add_routes(edit router)
   reset.add_routes(edit router)
   rulings.add_routes(edit router)

@@ -3,6 +3,7 @@ import locale
 import ../../src/account
 import ../../src/corrections { Correction }
 import ../../src/history { Entry }
+import ../../src/progress
 import ./layout { Shell }
 import ./notation { ReadingView }
 import ./ruling_buttons { RulingButtons }
@@ -33,6 +34,7 @@ view CorrectionScreen(id: Text) at "/corrections/{id}" in Shell {
       <Printings correction={@correction}/>
     </section>
     <section class="stack">
+      if @is_on_committee { <Reach id={id}/> }
       <h2>"History"</h2>
       <ol class="history">
         for entry in @correction.history { <HistoryEntry entry={entry}/> }
@@ -81,6 +83,18 @@ view Printings(correction: Correction) {
       </li>
     }
   </ul>
+}
+
+view Reach(id: Text) {
+  live counted = Server.progress.of_correction(id)
+
+  reach = @counted else return
+
+  <h2>"Choirs"</h2>
+  <dl class="stats">
+    <div><dt>"Have pencilled it"</dt><dd>{reach.pencilled}</dd></div>
+    <div><dt>"Have yet to act"</dt><dd>{reach.left}</dd></div>
+  </dl>
 }
 
 view HistoryEntry(entry: Entry) {

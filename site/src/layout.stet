@@ -52,6 +52,12 @@ pub view Shell(children: view()) in Layout {
           "Reports"
           if @is_on_committee { <WaitingReports/> }
         </a>
+        if @is_on_committee {
+          <a href="/progress" aria-current={if @area == "progress" { "page" }}>
+            <Icon name={icons.chart_no_axes_column}/>
+            "Progress"
+          </a>
+        }
         <a href="/repertoire" aria-current={if @area == "repertoire" { "page" }}>
           <Icon name={icons.library}/>
           "Repertoire"
