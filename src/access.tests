@@ -97,6 +97,7 @@ const only_for_admins = """
 
 const only_for_the_committee: List<Text> = [
   "/_calls/answers/*",
+  "/_calls/checking/*",
   "/_calls/people/*",
   "/_calls/progress/*",
   "/_calls/rulings/*",

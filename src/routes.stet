@@ -4,6 +4,7 @@ import server/http
 import ./account
 import ./account_mail
 import ./answers
+import ./checking
 import ./choirs
 import ./conductors
 import ./corrections
@@ -29,6 +30,7 @@ pub fn config() -> http.Config {
 pub fn add(edit router: backend.Router) {
   account.add_routes(edit router)
   answers.add_routes(edit router)
+  checking.add_routes(edit router)
   choirs.add_routes(edit router)
   conductors.add_routes(edit router)
   corrections.add_routes(edit router)

@@ -3,6 +3,7 @@
 import calls { CallError }
 import site
 import ./account_screen
+import ./checking_screen
 import ./choir_settings_screen
 import ./correction_screen
 import ./corrections_screen

@@ -3,6 +3,7 @@ import calls
 import editing { Draft }
 import icons { Icon }
 import widgets/dialog
+import ../../src/checking
 import ../../src/printings { Printing, PrintingDetails }
 import ./layout { Field, SaveOrCancel }
 
@@ -37,6 +38,7 @@ view PrintingRow(printing: Printing, may_edit: Bool) {
   <li>
     <div><strong>{@name}</strong><small>{printing.details.description}</small></div>
     if may_edit {
+      <CheckLink id={printing.id}/>
       <button class="ghost icon" aria-label="Edit {@name}" on.click={@is_editing = true}>
         <Icon name={icons.square_pen}/>
       </button>
@@ -56,6 +58,14 @@ view PrintingRow(printing: Printing, may_edit: Bool) {
       <PrintingEditor printing={printing} on.close={@is_editing = false}/>
     }
   </li>
+}
+
+view CheckLink(id: Text) {
+  live counts = Server.checking.counts()
+
+  if @counts?.get(id) is some(count) and count > 0 {
+    <a href="/repertoire/printings/{id}">"Check {count.with_noun("place", "places")}"</a>
+  }
 }
 
 view NewPrinting(on.close) {

@@ -1,0 +1,54 @@
+// The places that nobody has looked up in one printing yet. It's for the committee.
+import ../../src/checking { Unchecked }
+import ./layout { Shell }
+import ./notation { ReadingView }
+
+view CheckingScreen(id: Text) at "/repertoire/printings/{id}" in Shell {
+  live list = await Server.checking.checklist(id)
+  live name = @list.printing.details.name
+
+  <title>"Check {@name}"</title>
+  <header>
+    <hgroup>
+      <h1>"Check {@name}"</h1>
+      <p>"Open the book at each place, and say what's printed there."</p>
+    </hgroup>
+  </header>
+  if @list.unchecked.is_empty() {
+    <p class="empty">"Every correction has been checked in this printing."</p>
+  }
+  <ul class="list unchecked">
+    for unchecked in @list.unchecked { <UncheckedRow printing_id={id} unchecked={unchecked}/> }
+  </ul>
+}
+
+view UncheckedRow(printing_id: Text, unchecked: Unchecked) {
+  live id = unchecked.correction_id
+  live place = unchecked.place
+  live label = "{unchecked.song}, {@place.label()}, {@place.aspect.name}"
+
+  <li>
+    <div>
+      <a href="/corrections/{@id}">"{unchecked.song}, m. {@place.measure}"</a>
+      <small>"{@place.voice.label} · {@place.subject()}"</small>
+    </div>
+    <ReadingView reading={unchecked.right} aspect={@place.aspect} voice={@place.voice}/>
+    <button
+      aria-label="It says that at {@label}"
+      on.click={await Server.checking.found(@id, printing_id, unchecked.right)}
+    >
+      "It says that"
+    </button>
+    <form class="row" on.submit={await Server.checking.found(@id, printing_id, form)}>
+      <div>
+        <input
+          name="says"
+          aria-label="What it says at {@label}"
+          placeholder="Or it says…"
+          required
+        />
+      </div>
+      <button aria-label="Save {@label}">"Save"</button>
+    </form>
+  </li>
+}
