@@ -69,9 +69,9 @@ export mutation remove(user: User, edit db: State, seen: Seen<Choir>) {
   id = seen.value.id
   seen.check_unchanged(shown(id, access.choir(db, user, id, :manage)))
   db.choirs.remove(id)
-  for key in db.conductors.keys_in(:under(id)) { db.conductors.remove(key) }
-  for key in db.join_requests.keys_in(:under(id)) { db.join_requests.remove(key) }
-  for key in db.ticks.keys_in(:under(id)) { db.ticks.remove(key) }
+  _ = db.conductors.remove_range(:under(id))
+  _ = db.join_requests.remove_range(:under(id))
+  _ = db.ticks.remove_range(:under(id))
 }
 
 fn check_details(db: State, id: Str, details: ChoirDetails) {

@@ -11,6 +11,7 @@ pub view JoinForm(choirs: [ChoirName]) {
     combobox.Option { value: choir.id, label: choir.name }
   })
 
+  // allow(unchecked-edit): The form only adds a request, and shows nothing that it replaces.
   <form
     on.submit={
       await Server.conductors.ask(form)

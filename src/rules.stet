@@ -1,0 +1,148 @@
+// The rules that state.stet lists. Each compares the State before a change with the State after it.
+// A row is none before it's added, and after it's removed.
+part of state
+
+// Whoever is making the change.
+type Caller { id: Text, is_committee: Bool }
+
+fn Caller.sets_only_own_name(self, before: State, after: State) -> Bool {
+  after.names.all_changes(before.names, (user_id, _, _) => user_id == @id)
+}
+
+// ## Corrections
+
+fn is_same_repertoire(before: State, after: State) -> Bool {
+  after.songs.all_changes(before.songs, (_, _, _) => false)
+    and after.printings.all_changes(before.printings, (_, _, _) => false)
+    and after.corrections.all_changes(before.corrections, (_, _, _) => false)
+    and after.revisions.all_changes(before.revisions, (_, _, _) => false)
+}
+
+fn is_past_unchanged(before: State, after: State) -> Bool {
+  after.corrections.all_old_rows(before.corrections, _ => false)
+    and after.revisions.all_old_rows(before.revisions, _ => false)
+}
+
+fn are_corrections_whole(before: State, after: State) -> Bool {
+  have_songs = after.corrections.all_changes(before.corrections, (id, _, row) => {
+    correction = row else return true
+    after.songs.has(correction.place.song_id) and after.revisions.has((id, 1))
+  })
+
+  are_in_sequence = after.revisions.all_changes(before.revisions, ((id, number), _, _) => {
+    after.corrections.has(id) and (number == 1 or after.revisions.has((id, number - 1)))
+  })
+
+  have_songs and are_in_sequence
+}
+
+fn is_nothing_missed(before: State, after: State) -> Bool {
+  are_songs_kept = after.songs.all_changes(before.songs, (id, _, row) => {
+    row is not none or not after.needs_song(id)
+  })
+
+  are_printings_kept = after.printings.all_changes(before.printings, (id, _, row) => {
+    row is not none or not after.needs_printing(id)
+  })
+
+  are_songs_kept and are_printings_kept
+}
+
+// ## Choirs
+
+fn Caller.may_manage(self, db: State, choir_id: Str) -> Bool {
+  @is_committee or db.conducts(@id, choir_id)
+}
+
+fn Caller.changes_only_own_choirs(self, before: State, after: State) -> Bool {
+  after.choirs.all_changes(before.choirs, (choir_id, old_row, new_row) => {
+    if new_row is none { return @may_manage(before, choir_id) }
+    old_row is none or before.conducts(@id, choir_id)
+  })
+}
+
+fn Caller.asks_only_for_self(self, before: State, after: State) -> Bool {
+  after.join_requests.all_changes(before.join_requests, ((choir_id, user_id), _, row) => {
+    user_id == @id or (row is none and @may_manage(before, choir_id))
+  })
+}
+
+// The caller becomes a conductor only of a new choir. Anyone else has to have asked.
+fn Caller.may_change_conductors(self, before: State, after: State) -> Bool {
+  after.conductors.all_changes(before.conductors, ((choir_id, user_id), _, row) => {
+    if row is none { return @may_manage(before, choir_id) }
+    if user_id == @id { return not before.choirs.has(choir_id) }
+    @may_manage(before, choir_id) and before.join_requests.has((choir_id, user_id))
+  })
+}
+
+fn are_choirs_whole(before: State, after: State) -> Bool {
+  after.choirs.all_changes(before.choirs, (id, _, _) => is_whole_or_gone(after, id))
+    and after.conductors.all_changes(
+      before.conductors,
+      (key, _, _) => is_whole_or_gone(after, key.0),
+    )
+}
+
+fn is_whole_or_gone(db: State, choir_id: Str) -> Bool {
+  conductors = db.conductors.count_under(choir_id)
+  if db.choirs.get(choir_id) is some(choir) {
+    return db.printings.has(choir.printing_id) and conductors > 0
+  }
+
+  conductors == 0
+    and db.join_requests.count_under(choir_id) == 0
+    and db.ticks.count_under(choir_id) == 0
+}
+
+// ## Ticks
+
+// The one exception is that a choir's ticks are removed along with it.
+fn Caller.ticks_only_for_own_choirs(self, before: State, after: State) -> Bool {
+  after.ticks.all_changes(before.ticks, ((choir_id, _, _, _), _, row) => {
+    before.conducts(@id, choir_id) or (row is none and not after.choirs.has(choir_id))
+  })
+}
+
+fn Caller.ticks_what_was_shown(self, before: State, after: State) -> Bool {
+  after.ticks.all_changes(before.ticks, (key, old_row, new_row) => {
+    (choir_id, printing_id, correction_id, _) = key
+    stored = new_row else return true
+    tick = stored.read(private_rows.read_as(choir_id)) else return false
+    shown = after.revisions.get((correction_id, tick.revision)) else return false
+    old_row is none
+      and tick.conductor_id == @id
+      and tick.pencil == shown.ruling.verdict(printing_id).pencil()
+  })
+}
+
+fn do_ticks_have_books(before: State, after: State) -> Bool {
+  after.ticks.all_changes(before.ticks, ((choir_id, printing_id, _, _), _, row) => {
+    row is none or (after.choirs.has(choir_id) and after.printings.has(printing_id))
+  })
+}
+
+// ## Reports
+
+fn Caller.sends_only_own_reports(self, before: State, after: State) -> Bool {
+  after.reports.all_changes(before.reports, (_, old_row, new_row) => match (old_row, new_row) {
+    (none, some(row)) | (some(row), none) => row.owner == @id
+    else => false
+  })
+}
+
+fn Caller.may_give_answers(self, before: State, after: State) -> Bool {
+  after.answers.all_changes(before.answers, (_, old_row, _) => @is_committee and old_row is none)
+}
+
+fn do_answers_have_reports(before: State, after: State) -> Bool {
+  are_for_senders = after.answers.all_changes(before.answers, (id, _, row) => {
+    row?.owner == after.reports.get(id)?.owner
+  })
+
+  are_reports_kept = after.reports.all_changes(before.reports, (id, _, row) => {
+    row is not none or not after.answers.has(id)
+  })
+
+  are_for_senders and are_reports_kept
+}
