@@ -33,9 +33,11 @@ test "an admin invites someone to the committee, demotes them, and disables them
 
     ann = signed_in("ann")
     expect ann.send(Server.people.list()).size == 2
-    office.click("Make ann@example.com conductor")
+    office.click("Change ann@example.com")
+    office.click("Set role to conductor")
     expect ann.send(Server.people.list()) fails e and e.kind is :forbidden
-    office.click("Disable ann@example.com")
+    office.click("Change ann@example.com")
+    office.click("Disable")
     expect ann.send(Server.people.list()) fails e and e.kind is :signed_out
   })
 }

@@ -1,5 +1,7 @@
 // The committee's list of accounts. For anyone else the query is refused, and they get the error
 // page.
+import extra/data_table { DataTable }
+import widgets/menus
 import ../../src/account
 import ../../src/people { Person }
 import ../../src/roles { Role }
@@ -8,15 +10,28 @@ import ./layout { Field, Shell }
 view PeopleScreen() at "/people" in Shell {
   live everyone = await Server.people.list()
   live is_admin = await Server.account.is_admin()
+  live columns = [
+    data_table.column("name", "Name"),
+    data_table.column("email", "Email"),
+    data_table.column("role", "Role", filter: true),
+    data_table.actions_column("Actions", width: 100),
+  ]
+  live table = data_table.table(@everyone, person => person.id, @columns)
 
   <title>"People"</title>
   <h1>"People"</h1>
-  <ul class="list">
-    for person in @everyone { <PersonRow person={person} is_admin={@is_admin}/> }
-  </ul>
+  <DataTable table={@table} label="People">
+    view cell(person, field) {
+      match field {
+        "name" | "email" => "{@table.cell_text(person, field)}"
+        "role" => <Standing person={person}/>
+        else => if person.may_change { <PersonMenu person={person} is_admin={@is_admin}/> }
+      }
+    }
+  </DataTable>
   <h2>"Invite someone"</h2>
   <form
-    class="card"
+    class="card form-width"
     on.submit={
       await Server.people.invite(form)
       form.reset()
@@ -39,39 +54,29 @@ view PeopleScreen() at "/people" in Shell {
   </form>
 }
 
-view PersonRow(person: Person, is_admin: Bool) {
-  <li tabindex="-1">
-    <div>
-      "{person.name} ({person.email})"
-      <small>
-        {person.role.name}
-        if person.is_invited { ", invited" }
-      </small>
-    </div>
-    if person.may_change {
-      for role in Role.all.filter(it => is_admin and it != person.role) key role {
-        <button
-          aria-label="Make {person.email} {role.name}"
-          on.click={await Server.people.set_role(person.id, role)}
-        >
-          "Make {role.name}"
-        </button>
-      }
-      verb = if person.is_disabled { "Enable" } else { "Disable" }
-      <button
-        aria-label="{verb} {person.email}"
-        on.click={await Server.people.set_disabled(person.id, not person.is_disabled)}
-      >
-        {verb}
-      </button>
-      if person.is_invited {
-        <button
-          aria-label="Delete {person.email}"
-          on.click={await Server.people.withdraw(person.id)}
-        >
-          "Delete"
-        </button>
-      }
+view Standing(person: Person) {
+  <span class="row">
+    {person.role.name}
+    if person.is_invited { <span class="badge warning">"Invited"</span> }
+    if person.is_disabled { <span class="badge danger">"Disabled"</span> }
+  </span>
+}
+
+view PersonMenu(person: Person, is_admin: Bool) {
+  <menus.Menu aria-label="Change {person.email}" class="ghost small">
+    view label() { "Change" }
+    for role in Role.all.filter(it => is_admin and it != person.role) key role {
+      <menus.MenuItem on.click={await Server.people.set_role(person.id, role)}>
+        "Set role to {role.name}"
+      </menus.MenuItem>
     }
-  </li>
+    <menus.MenuItem on.click={await Server.people.set_disabled(person.id, not person.is_disabled)}>
+      if person.is_disabled { "Enable" } else { "Disable" }
+    </menus.MenuItem>
+    if person.is_invited {
+      <menus.MenuItem on.click={await Server.people.withdraw(person.id)}>
+        "Withdraw the invitation"
+      </menus.MenuItem>
+    }
+  </menus.Menu>
 }
