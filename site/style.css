@@ -37,11 +37,12 @@ fieldset[name=code] { display: contents }
 .form-width { width: 100%; max-width: 44rem }
 .known { display: block }
 .known p { margin: 0 }
+.join [role=combobox], .join label > * { width: 100% }
 dialog.roomy { width: 40rem }
 .fields { display: grid; grid-template-columns: repeat(auto-fit, minmax(8.5rem, 1fr)); gap: 1rem }
 .reading-field { display: grid; grid-template-columns: repeat(auto-fit, minmax(14rem, 1fr)); align-items: end; gap: .25rem 1rem }
 .reading-field > .row { min-height: 2.25rem }
 
 /* Paper */
-@media print { .screen-only { display: none !important } }
+@media print { .screen-only, .shell > header { display: none !important } }
 @media screen { .print-only { display: none !important } }

@@ -1,7 +1,7 @@
 import test_tabs { css }
 import server/scenarios { becomes_true }
-import ./account { joined }
-import ./helpers { open_festival, open_rehearsal }
+import ./account { joined, signed_in }
+import ./helpers { open_festival, open_rehearsal, place_in }
 import ./main { play }
 
 with scenarios, test_tabs
@@ -55,5 +55,21 @@ test "declining a report takes a reason" {
     office.type("Tell the conductor why", "The composer wanted the clash.")
     office.click("Send the answer")
     expect office.is_visible("Declined") and office.is_visible("The composer wanted the clash.")
+  })
+}
+
+test "the committee's front page says what needs doing" {
+  play(() => {
+    office = signed_in("admin").open_tab("/")
+    expect office.texts(css(".desk strong"))
+      == ["List the songs", "List the printings", "Record a correction"]
+
+    festival = open_festival()
+    _ = festival.report(joined("ann"), measure: 1)
+    _ = festival.record(place_in(festival.koit, 2), "G4", first: "", second: "")
+    _ = festival.record(place_in(festival.koit, 3), "G4", first: "F4", second: "")
+    office.reload()
+    expect office.texts(css(".desk strong"))
+      == ["Answer 1 report", "Check 3 places", "Record a correction"]
   })
 }

@@ -43,10 +43,13 @@ view Referrals(report: Report) {
   if found.is_empty() {
     <p class="muted">"There's no correction in this measure yet."</p>
   }
-  <ul class="list referrals">
+  <ul class="list">
     for listed in found key listed.id {
       <li>
-        <div><a href="/corrections/{listed.id}">{summary(listed)}</a></div>
+        <div>
+          <a href="/corrections/{listed.id}">{summary(listed)}</a>
+          <small>"Already recorded in this measure"</small>
+        </div>
         if listed.status is not :withdrawn {
           <button
             aria-label="Answer with {summary(listed)}"

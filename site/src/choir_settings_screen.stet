@@ -48,5 +48,5 @@ view RemoveChoir(choir: Choir) {
     router.replace("/")
   }
 
-  <p><button class="link danger" on.click={await remove()}>"Remove this choir"</button></p>
+  <p><button class="danger" on.click={await remove()}>"Remove this choir"</button></p>
 }

@@ -92,8 +92,8 @@ view Reach(id: Text) {
 
   <h2>"Choirs"</h2>
   <dl class="stats">
-    <div><dt>"Have pencilled it"</dt><dd>{reach.pencilled}</dd></div>
-    <div><dt>"Have yet to act"</dt><dd>{reach.left}</dd></div>
+    <div><dt>"Pencilled it"</dt><dd>{reach.pencilled}</dd></div>
+    <div><dt>"Yet to act"</dt><dd>{reach.left}</dd></div>
   </dl>
 }
 

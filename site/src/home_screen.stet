@@ -3,11 +3,13 @@ import icons { Icon }
 import ../../src/account
 import ../../src/choirs { OwnChoir }
 import ../../src/conductors { ChoirName }
+import ./committee_desk { CommitteeDesk }
 import ./layout { Shell }
 import ./tally_view { TallyView }
 
 view HomeScreen() at "/" in Shell {
   live name = await Server.account.my_name()
+  live is_on_committee = await Server.account.is_on_committee()
   live own = await Server.choirs.mine()
   live asked = await Server.conductors.asked()
   live applicants = await Server.conductors.applicant_counts()
@@ -15,14 +17,16 @@ view HomeScreen() at "/" in Shell {
   <header>
     <hgroup>
       <h1>"Tere, {@name}"</h1>
-      <p>"Here's what your singers have left to mark."</p>
+      if not @own.is_empty() { <p>"Here's what your singers have left to mark."</p> }
     </hgroup>
-    <a class="button" class.primary={@own.is_empty()} href="/choirs/new">
+    <a class="button" class.primary={@own.is_empty() and not @is_on_committee} href="/choirs/new">
       <Icon name={icons.plus}/>
       "Add a choir"
     </a>
   </header>
-  if @own.is_empty() and @asked.is_empty() {
+  if @is_on_committee {
+    <CommitteeDesk/>
+  } else if @own.is_empty() and @asked.is_empty() {
     <p class="empty">"Add your choir and choose its printing, to see what to pencil in."</p>
   }
   <ul class="choirs">

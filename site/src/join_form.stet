@@ -13,6 +13,7 @@ pub view JoinForm(choirs: [ChoirName]) {
 
   // allow(unchecked-edit): The form only adds a request, and shows nothing that it replaces.
   <form
+    class="join"
     on.submit={
       await Server.conductors.ask(form)
       router.push("/")

@@ -37,7 +37,7 @@ pub view PlaceFields(edit place: Draft<Place>, songs: [Song]) {
         </select>
       </label>
     </div>
-    <Field label="Where in the measure" placeholder="beat 3" value={edit @place.detail}/>
+    <Field label="Beat or verse" placeholder="beat 3" value={edit @place.detail}/>
   </div>
   if @place.measure.value() is some(measure) and songs.any(it => it.id == @place.song_id.text()) {
     <AlreadyKnown song_id={@place.song_id.text()} measure={measure}/>

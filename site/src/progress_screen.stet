@@ -40,7 +40,7 @@ view ProgressScreen() at "/progress" in Shell {
 }
 
 view Totals(choirs: [ChoirProgress]) {
-  <dl class="stats">
+  <dl class="stats" style.margin-block-end="1rem">
     <div><dt>"Choirs"</dt><dd>{choirs.size}</dd></div>
     <div>
       <dt>"Have every correction"</dt>

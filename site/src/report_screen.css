@@ -2,3 +2,4 @@
 .mistake dt { color: var(--muted-foreground) }
 .mistake dd { margin: .15rem 0 1rem }
 .mistake dd, .reply { white-space: pre-line; overflow-wrap: anywhere }
+.answer :global(form) { max-width: 44rem }
