@@ -48,4 +48,5 @@ Admins also give out roles. A member of the committee may conduct a choir like a
 - A conductor who worked from a printout can record a reading that the committee has since replaced.
 - No two choirs or printings share a name, and no two songs share both title and composer.
 - A choir always has a conductor. Its conductors or the committee can remove it, and its ticks go with it.
-- A report can be taken back until it's answered.
+- A report can be taken back until it's answered. It's answered with a new correction, with one that already covers the sender's printing, or with a reason for declining it.
+- A conductor who leaves or is removed loses her access at once, and her ticks stay.

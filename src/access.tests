@@ -11,6 +11,7 @@ import ./reports { Mistake }
 import ./rulings { Wording }
 import ./printings
 import ./ticks { Instruction }
+import ./songs { Song, SongDetails }
 import ./state { Books }
 import ./conductors
 
@@ -116,6 +117,7 @@ fn set_up_conductor(name: Str) -> Customer {
   printing_id = user.send(Server.printings.list()).map(it => copy it.id).sorted()[0]
   correction_id = user.send(Server.corrections.list()).map(it => copy it.id).sorted()[0]
   admin.send(Server.people.invite("new-{name}", "new-{name}@example.com", :conductor))
+  add_and_remove_song(admin)
   change_correction(admin, correction_id)
   set_up_choir(user, name, printing_id, correction_id)
   Customer {
@@ -136,6 +138,12 @@ fn change_correction(committee: TestClient, id: Str) {
 
   saved = committee.send(Server.corrections.one(id)).wording
   _ = committee.send(Server.rulings.revise(id, Edit.of(saved, Wording { ..saved, note: "A note" })))
+}
+
+fn add_and_remove_song(committee: TestClient) {
+  details = SongDetails { title: "Dropped", composer: "Anon" }
+  song = Song { id: committee.send(Server.songs.add(details)), details }
+  committee.send(Server.songs.remove(Seen.of(song)))
 }
 
 // A choir's name is public, so it leaves out the conductor's, which marks what's private to her.

@@ -7,7 +7,7 @@ import ./access
 import ./account
 import ./revisions
 import ./rulings { NewCorrection }
-import ./state { Answer, State }
+import ./state { Answer, Report, State }
 
 // Records the correction and answers the report together, so that neither is saved alone.
 export mutation accept(
@@ -32,11 +32,22 @@ export mutation refer(
   correction_id: Text,
 ) {
   sender_id = waiting_sender(db, staff, report_id)
-  if revisions.latest(db, correction_id).revision.ruling.is_withdrawn {
+  check_covers(db, correction_id, access.report(db, User.of_staff(staff), report_id).1)
+  answer(edit db, tx, report_id, sender_id, copy correction_id, reply: "")
+}
+
+// Otherwise the sender would hear that she's right, and find nothing on her choir's list.
+fn check_covers(db: State, correction_id: Str, report: Report) {
+  verdict = revisions.latest(db, correction_id).revision.ruling.verdict(report.printing_id)
+  if verdict.right is none {
     fail calls.invalid("That correction has been withdrawn. Reinstate it, or decline the report.")
   }
 
-  answer(edit db, tx, report_id, sender_id, copy correction_id, reply: "")
+  if verdict.printed is none {
+    fail calls.invalid(
+      "That correction doesn't say yet what the sender's printing has. Revise it first."
+    )
+  }
 }
 
 export mutation decline(staff: Staff, edit db: State, edit tx: Tx, report_id: Text, reply: Remark) {

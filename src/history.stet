@@ -43,5 +43,9 @@ fn changes_between(before: Ruling, after: Ruling, all_printings: [Printing]) -> 
   }
 
   if after.note != before.note { changes.push("Changed the note.") }
+  if changes.is_empty() {
+    changes.push("Changed only a printing that has since been removed.")
+  }
+
   changes
 }

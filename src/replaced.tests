@@ -37,3 +37,14 @@ test "a conductor records a withdrawn reading from her printout, and is told to 
     expect elva.steps() == ["erase F♯4"] and tab.count(css(".replaced")) == 0
   })
 }
+
+test "a line says so if a printout may have had another reading" with test_tabs {
+  play(() => {
+    elva = open_rehearsal()
+    tab = elva.ann.open_tab("/choirs/{elva.id}")
+    expect tab.count(css(".reason")) == 0
+    elva.festival.revise(elva.sharp, "G4", first: "F4", second: "")
+    tab.reload()
+    expect tab.texts(css(".reason")) == ["The committee revised this on Mar 1."]
+  })
+}

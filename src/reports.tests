@@ -72,7 +72,7 @@ test "if a report is accepted and declined at once, one answer stands and nothin
   })
 }
 
-test "a report isn't referred to a withdrawn correction, and keeps its song and printing" {
+test "a report keeps its song and printing, and isn't referred to a correction that's no help" {
   play(() => {
     festival = open_festival()
     (kai, id) = (festival.committee, festival.report(joined("ann"), 12))
@@ -81,7 +81,9 @@ test "a report isn't referred to a withdrawn correction, and keeps its song and 
     removing = Server.printings.remove(Seen.of(kai.send(Server.printings.list())[0]))
     expect kai.send(removing) fails e and e.message.contains("has to stay")
 
-    sharp = festival.record_f_sharp()
+    sharp = festival.record(place_in(festival.koit, 12), "F#4", first: "", second: "F4")
+    expect kai.send(Server.answers.refer(id, sharp)) fails e
+      and e.message.contains("Revise it first")
     festival.withdraw(sharp)
     expect kai.send(Server.answers.refer(id, sharp)) fails e and e.message.contains("withdrawn")
   })

@@ -20,6 +20,7 @@ pub data Line {
   step: Step,
   note: Text,
   since: Moment,
+  is_revised: Bool = false,  // whether an older list may have said something else
 }
 
 // The latest tick at a place. It's outdated if the committee has since asked for something else.
@@ -71,7 +72,7 @@ fn Sheet.add(
   saved: SavedTick?,
 ) {
   @tally.add(correction.revision.ruling.verdict(books.printing_id), saved?.tick)
-  @replaced.append(replaced.at(db, books, song.details.title, correction, saved?.tick))
+  older = replaced.at(db, books, song.details.title, correction, saved?.tick)
   line = current_line(db, books, song, correction, saved?.tick.pencil)
   if saved is some(SavedTick { id, tick }) {
     @ticked.push(Ticked {
@@ -85,7 +86,11 @@ fn Sheet.add(
     })
   }
 
-  if line is some(open) { @lines.push(open) }
+  if line is some(open) {
+    @lines.push(Line { ..open, is_revised: open.step.erase is not none or not older.is_empty() })
+  }
+
+  @replaced.append(older)
 }
 
 // A line names the revision that first gave its verdict. So it doesn't seem to have changed when

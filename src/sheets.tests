@@ -64,6 +64,18 @@ test "a conductor ticks a line off, and can undo that at once or later" {
   })
 }
 
+test "after two quick ticks, the one Undo that's offered is for the second" {
+  play(() => {
+    elva = open_rehearsal()
+    _ = elva.festival.record(place_in(elva.festival.koit, 30), "A4", first: "B4", second: "")
+    tab = open_sheet(elva)
+    tab.click(mark_the_sharp)
+    tab.click("Tick off Koit, m. 30, Alto, pitch")
+    tab.click(css(".toast button", text: "Undo"))
+    expect elva.steps() == ["write A4"]
+  })
+}
+
 test "a choir isn't told that its books are right while a place is unchecked" {
   play(() => {
     elva = open_rehearsal()

@@ -51,3 +51,12 @@ test "a conductor reads the repertoire but can't change it, and a visitor can't 
     expect anonymous().send(Server.songs.list()) fails e and e.kind is :signed_out
   })
 }
+
+// Each of these notes is three characters once it's taken apart for comparing.
+test "the longest title and composer fit in the index" {
+  play(() => {
+    (kai, name) = (signed_in("admin"), "\u{1d160}".repeat(100))
+    _ = kai.send(Server.songs.add(SongDetails { title: name, composer: name }))
+    expect kai.send(Server.songs.list())[0].details.title == name
+  })
+}

@@ -77,7 +77,7 @@ view Reason(line: Line) {
   if line.verdict.right is none {
     <p class="reason">"The committee withdrew this correction on {@day}."</p>
   } else {
-    if line.step.erase is not none {
+    if line.is_revised {
       <p class="reason">"The committee revised this on {@day}."</p>
     }
     if not line.note.is_blank() { <p class="reason">{line.note}</p> }
