@@ -117,9 +117,9 @@ fn set_up_conductor(name: Str) -> Customer {
   printing_id = user.send(Server.printings.list()).map(it => copy it.id).sorted()[0]
   correction_id = user.send(Server.corrections.list()).map(it => copy it.id).sorted()[0]
   admin.send(Server.people.invite("new-{name}", "new-{name}@example.com", :conductor))
-  add_and_remove_song(admin)
   change_correction(admin, correction_id)
   set_up_choir(user, name, printing_id, correction_id)
+  add_and_remove_song(admin)
   Customer {
     people: [user],
     staff: [copy admin, copy clerk],  // They may see every conductor's data.

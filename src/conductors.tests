@@ -2,7 +2,7 @@ import tasks
 import test_tabs { css, role }
 import server/scenarios { TestClient, becomes_true }
 import ./account { joined }
-import ./helpers { Rehearsal, open_rehearsal }
+import ./helpers { Rehearsal, add_choir, open_rehearsal }
 import ./main { play }
 import ./ticks
 import ./choirs
@@ -88,6 +88,7 @@ test "a request to join goes with its choir" {
 test "a conductor finds her choir, is let in, and later leaves" with test_tabs {
   play(() => {
     elva = open_rehearsal()
+    _ = add_choir(elva.ann, "Tartu", elva.festival.first)
     (ann, bo) = (elva.ann.open_tab("/"), joined("bo").open_tab("/choirs/new"))
     bo.type("Find your choir", "elv")
     bo.click(role(:option, "Elva"))
@@ -95,7 +96,7 @@ test "a conductor finds her choir, is let in, and later leaves" with test_tabs {
     expect bo.texts(css(".asked h2")) == ["Elva"]
 
     expect becomes_true(5s, () => ann.is_visible("1 conductor asks to join"))
-    expect ann.count(css(".asked")) == 0
+    expect ann.count(css(".asked")) == 0 and ann.count(css(".applicants")) == 1
     ann.click("1 conductor asks to join")
     ann.click("Let in bo@example.com")
     expect ann.texts(css(".team strong")) == ["ann", "bo"]

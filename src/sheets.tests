@@ -1,8 +1,10 @@
 import test_tabs { BrowserTab, css }
 import server/scenarios { becomes_true, wait }
+import ../share/places { Place }
 import ./account { joined }
 import ./helpers { Rehearsal, open_rehearsal, place_in }
 import ./main { play }
+import ./rulings { NewCorrection, Wording }
 
 with scenarios, test_tabs
 
@@ -29,6 +31,7 @@ test "the list has just what's wrong in the choir's printing, by song and measur
     expect tab.texts(css(".measure")) == ["m.9", "m.12", "m.2"]
     expect changes(tab)
       == "Printed kolt Pencil in koit Printed F4 Pencil in F♯4 Printed p Pencil in pp"
+    expect tab.texts(css(".where strong")) == ["All voices", "Alto", "Bass"]
     expect tab.is_visible("3 places to mark") and tab.is_visible("0 of 3 done")
     expect tab.has_text(css(".summary"), "yet to check 1 place in this printing")
 
@@ -36,6 +39,23 @@ test "the list has just what's wrong in the choir's printing, by song and measur
     tab.click("Basses 2")
     tab.reload()
     expect tab.texts(css(".measure")) == ["m.9", "m.2"]
+  })
+}
+
+test "a line has the committee's note, and a tick that's been overtaken says so" {
+  play(() => {
+    elva = open_rehearsal()
+    place = Place { ..place_in(elva.festival.koit, 30, :tenor, :rhythm), detail: "beat 3" }
+    wording = Wording { ..elva.festival.wording("half", "quarter", ""), note: "As in 1923." }
+    _ = elva.festival.committee.send(Server.rulings.record(NewCorrection { place, wording }))
+    tab = open_sheet(elva)
+    expect tab.texts(css(".reason")) == ["As in 1923."] and tab.is_visible("Rhythm, beat 3")
+
+    for _ in 0..2 { _ = elva.tick_first() }
+    elva.festival.revise(elva.sharp, "G4", first: "F4", second: "")
+    tab.reload()
+    tab.click("Ticked off (2)")
+    expect tab.texts(css(".ticked li:has(.badge) a")) == ["Koit, m. 12, Alto"]
   })
 }
 
