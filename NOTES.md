@@ -43,6 +43,7 @@ Admins also give out roles. A member of the committee may conduct a choir like a
 - Readings are compared as text, after tidying spaces and accents. Capitals count. Pitches are compared as notes, so `f#4` and `fis1` are both `F♯4`, but `G♭4` isn't. A small letter before 1 or 2 is read as Estonian, so `c2` is `C5` and `b1` is `B♭4`.
 - Withdrawing a correction means that every printing stands as printed, so its pencil marks have to be erased.
 - Pencil marks stay with the books. A choir that changes printing starts with none, and gets its old ones back if it changes back. A tick from an old screen goes to the printing that the screen showed.
+- A tick is for the whole choir, even if the list is showing one section.
 - Ticking what the books already have changes nothing. Only the latest tick at a place can be undone.
 - If a line changes while it's on the screen, the first press on it is stopped, so that nobody ticks a reading that they haven't read.
 - A conductor who worked from a printout can record a reading that the committee has since replaced.

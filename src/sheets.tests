@@ -39,6 +39,7 @@ test "the list has just what's wrong in the choir's printing, by song and measur
     tab.click("Basses 2")
     tab.reload()
     expect tab.texts(css(".measure")) == ["m.9", "m.2"]
+    expect tab.has_text(css(".alert"), "A tick is for the whole choir")
   })
 }
 

@@ -38,6 +38,11 @@ view SheetScreen(id: Text, edit section: Section? = none) at "/choirs/{id}" in S
     <SectionPicker lines={@sheet.lines} chosen={edit @section}/>
     if @section is some(chosen) {
       <p class="print-only">"For the {chosen.name} only."</p>
+      if @sheet.may_tick and @lines.any(line => line.place.voice is :all_voices) {
+        <p class="alert screen-only">
+          "A tick is for the whole choir, so tick off “All voices” only once every section has marked it."
+        </p>
+      }
       if @lines.is_empty() {
         <p class="empty">"There's nothing for the {chosen.name} to mark."</p>
       }
