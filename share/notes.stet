@@ -43,20 +43,51 @@ pub fn Note.estonian(self) -> Text {
   }
 }
 
-// Reads a few notes with spaces or commas between them. It's none if there's anything else.
+// Reads a few notes with spaces or commas between them. It's none if there's anything else, or if
+// a spelling doesn't settle which note is meant.
 pub fn parse(text: Str) -> List<Note>? {
   var notes = List<Note>()
-  for word in unicode.words(text.replace(",", " ")) { notes.push(try parse_note(word)) }
+  for word in words_of(text) { notes.push(try parse_note(word)) }
   if notes.is_empty() { none } else { notes }
 }
 
-// The two systems disagree about "c2", so a small letter before 1 or 2 is read as Estonian.
-fn parse_note(word: Str) -> Note? {
-  estonian = word.replace("1", "¹").replace("2", "²")
-  if every_note.first_where(note => note.estonian() == estonian) is some(note) { return copy note }
+// If the text is nothing but note names, the first that doesn't settle which note is meant.
+pub fn first_unclear(text: Str) -> Text? {
+  words = words_of(text)
+  if not words.all(word => is_note_name(word)) { return none }
+  copy words.first_where(word => parse_note(word) is none)
+}
 
-  english = with_english_signs(word)
-  copy every_note.first_where(note => note.english() == english)
+fn words_of(text: Str) -> List<Text> {
+  unicode.words(text.replace(",", " ")).map(word => Text(word))
+}
+
+// A letter, at most one sign or Estonian ending, and perhaps an octave, however they're combined.
+fn is_note_name(word: Str) -> Bool {
+  (written, _octave) = unicode.split_suffix_where(word, c => {
+    unicode.category(c) is :decimal_number | :other_number
+  })
+
+  name = written.lower_ascii()
+  if name.bytes.first() is not some('a'..='h') { return false }
+  name[1..] is "" | "#" | "♯" | "b" | "♭" | "♮" | "is" | "es" or name is "as" | "es"
+}
+
+fn parse_note(word: Str) -> Note? {
+  if is_note_name(word) { in_estonian(word) else in_english(word) } else { none }
+}
+
+// Below middle C an Estonian name has no number, so it looks like one whose octave was left out.
+fn in_estonian(name: Str) -> Note? {
+  raised = name.replace("1", "¹").replace("2", "²")
+  copy every_note.first_where(note => note.octave >= 4 and note.estonian() == raised)
+}
+
+// To an Estonian, a small letter before 2 or 3 is three octaves higher.
+fn in_english(name: Str) -> Note? {
+  lowest_octave = if name[0] is 'A'..='H' { 2 } else { 4 }
+  english = with_english_signs(name)
+  copy every_note.first_where(note => note.octave >= lowest_octave and note.english() == english)
 }
 
 fn with_english_signs(word: Str) -> Text {

@@ -7,13 +7,22 @@ import ./typed { is_filled }
 pub type Reading = Text
   where is_filled(it) and it.char_count() <= 120, "Enter a reading of up to 120 characters."
 
+// A note name such as "F" or "f#2", which could mean more than one note.
+pub data UnclearNote { name: Text }
+
 // Readings are compared as text, so each is saved in one spelling. Otherwise a stray space would
 // have a whole choir erase a mark and write it again. Capitals are kept, since they may be the
 // mistake.
 pub fn tidy(aspect: Aspect, typed: Str) -> Text {
-  if aspect is :pitch and notes.parse(typed) is some(pitches) {
-    return pitches.map(note => note.english()).join(" ")
+  if aspect is :pitch {
+    if notes.parse(typed) is some(pitches) { return pitches.map(note => note.english()).join(" ") }
+    if notes.first_unclear(typed) is some(name) { fail UnclearNote { name } }
   }
 
   unicode.words(unicode.nfc(unicode.trim(typed))).join(" ")
+}
+
+// What a form shows while a reading is being typed. It's none if that would be refused as unclear.
+pub fn preview(aspect: Aspect, typed: Str) -> Text? {
+  tidy(aspect, typed) catch _ { return none }
 }

@@ -1,6 +1,22 @@
 expect tidy(:pitch, " fis1,  g1 ") == "F♯4 G4"
 expect tidy(:pitch, "a  quarter rest") == "a quarter rest"
 expect tidy(:pitch, "Gb4") != tidy(:pitch, "F#4")
+expect tidy(:pitch, "a2 h2 c³") == "A5 B5 C6"
+expect tidy(:pitch, "f#4, ges1") == "F♯4 G♭4"
+expect tidy(:pitch, "C2 c2") == "C2 C5"
+expect tidy(:pitch, "b1 b4 H3") == "B♭4 B4 B3"
+expect tidy(:pitch, "a2 c3 F") fails UnclearNote { name: "c3" }
+
+test "a pitch reading that has more than note names is kept as it was typed" {
+  typed =
+    each("a quarter rest", "F##4", "F#4 tied", "F tied", "fisis1", "F♮#4", "I4", "4", "õ", ",")
+  expect tidy(:pitch, typed) == typed
+}
+
+test "only a pitch is refused for its spelling" {
+  aspect = each(Aspect.rhythm, Aspect.words, Aspect.dynamics, Aspect.other)
+  expect tidy(aspect, "As a c3") == "As a c3"
+}
 
 // Here "f" is forte, and not a note.
 expect tidy(:dynamics, "f") == "f"
@@ -10,6 +26,10 @@ expect tidy(:words, "Ro\u{303}o\u{303}m\u{a0}") == "Rõõm"
 expect tidy(:words, "Eesti") != tidy(:words, "eesti")
 
 test "a tidy reading stays as it is" (aspect: Aspect, typed: Reading) {
-  tidied = tidy(aspect, typed)
+  tidied = tidy(aspect, typed) catch e {
+    expect aspect is :pitch and typed.contains(e.name)
+    return
+  }
+
   expect tidy(aspect, tidied) == tidied and not tidied.is_empty()
 }

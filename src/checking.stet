@@ -52,7 +52,7 @@ export mutation found(
 ) {
   printings.check_exists(db, printing_id)
   latest = revisions.latest(db, correction_id)
-  reading = tidy_reading(latest.place.aspect, says)
+  reading = tidy_reading(latest.place.aspect, says, "says")
   var ruling = copy latest.revision.ruling
   if ruling.printed.get(printing_id) is some(other) and other != reading {
     fail calls.invalid(

@@ -111,8 +111,8 @@ export mutation send(edit db: State, edit tx: Tx, mistake: Mistake) -> Text {
   Mistake { place, printing_id, comment, .. } = mistake
   songs.check_exists(db, place.song_id)
   printings.check_exists(db, printing_id)
-  says = tidy_reading(place.aspect, mistake.says)
-  should_be = mistake.should_be.map(typed => tidy_reading(place.aspect, typed))
+  says = tidy_reading(place.aspect, mistake.says, "says")
+  should_be = mistake.should_be.map(typed => tidy_reading(place.aspect, typed, "should_be"))
   if should_be == says {
     fail calls.invalid("That's what the printing says already.", field: "should_be")
   }

@@ -104,14 +104,14 @@ test "a conductor reports a mistake from her list, and takes it back" with test_
 
     tab.type("Voice", "Tenor")
     tab.type("What's wrong", "Pitch")
-    tab.type("What it says", "a")
-    tab.type("What it should say, if you know", "A3")
+    tab.type("What it says", "a1")
+    tab.type("What it should say, if you know", "A4")
     tab.click("Send to the committee")
     expect tab.is_visible("That's what the printing says already.")
-    tab.type("What it should say, if you know", "as")
+    tab.type("What it should say, if you know", "as1")
     tab.click("Send to the committee")
     expect tab.texts(css("h1")) == ["Koit, m. 13, Tenor"] and tab.is_visible("First printing says")
-    expect tab.texts(css(".reading")) == ["A3", "A♭3"]
+    expect tab.texts(css(".reading")) == ["A4", "A♭4"]
 
     tab.click("Take back")
     tab.click("Take it back")

@@ -50,7 +50,7 @@ fn note_names() -> List<Text> {
   stems.flat_map(stem => octaves.map(octave => "{stem}{octave}"))
 }
 
-fn saved(typed: Reading) -> Text { tidy_reading(:pitch, typed) }
+fn saved(typed: Reading) -> Text { tidy_reading(:pitch, typed, "says") }
 
 test "a note's name is saved and drawn as the note that it settles, or else not at all" {
   meant = meanings()

@@ -29,14 +29,17 @@ pub fn wording_of(db: State, ruling: Ruling) -> Wording {
   Wording { reading: ruling.reading, printed, note: ruling.note }
 }
 
-fn ruling_of(db: State, aspect: Aspect, wording: Wording) -> Ruling {
+// `prefix` begins the names of the wording's fields in its form.
+fn ruling_of(db: State, aspect: Aspect, wording: Wording, prefix: Str = "") -> Ruling {
+  reading = tidy_reading(aspect, wording.reading, "{prefix}reading")
   var printed = Map<Text, Reading>()
-  for line in wording.printed {
+  for i, line in wording.printed {
     says = line.says else continue
-    printed[printings.find(db, line.printing_id).id] = tidy_reading(aspect, says)
+    field = "{prefix}printed[{i}].says"
+    printed[printings.find(db, line.printing_id).id] = tidy_reading(aspect, says, field)
   }
 
-  Ruling { reading: tidy_reading(aspect, wording.reading), printed, note: wording.note }
+  Ruling { reading, printed, note: wording.note }
 }
 
 export mutation record(_: Staff, edit db: State, edit tx: Tx, correction: NewCorrection) -> Text {
@@ -54,7 +57,12 @@ pub fn add_correction(edit db: State, edit tx: Tx, correction: NewCorrection) ->
 
   id = tx.new_id()
   db.corrections.insert(id, state.Correction { place })
-  revisions.add(edit db, tx, id, ruling_of(db, place.aspect, correction.wording))
+  revisions.add(
+    edit db,
+    tx,
+    id,
+    ruling_of(db, place.aspect, correction.wording, prefix: "wording."),
+  )
   id
 }
 

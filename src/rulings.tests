@@ -20,7 +20,7 @@ test "readings are saved in one spelling" {
 test "a reading that's too long once it's spelled out is refused" {
   play(() => {
     festival = open_festival()
-    expect festival.record(place_in(festival.koit, 1), "c ".repeat(50), "", "") fails e
+    expect festival.record(place_in(festival.koit, 1), "b1 ".repeat(40), "", "") fails e
       and e.message.contains("too long")
   })
 }

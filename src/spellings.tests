@@ -1,5 +1,6 @@
 // A pitch is saved only if its spelling settles which note is meant.
 import calls { Edit }
+import test_tabs { BrowserTab, css }
 import server/scenarios { stored_rows }
 import ../share/readings { Reading }
 import ./helpers { Rehearsal, open_rehearsal, place_in }
@@ -8,6 +9,8 @@ import ./reports { Mistake }
 import ./rulings { NewCorrection }
 import ./answers
 import ./checking
+import ./corrections
+import ./sheets
 
 with scenarios
 
@@ -27,6 +30,15 @@ test "a pitch that doesn't say which note is meant never reaches a choir's list"
     expect elva.festival.record(place, right, first: printed, second: "") fails e
       and e.message.contains("“{named}”")
     expect elva.steps().is_empty()
+  })
+}
+
+test "two spellings of the same notes put nothing on the list" {
+  (right, printed) = each(("fis2", "F#5"), ("b1, h1", "bb4 B♮4"), ("H3 c³", "B3 c6"))
+  play(() => {
+    elva = open_rehearsal()
+    _ = elva.festival.record(place_in(elva.festival.koit, 1), right, first: printed, second: "")
+    expect elva.steps() == ["write F♯4"]
   })
 }
 
@@ -86,5 +98,145 @@ test "whichever field a pitch is typed in, it's saved as the note that was meant
 
     enter(elva, report_id, entrance, "a2 h2 c³")
     expect saved_rows().count(row => row.contains("\"A5 B5 C6\"")) == 1
+  })
+}
+
+// ## Through the page
+
+// Whether the form's one complaint stands by this field, and names this note.
+fn is_refused(tab: BrowserTab, label: Str, note: Str) -> Bool {
+  message = css("div:has(> [aria-invalid=true], > label > [aria-invalid=true]) > .field-error")
+  tab.attribute(label, "aria-invalid") == "true"
+    and tab.count(css(".field-error, .form-error")) == 1
+    and tab.has_text(message, "“{note}” doesn't settle which note is meant.")
+    and tab.has_text(message, "The Estonian g is G3, and G is G2.")
+}
+
+fn choose_place(tab: BrowserTab, aspect: Str) {
+  tab.type("Song", "Koit (Mihkel Lüdig)")
+  tab.type("Measure", "1")
+  tab.type("Voice", "Alto")
+  tab.type("What's wrong", aspect)
+}
+
+test "a correction is refused at the field whose note is unclear, until that's spelled out"
+    with test_tabs {
+  play(() => {
+    elva = open_rehearsal()
+    _ = elva.tick_first()
+    tab = elva.festival.committee.open_tab("/corrections/new")
+    choose_place(tab, "Pitch")
+    tab.type("Right reading", "B")
+    tab.type("First printing", "Bb4")
+    expect tab.count(css(".staff")) == 0 and tab.texts(css("form .badge")) == ["Not checked"]
+    tab.click("Record the correction")
+    expect is_refused(tab, "Right reading", "B")
+
+    tab.type("Right reading", "B4")
+    tab.type("First printing", "Bb")
+    expect tab.count(css(".staff")) == 1 and tab.texts(css("form .badge")) == ["Not checked"]
+    tab.click("Record the correction")
+    expect is_refused(tab, "First printing", "Bb")
+    expect elva.ann.send(Server.corrections.list()).size == 1
+
+    tab.type("First printing", "Bb4")
+    tab.click("Record the correction")
+    list = elva.ann.open_tab("/choirs/{elva.id}")
+    expect list.texts(css(".side > small")) == ["Printed", "Pencil in"]
+    expect list.texts(css(".side .reading")) == ["B♭4", "B4"]
+  })
+}
+
+test "a report with an unclear note is refused, and its form keeps what was typed" with test_tabs {
+  play(() => {
+    elva = open_rehearsal()
+    tab = elva.ann.open_tab("/reports/new?printing={elva.festival.first}")
+    choose_place(tab, "Pitch")
+    tab.type("What it says", "f")
+    tab.type("What it should say, if you know", "fis1")
+    tab.type("Why you think so", "It clashes.")
+    expect tab.texts(css(".notation:has(.staff) .reading")) == ["F♯4"]
+    tab.click("Send to the committee")
+    expect is_refused(tab, "What it says", "f")
+    labels = ["Measure", "What it says", "What it should say, if you know", "Why you think so"]
+    expect labels.map(label => tab.value(label)) == ["1", "f", "fis1", "It clashes."]
+
+    tab.type("What it says", "f1")
+    tab.type("What it should say, if you know", "fis")
+    tab.click("Send to the committee")
+    expect is_refused(tab, "What it should say, if you know", "fis")
+    tab.type("What it should say, if you know", "fis1")
+    tab.click("Send to the committee")
+    expect tab.texts(css("h1")) == ["Koit, m. 1, Alto"]
+    expect tab.texts(css(".reading")) == ["F4", "F♯4"]
+  })
+}
+
+test "a report on dynamics is sent as it was typed" with test_tabs {
+  play(() => {
+    elva = open_rehearsal()
+    tab = elva.ann.open_tab("/reports/new?printing={elva.festival.first}")
+    choose_place(tab, "Dynamics")
+    tab.type("What it says", "f")
+    tab.type("What it should say, if you know", "p")
+    tab.click("Send to the committee")
+    expect tab.texts(css(".mistake .reading")) == ["f", "p"]
+  })
+}
+
+test "a report isn't accepted with an unclear note" with test_tabs {
+  label = each("Right reading", "Second printing")
+  play(() => {
+    elva = open_rehearsal()
+    tab = elva.festival.committee.open_tab("/reports/{elva.festival.report(elva.ann, 1)}")
+    tab.click("Record a correction")
+    tab.type(label, "F#")
+    tab.click("Record the correction")
+    expect is_refused(tab, label, "F#") and tab.is_visible("Waiting")
+  })
+}
+
+test "a revision with an unclear note adds nothing to the history" with test_tabs {
+  label = each("Right reading", "Second printing")
+  play(() => {
+    elva = open_rehearsal()
+    tab = elva.festival.committee.open_tab("/corrections/{elva.sharp}")
+    tab.click("Revise")
+    tab.type(label, "G")
+    tab.click("Save the revision")
+    expect is_refused(tab, label, "G")
+    expect elva.ann.send(Server.corrections.one(elva.sharp)).history.size == 1
+  })
+}
+
+test "a place stays unchecked until its note is spelled out" with test_tabs {
+  play(() => {
+    elva = open_rehearsal()
+    festival = elva.festival
+    for measure in [1, 2] {
+      _ = festival.record(place_in(festival.koit, measure), "A3", "", "")
+    }
+
+    tab = festival.committee.open_tab("/repertoire/printings/{festival.first}")
+    place = "Koit, m. 2, Alto, pitch"
+    tab.type("What it says at {place}", "g")
+    tab.click("Save {place}")
+    expect is_refused(tab, "What it says at {place}", "g")
+    expect tab.texts(css(".unchecked a")) == ["Koit, m. 1", "Koit, m. 2"]
+
+    tab.type("What it says at {place}", "G3")
+    tab.click("Save {place}")
+    expect tab.texts(css(".unchecked a")) == ["Koit, m. 1"]
+    expect elva.ann.send(Server.sheets.of_choir(elva.id)).lines[0].verdict.printed == "G3"
+  })
+}
+
+test "a pitch reading that isn't only note names is saved as typed, with no staff" with test_tabs {
+  play(() => {
+    elva = open_rehearsal()
+    id = elva.festival.record(place_in(elva.festival.koit, 1), "a quarter rest", "F##4", "F#4 tied")
+    tab = elva.ann.open_tab("/corrections/{id}")
+    expect tab.texts(css(".reading")) == ["a quarter rest", "F##4", "F#4 tied"]
+    expect tab.count(css(".staff")) == 0
   })
 }

@@ -1,7 +1,7 @@
 // Where a conductor reports a mistake.
 import editing { Draft }
 import router
-import ../../share/readings { tidy }
+import ../../share/readings { preview }
 import ../../src/printings { Printing }
 import ../../src/reports { Mistake }
 import ../../src/songs { Song }
@@ -55,12 +55,16 @@ view ReportForm(songs: [Song], printings: [Printing], usual_printing: Str) {
     </div>
     <div class="reading-field">
       <Field label="What it says" placeholder={@aspect.example} value={edit @draft.says} required/>
-      <ReadingView reading={tidy(@aspect, @draft.says.text())} aspect={@aspect} voice={@voice}/>
+      <ReadingView
+        reading={preview(@aspect, @draft.says.text()) else ""}
+        aspect={@aspect}
+        voice={@voice}
+      />
     </div>
     <div class="reading-field">
       <Field label="What it should say, if you know" value={edit @draft.should_be}/>
       <ReadingView
-        reading={tidy(@aspect, @draft.should_be.text())}
+        reading={preview(@aspect, @draft.should_be.text()) else ""}
         aspect={@aspect}
         voice={@voice}
       />

@@ -1,7 +1,7 @@
 // The committee's forms for a new correction and for a change of mind.
 import editing { Draft }
 import ../../share/places { Aspect, Voice }
-import ../../share/readings { tidy }
+import ../../share/readings { preview }
 import ../../src/corrections { Correction }
 import ../../src/printings { Printing }
 import ../../src/reports { Mistake }
@@ -75,7 +75,7 @@ view WordingFields(
   aspect: Aspect,
   voice: Voice,
 ) {
-  live right = tidy(aspect, @wording.reading.text())
+  live right = preview(aspect, @wording.reading.text())
 
   <div class="reading-field">
     <Field
@@ -84,7 +84,7 @@ view WordingFields(
       value={edit @wording.reading}
       required
     />
-    <output><ReadingView reading={@right} aspect={aspect} voice={voice}/></output>
+    <output><ReadingView reading={@right else ""} aspect={aspect} voice={voice}/></output>
   </div>
   <fieldset>
     <legend>"What each printing says there"</legend>
@@ -95,7 +95,7 @@ view WordingFields(
       <div class="reading-field">
         <Field label={name} value={edit @wording.printed[i].says}/>
         <div class="row">
-          <Comparison says={tidy(aspect, line.says.text())} right={@right}/>
+          <Comparison says={preview(aspect, line.says.text())} right={@right}/>
           if line.says.text().is_empty() and @wording.reading.value() is some(reading) {
             <button
               type="button"
@@ -114,13 +114,16 @@ view WordingFields(
 }
 
 // Shows how the server will compare the two, so that a slip of spelling is seen before it's saved.
-view Comparison(says: Str, right: Str) {
-  if says.is_empty() {
+// There's no telling while either has an unclear note.
+view Comparison(says: Text?, right: Text?) {
+  print = says else return
+
+  if print.is_empty() {
     <span class="badge warning">"Not checked"</span>
-  } else if says == right {
+  } else if right == print {
     <span class="badge success">"Right as printed"</span>
-  } else {
+  } else if right is not none {
     <span class="badge danger">"Needs pencil"</span>
-    <span class="muted">{says}</span>
+    <span class="muted">{print}</span>
   }
 }
