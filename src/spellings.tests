@@ -240,3 +240,24 @@ test "a pitch reading that isn't only note names is saved as typed, with no staf
     expect tab.count(css(".staff")) == 0
   })
 }
+
+fn is_left_as_typed(tab: BrowserTab, label: Str) -> Bool {
+  tab.attribute(label, "autocapitalize") == "none"
+    and tab.attribute(label, "autocorrect") == "off"
+    and tab.attribute(label, "spellcheck") == "false"
+}
+
+test "a phone is told not to capitalize or correct a reading" with test_tabs {
+  play(() => {
+    festival = open_rehearsal().festival
+    tab = festival.committee.open_tab("/reports/new")
+    expect is_left_as_typed(tab, "What it says")
+    expect is_left_as_typed(tab, "What it should say, if you know")
+    tab.visit("/corrections/new")
+    expect is_left_as_typed(tab, "Right reading") and is_left_as_typed(tab, "Second printing")
+
+    _ = festival.record(place_in(festival.koit, 1), "A3", "", "")
+    tab.visit("/repertoire/printings/{festival.first}")
+    expect is_left_as_typed(tab, "What it says at Koit, m. 1, Alto, pitch")
+  })
+}

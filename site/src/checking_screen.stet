@@ -1,6 +1,6 @@
 // The places that nobody has looked up in one printing yet. It's for the committee.
 import ../../src/checking { Unchecked }
-import ./layout { Shell }
+import ./layout { ReadingInput, Shell }
 import ./notation { ReadingView }
 
 view CheckingScreen(id: Text) at "/repertoire/printings/{id}" in Shell {
@@ -41,7 +41,7 @@ view UncheckedRow(printing_id: Text, unchecked: Unchecked) {
     </button>
     <form class="row" on.submit={await Server.checking.found(@id, printing_id, form)}>
       <div>
-        <input
+        <ReadingInput
           name="says"
           aria-label="What it says at {@label}"
           placeholder="Or it says…"

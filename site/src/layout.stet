@@ -93,6 +93,13 @@ view AccountMenu(name: Str, is_on_committee: Bool) {
 // the div.
 pub view Field(label: Str, ...input) {<div><label>{label} <input .../></label></div>}
 
+// Capitals count in a reading, so a phone mustn't turn "fis1" into "Fis1" or "fish".
+pub view ReadingInput(...input) {
+  <input autocapitalize="none" autocorrect="off" spellcheck="false" .../>
+}
+
+pub view ReadingField(label: Str, ...input) {<div><label>{label} <ReadingInput .../></label></div>}
+
 // The buttons at the end of a form in a dialog.
 pub view SaveOrCancel(label: Str = "Save", on.cancel) {
   <footer>

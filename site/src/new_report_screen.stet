@@ -5,7 +5,7 @@ import ../../share/readings { preview }
 import ../../src/printings { Printing }
 import ../../src/reports { Mistake }
 import ../../src/songs { Song }
-import ./layout { Field, SaveOrCancel, Shell }
+import ./layout { ReadingField, SaveOrCancel, Shell }
 import ./notation { ReadingView }
 import ./place_fields { PlaceFields }
 
@@ -54,7 +54,12 @@ view ReportForm(songs: [Song], printings: [Printing], usual_printing: Str) {
       </label>
     </div>
     <div class="reading-field">
-      <Field label="What it says" placeholder={@aspect.example} value={edit @draft.says} required/>
+      <ReadingField
+        label="What it says"
+        placeholder={@aspect.example}
+        value={edit @draft.says}
+        required
+      />
       <ReadingView
         reading={preview(@aspect, @draft.says.text()) else ""}
         aspect={@aspect}
@@ -62,7 +67,7 @@ view ReportForm(songs: [Song], printings: [Printing], usual_printing: Str) {
       />
     </div>
     <div class="reading-field">
-      <Field label="What it should say, if you know" value={edit @draft.should_be}/>
+      <ReadingField label="What it should say, if you know" value={edit @draft.should_be}/>
       <ReadingView
         reading={preview(@aspect, @draft.should_be.text()) else ""}
         aspect={@aspect}

@@ -7,7 +7,7 @@ import ../../src/printings { Printing }
 import ../../src/reports { Mistake }
 import ../../src/rulings { NewCorrection, Wording }
 import ../../src/songs { Song }
-import ./layout { Field, SaveOrCancel }
+import ./layout { ReadingField, SaveOrCancel }
 import ./notation { ReadingView }
 import ./place_fields { PlaceFields }
 
@@ -78,7 +78,7 @@ view WordingFields(
   live right = preview(aspect, @wording.reading.text())
 
   <div class="reading-field">
-    <Field
+    <ReadingField
       label="Right reading"
       placeholder={aspect.example}
       value={edit @wording.reading}
@@ -93,7 +93,7 @@ view WordingFields(
       printing = printings.first_where(it => it.id == line.printing_id.text())
       name = printing?.details.name else "A printing that was removed"
       <div class="reading-field">
-        <Field label={name} value={edit @wording.printed[i].says}/>
+        <ReadingField label={name} value={edit @wording.printed[i].says}/>
         <div class="row">
           <Comparison says={preview(aspect, line.says.text())} right={@right}/>
           if line.says.text().is_empty() and @wording.reading.value() is some(reading) {
