@@ -4,7 +4,7 @@ import server/backend { Staff, Tx }
 import ../share/places { Place }
 import ../share/readings { Reading }
 import ./printings { Printing }
-import ./revisions { tidy_reading }
+import ./revisions { Latest, tidy_reading }
 import ./songs
 import ./state { Ruling, State }
 
@@ -50,9 +50,28 @@ export mutation found(
   printing_id: Text,
   says: Reading,
 ) {
-  printings.check_exists(db, printing_id)
   latest = revisions.latest(db, correction_id)
-  reading = tidy_reading(latest.place.aspect, says, "says")
+  add_finding(edit db, tx, latest, printing_id, tidy_reading(latest.place.aspect, says, "says"))
+}
+
+// The printing says what the checklist showed as right. If that's still the right reading, it's
+// copied as it's saved. Retyping an unclear one such as "F#" would make the printing seem wrong.
+export mutation found_as_shown(
+  _: Staff,
+  edit db: State,
+  edit tx: Tx,
+  correction_id: Text,
+  printing_id: Text,
+  shown: Reading,
+) {
+  latest = revisions.latest(db, correction_id)
+  is_current = shown == latest.revision.ruling.reading
+  reading = if is_current { copy shown } else { tidy_reading(latest.place.aspect, shown, "shown") }
+  add_finding(edit db, tx, latest, printing_id, reading)
+}
+
+fn add_finding(edit db: State, tx: Tx, latest: Latest, printing_id: Str, reading: Reading) {
+  printings.check_exists(db, printing_id)
   var ruling = copy latest.revision.ruling
   if ruling.printed.get(printing_id) is some(other) and other != reading {
     fail calls.invalid(
@@ -61,5 +80,5 @@ export mutation found(
   }
 
   ruling.printed[printing_id] = reading
-  revisions.add(edit db, tx, correction_id, ruling)
+  revisions.add(edit db, tx, latest.id, ruling)
 }

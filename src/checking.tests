@@ -2,6 +2,7 @@ import test_tabs { css }
 import server/scenarios
 import ./helpers { add_printing, open_rehearsal, place_in }
 import ./main { play }
+import ./sheets
 
 with scenarios
 
@@ -39,5 +40,16 @@ test "a late check keeps a newer reading, and doesn't overwrite what someone els
     overwriting = Server.checking.found(elva.sharp, first, "G4")
     expect kai.send(overwriting) fails e and e.message.contains("has found “F♯4” there")
     expect elva.ann.send(overwriting) fails e and e.kind is :forbidden
+  })
+}
+
+test "a printing that's found to be right from an old checklist says what that showed" {
+  play(() => {
+    elva = open_rehearsal()
+    elva.festival.revise(elva.sharp, "G4", first: "", second: "")
+    finding = Server.checking.found_as_shown(elva.sharp, elva.festival.first, "F♯4")
+    expect elva.ann.send(finding) fails e and e.kind is :forbidden
+    elva.festival.committee.send(finding)
+    expect elva.ann.send(Server.sheets.of_choir(elva.id)).lines[0].verdict.printed == "F♯4"
   })
 }

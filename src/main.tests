@@ -3,8 +3,11 @@ import server/scenarios
 import ./account { joined }          // so that stet eval has it
 import ./helpers { busy_rehearsal }  // and this
 
-// Starts the server and runs a scene. Put any settings that the server needs here, as in "LIMIT=5".
-pub fn play(scene: fn()) {
+// Starts the server and runs a scene.
+pub fn play(scene: fn()) { play_with(scenarios.no_other_programs, scene) }
+
+// Put any settings that the server needs here, as in "LIMIT=5".
+pub fn play_with(other_programs: concurrent fn(Str) -> u8, scene: fn()) {
   settings: [Str] = [
     "ADMIN_EMAIL=admin@example.com",
     "ADMIN_PASSWORD=a-password",
@@ -13,5 +16,5 @@ pub fn play(scene: fn()) {
     "SITE_URL=https://app.example",
   ]
 
-  scenarios.run(main, settings: settings, scene)
+  scenarios.run(main, settings: settings, other_programs: other_programs, scene)
 }

@@ -54,6 +54,7 @@ table Entrance   | field: Str {
   revised_right  | "reading"
   revised_print  | "printed[1].says"
   checked_print  | "says"
+  shown_print    | "shown"
 }
 
 // The form's other readings are all D4. The correction that's there isn't checked in any printing.
@@ -74,6 +75,7 @@ fn enter(elva: Rehearsal, report_id: Str, entrance: Entrance, typed: Reading) {
     }
     :revised_right | :revised_print => festival.revise(elva.sharp, right, "", second: print)
     :checked_print => kai.send(Server.checking.found(elva.sharp, festival.second, print))
+    :shown_print => kai.send(Server.checking.found_as_shown(elva.sharp, festival.second, print))
   }
 }
 

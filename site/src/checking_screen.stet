@@ -35,7 +35,7 @@ view UncheckedRow(printing_id: Text, unchecked: Unchecked) {
     <ReadingView reading={unchecked.right} aspect={@place.aspect} voice={@place.voice}/>
     <button
       aria-label="It says that at {@label}"
-      on.click={await Server.checking.found(@id, printing_id, unchecked.right)}
+      on.click={await Server.checking.found_as_shown(@id, printing_id, unchecked.right)}
     >
       "It says that"
     </button>
