@@ -43,6 +43,9 @@ dialog.roomy { width: 40rem }
 .reading-field { display: grid; grid-template-columns: repeat(auto-fit, minmax(14rem, 1fr)); align-items: end; gap: .25rem 1rem }
 .reading-field > .row { min-height: 2.25rem }
 
+/* A list cuts its small print to one line, which would hide most of a message. */
+.list .field-error { white-space: normal; color: var(--destructive) }
+
 /* Paper */
 @media print { .screen-only, .shell > header { display: none !important } }
 @media screen { .print-only { display: none !important } }
