@@ -1,11 +1,7 @@
 # Notes
 
 ## Open questions
-The brief is silent on these. Each has the answer that the app gives today.
-
-- **Does every printing hold every song?** We take it that it does, and that a choir sings from one printing at a time.
-- **What if nobody has looked a place up in a printing?** Then we can't tell whether it differs, so it isn't listed. The choir is told how many such places there are, and is never told that its books are right.
-- **Who may be a conductor?** Anyone who confirms an email address may join and add a choir. To have the committee invite everyone instead, change share/joining.stet.
+- **May a checklist's "It says that" copy a saved right reading that no form would accept, such as `F#`?** Today it does, since nothing is typed, and retyping it would make a printing that's right seem wrong. The copy has to be retyped along with it when the correction is revised.
 
 ## Rules that must always hold
 ### The list
@@ -27,6 +23,10 @@ The brief is silent on these. Each has the answer that the app gives today.
 12. Only a choir's conductors choose its printing.
 13. Only the committee answers a report, and only once. Nobody changes what a report says, or sends one in someone else's name.
 
+### Pitches
+14. No note is saved or drawn in an octave, or with a sharp or flat, that wasn't typed.
+15. Two accepted spellings of the same notes never put a line on a choir's list.
+
 ### Who sees what
 | | Visitor | Conductor | Committee and admins |
 |-|-|-|-|
@@ -39,8 +39,15 @@ The brief is silent on these. Each has the answer that the app gives today.
 Admins also give out roles. A member of the committee may conduct a choir like anyone else.
 
 ## Other rules
+- Every printing holds every song, and a choir sings from one printing at a time.
+- A place that nobody has looked up in a printing isn't listed. The choir is told how many such places there are, and is never told that its books are right.
+- Anyone who confirms an email address may join and add a choir.
 - A place is a song, a measure, a voice, what's wrong there (such as the pitch) and an optional detail (such as "beat 3").
-- Readings are compared as text, after tidying spaces and accents. Capitals count. Pitches are compared as notes, so `f#4` and `fis1` are both `F♯4`, but `G♭4` isn't. A small letter before 1 or 2 is read as Estonian, so `c2` is `C5` and `b1` is `B♭4`.
+- Readings are compared as text, after tidying spaces and accents. Capitals count. Pitches are compared as notes, so `f#4` and `fis1` are both `F♯4`, but `G♭4` isn't.
+- README.md says how to spell a pitch. What follows a note's letter may be in either case and still make a note name, so `FIS1` and `EB4` are refused, and not kept as text. So is an ending that Estonian doesn't give that letter, as in `hes1`.
+- A form refuses one field at a time, from the top. While a note is unclear, it draws nothing for it, and doesn't say whether the printing needs pencil.
+- A saved reading that no form would accept, such as `F#`, is shown and compared as text. It has to be retyped to revise its correction, or to accept its report.
+- Phones are told not to capitalize or correct any reading, whatever is wrong at the place.
 - Withdrawing a correction means that every printing stands as printed, so its pencil marks have to be erased.
 - Pencil marks stay with the books. A choir that changes printing starts with none, and gets its old ones back if it changes back. A tick from an old screen goes to the printing that the screen showed.
 - A tick is for the whole choir, even if the list is showing one section.

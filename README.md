@@ -6,7 +6,15 @@ A song festival's shared list of score corrections, which tells each choir exact
 - **The repertoire committee** answers reports, records the right reading and what each printing says, and sees how far the choirs have got.
 - **Admins** are on the committee, and give out roles. Any admin can demote or disable another.
 
-NOTES.md has the rules, and the questions that the brief left open.
+NOTES.md has the rules, and any open question.
+
+## Writing a pitch
+A note name is a letter from A to H, in either case, with at most one sharp, flat or natural (a sign or an Estonian ending), and perhaps an octave number. When a pitch reading is nothing but note names, with spaces or commas between them, each has to be spelled in one of two ways:
+
+- **English:** a capital, an optional sign (`#`, `♯`, `b`, `♭` or `♮`) and an octave from 2 to 6, as in `F#4` or `Bb2`. Middle C is `C4`. A small letter will do before 4, 5 or 6.
+- **Estonian:** a name in small letters, followed by 1, 2, ¹, ² or ³, as in `fis1` or `c³`. So `c2` is C5, `h1` is B4 and `b1` is B♭4. Write lower notes in English: the Estonian g is `G3`, and G is `G2`.
+
+Other spellings, such as `B`, `F#`, `Fis1`, `f#2` and `c3`, don't settle which note is meant. The form then names the first such note, and saves nothing. Any other pitch reading, such as "a quarter rest" or "F#4 tied", is kept as text and isn't drawn.
 
 ## Starting it
 It needs Node 22.15 or later.
@@ -23,7 +31,7 @@ Open http://127.0.0.1:8081, sign in as that admin, and list the songs and printi
 ## What's proved, and what's only tested
 | Proved | Only tested |
 |-|-|
-| Given the committee's ruling and a choir's pencil mark, there's something to do exactly when the books are known to differ from the current reading. Doing it leaves them right. Nobody is told to copy out the print, write over a mark or erase one that isn't there. | Finding the latest ruling and mark, putting the list and its counts together, and tidying readings so that equal ones compare as equal |
+| Given the committee's ruling and a choir's pencil mark, there's something to do exactly when the books are known to differ from the current reading. Doing it leaves them right. Nobody is told to copy out the print, write over a mark or erase one that isn't there. | Finding the latest ruling and mark, putting the list and its counts together, tidying readings so that equal ones compare as equal, and refusing unclear pitches |
 | Every new tick holds just the mark that the revision it names asked for. No revision is ever changed or removed, and no correction moves. | That the page names the revision that it showed, and that undoing a tick restores the mark before it |
 | Only a choir's own conductors tick for it, undo its ticks or choose its printing. The committee can remove a whole choir, ticks and all. | That they can do those things, and that others get a clear refusal |
 | Someone becomes a conductor of an existing choir only if they asked, and one of its conductors or someone else on the committee let them in. | The screens for that |
