@@ -62,12 +62,11 @@ fn words_of(text: Str) -> List<Text> {
   unicode.words(text.replace(",", " ")).map(word => Text(word))
 }
 
+const octave_digits = "0123456789⁰¹²³⁴⁵⁶⁷⁸⁹₀₁₂₃₄₅₆₇₈₉"
+
 // A letter, at most one sign or Estonian ending, and perhaps an octave, however they're combined.
 fn is_note_name(word: Str) -> Bool {
-  (written, _octave) = unicode.split_suffix_where(word, c => {
-    unicode.category(c) is :decimal_number | :other_number
-  })
-
+  (written, _octave) = unicode.split_suffix_where(word, c => octave_digits.contains("{c}"))
   name = written.lower_ascii()
   if name.bytes.first() is not some('a'..='h') { return false }
   name[1..] is "" | "#" | "♯" | "b" | "♭" | "♮" | "is" | "es" or name is "as" | "es"
