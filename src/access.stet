@@ -79,10 +79,14 @@ pub data SavedTick { id: Text, tick: Tick }
 
 // The tick that says what the books have at a place. It's none if there has never been one.
 pub fn latest_tick(db: State, user: User, books: Books, correction_id: Str) -> SavedTick? {
-  at_place = db.ticks.all().under((books.choir_id, books.printing_id, correction_id))
-  [(key, stored)] = at_place.reversed().limit(1).to_list() else return none
+  claim if succeeds {
+    result?.tick == db.ticked(books, correction_id)
+      and result?.id == db.last_tick(books, correction_id)?.0
+  }
+
+  (id, stored) = try db.last_tick(books, correction_id)
   tick = choir_row(db, user, stored) else fail calls.forbidden(not_your_list)
-  SavedTick { id: key.3, tick }
+  SavedTick { id, tick }
 }
 
 // ## Reports

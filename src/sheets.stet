@@ -71,6 +71,8 @@ fn Sheet.add(
   correction: Latest,
   saved: SavedTick?,
 ) {
+  proved require correction.is_current(db)
+
   @tally.add(correction.revision.ruling.verdict(books.printing_id), saved?.tick)
   older = replaced.at(db, books, song.details.title, correction, saved?.tick)
   line = current_line(db, books, song, correction, saved?.tick.pencil)
@@ -96,6 +98,8 @@ fn Sheet.add(
 // A line names the revision that first gave its verdict. So it doesn't seem to have changed when
 // the committee has only looked at another printing.
 fn current_line(db: State, books: Books, song: Song, correction: Latest, pencil: Text?) -> Line? {
+  proved require correction.is_current(db)
+
   verdict = correction.revision.ruling.verdict(books.printing_id)
   step = try verdict.step(pencil)
   (revision, since) = revisions.first_with_same_verdict(db, correction, books.printing_id)

@@ -143,3 +143,43 @@ pub fn State.conducts(self, user_id: Str, choir_id: Str) -> Bool {
 
   @conductors.has((choir_id, user_id))
 }
+
+// The revision that's in force, with its number.
+pub fn State.last_revision(self, correction_id: Str) -> (Int, Revision)? {
+  claim if result is some((number, revision)) {
+    identical(@revisions.row((correction_id, number)), some(revision))
+  }
+
+  claim every other: Int {
+    if @revisions.row((correction_id, other)) is not none {
+      result is some((number, _)) and other <= number
+    }
+  }
+
+  newest_first = @revisions.all().under(correction_id).reversed()
+  [(key, revision)] = newest_first.limit(1).to_list() else return none
+  (key.1, revision)
+}
+
+// The tick that says what the books have at a place, with its id.
+pub fn State.last_tick(self, books: Books, correction_id: Str) -> (Text, Private<Tick>)? {
+  claim if result is some((id, stored)) {
+    identical(@ticks.row((books.choir_id, books.printing_id, correction_id, id)), some(stored))
+  }
+
+  claim every other: Text {
+    if @ticks.row((books.choir_id, books.printing_id, correction_id, other)) is not none {
+      result is some((id, _)) and other <= id
+    }
+  }
+
+  newest_first = @ticks.all().under((books.choir_id, books.printing_id, correction_id)).reversed()
+  [(key, stored)] = newest_first.limit(1).to_list() else return none
+  (key.3, stored)
+}
+
+// What a choir's latest tick at a place recorded.
+pub spec fn State.ticked(self, books: Books, correction_id: Str) -> Tick? {
+  (_, stored) = try @last_tick(books, correction_id)
+  copy stored.read(private_rows.read_as(stored.owner))
+}

@@ -83,6 +83,13 @@ test "a correction keeps its song, and its revisions are numbered from 1" {
   expect not is_allowed("kai", db => db.revisions.put(("sharp", 3), revision("G4")))
 }
 
+test "the last revision is found by its number, and not among those of a similar id" {
+  var db = sample_state()
+  for number in 2..=10 { db.revisions.insert(("sharp", number), revision("G4")) }
+  db.revisions.insert(("sharper", 11), revision("A4"))
+  expect db.last_revision("sharp") == (10, revision("G4")) and db.last_revision("shar") is none
+}
+
 fn remove_elva(edit db: State) {
   db.choirs.remove("elva")
   db.conductors.remove(("elva", "ann"))
