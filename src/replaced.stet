@@ -10,6 +10,14 @@ pub data Replaced { instruction: Instruction, song: Text, place: Place, step: St
 
 // Newest first. Whatever came before the choir's latest tick is settled by that tick.
 pub fn at(db: State, books: Books, song: Str, correction: Latest, tick: Tick?) -> List<Replaced> {
+  // Each row says what the revision that it names asked for, which is what ticking it records.
+  claim every row in result {
+    row.instruction.books == books
+      and row.instruction.correction_id == correction.id
+      and db.revisions.row((correction.id, row.instruction.revision)) is some(named)
+      and named.ruling.verdict(books.printing_id).step(tick?.pencil) == row.step
+  }
+
   current_step = correction.revision.ruling.verdict(books.printing_id).step(tick?.pencil)
   var found = List<Replaced>(), until = correction.revision.at
   for number in reverse ((tick?.revision else 0) + 1)..correction.number {

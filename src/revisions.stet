@@ -23,7 +23,11 @@ pub fn latest(db: State, id: Str) -> Latest {
 }
 
 pub fn all_latest(db: State) -> List<Latest> {
-  db.corrections.all().map(row => latest_at(db, row.key(), row.value().place))
+  claim every correction in result { correction.is_current(db) }
+  claim result.map(correction => copy correction.id)
+    == db.corrections.entries().map(row => copy row.0)
+
+  db.corrections.all().to_list().map(((id, correction)) => latest_at(db, id, correction.place))
 }
 
 // A song's corrections, as a singer meets them.
@@ -32,12 +36,21 @@ pub fn latest_in(db: State, song_id: Str) -> List<Latest> {
     correction.is_current(db) and correction.place.song_id == song_id
   }
 
-  rows = db.corrections.all_with_key(it => it.song, song_id)
-  found = rows.map(row => latest_at(db, row.key(), row.value().place))
+  claim every id: Text {
+    if db.corrections.row(id)?.place.song_id == song_id {
+      any correction in result { correction.id == id }
+    }
+  }
+
+  rows = db.corrections.all_with_key(it => it.song, song_id).to_list()
+  found = rows.map(((id, correction)) => latest_at(db, id, correction.place))
   found.sorted_by(correction => correction.place.score_order())
 }
 
 fn latest_at(db: State, id: Str, place: Place) -> Latest {
+  claim result.id == id and result.place == place
+  claim identical(db.last_revision(id), some((result.number, result.revision)))
+
   (number, revision) = db.last_revision(id) else panic("a correction has a revision")
   Latest { id, place, number, revision }
 }

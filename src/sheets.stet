@@ -3,10 +3,12 @@ import server/backend { User }
 import ../share/places { Place }
 import ./access { SavedTick }
 import ./account
+import ./paper
 import ./pencil { Step, Verdict }
 import ./printings { Printing }
 import ./replaced { Replaced }
 import ./revisions { Latest }
+import ./roles { Role }
 import ./songs { Song }
 import ./state { Books, State }
 import ./tallies { Tally }
@@ -44,7 +46,54 @@ pub data Sheet {
   tally: Tally = Tally {},
 }
 
+// Whether the line belongs on these books' list, and says what the latest ruling asks of them.
+spec fn Line.is_true(self, db: State, books: Books) -> Bool {
+  Instruction { correction_id: id, revision, .. } = @instruction
+  @instruction.books == books
+    and paper.differs(db, books, id)
+    and db.corrections.row(id)?.place == @place
+    and @song.id == @place.song_id
+    and paper.verdict(db, books, id) == @verdict
+    and @verdict.step(paper.mark(db, books, id)) == @step
+    and db.revisions.row((id, revision))?.ruling.verdict(books.printing_id) == @verdict
+}
+
+spec fn Sheet.is_true(self, db: State, books: Books) -> Bool {
+  @printing.id == books.printing_id
+    and every line in @lines { line.is_true(db, books) }
+    and @tally.left == @lines.size
+    and @tally.erasures == @lines.count(line => line.step.erase is not none)
+    and @tally.unchecked >= 0
+}
+
+// Whether the sheet lists this correction if the books differ, and warns if there's no telling.
+spec fn Sheet.accounts_for(self, db: State, books: Books, id: Str) -> Bool {
+  is_listed = any line in @lines { line.instruction.correction_id == id }
+  (is_listed or not paper.differs(db, books, id))
+    and (@tally.unchecked > 0 or not paper.is_unknown(db, books, id))
+}
+
 export query of_choir(user: User, db: State, choir_id: Text) -> Sheet {
+  claim if succeeds {
+    db.conducts(user.id, choir_id) or user.role >= Role.committee.rank()
+  }
+
+  claim if succeeds { db.choirs.row(choir_id)?.printing_id == result.printing.id }
+
+  // Nothing is listed that the books already have.
+  claim if succeeds {
+    result.is_true(db, Books { choir_id, printing_id: result.printing.id })
+  }
+
+  // Nothing that they lack is left out, in any song of the repertoire.
+  claim if succeeds {
+    every id: Text {
+      if db.corrections.row(id) is some(correction) and db.songs.has(correction.place.song_id) {
+        result.accounts_for(db, Books { choir_id, printing_id: result.printing.id }, id)
+      }
+    }
+  }
+
   choir = access.choir(db, user, choir_id, :read)
   books = Books { choir_id, printing_id: choir.printing_id }
   var sheet = Sheet {
@@ -53,14 +102,45 @@ export query of_choir(user: User, db: State, choir_id: Text) -> Sheet {
     may_tick: access.may(db, user, choir_id, :conduct),
   }
 
-  for song in songs.by_title(db) {
-    for correction in revisions.latest_in(db, song.id) {
-      saved = access.latest_tick(db, user, books, correction.id)
-      sheet.add(db, books, song, correction, saved)
+  repertoire = songs.by_title(db)
+  for done, song in repertoire {
+    invariant sheet.is_true(db, books)
+    invariant every earlier in repertoire[..done] {
+      every id: Text {
+        if db.corrections.row(id)?.place.song_id == earlier.id { sheet.accounts_for(db, books, id) }
+      }
     }
+
+    sheet.add_song(db, user, books, song)
   }
 
   sheet
+}
+
+fn Sheet.add_song(edit self, db: State, user: User, books: Books, song: Song) {
+  proved require @is_true(db, books)
+  claim @is_true(db, books)
+  claim every id: Text {
+    if (old self).accounts_for(db, books, id) { @accounts_for(db, books, id) }
+  }
+
+  claim if succeeds {
+    every id: Text {
+      if db.corrections.row(id)?.place.song_id == song.id { @accounts_for(db, books, id) }
+    }
+  }
+
+  corrections = revisions.latest_in(db, song.id)
+  for done, correction in corrections {
+    invariant @is_true(db, books)
+    invariant every id: Text {
+      if (old self).accounts_for(db, books, id) { @accounts_for(db, books, id) }
+    }
+
+    invariant every earlier in corrections[..done] { @accounts_for(db, books, earlier.id) }
+
+    @add(db, books, song, correction, access.latest_tick(db, user, books, correction.id))
+  }
 }
 
 fn Sheet.add(
@@ -71,7 +151,14 @@ fn Sheet.add(
   correction: Latest,
   saved: SavedTick?,
 ) {
-  proved require correction.is_current(db)
+  proved require correction.is_current(db) and correction.place.song_id == song.id
+  proved require saved?.tick == db.ticked(books, correction.id) and @is_true(db, books)
+  claim @is_true(db, books)
+  claim every id: Text {
+    if (old self).accounts_for(db, books, id) { @accounts_for(db, books, id) }
+  }
+
+  claim @accounts_for(db, books, correction.id)
 
   @tally.add(correction.revision.ruling.verdict(books.printing_id), saved?.tick)
   older = replaced.at(db, books, song.details.title, correction, saved?.tick)

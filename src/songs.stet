@@ -15,6 +15,10 @@ pub fn find(db: State, id: Str) -> Song {
 pub fn check_exists(db: State, id: Str) { _ = find(db, id) }
 
 pub fn by_title(db: State) -> List<Song> {
+  claim every id: Text {
+    (db.songs.row(id) is not none) == any song in result { song.id == id }
+  }
+
   var songs = db.songs.all().map(row => shown(row.key(), row.value()))
   text_order.sort_by(edit songs, song => song.details.title)
   songs

@@ -1,0 +1,30 @@
+// What a choir's books have at a place, according to the saved rows. The claims about lists and
+// counts are stated in these terms, and none of this is built.
+import ./pencil { current_reading, reads, Verdict }
+import ./state { Books, State }
+
+// What the committee says now about the books' printing.
+pub spec fn verdict(db: State, books: Books, correction_id: Str) -> Verdict? {
+  db.last_revision(correction_id)?.1.ruling.verdict(books.printing_id)
+}
+
+pub spec fn mark(db: State, books: Books, correction_id: Str) -> Text? {
+  db.ticked(books, correction_id)?.pencil
+}
+
+// Whether the books are known to differ from the current reading, counting their pencil mark.
+pub spec fn differs(db: State, books: Books, correction_id: Str) -> Bool {
+  current = verdict(db, books, correction_id) else return false
+  has = reads(current.printed, mark(db, books, correction_id))
+  has is not none and has != current_reading(current)
+}
+
+pub spec fn needs_erasing(db: State, books: Books, correction_id: Str) -> Bool {
+  differs(db, books, correction_id) and mark(db, books, correction_id) is not none
+}
+
+// Whether the correction is in force, and nobody knows what the books have there.
+pub spec fn is_unknown(db: State, books: Books, correction_id: Str) -> Bool {
+  current = verdict(db, books, correction_id) else return false
+  current.right is not none and reads(current.printed, mark(db, books, correction_id)) is none
+}
