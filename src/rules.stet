@@ -23,6 +23,14 @@ fn is_past_unchanged(before: State, after: State) -> Bool {
     and after.revisions.all_old_rows(before.revisions, _ => false)
 }
 
+fn Caller.signs_own_words(self, before: State, after: State) -> Bool {
+  after.revisions.all_changes(before.revisions, (_, _, row) => row is none or row?.author_id == @id)
+    and after.answers.all_changes(before.answers, (_, _, row) => {
+      stored = row else return true
+      stored.read(private_rows.read_as(stored.owner))?.author_id == @id
+    })
+}
+
 fn are_corrections_whole(before: State, after: State) -> Bool {
   have_songs = after.corrections.all_changes(before.corrections, (id, _, row) => {
     correction = row else return true
@@ -114,6 +122,23 @@ fn Caller.ticks_what_was_shown(self, before: State, after: State) -> Bool {
       and tick.conductor_id == @id
       and tick.pencil == shown.ruling.verdict(printing_id).pencil()
   })
+}
+
+// Undoing an earlier tick would leave the books' mark as it is. A choir's removal is let off again.
+fn are_only_last_ticks_undone(before: State, after: State) -> Bool {
+  after.ticks.all_changes(before.ticks, (key, _, row) => {
+    row is not none or not after.choirs.has(key.0) or is_last_tick(before, key)
+  })
+}
+
+// Otherwise an older tick would hide the new one.
+fn do_new_ticks_come_last(before: State, after: State) -> Bool {
+  after.ticks.all_changes(before.ticks, (key, _, row) => row is none or is_last_tick(after, key))
+}
+
+fn is_last_tick(db: State, key: TickKey) -> Bool {
+  (choir_id, printing_id, correction_id, id) = key
+  db.last_tick(Books { choir_id, printing_id }, correction_id)?.0 == id
 }
 
 fn do_ticks_have_books(before: State, after: State) -> Bool {

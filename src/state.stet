@@ -74,6 +74,12 @@ pub State is saved_state.Stored {
     )
     proved require kept_past
 
+    kept_authors = tx.keeps_rule(
+      "a revision or an answer is in its author's name",
+      caller.signs_own_words(before, after),
+    )
+    proved require kept_authors
+
     kept_choirs = tx.keeps_rule(
       "only its conductors choose a choir's printing",
       caller.changes_only_own_choirs(before, after),
@@ -103,6 +109,15 @@ pub State is saved_state.Stored {
       caller.ticks_what_was_shown(before, after),
     )
     proved require kept_true_ticks
+
+    kept_earlier_ticks = tx.keeps_rule(
+      "only the latest tick at a place is undone",
+      are_only_last_ticks_undone(before, after),
+    )
+    proved require kept_earlier_ticks
+
+    // This holds because later ids sort after earlier ones, which a proof doesn't know.
+    tx.guard_rule("a new tick is the latest at its place", do_new_ticks_come_last(before, after))
 
     kept_reports = tx.keeps_rule(
       "a report is its sender's own words",

@@ -29,7 +29,7 @@ fn sample_state() -> State {
   sample.choirs.insert("elva", Choir { name: "Elva", printing_id: "first" })
   sample.conductors.insert(("elva", "ann"), conductor)
   for id in ["bo", "kai"] { ask_to_join(edit sample, id) }
-  put_tick(edit sample, "1", tick)
+  for id in ["0", "1"] { put_tick(edit sample, id, tick) }
   for id in ["waiting", "answered"] { put_report(edit sample, id, "ann", "F4") }
   put_answer(edit sample, "answered", "ann", "No")
   sample
@@ -76,6 +76,14 @@ test "a correction never moves, and its past never changes" {
   expect not is_allowed("kai", db => db.revisions.remove(("sharp", 1)))
 }
 
+test "a revision or an answer is in its author's name" {
+  author_id = each("kai", "ann", "")
+  change = Revision { ..revision("G4"), author_id }
+  expect is_allowed("kai", db => db.revisions.put(("sharp", 2), change)) == (author_id == "kai")
+  answer = Private("ann", Answer { correction_id: none, reply: "No", author_id, at: change.at })
+  expect is_allowed("kai", db => db.answers.put("waiting", answer)) == (author_id == "kai")
+}
+
 test "a correction keeps its song, and its revisions are numbered from 1" {
   expect not is_allowed("kai", db => add_correction(edit db, "missing"))
   expect not is_allowed("kai", db => db.songs.remove("koit"))
@@ -94,7 +102,7 @@ fn remove_elva(edit db: State) {
   db.choirs.remove("elva")
   db.conductors.remove(("elva", "ann"))
   for id in ["bo", "kai"] { db.join_requests.remove(("elva", id)) }
-  db.ticks.remove(("elva", "first", "sharp", "1"))
+  for id in ["0", "1"] { db.ticks.remove(("elva", "first", "sharp", id)) }
 }
 
 test "only its conductors choose a choir's printing, though the committee may remove the choir" {
@@ -157,6 +165,11 @@ test "a tick records what its revision asked for, and isn't changed afterward" {
   expect not is_allowed("ann", db => put_tick(edit db, "2", wrong))
   expect not is_allowed("ann", db => put_tick(edit db, "2", tick, owner: "another choir"))
   expect not is_allowed("ann", db => put_tick(edit db, "1", Tick { ..tick, at: tick.at + 1s }))
+}
+
+test "only the latest tick at a place is undone, and a new one comes after it" {
+  expect not is_allowed("ann", db => db.ticks.remove(("elva", "first", "sharp", "0")))
+  expect not is_allowed("ann", db => put_tick(edit db, "01", tick))
 }
 
 fn put_report(edit db: State, id: Str, sender_id: Str, says: Reading) {

@@ -3,8 +3,9 @@ import calls { Seen }
 import server/backend { Tx, User }
 import server/private_rows { Private }
 import ./access
+import ./paper
 import ./printings
-import ./state { Books, State, Tick }
+import ./state { Books, State, Tick, TickKey }
 
 // Names what a screen showed. A revision never changes, so the server knows what that was, however
 // long ago it was drawn.
@@ -12,9 +13,36 @@ pub data Instruction { books: Books, correction_id: Text, revision: Int }
 
 pub data TickId { books: Books, correction_id: Text, id: Text }
 
+fn TickId.key(self) -> TickKey { @books.key(@correction_id, @id) }
+
+// Whether singers who follow this instruction are left with that mark.
+spec fn Instruction.leaves(self, db: State, mark: Text?) -> Bool {
+  db.revisions.row((@correction_id, @revision)) is some(shown)
+    and shown.ruling.verdict(@books.printing_id).pencil() == mark
+}
+
+// Whether this is a saved tick for that instruction.
+spec fn TickId.records(self, db: State, instruction: Instruction) -> Bool {
+  stored = db.ticks.row(@key()) else return false
+  saved = stored.read(private_rows.read_as(@books.choir_id)) else return false
+  instruction
+      == Instruction { books: @books, correction_id: @correction_id, revision: saved.revision }
+    and instruction.leaves(db, saved.pencil)
+}
+
 // Unlike other decisions, this isn't refused if the correction has changed: the singers have
 // already marked what was shown. The result is none if their books had that mark anyway.
 export mutation tick(user: User, edit db: State, edit tx: Tx, seen: Seen<Instruction>) -> TickId? {
+  // The rules can't see a request, so this ties what's saved to what the screen showed.
+  claim if succeeds and result is some(new) {
+    new.records(db, seen.value) and db.ticks.differs_only_at((old db).ticks, new.key())
+  }
+
+  claim if succeeds and result is none {
+    identical(db, old db)
+      and seen.value.leaves(db, paper.mark(db, seen.value.books, seen.value.correction_id))
+  }
+
   Instruction { books, correction_id, revision } = seen.value
   _ = access.choir(db, user, books.choir_id, :conduct)
   printings.check_exists(db, books.printing_id)
@@ -32,9 +60,12 @@ export mutation tick(user: User, edit db: State, edit tx: Tx, seen: Seen<Instruc
 
 // The books then have whatever they had before that tick.
 export mutation undo(user: User, edit db: State, tick_id: TickId) {
+  claim db.ticks.differs_only_at((old db).ticks, tick_id.key())
+  claim if succeeds { db.ticks.row(tick_id.key()) is none }
+
   TickId { books, correction_id, id } = tick_id
   _ = access.choir(db, user, books.choir_id, :conduct)
-  key = books.key(correction_id, id)
+  key = tick_id.key()
   if not db.ticks.has(key) { return }
   if access.latest_tick(db, user, books, correction_id)?.id != id {
     fail calls.invalid("That place has been ticked again since, so this tick can't be undone.")
