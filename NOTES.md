@@ -2,18 +2,20 @@
 
 ## Open questions
 - **May a checklist's "It says that" copy a saved right reading that no form would accept, such as `F#`?** Today it does, since nothing is typed, and retyping it would make a printing that's right seem wrong. The copy has to be retyped along with it when the correction is revised.
+- **May a report be accepted at another place than the one it names, as when its sender miscounted the measures, or only some of her voices are wrong?** Today it can't. The committee records the correction by itself, and declines the report with a reason that says so.
+- **May a report be answered with a correction by which the sender's printing is right?** Today it can't, since she'd read "Accepted" and find nothing on her list.
 
 ## Rules that must always hold
 ### The list
 1. A correction is on my choir's list only when the current reading differs from what our books have, counting our pencil marks. Whenever it's known to differ, it is on the list.
 2. If the committee changes its mind about something that we've pencilled, I'm told to erase that mark. I'm never told to pencil in what's already printed, or to erase what we never wrote.
 3. A tick records the reading that my screen showed, however old the screen is. If that's no longer right, the correction comes back.
-4. Only a choir's own conductors can tick for it, or undo its ticks. The committee and the admins can't.
+4. Only a choir's own conductors can tick for it, or undo its ticks. The committee and the admins can't. Only the latest tick at a place can be undone.
 5. Nobody can record a pencil mark that the committee never asked for, or tick in someone else's name.
 
 ### Corrections
 6. Only the committee changes the songs, the printings and the corrections.
-7. What the committee has once said is never rewritten or deleted. A change of mind is a new revision.
+7. What the committee has once said is never rewritten or deleted. A change of mind is a new revision, in its author's name.
 8. A correction never moves to another song, measure or voice, since the pencil marks wouldn't move with it. One in the wrong place is withdrawn.
 9. No place has two corrections.
 10. A song or a printing isn't removed while a correction, a choir, a tick or a report needs it.
@@ -21,7 +23,7 @@
 ### Choirs and reports
 11. I become a conductor of a choir only by adding it, or by asking to join and being let in by one of its conductors or the committee. Nobody lets themselves in.
 12. Only a choir's conductors choose its printing.
-13. Only the committee answers a report, and only once. Nobody changes what a report says, or sends one in someone else's name.
+13. Only the committee answers a report, and only once. Nobody changes what a report says, or sends one in someone else's name. A report is answered with a correction only if that covers it: the correction is in force, is for the same song, measure and kind of mistake, includes the voice, and says that the sender's printing needs pencil.
 
 ### Pitches
 14. No note is saved or drawn in an octave, or with a sharp or flat, that wasn't typed.
@@ -51,10 +53,11 @@ Admins also give out roles. A member of the committee may conduct a choir like a
 - Withdrawing a correction means that every printing stands as printed, so its pencil marks have to be erased.
 - Pencil marks stay with the books. A choir that changes printing starts with none, and gets its old ones back if it changes back. A tick from an old screen goes to the printing that the screen showed.
 - A tick is for the whole choir, even if the list is showing one section.
-- Ticking what the books already have changes nothing. Only the latest tick at a place can be undone.
+- Ticking what the books already have changes nothing.
 - If a line changes while it's on the screen, the first press on it is stopped, so that nobody ticks a reading that they haven't read.
 - A conductor who worked from a printout can record a reading that the committee has since replaced.
 - No two choirs or printings share a name, and no two songs share both title and composer.
 - A choir always has a conductor. Its conductors or the committee can remove it, and its ticks go with it.
-- A report can be taken back until it's answered. It's answered with a new correction, with one that already covers the sender's printing, or with a reason for declining it.
+- A report can be taken back until it's answered. It's answered with a new correction, with one that's already there, or with a reason for declining it. An answer stands even if its correction is later revised or withdrawn.
+- A correction for all voices covers a report for any voice, and one for the altos covers Alto I and Alto II. Bass doesn't cover Baritone. Details such as "beat 3" aren't compared.
 - A conductor who leaves or is removed loses her access at once, and her ticks stay.

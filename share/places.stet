@@ -33,6 +33,16 @@ pub table Voice | label: Str   | section: Section? {
 
 pub fn Voice.concerns(self, section: Section) -> Bool { @section is none or @section == section }
 
+// Whether a correction for this voice is one for everyone who sings `other`.
+table Voice.includes(self, other: Voice) -> Bool {
+  :all_voices | _                        => true
+  :soprano    | :soprano_1 or :soprano_2 => true
+  :alto       | :alto_1 or :alto_2       => true
+  :tenor      | :tenor_1 or :tenor_2     => true
+  :bass       | :bass_1 or :bass_2       => true
+  _           | _                        => self == other
+}
+
 // What it is that's wrong.
 pub table Aspect | label: Str | example: Str {
   pitch          | "Pitch"    | "F#4 or fis1"
@@ -49,6 +59,24 @@ pub data Place { song_id: Text, measure: Measure, voice: Voice, aspect: Aspect, 
 pub fn Place.identity(self) -> (Text, Int, Text) {
   detail = unicode.words(unicode.name_key(@detail)).join("")
   (copy @song_id, @measure, "{@voice.name} {@aspect.name} {detail}")
+}
+
+// Whether a correction here can answer a report of `other`. Details are left out, since two people
+// seldom word one alike.
+pub fn Place.covers(self, other: Place) -> Bool {
+  // The rules and the code both call this, so only these claims would notice a mistake in it.
+  claim if self == other { result }
+  claim if result {
+    (@song_id, @measure, @aspect) == (other.song_id, other.measure, other.aspect)
+      and every section: Section {
+        @voice.concerns(section) or not other.voice.concerns(section)
+      }
+  }
+
+  @song_id == other.song_id
+    and @measure == other.measure
+    and @aspect == other.aspect
+    and @voice.includes(other.voice)
 }
 
 // Sorts a song's places as a singer meets them.

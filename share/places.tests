@@ -25,3 +25,12 @@ test "a place is the same however its detail is typed, and differs by each of it
 test "a section gets its own voices' corrections, and those for everyone" {
   expect Voice.all.filter(voice => voice.concerns(:altos)) == [:all_voices, :alto, :alto_1, :alto_2]
 }
+
+test "a voice includes itself and its own halves, and only all voices include the others" {
+  pairs = Voice.all.filter(voice => voice != :all_voices).flat_map(voice => {
+    Voice.all.filter(other => voice.includes(other) and other != voice).map(other => (voice, other))
+  })
+
+  expect pairs.size == 8 and pairs.all(((voice, half)) => half.label.starts_with("{voice.label} I"))
+  expect Voice.all.all(voice => voice.includes(voice) and Voice.all_voices.includes(voice))
+}

@@ -5,7 +5,7 @@ import server/private_rows { Private }
 import ../share/typed { is_filled, Remark }
 import ./access
 import ./account
-import ./revisions
+import ./revisions { Latest }
 import ./rulings { NewCorrection }
 import ./state { Answer, Report, State }
 
@@ -17,8 +17,12 @@ export mutation accept(
   report_id: Text,
   correction: NewCorrection,
 ) -> Text {
-  sender_id = waiting_sender(db, staff, report_id)
+  (sender_id, report) = waiting_report(db, staff, report_id)
   id = rulings.add_correction(edit db, edit tx, correction)
+  if gap_in(revisions.latest(db, id), report) is some(gap) {
+    fail calls.invalid(gap.in_new_correction())
+  }
+
   answer(edit db, tx, report_id, sender_id, copy id, reply: "")
   id
 }
@@ -31,27 +35,42 @@ export mutation refer(
   report_id: Text,
   correction_id: Text,
 ) {
-  sender_id = waiting_sender(db, staff, report_id)
-  check_covers(db, correction_id, access.report(db, User.of_staff(staff), report_id).1)
+  (sender_id, report) = waiting_report(db, staff, report_id)
+  if gap_in(revisions.latest(db, correction_id), report) is some(gap) {
+    fail calls.invalid(gap.in_saved_correction())
+  }
+
   answer(edit db, tx, report_id, sender_id, copy correction_id, reply: "")
 }
 
-// Otherwise the sender would hear that she's right, and find nothing on her choir's list.
-fn check_covers(db: State, correction_id: Str, report: Report) {
-  verdict = revisions.latest(db, correction_id).revision.ruling.verdict(report.printing_id)
-  if verdict.right is none {
-    fail calls.invalid("That correction has been withdrawn. Reinstate it, or decline the report.")
-  }
+// Why the sender would hear that she's right, and find nothing on her choir's list.
+type Gap = another_place | withdrawn | unchecked | right_as_printed
 
-  if verdict.printed is none {
-    fail calls.invalid(
-      "That correction doesn't say yet what the sender's printing has. Revise it first."
-    )
-  }
+fn gap_in(correction: Latest, report: Report) -> Gap? {
+  verdict = correction.revision.ruling.verdict(report.printing_id)
+  if not correction.place.covers(report.place) { return :another_place }
+  if verdict.right is none { return :withdrawn }
+  if verdict.printed is none { return :unchecked }
+  if verdict.printed == verdict.right { return :right_as_printed }
+  none
+}
+
+table Gap.in_saved_correction(self) -> Str {
+  :another_place    => "That correction is for another place, voice or kind of mistake."
+  :withdrawn        => "That correction has been withdrawn. Reinstate it, or decline the report."
+  :unchecked        => "That correction doesn't say yet what the sender's printing has. Revise it first."
+  :right_as_printed => "By that correction the sender's printing is right. Revise it, or decline."
+}
+
+table Gap.in_new_correction(self) -> Str {
+  :another_place    => "Keep the report's song, measure, voice and kind of mistake, or decline it."
+  :unchecked        => "Say what the sender's printing has there."
+  :right_as_printed => "If the sender's printing is right, decline the report."
+  :withdrawn        => panic("a new correction is in force")
 }
 
 export mutation decline(staff: Staff, edit db: State, edit tx: Tx, report_id: Text, reply: Remark) {
-  sender_id = waiting_sender(db, staff, report_id)
+  (sender_id, _) = waiting_report(db, staff, report_id)
   if not is_filled(reply) {
     fail calls.invalid("Tell the conductor why.", field: "reply")
   }
@@ -61,16 +80,16 @@ export mutation decline(staff: Staff, edit db: State, edit tx: Tx, report_id: Te
 
 export query waiting_count(_: Staff, db: State) -> Int { db.reports.size() - db.answers.size() }
 
-// Who sent a report that hasn't been answered yet.
-fn waiting_sender(db: State, staff: Staff, report_id: Str) -> Text {
+// A report that hasn't been answered yet, with its sender's id.
+fn waiting_report(db: State, staff: Staff, report_id: Str) -> (Text, Report) {
   user = User.of_staff(staff)
-  (sender_id, _) = access.report(db, user, report_id)
+  found = access.report(db, user, report_id)
   if access.answer(db, user, report_id) is some(given) {
     name = account.name_of(db, given.author_id)
     fail calls.invalid("{name} has already answered this report.")
   }
 
-  sender_id
+  found
 }
 
 fn answer(

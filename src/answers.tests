@@ -1,8 +1,11 @@
 import test_tabs { css }
 import server/scenarios { becomes_true }
+import ../share/places { Place }
 import ./account { joined, signed_in }
-import ./helpers { open_festival, open_rehearsal, place_in }
+import ./helpers { add_choir, open_festival, open_rehearsal, place_in }
 import ./main { play }
+import ./reports
+import ./sheets
 
 with scenarios, test_tabs
 
@@ -40,6 +43,76 @@ test "a mistake that's already known is answered with its correction, and isn't 
     office.click("Answer with Alto · Pitch · F♯4")
     office.click("See the correction")
     expect office.address() == "/corrections/{sharp}"
+  })
+}
+
+test "a report isn't answered with a correction for another place" {
+  play(() => {
+    elva = open_rehearsal()
+    (festival, kai) = (elva.festival, elva.festival.committee)
+    (id, reported) = (festival.report(elva.ann, measure: 30), place_in(festival.koit, 30))
+    place = each(
+      Place { ..reported, song_id: festival.tuljak },
+      Place { ..reported, measure: 31 },
+      Place { ..reported, voice: :tenor },
+      Place { ..reported, voice: :alto_2 },
+      Place { ..reported, aspect: :rhythm },
+      place_in(festival.koit, 5, :bass, :dynamics),
+    )
+
+    new = NewCorrection { place, wording: festival.wording("F#4", first: "F4", second: "") }
+    expect kai.send(Server.answers.accept(id, new)) fails e
+      and e.message.contains("Keep the report's")
+    other = kai.send(Server.rulings.record(new))  // so the refused one wasn't saved
+    expect kai.send(Server.answers.refer(id, other)) fails e and e.message.contains("another place")
+    expect elva.ann.send(Server.reports.one(id)).outcome is :waiting
+  })
+}
+
+test "a report isn't answered with a correction that asks nothing of the sender's printing" {
+  play(() => {
+    elva = open_rehearsal()
+    (festival, kai) = (elva.festival, elva.festival.committee)
+    (id, place) = (festival.report(elva.ann, measure: 30), place_in(festival.koit, 30))
+    (first, reason) = each(("", "what the sender's printing has"), ("fis1", "printing is right"))
+    new = NewCorrection { place, wording: festival.wording("F#4", first, second: "F4") }
+    expect kai.send(Server.answers.accept(id, new)) fails e and e.message.contains(reason)
+    other = kai.send(Server.rulings.record(new))
+    expect kai.send(Server.answers.refer(id, other)) fails e and e.message.contains(reason)
+    expect elva.ann.send(Server.reports.one(id)).outcome is :waiting
+  })
+}
+
+test "an answer may be for more voices than the report, or say more exactly where" {
+  play(() => {
+    (festival, ann) = (open_festival(), joined("ann"))
+    (kai, choir_id) = (festival.committee, add_choir(ann, "Elva", festival.first))
+    ids = [festival.report(ann, measure: 30), festival.report(ann, measure: 30)]
+    reported = place_in(festival.koit, 30)
+    place = each(Place { ..reported, voice: :all_voices }, Place { ..reported, detail: "beat 3" })
+    new = NewCorrection { place, wording: festival.wording("G4", first: "E4", second: "") }
+    kai.send(Server.answers.refer(ids[1], kai.send(Server.answers.accept(ids[0], new))))
+    expect ann.send(Server.reports.list()).map(it => it.outcome) == [:accepted, :accepted]
+    expect ann.send(Server.sheets.of_choir(choir_id)).lines.map(it => copy it.place) == [place]
+  })
+}
+
+test "the page says why an answer wouldn't reach the sender's list, and keeps what was typed" {
+  play(() => {
+    elva = open_rehearsal()
+    _ = elva.festival.record(place_in(elva.festival.koit, 30, :bass), "A2", "G2", second: "")
+    office = elva.festival.committee.open_tab("/reports/{elva.festival.report(elva.ann, 30)}")
+    office.click("Answer with Bass · Pitch · A2")
+    expect office.has_text(css("body"), "That correction is for another place")
+
+    office.click("Record a correction")
+    office.type("Right reading", "G4")
+    office.type("First printing", "")
+    office.click("Record the correction")
+    expect office.has_text(css("form"), "Say what the sender's printing has there.")
+    office.type("First printing", "F4")
+    office.click("Record the correction")
+    expect elva.steps() == ["write F♯4", "write G4", "write A2"]
   })
 }
 

@@ -125,7 +125,8 @@ test "waiting reports are listed first, and a conductor reads why hers was decli
     (festival, ann) = (open_festival(), joined("ann"))
     ids = [1, 2, 3, 4].map(measure => festival.report(ann, measure))
     festival.committee.send(Server.answers.decline(ids[3], "It's so in the manuscript."))
-    festival.committee.send(Server.answers.refer(ids[1], festival.record_f_sharp()))
+    sharp = festival.record(place_in(festival.koit, 2), "F#4", first: "F4", second: "")
+    festival.committee.send(Server.answers.refer(ids[1], sharp))
 
     tab = ann.open_tab("/reports")
     expect column(tab, 2) == ["3", "1", "4", "2"]

@@ -5,6 +5,12 @@ part of state
 // Whoever is making the change.
 type Caller { id: Text, is_committee: Bool }
 
+// A rule may look inside anyone's row, since it shows nothing.
+fn opened<T: Copy + Owned>(row: Private<T>?) -> T? {
+  stored = try row
+  copy stored.read(private_rows.read_as(stored.owner))
+}
+
 fn Caller.sets_only_own_name(self, before: State, after: State) -> Bool {
   after.names.all_changes(before.names, (user_id, _, _) => user_id == @id)
 }
@@ -25,10 +31,10 @@ fn is_past_unchanged(before: State, after: State) -> Bool {
 
 fn Caller.signs_own_words(self, before: State, after: State) -> Bool {
   after.revisions.all_changes(before.revisions, (_, _, row) => row is none or row?.author_id == @id)
-    and after.answers.all_changes(before.answers, (_, _, row) => {
-      stored = row else return true
-      stored.read(private_rows.read_as(stored.owner))?.author_id == @id
-    })
+    and after.answers.all_changes(
+      before.answers,
+      (_, _, row) => row is none or opened(row)?.author_id == @id,
+    )
 }
 
 fn are_corrections_whole(before: State, after: State) -> Bool {
@@ -158,6 +164,18 @@ fn Caller.sends_only_own_reports(self, before: State, after: State) -> Bool {
 
 fn Caller.may_give_answers(self, before: State, after: State) -> Bool {
   after.answers.all_changes(before.answers, (_, old_row, _) => @is_committee and old_row is none)
+}
+
+// This is about the moment of the answer. The committee may change its mind afterward.
+fn do_answers_cover_reports(before: State, after: State) -> Bool {
+  after.answers.all_changes(before.answers, (id, _, row) => {
+    correction_id = opened(row)?.correction_id else return true
+    report = opened(after.reports.get(id)) else return false
+    (_, revision) = after.last_revision(correction_id) else return false
+    after.corrections.get(correction_id) is some(correction)
+      and correction.place.covers(report.place)
+      and revision.ruling.verdict(report.printing_id).step(pencil: none) is not none
+  })
 }
 
 fn do_answers_have_reports(before: State, after: State) -> Bool {

@@ -57,7 +57,8 @@ table Entrance   | field: Str {
   shown_print    | "shown"
 }
 
-// The form's other readings are all D4. The correction that's there isn't checked in any printing.
+// The form's other readings are D4, apart from what an answer has to say about the sender's
+// printing. The correction that's there isn't checked in any printing.
 fn enter(elva: Rehearsal, report_id: Str, entrance: Entrance, typed: Reading) {
   (festival, kai) = (elva.festival, elva.festival.committee)
   is_right = entrance is :reported_right | :recorded_right | :accepted_right | :revised_right
@@ -70,7 +71,7 @@ fn enter(elva: Rehearsal, report_id: Str, entrance: Entrance, typed: Reading) {
     }
     :recorded_right | :recorded_print => _ = festival.record(place, right, "", second: print)
     :accepted_right | :accepted_print => {
-      wording = festival.wording(right, "", second: print)
+      wording = festival.wording(right, first: "E4", second: print)
       _ = kai.send(Server.answers.accept(report_id, NewCorrection { place, wording }))
     }
     :revised_right | :revised_print => festival.revise(elva.sharp, right, "", second: print)

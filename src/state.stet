@@ -130,6 +130,12 @@ pub State is saved_state.Stored {
       caller.may_give_answers(before, after),
     )
     proved require kept_answers
+
+    kept_true_answers = tx.keeps_rule(
+      "an answer's correction has the sender's printing marked at the place that she reported",
+      do_answers_cover_reports(before, after),
+    )
+    proved require kept_true_answers
   }
 
   // These say that rows agree with one another. A new release tests them on all the saved rows.

@@ -198,3 +198,26 @@ test "only the committee answers a report, once, and for its sender" {
   expect not is_allowed(user, db => put_answer(edit db, "waiting", "bo", "No"))
   expect not is_allowed(user, db => put_answer(edit db, "missing", "ann", "No"))
 }
+
+// The report is of measure 1 in the first printing.
+fn answer_with(edit db: State, measure: Int, rulings: [Ruling]) {
+  db.corrections.insert("new", correction("koit", measure))
+  for i, ruling in rulings {
+    db.revisions.insert(("new", i + 1), Revision { ..revision("G4"), ruling })
+  }
+
+  answer = Answer { correction_id: "new", reply: "", author_id: "kai", at: Moment.epoch() }
+  db.answers.put("waiting", Private("ann", answer))
+}
+
+test "an answer's correction has the sender's printing marked at the place that she reported" {
+  helpful = revision("G4").ruling
+  no_help = each(
+    Ruling { ..helpful, is_withdrawn: true },
+    Ruling { ..helpful, printed: Map() },
+    Ruling { ..helpful, reading: "F4" },
+  )
+  expect is_allowed("kai", db => answer_with(edit db, 1, [copy no_help, copy helpful]))
+  expect not is_allowed("kai", db => answer_with(edit db, 1, [copy helpful, copy no_help]))
+  expect not is_allowed("kai", db => answer_with(edit db, 2, [copy helpful]))
+}
