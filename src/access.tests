@@ -2,18 +2,21 @@ import calls { Edit, Seen }
 import server/access_test { Customer }
 import server/scenarios { TestClient, anonymous }
 import server/two_worlds
+import ../share/places { Place }
 import ./account { joined, signed_in }
 import ./corrections
 import ./helpers { add_choir, open_festival, open_rehearsal, place_in }
 import ./main { play }
 import ./people { invited }
 import ./reports { Mistake }
-import ./rulings { Wording }
+import ./rulings { NewCorrection, PrintedAs, Version, Wording }
 import ./printings
 import ./ticks { Instruction }
 import ./songs { Song, SongDetails }
 import ./state { Books }
 import ./conductors
+import ./answers
+import ./checking
 
 with scenarios
 
@@ -50,6 +53,8 @@ test "only the committee can tell what someone's email address is" {
       () => admin.post_call(Server.people.invite("Ann", "ann@example.com", :conductor)),
       () => admin.post_call(Server.people.invite("Ann", "amy@example.com", :conductor)),
     )
+
+    for outsider in [bo, anonymous()] { try_to_answer(outsider, "made up") }
   })
 }
 
@@ -81,6 +86,13 @@ test "another conductor can't tell that a mistake has been reported" {
 
     _ = worlds.secretly(owner: ann, outsiders: [bo, anonymous()], () => ann.post_call(sending))
   })
+}
+
+fn try_to_answer(outsider: TestClient, report_id: Str) {
+  wording = Wording { reading: "G4", printed: [] }
+  new = NewCorrection { place: place_in("made up", 1), wording }
+  _ = outsider.post_call(Server.answers.accept(report_id, new))
+  _ = outsider.post_call(Server.answers.refer(report_id, "made up"))
 }
 
 fn play_with_a_correction(scene: fn()) {
@@ -120,6 +132,7 @@ fn set_up_conductor(name: Str) -> Customer {
   change_correction(admin, correction_id)
   set_up_choir(user, name, printing_id, correction_id)
   add_and_remove_song(admin)
+  answer_reports(admin, user, name, printing_id, correction_id)
   Customer {
     people: [user],
     staff: [copy admin, copy clerk],  // They may see every conductor's data.
@@ -138,6 +151,32 @@ fn change_correction(committee: TestClient, id: Str) {
 
   saved = committee.send(Server.corrections.one(id)).wording
   _ = committee.send(Server.rulings.revise(id, Edit.of(saved, Wording { ..saved, note: "A note" })))
+}
+
+// An answer has to agree with its report, so the test can't make one up either.
+fn answer_reports(
+  committee: TestClient,
+  sender: TestClient,
+  name: Str,
+  printing_id: Str,
+  correction_id: Str,
+) {
+  place = Place {
+    ..committee.send(Server.corrections.one(correction_id)).place,
+    measure: name.size,
+  }
+
+  sending = Server.reports.send(Mistake { place, printing_id, says: "F4", should_be: none })
+  wording = Wording { reading: "G4", printed: [PrintedAs { printing_id, says: "F4" }] }
+  id = committee.send(Server.answers.accept(sender.send(sending), NewCorrection { place, wording }))
+  committee.send(Server.answers.refer(sender.send(sending), id))
+  committee.send(Server.checking.found(id, printing_id, "F4"))
+  committee.send(Server.checking.found_as_shown(id, printing_id, "F4"))
+
+  // Corrections are shared, so one that stayed in force would change the other conductor's counts.
+  committee.send(
+    Server.rulings.set_withdrawn(Seen.of(Version { correction_id: id, number: 1 }), true)
+  )
 }
 
 fn add_and_remove_song(committee: TestClient) {
