@@ -18,7 +18,7 @@
 7. What the committee has once said is never rewritten or deleted. A change of mind is a new revision, in its author's name.
 8. A correction never moves to another song, measure or voice, since the pencil marks wouldn't move with it. One in the wrong place is withdrawn.
 9. No place has two corrections.
-10. A song or a printing isn't removed while a correction, a choir, a tick or a report needs it.
+10. A song or a printing isn't removed while a correction, a choir, a tick or a report needs it. A correction needs its song, but not the printings that it mentions.
 
 ### Choirs and reports
 11. I become a conductor of a choir only by adding it, or by asking to join and being let in by one of its conductors or the committee. Nobody lets themselves in.

@@ -40,7 +40,7 @@ fn Caller.signs_own_words(self, before: State, after: State) -> Bool {
 fn are_corrections_whole(before: State, after: State) -> Bool {
   have_songs = after.corrections.all_changes(before.corrections, (id, _, row) => {
     correction = row else return true
-    after.songs.has(correction.place.song_id) and after.revisions.has((id, 1))
+    after.songs.has(correction.place.song_id) and after.last_revision(id) is not none
   })
 
   are_in_sequence = after.revisions.all_changes(before.revisions, ((id, number), _, _) => {
@@ -48,6 +48,13 @@ fn are_corrections_whole(before: State, after: State) -> Bool {
   })
 
   have_songs and are_in_sequence
+}
+
+fn are_places_distinct(before: State, after: State) -> Bool {
+  after.corrections.all_changes(before.corrections, (_, _, row) => {
+    correction = row else return true
+    after.corrections.count_by(it => it.identity, correction.place.identity()) == 1
+  })
 }
 
 fn is_nothing_missed(before: State, after: State) -> Bool {
@@ -159,6 +166,13 @@ fn Caller.sends_only_own_reports(self, before: State, after: State) -> Bool {
   after.reports.all_changes(before.reports, (_, old_row, new_row) => match (old_row, new_row) {
     (none, some(row)) | (some(row), none) => row.owner == @id
     else => false
+  })
+}
+
+fn do_reports_have_subjects(before: State, after: State) -> Bool {
+  after.reports.all_changes(before.reports, (_, _, row) => {
+    report = opened(row) else return true
+    after.songs.has(report.place.song_id) and after.printings.has(report.printing_id)
   })
 }
 

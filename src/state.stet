@@ -125,6 +125,11 @@ pub State is saved_state.Stored {
     )
     proved require kept_reports
 
+    // This isn't an invariant, since those may not look inside a report.
+    kept_subjects =
+      tx.keeps_rule("a report has a song and a printing", do_reports_have_subjects(before, after))
+    proved require kept_subjects
+
     kept_answers = tx.keeps_rule(
       "only the committee answers a report, once",
       caller.may_give_answers(before, after),
@@ -140,26 +145,65 @@ pub State is saved_state.Stored {
 
   // These say that rows agree with one another. A new release tests them on all the saved rows.
   fn invariants(before: State, after: State, edit checks: saved_state.Checks) {
-    checks.guard_rule("a correction has a song and revisions", are_corrections_whole(before, after))
-    checks.guard_rule("a song or printing that's needed stays", is_nothing_missed(before, after))
+    kept_corrections = checks.keeps_rule(
+      "a correction has a song and revisions",
+      are_corrections_whole(before, after),
+    )
+    proved require kept_corrections
+
+    kept_places =
+      checks.keeps_rule("no place has two corrections", are_places_distinct(before, after))
+    proved require kept_places
+
+    kept_needed =
+      checks.keeps_rule("a song or printing that's needed stays", is_nothing_missed(before, after))
+    proved require kept_needed
+
+    kept_books =
+      checks.keeps_rule("a tick has a choir and a printing", do_ticks_have_books(before, after))
+    proved require kept_books
+
+    kept_answers =
+      checks.keeps_rule("an answer goes with its report", do_answers_have_reports(before, after))
+    proved require kept_answers
+
     checks.guard_rule("a choir has a printing and a conductor", are_choirs_whole(before, after))
-    checks.guard_rule("a tick has a choir and a printing", do_ticks_have_books(before, after))
-    checks.guard_rule("an answer goes with its report", do_answers_have_reports(before, after))
   }
 }
 
+// Both the rules and the code call what follows, so only its claims would notice a mistake in it.
+
 pub fn State.needs_song(self, id: Str) -> Bool {
+  claim every key: Text {
+    if @corrections.row(key)?.place.song_id == id { result }
+  }
+
+  claim every key: Text {
+    if opened(@reports.row(key))?.place.song_id == id { result }
+  }
+
   @corrections.count_by(it => it.song, id) > 0 or @reports.count_by(it => it.song, id) > 0
 }
 
 pub fn State.needs_printing(self, id: Str) -> Bool {
+  claim every key: Text {
+    if @choirs.row(key)?.printing_id == id { result }
+  }
+
+  claim every key: TickKey {
+    if @ticks.row(key) is not none and key.1 == id { result }
+  }
+
+  claim every key: Text {
+    if opened(@reports.row(key))?.printing_id == id { result }
+  }
+
   @choirs.count_by(it => it.printing, id) > 0
     or @ticks.count_by(it => it.printing, id) > 0
     or @reports.count_by(it => it.printing, id) > 0
 }
 
 pub fn State.conducts(self, user_id: Str, choir_id: Str) -> Bool {
-  // The rules and the code both call this, so only this claim would notice a mistake in it.
   claim result == (@conductors.row((choir_id, user_id)) is not none)
 
   @conductors.has((choir_id, user_id))

@@ -37,8 +37,11 @@ fn sample_state() -> State {
 
 // Whether the rules let someone make this edit to the sample. Kai is on the committee.
 fn is_allowed(user_id: Str, make_edit: fn(edit State)) -> Bool {
+  is_allowed_in(sample_state(), user_id, make_edit)
+}
+
+fn is_allowed_in(before: State, user_id: Str, make_edit: fn(edit State)) -> Bool {
   role = if user_id == "kai" { Role.committee } else { Role.conductor }
-  before = sample_state()
   var after = copy before, tx = saved_state.fake_tx(user_id, Moment.epoch(), role.rank())
   make_edit(edit after)
   saved_state.run_rules(before, after, edit tx)
@@ -89,6 +92,14 @@ test "a correction keeps its song, and its revisions are numbered from 1" {
   expect not is_allowed("kai", db => db.songs.remove("koit"))
   expect not is_allowed("kai", db => db.corrections.put("new", correction("koit", 13)))
   expect not is_allowed("kai", db => db.revisions.put(("sharp", 3), revision("G4")))
+}
+
+test "no place has two corrections, however its detail is typed" {
+  (detail, place) = (each("", " ", "beat 3"), correction("koit", 12).place)
+  expect is_allowed("kai", db => {
+    db.corrections.insert("new", Correction { place: Place { ..place, detail } })
+    db.revisions.insert(("new", 1), revision("G4"))
+  }) == (detail == "beat 3")
 }
 
 test "the last revision is found by its number, and not among those of a similar id" {
@@ -189,6 +200,41 @@ test "a report is its sender's own words" {
   expect is_allowed(user, db => db.reports.remove("waiting")) == (user == "ann")
   expect not is_allowed(user, db => put_report(edit db, "waiting", user, "G4"))
   expect not is_allowed(user, db => db.reports.remove("answered"))
+}
+
+fn report_on(song_id: Str, printing_id: Str) -> Private<Report> {
+  (place, at) = (correction(song_id, 1).place, Moment.epoch())
+  Private("ann", Report { place, printing_id, says: "F4", should_be: none, comment: "", at })
+}
+
+test "a report or a tick can't name a song or a printing that isn't there" {
+  expect is_allowed("ann", db => db.reports.put("new", report_on("unused", "second")))
+  expect not is_allowed("ann", db => db.reports.put("new", report_on("missing", "second")))
+  expect not is_allowed("ann", db => db.reports.put("new", report_on("unused", "missing")))
+
+  printing_id = each("second", "missing")
+  expect is_allowed(
+    "ann",
+    db => db.ticks.put(("elva", printing_id, "sharp", "2"), Private("elva", tick)),
+  ) == (printing_id == "second")
+}
+
+type Dependent = nothing_else | a_choir | a_tick | a_report
+
+test "a song or a printing is removed only if nothing needs it" {
+  (dependent, removes_song) = (each(Dependent.all), each(true, false))
+  var before = sample_state()
+  match dependent {
+    :nothing_else => {}
+    :a_choir => before.choirs.put("elva", Choir { name: "Elva", printing_id: "second" })
+    :a_tick => before.ticks.put(("elva", "second", "sharp", "2"), Private("elva", tick))
+    :a_report => before.reports.put("new", report_on("unused", "second"))
+  }
+
+  is_needed = if removes_song { dependent is :a_report } else { dependent is not :nothing_else }
+  expect is_needed != is_allowed_in(before, "kai", db => {
+    if removes_song { db.songs.remove("unused") } else { db.printings.remove("second") }
+  })
 }
 
 test "only the committee answers a report, once, and for its sender" {
