@@ -26,3 +26,19 @@ pub fn tidy(aspect: Aspect, typed: Str) -> Text {
 pub fn preview(aspect: Aspect, typed: Str) -> Text? {
   tidy(aspect, typed) catch _ { return none }
 }
+
+// Whether a reading is spelled as it would be saved. The store's rules ask this of each new one.
+pub fn is_tidy(aspect: Aspect, reading: Str) -> Bool { preview(aspect, reading) == reading }
+
+// Readings are compared as text, so this is why two spellings never put a line on a choir's list.
+pub proof fn the_same_notes_are_saved_alike(one: Str, other: Str) {
+  claim if is_tidy(:pitch, one) and is_tidy(:pitch, other) and notes.parse(one) is not none {
+    notes.parse(one) != notes.parse(other) or one == other
+  }
+}
+
+pub proof fn an_unclear_note_is_not_saved(reading: Str) {
+  claim if is_tidy(:pitch, reading) {
+    notes.parse(reading) is not none or notes.first_unclear(reading) is none
+  }
+}

@@ -25,6 +25,32 @@ expect tidy(:dynamics, "f") == "f"
 expect tidy(:words, "Ro\u{303}o\u{303}m\u{a0}") == "Rõõm"
 expect tidy(:words, "Eesti") != tidy(:words, "eesti")
 
+// These are the pieces that one step of tidying could turn into work for another.
+test "whatever is mixed into a pitch, tidying it once is enough" {
+  pieces = [
+    "",
+    "f",
+    "F#4",
+    "is1",
+    " ",
+    ",",
+    "\u{a0}",
+    "\u{feff}",
+    "\u{2000}",
+    "\u{303}",
+    "\u{212b}",
+    "\n",
+  ]
+  for first in pieces {
+    for second in pieces {
+      for third in pieces {
+        tidied = preview(:pitch, "{first}{second}{third}") else continue
+        expect is_tidy(:pitch, tidied)
+      }
+    }
+  }
+}
+
 test "a tidy reading stays as it is" (aspect: Aspect, typed: Reading) {
   tidied = tidy(aspect, typed) catch e {
     expect aspect is :pitch and typed.contains(e.name)

@@ -7,7 +7,7 @@ import ./helpers { busy_rehearsal }  // and this
 pub fn play(scene: fn()) { play_with(scenarios.no_other_programs, scene) }
 
 // Put any settings that the server needs here, as in "LIMIT=5".
-pub fn play_with(other_programs: concurrent fn(Str) -> u8, scene: fn()) {
+pub fn play_with(other_programs: concurrent fn(Str) -> u8, autostart: Bool = true, scene: fn()) {
   settings: [Str] = [
     "ADMIN_EMAIL=admin@example.com",
     "ADMIN_PASSWORD=a-password",
@@ -16,5 +16,11 @@ pub fn play_with(other_programs: concurrent fn(Str) -> u8, scene: fn()) {
     "SITE_URL=https://app.example",
   ]
 
-  scenarios.run(main, settings: settings, other_programs: other_programs, scene)
+  scenarios.run(
+    main,
+    autostart: autostart,
+    settings: settings,
+    other_programs: other_programs,
+    scene,
+  )
 }

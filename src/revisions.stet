@@ -94,6 +94,8 @@ pub fn add(edit db: State, tx: Tx, id: Str, ruling: Ruling) {
 
 // `field` is where the reading was typed, so that the form can say there how to spell a note.
 pub fn tidy_reading(aspect: Aspect, typed: Reading, field: Str) -> Reading {
+  claim if succeeds { readings.is_tidy(aspect, result) }
+
   tidied = readings.tidy(aspect, typed) catch unclear {
     fail calls.invalid(
       "“{unclear.name}” doesn't settle which note is meant. {how_to_spell}",
@@ -101,6 +103,7 @@ pub fn tidy_reading(aspect: Aspect, typed: Reading, field: Str) -> Reading {
     )
   }
 
+  if not readings.is_tidy(aspect, tidied) { panic("tidying a reading again changes nothing") }
   Reading.of(tidied)
     else fail calls.invalid("That reading is too long. Split it into two corrections.")
 }

@@ -37,6 +37,22 @@ fn Caller.signs_own_words(self, before: State, after: State) -> Bool {
     )
 }
 
+// A store may hold older readings such as "F#". A revision may keep one where it was, or find it in
+// a printing if it's the right reading.
+fn are_new_rulings_tidy(before: State, after: State) -> Bool {
+  after.revisions.all_changes(before.revisions, ((id, _), _, row) => {
+    ruling = row?.ruling else return true
+    aspect = after.corrections.get(id)?.place.aspect else return false
+    previous = before.last_revision(id)?.1.ruling
+    (previous?.reading == ruling.reading or is_tidy(aspect, ruling.reading))
+      and ruling.printed.all((printing_id, says) => {
+        previous?.printed.get(printing_id) == says
+          or previous?.reading == says
+          or is_tidy(aspect, says)
+      })
+  })
+}
+
 fn are_corrections_whole(before: State, after: State) -> Bool {
   have_songs = after.corrections.all_changes(before.corrections, (id, _, row) => {
     correction = row else return true
@@ -166,6 +182,13 @@ fn Caller.sends_only_own_reports(self, before: State, after: State) -> Bool {
   after.reports.all_changes(before.reports, (_, old_row, new_row) => match (old_row, new_row) {
     (none, some(row)) | (some(row), none) => row.owner == @id
     else => false
+  })
+}
+
+fn are_new_reports_tidy(before: State, after: State) -> Bool {
+  after.reports.all_changes(before.reports, (_, _, row) => {
+    Report { place, says, should_be, .. } = opened(row) else return true
+    is_tidy(place.aspect, says) and is_tidy(place.aspect, should_be else says)
   })
 }
 

@@ -2,7 +2,7 @@
 import calls { Edit, Seen }
 import server/backend { Staff, Tx }
 import ../share/places { Aspect, Place }
-import ../share/readings { Reading }
+import ../share/readings { is_tidy, Reading }
 import ../share/typed { Remark }
 import ./printings
 import ./revisions { Latest, tidy_reading }
@@ -31,6 +31,10 @@ pub fn wording_of(db: State, ruling: Ruling) -> Wording {
 
 // `prefix` begins the names of the wording's fields in its form.
 fn ruling_of(db: State, aspect: Aspect, wording: Wording, prefix: Str = "") -> Ruling {
+  claim if succeeds {
+    is_tidy(aspect, result.reading) and every _, says in result.printed { is_tidy(aspect, says) }
+  }
+
   reading = tidy_reading(aspect, wording.reading, "{prefix}reading")
   var printed = Map<Text, Reading>()
   for i, line in wording.printed {

@@ -1,64 +1,70 @@
 // A store may hold readings such as "F#", which no form accepts. They stay as they were saved.
 import calls { Seen }
 import test_tabs { css }
-import server/backend
-import server/http { Request, Response, SignedIn }
+import server/rules
 import server/saved_state
-import server/scenarios { kill, start, start_command, wait }
-import server/verbs { Verbs }
-import ./helpers { Rehearsal, open_rehearsal }
+import server/scenarios { run_command, start }
+import server/store { Table }
+import ../share/readings { Reading }
+import ./account { joined, signed_in }
+import ./helpers { Festival, Rehearsal, add_choir, place_in }
 import ./main { play_with }
-import ./revisions
-import ./routes
-import ./state { database, Ruling }
+import ./state { Correction, Printing, Revision, Ruling, Song }
 import ./checking
 import ./corrections
 import ./rulings
 
 with scenarios, test_tabs
 
+// The repertoire's tables without their rules, as an older release had them.
+type OlderState {
+  songs: Table<Text, Song> = Table(),
+  printings: Table<Text, Printing> = Table(),
+  corrections: Table<Text, Correction> = Table(),
+  revisions: Table<(Text, Int), Revision> = Table(),
+}
+
+OlderState is store.Tables
+
+OlderState is saved_state.Stored {
+  fn rules(_before: OlderState, _after: OlderState, edit _tx: saved_state.Tx) {}
+}
+
 fn play(scene: fn()) {
   play_with(_ => {
-    serve_leniently() catch e { panic("{e}") }
+    save_older_festival() catch e { panic("{e}") }
     0
-  }, scene)
-}
-
-// Serves the same store, and does the one thing that no export can.
-fn serve_leniently() {
-  with saved_state.Store = database.open(state.store_options) {
-    http.serve(
-      "127.0.0.1",
-      scenarios.port,
-      routes.config(),
-      routes.identify,
-      backend.error_response,
-      store: database.upkeep(),
-      router => router.write("POST /unclear/:id", make_unclear),
-    )
-  }
-}
-
-fn make_unclear(caller: SignedIn<Text>, request: Request, id: Str) -> Response {
-  database.write(request, caller, (db, tx) => {
-    latest = revisions.latest(db, id) catch e { panic("{e}") }
-    revisions.add(edit db, tx, id, Ruling { ..latest.revision.ruling, reading: "F#" })
-    http.empty(204)
-  })
+  }, autostart: false, scene)
 }
 
 // The right reading is "F#", the first printing says F2, and the second hasn't been checked.
+fn save_older_festival() {
+  database = saved_state.Database<OlderState>.new()
+  with saved_state.Store = database.open() {
+    database.change(rules.no_caller(), (db, tx) => {
+      db.songs.insert("koit", Song { title: "Koit", composer: "Mihkel Lüdig" })
+      db.printings.insert("first", Printing { name: "First printing", description: "" })
+      db.printings.insert("second", Printing { name: "Second printing", description: "" })
+      db.corrections.insert("sharp", Correction { place: place_in("koit", 12) })
+      var ruling = Ruling { reading: "F#", printed: Map<Text, Reading>(), note: "" }
+      ruling.printed["first"] = "F2"
+      db.revisions.insert(("sharp", 1), Revision { ruling, author_id: "kai", at: tx.now })
+    })
+
+    database.close()
+  }
+}
+
 fn open_unclear_rehearsal() -> Rehearsal {
-  elva = open_rehearsal()
-  elva.festival.revise(elva.sharp, "F2", first: "F2", second: "")
-  kill()
-  lenient = start_command("", program: "lenient")
-  wait(1s)
-  expect elva.festival.committee.post("/unclear/{elva.sharp}", "").status() == 204
-  lenient.signal(:term)
-  expect lenient.wait_for_exit(1m) == 0
+  expect run_command("DATA=data", program: "older release").exit_code == 0
   start([])
-  elva
+  (committee, ann) = (signed_in("admin"), joined("ann"))
+  Rehearsal {
+    festival: Festival { committee, koit: "koit", tuljak: "", first: "first", second: "second" },
+    id: add_choir(ann, "Elva", "first"),
+    sharp: "sharp",
+    ann,
+  }
 }
 
 test "a saved correction with an unclear note is listed and ticked as it is, until it's revised" {

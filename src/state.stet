@@ -9,7 +9,7 @@ import server/private_rows { Private }
 import server/saved_state
 import server/store
 import ../share/places { Place }
-import ../share/readings { Reading }
+import ../share/readings { is_tidy, Reading }
 import ../share/typed { Name, Remark }
 import ./pencil { Verdict }
 import ./roles { Role }
@@ -79,6 +79,12 @@ pub State is saved_state.Stored {
       caller.signs_own_words(before, after),
     )
     proved require kept_authors
+
+    kept_spellings = tx.keeps_rule(
+      "a new reading is saved in its one spelling",
+      are_new_rulings_tidy(before, after) and are_new_reports_tidy(before, after),
+    )
+    proved require kept_spellings
 
     kept_choirs = tx.keeps_rule(
       "only its conductors choose a choir's printing",

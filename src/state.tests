@@ -87,6 +87,39 @@ test "a revision or an answer is in its author's name" {
   expect is_allowed("kai", db => db.answers.put("waiting", answer)) == (author_id == "kai")
 }
 
+fn revision_with(reading: Reading, first: Reading) -> Revision {
+  var changed = revision(reading)
+  changed.ruling.printed["first"] = first
+  changed
+}
+
+test "a new reading is saved in its one spelling, in a revision or in a report" {
+  typed: Reading = each("G♯4", "G#4", "gis1", "G", "g#2", "G♯4  A4", "a  rest")
+  is_tidied = typed == "G♯4"
+  for new in [revision_with(typed, first: "F4"), revision_with("G4", first: typed)] {
+    expect is_allowed("kai", db => db.revisions.put(("sharp", 2), new)) == is_tidied
+  }
+
+  report = opened(some(report_on("koit", "first"))) else panic("it's there")
+  for new in [Report { ..report, says: typed }, Report { ..report, should_be: typed }] {
+    expect is_allowed("ann", db => db.reports.put("new", Private("ann", new))) == is_tidied
+  }
+}
+
+test "an older unclear reading may stay, and be found in a printing, but isn't made the right one" {
+  var before = sample_state()
+  before.revisions.put(("sharp", 2), revision_with("F#", first: "F"))
+  (right, first, is_kept): (Reading, Reading, Bool) = each(
+    ("F#", "F", true),
+    ("F#", "F#", true),
+    ("G4", "F", true),
+    ("F", "F", false),
+    ("F#", "G", false),
+  )
+  new = revision_with(right, first)
+  expect is_allowed_in(before, "kai", db => db.revisions.put(("sharp", 3), new)) == is_kept
+}
+
 test "a correction keeps its song, and its revisions are numbered from 1" {
   expect not is_allowed("kai", db => add_correction(edit db, "missing"))
   expect not is_allowed("kai", db => db.songs.remove("koit"))
