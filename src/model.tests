@@ -1,13 +1,19 @@
-// Plays random festivals against a model of the paper itself, which knows nothing of revisions or
-// ticks. Singers do what some screen said, however old, and their conductor ticks it.
-import calls { Seen }
-import server/scenarios
-import ./helpers { Rehearsal, open_rehearsal }
+// Plays random festivals against a model of the paper itself, which knows nothing of revisions.
+// Singers do what some screen said, however old, and their conductor ticks it or takes a tick back.
+import calls { Edit, Seen }
+import server/scenarios { TestClient }
+import ./account { joined }
+import ./choirs { ChoirDetails }
+import ./helpers { Festival, add_choir, open_festival, place_in }
 import ./main { play }
-import ./sheets { Line }
-import ./ticks
+import ./pencil { Step }
+import ./tallies { Tally }
+import ./ticks { Instruction, TickId }
+import ./checking
 import ./corrections
+import ./progress
 import ./rulings
+import ./sheets
 
 with scenarios
 
@@ -17,71 +23,218 @@ table Pitch | text: Str {
   g         | "G4"
 }
 
-type Event =
+// A number chooses among all that have been seen so far.
+type Deed =
   | revise(right: Pitch, first: Pitch?, second: Pitch?)
   | withdraw_or_reinstate
+  | look_up(Pitch)
   | change_printing
   | follow_the_list
   | follow_an_old_list(u8)
+  | undo_the_last_tick
+  | undo_an_old_tick(u8)
 
-// The arrays have an item for each of the two printings.
-data Paper {
+type ChoirNumber = Int where 0 <= it < 2
+type PlaceNumber = Int where 0 <= it < 3
+
+data Event { choir: ChoirNumber, place: PlaceNumber, deed: Deed }
+
+// What the committee says about one place. `printed` has an item for each of the two printings.
+data Known {
+  id: Text,
   right: Pitch = :f_sharp,
   is_withdrawn: Bool = false,
   printed: [Pitch?; 2] = [some(:f), some(:f_sharp)],
-  pencilled: [Text?; 2] = [none, none],
+}
+
+// What the singers left at a place. They read the last one, until its tick is taken back.
+data Mark { book: Int, place: Int, pencil: Text?, tick: TickId }
+
+data Shown { book: Int, place: Int, step: Step, instruction: Instruction }
+
+data Choir {
+  id: Text,
+  conductor: TestClient,
   in_hand: Int = 0,
+  marks: List<Mark> = [],
+  shown: List<Shown> = [],
+  ticks: List<TickId> = [],
 }
 
-fn Paper.expected_steps(self) -> List<Text> {
-  print = @printed[@in_hand].map(pitch => Text(pitch.text))
+// The places are in the order of a list, and the choirs in that of their names.
+data Paper { festival: Festival, places: List<Known>, choirs: List<Choir> }
+
+fn open_paper() -> Paper {
+  festival = open_festival()
+  places = [(copy festival.koit, 3), (copy festival.koit, 12), (copy festival.tuljak, 3)].map(
+    ((song_id, measure)) => {
+      Known { id: festival.record(place_in(song_id, measure), "F#4", first: "F4", second: "F#4") }
+    }
+  )
+
+  choirs = ["ann", "bo"].map(name => {
+    conductor = joined(name)
+    Choir { id: add_choir(conductor, "{name}'s choir", festival.first), conductor }
+  })
+
+  Paper { festival, places, choirs }
+}
+
+fn Paper.printing_id(self, book: Int) -> Text {
+  if book == 0 { copy @festival.first } else { copy @festival.second }
+}
+
+// ## What should be shown
+
+fn Choir.mark_at(self, book: Int, place: Int) -> Mark? {
+  copy @marks.last_where(mark => mark.book == book and mark.place == place)
+}
+
+fn Known.step(self, book: Int, mark: Text?) -> Step? {
+  print = @printed[book].map(pitch => Text(pitch.text))
   wanted = if @is_withdrawn { copy print } else { some(Text(@right.text)) }
-  if @pencilled[@in_hand] is some(mark) {
-    if wanted == mark { return [] }
-    return if wanted == print { ["erase {mark}"] } else { ["erase {mark}, write {@right.text}"] }
+  if mark is not none {
+    if wanted == mark { return none }
+    return Step { erase: mark, write: if wanted == print { none } else { wanted } }
   }
 
-  if print is none or print == wanted { [] } else { ["write {@right.text}"] }
+  if print is none or print == wanted { none } else { Step { erase: none, write: wanted } }
 }
 
-fn Paper.follow(edit self, elva: Rehearsal, line: Line) {
-  book = if line.instruction.books.printing_id == elva.festival.first { 0 } else { 1 }
-  @pencilled[book] = line.step.write
-  _ = elva.ann.send(Server.ticks.tick(Seen.of(line.instruction)))
+fn Paper.expected(self, choir: Choir) -> (List<(Text, Step)>, Tally) {
+  var lines = List<(Text, Step)>(), tally = Tally {}
+  for place, known in @places {
+    mark = choir.mark_at(choir.in_hand, place)
+    if known.step(choir.in_hand, mark?.pencil) is some(step) {
+      lines.push((known.id, step))
+    } else if mark is not none {
+      tally.done += 1
+    }
+
+    is_blank = known.printed[choir.in_hand] is none and mark?.pencil is none
+    if is_blank and not known.is_withdrawn { tally.unchecked += 1 }
+  }
+
+  (tally.left, tally.erasures) = (lines.size, lines.count(((_, step)) => step.erase is not none))
+  (lines, tally)
 }
 
-fn Paper.withdraw_or_reinstate(edit self, elva: Rehearsal) {
+// Reads every choir's list and counts, and remembers what they showed.
+fn Paper.look(edit self) {
+  overview = @festival.committee.send(Server.progress.of_choirs())
+  for number in 0..@choirs.size {
+    choir = copy @choirs[number]
+    (lines, tally) = @expected(choir)
+    sheet = choir.conductor.send(Server.sheets.of_choir(choir.id))
+    expect sheet.lines.map(line => (copy line.instruction.correction_id, copy line.step)) == lines
+    expect sheet.tally == tally and choir.conductor.send(Server.choirs.mine())[0].tally == tally
+    row = overview[number]
+    expect (row.left, row.erasures, row.done, row.unchecked)
+      == (tally.left, tally.erasures, tally.done, tally.unchecked)
+
+    marks = [0, 1, 2].filter_map(place => choir.mark_at(choir.in_hand, place))
+    expect sheet.ticked.map(it => (copy it.id, copy it.pencil))
+      == marks.map(it => (copy it.tick, copy it.pencil))
+
+    for older in sheet.replaced { @remember(number, older.step, older.instruction) }
+    for line in sheet.lines { @remember(number, line.step, line.instruction) }
+  }
+}
+
+fn Paper.remember(edit self, choir: Int, step: Step, instruction: Instruction) {
+  place =
+    @places.find_where(known => known.id == instruction.correction_id) else panic("it's listed")
+  book = @choirs[choir].in_hand
+  @choirs[choir].shown.push(Shown { book, place, step, instruction })
+}
+
+// ## What people do
+
+fn Choir.follow(edit self, line: Shown) {
+  Shown { book, place, step, instruction } = line
+  saved = @conductor.send(Server.ticks.tick(Seen.of(instruction)))
+  expect (saved is none) == (@mark_at(book, place)?.pencil == step.write)
+  if saved is some(tick) {
+    @marks.push(Mark { book, place, pencil: step.write, tick })
+    @ticks.push(tick)
+  }
+}
+
+fn Choir.undo(edit self, tick: TickId) {
+  undoing = Server.ticks.undo(tick)
+  if @marks.first_where(mark => mark.tick == tick) is some(mark)
+      and @mark_at(mark.book, mark.place)?.tick != tick {
+    expect @conductor.send(undoing) fails e and e.message.contains("ticked again")
+    return
+  }
+
+  @conductor.send(undoing)
+  @marks.retain(mark => mark.tick != tick)
+}
+
+fn Choir.change_printing(edit self, book: Int, printing_id: Str) {
+  @in_hand = book
+  saved = @conductor.send(Server.choirs.settings(@id)).choir.details
+  _ = @conductor.send(Server.choirs.update(@id, Edit.of(saved, ChoirDetails {
+    ..saved,
+    printing_id,
+  })))
+}
+
+fn Known.withdraw_or_reinstate(edit self, committee: TestClient) {
   @is_withdrawn = not @is_withdrawn
-  seen = Seen.of(elva.ann.send(Server.corrections.one(elva.sharp)).version)
-  elva.festival.committee.send(Server.rulings.set_withdrawn(seen, @is_withdrawn))
+  seen = Seen.of(committee.send(Server.corrections.one(@id)).version)
+  committee.send(Server.rulings.set_withdrawn(seen, @is_withdrawn))
 }
 
-fn Paper.apply(edit self, elva: Rehearsal, event: Event, lines_seen: [Line]) {
-  match event {
+fn Paper.apply(edit self, event: Event) {
+  var choir = copy @choirs[event.choir], known = copy @places[event.place]
+  lines = choir.shown.filter(line => line.place == event.place)
+  match event.deed {
     :revise(right, first, second) => {
-      if @is_withdrawn { @withdraw_or_reinstate(elva) }
-      (@right, @printed) = (right, [first, second])
-      elva.festival.revise(elva.sharp, right.text, first?.text else "", second?.text else "")
+      if known.is_withdrawn { known.withdraw_or_reinstate(@festival.committee) }
+      (known.right, known.printed) = (right, [first, second])
+      @festival.revise(known.id, right.text, first?.text else "", second?.text else "")
     }
-    :withdraw_or_reinstate => @withdraw_or_reinstate(elva)
-    :change_printing => {
-      @in_hand = 1 - @in_hand
-      elva.choose_printing(if @in_hand == 0 { elva.festival.first } else { elva.festival.second })
+    :withdraw_or_reinstate => known.withdraw_or_reinstate(@festival.committee)
+    :look_up(pitch) => if known.printed[choir.in_hand] is none {
+      known.printed[choir.in_hand] = pitch
+      @festival.committee.send(
+        Server.checking.found(known.id, @printing_id(choir.in_hand), pitch.text)
+      )
     }
-    :follow_the_list => @follow(elva, lines_seen[lines_seen.size - 1])
-    :follow_an_old_list(choice) => @follow(elva, lines_seen[Int(choice) % lines_seen.size])
+    :change_printing => choir.change_printing(1 - choir.in_hand, @printing_id(1 - choir.in_hand))
+    :follow_the_list => choir.follow(lines[lines.size - 1])
+    :follow_an_old_list(choice) => choir.follow(lines[Int(choice) % lines.size])
+    :undo_the_last_tick => if copy choir.ticks.last() is some(tick) { choir.undo(tick) }
+    :undo_an_old_tick(choice) => if not choir.ticks.is_empty() {
+      choir.undo(copy choir.ticks[Int(choice) % choir.ticks.size])
+    }
   }
+
+  (@choirs[event.choir], @places[event.place]) = (choir, known)
 }
 
-test "the list always says just what's wrong with the paper" (events: [Event; 16]) {
-  set_time_limit(5m)
+fn play_events(events: [Event]) {
   play(() => {
-    elva = open_rehearsal()
-    var paper = Paper {}, lines_seen = List<Line>()
+    var paper = open_paper()
+    paper.look()
     for event in events {
-      lines_seen.append(elva.ann.send(Server.sheets.of_choir(elva.id)).lines)
-      paper.apply(elva, event, lines_seen)
-      expect elva.steps() == paper.expected_steps()
+      paper.apply(event)
+      paper.look()
     }
   })
+}
+
+// ## The tests
+
+// Ticks and changes of mind meet most often if they're all at one place.
+test "the list always says just what's wrong with the paper" (deeds: [Deed; 24]) {
+  set_time_limit(5m)
+  play_events(deeds.map(deed => Event { choir: 0, place: 1, deed }))
+}
+
+test "what's done at one place, or by one choir, shows nowhere else" (events: [Event; 32]) {
+  set_time_limit(5m)
+  play_events(events)
 }
