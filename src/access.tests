@@ -88,6 +88,37 @@ test "another conductor can't tell that a mistake has been reported" {
   })
 }
 
+test "another conductor can't tell how a report was answered" {
+  set_time_limit(5m)
+  two_worlds.run(play, worlds => {
+    (festival, ann, (bo, _)) = (open_festival(), joined("ann"), invited("bo"))
+    (id, sharp) = (festival.report(ann, measure: 12), festival.record_f_sharp())
+    _ = worlds.secretly_either(
+      owner: ann,
+      outsiders: [bo, anonymous()],
+      () => festival.committee.post_call(Server.answers.refer(id, sharp)),
+      () => festival.committee.post_call(Server.answers.decline(id, "It's in the manuscript.")),
+    )
+
+    for outsider in [bo, anonymous()] { try_to_answer(outsider, id) }
+  })
+}
+
+test "another conductor can't tell who has asked to join a choir" {
+  set_time_limit(5m)
+  two_worlds.run(play, worlds => {
+    (elva, (bo, _), (cy, cy_id)) = (open_rehearsal(), invited("bo"), invited("cy"))
+    _ = worlds.secretly(
+      owner: elva.ann,
+      outsiders: [bo, anonymous()],
+      () => cy.post_call(Server.conductors.ask(elva.id)),
+    )
+
+    _ = bo.post_call(Server.conductors.let_in(elva.id, cy_id))
+    _ = bo.post_call(Server.conductors.turn_away(elva.id, cy_id))
+  })
+}
+
 fn try_to_answer(outsider: TestClient, report_id: Str) {
   wording = Wording { reading: "G4", printed: [] }
   new = NewCorrection { place: place_in("made up", 1), wording }
