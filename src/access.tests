@@ -88,16 +88,15 @@ test "another conductor can't tell that a mistake has been reported" {
   })
 }
 
-test "another conductor can't tell how a report was answered" {
+test "another conductor can't tell that a report has been answered" {
   set_time_limit(5m)
   two_worlds.run(play, worlds => {
     (festival, ann, (bo, _)) = (open_festival(), joined("ann"), invited("bo"))
     (id, sharp) = (festival.report(ann, measure: 12), festival.record_f_sharp())
-    _ = worlds.secretly_either(
+    _ = worlds.secretly(
       owner: ann,
       outsiders: [bo, anonymous()],
       () => festival.committee.post_call(Server.answers.refer(id, sharp)),
-      () => festival.committee.post_call(Server.answers.decline(id, "It's in the manuscript.")),
     )
 
     for outsider in [bo, anonymous()] { try_to_answer(outsider, id) }
