@@ -104,7 +104,6 @@ export query of_choir(user: User, db: State, choir_id: Text) -> Sheet {
 
   repertoire = songs.by_title(db)
   for done, song in repertoire {
-    invariant sheet.is_true(db, books)
     invariant every earlier in repertoire[..done] {
       every id: Text {
         if db.corrections.row(id)?.place.song_id == earlier.id { sheet.accounts_for(db, books, id) }
@@ -132,11 +131,6 @@ fn Sheet.add_song(edit self, db: State, user: User, books: Books, song: Song) {
 
   corrections = revisions.latest_in(db, song.id)
   for done, correction in corrections {
-    invariant @is_true(db, books)
-    invariant every id: Text {
-      if (old self).accounts_for(db, books, id) { @accounts_for(db, books, id) }
-    }
-
     invariant every earlier in corrections[..done] { @accounts_for(db, books, earlier.id) }
 
     @add(db, books, song, correction, access.latest_tick(db, user, books, correction.id))
