@@ -1,5 +1,5 @@
 import test_tabs { css }
-import server/scenarios
+import server/scenarios { wait }
 import ./helpers { add_printing, open_rehearsal, place_in }
 import ./main { play }
 import ./sheets
@@ -51,5 +51,22 @@ test "a printing that's found to be right from an old checklist says what that s
     expect elva.ann.send(finding) fails e and e.kind is :forbidden
     elva.festival.committee.send(finding)
     expect elva.ann.send(Server.sheets.of_choir(elva.id)).lines[0].verdict.printed == "F♯4"
+  })
+}
+
+test "a reading that changes on the checklist stops the first press, so the book is read again"
+    with test_tabs {
+  play(() => {
+    elva = open_rehearsal()
+    elva.festival.revise(elva.sharp, "F#4", first: "", second: "")
+    tab = elva.festival.committee.open_tab("/repertoire/printings/{elva.festival.first}")
+    elva.festival.revise(elva.sharp, "G4", first: "", second: "")
+    wait(3s)
+    tab.click("It says that at Koit, m. 12, Alto, pitch")
+    expect tab.texts(css(".unchecked .reading")) == ["G4"]
+    expect elva.ann.send(Server.sheets.of_choir(elva.id)).tally.unchecked == 1
+
+    tab.click("It says that at Koit, m. 12, Alto, pitch")
+    expect tab.is_visible("Every correction has been checked in this printing.")
   })
 }
