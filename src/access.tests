@@ -201,7 +201,7 @@ fn answer_reports(
   id = committee.send(Server.answers.accept(sender.send(sending), NewCorrection { place, wording }))
   committee.send(Server.answers.refer(sender.send(sending), id))
   committee.send(Server.checking.found(id, printing_id, "F4"))
-  committee.send(Server.checking.found_as_shown(id, printing_id, "F4"))
+  committee.send(Server.checking.found_as_shown(id, printing_id, Seen.of("F4")))
 
   // Corrections are shared, so one that stayed in force would change the other conductor's counts.
   committee.send(

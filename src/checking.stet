@@ -1,5 +1,5 @@
 // Going through a printing to record what it says, as when one turns up after the corrections.
-import calls
+import calls { Seen }
 import server/backend { Staff, Tx }
 import ../share/places { Place }
 import ../share/readings { Reading }
@@ -62,11 +62,11 @@ export mutation found_as_shown(
   edit tx: Tx,
   correction_id: Text,
   printing_id: Text,
-  shown: Reading,
+  shown: Seen<Reading>,
 ) {
-  latest = revisions.latest(db, correction_id)
-  is_current = shown == latest.revision.ruling.reading
-  reading = if is_current { copy shown } else { tidy_reading(latest.place.aspect, shown, "shown") }
+  (latest, says) = (revisions.latest(db, correction_id), shown.value)
+  is_current = says == latest.revision.ruling.reading
+  reading = if is_current { copy says } else { tidy_reading(latest.place.aspect, says, "shown") }
   add_finding(edit db, tx, latest, printing_id, reading)
 }
 

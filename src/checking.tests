@@ -47,7 +47,7 @@ test "a printing that's found to be right from an old checklist says what that s
   play(() => {
     elva = open_rehearsal()
     elva.festival.revise(elva.sharp, "G4", first: "", second: "")
-    finding = Server.checking.found_as_shown(elva.sharp, elva.festival.first, "F♯4")
+    finding = Server.checking.found_as_shown(elva.sharp, elva.festival.first, Seen.of("F♯4"))
     expect elva.ann.send(finding) fails e and e.kind is :forbidden
     elva.festival.committee.send(finding)
     expect elva.ann.send(Server.sheets.of_choir(elva.id)).lines[0].verdict.printed == "F♯4"

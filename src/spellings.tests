@@ -1,5 +1,5 @@
 // A pitch is saved only if its spelling settles which note is meant.
-import calls { Edit }
+import calls { Edit, Seen }
 import test_tabs { BrowserTab, css }
 import server/scenarios { stored_rows }
 import ../share/readings { Reading }
@@ -76,7 +76,8 @@ fn enter(elva: Rehearsal, report_id: Str, entrance: Entrance, typed: Reading) {
     }
     :revised_right | :revised_print => festival.revise(elva.sharp, right, "", second: print)
     :checked_print => kai.send(Server.checking.found(elva.sharp, festival.second, print))
-    :shown_print => kai.send(Server.checking.found_as_shown(elva.sharp, festival.second, print))
+    :shown_print =>
+      kai.send(Server.checking.found_as_shown(elva.sharp, festival.second, Seen.of(print)))
   }
 }
 

@@ -1,4 +1,5 @@
 // The places that nobody has looked up in one printing yet. It's for the committee.
+import calls
 import ../../src/checking { Unchecked }
 import ./layout { ReadingInput, Shell }
 import ./notation { ReadingView }
@@ -27,6 +28,9 @@ view UncheckedRow(printing_id: Text, unchecked: Unchecked) {
   live place = unchecked.place
   live label = "{unchecked.song}, {@place.label()}, {@place.aspect.name}"
 
+  // If the reading changes while the book is open, the book was compared with the earlier one.
+  live decision = calls.deciding_on(unchecked.right)
+
   <li>
     <div>
       <a href="/corrections/{@id}">"{unchecked.song}, m. {@place.measure}"</a>
@@ -35,7 +39,7 @@ view UncheckedRow(printing_id: Text, unchecked: Unchecked) {
     <ReadingView reading={unchecked.right} aspect={@place.aspect} voice={@place.voice}/>
     <button
       aria-label="It says that at {@label}"
-      on.click={await Server.checking.found_as_shown(@id, printing_id, unchecked.right)}
+      on.click={await Server.checking.found_as_shown(@id, printing_id, @decision.seen)}
     >
       "It says that"
     </button>
