@@ -160,6 +160,20 @@ test "a line that changes on the screen stops the first press, unless it's for a
   })
 }
 
+test "a line that changed early in a rehearsal still stops the first press at its end" {
+  play(() => {
+    elva = open_rehearsal()
+    _ = elva.festival.record(place_in(elva.festival.koit, 3), "A4", first: "G4", second: "")
+    tab = open_sheet(elva)
+    elva.festival.revise(elva.sharp, "G4", first: "F4", second: "")
+    wait(15m)
+    tab.click("Tick off Koit, m. 3, Alto, pitch")
+    tab.click(mark_the_sharp)
+    expect elva.steps() == ["write G4"]
+    expect tab.has_text(css("body"), "That line changed while it was on your screen")
+  })
+}
+
 test "a tick is saved once whatever the network does, and stays on the list if it can't be" {
   play(() => {
     elva = open_rehearsal()
