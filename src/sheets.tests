@@ -201,3 +201,71 @@ test "the committee can look at a choir's list but has no button, and a stranger
     expect stranger.is_visible("Only this choir's conductors can see its list.")
   })
 }
+
+// ## A list that stays open
+
+// Each is the index of a reading, and the first is what's printed.
+const readings: List<Text> = ["F4", "F♯4", "G4"]
+
+type ReadingNumber = Int where 0 <= it < 3
+
+type Happening =
+  | revise(ReadingNumber)
+  | press
+  | tick_another_line
+  | look_at_the_tenors
+  | sing_for_a_while
+
+// What a conductor who has had the list open could believe about the altos' line.
+data OpenList {
+  elva: Rehearsal,
+  tab: BrowserTab,
+  right: Int = 1,
+  in_books: Int = 0,
+  was_listed: Bool = true,  // since she last ticked it
+  is_unread: Bool = false,
+}
+
+fn OpenList.revise(edit self, right: Int) {
+  if right == @right { return }
+  @right = right
+  @elva.festival.revise(@elva.sharp, readings[right], first: "F4", second: "")
+  wait(3s)
+  if right != @in_books { (@is_unread, @was_listed) = (@was_listed, true) }
+}
+
+fn OpenList.press(edit self) {
+  if @right == @in_books { return }
+  @tab.click("Everyone")
+  @tab.click(mark_the_sharp)
+  expect @elva.steps().is_empty() == not @is_unread
+  if not @is_unread { (@in_books, @was_listed) = (@right, false) }
+  @is_unread = false
+}
+
+fn OpenList.tick_another_line(self, measure: Int) {
+  _ = @elva.festival.record(place_in(@elva.festival.koit, measure, :all_voices), "A4", "G4", "")
+  wait(3s)
+  @tab.click("Tick off Koit, m. {measure}, All voices, pitch")
+}
+
+test "whatever happens while a list is open, a press is stopped just if its line has changed" (
+  happenings: [Happening; 12],
+) {
+  set_time_limit(5m)
+  play(() => {
+    elva = open_rehearsal()
+    var list = OpenList { tab: open_sheet(elva), elva }
+    for i, happening in happenings {
+      match happening {
+        :revise(right) => list.revise(right)
+        :press => list.press()
+        :tick_another_line => list.tick_another_line(measure: 20 + i)
+        :look_at_the_tenors => if list.right != list.in_books { list.tab.click("Tenors 0") }
+        :sing_for_a_while => wait(11m)
+      }
+    }
+
+    list.press()
+  })
+}
