@@ -140,6 +140,12 @@ test "a tick that's overtaken by a change of mind records what the screen showed
     tab.set_network(:ok)
     wait(20s)
     expect changes(tab) == "Erase F♯4 Pencil in G4"
+
+    // She may think that the first press didn't take.
+    tab.click(mark_the_sharp)
+    expect changes(tab) == "Erase F♯4 Pencil in G4"
+    tab.click(mark_the_sharp)
+    expect elva.steps().is_empty()
   })
 }
 

@@ -1,20 +1,15 @@
 // One place on a choir's list: what the books have, what to do about it, and the button to tick.
-import calls
 import icons { Icon }
 import locale
 import ../../share/places { Place }
 import ../../src/sheets { Line }
 import ./notation { ReadingView }
-import ./ticking { tick }
+import ./ticking { ticking_off }
 
-pub view LineCard(line: Line, may_tick: Bool) {
+pub view LineCard(line: Line, may_tick: Bool, ticker: ticking_off) {
   live place = line.place
   live label = "{line.song.details.title}, {@place.label()}"
   live verb = if line.step.write is none { "Erased" } else { "Marked" }
-
-  // If the line changes while it's on the screen, the singers may have marked the earlier reading.
-  // So the next press is stopped once.
-  live decision = calls.deciding_on(line.instruction)
 
   <li class="line card" class.erasing={line.step.erase is not none}>
     <a class="where" href="/corrections/{line.instruction.correction_id}">
@@ -49,7 +44,7 @@ pub view LineCard(line: Line, may_tick: Bool) {
       <button
         class="screen-only"
         aria-label="Tick off {@label}, {@place.aspect.name}"
-        on.click={await tick(@decision.seen, "{@verb} {@label}")}
+        on.click={await ticker.press(line.instruction, "{@verb} {@label}")}
       >
         <Icon name={icons.square}/>
         "Tick off"

@@ -7,11 +7,13 @@ import ./line_card { LineCard }
 import ./replaced_list { ReplacedList }
 import ./tally_view { TallyView }
 import ./ticked_list { TickedList }
+import ./ticking { ticking_off }
 
 // `section` is kept in the address, so that a link or a printout can be for the altos alone.
 view SheetScreen(id: Text, edit section: Section? = none) at "/choirs/{id}" in Shell {
   live sheet = await Server.sheets.of_choir(id)
   live lines = lines_for(@sheet.lines, @section)
+  live ticker = ticking_off(@sheet.lines)
 
   <title>{@sheet.choir}</title>
   <header>
@@ -49,7 +51,7 @@ view SheetScreen(id: Text, edit section: Section? = none) at "/choirs/{id}" in S
     }
   }
   for song_lines in by_song(@lines) key song_lines[0].song.id {
-    <SongPart lines={song_lines} may_tick={@sheet.may_tick}/>
+    <SongPart lines={song_lines} may_tick={@sheet.may_tick} ticker={@ticker}/>
   }
   <TickedList ticked={@sheet.ticked} may_undo={@sheet.may_tick}/>
   if @sheet.may_tick { <ReplacedList replaced={@sheet.replaced}/> }
@@ -83,14 +85,14 @@ view SectionPicker(lines: [Line], edit chosen: Section?) {
   </div>
 }
 
-view SongPart(lines: [Line], may_tick: Bool) {
+view SongPart(lines: [Line], may_tick: Bool, ticker: ticking_off) {
   song = lines.first()?.song.details else return
 
   <div class="song">
     <h2>{song.title} <small>{song.composer}</small></h2>
     <ol class="lines">
       for line in lines key line.instruction.correction_id {
-        <LineCard line={line} may_tick={may_tick}/>
+        <LineCard line={line} may_tick={may_tick} ticker={ticker}/>
       }
     </ol>
   </div>

@@ -1,14 +1,54 @@
 // Sends a tick, and offers to undo it.
 import calls { Seen }
 import widgets/toasts
+import ../../src/sheets { Line }
 import ../../src/ticks { Instruction, TickId }
+
+// If a line changes while the list is open, the singers may have marked the earlier reading. So the
+// next press on it is stopped once, even at the end of the rehearsal, and even if the line has been
+// out of sight. `calls.deciding_on` would have forgotten by then.
+pub helper ticking_off(lines: [Line]) {
+  // By correction: what its line said when it was first listed, or when a press was last stopped.
+  var known = Map<Text, Instruction>()
+
+  // This is a var since an action that has waited still has the `lines` that it began with.
+  var listed = List<Instruction>()
+
+  task note_new_lines {
+    restart on lines
+
+    @listed = lines.map(line => copy line.instruction)
+    for instruction in @listed { _ = @known.get_or_insert(instruction.correction_id, instruction) }
+  }
+
+  pub fn press(instruction: Instruction, confirmation: Text) {
+    id = instruction.correction_id
+    if @known.get(id) != instruction {
+      @known[id] = instruction
+      fail calls.invalid(line_has_changed)
+    }
+
+    await tick(Seen.of(instruction), confirmation)
+    forget(instruction)
+  }
+
+  // If the place stays on the list, the tick was overtaken by a change that she has yet to read.
+  action forget(ticked: Instruction) {
+    overlap if running
+
+    await until not @listed.has(ticked)
+    id = ticked.correction_id
+    if not @listed.any(other => other.correction_id == id) { _ = @known.swap_remove(id) }
+  }
+}
+
+const line_has_changed = "That line changed while it was on your screen, so it wasn't ticked. "
+  + "Press again once your singers have what it says now."
 
 pub fn tick(seen: Seen<Instruction>, confirmation: Text) {
   saved = await Server.ticks.tick(seen) catch refusal {
     if refusal.code != "changed_elsewhere" { fail refusal }
-    fail calls.invalid(
-      "That line changed while it was on your screen, so it wasn't ticked. Press again once your singers have what it says now."
-    )
+    fail calls.invalid(line_has_changed)
   }
 
   match saved {
