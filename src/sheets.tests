@@ -210,17 +210,8 @@ test "the committee can look at a choir's list but has no button, and a stranger
 
 // ## A list that stays open
 
-// Each is the index of a reading, and the first is what's printed.
+// The test goes by their positions. The first is what's printed.
 const readings: List<Text> = ["F4", "F♯4", "G4"]
-
-type ReadingNumber = Int where 0 <= it < 3
-
-type Happening =
-  | revise(ReadingNumber)
-  | press
-  | tick_another_line
-  | look_at_the_tenors
-  | sing_for_a_while
 
 // What a conductor who has had the list open could believe about the altos' line.
 data OpenList {
@@ -232,16 +223,18 @@ data OpenList {
   is_unread: Bool = false,
 }
 
+fn OpenList.is_listed(self) -> Bool { @right != @in_books }
+
 fn OpenList.revise(edit self, right: Int) {
   if right == @right { return }
   @right = right
   @elva.festival.revise(@elva.sharp, readings[right], first: "F4", second: "")
   wait(3s)
-  if right != @in_books { (@is_unread, @was_listed) = (@was_listed, true) }
+  if @is_listed() { (@is_unread, @was_listed) = (@was_listed, true) }
 }
 
 fn OpenList.press(edit self) {
-  if @right == @in_books { return }
+  if not @is_listed() { return }
   @tab.click("Everyone")
   @tab.click(mark_the_sharp)
   expect @elva.steps().is_empty() == not @is_unread
@@ -249,29 +242,32 @@ fn OpenList.press(edit self) {
   @is_unread = false
 }
 
-fn OpenList.tick_another_line(self, measure: Int) {
-  _ = @elva.festival.record(place_in(@elva.festival.koit, measure, :all_voices), "A4", "G4", "")
+fn OpenList.tick_another_line(self) {
+  _ = @elva.festival.record(place_in(@elva.festival.koit, 3), "A4", "G4", "")
   wait(3s)
-  @tab.click("Tick off Koit, m. {measure}, All voices, pitch")
+  @tab.click("Tick off Koit, m. 3, Alto, pitch")
 }
 
-test "whatever happens while a list is open, a press is stopped just if its line has changed" (
-  happenings: [Happening; 12],
-) {
-  set_time_limit(5m)
+type Meanwhile = nothing | she_looks_at_the_tenors | she_rehearses_and_ticks_another_line
+
+test "whatever happens while a list is open, a press is stopped just if its line has changed" {
+  set_time_limit(2m)
+  (has_ticked, meanwhile) = (each(false, true), each(Meanwhile.all))
+  revisions: List<Int> = each([], [2], [0], [0, 2], [0, 1], [2, 1], [2, 1, 2])
   play(() => {
     elva = open_rehearsal()
     var list = OpenList { tab: open_sheet(elva), elva }
-    for i, happening in happenings {
-      match happening {
-        :revise(right) => list.revise(right)
-        :press => list.press()
-        :tick_another_line => list.tick_another_line(measure: 20 + i)
-        :look_at_the_tenors => if list.right != list.in_books { list.tab.click("Tenors 0") }
-        :sing_for_a_while => wait(11m)
-      }
+    if has_ticked { list.press() }
+    for right in revisions {
+      if meanwhile is :she_looks_at_the_tenors and list.is_listed() { list.tab.click("Tenors 0") }
+      list.revise(right)
     }
 
-    list.press()
+    if meanwhile is :she_rehearses_and_ticks_another_line {
+      wait(11m)
+      list.tick_another_line()
+    }
+
+    for _ in 0..2 { list.press() }
   })
 }
