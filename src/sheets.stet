@@ -40,7 +40,7 @@ pub data Sheet {
   choir: Text,
   printing: Printing,
   may_tick: Bool,
-  lines: List<Line> = [],  // by song, and then in score order
+  lines: List<Line> = [],  // by song, and then by measure
   ticked: List<Ticked> = [],
   replaced: List<Replaced> = [],
   tally: Tally = Tally {},
@@ -129,7 +129,12 @@ fn Sheet.add_song(edit self, db: State, user: User, books: Books, song: Song) {
     }
   }
 
-  corrections = revisions.latest_in(db, song.id)
+  // A correction is moved by withdrawing it and recording another, perhaps for the very same note.
+  // So a measure's withdrawn ones come first, or singers would erase what they'd just written.
+  corrections = revisions.latest_in(db, song.id).sorted_by(correction => {
+    (correction.place.measure, not correction.revision.ruling.is_withdrawn)
+  })
+
   for done, correction in corrections {
     invariant every earlier in corrections[..done] { @accounts_for(db, books, earlier.id) }
 
