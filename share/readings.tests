@@ -59,3 +59,15 @@ test "a tidy reading stays as it is" (aspect: Aspect, typed: Reading) {
 
   expect tidy(aspect, tidied) == tidied and not tidied.is_empty()
 }
+
+test "no invisible character changes what a reading is saved as, or gets an unclear note past" {
+  ranges = unicode.property_ranges("Default_Ignorable_Code_Point") else panic("it's a property")
+  for range in ranges.chunks(2) {
+    for code in range[0]..=range[1] {
+      hidden = Char.of(code) else panic("it's a character")
+      expect tidy(:words, "{hidden} kal{hidden}lis {hidden} o{hidden}\u{303}") == "kallis õ"
+      expect tidy(:pitch, "{hidden}F{hidden}#{hidden}4 fis1{hidden}") == "F♯4 F♯4"
+      expect tidy(:pitch, "F#{hidden}") fails UnclearNote { name: "F#" }
+    }
+  }
+}

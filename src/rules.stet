@@ -15,6 +15,17 @@ fn Caller.sets_only_own_name(self, before: State, after: State) -> Bool {
   after.names.all_changes(before.names, (user_id, _, _) => user_id == @id)
 }
 
+// A store may hold older ones that aren't, which stay until they're next saved.
+fn are_new_names_plain(before: State, after: State) -> Bool {
+  after.songs.all_new_values(before.songs, song => song.title, is_plain)
+    and after.songs.all_new_values(before.songs, song => song.composer, is_plain)
+    and after.printings.all_new_values(before.printings, printing => printing.name, is_plain)
+    and after.choirs.all_new_values(before.choirs, choir => choir.name, is_plain)
+    and after.corrections.all_new_values(before.corrections, it => it.place.detail, is_plain)
+}
+
+fn is_plain(text: Str) -> Bool { as_shown(text) == text }
+
 // ## Corrections
 
 fn is_same_repertoire(before: State, after: State) -> Bool {

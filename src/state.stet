@@ -10,7 +10,7 @@ import server/saved_state
 import server/store
 import ../share/places { Place }
 import ../share/readings { is_tidy, Reading }
-import ../share/typed { Name, Remark }
+import ../share/typed { as_shown, Name, Remark }
 import ./pencil { Verdict }
 import ./roles { Role }
 
@@ -85,6 +85,9 @@ pub State is saved_state.Stored {
       are_new_rulings_tidy(before, after) and are_new_reports_tidy(before, after),
     )
     proved require kept_spellings
+
+    // The indexes keep names and places apart, but would let a lookalike through.
+    tx.guard_rule("a new name or detail is saved as it's shown", are_new_names_plain(before, after))
 
     kept_choirs = tx.keeps_rule(
       "only its conductors choose a choir's printing",

@@ -106,6 +106,23 @@ test "a new reading is saved in its one spelling, in a revision or in a report" 
   }
 }
 
+test "a new name or detail has nothing that can't be seen" {
+  name: Name = each("A b", "A  b", "A\u{a0}b", " A b", "A \u{200b}b")
+  place = Place { ..correction("koit", 13).place, detail: name }
+  edits = [
+    is_allowed("kai", db => db.songs.put("koit", Song { ..song, title: name })),
+    is_allowed("kai", db => db.songs.put("koit", Song { ..song, composer: name })),
+    is_allowed("kai", db => db.printings.put("new", Printing { name, description: "" })),
+    is_allowed("ann", db => db.choirs.put("elva", Choir { name, printing_id: "first" })),
+    is_allowed("kai", db => {
+      db.corrections.insert("new", Correction { place })
+      db.revisions.insert(("new", 1), revision("G4"))
+    }),
+  ]
+
+  expect edits.all(is_kept => is_kept == (name == "A b"))
+}
+
 test "an older unclear reading may stay, and be found in a printing, but isn't made the right one" {
   var before = sample_state()
   before.revisions.put(("sharp", 2), revision_with("F#", first: "F"))
