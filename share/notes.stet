@@ -1,5 +1,6 @@
 // Pitches, by their English names (F♯4) and their Estonian ones (fis¹).
 import unicode
+import ./typed { as_shown }
 
 pub table Letter | english: Str | flat: Str | natural: Str | sharp: Str {
   c              | "C"          | "ces"     | "c"          | "cis"
@@ -59,7 +60,7 @@ pub fn first_unclear(text: Str) -> Text? {
 }
 
 fn words_of(text: Str) -> List<Text> {
-  unicode.words(text.replace(",", " ")).map(word => Text(word))
+  unicode.words(as_shown(text).replace(",", " ")).map(word => Text(word))
 }
 
 const octave_digits = "0123456789⁰¹²³⁴⁵⁶⁷⁸⁹₀₁₂₃₄₅₆₇₈₉"

@@ -2,7 +2,7 @@
 import unicode
 import ./notes
 import ./places { Aspect }
-import ./typed { is_filled }
+import ./typed { as_shown, is_filled }
 
 pub type Reading = Text
   where is_filled(it) and it.char_count() <= 120, "Enter a reading of up to 120 characters."
@@ -19,7 +19,7 @@ pub fn tidy(aspect: Aspect, typed: Str) -> Text {
     if notes.first_unclear(typed) is some(name) { fail UnclearNote { name } }
   }
 
-  unicode.words(unicode.nfc(unicode.trim(typed))).join(" ")
+  unicode.nfc(as_shown(typed))
 }
 
 // What a form shows while a reading is being typed. It's none if that would be refused as unclear.

@@ -36,6 +36,7 @@ test "whatever is mixed into a pitch, tidying it once is enough" {
     ",",
     "\u{a0}",
     "\u{feff}",
+    "\u{ad}",
     "\u{2000}",
     "\u{303}",
     "\u{212b}",
@@ -57,7 +58,8 @@ test "a tidy reading stays as it is" (aspect: Aspect, typed: Reading) {
     return
   }
 
-  expect tidy(aspect, tidied) == tidied and not tidied.is_empty()
+  expect tidy(aspect, tidied) == tidied
+  expect tidied.is_empty() == typed.chars.all(c => c.is_space() or unicode.is_default_ignorable(c))
 }
 
 test "no invisible character changes what a reading is saved as, or gets an unclear note past" {

@@ -5,6 +5,7 @@ import extra/text_order
 import server/backend { Tx, User }
 import ../share/typed { Name }
 import ./access
+import ./names
 import ./printings
 import ./revisions
 import ./state { Books, Conductor, State }
@@ -47,8 +48,7 @@ export query settings(user: User, db: State, id: Text) -> Settings {
 
 export mutation add(user: User, edit db: State, edit tx: Tx, details: ChoirDetails) -> Text {
   id = tx.new_id()
-  check_details(db, id, details)
-  db.choirs.insert(id, state.Choir { name: details.name, printing_id: details.printing_id })
+  _ = save(edit db, id, details)
   db.conductors.insert((copy id, user.id), Conductor { since: tx.now })
   id
 }
@@ -60,9 +60,7 @@ export mutation update(
   change: Edit<ChoirDetails>,
 ) -> ChoirDetails {
   details = change.over(shown(id, access.choir(db, user, id, :conduct)).details)
-  check_details(db, id, details)
-  db.choirs.put(id, state.Choir { name: details.name, printing_id: details.printing_id })
-  details
+  save(edit db, id, details)
 }
 
 export mutation remove(user: User, edit db: State, seen: Seen<Choir>) {
@@ -74,7 +72,8 @@ export mutation remove(user: User, edit db: State, seen: Seen<Choir>) {
   _ = db.ticks.remove_range(:under(id))
 }
 
-fn check_details(db: State, id: Str, details: ChoirDetails) {
+fn save(edit db: State, id: Str, typed: ChoirDetails) -> ChoirDetails {
+  details = ChoirDetails { ..typed, name: names.tidy(typed.name, "name") }
   if not db.printings.has(details.printing_id) {
     fail calls.invalid("Choose one of the listed printings.", field: "printing_id")
   }
@@ -86,4 +85,7 @@ fn check_details(db: State, id: Str, details: ChoirDetails) {
       field: "name",
     )
   }
+
+  db.choirs.put(id, state.Choir { name: details.name, printing_id: details.printing_id })
+  details
 }

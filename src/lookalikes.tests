@@ -53,19 +53,22 @@ fn enter(elva: Rehearsal, field: NameField, typed: Name, spare: Name) {
       saved = SongDetails { title: spare, composer: "Anon" }
       change = Edit.of(saved, SongDetails { ..saved, title: typed })
       id = kai.send(Server.songs.add(saved))
-      expect kai.send(Server.songs.update(id, change)).title == "Uus laul"
+      returned = kai.send(Server.songs.update(id, change))
+      expect returned.title == "Uus laul"
     }
     :renamed_printing => {
       saved = PrintingDetails { name: spare, description: "" }
       change = Edit.of(saved, PrintingDetails { ..saved, name: typed })
       id = kai.send(Server.printings.add(saved))
-      expect kai.send(Server.printings.update(id, change)).name == "Uus laul"
+      returned = kai.send(Server.printings.update(id, change))
+      expect returned.name == "Uus laul"
     }
     :renamed_choir => {
       saved = ChoirDetails { name: spare, printing_id: festival.first }
       change = Edit.of(saved, ChoirDetails { ..saved, name: typed })
       id = elva.ann.send(Server.choirs.add(saved))
-      expect elva.ann.send(Server.choirs.update(id, change)).name == "Uus laul"
+      returned = elva.ann.send(Server.choirs.update(id, change))
+      expect returned.name == "Uus laul"
     }
     :detail => {
       _ = festival.record(Place { ..place_in(festival.koit, 1), detail: typed }, "G4", "F4", "")

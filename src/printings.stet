@@ -4,6 +4,7 @@ import unicode
 import extra/text_order
 import server/backend { Staff, Tx, User }
 import ../share/typed { Name, Remark }
+import ./names
 import ./state { State }
 
 // `description` tells a conductor how to recognize it, as by the color of its cover.
@@ -30,7 +31,7 @@ export query list(_: User, db: State) -> List<Printing> { by_name(db) }
 
 export mutation add(_: Staff, edit db: State, edit tx: Tx, details: PrintingDetails) -> Text {
   id = tx.new_id()
-  save(edit db, id, details)
+  _ = save(edit db, id, details)
   id
 }
 
@@ -42,7 +43,6 @@ export mutation update(
 ) -> PrintingDetails {
   details = change.over(find(db, id).details)
   save(edit db, id, details)
-  details
 }
 
 export mutation remove(_: Staff, edit db: State, seen: Seen<Printing>) {
@@ -55,11 +55,13 @@ export mutation remove(_: Staff, edit db: State, seen: Seen<Printing>) {
   db.printings.remove(id)
 }
 
-fn save(edit db: State, id: Str, details: PrintingDetails) {
+fn save(edit db: State, id: Str, typed: PrintingDetails) -> PrintingDetails {
+  details = PrintingDetails { ..typed, name: names.tidy(typed.name, "name") }
   namesake = db.printings.find(it => it.name, unicode.name_key(details.name))
   if namesake is some((other_id, _)) and other_id != id {
     fail calls.invalid("Another printing has that name.", field: "name")
   }
 
   db.printings.put(id, state.Printing { name: details.name, description: details.description })
+  details
 }

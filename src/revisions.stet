@@ -104,6 +104,7 @@ pub fn tidy_reading(aspect: Aspect, typed: Reading, field: Str) -> Reading {
   }
 
   if not readings.is_tidy(aspect, tidied) { panic("tidying a reading again changes nothing") }
+  if tidied.is_empty() { fail calls.invalid("Enter a reading.", field: field) }
   Reading.of(tidied)
     else fail calls.invalid("That reading is too long. Split it into two corrections.")
 }

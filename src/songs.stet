@@ -3,6 +3,7 @@ import calls { Edit, Seen }
 import extra/text_order
 import server/backend { Staff, Tx, User }
 import ../share/typed { Name }
+import ./names
 import ./state { State }
 
 pub data SongDetails { title: Name, composer: Name }
@@ -32,7 +33,7 @@ export query list(_: User, db: State) -> List<Song> { by_title(db) }
 
 export mutation add(_: Staff, edit db: State, edit tx: Tx, details: SongDetails) -> Text {
   id = tx.new_id()
-  save(edit db, id, details)
+  _ = save(edit db, id, details)
   id
 }
 
@@ -44,7 +45,6 @@ export mutation update(
 ) -> SongDetails {
   details = change.over(find(db, id).details)
   save(edit db, id, details)
-  details
 }
 
 export mutation remove(_: Staff, edit db: State, seen: Seen<Song>) {
@@ -57,11 +57,16 @@ export mutation remove(_: Staff, edit db: State, seen: Seen<Song>) {
   db.songs.remove(id)
 }
 
-fn save(edit db: State, id: Str, details: SongDetails) {
-  song = state.Song { title: details.title, composer: details.composer }
+fn save(edit db: State, id: Str, typed: SongDetails) -> SongDetails {
+  song = state.Song {
+    title: names.tidy(typed.title, "title"),
+    composer: names.tidy(typed.composer, "composer"),
+  }
+
   if db.songs.find(it => it.identity, song.identity()) is some((other_id, _)) and other_id != id {
     fail calls.invalid("That song is already in the repertoire.", field: "title")
   }
 
   db.songs.put(id, song)
+  shown(id, song).details
 }
