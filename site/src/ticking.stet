@@ -18,7 +18,9 @@ pub helper ticking_off(lines: [Line]) {
     restart on lines
 
     @listed = lines.map(line => copy line.instruction)
-    for instruction in @listed { _ = @known.get_or_insert(instruction.correction_id, instruction) }
+    for instruction in @listed {
+      _ = @known.get_or_insert(instruction.correction_id, instruction)
+    }
   }
 
   pub fn press(instruction: Instruction, confirmation: Text) {
@@ -28,6 +30,7 @@ pub helper ticking_off(lines: [Line]) {
       fail calls.invalid(line_has_changed)
     }
 
+    // allow(unchecked-edit): The test above takes the place of `calls.deciding_on`.
     await tick(Seen.of(instruction), confirmation)
     forget(instruction)
   }
