@@ -1,7 +1,7 @@
 import tasks
 import server/scenarios { anonymous, kill, start, wait }
 import ./account { joined }
-import ./helpers { open_rehearsal }
+import ./helpers { open_rehearsal, place_in }
 import ./main { play }
 import ./sheets
 import ./choirs
@@ -114,6 +114,17 @@ test "a tick for something that was never shown is refused" {
       Instruction { ..real, books: Books { ..real.books, printing_id: "made up" } },
     )
     expect elva.ann.send(Server.ticks.tick(Seen.of(forged))) fails e and e.kind is :not_found
+  })
+}
+
+test "a place that nobody has looked up in the choir's printing can't be ticked" {
+  play(() => {
+    elva = open_rehearsal()
+    real = elva.first_line().value
+    id = elva.festival.record(place_in(elva.festival.koit, 1), "G4", first: "", second: "F4")
+    ticking = Server.ticks.tick(Seen.of(Instruction { ..real, correction_id: id }))
+    expect elva.ann.send(ticking) fails e and e.kind is :invalid
+    expect elva.ann.send(Server.sheets.of_choir(elva.id)).tally.unchecked == 1
   })
 }
 
