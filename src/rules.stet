@@ -164,6 +164,14 @@ fn Caller.ticks_what_was_shown(self, before: State, after: State) -> Bool {
   })
 }
 
+fn are_new_marks_asked_for(before: State, after: State) -> Bool {
+  after.ticks.all_changes(before.ticks, ((_, printing_id, correction_id, _), _, row) => {
+    tick = opened(row) else return true
+    tick.pencil is none
+      or before.has_asked_for_pencil(correction_id, printing_id, through: tick.revision)
+  })
+}
+
 // Undoing an earlier tick would leave the books' mark as it is. A choir's removal is let off again.
 fn are_only_last_ticks_undone(before: State, after: State) -> Bool {
   after.ticks.all_changes(before.ticks, (key, _, row) => {

@@ -119,6 +119,12 @@ pub State is saved_state.Stored {
     )
     proved require kept_true_ticks
 
+    kept_asked_marks = tx.keeps_rule(
+      "a mark is only recorded where the committee has asked for one in that printing",
+      are_new_marks_asked_for(before, after),
+    )
+    proved require kept_asked_marks
+
     kept_earlier_ticks = tx.keeps_rule(
       "only the latest tick at a place is undone",
       are_only_last_ticks_undone(before, after),
@@ -233,6 +239,26 @@ pub fn State.last_revision(self, correction_id: Str) -> (Int, Revision)? {
   newest_first = @revisions.all().under(correction_id).reversed()
   [(key, revision)] = newest_first.limit(1).to_list() else return none
   (key.1, revision)
+}
+
+// Whether this revision or an earlier one has told the printing's owners to write at the place. A
+// choir can be told to replace a mark in a printing that's unchecked, but not to make its first.
+pub fn State.has_asked_for_pencil(
+  self,
+  correction_id: Str,
+  printing_id: Str,
+  through: Int,
+) -> Bool {
+  claim result == any number in 1..=through {
+    @revisions.row((correction_id, number))?.ruling.verdict(printing_id).step(none) is not none
+  }
+
+  for number in reverse 1..=through {
+    ruling = @revisions.get((correction_id, number))?.ruling else continue
+    if ruling.verdict(printing_id).step(pencil: none) is not none { return true }
+  }
+
+  false
 }
 
 // The tick that says what the books have at a place, with its id.

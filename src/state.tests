@@ -228,6 +228,16 @@ test "a tick records what its revision asked for, and isn't changed afterward" {
   expect not is_allowed("ann", db => put_tick(edit db, "1", Tick { ..tick, at: tick.at + 1s }))
 }
 
+test "a mark is recorded in an unchecked printing only if an earlier revision asked for one" {
+  var before = sample_state(), unchecked = revision("G4")
+  unchecked.ruling.printed = Map()
+  before.revisions.put(("sharp", 2), unchecked)
+  printing_id = each("first", "second")
+  new = Private("elva", Tick { ..tick, revision: 2, pencil: "G4" })
+  expect is_allowed_in(before, "ann", db => db.ticks.put(("elva", printing_id, "sharp", "2"), new))
+    == (printing_id == "first")
+}
+
 test "only the latest tick at a place is undone, and a new one comes after it" {
   expect not is_allowed("ann", db => db.ticks.remove(("elva", "first", "sharp", "0")))
   expect not is_allowed("ann", db => put_tick(edit db, "01", tick))
@@ -262,8 +272,12 @@ test "a report or a tick can't name a song or a printing that isn't there" {
   expect not is_allowed("ann", db => db.reports.put("new", report_on("missing", "second")))
   expect not is_allowed("ann", db => db.reports.put("new", report_on("unused", "missing")))
 
+  var before = sample_state(), misprinted = revision("F♯4")
   printing_id = each("second", "missing")
-  expect is_allowed(
+  misprinted.ruling.printed[printing_id] = "F4"
+  before.revisions.put(("sharp", 1), misprinted)
+  expect is_allowed_in(
+    before,
     "ann",
     db => db.ticks.put(("elva", printing_id, "sharp", "2"), Private("elva", tick)),
   ) == (printing_id == "second")
