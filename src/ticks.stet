@@ -51,6 +51,10 @@ export mutation tick(user: User, edit db: State, edit tx: Tx, seen: Seen<Instruc
 
   pencil = shown.ruling.verdict(books.printing_id).pencil()
   if access.latest_tick(db, user, books, correction_id)?.tick.pencil == pencil { return none }
+  if pencil is not none
+      and not db.has_asked_for_pencil(correction_id, books.printing_id, through: revision) {
+    fail calls.invalid("The committee hasn't asked for a mark there in that printing.")
+  }
 
   id = tx.new_id()
   new_tick = Tick { revision, pencil, conductor_id: tx.user_id, at: tx.now }
