@@ -48,7 +48,7 @@ export query settings(user: User, db: State, id: Text) -> Settings {
 
 export mutation add(user: User, edit db: State, edit tx: Tx, details: ChoirDetails) -> Text {
   id = tx.new_id()
-  _ = save(edit db, id, details)
+  db.choirs.insert(id, row_for(db, id, details))
   db.conductors.insert((copy id, user.id), Conductor { since: tx.now })
   id
 }
@@ -60,7 +60,9 @@ export mutation update(
   change: Edit<ChoirDetails>,
 ) -> ChoirDetails {
   details = change.over(shown(id, access.choir(db, user, id, :conduct)).details)
-  save(edit db, id, details)
+  choir = row_for(db, id, details)
+  db.choirs.put(id, choir)
+  shown(id, choir).details
 }
 
 export mutation remove(user: User, edit db: State, seen: Seen<Choir>) {
@@ -72,13 +74,13 @@ export mutation remove(user: User, edit db: State, seen: Seen<Choir>) {
   _ = db.ticks.remove_range(:under(id))
 }
 
-fn save(edit db: State, id: Str, typed: ChoirDetails) -> ChoirDetails {
-  details = ChoirDetails { ..typed, name: names.tidy(typed.name, "name") }
+fn row_for(db: State, id: Str, details: ChoirDetails) -> state.Choir {
+  name = names.tidy(details.name, "name")
   if not db.printings.has(details.printing_id) {
     fail calls.invalid("Choose one of the listed printings.", field: "printing_id")
   }
 
-  namesake = db.choirs.find(it => it.name, unicode.name_key(details.name))
+  namesake = db.choirs.find(it => it.name, unicode.name_key(name))
   if namesake is some((other_id, _)) and other_id != id {
     fail calls.invalid(
       "A choir with that name is already here. You can ask to join it.",
@@ -86,6 +88,5 @@ fn save(edit db: State, id: Str, typed: ChoirDetails) -> ChoirDetails {
     )
   }
 
-  db.choirs.put(id, state.Choir { name: details.name, printing_id: details.printing_id })
-  details
+  state.Choir { name, printing_id: details.printing_id }
 }
