@@ -245,3 +245,35 @@ fn do_answers_have_reports(before: State, after: State) -> Bool {
 
   are_for_senders and are_reports_kept
 }
+
+// ## Limits
+// Anyone may join, so these keep one account from filling the server or the committee's screens.
+// Someone who is already past a limit is only kept from adding more. The messages in state.stet
+// give these numbers too.
+
+const most_choirs = 50
+const most_waiting_reports = 500
+const most_ticks = 100  // at one place in one choir's books
+
+// Whoever lets her in only turns one of her requests into a choir, so just the caller is counted.
+fn Caller.has_room_for_choirs(self, before: State, after: State) -> Bool {
+  @choir_count(after) <= max(most_choirs, @choir_count(before))
+}
+
+fn Caller.choir_count(self, db: State) -> Int {
+  db.conductors.count_by(it => it.user, @id) + db.join_requests.count_by(it => it.user, @id)
+}
+
+fn have_senders_room(before: State, after: State) -> Bool {
+  after.reports.all_changes(before.reports, (_, _, row) => {
+    sender_id = row?.owner else return true
+    sent = after.reports.all_with_key(it => it.sender, sender_id).keys()
+    sent.count(id => not after.answers.has(id)) <= most_waiting_reports
+  })
+}
+
+fn have_places_room(before: State, after: State) -> Bool {
+  after.ticks.all_changes(before.ticks, ((choir_id, printing_id, correction_id, _), _, row) => {
+    row is none or after.ticks.count_under((choir_id, printing_id, correction_id)) <= most_ticks
+  })
+}

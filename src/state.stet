@@ -156,6 +156,25 @@ pub State is saved_state.Stored {
       do_answers_cover_reports(before, after),
     )
     proved require kept_true_answers
+
+    // The mutations leave these three to be tested here, so each has a message for the person.
+    tx.guard_rule(
+      "a conductor has a limited number of choirs",
+      caller.is_committee or caller.has_room_for_choirs(before, after),
+      message: "You can conduct or ask to join 50 choirs at most. Give one up first.",
+    )
+
+    tx.guard_rule(
+      "a sender has a limited number of reports waiting",
+      have_senders_room(before, after),
+      message: "You have 500 reports waiting. Send more once some are answered.",
+    )
+
+    tx.guard_rule(
+      "a place has a limited number of ticks",
+      have_places_room(before, after),
+      message: "That place has been ticked 100 times. Undo some of those ticks first.",
+    )
   }
 
   // These say that rows agree with one another. A new release tests them on all the saved rows.

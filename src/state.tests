@@ -331,3 +331,15 @@ test "an answer's correction has the sender's printing marked at the place that 
   expect not is_allowed("kai", db => answer_with(edit db, 1, [copy helpful, copy no_help]))
   expect not is_allowed("kai", db => answer_with(edit db, 2, [copy helpful]))
 }
+
+test "someone who is past the limit on choirs can keep them and tick, but can't add another" {
+  var before = sample_state()
+  for number in 0..most_choirs {
+    before.choirs.put("{number}", Choir { name: "{number}", printing_id: "first" })
+    for id in ["ann", "kai"] { before.conductors.put(("{number}", id), conductor) }
+  }
+
+  expect is_allowed_in(before, "ann", db => put_tick(edit db, "2", tick))
+  user = each("ann", "kai")
+  expect is_allowed_in(before, user, db => add_choir(edit db, user)) == (user == "kai")
+}
