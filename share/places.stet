@@ -1,5 +1,6 @@
 // Where in a song a mistake is.
 import unicode
+import ./typed { as_shown }
 
 pub type Measure = Int where 1 <= it <= 9_999, "Enter the measure's number."
 
@@ -54,6 +55,8 @@ pub table Aspect | label: Str | example: Str {
 
 // `detail` tells two mistakes in one measure apart, as in "beat 3" or "verse 2".
 pub data Place { song_id: Text, measure: Measure, voice: Voice, aspect: Aspect, detail: Detail }
+
+pub fn Place.tidied(self) -> Place { Place { ..self, detail: as_shown(@detail) } }
 
 // Two places are the same if this is, however their details were typed.
 pub fn Place.identity(self) -> (Text, Int, Text) {

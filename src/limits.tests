@@ -6,7 +6,6 @@ import ./account { joined }
 import ./helpers { add_choir, open_festival, open_rehearsal }
 import ./main { play }
 import ./answers
-import ./choirs
 import ./conductors
 import ./reports
 import ./ticks

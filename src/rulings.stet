@@ -3,7 +3,7 @@ import calls { Edit, Seen }
 import server/backend { Staff, Tx }
 import ../share/places { Aspect, Place }
 import ../share/readings { is_tidy, Reading }
-import ../share/typed { as_shown, Remark }
+import ../share/typed { Remark }
 import ./printings
 import ./revisions { Latest, tidy_reading }
 import ./songs
@@ -51,7 +51,14 @@ export mutation record(_: Staff, edit db: State, edit tx: Tx, correction: NewCor
 }
 
 pub fn add_correction(edit db: State, edit tx: Tx, correction: NewCorrection) -> Text {
-  place = Place { ..correction.place, detail: as_shown(correction.place.detail) }
+  // It adds one correction, at a place that has no other.
+  claim if succeeds {
+    db.corrections.differs_only_at((old db).corrections, result)
+      and db.corrections.row(result) is some(added)
+      and db.corrections.count_by(it => it.identity, added.place.identity()) == 1
+  }
+
+  place = correction.place.tidied()
   songs.check_exists(db, place.song_id)
   if db.corrections.find(it => it.identity, place.identity()) is not none {
     fail calls.invalid(
