@@ -1,6 +1,10 @@
 # Notes
 
 ## Open questions
+- **May two corrections in force cover the same note, as one for the altos and one for all voices do, or one with "beat 3" and one without? Decide this before a release.** Today they may, and the form only shows what's already in the measure. If a choir has pencilled both and one is withdrawn, it's told to erase the mark that the other still needs, and then that its books are right. The alternative is to refuse the second until the first is withdrawn or their beats differ.
+- **Should pencil marks follow a choir that had only chosen the wrong printing?** Today they don't, since a change of printing is taken to mean other books. So marks made from the wrong list are never listed for erasing. The alternative is to ask, at the change, whether the books are the same.
+- **May the committee remove a song or a printing that only withdrawn corrections or declined reports need?** Today it can't, so any member's report keeps a mistaken entry in the repertoire for good.
+- **Are the limits on one account high enough?** The spec gives none. They're under Other rules.
 - **May a checklist's "It says that" copy a saved right reading that no form would accept, such as `F#`?** Today it does, since nothing is typed, and retyping it would make a printing that's right seem wrong. The copy has to be retyped along with it when the correction is revised.
 - **May a report be accepted at another place than the one it names, as when its sender miscounted the measures, or only some of her voices are wrong?** Today it can't. The committee records the correction by itself, and declines the report with a reason that says so.
 - **May a report be answered with a correction by which the sender's printing is right?** Today it can't, since she'd read "Accepted" and find nothing on her list.
@@ -11,7 +15,7 @@
 2. If the committee changes its mind about something that we've pencilled, I'm told to erase that mark. I'm never told to pencil in what's already printed, or to erase what we never wrote.
 3. A tick records the reading that my screen showed, however old the screen is. If that's no longer right, the correction comes back.
 4. Only a choir's own conductors can tick for it, or undo its ticks. The committee and the admins can't. Only the latest tick at a place can be undone.
-5. Nobody can record a pencil mark that the committee never asked for, or tick in someone else's name.
+5. Nobody can record a pencil mark that the committee never asked for, or a first one at a place that nobody has looked up in that printing, or tick in someone else's name.
 
 ### Corrections
 6. Only the committee changes the songs, the printings and the corrections.
@@ -45,18 +49,22 @@ Admins also give out roles. A member of the committee may conduct a choir like a
 - A place that nobody has looked up in a printing isn't listed. The choir is told how many such places there are, and is never told that its books are right.
 - Anyone who confirms an email address may join and add a choir.
 - A place is a song, a measure, a voice, what's wrong there (such as the pitch) and an optional detail (such as "beat 3").
-- Readings are compared as text, after tidying spaces and accents. Capitals count. Pitches are compared as notes, so `f#4` and `fis1` are both `F♯4`, but `G♭4` isn't.
+- Readings are compared as text, after tidying spaces and accents, and dropping invisible characters such as soft hyphens. Capitals count. Pitches are compared as notes, so `f#4` and `fis1` are both `F♯4`, but `G♭4` isn't.
 - README.md says how to spell a pitch. What follows a note's letter may be in either case and still make a note name, so `FIS1` and `EB4` are refused, and not kept as text. So is an ending that Estonian doesn't give that letter, as in `hes1`.
 - A form refuses one field at a time, from the top. While a note is unclear, it draws nothing for it, and doesn't say whether the printing needs pencil.
 - A saved reading that no form would accept, such as `F#`, is shown and compared as text. It has to be retyped to revise its correction, or to accept its report.
+- A saved reading that has an invisible character keeps it until its correction is next revised. Choirs that pencilled it are then told to write it again.
 - Phones are told not to capitalize or correct any reading, whatever is wrong at the place.
 - Withdrawing a correction means that every printing stands as printed, so its pencil marks have to be erased.
+- A list goes by song and then by measure. In a measure, withdrawn corrections come first, so that an old mark is erased before its replacement is written.
 - Pencil marks stay with the books. A choir that changes printing starts with none, and gets its old ones back if it changes back. A tick from an old screen goes to the printing that the screen showed.
 - A tick is for the whole choir, even if the list is showing one section.
 - Ticking what the books already have changes nothing.
-- If a line changes while it's on the screen, the first press on it is stopped, so that nobody ticks a reading that they haven't read.
+- If a line changes while its list is open, the first press on it is stopped, however much later, so that nobody ticks a reading that they haven't read. Reloading or leaving the list forgets the change.
+- On a printing's checklist, "It says that" is stopped once if the reading has just changed.
 - A conductor who worked from a printout can record a reading that the committee has since replaced.
-- No two choirs or printings share a name, and no two songs share both title and composer.
+- No two choirs or printings share a name, and no two songs share both title and composer. Capitals don't count. A name or a detail is saved without invisible characters or stray spaces, but an older one keeps them until it's next saved.
+- A conductor may have 50 choirs, counting those that she asks to join, and the committee any number. Anyone may have 500 reports waiting. One place in a choir's books may have 100 ticks.
 - A choir always has a conductor. Its conductors or the committee can remove it, and its ticks go with it.
 - A report can be taken back until it's answered. It's answered with a new correction, with one that's already there, or with a reason for declining it. An answer stands even if its correction is later revised or withdrawn.
 - A correction for all voices covers a report for any voice, and one for the altos covers Alto I and Alto II. Bass doesn't cover Baritone. Details such as "beat 3" aren't compared.

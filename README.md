@@ -33,15 +33,15 @@ The numbers are those of the rules in NOTES.md.
 
 | Rules | Proved | Where the proof stops, and tests take over |
 |-|-|-|
-| 1, 2 | The list that the server sends has a correction exactly when the choir's books are known to differ from its latest revision, counting their latest tick. Doing what a line says leaves them right. Nobody is told to copy out the print, write over a mark or erase one that isn't there. | The list's order, that no line comes twice, the titles and notes on it, the list of ticks, and that a conductor isn't refused her list |
+| 1, 2 | The list that the server sends has a correction exactly when the choir's books are known to differ from its latest revision, counting their latest tick. Doing what a line says leaves them right at that place. Nobody is told to copy out the print, write over a mark or erase one that isn't there. | The list's order, that no line comes twice, the titles and notes on it, the list of ticks, and that a conductor isn't refused her list. The proof takes each place for a different spot on the page, so it says nothing of two corrections for the same note |
 | 1 | A list's counts of places to mark and to erase match its lines, and it warns if any place hasn't been looked up. The function behind the front page's and the committee's counts gets all three right. | That those two screens ask about the right books, how many places a list warns of, the count of places done, and how many choirs a correction has reached |
-| 3, 5 | A line names a revision that asks for just what the line shows, and so does a row from an older list. Ticking saves that revision's mark in the conductor's own name, unless the books have it already, and changes no other tick. | That the page sends back the revision that it showed, and which older rows are offered |
+| 3, 5 | A line names a revision that asks for just what the line shows, and so does a row from an older list. Ticking saves that revision's mark in the conductor's own name, unless the books have it already, and changes no other tick. A mark is saved only if that revision or an earlier one told that printing's owners to write there. | That the page sends back the revision that it showed, that it stops a press on a line that has changed, which older rows are offered, and that a listed line's tick is accepted |
 | 4, 12 | Only a choir's own conductors tick for it, undo its ticks or choose its printing. Undoing removes just the tick that was named, and only if it's the latest at its place. The committee can remove a whole choir, ticks and all. | That they can do those things, and that others get a clear refusal |
 | 6, 7, 8 | Only the committee changes songs, printings and corrections. No revision is ever changed or removed, a new one is in its author's name, and no correction moves. | That a revision says what was typed, and that two people acting at once don't undo each other's work |
 | 9, 10 | No change gives a place a second correction, or removes a song or a printing that's needed. A new correction has a song, a new report has a song and a printing, and a new tick has a choir and a printing. | Which places count as the same, as with "beat 3" and "Beat3", and that what isn't needed can be removed |
 | 11 | Someone becomes a conductor of an existing choir only if they asked, and one of its conductors or someone else on the committee let them in. | The screens for that |
 | 13 | A report is sent and taken back only by its sender, and is never edited. Only the committee answers it, once, in the name of whoever did. If the answer is a correction, then at that moment it's in force, has the report's song, measure and kind of mistake, is for each section that the report is about, and says that the sender's printing needs pencil. | Which voices of a section include which, and that a fitting answer is accepted |
-| 14, 15 | No mutation saves a reading that tidying would change or refuse, unless it's carried over from the revision before. Two tidy pitch readings of the same notes are the same text. | Which note each spelling means, and which are unclear, for about 2,600 spellings. Also that each field saves the notes that were typed, and how they're drawn |
+| 14, 15 | No mutation saves a reading that tidying would change or refuse, unless it's carried over from the revision before. Two tidy pitch readings of the same notes are the same text. | Which note each spelling means, and which are unclear, for about 2,600 spellings. Also that each field saves the notes that were typed, that invisible characters are dropped, and how notes are drawn |
 | Who sees what | A choir's list is sent, and a saved tick is opened, only for its conductors or the committee. A report is opened only for its sender or the committee, and a conductor who asks for one learns nothing of anyone else's, even from a refusal. | That no other count, list or refusal gives away a tick, a report, an answer, a request to join or an email address |
 
 These aren't proved, but are checked each time, and a change that broke one wouldn't be saved:
@@ -49,6 +49,8 @@ These aren't proved, but are checked each time, and a change that broke one woul
 - A choir has a printing and a conductor, and leaves no rows behind when it's removed.
 - Only the committee sets someone else's name.
 - No two songs, printings or choirs share a name, in the sense that NOTES.md gives.
+- A new name or detail has no invisible character or stray space.
+- No account goes past the limits on choirs, waiting reports and ticks.
 - Tidying a reading a second time changes nothing.
 
 The proofs about changes cover every mutation, including any that's added later. They trust Stet's store and its sign-in, and say nothing of a call that panics. Ticks, readings and answers that an older release saved aren't tested against the rules for new ones. Nothing about the page is proved.
@@ -58,7 +60,7 @@ The tests also cover lost replies, crashes, and random festivals played against 
 ## The code
 Start with src/pencil.stet, which decides what a choir has to do at one place, and src/paper.stet, which says what the claims about a whole list mean. src/state.stet lists what's saved and its rules, and src/access.stet says who may see and do what. The other files in src/ export what the screens in site/src/ call, and share/ has what both sides need.
 
-The page uses Stet's look, data tables, dialogs, menus, toasts, combobox and icons. It leaves out extra/diff_view, since a reading is a few notes or words that are replaced whole, and widgets/tabs, since choosing a section filters one list and doesn't switch panels. Stet has no part for musical notation, so site/src/notation.stet draws it.
+The page uses Stet's look, data tables, dialogs, menus, toasts, combobox and icons. It leaves out extra/diff_view, since a reading is a few notes or words that are replaced whole, and widgets/tabs, since choosing a section filters one list and doesn't switch panels. A choir's list doesn't use `calls.deciding_on` for its lines, since that forgets a change sooner than a rehearsal ends. Stet has no part for musical notation, so site/src/notation.stet draws it.
 
 ## Putting it online
 Stet's pages are experimental.
