@@ -6,6 +6,7 @@ expect tidy(:pitch, "f#4, ges1") == "F♯4 G♭4"
 expect tidy(:pitch, "C2 c2") == "C2 C5"
 expect tidy(:pitch, "b1 b4 H3") == "B♭4 B4 B3"
 expect tidy(:pitch, "a2 c3 F") fails UnclearNote { name: "c3" }
+expect tidy(:pitch, "a\u{202e}0") fails UnclearNote { name: "a0" }
 
 test "a pitch reading that has more than note names is kept as it was typed" {
   typed =
@@ -54,7 +55,7 @@ test "whatever is mixed into a pitch, tidying it once is enough" {
 
 test "a tidy reading stays as it is" (aspect: Aspect, typed: Reading) {
   tidied = tidy(aspect, typed) catch e {
-    expect aspect is :pitch and typed.contains(e.name)
+    expect aspect is :pitch and as_shown(typed).contains(e.name)
     return
   }
 
