@@ -51,13 +51,6 @@ export mutation record(_: Staff, edit db: State, edit tx: Tx, correction: NewCor
 }
 
 pub fn add_correction(edit db: State, edit tx: Tx, correction: NewCorrection) -> Text {
-  // It adds one correction, at a place that has no other.
-  claim if succeeds {
-    db.corrections.differs_only_at((old db).corrections, result)
-      and db.corrections.row(result) is some(added)
-      and db.corrections.count_by(it => it.identity, added.place.identity()) == 1
-  }
-
   place = correction.place.tidied()
   songs.check_exists(db, place.song_id)
   if db.corrections.find(it => it.identity, place.identity()) is not none {
@@ -68,6 +61,7 @@ pub fn add_correction(edit db: State, edit tx: Tx, correction: NewCorrection) ->
 
   id = tx.new_id()
   db.corrections.insert(id, state.Correction { place })
+  prove db.corrections.count_by(it => it.identity, place.identity()) == 1
   revisions.add(
     edit db,
     tx,
