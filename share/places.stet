@@ -82,6 +82,16 @@ pub fn Place.covers(self, other: Place) -> Bool {
     and @voice.includes(other.voice)
 }
 
+// Whether corrections at the two places may be on the same note. Details can't settle that.
+pub fn Place.is_neighbour_of(self, other: Place) -> Bool {
+  // Some singer has to follow both.
+  claim result
+    == ((@song_id, @measure, @aspect) == (other.song_id, other.measure, other.aspect)
+      and any singer: Voice { @voice.includes(singer) and other.voice.includes(singer) })
+
+  @covers(other) or other.covers(self)
+}
+
 // Sorts a song's places as a singer meets them.
 pub fn Place.score_order(self) -> (Int, Int, Text) { (@measure, Int(@voice), copy @detail) }
 

@@ -22,6 +22,18 @@ test "a place is the same however its detail is typed, and differs by each of it
   expect other.identity() != place.identity()
 }
 
+test "neighbours have the same song, measure and kind of mistake, and a singer in common" {
+  neighbours = Voice.all.map(voice => {
+    Voice.all.filter(it => Place { ..place, voice }.is_neighbour_of(Place { ..place, voice: it }))
+  })
+
+  expect neighbours[Int(Voice.all_voices)] == Voice.all
+  expect neighbours[Int(Voice.alto)] == [:all_voices, :alto, :alto_1, :alto_2]
+  expect neighbours[Int(Voice.alto_1)] == [:all_voices, :alto, :alto_1]
+  expect neighbours[Int(Voice.baritone)] == [:all_voices, :baritone]
+  expect place.is_neighbour_of(Place { ..place, detail: each("", "beat 4") })
+}
+
 test "a section gets its own voices' corrections, and those for everyone" {
   expect Voice.all.filter(voice => voice.concerns(:altos)) == [:all_voices, :alto, :alto_1, :alto_2]
 }

@@ -8,6 +8,7 @@ import ./choirs { ChoirDetails }
 import ./helpers { Festival, add_choir, open_festival, place_in }
 import ./main { play }
 import ./pencil { Step }
+import ./reminders { Reminder }
 import ./tallies { Tally }
 import ./ticks { Instruction, TickId }
 import ./checking
@@ -43,6 +44,7 @@ data Event { choir: ChoirNumber, place: PlaceNumber, deed: Deed }
 // What the committee says about one place. `printed` has an item for each of the two printings.
 data Known {
   id: Text,
+  place: Place,
   right: Pitch = :f_sharp,
   is_withdrawn: Bool = false,
   printed: [Pitch?; 2] = [some(:f), some(:f_sharp)],
@@ -62,23 +64,44 @@ data Choir {
   ticks: List<TickId> = [],
 }
 
-// The places are in the order of a list, and the choirs in that of their names.
-data Paper { festival: Festival, places: List<Known>, choirs: List<Choir> }
+type Layout = apart | in_one_measure
 
-fn open_paper() -> Paper {
+// In the order of the score.
+fn Layout.places(self, festival: Festival) -> List<Place> {
+  match self {
+    :apart => [
+      place_in(festival.koit, 3),
+      place_in(festival.koit, 12),
+      place_in(festival.tuljak, 3),
+    ]
+    :in_one_measure => [
+      place_in(festival.koit, 12, :all_voices),
+      Place { ..place_in(festival.koit, 12, :alto_1), detail: "beat 3" },
+      Place { ..place_in(festival.koit, 12, :alto_2), detail: "beat 3" },
+    ]
+  }
+}
+
+// In one measure, all voices include each of the others, but Alto I and Alto II share no singer.
+fn Layout.are_neighbours(self, one: Int, other: Int) -> Bool {
+  self is :in_one_measure and (one == 0) != (other == 0)
+}
+
+// The choirs are in the order of their names.
+data Paper { festival: Festival, layout: Layout, places: List<Known>, choirs: List<Choir> }
+
+fn open_paper(layout: Layout) -> Paper {
   festival = open_festival()
-  places = [(copy festival.koit, 3), (copy festival.koit, 12), (copy festival.tuljak, 3)].map(
-    ((song_id, measure)) => {
-      Known { id: festival.record(place_in(song_id, measure), "F#4", first: "F4", second: "F#4") }
-    }
-  )
+  places = layout.places(festival).map(place => {
+    Known { id: festival.record(place, "F#4", first: "F4", second: "F#4"), place }
+  })
 
   choirs = ["ann", "bo"].map(name => {
     conductor = joined(name)
     Choir { id: add_choir(conductor, "{name}'s choir", festival.first), conductor }
   })
 
-  Paper { festival, places, choirs }
+  Paper { festival, layout, places, choirs }
 }
 
 fn Paper.printing_id(self, book: Int) -> Text {
@@ -102,12 +125,32 @@ fn Known.step(self, book: Int, mark: Text?) -> Step? {
   if print is none or print == wanted { none } else { Step { erase: none, write: wanted } }
 }
 
-fn Paper.expected(self, choir: Choir) -> (List<(Text, Step)>, Tally) {
-  var lines = List<(Text, Step)>(), tally = Tally {}
-  for place, known in @places {
-    mark = choir.mark_at(choir.in_hand, place)
+// A measure's withdrawn corrections come first.
+fn Paper.listing_order(self) -> List<Int> {
+  [0, 1, 2].sorted_by(place => @layout is :in_one_measure and not @places[place].is_withdrawn)
+}
+
+fn Paper.marks_to_keep(self, choir: Choir, erased: Int) -> List<Reminder> {
+  [0, 1, 2].filter_map(other => {
+    Known { id, place, right, is_withdrawn, .. } = @places[other]
+    mark = try choir.mark_at(choir.in_hand, other)?.pencil
+    if not @layout.are_neighbours(erased, other) or is_withdrawn or mark != right.text {
+      return none
+    }
+
+    Reminder { correction_id: id, place, mark }
+  })
+}
+
+data Expected { correction_id: Text, step: Step, keep: List<Reminder> }
+
+fn Paper.expected(self, choir: Choir) -> (List<Expected>, Tally) {
+  var lines = List<Expected>(), tally = Tally {}
+  for place in @listing_order() {
+    (known, mark) = (@places[place], choir.mark_at(choir.in_hand, place))
     if known.step(choir.in_hand, mark?.pencil) is some(step) {
-      lines.push((known.id, step))
+      keep = if step.erase is none { [] } else { @marks_to_keep(choir, place) }
+      lines.push(Expected { correction_id: known.id, step, keep })
     } else if mark is not none {
       tally.done += 1
     }
@@ -116,7 +159,7 @@ fn Paper.expected(self, choir: Choir) -> (List<(Text, Step)>, Tally) {
     if is_blank and not known.is_withdrawn { tally.unchecked += 1 }
   }
 
-  (tally.left, tally.erasures) = (lines.size, lines.count(((_, step)) => step.erase is not none))
+  (tally.left, tally.erasures) = (lines.size, lines.count(line => line.step.erase is not none))
   (lines, tally)
 }
 
@@ -127,13 +170,16 @@ fn Paper.look(edit self) {
     choir = copy @choirs[number]
     (lines, tally) = @expected(choir)
     sheet = choir.conductor.send(Server.sheets.of_choir(choir.id))
-    expect sheet.lines.map(line => (copy line.instruction.correction_id, copy line.step)) == lines
+    expect lines == sheet.lines.map(line => {
+      Expected { correction_id: line.instruction.correction_id, step: line.step, keep: line.keep }
+    })
+
     expect sheet.tally == tally and choir.conductor.send(Server.choirs.mine())[0].tally == tally
     row = overview[number]
     expect (row.left, row.erasures, row.done, row.unchecked)
       == (tally.left, tally.erasures, tally.done, tally.unchecked)
 
-    marks = [0, 1, 2].filter_map(place => choir.mark_at(choir.in_hand, place))
+    marks = @listing_order().filter_map(place => choir.mark_at(choir.in_hand, place))
     expect sheet.ticked.map(it => (copy it.id, copy it.pencil))
       == marks.map(it => (copy it.tick, copy it.pencil))
 
@@ -216,9 +262,9 @@ fn Paper.apply(edit self, event: Event) {
   (@choirs[event.choir], @places[event.place]) = (choir, known)
 }
 
-fn play_events(events: [Event]) {
+fn play_events(layout: Layout, events: [Event]) {
   play(() => {
-    var paper = open_paper()
+    var paper = open_paper(layout)
     paper.look()
     for event in events {
       paper.apply(event)
@@ -232,12 +278,20 @@ fn play_events(events: [Event]) {
 // Ticks and changes of mind meet most often if they're all at one place.
 test "the list always says just what's wrong with the paper" (deeds: [Deed; 24]) {
   set_time_limit(5m)
-  play_events(deeds.map(deed => Event { choir: 0, place: 1, deed }))
+  play_events(:apart, deeds.map(deed => Event { choir: 0, place: 1, deed }))
 }
 
 test "what's done at one place, or by one choir, shows nowhere else" (events: [Event; 32]) {
   set_time_limit(5m)
-  play_events(events)
+  play_events(:apart, events)
+}
+
+test "a line that erases names just the neighbouring marks that are still needed" (
+  events: [Event; 24],
+) {
+  set_time_limit(5m)
+  ticks = [0, 1, 2].map(place => Event { choir: 0, place, deed: :follow_the_list })
+  play_events(:in_one_measure, ticks + events)
 }
 
 // Each singer keeps to her own part, so a place for more voices is the same note in her book.

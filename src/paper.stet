@@ -23,6 +23,12 @@ pub spec fn needs_erasing(db: State, books: Books, correction_id: Str) -> Bool {
   differs(db, books, correction_id) and mark(db, books, correction_id) is not none
 }
 
+// Whether the correction is in force, and the books have its right reading in pencil.
+pub spec fn has_needed_mark(db: State, books: Books, correction_id: Str) -> Bool {
+  right = verdict(db, books, correction_id)?.right else return false
+  mark(db, books, correction_id) == right
+}
+
 // Whether the correction is in force, and nobody knows what the books have there.
 pub spec fn is_unknown(db: State, books: Books, correction_id: Str) -> Bool {
   current = verdict(db, books, correction_id) else return false

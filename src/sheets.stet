@@ -6,6 +6,7 @@ import ./account
 import ./paper
 import ./pencil { Step, Verdict }
 import ./printings { Printing }
+import ./reminders { Reminder }
 import ./replaced { Replaced }
 import ./revisions { Latest }
 import ./roles { Role }
@@ -23,6 +24,7 @@ pub data Line {
   note: Text,
   since: Moment,
   is_revised: Bool = false,  // whether an older list may have said something else
+  keep: List<Reminder> = [],  // the neighbouring marks that have to outlast its erasing
 }
 
 // The latest tick at a place. It's outdated if the committee has since asked for something else.
@@ -56,6 +58,12 @@ spec fn Line.is_true(self, db: State, books: Books) -> Bool {
     and paper.verdict(db, books, id) == @verdict
     and @verdict.step(paper.mark(db, books, id)) == @step
     and db.revisions.row((id, revision))?.ruling.verdict(books.printing_id) == @verdict
+    and @says_what_to_keep(db, books)
+}
+
+// Nobody is told to erase without being told of each neighbouring mark that's still needed.
+spec fn Line.says_what_to_keep(self, db: State, books: Books) -> Bool {
+  if @step.erase is none { @keep.is_empty() } else { reminders.are_true(@keep, db, books, @place) }
 }
 
 spec fn Sheet.is_true(self, db: State, books: Books) -> Bool {
