@@ -33,6 +33,11 @@
 14. No note is saved or drawn in an octave, or with a sharp or flat, that wasn't typed.
 15. Two accepted spellings of the same notes never put a line on a choir's list.
 
+### Neighbours
+Two corrections are neighbours if they have the same song, measure and kind of mistake, and the voice of one is or includes the voice of the other, as for reports.
+
+16. I'm never told to erase something without being told of each neighbouring mark that we've ticked and still need. That's each neighbour in force whose right reading is what our latest tick there recorded, whatever its detail.
+
 ### Who sees what
 | | Visitor | Conductor | Committee and admins |
 |-|-|-|-|
@@ -57,6 +62,7 @@ Admins also give out roles. A member of the committee may conduct a choir like a
 - Phones are told not to capitalize or correct any reading, whatever is wrong at the place.
 - Withdrawing a correction means that every printing stands as printed, so its pencil marks have to be erased.
 - A list goes by song and then by measure. In a measure, withdrawn corrections come first, so that an old mark is erased before its replacement is written.
+- A line that erases gives the voice, detail and mark of each neighbour to keep, on the screen and in print, and all of them even for one section. It then says to sing the print only where none of those applies. A reminder that comes or goes doesn't stop a press.
 - Pencil marks stay with the books. A choir that changes printing starts with none, and gets its old ones back if it changes back. A tick from an old screen goes to the printing that the screen showed.
 - A tick is for the whole choir, even if the list is showing one section.
 - Ticking what the books already have changes nothing.

@@ -2,7 +2,7 @@
 
 A song festival's shared list of score corrections, which tells each choir exactly what to pencil into the printing that it owns.
 
-- **Conductors** add their choir, choose its printing and tick off corrections as their singers mark them. The list shows what to erase when the committee changes its mind, draws pitches on a staff, and can be printed for each section. They also report mistakes.
+- **Conductors** add their choir, choose its printing and tick off corrections as their singers mark them. The list shows what to erase when the committee changes its mind, and which neighbouring marks to keep. It draws pitches on a staff, and can be printed for each section. They also report mistakes.
 - **The repertoire committee** answers reports, records the right reading and what each printing says, and sees how far the choirs have got.
 - **Admins** are on the committee, and give out roles. Any admin can demote or disable another.
 
@@ -33,7 +33,8 @@ The numbers are those of the rules in NOTES.md.
 
 | Rules | Proved | Where the proof stops, and tests take over |
 |-|-|-|
-| 1, 2 | The list that the server sends has a correction exactly when the choir's books are known to differ from its latest revision, counting their latest tick. Doing what a line says leaves them right at that place. Nobody is told to copy out the print, write over a mark or erase one that isn't there. | The list's order, that no line comes twice, the titles and notes on it, the list of ticks, and that a conductor isn't refused her list. The proof takes each place for a different spot on the page, so it says nothing of two corrections for the same note |
+| 1, 2 | The list that the server sends has a correction exactly when the choir's books are known to differ from its latest revision, counting their latest tick. Doing what a line says leaves them right at that place. Nobody is told to copy out the print, write over a mark or erase one that isn't there. | The list's order, that no line comes twice, the titles and notes on it, the list of ticks, and that a conductor isn't refused her list. The proof takes each place for a different spot on the page, so for two corrections on the same note it promises only the reminders in the next row |
+| 16 | In the list that the server sends, a line that erases names each neighbour in force whose right reading the books have in pencil, by their latest tick, with its place and that mark. It names nothing else, and other lines name none. | Which voices of a section include which, the reminders' order, that none comes twice, and that the page shows and prints them |
 | 1 | A list's counts of places to mark and to erase match its lines, and it warns if any place hasn't been looked up. The function behind the front page's and the committee's counts gets all three right. | That those two screens ask about the right books, how many places a list warns of, the count of places done, and how many choirs a correction has reached |
 | 3, 5 | A line names a revision that asks for just what the line shows, and so does a row from an older list. Ticking saves that revision's mark in the conductor's own name, unless the books have it already, and changes no other tick. A mark is saved only if that revision or an earlier one told that printing's owners to write there. | That the page sends back the revision that it showed, that it stops a press on a line that has changed, which older rows are offered, and that a listed line's tick is accepted |
 | 4, 12 | Only a choir's own conductors tick for it, undo its ticks or choose its printing. Undoing removes just the tick that was named, and only if it's the latest at its place. The committee can remove a whole choir, ticks and all. | That they can do those things, and that others get a clear refusal |

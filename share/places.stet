@@ -95,9 +95,10 @@ pub fn Place.is_neighbour_of(self, other: Place) -> Bool {
 // Sorts a song's places as a singer meets them.
 pub fn Place.score_order(self) -> (Int, Int, Text) { (@measure, Int(@voice), copy @detail) }
 
-pub fn Place.label(self) -> Text {
-  detail = if @detail.is_blank() { "" } else { ", {@detail}" }
-  "m. {@measure}, {@voice.label}{detail}"
+pub fn Place.label(self) -> Text { "m. {@measure}, {@label_in_measure()}" }
+
+pub fn Place.label_in_measure(self) -> Text {
+  if @detail.is_blank() { "{@voice.label}" } else { "{@voice.label}, {@detail}" }
 }
 
 pub fn Place.subject(self) -> Text {

@@ -5,7 +5,6 @@ import ../share/places { Place }
 import ./account { joined }
 import ./helpers { Rehearsal, add_choir, open_rehearsal, place_in }
 import ./main { play }
-import ./sheets
 
 with scenarios, test_tabs
 
@@ -99,5 +98,27 @@ test "of two marks that differ only in detail, the one that stays is named when 
     keep = "{kept}: the pencilled F♯4 must still be there afterwards."
     expect lines_on(elva.ann.open_tab("/choirs/{elva.id}"))
       == ["Erase", "F♯4", print_elsewhere, keep]
+  })
+}
+
+test "a line for all voices names every voice's mark, whether or not the print is still known" {
+  play(() => {
+    elva = open_rehearsal()
+    (festival, alto) = (elva.festival, place_in(elva.festival.koit, 12))
+    everyone =
+      festival.record(Place { ..alto, voice: :all_voices, detail: "beat 1" }, "G4", "F4", "")
+    _ = festival.record(Place { ..alto, voice: :bass }, "A2", "F4", "")
+    _ = festival.record(Place { ..alto, aspect: :words }, "koit", "kolt", "")
+    for _ in 0..4 { _ = elva.tick_first() }
+
+    festival.revise(everyone, "G4", first: "", second: "")
+    festival.withdraw(everyone)
+    expect lines_on(elva.ann.open_tab("/choirs/{elva.id}?section=altos")) == [
+      "Erase",
+      "G4",
+      "Sing the print only where no mark below applies.",
+      "Alto: the pencilled F♯4 must still be there afterwards.",
+      "Bass: the pencilled A2 must still be there afterwards.",
+    ]
   })
 }

@@ -24,7 +24,7 @@ pub data Line {
   note: Text,
   since: Moment,
   is_revised: Bool = false,  // whether an older list may have said something else
-  keep: List<Reminder> = [],  // the neighbouring marks that have to outlast its erasing
+  keep: List<Reminder>,      // the neighbouring marks that have to outlast its erasing
 }
 
 // The latest tick at a place. It's outdated if the committee has since asked for something else.
@@ -146,13 +146,14 @@ fn Sheet.add_song(edit self, db: State, user: User, books: Books, song: Song) {
   for done, correction in corrections {
     invariant every earlier in corrections[..done] { @accounts_for(db, books, earlier.id) }
 
-    @add(db, books, song, correction, access.latest_tick(db, user, books, correction.id))
+    @add(db, user, books, song, correction, access.latest_tick(db, user, books, correction.id))
   }
 }
 
 fn Sheet.add(
   edit self,
   db: State,
+  user: User,
   books: Books,
   song: Song,
   correction: Latest,
@@ -165,11 +166,11 @@ fn Sheet.add(
     if (old self).accounts_for(db, books, id) { @accounts_for(db, books, id) }
   }
 
-  claim @accounts_for(db, books, correction.id)
+  claim if succeeds { @accounts_for(db, books, correction.id) }
 
-  @tally.add(correction.revision.ruling.verdict(books.printing_id), saved?.tick)
+  line = current_line(db, user, books, song, correction, saved?.tick.pencil)
   older = replaced.at(db, books, song.details.title, correction, saved?.tick)
-  line = current_line(db, books, song, correction, saved?.tick.pencil)
+  @tally.add(correction.revision.ruling.verdict(books.printing_id), saved?.tick)
   if saved is some(SavedTick { id, tick }) {
     @ticked.push(Ticked {
       id: TickId { books, correction_id: correction.id, id },
@@ -191,12 +192,20 @@ fn Sheet.add(
 
 // A line names the revision that first gave its verdict. So it doesn't seem to have changed when
 // the committee has only looked at another printing.
-fn current_line(db: State, books: Books, song: Song, correction: Latest, pencil: Text?) -> Line? {
+fn current_line(
+  db: State,
+  user: User,
+  books: Books,
+  song: Song,
+  correction: Latest,
+  pencil: Text?,
+) -> Line? {
   proved require correction.is_current(db)
 
   verdict = correction.revision.ruling.verdict(books.printing_id)
   step = try verdict.step(pencil)
   (revision, since) = revisions.first_with_same_verdict(db, correction, books.printing_id)
+  keep = if step.erase is none { [] } else { reminders.around(db, user, books, correction.place) }
   Line {
     instruction: Instruction { books, correction_id: correction.id, revision },
     song,
@@ -205,5 +214,6 @@ fn current_line(db: State, books: Books, song: Song, correction: Latest, pencil:
     step,
     note: correction.revision.ruling.note,
     since,
+    keep,
   }
 }

@@ -260,6 +260,44 @@ pub fn State.last_revision(self, correction_id: Str) -> (Int, Revision)? {
   (key.1, revision)
 }
 
+pub fn State.is_in_force(self, correction_id: Str) -> Bool {
+  claim result
+    == (@last_revision(correction_id) is some((_, last)) and not last.ruling.is_withdrawn)
+
+  @last_revision(correction_id)?.1.ruling.is_withdrawn == false
+}
+
+// With their ids, as a singer meets them. One that's at the place itself counts too.
+pub fn State.neighbours_in_force(self, place: Place) -> List<(Text, Correction)> {
+  claim every found in result {
+    @corrections.row(found.0) == found.1
+      and found.1.place.is_neighbour_of(place)
+      and @is_in_force(found.0)
+  }
+
+  claim every id: Text {
+    if @corrections.row(id) is some(other)
+        and other.place.is_neighbour_of(place)
+        and @is_in_force(id) {
+      any found in result { found.0 == id }
+    }
+  }
+
+  in_measure =
+    @corrections.all_by(it => it.identity).under((copy place.song_id, place.measure)).to_list()
+  prove every id: Text {
+    if @corrections.row(id) is some(other)
+        and other.place.song_id == place.song_id
+        and other.place.measure == place.measure {
+      any row in in_measure { row.0 == id }
+    }
+  }
+
+  found =
+    in_measure.filter(((id, other)) => other.place.is_neighbour_of(place) and @is_in_force(id))
+  found.sorted_by(((_, other)) => other.place.score_order())
+}
+
 // Whether this revision or an earlier one has told the printing's owners to write at the place. A
 // choir can be told to replace a mark in a printing that's unchecked, but not to make its first.
 pub fn State.has_asked_for_pencil(

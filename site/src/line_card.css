@@ -12,12 +12,14 @@
 
 .change { display: grid; grid-template-columns: minmax(0, 1fr) auto minmax(0, 1fr); align-items: center; gap: .75rem; max-width: 36rem }
 .change > :global(svg) { color: var(--muted-foreground) }
-.side { display: grid; padding: .4rem .7rem; border-radius: var(--radius) }
+.side { display: grid; padding: .4rem .7rem; border-radius: var(--radius); overflow-wrap: anywhere }
 .side > small { font-size: .72rem; font-weight: 600; letter-spacing: .05em; text-transform: uppercase; color: var(--muted-foreground) }
 
-.write { background: var(--pencil) }
+.write, .keep { background: var(--pencil) }
 .erase { background: var(--eraser) }
 .erase :global(.reading) { text-decoration: line-through 1px }
+
+.keep { max-width: 36rem; margin: .4rem 0 0; padding: .4rem .7rem; border-radius: var(--radius); list-style: none; overflow-wrap: anywhere }
 
 .reason { margin-block-start: .3rem; padding-inline: .7rem; font-size: .875rem; color: var(--muted-foreground); overflow-wrap: anywhere }
 .box { width: 1.4rem; height: 1.4rem; border: 1.5px solid; border-radius: 3px }
@@ -30,6 +32,6 @@
 
 @media print {
   .line { grid-template-columns: 11rem minmax(0, 1fr) auto; padding-block: .25rem }
-  .write, .erase { border: 1px solid; background: none }
+  .write, .erase, .keep { border: 1px solid; background: none }
   .erase { border-style: dashed }
 }

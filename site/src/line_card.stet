@@ -2,6 +2,7 @@
 import icons { Icon }
 import locale
 import ../../share/places { Place }
+import ../../src/reminders { Reminder }
 import ../../src/sheets { Line }
 import ./notation { ReadingView }
 import ./ticking { ticking_off }
@@ -32,12 +33,17 @@ pub view LineCard(line: Line, may_tick: Bool, ticker: ticking_off) {
             place={@place}
             instead_of={line.verdict.printed else ""}
           />
+        } else if not line.keep.is_empty() {
+          // A mark that stays may be on this very note, so the print isn't shown as the outcome.
+          what = line.verdict.printed.map(print => "the printed “{print}”") else "the print"
+          <p class="side">"Sing {what} only where no mark below applies."</p>
         } else if line.verdict.printed is some(print) {
           <Side caption="Sing as printed" reading={print} place={@place}/>
         } else {
           <p class="side">"Sing as printed"</p>
         }
       </div>
+      if not line.keep.is_empty() { <Reminders keep={line.keep}/> }
       <Reason line={line}/>
     </div>
     if may_tick {
@@ -64,6 +70,19 @@ view Side(caption: Str, reading: Str, place: Place, instead_of: Str = "", ...div
       instead_of={instead_of}
     />
   </div>
+}
+
+view Reminders(keep: [Reminder]) {
+  <ul class="keep">
+    for reminder in keep {
+      <li>
+        <strong>"{reminder.place.label_in_measure()}:"</strong>
+        " the pencilled "
+        <span class="reading">{reminder.mark}</span>
+        " must still be there afterwards."
+      </li>
+    }
+  </ul>
 }
 
 view Reason(line: Line) {
