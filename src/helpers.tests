@@ -74,9 +74,12 @@ pub fn Festival.revise(self, id: Str, right: Str, first: Str, second: Str) {
   _ = @committee.send(Server.rulings.revise(id, Edit.of(saved, @wording(right, first, second))))
 }
 
-pub fn Festival.withdraw(self, id: Str) {
+pub fn Festival.withdraw(self, id: Str) { @set_withdrawn(id, true) }
+pub fn Festival.reinstate(self, id: Str) { @set_withdrawn(id, false) }
+
+fn Festival.set_withdrawn(self, id: Str, is_withdrawn: Bool) {
   seen = Seen.of(@committee.send(Server.corrections.one(id)).version)
-  @committee.send(Server.rulings.set_withdrawn(seen, true))
+  @committee.send(Server.rulings.set_withdrawn(seen, is_withdrawn))
 }
 
 // Reports that the first printing of Koit lacks a sharp in the altos' part.

@@ -1,0 +1,67 @@
+// For scenes that start from what an older release saved, and today's rules would refuse.
+import server/rules
+import server/saved_state
+import server/scenarios { run_command, start }
+import server/store { Table }
+import ../share/places { Place }
+import ../share/readings { Reading }
+import ./account { joined, signed_in }
+import ./helpers { Festival, Rehearsal, add_choir }
+import ./main { play_with }
+import ./state { Correction, Printing, Revision, Ruling, Song }
+
+// The repertoire's tables without their rules.
+type OlderState {
+  songs: Table<Text, Song> = Table(),
+  printings: Table<Text, Printing> = Table(),
+  corrections: Table<Text, Correction> = Table(),
+  revisions: Table<(Text, Int), Revision> = Table(),
+}
+
+OlderState is store.Tables
+
+OlderState is saved_state.Stored {
+  fn rules(_before: OlderState, _after: OlderState, edit _tx: saved_state.Tx) {}
+}
+
+// `first` is what the first printing says. The second hasn't been checked.
+pub data OlderCorrection { id: Text, place: Place, right: Reading, first: Reading }
+
+// The song's id is "koit". The scene begins with `open_older_rehearsal`.
+pub fn play(corrections: List<OlderCorrection>, scene: fn()) {
+  play_with(_ => {
+    save_older_festival(corrections) catch e { panic("{e}") }
+    0
+  }, autostart: false, scene)
+}
+
+fn save_older_festival(corrections: [OlderCorrection]) {
+  database = saved_state.Database<OlderState>.new()
+  with saved_state.Store = database.open() {
+    database.change(rules.no_caller(), (db, tx) => {
+      db.songs.insert("koit", Song { title: "Koit", composer: "Mihkel Lüdig" })
+      db.printings.insert("first", Printing { name: "First printing", description: "" })
+      db.printings.insert("second", Printing { name: "Second printing", description: "" })
+      for older in corrections {
+        db.corrections.insert(older.id, Correction { place: older.place })
+        var ruling = Ruling { reading: older.right, printed: Map<Text, Reading>(), note: "" }
+        ruling.printed["first"] = older.first
+        db.revisions.insert((older.id, 1), Revision { ruling, author_id: "kai", at: tx.now })
+      }
+    })
+
+    database.close()
+  }
+}
+
+pub fn open_older_rehearsal() -> Rehearsal {
+  expect run_command("DATA=data", program: "older release").exit_code == 0
+  start([])
+  (committee, ann) = (signed_in("admin"), joined("ann"))
+  Rehearsal {
+    festival: Festival { committee, koit: "koit", tuljak: "", first: "first", second: "second" },
+    id: add_choir(ann, "Elva", "first"),
+    sharp: "sharp",
+    ann,
+  }
+}
