@@ -92,6 +92,14 @@ pub fn Place.is_neighbour_of(self, other: Place) -> Bool {
   @covers(other) or other.covers(self)
 }
 
+// Whether some singer would have two corrections, and nothing to tell them apart by.
+pub fn Place.clashes_with(self, other: Place) -> Bool {
+  claim if result { @is_neighbour_of(other) }
+  claim if @is_neighbour_of(other) and @detail == other.detail { result }
+
+  @is_neighbour_of(other) and Place { ..self, voice: other.voice }.identity() == other.identity()
+}
+
 // Sorts a song's places as a singer meets them.
 pub fn Place.score_order(self) -> (Int, Int, Text) { (@measure, Int(@voice), copy @detail) }
 

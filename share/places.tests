@@ -34,6 +34,12 @@ test "neighbours have the same song, measure and kind of mistake, and a singer i
   expect place.is_neighbour_of(Place { ..place, detail: each("", "beat 4") })
 }
 
+test "neighbours clash if their details are the same, however they were typed" {
+  (detail, is_same) = each(("beat 3", true), (" Beat3", true), ("beat 4", false), ("", false))
+  expect place.clashes_with(Place { ..place, voice: :alto, detail }) == is_same
+  expect not place.clashes_with(Place { ..place, voice: :alto_1, detail })
+}
+
 test "a section gets its own voices' corrections, and those for everyone" {
   expect Voice.all.filter(voice => voice.concerns(:altos)) == [:all_voices, :alto, :alto_1, :alto_2]
 }

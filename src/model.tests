@@ -64,7 +64,7 @@ data Choir {
   ticks: List<TickId> = [],
 }
 
-type Layout = apart | in_one_measure
+type Layout = apart | in_one_measure | on_one_beat
 
 // In the order of the score.
 fn Layout.places(self, festival: Festival) -> List<Place> {
@@ -74,8 +74,11 @@ fn Layout.places(self, festival: Festival) -> List<Place> {
       place_in(festival.koit, 12),
       place_in(festival.tuljak, 3),
     ]
-    :in_one_measure => [
-      place_in(festival.koit, 12, :all_voices),
+    :in_one_measure | :on_one_beat => [
+      Place {
+        ..place_in(festival.koit, 12, :all_voices),
+        detail: if self is :on_one_beat { "Beat3" } else { "" },
+      },
       Place { ..place_in(festival.koit, 12, :alto_1), detail: "beat 3" },
       Place { ..place_in(festival.koit, 12, :alto_2), detail: "beat 3" },
     ]
@@ -84,7 +87,7 @@ fn Layout.places(self, festival: Festival) -> List<Place> {
 
 // In one measure, all voices include each of the others, but Alto I and Alto II share no singer.
 fn Layout.are_neighbours(self, one: Int, other: Int) -> Bool {
-  self is :in_one_measure and (one == 0) != (other == 0)
+  self is not :apart and (one == 0) != (other == 0)
 }
 
 // The choirs are in the order of their names.
@@ -93,7 +96,12 @@ data Paper { festival: Festival, layout: Layout, places: List<Known>, choirs: Li
 fn open_paper(layout: Layout) -> Paper {
   festival = open_festival()
   places = layout.places(festival).map(place => {
-    Known { id: festival.record(place, "F#4", first: "F4", second: "F#4"), place }
+    var known = Known { id: festival.record(place, "F#4", first: "F4", second: "F#4"), place }
+    if layout is :on_one_beat and place.voice is :all_voices {
+      known.withdraw_or_reinstate(festival.committee)
+    }
+
+    known
   })
 
   choirs = ["ann", "bo"].map(name => {
@@ -127,7 +135,7 @@ fn Known.step(self, book: Int, mark: Text?) -> Step? {
 
 // A measure's withdrawn corrections come first.
 fn Paper.listing_order(self) -> List<Int> {
-  [0, 1, 2].sorted_by(place => @layout is :in_one_measure and not @places[place].is_withdrawn)
+  [0, 1, 2].sorted_by(place => @layout is not :apart and not @places[place].is_withdrawn)
 }
 
 fn Paper.marks_to_keep(self, choir: Choir, erased: Int) -> List<Reminder> {
@@ -234,10 +242,22 @@ fn Known.withdraw_or_reinstate(edit self, committee: TestClient) {
   committee.send(Server.rulings.set_withdrawn(seen, @is_withdrawn))
 }
 
+fn Paper.is_kept_out(self, place: Int) -> Bool {
+  @layout is :on_one_beat
+    and @places[place].is_withdrawn
+    and [0, 1, 2].any(
+      other => @layout.are_neighbours(place, other) and not @places[other].is_withdrawn
+    )
+}
+
 fn Paper.apply(edit self, event: Event) {
   var choir = copy @choirs[event.choir], known = copy @places[event.place]
   lines = choir.shown.filter(line => line.place == event.place)
   match event.deed {
+    :revise(_, _, _) | :withdraw_or_reinstate if @is_kept_out(event.place) => {
+      expect @festival.reinstate(known.id) fails e and e.kind is :invalid
+    }
+    :follow_the_list | :follow_an_old_list(_) if lines.is_empty() => expect @layout is :on_one_beat
     :revise(right, first, second) => {
       if known.is_withdrawn { known.withdraw_or_reinstate(@festival.committee) }
       (known.right, known.printed) = (right, [first, second])
@@ -292,6 +312,14 @@ test "a line that erases names just the neighbouring marks that are still needed
   set_time_limit(5m)
   ticks = [0, 1, 2].map(place => Event { choir: 0, place, deed: :follow_the_list })
   play_events(:in_one_measure, ticks + events)
+}
+
+test "a correction is reinstated just if no neighbour with its detail is in force" (
+  events: [Event; 24],
+) {
+  set_time_limit(5m)
+  swap = [0, 1, 2, 0].map(place => Event { choir: 0, place, deed: :withdraw_or_reinstate })
+  play_events(:on_one_beat, swap + events)
 }
 
 // Each singer keeps to her own part, so a place for more voices is the same note in her book.

@@ -84,6 +84,16 @@ fn are_places_distinct(before: State, after: State) -> Bool {
   })
 }
 
+// A correction comes into force when it's recorded, and when it's reinstated.
+fn are_no_new_clashes(before: State, after: State) -> Bool {
+  after.revisions.all_changes(before.revisions, ((id, _), _, _) => {
+    if before.is_in_force(id) or not after.is_in_force(id) { return true }
+    place = after.corrections.get(id)?.place else return false
+    after.neighbours_in_force(place)
+      .all(((other_id, other)) => { other_id == id or not other.place.clashes_with(place) })
+  })
+}
+
 fn is_nothing_missed(before: State, after: State) -> Bool {
   are_songs_kept = after.songs.all_changes(before.songs, (id, _, row) => {
     row is not none or not after.needs_song(id)

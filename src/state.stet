@@ -74,6 +74,13 @@ pub State is saved_state.Stored {
     )
     proved require kept_past
 
+    // This isn't an invariant, since a store may hold older pairs that clash.
+    kept_apart = tx.keeps_rule(
+      "a correction doesn't come into force beside a neighbour with its detail",
+      are_no_new_clashes(before, after),
+    )
+    proved require kept_apart
+
     kept_authors = tx.keeps_rule(
       "a revision or an answer is in its author's name",
       caller.signs_own_words(before, after),

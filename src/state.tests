@@ -152,6 +152,48 @@ test "no place has two corrections, however its detail is typed" {
   }) == (detail == "beat 3")
 }
 
+fn put_correction(edit db: State, id: Str, place: Place, is_withdrawn: Bool = false) {
+  db.corrections.insert(id, Correction { place })
+  set_withdrawn(edit db, id, is_withdrawn)
+}
+
+fn set_withdrawn(edit db: State, id: Str, is_withdrawn: Bool) {
+  var next = revision("G4")
+  next.ruling.is_withdrawn = is_withdrawn
+  db.revisions.insert((id, (db.last_revision(id)?.0 else 0) + 1), next)
+}
+
+test "a correction isn't recorded or reinstated beside a neighbour in force with its detail" {
+  alto = correction("koit", 12).place
+  everyone = Place { ..alto, voice: :all_voices }
+  (place, is_apart) = each(
+    (everyone, false),
+    (Place { ..alto, voice: :alto_2 }, false),
+    (Place { ..alto, voice: :tenor }, true),
+    (Place { ..everyone, detail: "beat 3" }, true),
+    (Place { ..everyone, aspect: :words }, true),
+    (Place { ..everyone, measure: 13 }, true),
+    (Place { ..everyone, song_id: "unused" }, true),
+  )
+  expect is_allowed("kai", db => put_correction(edit db, "new", place)) == is_apart
+
+  var before = sample_state()
+  put_correction(edit before, "new", place, is_withdrawn: true)
+  expect is_allowed_in(before, "kai", db => set_withdrawn(edit db, "new", false)) == is_apart
+  set_withdrawn(edit before, "sharp", true)
+  expect is_allowed_in(before, "kai", db => set_withdrawn(edit db, "new", false))
+  expect is_apart == is_allowed_in(before, "kai", db => {
+    for id in ["sharp", "new"] { set_withdrawn(edit db, id, false) }
+  })
+}
+
+test "an older pair that clashes may be revised or withdrawn" {
+  var before = sample_state()
+  put_correction(edit before, "older", Place { ..correction("koit", 12).place, voice: :all_voices })
+  (id, is_withdrawn) = (each("sharp", "older"), each(true, false))
+  expect is_allowed_in(before, "kai", db => set_withdrawn(edit db, id, is_withdrawn))
+}
+
 test "the last revision is found by its number, and not among those of a similar id" {
   var db = sample_state()
   for number in 2..=10 { db.revisions.insert(("sharp", number), revision("G4")) }
