@@ -1,7 +1,6 @@
 # Notes
 
 ## Open questions
-- **May two corrections in force cover the same note, as one for the altos and one for all voices do, or one with "beat 3" and one without? Decide this before a release.** Today they may, and the form only shows what's already in the measure. If a choir has pencilled both and one is withdrawn, it's told to erase the mark that the other still needs, and then that its books are right. The alternative is to refuse the second until the first is withdrawn or their beats differ.
 - **Should pencil marks follow a choir that had only chosen the wrong printing?** Today they don't, since a change of printing is taken to mean other books. So marks made from the wrong list are never listed for erasing. The alternative is to ask, at the change, whether the books are the same.
 - **May the committee remove a song or a printing that only withdrawn corrections or declined reports need?** Today it can't, so any member's report keeps a mistaken entry in the repertoire for good.
 - **Are the limits on one account high enough?** The spec gives none. They're under Other rules.
@@ -37,6 +36,7 @@
 Two corrections are neighbours if they have the same song, measure and kind of mistake, and the voice of one is or includes the voice of the other, as for reports.
 
 16. I'm never told to erase something without being told of each neighbouring mark that we've ticked and still need. That's each neighbour in force whose right reading is what our latest tick there recorded, whatever its detail.
+17. The committee can't newly put two corrections in force for the same singers, measure, kind of mistake and detail. That goes for recording one, accepting a report with a new one, and reinstating one.
 
 ### Who sees what
 | | Visitor | Conductor | Committee and admins |
@@ -54,6 +54,7 @@ Admins also give out roles. A member of the committee may conduct a choir like a
 - A place that nobody has looked up in a printing isn't listed. The choir is told how many such places there are, and is never told that its books are right.
 - Anyone who confirms an email address may join and add a choir.
 - A place is a song, a measure, a voice, what's wrong there (such as the pitch) and an optional detail (such as "beat 3").
+- Details are compared without capitals or spaces, so "Beat3" is "beat 3". A refusal for a neighbour's detail names every correction that's in the way, and says what can be done.
 - Readings are compared as text, after tidying spaces and accents, and dropping invisible characters such as soft hyphens. Capitals count. Pitches are compared as notes, so `f#4` and `fis1` are both `F♯4`, but `G♭4` isn't.
 - README.md says how to spell a pitch. What follows a note's letter may be in either case and still make a note name, so `FIS1` and `EB4` are refused, and not kept as text. So is an ending that Estonian doesn't give that letter, as in `hes1`.
 - A form refuses one field at a time, from the top. While a note is unclear, it draws nothing for it, and doesn't say whether the printing needs pencil.

@@ -16,6 +16,11 @@ A note name is a letter from A to H, in either case, with at most one sharp, fla
 
 Other spellings, such as `B`, `F#`, `Fis1`, `f#2` and `c3`, don't settle which note is meant. The form then names the first such note, and saves nothing. Any other pitch reading, such as "a quarter rest" or "F#4 tied", is kept as text and isn't drawn.
 
+## Two corrections in one measure
+Two corrections are neighbours if they have the same song, measure and kind of mistake, and one's voice is or includes the other's. A correction can't be recorded or reinstated while a neighbour in force has the same detail, such as "beat 3", or while neither has one.
+
+A detail and no detail count as different, so the committee can always add a second mistake without withdrawing the first. The app therefore can't tell if "Alto" and "Alto, beat 3" are on the same note, and won't stop them from giving it two readings. Pairs that an older release saved stay in force, and can be revised, checked and withdrawn.
+
 ## Starting it
 It needs Node 22.15 or later.
 
@@ -40,6 +45,7 @@ The numbers are those of the rules in NOTES.md.
 | 4, 12 | Only a choir's own conductors tick for it, undo its ticks or choose its printing. Undoing removes just the tick that was named, and only if it's the latest at its place. The committee can remove a whole choir, ticks and all. | That they can do those things, and that others get a clear refusal |
 | 6, 7, 8 | Only the committee changes songs, printings and corrections. No revision is ever changed or removed, a new one is in its author's name, and no correction moves. | That a revision says what was typed, and that two people acting at once don't undo each other's work |
 | 9, 10 | No change gives a place a second correction, or removes a song or a printing that's needed. A new correction has a song, a new report has a song and a printing, and a new tick has a choir and a printing. | Which places count as the same, as with "beat 3" and "Beat3", and that what isn't needed can be removed |
+| 17 | No mutation puts a correction in force, by recording or reinstating it, while a neighbour that stays in force has the very same detail, or neither has one. | Which differently typed details count as the same, which voices of a section include which, what the refusal says, and that other corrections and changes to an older pair are accepted |
 | 11 | Someone becomes a conductor of an existing choir only if they asked, and one of its conductors or someone else on the committee let them in. | The screens for that |
 | 13 | A report is sent and taken back only by its sender, and is never edited. Only the committee answers it, once, in the name of whoever did. If the answer is a correction, then at that moment it's in force, has the report's song, measure and kind of mistake, is for each section that the report is about, and says that the sender's printing needs pencil. | Which voices of a section include which, and that a fitting answer is accepted |
 | 14, 15 | No mutation saves a reading that tidying would change or refuse, unless it's carried over from the revision before. Two tidy pitch readings of the same notes are the same text. | Which note each spelling means, and which are unclear, for about 2,600 spellings. Also that each field saves the notes that were typed, that invisible characters are dropped, and how notes are drawn |
@@ -54,7 +60,7 @@ These aren't proved, but are checked each time, and a change that broke one woul
 - No account goes past the limits on choirs, waiting reports and ticks.
 - Tidying a reading a second time changes nothing.
 
-The proofs about changes cover every mutation, including any that's added later. They trust Stet's store and its sign-in, and say nothing of a call that panics. Ticks, readings and answers that an older release saved aren't tested against the rules for new ones. Nothing about the page is proved.
+The proofs about changes cover every mutation, including any that's added later. They trust Stet's store and its sign-in, and say nothing of a call that panics. Ticks, readings, answers and neighbours that an older release saved aren't tested against the rules for new ones. Nothing about the page is proved.
 
 The tests also cover lost replies, crashes, and random festivals played against a model of the paper, with three corrections, two choirs, old screens and undoing.
 

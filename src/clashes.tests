@@ -35,7 +35,7 @@ fn count_saved(festival: Festival) -> Int {
 test "a correction is refused if a neighbour in force has its detail, or neither has one" {
   play(() => {
     festival = open_festival()
-    _ = record(festival, :alto, "G4")
+    alto = record(festival, :alto, "G4")
     for voice in [Voice.all_voices, :alto_2, :alto] {
       expect record(festival, voice, "A4") fails e and named_in(e.message) == "Alto (“G4”)"
     }
@@ -48,6 +48,9 @@ test "a correction is refused if a neighbour in force has its detail, or neither
     expect record(festival, :all_voices, "A4") fails e
       and named_in(e.message) == "Alto (“G4”) and Tenor (“A4”)"
     expect count_saved(festival) == 4
+
+    festival.withdraw(alto)
+    expect record(festival, :alto, "A4") fails e and e.message.contains("Reinstate that one")
   })
 }
 

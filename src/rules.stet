@@ -84,13 +84,18 @@ fn are_places_distinct(before: State, after: State) -> Bool {
   })
 }
 
-// A correction comes into force when it's recorded, and when it's reinstated.
+// A correction comes into force when it's recorded, and when it's reinstated. It's compared with
+// those that were in force already, and with any other that this change gives a revision.
 fn are_no_new_clashes(before: State, after: State) -> Bool {
   after.revisions.all_changes(before.revisions, ((id, _), _, _) => {
     if before.is_in_force(id) or not after.is_in_force(id) { return true }
     place = after.corrections.get(id)?.place else return false
-    after.neighbours_in_force(place)
-      .all(((other_id, other)) => { other_id == id or not other.place.clashes_with(place) })
+    before.clashes_at(place).all(((other_id, _)) => not after.is_in_force(other_id))
+      and after.revisions.all_changes(before.revisions, ((other_id, _), _, _) => {
+        other_id == id
+          or not after.is_in_force(other_id)
+          or after.corrections.get(other_id)?.place.clashes_with(place) == false
+      })
   })
 }
 

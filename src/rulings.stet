@@ -53,9 +53,10 @@ export mutation record(_: Staff, edit db: State, edit tx: Tx, correction: NewCor
 pub fn add_correction(edit db: State, edit tx: Tx, correction: NewCorrection) -> Text {
   place = correction.place.tidied()
   songs.check_exists(db, place.song_id)
+  check_no_clash(db, place, advice_on_recording)
   if db.corrections.find(it => it.identity, place.identity()) is not none {
     fail calls.invalid(
-      "That place already has a correction. Revise or reinstate that one, or say where in the measure this one is."
+      "That place already has a correction, which was withdrawn. Reinstate that one, or say where in the measure this one is."
     )
   }
 
@@ -94,6 +95,10 @@ export mutation set_withdrawn(
 ) {
   current = revisions.latest(db, seen.value.correction_id)
   seen.check_unchanged(Version { correction_id: current.id, number: current.number })
+  if current.revision.ruling.is_withdrawn and not is_withdrawn {
+    check_no_clash(db, current.place, advice_on_reinstating)
+  }
+
   revisions.add(edit db, tx, current.id, Ruling { ..current.revision.ruling, is_withdrawn })
 }
 
@@ -105,3 +110,20 @@ fn in_force(db: State, id: Str) -> Latest {
 
   current
 }
+
+// Call this before a correction comes into force at the place.
+fn check_no_clash(db: State, place: Place, advice: Str) {
+  clashes = db.clashes_at(place)
+  if clashes.is_empty() { return }
+  names = clashes.map(((id, other)) => {
+    "{other.place.label_in_measure()} (“{revisions.latest(db, id).revision.ruling.reading}”)"
+  })
+
+  fail calls.invalid(
+    "That place already has a correction. In force for the same singers: {names.join(" and ")}. {advice}"
+  )
+}
+
+const advice_on_recording = "Revise that, withdraw it if it's for the wrong voices, or give this one a different beat or verse."
+
+const advice_on_reinstating = "Withdraw that before you reinstate this one, or record this one again with a different beat or verse."

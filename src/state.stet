@@ -305,6 +305,16 @@ pub fn State.neighbours_in_force(self, place: Place) -> List<(Text, Correction)>
   found.sorted_by(((_, other)) => other.place.score_order())
 }
 
+// The corrections in force that keep another from coming into force at a place.
+pub fn State.clashes_at(self, place: Place) -> List<(Text, Correction)> {
+  claim every id: Text {
+    (@corrections.row(id) is some(other) and other.place.clashes_with(place) and @is_in_force(id))
+      == any found in result { found.0 == id }
+  }
+
+  @neighbours_in_force(place).filter(((_, other)) => other.place.clashes_with(place))
+}
+
 // Whether this revision or an earlier one has told the printing's owners to write at the place. A
 // choir can be told to replace a mark in a printing that's unchecked, but not to make its first.
 pub fn State.has_asked_for_pencil(

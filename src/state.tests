@@ -180,6 +180,11 @@ test "a correction isn't recorded or reinstated beside a neighbour in force with
   var before = sample_state()
   put_correction(edit before, "new", place, is_withdrawn: true)
   expect is_allowed_in(before, "kai", db => set_withdrawn(edit db, "new", false)) == is_apart
+  expect is_allowed_in(before, "kai", db => {
+    set_withdrawn(edit db, "sharp", true)
+    set_withdrawn(edit db, "new", false)
+  })
+
   set_withdrawn(edit before, "sharp", true)
   expect is_allowed_in(before, "kai", db => set_withdrawn(edit db, "new", false))
   expect is_apart == is_allowed_in(before, "kai", db => {
