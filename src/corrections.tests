@@ -1,8 +1,11 @@
 import test_tabs { css }
 import server/scenarios { anonymous }
+import ../share/places { Place }
 import ./account { joined }
-import ./helpers { add_printing, column, open_festival, place_in }
+import ./helpers { add_printing, column, open_festival, open_rehearsal, place_in }
 import ./main { play }
+import ./checking
+import ./sheets
 
 with scenarios
 
@@ -71,5 +74,35 @@ test "a visitor can't read the corrections" {
     id = open_festival().record_f_sharp()
     expect anonymous().send(Server.corrections.list()) fails e and e.kind is :signed_out
     expect anonymous().send(Server.corrections.one(id)) fails e and e.kind is :signed_out
+  })
+}
+
+test "details are listed as a person would sort them, on every screen" with test_tabs {
+  play(() => {
+    elva = open_rehearsal()
+    (festival, kai) = (elva.festival, elva.festival.committee)
+    for detail in ["beat 10", "beat 2", "Beat 3", "beat 1", ""] {
+      _ = festival.record(
+        Place { ..place_in(festival.tuljak, 12), detail },
+        "F#4",
+        "F4",
+        second: "",
+      )
+    }
+
+    _ = elva.tick_first()
+    details: List<Text> = ["", "beat 1", "beat 2", "Beat 3", "beat 10"]
+    sheet = Server.sheets.of_choir(elva.id)
+    expect elva.ann.send(sheet).lines.map(it => copy it.place.detail) == details
+    checklist = kai.send(Server.checking.checklist(festival.second))
+    expect checklist.unchecked.map(it => copy it.place.detail) == details
+    for _ in details { _ = elva.tick_first() }
+    expect elva.ann.send(sheet).ticked[1..].map(it => copy it.place.detail) == details
+
+    subjects = details.map(detail => if detail == "" { "Pitch" } else { "Pitch, {detail}" })
+    in_measure = kai.send(Server.corrections.in_measure(festival.tuljak, 12))
+    expect in_measure.map(it => copy it.subject) == subjects
+    tab = kai.open_tab("/corrections?search=tuljak{each("", "&sort=subject")}")
+    expect column(tab, 4) == subjects
   })
 }
