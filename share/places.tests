@@ -52,3 +52,30 @@ test "a voice includes itself and its own halves, and only all voices include th
   expect pairs.size == 8 and pairs.all(((voice, half)) => half.label.starts_with("{voice.label} I"))
   expect Voice.all.all(voice => voice.includes(voice) and Voice.all_voices.includes(voice))
 }
+
+// Ways to type one detail, up to its number.
+table Spelling | start: Str {
+  plain        | "beat "
+  capital      | "Beat "
+  shouted      | "BEAT "
+  unspaced     | "beat"
+  padded       | "beat 0"
+  untidy       | " be\u{ad}at  "
+}
+
+fn order_of(spelling: Spelling, number: u32) -> (Int, Int, Text) {
+  Place { ..place, detail: "{spelling.start}{number}" }.score_order()
+}
+
+test "details go by their number, however they're typed" (a: u32, b: u32) {
+  for one in Spelling.all {
+    for other in Spelling.all { expect (order_of(one, a) < order_of(other, b)) == (a < b) }
+  }
+}
+
+test "no detail comes first, but the measure and the voice count for more" (detail: Detail) {
+  (bare, detailed) = (Place { ..place, detail: "" }, Place { ..place, detail })
+  expect bare.score_order() <= detailed.score_order()
+  expect detailed.score_order() < Place { ..bare, voice: :tenor }.score_order()
+  expect detailed.score_order() < Place { ..bare, measure: 13, voice: :soprano }.score_order()
+}
