@@ -1,5 +1,6 @@
 // Where in a song a mistake is.
 import unicode
+import extra/text_order
 import ./typed { as_shown }
 
 pub type Measure = Int where 1 <= it <= 9_999, "Enter the measure's number."
@@ -101,7 +102,21 @@ pub fn Place.clashes_with(self, other: Place) -> Bool {
 }
 
 // Sorts a song's places as a singer meets them.
-pub fn Place.score_order(self) -> (Int, Int, Text) { (@measure, Int(@voice), copy @detail) }
+pub fn Place.score_order(self) -> (Int, Int, Text) {
+  (@measure, Int(@voice), text_order.sort_key(with_numbers_spaced(as_shown(@detail))))
+}
+
+// Otherwise "beat3" would come after "beat 10".
+fn with_numbers_spaced(text: Str) -> Text {
+  var spaced = "", previous: Char = ' '
+  for next in text.chars {
+    if next.is_digit() and not previous.is_digit() and previous != ' ' { spaced.push(' ') }
+    spaced.push_char(next)
+    previous = next
+  }
+
+  spaced
+}
 
 pub fn Place.label(self) -> Text { "m. {@measure}, {@label_in_measure()}" }
 
