@@ -1,12 +1,7 @@
 # Notes
 
 ## Open questions
-- **Should pencil marks follow a choir that had only chosen the wrong printing?** Today they don't, since a change of printing is taken to mean other books. So marks made from the wrong list are never listed for erasing. The alternative is to ask, at the change, whether the books are the same.
-- **May the committee remove a song or a printing that only withdrawn corrections or declined reports need?** Today it can't, so any member's report keeps a mistaken entry in the repertoire for good.
-- **Are the limits on one account high enough?** The spec gives none. They're under Other rules.
-- **May a checklist's "It says that" copy a saved right reading that no form would accept, such as `F#`?** Today it does, since nothing is typed, and retyping it would make a printing that's right seem wrong. The copy has to be retyped along with it when the correction is revised.
-- **May a report be accepted at another place than the one it names, as when its sender miscounted the measures, or only some of her voices are wrong?** Today it can't. The committee records the correction by itself, and declines the report with a reason that says so.
-- **May a report be answered with a correction by which the sender's printing is right?** Today it can't, since she'd read "Accepted" and find nothing on her list.
+None.
 
 ## Rules that must always hold
 ### The list
@@ -21,7 +16,7 @@
 7. What the committee has once said is never rewritten or deleted. A change of mind is a new revision, in its author's name.
 8. A correction never moves to another song, measure or voice, since the pencil marks wouldn't move with it. One in the wrong place is withdrawn.
 9. No place has two corrections.
-10. A song or a printing isn't removed while a correction, a choir, a tick or a report needs it. A correction needs its song, but not the printings that it mentions.
+10. A song or a printing isn't removed while a correction, a choir, a tick or a report needs it. A correction needs its song, but not the printings that it mentions. Withdrawn corrections and declined reports count too.
 
 ### Choirs and reports
 11. I become a conductor of a choir only by adding it, or by asking to join and being let in by one of its conductors or the committee. Nobody lets themselves in.
@@ -65,15 +60,16 @@ Admins also give out roles. A member of the committee may conduct a choir like a
 - Places are listed by song, measure, voice and detail. No detail comes first, capitals and accents don't count, and a run of digits counts as its number, with or without a space before it.
 - On a choir's list, a measure's withdrawn corrections come first, so that an old mark is erased before its replacement is written.
 - A line that erases gives the voice, detail and mark of each neighbour to keep, on the screen and in print, and all of them even for one section. It then says to sing the print only where none of those applies. A reminder that comes or goes doesn't stop a press.
-- Pencil marks stay with the books. A choir that changes printing starts with none, and gets its old ones back if it changes back. A tick from an old screen goes to the printing that the screen showed.
+- Pencil marks stay with the books. A choir that changes printing starts with none, even if it had only chosen the wrong one, and gets its old ones back if it changes back. A tick from an old screen goes to the printing that the screen showed.
 - A tick is for the whole choir, even if the list is showing one section.
 - Ticking what the books already have changes nothing.
 - If a line changes while its list is open, the first press on it is stopped, however much later, so that nobody ticks a reading that they haven't read. Reloading or leaving the list forgets the change.
-- On a printing's checklist, "It says that" is stopped once if the reading has just changed.
+- On a printing's checklist, "It says that" is stopped once if the reading has just changed. It copies the right reading as it's saved, even one such as `F#` that no form would accept.
 - A conductor who worked from a printout can record a reading that the committee has since replaced.
 - No two choirs or printings share a name, and no two songs share both title and composer. Capitals don't count. A name or a detail is saved without invisible characters or stray spaces, but an older one keeps them until it's next saved.
 - A conductor may have 50 choirs, counting those that she asks to join, and the committee any number. Anyone may have 500 reports waiting. One place in a choir's books may have 100 ticks.
 - A choir always has a conductor. Its conductors or the committee can remove it, and its ticks go with it.
-- A report can be taken back until it's answered. It's answered with a new correction, with one that's already there, or with a reason for declining it. An answer stands even if its correction is later revised or withdrawn.
+- A report can be taken back until it's answered. It's answered with a new correction, with one that's already there, or with a reason for declining it. An answer stands even if its correction is later revised or withdrawn, or an older release saved it against rule 13.
+- If a report names the wrong measure or too many voices, the committee records the correction by itself, and declines the report with a reason that says so.
 - A correction for all voices covers a report for any voice, and one for the altos covers Alto I and Alto II. Bass doesn't cover Baritone. Details such as "beat 3" aren't compared.
 - A conductor who leaves or is removed loses her access at once, and her ticks stay.
