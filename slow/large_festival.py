@@ -14,6 +14,7 @@ import time
 from concurrent.futures import ThreadPoolExecutor
 
 SONGS, MEASURES, PRINTINGS, CHOIRS, TICKS_PER_CHOIR = 40, 5, 4, 1000, 100
+CROWD = 500  # corrections in one measure, for which there is no limit
 ADMIN = {"email": "admin@example.com", "password": "a-long-test-password"}
 
 
@@ -59,6 +60,27 @@ def add_choir(client, number, printing, corrections):
     return choir
 
 
+def crowd_one_measure(client, printing):
+    """Every other mark is withdrawn, so each erasure has a reminder of all the rest."""
+    song = client.call("songs/add", details={"title": "Crowded", "composer": "Anon"})
+    wording = {"reading": "F#4", "printed": [{"printing_id": printing, "says": "F4"}], "note": ""}
+    choir = client.call("choirs/add", details={"name": "Crowded", "printing_id": printing})
+    books = {"choir_id": choir, "printing_id": printing}
+    for number in range(CROWD):
+        place = dict(song_id=song, measure=1, voice="alto", aspect="pitch", detail=f"bar {number}")
+        record = client.timed if number == CROWD - 1 else client.call
+        id = record("rulings/record", correction={"place": place, "wording": wording})
+        client.call("ticks/tick", seen={"books": books, "correction_id": id, "revision": 1})
+        if number % 2:
+            version = {"correction_id": id, "number": 1}
+            client.call("rulings/set_withdrawn", seen=version, is_withdrawn=True)
+
+    lines = client.timed("sheets/of_choir", choir_id=choir)["lines"]
+    kept = [[it["place"]["detail"] for it in line["keep"]] for line in lines if line["keep"]]
+    assert kept == [[f"bar {number}" for number in range(0, CROWD, 2)]] * (CROWD // 2)
+    client.timed("rulings/set_withdrawn", seen=version | {"number": 2}, is_withdrawn=False)
+
+
 def play(client):
     client.call("account/sign_in", **ADMIN)
     names = [f"Printing {number}" for number in range(PRINTINGS)]
@@ -75,6 +97,7 @@ def play(client):
     assert client.timed("progress/of_correction", id=corrections[0])["pencilled"] == CHOIRS
     progress = client.timed("progress/of_choirs")
     assert [(row["left"], row["done"]) for row in progress] == [(left, TICKS_PER_CHOIR)] * CHOIRS
+    crowd_one_measure(client, printings[0])
 
 
 def wait_until_open(port):
