@@ -59,7 +59,7 @@ Admins also give out roles. A member of the committee may conduct a choir like a
 - Withdrawing a correction means that every printing stands as printed, so its pencil marks have to be erased.
 - Places are listed by song, measure, voice and detail. No detail comes first, capitals and accents don't count, and a run of digits counts as its number, with or without a space before it.
 - On a choir's list, a measure's withdrawn corrections come first, so that an old mark is erased before its replacement is written.
-- A line that erases gives the voice, detail and mark of each neighbour to keep, on the screen and in print, and all of them even for one section. It then says to sing the print only where none of those applies. A reminder that comes or goes doesn't stop a press.
+- A line that erases gives the voice, detail and mark of each neighbour to keep, on the screen and in print, and all of them even for one section. If it has nothing to pencil in, it says to sing the print only where none of those applies. A reminder that comes or goes doesn't stop a press.
 - Pencil marks stay with the books. A choir that changes printing starts with none, even if it had only chosen the wrong one, and gets its old ones back if it changes back. A tick from an old screen goes to the printing that the screen showed.
 - A tick is for the whole choir, even if the list is showing one section.
 - Ticking what the books already have changes nothing.
