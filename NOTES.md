@@ -5,22 +5,22 @@ None.
 
 ## Rules that must always hold
 ### The list
-1. A correction is on my choir's list only when the current reading differs from what our books have, counting our pencil marks. Whenever it's known to differ, it is on the list.
+1. A correction is on my choir's list only when the current reading differs from what our books have, counting our pencil marks. Whenever it's known to differ in a song that we sing, it is on the list.
 2. If the committee changes its mind about something that we've pencilled, I'm told to erase that mark. I'm never told to pencil in what's already printed, or to erase what we never wrote.
-3. A tick records the reading that my screen showed, however old the screen is. If that's no longer right, the correction comes back.
+3. A tick records the reading that my screen showed, in the books that it showed, however old the screen is, and even if the song has since been dropped, moved or taken out. If that's no longer right, the correction comes back.
 4. Only a choir's own conductors can tick for it, or undo its ticks. The committee and the admins can't. Only the latest tick at a place can be undone.
 5. Nobody can record a pencil mark that the committee never asked for, or a first one at a place that nobody has looked up in that printing, or tick in someone else's name.
 
 ### Corrections
-6. Only the committee changes the songs, the printings and the corrections.
+6. Only the committee changes the songs, the printings, what each printing holds, and the corrections.
 7. What the committee has once said is never rewritten or deleted. A change of mind is a new revision, in its author's name.
 8. A correction never moves to another song, measure or voice, since the pencil marks wouldn't move with it. One in the wrong place is withdrawn.
 9. No place has two corrections.
-10. A song or a printing isn't removed while a correction, a choir, a tick or a report needs it. A correction needs its song, but not the printings that it mentions. Withdrawn corrections and declined reports count too.
+10. A song or a printing isn't removed while a correction, a choir, a tick or a report needs it. A correction needs its song, but not the printings that it mentions. Withdrawn corrections and declined reports count too. A choir needs its main printing, and any that it has named for a song. Programmes and printings' contents never stop a song from being removed.
 
 ### Choirs and reports
 11. I become a conductor of a choir only by adding it, or by asking to join and being let in by one of its conductors or the committee. Nobody lets themselves in.
-12. Only a choir's conductors choose its printing.
+12. Only a choir's conductors choose its main printing, and make its programme's choices.
 13. Only the committee answers a report, and only once. Nobody changes what a report says, or sends one in someone else's name. A report is answered with a correction only if that covers it: the correction is in force, is for the same song, measure and kind of mistake, includes the voice, and says that the sender's printing needs pencil.
 
 ### Pitches
@@ -33,19 +33,34 @@ Two corrections are neighbours if they have the same song, measure and kind of m
 16. I'm never told to erase something without being told of each neighbouring mark that we've ticked and still need. That's each neighbour in force whose right reading is what our latest tick there recorded, whatever its detail.
 17. The committee can't newly put two corrections in force for the same singers, measure, kind of mistake and detail. That goes for recording one, accepting a report with a new one, and reinstating one.
 
+### Programmes, and what a printing holds
+For each song, a choir follows its main printing, names a printing, or doesn't sing it. Every song starts by following the main printing, and is then sung if that printing holds it.
+
+18. Our list and our counts are for exactly the songs that we sing, each in the printing that we sing it from. A choir that sings no song is told so, and never counts as having every correction.
+19. Changing a programme, or what a printing holds, never changes a tick.
+20. A printing that's named for a song holds it. A song isn't taken out of a printing while a choir has a tick there or has named that printing for it, or a report about it there is waiting.
+21. Where a printing lacks a song, nobody is asked what it says there, it isn't shown as unchecked or wrong, and no new reading or report is saved for it. Its readings are kept, even through a revision, and count again if the song is put back.
+22. Two conductors who change different songs both keep their changes. For the same song, the later is told, and overwrites nothing.
+
 ### Who sees what
 | | Visitor | Conductor | Committee and admins |
 |-|-|-|-|
-| Songs, printings, corrections and their history | no | yes | yes |
+| Songs, printings and what they hold, corrections and their history | no | yes | yes |
 | The choirs' names | no | yes | yes |
-| A choir's list, ticks, conductors and requests to join | no | her own choirs' | every choir's |
+| A choir's list, programme, ticks, conductors and requests to join | no | her own choirs' | every choir's |
 | A report and its answer | no | her own | all |
 | Email addresses | no | of those who ask to join her choir | all |
 
 Admins also give out roles. A member of the committee may conduct a choir like anyone else.
 
 ## Other rules
-- Every printing holds every song, and a choir sings from one printing at a time.
+- A new song is in every printing, and a new printing holds every song, apart from those that were unticked on its form. A song may be in no printing, and a printing may hold none.
+- Saving a printing's songs changes only those that were ticked or unticked. If any has to stay, nothing is saved, and the message names each such song and why. A tick that only erased a mark keeps a song in too.
+- A named printing, and a choice not to sing, stay when the main printing changes. The main printing can be named too.
+- A programme's save is refused whole if someone else has changed one of its songs since the screen was opened, even if the screen has caught up, unless both chose the same. That song then shows the other's choice, and can be chosen again. Her other changes stay on the screen, to be saved.
+- A list names the songs that it leaves out, with the composer only where two songs share a title. Their ticks and older readings aren't shown until they're sung from those books again.
+- A report's form offers only the printings that hold the chosen song. If it was begun from a list, choosing a song chooses the printing that the choir sings it from, or none if the choir doesn't sing it.
+- A correction's history still names a printing that now lacks its song.
 - A place that nobody has looked up in a printing isn't listed. The choir is told how many such places there are, and is never told that its books are right.
 - Anyone who confirms an email address may join and add a choir.
 - A place is a song, a measure, a voice, what's wrong there (such as the pitch) and an optional detail (such as "beat 3").
@@ -53,22 +68,22 @@ Admins also give out roles. A member of the committee may conduct a choir like a
 - Readings are compared as text, after tidying spaces and accents, and dropping invisible characters such as soft hyphens. Capitals count. Pitches are compared as notes, so `f#4` and `fis1` are both `F♯4`, but `G♭4` isn't.
 - README.md says how to spell a pitch. What follows a note's letter may be in either case and still make a note name, so `FIS1` and `EB4` are refused, and not kept as text. So is an ending that Estonian doesn't give that letter, as in `hes1`.
 - A form refuses one field at a time, from the top. While a note is unclear, it draws nothing for it, and doesn't say whether the printing needs pencil.
-- A saved reading that no form would accept, such as `F#`, is shown and compared as text. It has to be retyped to revise its correction, or to accept its report.
-- A saved reading that has an invisible character keeps it until its correction is next revised. Choirs that pencilled it are then told to write it again.
+- A saved reading that no form would accept, such as `F#`, is shown and compared as text. It has to be retyped to revise its correction, or to accept its report. One in a printing that lacks the song stays as it is.
+- A saved reading that has an invisible character keeps it until its correction is next revised on a form that shows it. Choirs that pencilled it are then told to write it again.
 - Phones are told not to capitalize or correct any reading, whatever is wrong at the place.
 - Withdrawing a correction means that every printing stands as printed, so its pencil marks have to be erased.
 - Places are listed by song, measure, voice and detail. No detail comes first, capitals and accents don't count, and a run of digits counts as its number, with or without a space before it.
 - On a choir's list, a measure's withdrawn corrections come first, so that an old mark is erased before its replacement is written.
 - A line that erases gives the voice, detail and mark of each neighbour to keep, on the screen and in print, and all of them even for one section. If it has nothing to pencil in, it says to sing the print only where none of those applies. A reminder that comes or goes doesn't stop a press.
-- Pencil marks stay with the books. A choir that changes printing starts with none, even if it had only chosen the wrong one, and gets its old ones back if it changes back. A tick from an old screen goes to the printing that the screen showed.
+- Pencil marks stay with the books. A choir that changes a song's printing starts with none there, even if it had only chosen the wrong one. If it changes back, or sings a dropped song again, its old marks count, with any erasure that has come due.
 - A tick is for the whole choir, even if the list is showing one section.
 - Ticking what the books already have changes nothing.
-- If a line changes while its list is open, the first press on it is stopped, however much later, so that nobody ticks a reading that they haven't read. Reloading or leaving the list forgets the change.
+- If a line or its printing changes while its list is open, the first press on it is stopped, however much later, so that nobody ticks a reading that they haven't read. Reloading or leaving the list forgets the change.
 - On a printing's checklist, "It says that" is stopped once if the reading has just changed. It copies the right reading as it's saved, even one such as `F#` that no form would accept.
 - A conductor who worked from a printout can record a reading that the committee has since replaced.
 - No two choirs or printings share a name, and no two songs share both title and composer. Capitals don't count. A name or a detail is saved without invisible characters or stray spaces, but an older one keeps them until it's next saved.
 - A conductor may have 50 choirs, counting those that she asks to join, and the committee any number. Anyone may have 500 reports waiting. One place in a choir's books may have 100 ticks.
-- A choir always has a conductor. Its conductors or the committee can remove it, and its ticks go with it.
+- A choir always has a conductor. Its conductors or the committee can remove it, and its ticks and programme go with it.
 - A report can be taken back until it's answered. It's answered with a new correction, with one that's already there, or with a reason for declining it. An answer stands even if its correction is later revised or withdrawn, or an older release saved it against rule 13.
 - If a report names the wrong measure or too many voices, the committee records the correction by itself, and declines the report with a reason that says so.
 - A correction for all voices covers a report for any voice, and one for the altos covers Alto I and Alto II. Bass doesn't cover Baritone. Details such as "beat 3" aren't compared.
