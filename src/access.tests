@@ -141,6 +141,7 @@ const only_for_admins = """
 const only_for_the_committee: List<Text> = [
   "/_calls/answers/*",
   "/_calls/checking/*",
+  "/_calls/contents/*",
   "/_calls/people/*",
   "/_calls/progress/*",
   "/_calls/rulings/*",

@@ -28,7 +28,7 @@ export query mine(user: User, db: State) -> List<OwnChoir> {
     OwnChoir {
       id,
       name: saved.name,
-      printing: printings.find(db, saved.printing_id).details.name,
+      printing: printings.name_of(db, saved.printing_id),
       tally: tallies.of_books(db, user, books, corrections),
     }
   })

@@ -11,6 +11,7 @@ import ./reports { Mistake }
 import ./rulings { NewCorrection, PrintedAs, Version, Wording }
 import ./songs { SongDetails }
 import ./ticks { Instruction, TickId }
+import ./contents
 import ./corrections
 import ./sheets
 
@@ -125,6 +126,68 @@ pub fn Rehearsal.tick_first(self) -> TickId? { @ann.send(Server.ticks.tick(@firs
 pub fn Rehearsal.choose_printing(self, printing_id: Str) {
   saved = @ann.send(Server.choirs.settings(@id)).choir.details
   _ = @ann.send(Server.choirs.update(@id, Edit.of(saved, ChoirDetails { ..saved, printing_id })))
+}
+
+pub fn Festival.take_out(self, printing_id: Str, song_ids: [Str]) {
+  @committee.send(Server.contents.change(printing_id, Map.of(song_ids, id => (Text(id), false))))
+}
+
+pub fn Festival.put_back(self, printing_id: Str, song_ids: [Str]) {
+  @committee.send(Server.contents.change(printing_id, Map.of(song_ids, id => (Text(id), true))))
+}
+
+// Three songs with an F♯4 each, in two printings. Elva's main printing is Book, which is `first`.
+//
+//              Book   Leaflet
+//   Koit       F4     F♯4
+//   Tuljak     F4     E4
+//   Põhjamaa   ?      G4
+pub data ThreeSongs {
+  elva: Rehearsal,
+  festival: Festival,
+  book: Text,
+  leaflet: Text,
+  koit: Text,
+  tuljak: Text,
+  pohjamaa: Text,
+  in_tuljak: Text,  // These two are corrections, and Koit's is `elva.sharp`.
+  in_pohjamaa: Text,
+}
+
+pub fn open_three_songs() -> ThreeSongs {
+  (committee, ann) = (signed_in("admin"), joined("ann"))
+  (book, leaflet) = (add_printing(committee, "Book"), add_printing(committee, "Leaflet"))
+  koit = add_song(committee, "Koit", "Lüdig")
+  tuljak = add_song(committee, "Tuljak", "Härma")
+  pohjamaa = add_song(committee, "Põhjamaa", "Vinter")
+  festival = Festival { committee, koit, tuljak, first: book, second: leaflet }
+  ThreeSongs {
+    elva: Rehearsal {
+      festival,
+      id: add_choir(ann, "Elva", book),
+      sharp: festival.record_f_sharp(),
+      ann,
+    },
+    in_tuljak: festival.record(place_in(tuljak, 12), "F#4", first: "F4", second: "E4"),
+    in_pohjamaa: festival.record(place_in(pohjamaa, 12), "F#4", first: "", second: "G4"),
+    festival,
+    book,
+    leaflet,
+    koit,
+    tuljak,
+    pohjamaa,
+  }
+}
+
+// The line of the one correction that the song has on the list.
+pub fn Rehearsal.line_in(self, song_id: Str) -> Seen<Instruction> {
+  lines = @ann.send(Server.sheets.of_choir(@id)).lines
+  [line] = lines.filter(it => it.song.id == song_id) else panic("it has one line")
+  Seen.of(line.instruction)
+}
+
+pub fn Rehearsal.tick_in(self, song_id: Str) -> TickId? {
+  @ann.send(Server.ticks.tick(@line_in(song_id)))
 }
 
 // What a column of the screen's table holds. The first is 1.

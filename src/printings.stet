@@ -4,34 +4,53 @@ import unicode
 import extra/text_order
 import server/backend { Staff, Tx, User }
 import ../share/typed { Name, Remark }
+import ./contents
 import ./names
 import ./state { State }
 
 // `description` tells a conductor how to recognize it, as by the color of its cover.
 pub data PrintingDetails { name: Name, description: Remark }
-pub data Printing { key id: Text, details: PrintingDetails }
 
-pub fn find(db: State, id: Str) -> Printing {
-  shown(id, db.printings.get(id) else fail calls.not_found("That printing has been removed."))
+// `lacks` has the ids of the songs that it doesn't hold.
+pub data Printing { key id: Text, details: PrintingDetails, lacks: List<Text> = [] }
+
+pub fn find(db: State, id: Str) -> Printing { shown(db, id, saved_row(db, id)) }
+
+pub fn name_of(db: State, id: Str) -> Text { saved_row(db, id).name }
+
+pub fn check_exists(db: State, id: Str) { _ = saved_row(db, id) }
+
+fn saved_row(db: State, id: Str) -> state.Printing {
+  db.printings.get(id) else fail calls.not_found("That printing has been removed.")
 }
 
-pub fn check_exists(db: State, id: Str) { _ = find(db, id) }
-
 pub fn by_name(db: State) -> List<Printing> {
-  var printings = db.printings.all().map(row => shown(row.key(), row.value()))
+  var printings = db.printings.all().map(row => shown(db, row.key(), row.value()))
   text_order.sort_by(edit printings, printing => printing.details.name)
   printings
 }
 
-fn shown(id: Str, saved: state.Printing) -> Printing {
-  Printing { id, details: PrintingDetails { name: saved.name, description: saved.description } }
+fn shown(db: State, id: Str, saved: state.Printing) -> Printing {
+  Printing {
+    id,
+    details: PrintingDetails { name: saved.name, description: saved.description },
+    lacks: db.omissions.all().under(id).keys().map(key => copy key.1),
+  }
 }
 
 export query list(_: User, db: State) -> List<Printing> { by_name(db) }
 
-export mutation add(_: Staff, edit db: State, edit tx: Tx, details: PrintingDetails) -> Text {
+// It holds every song but those that it `lacks`, so also one that its form had yet to show.
+export mutation add(
+  _: Staff,
+  edit db: State,
+  edit tx: Tx,
+  details: PrintingDetails,
+  lacks: List<Text> = [],
+) -> Text {
   id = tx.new_id()
   _ = save(edit db, id, details)
+  for song_id in lacks { contents.set(edit db, id, song_id, is_held: false) }
   id
 }
 
@@ -53,6 +72,7 @@ export mutation remove(_: Staff, edit db: State, seen: Seen<Printing>) {
   }
 
   db.printings.remove(id)
+  _ = db.omissions.remove_range(:under(id))
 }
 
 fn save(edit db: State, id: Str, typed: PrintingDetails) -> PrintingDetails {

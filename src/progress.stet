@@ -40,7 +40,7 @@ fn choir_progress(db: State, id: Str, choir: Choir, tally: Tally) -> ChoirProgre
     id,
     name: choir.name,
     conductors: conductors.join(", "),
-    printing: printings.find(db, choir.printing_id).details.name,
+    printing: printings.name_of(db, choir.printing_id),
     left,
     erasures,
     done,

@@ -63,7 +63,7 @@ fn shown(db: State, user: User, id: Str) -> Report {
     id,
     mistake: Mistake { place, printing_id, says, should_be, comment },
     song: songs.find(db, place.song_id),
-    printing: printings.find(db, printing_id).details.name,
+    printing: printings.name_of(db, printing_id),
     sender: account.name_of(db, sender_id),
     at,
     may_take_back: access.take_back_refusal(db, user, id) is none,

@@ -7,6 +7,7 @@ import ./answers
 import ./checking
 import ./choirs
 import ./conductors
+import ./contents
 import ./corrections
 import ./people
 import ./printings
@@ -33,6 +34,7 @@ pub fn add(edit router: backend.Router) {
   checking.add_routes(edit router)
   choirs.add_routes(edit router)
   conductors.add_routes(edit router)
+  contents.add_routes(edit router)
   corrections.add_routes(edit router)
   people.add_routes(edit router)
   printings.add_routes(edit router)

@@ -26,6 +26,16 @@ pub PrintingIndexes is store.Indexes<Text, Printing> {
   }
 }
 
+// The ids of a printing and of a song that it lacks. A printing holds every other song.
+pub type OmissionKey = (Text, Text)
+
+pub data Omission {}
+pub data OmissionIndexes { song: store.Index<Text> }
+
+pub OmissionIndexes is store.Indexes<OmissionKey, Omission> {
+  fn add_keys(edit self, key: OmissionKey, _omission: Omission) { @song.add(key.1) }
+}
+
 // What has been said about the place is in its revisions.
 pub data Correction { place: Place }
 
@@ -98,10 +108,16 @@ pub fn Books.key(self, correction_id: Str, tick_id: Str) -> TickKey {
 // `pencil` is the mark that the singers were left with. It's none if they only erased one.
 pub data Tick { revision: Int, pencil: Text?, conductor_id: Text, at: Moment }
 
-pub data TickIndexes { printing: store.Index<Text> }
+pub data TickIndexes {
+  printing: store.Index<Text>,
+  place: store.Index<(Text, Text)>,  // by printing and correction
+}
 
 pub TickIndexes is store.Indexes<TickKey, Private<Tick>> {
-  fn add_keys(edit self, key: TickKey, _tick: Private<Tick>) { @printing.add(key.1) }
+  fn add_keys(edit self, key: TickKey, _tick: Private<Tick>) {
+    @printing.add(key.1)
+    @place.add((copy key.1, copy key.2))
+  }
 }
 
 pub data Report {
@@ -117,6 +133,7 @@ pub data ReportIndexes {
   sender: store.Index<Text>,
   song: store.Index<Text>,
   printing: store.Index<Text>,
+  subject: store.Index<(Text, Text)>,  // by printing and song
 }
 
 pub ReportIndexes is store.Indexes<Text, Private<Report>> {
@@ -125,6 +142,7 @@ pub ReportIndexes is store.Indexes<Text, Private<Report>> {
     @sender.add(stored.owner)
     @song.add(report.place.song_id)
     @printing.add(report.printing_id)
+    @subject.add((copy report.printing_id, copy report.place.song_id))
   }
 }
 

@@ -31,6 +31,7 @@ fn is_plain(text: Str) -> Bool { as_shown(text) == text }
 fn is_same_repertoire(before: State, after: State) -> Bool {
   after.songs.all_changes(before.songs, (_, _, _) => false)
     and after.printings.all_changes(before.printings, (_, _, _) => false)
+    and after.omissions.all_changes(before.omissions, (_, _, _) => false)
     and after.corrections.all_changes(before.corrections, (_, _, _) => false)
     and after.revisions.all_changes(before.revisions, (_, _, _) => false)
 }
@@ -109,6 +110,28 @@ fn is_nothing_missed(before: State, after: State) -> Bool {
   })
 
   are_songs_kept and are_printings_kept
+}
+
+// ## What a printing holds
+
+fn are_needed_songs_held(before: State, after: State) -> Bool {
+  after.omissions.all_changes(before.omissions, ((printing_id, song_id), _, row) => {
+    row is none
+      or not (after.is_ticked_in(printing_id, song_id)
+        or after.has_report_waiting(printing_id, song_id))
+  })
+}
+
+fn are_omissions_whole(before: State, after: State) -> Bool {
+  after.omissions.all_changes(before.omissions, ((printing_id, song_id), _, row) => {
+    row is none or (after.printings.has(printing_id) and after.songs.has(song_id))
+  })
+    and after.printings.all_changes(before.printings, (id, _, row) => {
+      row is not none or after.omissions.count_under(id) == 0
+    })
+    and after.songs.all_changes(before.songs, (id, _, row) => {
+      row is not none or after.omissions.count_by(it => it.song, id) == 0
+    })
 }
 
 // ## Choirs

@@ -5,8 +5,6 @@ import server/scenarios
 import ./helpers { place_in }
 import ./older_release { OlderCorrection, open_older_rehearsal }
 import ./checking
-import ./corrections
-import ./rulings
 
 with scenarios, test_tabs
 

@@ -3,6 +3,7 @@ import calls { Edit, Seen }
 import extra/text_order
 import server/backend { Staff, Tx, User }
 import ../share/typed { Name }
+import ./contents
 import ./names
 import ./state { State }
 
@@ -14,6 +15,12 @@ pub fn find(db: State, id: Str) -> Song {
 }
 
 pub fn check_exists(db: State, id: Str) { _ = find(db, id) }
+
+// For a message. Two songs may share a title.
+pub fn label(db: State, id: Str) -> Text {
+  SongDetails { title, composer } = find(db, id).details
+  "{title} ({composer})"
+}
 
 pub fn by_title(db: State) -> List<Song> {
   claim every id: Text {
@@ -31,9 +38,17 @@ fn shown(id: Str, saved: state.Song) -> Song {
 
 export query list(_: User, db: State) -> List<Song> { by_title(db) }
 
-export mutation add(_: Staff, edit db: State, edit tx: Tx, details: SongDetails) -> Text {
+// Every printing holds it but those that it's `not_in`, so also one that its form had yet to show.
+export mutation add(
+  _: Staff,
+  edit db: State,
+  edit tx: Tx,
+  details: SongDetails,
+  not_in: List<Text> = [],
+) -> Text {
   id = tx.new_id()
   _ = save(edit db, id, details)
+  for printing_id in not_in { contents.set(edit db, printing_id, id, is_held: false) }
   id
 }
 
@@ -55,6 +70,7 @@ export mutation remove(_: Staff, edit db: State, seen: Seen<Song>) {
   }
 
   db.songs.remove(id)
+  _ = db.omissions.remove_range_by(it => it.song, :exactly(id))
 }
 
 fn save(edit db: State, id: Str, typed: SongDetails) -> SongDetails {

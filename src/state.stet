@@ -19,6 +19,8 @@ pub type State {
   pub names: store.Table<Text, UserName> = store.Table(),
   pub songs: store.Table<Text, Song, store.InMemory, SongIndexes> = store.Table(),
   pub printings: store.Table<Text, Printing, store.InMemory, PrintingIndexes> = store.Table(),
+  pub omissions: store.Table<OmissionKey, Omission, store.InMemory, OmissionIndexes> =
+    store.Table(),
   pub corrections: store.Table<Text, Correction, store.InMemory, CorrectionIndexes> = store.Table(),
   pub revisions: store.Table<(Text, Int), Revision> = store.Table(),  // by correction and number
   pub choirs: store.Table<Text, Choir, store.InMemory, ChoirIndexes> = store.Table(),
@@ -67,6 +69,13 @@ pub State is saved_state.Stored {
       caller.is_committee or is_same_repertoire(before, after),
     )
     proved require kept_repertoire
+
+    // This isn't an invariant, since an old screen may tick a song after it has been taken out.
+    kept_songs_in = tx.keeps_rule(
+      "a song stays in a printing while it's needed there",
+      are_needed_songs_held(before, after),
+    )
+    proved require kept_songs_in
 
     kept_past = tx.keeps_rule(
       "a correction never moves, and its past never changes",
@@ -209,6 +218,7 @@ pub State is saved_state.Stored {
     proved require kept_answers
 
     checks.guard_rule("a choir has a printing and a conductor", are_choirs_whole(before, after))
+    checks.guard_rule("an omission has a printing and a song", are_omissions_whole(before, after))
   }
 }
 
@@ -242,6 +252,37 @@ pub fn State.needs_printing(self, id: Str) -> Bool {
   @choirs.count_by(it => it.printing, id) > 0
     or @ticks.count_by(it => it.printing, id) > 0
     or @reports.count_by(it => it.printing, id) > 0
+}
+
+// It's also true if there's no such printing or song.
+pub fn State.holds(self, printing_id: Str, song_id: Str) -> Bool {
+  claim result == (@omissions.row((printing_id, song_id)) is none)
+
+  not @omissions.has((printing_id, song_id))
+}
+
+// Whether any choir has a tick at one of the song's corrections in that printing.
+pub fn State.is_ticked_in(self, printing_id: Str, song_id: Str) -> Bool {
+  claim result == any key: TickKey {
+    @ticks.row(key) is not none
+      and key.1 == printing_id
+      and @corrections.row(key.2)?.place.song_id == song_id
+  }
+
+  ids = @corrections.all_with_key(it => it.song, song_id).keys()
+  ids.any(id => @ticks.count_by(it => it.place, (printing_id, id)) > 0)
+}
+
+pub fn State.has_report_waiting(self, printing_id: Str, song_id: Str) -> Bool {
+  claim result == any id: Text {
+    opened(@reports.row(id)) is some(report)
+      and report.printing_id == printing_id
+      and report.place.song_id == song_id
+      and @answers.row(id) is none
+  }
+
+  ids = @reports.all_with_key(it => it.subject, (printing_id, song_id)).keys()
+  ids.any(id => not @answers.has(id))
 }
 
 pub fn State.conducts(self, user_id: Str, choir_id: Str) -> Bool {

@@ -348,6 +348,42 @@ test "a song or a printing is removed only if nothing needs it" {
   })
 }
 
+fn take_out(edit db: State, printing_id: Str, song_id: Str) {
+  db.omissions.put((printing_id, song_id), Omission {})
+}
+
+test "only the committee changes what a printing holds" {
+  user = each("kai", "ann")
+  expect is_allowed(user, db => take_out(edit db, "second", "koit")) == (user == "kai")
+
+  var before = sample_state()
+  take_out(edit before, "second", "koit")
+  expect is_allowed_in(before, user, db => db.omissions.remove(("second", "koit")))
+    == (user == "kai")
+}
+
+test "a song stays in a printing that has a tick in it, or a report waiting" {
+  var before = sample_state()
+  before.ticks.put(("elva", "second", "sharp", "2"), Private("elva", tick))
+  expect not is_allowed_in(before, "kai", db => take_out(edit db, "second", "koit"))
+  expect is_allowed_in(before, "kai", db => take_out(edit db, "second", "unused"))
+
+  before.reports.put("new", report_on("unused", "second"))
+  expect not is_allowed_in(before, "kai", db => take_out(edit db, "second", "unused"))
+  put_answer(edit before, "new", "ann", "No")
+  expect is_allowed_in(before, "kai", db => take_out(edit db, "second", "unused"))
+}
+
+test "an omission goes with its printing and its song" {
+  expect not is_allowed("kai", db => take_out(edit db, "missing", "koit"))
+  expect not is_allowed("kai", db => take_out(edit db, "second", "missing"))
+
+  var before = sample_state()
+  take_out(edit before, "second", "unused")
+  expect not is_allowed_in(before, "kai", db => db.songs.remove("unused"))
+  expect not is_allowed_in(before, "kai", db => db.printings.remove("second"))
+}
+
 test "only the committee answers a report, once, and for its sender" {
   user = each("ann", "kai")
   expect is_allowed(user, db => put_answer(edit db, "waiting", "ann", "No")) == (user == "kai")

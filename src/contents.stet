@@ -1,0 +1,41 @@
+// Which songs each printing holds. The committee chooses, and `printings.list` shows everyone.
+import calls
+import server/backend { Staff }
+import ./printings
+import ./songs
+import ./state { Omission, State }
+
+// `holds` has just the songs that were ticked or unticked, so it undoes nobody's change to another.
+export mutation change(_: Staff, edit db: State, printing_id: Text, holds: Map<Text, Bool>) {
+  name = printings.name_of(db, printing_id)
+  var refusals = List<Text>()
+  for song_id, is_held in holds {
+    if not is_held and reason_to_stay(db, printing_id, song_id) is some(reason) {
+      refusals.push("{songs.label(db, song_id)} has to stay in {name}, since {reason}.")
+    } else {
+      set(edit db, printing_id, song_id, is_held)
+    }
+  }
+
+  if not refusals.is_empty() {
+    fail calls.invalid("{refusals.sorted().join(" ")} Nothing was saved.")
+  }
+}
+
+// It's none for a song that's out already, though an old screen may have ticked it since.
+fn reason_to_stay(db: State, printing_id: Str, song_id: Str) -> Str? {
+  if not db.holds(printing_id, song_id) { return none }
+  if db.is_ticked_in(printing_id, song_id) { return "a choir has a tick there" }
+  if db.has_report_waiting(printing_id, song_id) { return "a report about it there is waiting" }
+  none
+}
+
+pub fn set(edit db: State, printing_id: Str, song_id: Str, is_held: Bool) {
+  printings.check_exists(db, printing_id)
+  songs.check_exists(db, song_id)
+  if is_held {
+    db.omissions.remove((printing_id, song_id))
+  } else {
+    db.omissions.put((printing_id, song_id), Omission {})
+  }
+}
