@@ -3,23 +3,25 @@ import calls { Seen }
 import server/backend { Staff, Tx }
 import ../share/places { Place }
 import ../share/readings { Reading }
+import ./contents
 import ./printings { Printing }
 import ./revisions { Latest, tidy_reading }
 import ./songs
-import ./state { Ruling, State }
+import ./state { State }
 
 pub data Unchecked { key correction_id: Text, song: Text, place: Place, right: Reading }
 pub data Checklist { printing: Printing, unchecked: List<Unchecked> }
 
-fn needs_checking(ruling: Ruling, printing_id: Str) -> Bool {
-  ruling.verdict(printing_id).is_unchecked(pencil: none)
+fn needs_checking(db: State, correction: Latest, printing_id: Str) -> Bool {
+  correction.revision.ruling.verdict(printing_id).is_unchecked(pencil: none)
+    and db.holds(printing_id, correction.place.song_id)
 }
 
 // By printing.
 export query counts(_: Staff, db: State) -> Map<Text, Int> {
   corrections = revisions.all_latest(db)
   Map.of(db.printings.all().keys(), id => {
-    (copy id, corrections.count(latest => needs_checking(latest.revision.ruling, id)))
+    (copy id, corrections.count(latest => needs_checking(db, latest, id)))
   })
 }
 
@@ -27,7 +29,7 @@ export query checklist(_: Staff, db: State, printing_id: Text) -> Checklist {
   var list = Checklist { printing: printings.find(db, printing_id), unchecked: [] }
   for song in songs.by_title(db) {
     for latest in revisions.latest_in(db, song.id) {
-      if not needs_checking(latest.revision.ruling, printing_id) { continue }
+      if not needs_checking(db, latest, printing_id) { continue }
       list.unchecked.push(Unchecked {
         correction_id: latest.id,
         song: song.details.title,
@@ -71,7 +73,7 @@ export mutation found_as_shown(
 }
 
 fn add_finding(edit db: State, tx: Tx, latest: Latest, printing_id: Str, reading: Reading) {
-  printings.check_exists(db, printing_id)
+  contents.check_holds(db, printing_id, latest.place.song_id)
   var ruling = copy latest.revision.ruling
   if ruling.printed.get(printing_id) is some(other) and other != reading {
     fail calls.invalid(

@@ -5,6 +5,14 @@ import ./printings
 import ./songs
 import ./state { Omission, State }
 
+// Call this before saving anything new about a song in a printing.
+pub fn check_holds(db: State, printing_id: Str, song_id: Str, field: Str? = none) {
+  name = printings.name_of(db, printing_id)
+  if not db.holds(printing_id, song_id) {
+    fail calls.invalid("{name} doesn't hold {songs.label(db, song_id)}.", field: field)
+  }
+}
+
 // `holds` has just the songs that were ticked or unticked, so it undoes nobody's change to another.
 export mutation change(_: Staff, edit db: State, printing_id: Text, holds: Map<Text, Bool>) {
   name = printings.name_of(db, printing_id)

@@ -1,12 +1,15 @@
 import calls { Seen }
-import server/scenarios
-import ./helpers { Festival, ThreeSongs, add_choir, open_three_songs, place_in }
+import test_tabs { css }
+import server/scenarios { wait }
+import ./helpers { Festival, ThreeSongs, add_choir, column, open_three_songs, place_in }
 import ./main { play }
 import ./printings { PrintingDetails }
 import ./reports { Mistake }
 import ./songs { SongDetails }
 import ./answers
+import ./checking
 import ./ticks
+import ./sheets
 
 with scenarios
 
@@ -109,5 +112,133 @@ test "an old screen's tick is recorded after its song was taken out, and counts 
     festival.put_back(book, [koit])
     expect elva.steps() == ["write F♯4"]
     expect elva.ann.send(Server.ticks.tick(shown)) is none
+  })
+}
+
+// ## Where a printing lacks a song
+
+test "it isn't on the checklist, and no correction shows it as unchecked or wrong" with test_tabs {
+  play(() => {
+    ThreeSongs { festival, book, leaflet, tuljak, pohjamaa, in_pohjamaa, .. } = open_three_songs()
+    tab = festival.committee.open_tab("/corrections")
+    expect column(tab, 7) == ["In force", "Not fully checked", "In force"]
+    festival.take_out(book, [pohjamaa])
+    festival.take_out(leaflet, [tuljak])
+    tab.reload()
+    expect column(tab, 6) == ["Book", "Leaflet", "Book"]
+    expect column(tab, 7) == ["In force", "In force", "In force"]
+
+    tab.visit("/corrections/{in_pohjamaa}")
+    expect tab.texts(css(".printed strong, .printed .badge")) == ["Leaflet", "Needs pencil"]
+    tab.visit("/repertoire/printings/{book}")
+    expect tab.is_visible("Every correction has been checked in this printing.")
+    tab.visit("/")
+    expect tab.texts(css(".desk strong")) == ["Record a correction"]
+
+    festival.take_out(leaflet, [pohjamaa])
+    tab.visit("/corrections/{in_pohjamaa}")
+    expect tab.is_visible("No printing holds this song.")
+  })
+}
+
+test "a new report or reading is refused" {
+  play(() => {
+    ThreeSongs { elva, festival, leaflet, tuljak, in_tuljak, .. } = open_three_songs()
+    (kai, refusal) = (festival.committee, "Leaflet doesn't hold Tuljak (Härma).")
+    festival.take_out(leaflet, [tuljak])
+    expect elva.ann.send(Server.reports.send(mistake_in(tuljak, leaflet))) fails e
+      and e.message == refusal
+    expect festival.record(place_in(tuljak, 3), "G4", first: "F4", second: "F4") fails e
+      and e.message == refusal
+    expect festival.revise(in_tuljak, "G4", first: "F4", second: "D4") fails e
+      and e.message == refusal
+
+    id = festival.record(place_in(tuljak, 3), "G4", first: "F4", second: "")
+    expect kai.send(Server.checking.found(id, leaflet, "F4")) fails e and e.message == refusal
+    expect kai.send(Server.checking.found_as_shown(id, leaflet, Seen.of("G4"))) fails e
+      and e.message == refusal
+  })
+}
+
+test "its reading outlasts a revision, and counts again when the song is put back" with test_tabs {
+  play(() => {
+    ThreeSongs { elva, festival, leaflet, tuljak, in_tuljak, .. } = open_three_songs()
+    festival.take_out(leaflet, [tuljak])
+    tab = festival.committee.open_tab("/corrections/{in_tuljak}")
+    tab.click("Revise")
+    expect tab.texts(css("dialog fieldset label")) == ["Book"]
+    tab.type("Right reading", "G4")
+    tab.click("Save the revision")
+    expect tab.texts(css(".history li:first-child p"))
+      == ["Changed the reading from “F♯4” to “G4”."]
+
+    festival.put_back(leaflet, [tuljak])
+    sheet = elva.ann.send(Server.sheets.of_choir(add_choir(elva.ann, "Tartu", leaflet)))
+    line = sheet.lines.first_where(it => it.song.id == tuljak) else panic("it's listed")
+    expect line.verdict.printed == "E4" and line.step.write == "G4"
+    expect festival.committee.send(Server.checking.checklist(leaflet)).unchecked.is_empty()
+  })
+}
+
+test "its reading outlasts a revision that was begun before the song went or came back"
+    with test_tabs {
+  play(() => {
+    ThreeSongs { festival, leaflet, tuljak, in_tuljak, .. } = open_three_songs()
+    was_held = each(true, false)
+    if not was_held { festival.take_out(leaflet, [tuljak]) }
+    tab = festival.committee.open_tab("/corrections/{in_tuljak}")
+    tab.click("Revise")
+    tab.type("Right reading", "G4")
+    if was_held {
+      festival.take_out(leaflet, [tuljak])
+    } else {
+      festival.put_back(leaflet, [tuljak])
+    }
+
+    wait(2s)
+
+    // The first press is stopped, to show the other person's change.
+    for _ in 0..2 { tab.click("Save the revision") }
+    festival.put_back(leaflet, [tuljak])
+    tab.reload()
+    expect tab.texts(css(".reading")) == ["G4", "F4", "E4"]
+  })
+}
+
+test "a new correction's form doesn't ask about it, or send what was typed for another song"
+    with test_tabs {
+  play(() => {
+    ThreeSongs { festival, book, tuljak, .. } = open_three_songs()
+    festival.take_out(book, [tuljak])
+    tab = festival.committee.open_tab("/corrections/new")
+    tab.type("Song", "Koit (Lüdig)")
+    tab.type("Book", "E4")
+    tab.type("Song", "Tuljak (Härma)")
+    expect tab.texts(css("fieldset label")) == ["Leaflet"]
+
+    tab.type("Measure", "3")
+    tab.type("Voice", "Alto")
+    tab.type("What's wrong", "Pitch")
+    tab.type("Right reading", "G4")
+    tab.type("Leaflet", "F")
+    tab.click("Record the correction")
+    expect tab.has_text(css("fieldset .field-error"), "doesn't settle which note")
+    tab.type("Leaflet", "F4")
+    tab.click("Record the correction")
+    expect tab.texts(css(".reading")) == ["G4", "F4"]
+  })
+}
+
+test "a report's form doesn't offer it" with test_tabs {
+  play(() => {
+    ThreeSongs { elva, festival, book, tuljak, .. } = open_three_songs()
+    festival.take_out(book, [tuljak])
+    tab = elva.ann.open_tab("/reports/new")
+    tab.type("Your printing", "Book")
+    tab.type("Song", "Koit (Lüdig)")
+    expect tab.value("Your printing") == book
+    tab.type("Song", "Tuljak (Härma)")
+    expect tab.value("Your printing") == ""
+    expect tab.count(css("option[value=\"{book}\"]")) == 0
   })
 }

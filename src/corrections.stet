@@ -9,7 +9,7 @@ import ./rulings { Version, Wording }
 import ./songs { Song }
 import ./state { Ruling, State }
 
-// A correction is unchecked while there's a printing that nobody has looked at.
+// A correction is unchecked while its song is in a printing that nobody has looked at.
 pub table Status | label: Str {
   in_force       | "In force"
   unchecked      | "Not fully checked"
@@ -32,22 +32,23 @@ pub Listed is fields.Fields
 
 // In the order of the songs' titles, and then of the score.
 export query list(_: User, db: State) -> List<Listed> {
-  all_printings = printings.by_name(db)
   songs.by_title(db).flat_map(song => {
-    revisions.latest_in(db, song.id).map(latest => listed(song, all_printings, latest))
+    holders = printings.holding(db, song.id)
+    revisions.latest_in(db, song.id).map(latest => listed(song, holders, latest))
   })
 }
 
 // What's been recorded in one measure, so that nobody reports or records it a second time.
 export query in_measure(_: User, db: State, song_id: Text, measure: Int) -> List<Listed> {
-  song = songs.find(db, song_id)
+  (song, holders) = (songs.find(db, song_id), printings.holding(db, song_id))
   found = revisions.latest_in(db, song_id).filter(latest => latest.place.measure == measure)
-  found.map(latest => listed(song, printings.by_name(db), latest))
+  found.map(latest => listed(song, holders, latest))
 }
 
-fn listed(song: Song, all_printings: [Printing], latest: Latest) -> Listed {
+// `holders` are the printings that hold the song.
+fn listed(song: Song, holders: [Printing], latest: Latest) -> Listed {
   (place, ruling) = (latest.place, latest.revision.ruling)
-  wrong = all_printings.filter(printing => ruling.verdict(printing.id).step(none) is not none)
+  wrong = holders.filter(printing => ruling.verdict(printing.id).step(none) is not none)
   Listed {
     id: latest.id,
     song: song.details.title,
@@ -56,14 +57,14 @@ fn listed(song: Song, all_printings: [Printing], latest: Latest) -> Listed {
     subject: place.subject(),
     reading: ruling.reading,
     wrong_in: wrong.map(printing => copy printing.details.name).join(", "),
-    status: status_of(ruling, all_printings),
+    status: status_of(ruling, holders),
     changed: latest.revision.at,
   }
 }
 
-fn status_of(ruling: Ruling, all_printings: [Printing]) -> Status {
+fn status_of(ruling: Ruling, holders: [Printing]) -> Status {
   if ruling.is_withdrawn { return :withdrawn }
-  is_checked = all_printings.all(printing => ruling.printed.has(printing.id))
+  is_checked = holders.all(printing => ruling.printed.has(printing.id))
   if is_checked { :in_force } else { :unchecked }
 }
 
@@ -73,7 +74,7 @@ pub data Correction {
   place: Place,
   wording: Wording,
   is_withdrawn: Bool,
-  printings: List<Printing>,
+  printings: List<Printing>,  // those that hold the song
   history: List<Entry>,
 }
 
@@ -83,9 +84,9 @@ export query one(_: User, db: State, id: Text) -> Correction {
     version: Version { correction_id: id, number },
     song: songs.find(db, place.song_id),
     place,
-    wording: rulings.wording_of(db, revision.ruling),
+    wording: rulings.wording_of(db, place.song_id, revision.ruling),
     is_withdrawn: revision.ruling.is_withdrawn,
-    printings: printings.by_name(db),
+    printings: printings.holding(db, place.song_id),
     history: history.of(db, id),
   }
 }

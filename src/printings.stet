@@ -30,6 +30,10 @@ pub fn by_name(db: State) -> List<Printing> {
   printings
 }
 
+pub fn holding(db: State, song_id: Str) -> List<Printing> {
+  by_name(db).filter(printing => db.holds(printing.id, song_id))
+}
+
 fn shown(db: State, id: Str, saved: state.Printing) -> Printing {
   Printing {
     id,

@@ -8,6 +8,7 @@ import ../share/readings { Reading }
 import ../share/typed { Remark }
 import ./access
 import ./account
+import ./contents
 import ./printings
 import ./revisions { tidy_reading }
 import ./songs { Song }
@@ -110,7 +111,7 @@ fn listed(report: Report) -> ListedReport {
 export mutation send(edit db: State, edit tx: Tx, mistake: Mistake) -> Text {
   Mistake { place, printing_id, comment, .. } = mistake
   songs.check_exists(db, place.song_id)
-  printings.check_exists(db, printing_id)
+  contents.check_holds(db, printing_id, place.song_id, field: "printing_id")
   says = tidy_reading(place.aspect, mistake.says, "says")
   should_be = mistake.should_be.map(typed => tidy_reading(place.aspect, typed, "should_be"))
   if should_be == says {

@@ -122,6 +122,20 @@ fn are_needed_songs_held(before: State, after: State) -> Bool {
   })
 }
 
+fn are_omitted_readings_unchanged(before: State, after: State) -> Bool {
+  after.revisions.all_changes(before.revisions, ((id, _), _, row) => {
+    printed = row?.ruling.printed else return true
+    song_id = after.corrections.get(id)?.place.song_id else return false
+    earlier = before.last_revision(id)?.1.ruling.printed else Map<Text, Reading>()
+    printed.all(
+      (printing_id, says) => after.holds(printing_id, song_id) or earlier.get(printing_id) == says
+    )
+      and earlier.all(
+        (printing_id, says) => after.holds(printing_id, song_id) or printed.get(printing_id) == says
+      )
+  })
+}
+
 fn are_omissions_whole(before: State, after: State) -> Bool {
   after.omissions.all_changes(before.omissions, ((printing_id, song_id), _, row) => {
     row is none or (after.printings.has(printing_id) and after.songs.has(song_id))
@@ -252,7 +266,9 @@ fn are_new_reports_tidy(before: State, after: State) -> Bool {
 fn do_reports_have_subjects(before: State, after: State) -> Bool {
   after.reports.all_changes(before.reports, (_, _, row) => {
     report = opened(row) else return true
-    after.songs.has(report.place.song_id) and after.printings.has(report.printing_id)
+    after.songs.has(report.place.song_id)
+      and after.printings.has(report.printing_id)
+      and after.holds(report.printing_id, report.place.song_id)
   })
 }
 

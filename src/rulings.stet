@@ -1,9 +1,10 @@
 // How the committee records corrections, and changes its mind.
 import calls { Edit, Seen }
 import server/backend { Staff, Tx }
-import ../share/places { Aspect, Place }
+import ../share/places { Place }
 import ../share/readings { is_tidy, Reading }
 import ../share/typed { Remark }
+import ./contents
 import ./printings
 import ./revisions { Latest, tidy_reading }
 import ./songs
@@ -12,7 +13,7 @@ import ./state { Ruling, State }
 // `says` is none if nobody has looked it up yet.
 pub data PrintedAs { key printing_id: Text, says: Reading? }
 
-// What the committee's form holds. It has a line for each printing.
+// What the committee's form holds. It has a line for each printing that holds the song.
 pub data Wording { reading: Reading, printed: List<PrintedAs>, note: Remark = "" }
 
 pub data NewCorrection { place: Place, wording: Wording }
@@ -20,8 +21,8 @@ pub data NewCorrection { place: Place, wording: Wording }
 // A correction as someone saw it when they chose to withdraw or reinstate it.
 pub data Version { correction_id: Text, number: Int }
 
-pub fn wording_of(db: State, ruling: Ruling) -> Wording {
-  printed = printings.by_name(db).map(printing => PrintedAs {
+pub fn wording_of(db: State, song_id: Str, ruling: Ruling) -> Wording {
+  printed = printings.holding(db, song_id).map(printing => PrintedAs {
     printing_id: printing.id,
     says: copy ruling.printed.get(printing.id),
   })
@@ -30,17 +31,20 @@ pub fn wording_of(db: State, ruling: Ruling) -> Wording {
 }
 
 // `prefix` begins the names of the wording's fields in its form.
-fn ruling_of(db: State, aspect: Aspect, wording: Wording, prefix: Str = "") -> Ruling {
+fn ruling_of(db: State, place: Place, wording: Wording, prefix: Str = "") -> Ruling {
   claim if succeeds {
-    is_tidy(aspect, result.reading) and every _, says in result.printed { is_tidy(aspect, says) }
+    is_tidy(place.aspect, result.reading) and every printing_id, says in result.printed {
+      is_tidy(place.aspect, says) and db.holds(printing_id, place.song_id)
+    }
   }
 
-  reading = tidy_reading(aspect, wording.reading, "{prefix}reading")
+  reading = tidy_reading(place.aspect, wording.reading, "{prefix}reading")
   var printed = Map<Text, Reading>()
   for i, line in wording.printed {
     says = line.says else continue
     field = "{prefix}printed[{i}].says"
-    printed[printings.find(db, line.printing_id).id] = tidy_reading(aspect, says, field)
+    contents.check_holds(db, line.printing_id, place.song_id, field: field)
+    printed[line.printing_id] = tidy_reading(place.aspect, says, field)
   }
 
   Ruling { reading, printed, note: wording.note }
@@ -63,12 +67,7 @@ pub fn add_correction(edit db: State, edit tx: Tx, correction: NewCorrection) ->
   id = tx.new_id()
   db.corrections.insert(id, state.Correction { place })
   prove db.corrections.count_by(it => it.identity, place.identity()) == 1
-  revisions.add(
-    edit db,
-    tx,
-    id,
-    ruling_of(db, place.aspect, correction.wording, prefix: "wording."),
-  )
+  revisions.add(edit db, tx, id, ruling_of(db, place, correction.wording, prefix: "wording."))
   id
 }
 
@@ -80,10 +79,16 @@ export mutation revise(
   change: Edit<Wording>,
 ) -> Wording {
   current = in_force(db, id)
-  typed = change.over(wording_of(db, current.revision.ruling))
-  ruling = ruling_of(db, current.place.aspect, typed)
+  (place, saved) = (current.place, current.revision.ruling)
+  var ruling = ruling_of(db, place, change.over(wording_of(db, place.song_id, saved)))
+
+  // The form doesn't show these, which count again if the song is put back.
+  for printing_id, says in saved.printed {
+    if not db.holds(printing_id, place.song_id) { ruling.printed[printing_id] = says }
+  }
+
   revisions.add(edit db, tx, id, ruling)
-  wording_of(db, ruling)
+  wording_of(db, place.song_id, ruling)
 }
 
 export mutation set_withdrawn(

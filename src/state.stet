@@ -102,6 +102,12 @@ pub State is saved_state.Stored {
     )
     proved require kept_spellings
 
+    kept_readings = tx.keeps_rule(
+      "where a printing lacks a song, its readings stay as they are",
+      are_omitted_readings_unchanged(before, after),
+    )
+    proved require kept_readings
+
     // The indexes keep names and places apart, but would let a lookalike through.
     tx.guard_rule("a new name or detail is saved as it's shown", are_new_names_plain(before, after))
 
@@ -157,8 +163,10 @@ pub State is saved_state.Stored {
     proved require kept_reports
 
     // This isn't an invariant, since those may not look inside a report.
-    kept_subjects =
-      tx.keeps_rule("a report has a song and a printing", do_reports_have_subjects(before, after))
+    kept_subjects = tx.keeps_rule(
+      "a report has a song, and a printing that holds it",
+      do_reports_have_subjects(before, after),
+    )
     proved require kept_subjects
 
     kept_answers = tx.keeps_rule(

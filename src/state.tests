@@ -374,6 +374,19 @@ test "a song stays in a printing that has a tick in it, or a report waiting" {
   expect is_allowed_in(before, "kai", db => take_out(edit db, "second", "unused"))
 }
 
+test "where a printing lacks a song, it gets no new report or reading, and loses no reading" {
+  var before = sample_state(), unchecked = revision("G4")
+  take_out(edit before, "first", "koit")
+  expect not is_allowed_in(before, "ann", db => db.reports.put("new", report_on("koit", "first")))
+  expect not is_allowed_in(before, "kai", db => add_correction(edit db, "koit"))
+  expect is_allowed_in(before, "kai", db => add_correction(edit db, "unused"))
+
+  unchecked.ruling.printed = Map()
+  (new, is_kept) =
+    each((revision("G4"), true), (revision_with("G4", first: "E4"), false), (unchecked, false))
+  expect is_allowed_in(before, "kai", db => db.revisions.put(("sharp", 2), new)) == is_kept
+}
+
 test "an omission goes with its printing and its song" {
   expect not is_allowed("kai", db => take_out(edit db, "missing", "koit"))
   expect not is_allowed("kai", db => take_out(edit db, "second", "missing"))

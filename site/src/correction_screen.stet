@@ -58,6 +58,7 @@ view Ruling(correction: Correction) {
 }
 
 view Printings(correction: Correction) {
+  if correction.printings.is_empty() { <p class="empty">"No printing holds this song."</p> }
   <ul class="list printed">
     for printing in correction.printings {
       says = correction.wording.printed.first_where(line => line.printing_id == printing.id)?.says

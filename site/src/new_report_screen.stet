@@ -32,6 +32,11 @@ view ReportForm(songs: [Song], printings: [Printing], usual_printing: Str) {
 
   live aspect = @draft.place.aspect.value() else :other
   live voice = @draft.place.voice.value() else :all_voices
+  live holders = printings.filter(printing => not printing.lacks.has(@draft.place.song_id.text()))
+
+  fn offer_printing() {
+    if not @holders.any(it => it.id == @draft.printing_id.text()) { @draft.printing_id.set("") }
+  }
 
   <form
     edits={edit @draft}
@@ -41,13 +46,13 @@ view ReportForm(songs: [Song], printings: [Printing], usual_printing: Str) {
       router.replace("/reports/{id}")
     }
   >
-    <PlaceFields place={edit @draft.place} songs={songs}/>
+    <PlaceFields place={edit @draft.place} songs={songs} on.choose_song={offer_printing()}/>
     <div>
       <label>
         "Your printing"
         <select value={edit @draft.printing_id} required>
           <option value="">"Choose a printing…"</option>
-          for printing in printings {
+          for printing in @holders {
             <option value={printing.id}>{printing.details.name}</option>
           }
         </select>

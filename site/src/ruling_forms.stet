@@ -21,16 +21,31 @@ pub view NewCorrectionForm(
   var draft =
     Draft<NewCorrection>.blank().preset((edit new) => fill_in(edit new, printings, reported))
 
-  <form edits={edit @draft} key={1} on.submit={await on.save(form)}>
+  // She may have typed a reading for a printing, and then chosen a song that it lacks.
+  fn save(typed: NewCorrection) {
+    var correction = copy typed
+    for edit line in correction.wording.printed {
+      if lacks(printings, line.printing_id, typed.place.song_id) { line.says = none }
+    }
+
+    await on.save(correction)
+  }
+
+  <form edits={edit @draft} key={1} on.submit={await save(form)}>
     <PlaceFields place={edit @draft.place} songs={songs}/>
     <WordingFields
       wording={edit @draft.wording}
       printings={printings}
+      song_id={@draft.place.song_id.text()}
       aspect={@draft.place.aspect.value() else :other}
       voice={@draft.place.voice.value() else :all_voices}
     />
     <SaveOrCancel label="Record the correction" on.cancel={on.cancel()}/>
   </form>
+}
+
+fn lacks(printings: [Printing], printing_id: Str, song_id: Str) -> Bool {
+  printings.any(printing => printing.id == printing_id and printing.lacks.has(song_id))
 }
 
 fn fill_in(edit new: Draft<NewCorrection>, printings: [Printing], reported: Mistake?) {
@@ -62,6 +77,7 @@ pub view RevisionForm(correction: Correction, on.close) {
     <WordingFields
       wording={edit @draft}
       printings={correction.printings}
+      song_id={correction.place.song_id}
       aspect={correction.place.aspect}
       voice={correction.place.voice}
     />
@@ -72,6 +88,7 @@ pub view RevisionForm(correction: Correction, on.close) {
 view WordingFields(
   edit wording: Draft<Wording>,
   printings: [Printing],
+  song_id: Str,
   aspect: Aspect,
   voice: Voice,
 ) {
@@ -90,8 +107,9 @@ view WordingFields(
     <legend>"What each printing says there"</legend>
     <p class="muted">"Leave a printing blank if nobody has looked yet."</p>
     for i, line in @wording.printed {
+      if lacks(printings, line.printing_id.text(), song_id) { continue }
       printing = printings.first_where(it => it.id == line.printing_id.text())
-      name = printing?.details.name else "A printing that was removed"
+      name = printing?.details.name else "A printing that no longer holds the song"
       <div class="reading-field">
         <ReadingField label={name} value={edit @wording.printed[i].says}/>
         <div class="row">
