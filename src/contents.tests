@@ -242,3 +242,65 @@ test "a report's form doesn't offer it" with test_tabs {
     expect tab.count(css("option[value=\"{book}\"]")) == 0
   })
 }
+
+// ## The repertoire's screen
+
+test "the committee chooses a printing's songs in one save, and a conductor reads them"
+    with test_tabs {
+  play(() => {
+    ThreeSongs { elva, festival, koit, .. } = open_three_songs()
+    _ = elva.tick_in(koit)
+    tab = festival.committee.open_tab("/repertoire")
+    tab.click("Choose the songs in Book")
+    tab.click("None")
+    tab.click("Tuljak Härma")
+    tab.click("Save")
+    expect tab.has_text(css(".form-error"), "Koit (Lüdig) has to stay in Book")
+      and held(festival) == all_held
+    tab.click("Koit Lüdig")
+    tab.click("Save")
+    expect tab.count(css("dialog")) == 0
+
+    ann = elva.ann.open_tab("/repertoire")
+    expect ann.texts(css(".contents summary")) == ["Holds 2 of 3 songs", "Holds 3 of 3 songs"]
+    ann.click("Holds 2 of 3 songs")
+    expect ann.is_visible("Koit · Tuljak") and ann.count(css("main button")) == 0
+  })
+}
+
+test "two who change different songs of a printing both keep their change" with test_tabs {
+  play(() => {
+    ThreeSongs { festival, book, koit, tuljak, .. } = open_three_songs()
+    festival.take_out(book, [tuljak])
+    tab = festival.committee.open_tab("/repertoire")
+    tab.click("Choose the songs in Book")
+    tab.click("Tuljak Härma")
+    festival.take_out(book, [koit])
+    wait(each(0s, 3s))
+    tab.click("Save")
+    expect held(festival)[0] == "Book: Põhjamaa, Tuljak"
+  })
+}
+
+test "adding a song or a printing starts with every box ticked" with test_tabs {
+  play(() => {
+    festival = open_three_songs().festival
+    tab = festival.committee.open_tab("/repertoire")
+    tab.click("Add a song")
+    tab.type("Title", "Koit")
+    tab.type("Composer", "Saar")
+    expect tab.count(css("dialog input:checked")) == 2
+    tab.click(css("dialog label", text: "Leaflet"))
+    tab.click("Save")
+
+    tab.click("Add a printing")
+    tab.type("Name", "Third")
+    expect tab.count(css("dialog input:checked")) == 4
+    for song in ["Koit Lüdig", "Tuljak Härma"] { tab.click(song) }
+    tab.click("Save")
+    expect held(festival)[..2]
+      == ["Book: Koit, Koit, Põhjamaa, Tuljak", "Leaflet: Koit, Põhjamaa, Tuljak"]
+    tab.click("Holds 2 of 4 songs")
+    expect tab.is_visible("Koit (Saar) · Põhjamaa")
+  })
+}

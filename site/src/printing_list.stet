@@ -4,10 +4,14 @@ import editing { Draft }
 import icons { Icon }
 import widgets/dialog
 import ../../src/checking
+import ../../src/contents
 import ../../src/printings { Printing, PrintingDetails }
+import ../../src/songs { Song }
+import ./held_boxes { changed_ids, HeldBoxes, song_boxes }
 import ./layout { Field, SaveOrCancel }
+import ./song_names
 
-pub view PrintingList(printings: [Printing], may_edit: Bool) {
+pub view PrintingList(printings: [Printing], songs: [Song], may_edit: Bool) {
   var is_adding = false
 
   <section class="stack">
@@ -24,21 +28,27 @@ pub view PrintingList(printings: [Printing], may_edit: Bool) {
       <p class="empty">"The committee hasn't listed any printings yet."</p>
     }
     <ul class="list printings">
-      for printing in printings { <PrintingRow printing={printing} may_edit={may_edit}/> }
+      for printing in printings { <PrintingRow printing={printing} songs={songs} may_edit={may_edit}/> }
     </ul>
-    if @is_adding { <NewPrinting on.close={@is_adding = false}/> }
+    if @is_adding { <NewPrinting songs={songs} on.close={@is_adding = false}/> }
   </section>
 }
 
-view PrintingRow(printing: Printing, may_edit: Bool) {
+view PrintingRow(printing: Printing, songs: [Song], may_edit: Bool) {
   live name = printing.details.name
   live decision = calls.deciding_on(printing)
   var is_editing = false
+  var is_choosing_songs = false
 
   <li>
     <div><strong>{@name}</strong><small>{printing.details.description}</small></div>
     if may_edit {
       <CheckLink id={printing.id}/>
+      if not songs.is_empty() {
+        <button class="ghost small" aria-label="Choose the songs in {@name}" on.click={@is_choosing_songs = true}>
+          "Songs"
+        </button>
+      }
       <button class="ghost icon" aria-label="Edit {@name}" on.click={@is_editing = true}>
         <Icon name={icons.square_pen}/>
       </button>
@@ -54,10 +64,45 @@ view PrintingRow(printing: Printing, may_edit: Bool) {
         <Icon name={icons.trash_2}/>
       </button>
     }
+    <Contents printing={printing} songs={songs}/>
+    if @is_choosing_songs {
+      <ContentsEditor printing={printing} songs={songs} on.close={@is_choosing_songs = false}/>
+    }
     if @is_editing {
       <PrintingEditor printing={printing} on.close={@is_editing = false}/>
     }
   </li>
+}
+
+view Contents(printing: Printing, songs: [Song]) {
+  live held = songs.filter(song => not printing.lacks.has(song.id))
+
+  if songs.is_empty() { return }
+
+  <details class="contents">
+    <summary>"Holds {@held.size} of {songs.size.with_noun("song", "songs")}"</summary>
+    <p>{song_names.joined(@held, songs)}</p>
+  </details>
+}
+
+view ContentsEditor(printing: Printing, songs: [Song], on.close) {
+  live heading = "The songs in {printing.details.name}"
+  live boxes = song_boxes(songs, lacks: printing.lacks)
+  var changes = Map<Text, Bool>()
+
+  fn save() {
+    ids = changed_ids(@boxes, @changes)
+    await Server.contents.change(printing.id, Map.of(ids, id => (copy id, @changes[id])))
+    on.close()
+  }
+
+  <dialog.Dialog aria-label={@heading} on.close={on.close()}>
+    <h2>{@heading}</h2>
+    <form on.submit={await save()}>
+      <HeldBoxes legend="Which songs does it hold?" boxes={@boxes} changes={edit @changes}/>
+      <SaveOrCancel on.cancel={on.close()}/>
+    </form>
+  </dialog.Dialog>
 }
 
 view CheckLink(id: Text) {
@@ -68,8 +113,14 @@ view CheckLink(id: Text) {
   }
 }
 
-view NewPrinting(on.close) {
+view NewPrinting(songs: [Song], on.close) {
+  live boxes = song_boxes(songs)
   var draft = Draft<PrintingDetails>.blank()
+  var unticked = Map<Text, Bool>()
+
+  fn add(details: PrintingDetails) {
+    _ = await Server.printings.add(details, changed_ids(@boxes, @unticked))
+  }
 
   <dialog.Dialog aria-label="New printing" on.close={on.close()}>
     <h2>"New printing"</h2>
@@ -77,11 +128,12 @@ view NewPrinting(on.close) {
       edits={edit @draft}
       key={1}
       on.submit={
-        _ = await Server.printings.add(form)
+        await add(form)
         on.close()
       }
     >
       <PrintingFields printing={edit @draft}/>
+      <HeldBoxes legend="Which songs does it hold?" boxes={@boxes} changes={edit @unticked}/>
       <SaveOrCancel on.cancel={on.close()}/>
     </form>
   </dialog.Dialog>

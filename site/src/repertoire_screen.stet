@@ -19,7 +19,7 @@ view RepertoireScreen() at "/repertoire" in Shell {
     </hgroup>
   </header>
   <div class="columns">
-    <SongList songs={@songs} may_edit={@may_edit}/>
-    <PrintingList printings={@printings} may_edit={@may_edit}/>
+    <SongList songs={@songs} printings={@printings} may_edit={@may_edit}/>
+    <PrintingList printings={@printings} songs={@songs} may_edit={@may_edit}/>
   </div>
 }

@@ -3,10 +3,12 @@ import calls
 import editing { Draft }
 import icons { Icon }
 import widgets/dialog
+import ../../src/printings { Printing }
 import ../../src/songs { Song, SongDetails }
+import ./held_boxes { changed_ids, HeldBoxes, printing_boxes }
 import ./layout { Field, SaveOrCancel }
 
-pub view SongList(songs: [Song], may_edit: Bool) {
+pub view SongList(songs: [Song], printings: [Printing], may_edit: Bool) {
   var is_adding = false
 
   <section class="stack">
@@ -25,7 +27,7 @@ pub view SongList(songs: [Song], may_edit: Bool) {
     <ul class="list songs">
       for song in songs { <SongRow song={song} may_edit={may_edit}/> }
     </ul>
-    if @is_adding { <NewSong on.close={@is_adding = false}/> }
+    if @is_adding { <NewSong printings={printings} on.close={@is_adding = false}/> }
   </section>
 }
 
@@ -56,8 +58,14 @@ view SongRow(song: Song, may_edit: Bool) {
   </li>
 }
 
-view NewSong(on.close) {
+view NewSong(printings: [Printing], on.close) {
+  live boxes = printing_boxes(printings)
   var draft = Draft<SongDetails>.blank()
+  var unticked = Map<Text, Bool>()
+
+  fn add(details: SongDetails) {
+    _ = await Server.songs.add(details, changed_ids(@boxes, @unticked))
+  }
 
   <dialog.Dialog aria-label="New song" on.close={on.close()}>
     <h2>"New song"</h2>
@@ -65,11 +73,12 @@ view NewSong(on.close) {
       edits={edit @draft}
       key={1}
       on.submit={
-        _ = await Server.songs.add(form)
+        await add(form)
         on.close()
       }
     >
       <SongFields song={edit @draft}/>
+      <HeldBoxes legend="Which printings hold it?" boxes={@boxes} changes={edit @unticked}/>
       <SaveOrCancel on.cancel={on.close()}/>
     </form>
   </dialog.Dialog>

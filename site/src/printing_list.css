@@ -1,0 +1,4 @@
+.printings > li { flex-wrap: wrap; row-gap: 0 }
+.contents { flex-basis: 100%; padding: 0; border: 0; font-size: .875rem; color: var(--muted-foreground) }
+.contents summary { padding-block: .25rem; font-weight: 400 }
+.contents p { margin: 0; overflow-wrap: anywhere }
