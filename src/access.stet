@@ -4,15 +4,15 @@ import calls
 import server/backend { User }
 import server/private_rows { Private }
 import ./roles { Role }
-import ./state { Answer, Books, Choir, Report, State, Tick }
+import ./state { Answer, Books, Choice, Choir, Report, State, Tick }
 
 pub fn is_on_committee(user: User) -> Bool { user.role >= Role.committee.rank() }
 
 // ## Choirs
 
 pub type ChoirAction =
-  | read     // See its list and its conductors.
-  | conduct  // Tick for it, rename it or choose its printing.
+  | read     // See its list, its programme and its conductors.
+  | conduct  // Tick for it, rename it, or choose its printing and its programme.
   | manage   // Decide who its conductors are, or remove it.
 
 // The first row that matches wins.
@@ -73,6 +73,14 @@ pub fn choir_row<T>(db: State, user: User, stored: Private<T>) -> read T? {
 
   if not may(db, user, stored.owner, :read) { return none }
   stored.read(private_rows.read_as(stored.owner))
+}
+
+// It's none if the song follows the main printing.
+pub fn choice(db: State, user: User, choir_id: Str, song_id: Str) -> Choice? {
+  claim if succeeds { result == db.chosen(choir_id, song_id) }
+
+  stored = try db.choices.get((choir_id, song_id))
+  copy choir_row(db, user, stored) else fail calls.forbidden(not_your_list)
 }
 
 pub data SavedTick { id: Text, tick: Tick }

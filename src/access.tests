@@ -5,7 +5,7 @@ import server/two_worlds
 import ../share/places { Place }
 import ./account { joined, signed_in }
 import ./corrections
-import ./helpers { add_choir, open_festival, open_rehearsal, place_in }
+import ./helpers { add_choir, one_change, open_festival, open_rehearsal, place_in }
 import ./main { play }
 import ./people { invited }
 import ./reports { Mistake }
@@ -17,6 +17,7 @@ import ./state { Books }
 import ./conductors
 import ./answers
 import ./checking
+import ./programmes
 
 with scenarios
 
@@ -68,6 +69,21 @@ test "another conductor can't tell what a choir has ticked" {
       owner: elva.ann,
       outsiders: [bo, anonymous()],
       () => elva.ann.post_call(ticking),
+    )
+  })
+}
+
+test "another conductor can't tell what a choir has chosen to sing" {
+  set_time_limit(5m)
+  two_worlds.run(play, worlds => {
+    (elva, (bo, _)) = (open_rehearsal(), invited("bo"))
+    _ = add_choir(bo, "Pärnu", elva.festival.first)
+    changes = one_change(elva.festival.koit, :follow_main, :named(elva.festival.second))
+    choosing = Server.programmes.choose(elva.id, changes)
+    _ = worlds.secretly(
+      owner: elva.ann,
+      outsiders: [bo, anonymous()],
+      () => elva.ann.post_call(choosing),
     )
   })
 }

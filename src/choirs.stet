@@ -1,4 +1,4 @@
-// The choirs, and the printing that each of them owns.
+// The choirs, and the main printing of each.
 import calls { Edit, Seen }
 import unicode
 import extra/text_order
@@ -71,6 +71,7 @@ export mutation remove(user: User, edit db: State, seen: Seen<Choir>) {
   db.choirs.remove(id)
   _ = db.conductors.remove_range(:under(id))
   _ = db.join_requests.remove_range(:under(id))
+  _ = db.choices.remove_range(:under(id))
   _ = db.ticks.remove_range(:under(id))
 }
 

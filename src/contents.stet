@@ -34,6 +34,7 @@ export mutation change(_: Staff, edit db: State, printing_id: Text, holds: Map<T
 fn reason_to_stay(db: State, printing_id: Str, song_id: Str) -> Str? {
   if not db.holds(printing_id, song_id) { return none }
   if db.is_ticked_in(printing_id, song_id) { return "a choir has a tick there" }
+  if db.is_named_for(printing_id, song_id) { return "a choir has named that printing for it" }
   if db.has_report_waiting(printing_id, song_id) { return "a report about it there is waiting" }
   none
 }

@@ -7,10 +7,12 @@ import ../share/readings { Reading }
 import ./account { joined, signed_in }
 import ./choirs { ChoirDetails }
 import ./printings { PrintingDetails }
+import ./programmes { Change, Choice }
 import ./reports { Mistake }
 import ./rulings { NewCorrection, PrintedAs, Version, Wording }
 import ./songs { SongDetails }
 import ./ticks { Instruction, TickId }
+import ./conductors
 import ./contents
 import ./corrections
 import ./sheets
@@ -188,6 +190,26 @@ pub fn Rehearsal.line_in(self, song_id: Str) -> Seen<Instruction> {
 
 pub fn Rehearsal.tick_in(self, song_id: Str) -> TickId? {
   @ann.send(Server.ticks.tick(@line_in(song_id)))
+}
+
+// Changes one song of the programme, from a screen that's up to date.
+pub fn Rehearsal.choose(self, song_id: Str, chosen: Choice) {
+  entries = @ann.send(Server.programmes.of_choir(@id)).entries
+  seen = entries.first_where(entry => entry.song.id == song_id)?.choice else :follow_main
+  @ann.send(Server.programmes.choose(@id, one_change(song_id, seen, chosen)))
+}
+
+pub fn one_change(song_id: Str, seen: Choice, chosen: Choice) -> Map<Text, Change> {
+  Map.of([song_id], id => (Text(id), Change { seen, chosen }))
+}
+
+// Lets Bo in, and gives the same choir with Bo in Ann's place.
+pub fn Rehearsal.second_conductor(self) -> Rehearsal {
+  bo = joined("bo")
+  bo.send(Server.conductors.ask(@id))
+  applicant = copy @ann.send(Server.conductors.team(@id)).applicants[0]
+  @ann.send(Server.conductors.let_in(@id, applicant.id))
+  Rehearsal { ..self, ann: bo }
 }
 
 // What a column of the screen's table holds. The first is 1.

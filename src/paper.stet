@@ -3,6 +3,21 @@
 import ./pencil { current_reading, reads, Verdict }
 import ./state { Books, State }
 
+// The books that a choir sings a song from. It's none if the choir doesn't sing that song.
+pub spec fn books_of(db: State, choir_id: Str, song_id: Str) -> Books? {
+  main = try db.choirs.row(choir_id)?.printing_id
+  if db.songs.row(song_id) is none { return none }
+  if db.chosen(choir_id, song_id) is some(choice) {
+    return Books { choir_id, printing_id: try choice.printing_id }
+  }
+
+  if db.omissions.row((main, song_id)) is none {
+    Books { choir_id, printing_id: main }
+  } else {
+    none
+  }
+}
+
 // What the committee says now about the books' printing.
 pub spec fn verdict(db: State, books: Books, correction_id: Str) -> Verdict? {
   db.last_revision(correction_id)?.1.ruling.verdict(books.printing_id)

@@ -11,6 +11,7 @@ import ./contents
 import ./corrections
 import ./people
 import ./printings
+import ./programmes
 import ./progress
 import ./reports
 import ./reset
@@ -38,6 +39,7 @@ pub fn add(edit router: backend.Router) {
   corrections.add_routes(edit router)
   people.add_routes(edit router)
   printings.add_routes(edit router)
+  programmes.add_routes(edit router)
   progress.add_routes(edit router)
   reports.add_routes(edit router)
   reset.add_routes(edit router)

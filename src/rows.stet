@@ -68,6 +68,7 @@ pub fn Ruling.verdict(self, printing_id: Str) -> Verdict {
 
 pub data Revision { ruling: Ruling, author_id: Text, at: Moment }
 
+// `printing_id` is its main printing.
 pub data Choir { name: Name, printing_id: Text }
 pub data ChoirIndexes { name: store.Index<Text>, printing: store.Index<Text> }
 
@@ -75,6 +76,27 @@ pub ChoirIndexes is store.Indexes<Text, Choir> {
   fn add_keys(edit self, _id: Text, choir: Choir) {
     @name.add_unique(unicode.name_key(choir.name))
     @printing.add(choir.printing_id)
+  }
+}
+
+// The ids of a choir and of a song. A song that has no row follows the main printing.
+pub type ChoiceKey = (Text, Text)
+
+// The printing that the choir has named for the song, or none if it doesn't sing it.
+pub data Choice { printing_id: Text? }
+
+pub data ChoiceIndexes {
+  song: store.Index<Text>,
+  printing: store.Index<Text>,
+  named: store.Index<(Text, Text)>,  // by printing and song
+}
+
+pub ChoiceIndexes is store.Indexes<ChoiceKey, Private<Choice>> {
+  fn add_keys(edit self, key: ChoiceKey, stored: Private<Choice>) {
+    @song.add(key.1)
+    printing_id = stored.read_for_index(@printing).printing_id else return
+    @printing.add(printing_id)
+    @named.add((copy printing_id, copy key.1))
   }
 }
 

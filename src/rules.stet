@@ -118,6 +118,7 @@ fn are_needed_songs_held(before: State, after: State) -> Bool {
   after.omissions.all_changes(before.omissions, ((printing_id, song_id), _, row) => {
     row is none
       or not (after.is_ticked_in(printing_id, song_id)
+        or after.is_named_for(printing_id, song_id)
         or after.has_report_waiting(printing_id, song_id))
   })
 }
@@ -193,6 +194,43 @@ fn is_whole_or_gone(db: State, choir_id: Str) -> Bool {
   conductors == 0
     and db.join_requests.count_under(choir_id) == 0
     and db.ticks.count_under(choir_id) == 0
+    and db.choices.count_under(choir_id) == 0
+}
+
+// ## Programmes
+
+// The one exception is that a choice is removed along with its choir or its song.
+fn Caller.chooses_only_for_own_choirs(self, before: State, after: State) -> Bool {
+  after.choices.all_changes(before.choices, ((choir_id, song_id), _, row) => {
+    before.conducts(@id, choir_id)
+      or (row is none and not (after.choirs.has(choir_id) and after.songs.has(song_id)))
+  })
+}
+
+fn are_new_choices_whole(before: State, after: State) -> Bool {
+  after.choices.all_changes(before.choices, ((choir_id, song_id), _, row) => {
+    stored = row else return true
+    choice = stored.read(private_rows.read_as(choir_id)) else return false
+    if not (after.choirs.has(choir_id) and after.songs.has(song_id)) { return false }
+    printing_id = choice.printing_id else return true
+    after.printings.has(printing_id) and after.holds(printing_id, song_id)
+  })
+}
+
+fn are_no_choices_left(before: State, after: State) -> Bool {
+  after.songs.all_changes(before.songs, (id, _, row) => {
+    row is not none or after.choices.count_by(it => it.song, id) == 0
+  })
+}
+
+// A choir's row has its main printing. A choir that's removed takes its ticks with it.
+fn are_ticks_left_alone(before: State, after: State) -> Bool {
+  are_books_the_same = after.choices.all_changes(before.choices, (_, _, _) => false)
+    and after.choirs.all_changes(before.choirs, (_, _, _) => false)
+    and after.omissions.all_changes(before.omissions, (_, _, _) => false)
+
+  are_books_the_same
+    or after.ticks.all_changes(before.ticks, (key, _, _) => not after.choirs.has(key.0))
 }
 
 // ## Ticks
@@ -303,7 +341,7 @@ fn do_answers_have_reports(before: State, after: State) -> Bool {
 // ## Limits
 // Anyone may join, so these keep one account from filling the server or the committee's screens.
 // Someone who is already past a limit is only kept from adding more. The messages in state.stet
-// give these numbers too.
+// give these numbers too. A programme needs no limit, since it has one row for a song at most.
 
 const most_choirs = 50
 const most_waiting_reports = 500

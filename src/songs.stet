@@ -70,6 +70,7 @@ export mutation remove(_: Staff, edit db: State, seen: Seen<Song>) {
   }
 
   db.songs.remove(id)
+  _ = db.choices.remove_range_by(it => it.song, :exactly(id))
   _ = db.omissions.remove_range_by(it => it.song, :exactly(id))
 }
 

@@ -27,7 +27,9 @@ pub type State {
   pub conductors: store.Table<MemberKey, Conductor, store.InMemory, ConductorIndexes> =
     store.Table(),
 
-  // These two are owned by their choir.
+  // These three are owned by their choir.
+  pub choices: store.Table<ChoiceKey, Private<Choice>, store.InMemory, ChoiceIndexes> =
+    store.Table(),
   pub join_requests: store.Table<MemberKey, Private<JoinRequest>, store.InMemory, JoinIndexes> =
     store.Table(),
   pub ticks: store.Table<TickKey, Private<Tick>, store.InMemory, TickIndexes> = store.Table(),
@@ -116,6 +118,25 @@ pub State is saved_state.Stored {
       caller.changes_only_own_choirs(before, after),
     )
     proved require kept_choirs
+
+    kept_programmes = tx.keeps_rule(
+      "only its conductors make a programme's choices",
+      caller.chooses_only_for_own_choirs(before, after),
+    )
+    proved require kept_programmes
+
+    // This isn't an invariant, since those may not look inside a choice.
+    kept_choices = tx.keeps_rule(
+      "a choice has a choir and a song, and names only a printing that holds it",
+      are_new_choices_whole(before, after),
+    )
+    proved require kept_choices
+
+    kept_marks = tx.keeps_rule(
+      "changing a programme, or what a printing holds, changes no tick",
+      are_ticks_left_alone(before, after),
+    )
+    proved require kept_marks
 
     kept_requests = tx.keeps_rule(
       "nobody asks to join in another's name",
@@ -227,6 +248,7 @@ pub State is saved_state.Stored {
 
     checks.guard_rule("a choir has a printing and a conductor", are_choirs_whole(before, after))
     checks.guard_rule("an omission has a printing and a song", are_omissions_whole(before, after))
+    checks.guard_rule("a song's choices go with it", are_no_choices_left(before, after))
   }
 }
 
@@ -257,7 +279,12 @@ pub fn State.needs_printing(self, id: Str) -> Bool {
     if opened(@reports.row(key))?.printing_id == id { result }
   }
 
+  claim every key: ChoiceKey {
+    if opened(@choices.row(key))?.printing_id == id { result }
+  }
+
   @choirs.count_by(it => it.printing, id) > 0
+    or @choices.count_by(it => it.printing, id) > 0
     or @ticks.count_by(it => it.printing, id) > 0
     or @reports.count_by(it => it.printing, id) > 0
 }
@@ -279,6 +306,14 @@ pub fn State.is_ticked_in(self, printing_id: Str, song_id: Str) -> Bool {
 
   ids = @corrections.all_with_key(it => it.song, song_id).keys()
   ids.any(id => @ticks.count_by(it => it.place, (printing_id, id)) > 0)
+}
+
+pub fn State.is_named_for(self, printing_id: Str, song_id: Str) -> Bool {
+  claim result == any key: ChoiceKey {
+    key.1 == song_id and opened(@choices.row(key))?.printing_id == printing_id
+  }
+
+  @choices.count_by(it => it.named, (printing_id, song_id)) > 0
 }
 
 pub fn State.has_report_waiting(self, printing_id: Str, song_id: Str) -> Bool {
@@ -405,4 +440,9 @@ pub fn State.last_tick(self, books: Books, correction_id: Str) -> (Text, Private
 pub spec fn State.ticked(self, books: Books, correction_id: Str) -> Tick? {
   (_, stored) = try @last_tick(books, correction_id)
   copy stored.read(private_rows.read_as(stored.owner))
+}
+
+// What a choir has chosen for a song. It's none if that follows the main printing.
+pub spec fn State.chosen(self, choir_id: Str, song_id: Str) -> Choice? {
+  opened(@choices.row((choir_id, song_id)))
 }

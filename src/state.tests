@@ -397,6 +397,59 @@ test "an omission goes with its printing and its song" {
   expect not is_allowed_in(before, "kai", db => db.printings.remove("second"))
 }
 
+fn choose(edit db: State, song_id: Str, printing_id: Text?, owner: Str = "elva") {
+  db.choices.put(("elva", song_id), Private(owner, Choice { printing_id }))
+}
+
+test "only its conductors make a programme's choices, though one goes with its song or its choir" {
+  user = each("ann", "bo", "kai")
+  expect is_allowed(user, db => choose(edit db, "koit", none)) == (user == "ann")
+
+  var before = sample_state()
+  choose(edit before, "unused", "second")
+  expect is_allowed_in(before, user, db => choose(edit db, "unused", none)) == (user == "ann")
+  expect is_allowed_in(before, user, db => db.choices.remove(("elva", "unused"))) == (user == "ann")
+  (removes_song, removes_choice) = (each(true, false), each(true, false))
+  expect removes_choice == is_allowed_in(before, "kai", db => {
+    if removes_song { db.songs.remove("unused") } else { remove_elva(edit db) }
+    if removes_choice { db.choices.remove(("elva", "unused")) }
+  })
+}
+
+test "a named printing holds its song, and stays" {
+  var before = sample_state()
+  take_out(edit before, "second", "koit")
+  expect not is_allowed_in(before, "ann", db => choose(edit db, "koit", each("second", "missing")))
+  expect not is_allowed_in(before, "ann", db => choose(edit db, "missing", none))
+  expect not is_allowed_in(
+    before,
+    "ann",
+    db => choose(edit db, "koit", none, owner: "another choir"),
+  )
+  expect is_allowed_in(before, "ann", db => choose(edit db, "unused", "second"))
+
+  var named = sample_state()
+  choose(edit named, "unused", "second")
+  expect not is_allowed_in(named, "kai", db => take_out(edit db, "second", "unused"))
+  expect not is_allowed_in(named, "kai", db => db.printings.remove("second"))
+  expect is_allowed_in(named, "kai", db => take_out(edit db, "second", "koit"))
+}
+
+test "changing a programme, or what a printing holds, changes no tick" {
+  var before = sample_state()
+  before.conductors.put(("elva", "kai"), conductor)
+  (edit_number, undoes) = (each(0..3), each(true, false))
+  expect undoes != is_allowed_in(before, "kai", db => {
+    match edit_number {
+      0 => choose(edit db, "koit", none)
+      1 => db.choirs.put("elva", Choir { name: "Elva", printing_id: "second" })
+      else => take_out(edit db, "second", "koit")
+    }
+
+    if undoes { db.ticks.remove(("elva", "first", "sharp", "1")) }
+  })
+}
+
 test "only the committee answers a report, once, and for its sender" {
   user = each("ann", "kai")
   expect is_allowed(user, db => put_answer(edit db, "waiting", "ann", "No")) == (user == "kai")

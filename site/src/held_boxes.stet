@@ -25,7 +25,11 @@ pub fn changed_ids(boxes: [HeldBox], changes: Map<Text, Bool>) -> List<Text> {
 // `changes` has the boxes that have been ticked or unticked. The rest follow what's saved.
 pub view HeldBoxes(legend: Str, boxes: [HeldBox], edit changes: Map<Text, Bool>) {
   fn set(box: HeldBox, is_held: Bool) {
-    if is_held == box.is_held { _ = @changes.swap_remove(box.id) } else { @changes[box.id] = is_held }
+    if is_held == box.is_held {
+      _ = @changes.swap_remove(box.id)
+    } else {
+      @changes[box.id] = is_held
+    }
   }
 
   if boxes.is_empty() { return }
@@ -33,12 +37,20 @@ pub view HeldBoxes(legend: Str, boxes: [HeldBox], edit changes: Map<Text, Bool>)
   <fieldset class="held">
     <legend>{legend}</legend>
     <div class="row">
-      <button type="button" class="small" on.click={for box in boxes { set(box, true) }}>"All"</button>
-      <button type="button" class="small" on.click={for box in boxes { set(box, false) }}>"None"</button>
+      <button type="button" class="small" on.click={for box in boxes { set(box, true) }}>
+        "All"
+      </button>
+      <button type="button" class="small" on.click={for box in boxes { set(box, false) }}>
+        "None"
+      </button>
     </div>
     for box in boxes {
       <label>
-        <input type="checkbox" checked={@changes.get(box.id) else box.is_held} on.change={set(box, checked)}/>
+        <input
+          type="checkbox"
+          checked={@changes.get(box.id) else box.is_held}
+          on.change={set(box, checked)}
+        />
         <span>"{box.name} " <small class="muted">{box.detail}</small></span>
       </label>
     }

@@ -28,9 +28,13 @@ pub view PrintingList(printings: [Printing], songs: [Song], may_edit: Bool) {
       <p class="empty">"The committee hasn't listed any printings yet."</p>
     }
     <ul class="list printings">
-      for printing in printings { <PrintingRow printing={printing} songs={songs} may_edit={may_edit}/> }
+      for printing in printings {
+        <PrintingRow printing={printing} songs={songs} may_edit={may_edit}/>
+      }
     </ul>
-    if @is_adding { <NewPrinting songs={songs} on.close={@is_adding = false}/> }
+    if @is_adding {
+      <NewPrinting songs={songs} on.close={@is_adding = false}/>
+    }
   </section>
 }
 
@@ -45,7 +49,11 @@ view PrintingRow(printing: Printing, songs: [Song], may_edit: Bool) {
     if may_edit {
       <CheckLink id={printing.id}/>
       if not songs.is_empty() {
-        <button class="ghost small" aria-label="Choose the songs in {@name}" on.click={@is_choosing_songs = true}>
+        <button
+          class="ghost small"
+          aria-label="Choose the songs in {@name}"
+          on.click={@is_choosing_songs = true}
+        >
           "Songs"
         </button>
       }

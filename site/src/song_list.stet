@@ -27,7 +27,9 @@ pub view SongList(songs: [Song], printings: [Printing], may_edit: Bool) {
     <ul class="list songs">
       for song in songs { <SongRow song={song} may_edit={may_edit}/> }
     </ul>
-    if @is_adding { <NewSong printings={printings} on.close={@is_adding = false}/> }
+    if @is_adding {
+      <NewSong printings={printings} on.close={@is_adding = false}/>
+    }
   </section>
 }
 

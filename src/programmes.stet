@@ -1,0 +1,107 @@
+// Which songs a choir sings, and from which of its books.
+import calls { CallError }
+import server/backend { User }
+import server/private_rows { Private }
+import ./access
+import ./contents
+import ./paper
+import ./printings
+import ./roles { Role }
+import ./songs { Song }
+import ./state { Books, State }
+
+// `named` has a printing's id.
+pub type Choice = follow_main | named(Text) | not_sung
+
+fn shown(saved: state.Choice?) -> Choice {
+  choice = saved else return :follow_main
+  if choice.printing_id is some(id) { :named(id) } else { :not_sung }
+}
+
+// `main` is the choir's copies of its main printing. The result is none if it doesn't sing the
+// song.
+pub fn books_for(db: State, user: User, main: Books, song_id: Str) -> Books? {
+  proved require db.choirs.row(main.choir_id)?.printing_id == main.printing_id
+  proved require db.songs.row(song_id) is not none
+  claim if succeeds { result == paper.books_of(db, main.choir_id, song_id) }
+
+  match shown(access.choice(db, user, main.choir_id, song_id)) {
+    :follow_main => if db.holds(main.printing_id, song_id) { copy main } else { none }
+    :named(printing_id) => Books { ..main, printing_id }
+    :not_sung => none
+  }
+}
+
+// `sung_from` is a printing's id, or none if the choir doesn't sing the song.
+pub data Entry { song: Song, choice: Choice, sung_from: Text? }
+
+pub data Programme { choir: Text, main_printing_id: Text, may_choose: Bool, entries: List<Entry> }
+
+export query of_choir(user: User, db: State, choir_id: Text) -> Programme {
+  claim if succeeds {
+    db.conducts(user.id, choir_id) or user.role >= Role.committee.rank()
+  }
+
+  choir = access.choir(db, user, choir_id, :read)
+  main = Books { choir_id, printing_id: choir.printing_id }
+  entries = songs.by_title(db).map(song => Entry {
+    choice: shown(access.choice(db, user, choir_id, song.id)),
+    sung_from: books_for(db, user, main, song.id)?.printing_id,
+    song,
+  })
+
+  Programme {
+    choir: choir.name,
+    main_printing_id: choir.printing_id,
+    may_choose: access.may(db, user, choir_id, :conduct),
+    entries,
+  }
+}
+
+// `seen` is what the conductor took the song's choice to be.
+pub data Change { seen: Choice, chosen: Choice }
+
+// `changes` is by song, and has just those that she changed. One `calls.Edit` of the whole
+// programme would refuse her for a colleague's change to any other. A refusal's fields are the
+// songs' ids.
+export mutation choose(user: User, edit db: State, choir_id: Text, changes: Map<Text, Change>) {
+  _ = access.choir(db, user, choir_id, :conduct)
+  var refusals = List<CallError>()
+  for song_id, change in changes {
+    saved = shown(access.choice(db, user, choir_id, song_id))
+    if saved == change.chosen { continue }
+    if saved == change.seen {
+      set(edit db, choir_id, song_id, change.chosen)
+    } else {
+      refusals.push(overtaken(db, song_id, saved))
+    }
+  }
+
+  if not refusals.is_empty() { fail calls.invalid_fields(refusals) }
+}
+
+fn overtaken(db: State, song_id: Str, saved: Choice) -> CallError {
+  deed = match saved {
+    :follow_main => "to follow the main printing for"
+    :named(printing_id) => "{printings.name_of(db, printing_id)} for"
+    :not_sung => "not to sing"
+  }
+
+  calls.invalid(
+    "Someone else has just chosen {deed} {songs.label(db, song_id)}, so none of your changes were saved.",
+    field: song_id,
+  )
+}
+
+fn set(edit db: State, choir_id: Str, song_id: Str, choice: Choice) {
+  songs.check_exists(db, song_id)
+  key = (Text(choir_id), Text(song_id))
+  match choice {
+    :follow_main => db.choices.remove(key)
+    :named(printing_id) => {
+      contents.check_holds(db, printing_id, song_id, field: song_id)
+      db.choices.put(key, Private(choir_id, state.Choice { printing_id }))
+    }
+    :not_sung => db.choices.put(key, Private(choir_id, state.Choice { printing_id: none }))
+  }
+}
