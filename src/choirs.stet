@@ -8,7 +8,7 @@ import ./access
 import ./names
 import ./printings
 import ./revisions
-import ./state { Books, Conductor, State }
+import ./state { Conductor, State }
 import ./tallies { Tally }
 
 pub data ChoirDetails { name: Name, printing_id: Text }
@@ -24,12 +24,11 @@ export query mine(user: User, db: State) -> List<OwnChoir> {
   corrections = revisions.all_latest(db)
   var own = access.own_choir_ids(db, user).map(id => {
     saved = access.choir(db, user, id, :read)
-    books = Books { choir_id: id, printing_id: saved.printing_id }
     OwnChoir {
       id,
       name: saved.name,
       printing: printings.name_of(db, saved.printing_id),
-      tally: tallies.of_books(db, user, books, corrections),
+      tally: tallies.of_choir(db, user, id, corrections),
     }
   })
 

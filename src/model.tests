@@ -153,7 +153,7 @@ fn Paper.marks_to_keep(self, choir: Choir, erased: Int) -> List<Reminder> {
 data Expected { correction_id: Text, step: Step, keep: List<Reminder> }
 
 fn Paper.expected(self, choir: Choir) -> (List<Expected>, Tally) {
-  var lines = List<Expected>(), tally = Tally {}
+  var lines = List<Expected>(), tally = Tally { songs: 2 }
   for place in @listing_order() {
     (known, mark) = (@places[place], choir.mark_at(choir.in_hand, place))
     if known.step(choir.in_hand, mark?.pencil) is some(step) {

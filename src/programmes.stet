@@ -32,6 +32,29 @@ pub fn books_for(db: State, user: User, main: Books, song_id: Str) -> Books? {
   }
 }
 
+// By song. It has just those that the choir sings.
+pub fn books_by_song(db: State, user: User, main: Books) -> Map<Text, Books> {
+  proved require db.choirs.row(main.choir_id)?.printing_id == main.printing_id
+  claim if succeeds {
+    every song_id: Text {
+      result.get(song_id) == paper.books_of(db, main.choir_id, song_id)
+    }
+  }
+
+  var found = Map<Text, Books>()
+  song_ids = db.songs.all().keys()
+  for done, song_id in song_ids {
+    invariant every id: Text {
+      found.get(id)
+        == if song_ids[..done].has(id) { paper.books_of(db, main.choir_id, id) } else { none }
+    }
+
+    if books_for(db, user, main, song_id) is some(books) { found[song_id] = books }
+  }
+
+  found
+}
+
 // `sung_from` is a printing's id, or none if the choir doesn't sing the song.
 pub data Entry { song: Song, choice: Choice, sung_from: Text? }
 

@@ -5,7 +5,8 @@ import ./access { SavedTick }
 import ./account
 import ./paper
 import ./pencil { Step, Verdict }
-import ./printings { Printing }
+import ./printings
+import ./programmes
 import ./reminders { Reminder }
 import ./replaced { Replaced }
 import ./revisions { Latest }
@@ -18,6 +19,7 @@ import ./ticks { Instruction, TickId }
 pub data Line {
   instruction: Instruction,
   song: Song,
+  printing: Text,  // the name of the one that the choir sings it from
   place: Place,
   verdict: Verdict,
   step: Step,
@@ -40,18 +42,23 @@ pub data Ticked {
 
 pub data Sheet {
   choir: Text,
-  printing: Printing,
+  main_printing: Text,
+  main_printing_id: Text,
   may_tick: Bool,
+  sung: List<Song> = [],
+  left_out: List<Song> = [],
   lines: List<Line> = [],  // by song, and then by measure
   ticked: List<Ticked> = [],
   replaced: List<Replaced> = [],
   tally: Tally = Tally {},
 }
 
-// Whether the line belongs on these books' list, and says what the latest ruling asks of them.
-spec fn Line.is_true(self, db: State, books: Books) -> Bool {
-  Instruction { correction_id: id, revision, .. } = @instruction
-  @instruction.books == books
+// Whether the choir sings the line's song from the books that it names, the line belongs on their
+// list, and it says what the latest ruling asks of them.
+spec fn Line.is_true(self, db: State, choir_id: Str) -> Bool {
+  Instruction { books, correction_id: id, revision } = @instruction
+  paper.books_of(db, choir_id, @song.id) == books
+    and db.printings.row(books.printing_id)?.name == @printing
     and paper.differs(db, books, id)
     and db.corrections.row(id)?.place == @place
     and @song.id == @place.song_id
@@ -66,9 +73,8 @@ spec fn Line.says_what_to_keep(self, db: State, books: Books) -> Bool {
   if @step.erase is none { @keep.is_empty() } else { reminders.are_true(@keep, db, books, @place) }
 }
 
-spec fn Sheet.is_true(self, db: State, books: Books) -> Bool {
-  @printing.id == books.printing_id
-    and every line in @lines { line.is_true(db, books) }
+spec fn Sheet.is_true(self, db: State, choir_id: Str) -> Bool {
+  every line in @lines { line.is_true(db, choir_id) }
     and @tally.left == @lines.size
     and @tally.erasures == @lines.count(line => line.step.erase is not none)
     and @tally.unchecked >= 0
@@ -86,27 +92,33 @@ export query of_choir(user: User, db: State, choir_id: Text) -> Sheet {
     db.conducts(user.id, choir_id) or user.role >= Role.committee.rank()
   }
 
-  claim if succeeds { db.choirs.row(choir_id)?.printing_id == result.printing.id }
+  // Nothing is listed that the books already have, or that's for other songs or other books.
+  claim if succeeds { result.is_true(db, choir_id) }
 
-  // Nothing is listed that the books already have.
-  claim if succeeds {
-    result.is_true(db, Books { choir_id, printing_id: result.printing.id })
-  }
-
-  // Nothing that they lack is left out, in any song of the repertoire.
+  // Nothing that they lack is left out, in any song that the choir sings.
   claim if succeeds {
     every id: Text {
-      if db.corrections.row(id) is some(correction) and db.songs.has(correction.place.song_id) {
-        result.accounts_for(db, Books { choir_id, printing_id: result.printing.id }, id)
+      if db.corrections.row(id) is some(correction)
+          and paper.books_of(db, choir_id, correction.place.song_id) is some(books) {
+        result.accounts_for(db, books, id)
       }
     }
   }
 
+  // No song goes missing unannounced.
+  claim if succeeds {
+    every id: Text {
+      (db.songs.row(id) is not none and paper.books_of(db, choir_id, id) is none)
+        == any song in result.left_out { song.id == id }
+    }
+  }
+
   choir = access.choir(db, user, choir_id, :read)
-  books = Books { choir_id, printing_id: choir.printing_id }
+  sung_from = programmes.books_by_song(db, user, Books { choir_id, printing_id: choir.printing_id })
   var sheet = Sheet {
     choir: choir.name,
-    printing: printings.find(db, choir.printing_id),
+    main_printing: printings.name_of(db, choir.printing_id),
+    main_printing_id: choir.printing_id,
     may_tick: access.may(db, user, choir_id, :conduct),
   }
 
@@ -114,21 +126,30 @@ export query of_choir(user: User, db: State, choir_id: Text) -> Sheet {
   for done, song in repertoire {
     invariant every earlier in repertoire[..done] {
       every id: Text {
-        if db.corrections.row(id)?.place.song_id == earlier.id { sheet.accounts_for(db, books, id) }
+        if db.corrections.row(id)?.place.song_id == earlier.id
+            and sung_from.get(earlier.id) is some(books) {
+          sheet.accounts_for(db, books, id)
+        }
       }
     }
 
-    sheet.add_song(db, user, books, song)
+    if sung_from.get(song.id) is some(books) { sheet.add_song(db, user, books, song) }
   }
 
+  sheet.sung = repertoire.filter(song => sung_from.has(song.id))
+  sheet.left_out = repertoire.filter(song => not sung_from.has(song.id))
+  sheet.tally.songs = sung_from.size
   sheet
 }
 
 fn Sheet.add_song(edit self, db: State, user: User, books: Books, song: Song) {
-  proved require @is_true(db, books)
-  claim @is_true(db, books)
-  claim every id: Text {
-    if (old self).accounts_for(db, books, id) { @accounts_for(db, books, id) }
+  proved require @is_true(db, books.choir_id)
+    and paper.books_of(db, books.choir_id, song.id) == books
+  claim @is_true(db, books.choir_id)
+  claim every others: Books {
+    every id: Text {
+      if (old self).accounts_for(db, others, id) { @accounts_for(db, others, id) }
+    }
   }
 
   claim if succeeds {
@@ -160,10 +181,14 @@ fn Sheet.add(
   saved: SavedTick?,
 ) {
   proved require correction.is_current(db) and correction.place.song_id == song.id
-  proved require saved?.tick == db.ticked(books, correction.id) and @is_true(db, books)
-  claim @is_true(db, books)
-  claim every id: Text {
-    if (old self).accounts_for(db, books, id) { @accounts_for(db, books, id) }
+  proved require saved?.tick == db.ticked(books, correction.id)
+  proved require @is_true(db, books.choir_id)
+    and paper.books_of(db, books.choir_id, song.id) == books
+  claim @is_true(db, books.choir_id)
+  claim every others: Books {
+    every id: Text {
+      if (old self).accounts_for(db, others, id) { @accounts_for(db, others, id) }
+    }
   }
 
   claim if succeeds { @accounts_for(db, books, correction.id) }
@@ -209,6 +234,7 @@ fn current_line(
   Line {
     instruction: Instruction { books, correction_id: correction.id, revision },
     song,
+    printing: printings.name_of(db, books.printing_id),
     place: correction.place,
     verdict,
     step,

@@ -27,13 +27,14 @@ test "the list has just what's wrong in the choir's printing, by song and measur
     _ = festival.record(place_in(koit, 21), "A4", first: "", second: "B4")
 
     tab = open_sheet(elva)
-    expect tab.texts(css(".song h2")) == ["Koit Mihkel Lüdig", "Tuljak Miina Härma"]
+    expect tab.texts(css(".song h2"))
+      == ["Koit Mihkel Lüdig First printing", "Tuljak Miina Härma First printing"]
     expect tab.texts(css(".measure")) == ["m.9", "m.12", "m.2"]
     expect changes(tab)
       == "Printed kolt Pencil in koit Printed F4 Pencil in F♯4 Printed p Pencil in pp"
     expect tab.texts(css(".where strong")) == ["All voices", "Alto", "Bass"]
     expect tab.is_visible("3 places to mark") and tab.is_visible("0 of 3 done")
-    expect tab.has_text(css(".summary"), "yet to check 1 place in this printing")
+    expect tab.has_text(css(".summary"), "yet to check 1 place in these books")
 
     expect tab.texts(css(".segmented small")) == ["1", "2", "1", "2"]
     tab.click("Basses 2")

@@ -8,11 +8,12 @@ view ProgressScreen() at "/progress" in Shell {
   live columns = [
     data_table.column("name", "Choir"),
     data_table.column("conductors", "Conductors"),
-    data_table.column("printing", "Printing", filter: true),
+    data_table.column("printing", "Main printing", filter: true),
     data_table.column("left", "To mark", numeric: true),
     data_table.column("erasures", "Of those, to erase", numeric: true),
     data_table.column("done", "Done", numeric: true),
     data_table.column("unchecked", "Not checked", numeric: true),
+    data_table.column("songs", "Songs sung", numeric: true),
   ]
   live table = data_table.table(@choirs, row => row.id, @columns)
 
@@ -32,6 +33,7 @@ view ProgressScreen() at "/progress" in Shell {
         match field {
           "name" => <a class="row-link" href="/choirs/{row.id}">{row.name}</a>
           "erasures" if row.erasures > 0 => <span class="badge danger">{row.erasures}</span>
+          "songs" if row.songs == 0 => <span class="badge warning">"None"</span>
           else => "{@table.cell_text(row, field)}"
         }
       }
@@ -44,7 +46,7 @@ view Totals(choirs: [ChoirProgress]) {
     <div><dt>"Choirs"</dt><dd>{choirs.size}</dd></div>
     <div>
       <dt>"Have every correction"</dt>
-      <dd>{choirs.count(choir => choir.left == 0 and choir.unchecked == 0)}</dd>
+      <dd>{choirs.count(choir => choir.songs > 0 and choir.left == 0 and choir.unchecked == 0)}</dd>
     </div>
     <div><dt>"Have places to mark"</dt><dd>{choirs.count(choir => choir.left > 0)}</dd></div>
     <div><dt>"Have marks to erase"</dt><dd>{choirs.count(choir => choir.erasures > 0)}</dd></div>

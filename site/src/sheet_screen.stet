@@ -1,10 +1,11 @@
 // A choir's list: what to erase and pencil in, song by song.
 import icons { Icon }
 import ../../share/places { Section }
-import ../../src/sheets { Line }
+import ../../src/sheets { Line, Sheet }
 import ./layout { Shell }
 import ./line_card { LineCard }
 import ./replaced_list { ReplacedList }
+import ./song_names
 import ./tally_view { TallyView }
 import ./ticked_list { TickedList }
 import ./ticking { ticking_off }
@@ -19,10 +20,10 @@ view SheetScreen(id: Text, edit section: Section? = none) at "/choirs/{id}" in S
   <header>
     <hgroup>
       <h1>{@sheet.choir}</h1>
-      <p>{@sheet.printing.details.name}</p>
+      <p>"Main printing: {@sheet.main_printing}"</p>
     </hgroup>
     <div class="row screen-only">
-      <a class="button ghost" href="/reports/new?printing={@sheet.printing.id}">
+      <a class="button ghost" href="/reports/new?printing={@sheet.main_printing_id}">
         <Icon name={icons.flag}/>
         "Report a mistake"
       </a>
@@ -53,6 +54,7 @@ view SheetScreen(id: Text, edit section: Section? = none) at "/choirs/{id}" in S
   for song_lines in by_song(@lines) key song_lines[0].song.id {
     <SongPart lines={song_lines} may_tick={@sheet.may_tick} ticker={@ticker}/>
   }
+  <LeftOut sheet={@sheet}/>
   <TickedList ticked={@sheet.ticked} may_undo={@sheet.may_tick}/>
   if @sheet.may_tick { <ReplacedList replaced={@sheet.replaced}/> }
 }
@@ -86,14 +88,27 @@ view SectionPicker(lines: [Line], edit chosen: Section?) {
 }
 
 view SongPart(lines: [Line], may_tick: Bool, ticker: ticking_off) {
-  song = lines.first()?.song.details else return
+  first = lines.first() else return
 
   <div class="song">
-    <h2>{song.title} <small>{song.composer}</small></h2>
+    <h2>
+      {first.song.details.title} <small>
+        {first.song.details.composer}
+      </small> <small class="printing">{first.printing}</small>
+    </h2>
     <ol class="lines">
       for line in lines key line.instruction.correction_id {
         <LineCard line={line} may_tick={may_tick} ticker={ticker}/>
       }
     </ol>
   </div>
+}
+
+view LeftOut(sheet: Sheet) {
+  if sheet.left_out.is_empty() { return }
+
+  <p class="left-out">
+    <strong>"Not on the programme, so left out: "</strong>
+    {song_names.joined(sheet.left_out, sheet.sung + sheet.left_out)}
+  </p>
 }

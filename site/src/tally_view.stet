@@ -6,7 +6,9 @@ pub view TallyView(tally: Tally) {
   live total = tally.done + tally.left
 
   <div class="summary">
-    if tally.left > 0 {
+    if tally.songs == 0 {
+      <strong>"This choir sings none of the festival's songs"</strong>
+    } else if tally.left > 0 {
       <strong>"{places(tally.left)} to mark"</strong>
       <span class="muted">"{tally.done} of {@total} done"</span>
       <progress aria-label="Places done" value={tally.done} max={@total}></progress>
@@ -26,7 +28,7 @@ pub view TallyView(tally: Tally) {
     if tally.unchecked > 0 {
       <p class="warning">
         <Icon name={icons.search}/>
-        "The committee has yet to check {places(tally.unchecked)} in this printing, so more may come."
+        "The committee has yet to check {places(tally.unchecked)} in these books, so more may come."
       </p>
     }
   </div>

@@ -1,0 +1,191 @@
+// A choir's list and counts follow its programme.
+import test_tabs { BrowserTab, css }
+import server/scenarios { wait }
+import ./helpers { Rehearsal, ThreeSongs, add_choir, column, open_three_songs }
+import ./main { play }
+import ./programmes { Choice }
+import ./songs { SongDetails }
+import ./tallies { Tally }
+import ./choirs
+import ./progress
+import ./sheets
+import ./ticks
+
+with scenarios, test_tabs
+
+fn open_sheet(elva: Rehearsal) -> BrowserTab { elva.ann.open_tab("/choirs/{elva.id}") }
+
+// As in "Koit in Book: F4, erase F♯4, write G4", where F4 is what's printed.
+fn lines(elva: Rehearsal) -> List<Text> {
+  (listed, steps) = (elva.ann.send(Server.sheets.of_choir(elva.id)).lines, elva.steps())
+  List.filled_by(listed.size, i => {
+    line = listed[i]
+    "{line.song.details.title} in {line.printing}: {line.verdict.printed else "?"}, {steps[i]}"
+  })
+}
+
+// The list, the front page and the overview have to agree on this.
+fn tally(elva: Rehearsal) -> Tally {
+  on_list = elva.ann.send(Server.sheets.of_choir(elva.id)).tally
+  [own] = elva.ann.send(Server.choirs.mine()) else panic("she has one choir")
+  [row] = elva.festival.committee.send(Server.progress.of_choirs()) else panic("there's one choir")
+  expect own.tally == on_list
+  expect Tally {
+    songs: row.songs,
+    left: row.left,
+    erasures: row.erasures,
+    done: row.done,
+    unchecked: row.unchecked,
+  } == on_list
+
+  on_list
+}
+
+const koit_in_book = "Koit in Book: F4, write F♯4"
+const tuljak_in_book = "Tuljak in Book: F4, write F♯4"
+const tuljak_in_leaflet = "Tuljak in Leaflet: E4, write F♯4"
+const pohjamaa_in_leaflet = "Põhjamaa in Leaflet: G4, write F♯4"
+
+test "a song that the main printing lacks is named as left out, until another is named for it" {
+  play(() => {
+    ThreeSongs { elva, festival, book, leaflet, pohjamaa, .. } = open_three_songs()
+    tab = open_sheet(elva)
+    expect lines(elva) == [koit_in_book, tuljak_in_book] and tab.count(css(".left-out")) == 0
+    expect tab.has_text(css(".summary"), "yet to check 1 place")
+
+    festival.take_out(book, [pohjamaa])
+    tab.reload()
+    expect tab.count(css(".summary .warning")) == 0 and tally(elva) == Tally { songs: 2, left: 2 }
+    expect tab.has_text(css(".left-out"), "left out: Põhjamaa")
+
+    elva.choose(pohjamaa, :named(leaflet))
+    expect lines(elva) == [koit_in_book, pohjamaa_in_leaflet, tuljak_in_book]
+    tab.reload()
+    headings: List<Text> = ["Koit Lüdig Book", "Põhjamaa Vinter Leaflet", "Tuljak Härma Book"]
+    expect tab.texts(css(".song h2")) == headings and tab.count(css(".left-out")) == 0
+  })
+}
+
+test "the altos' printout names each song's printing, and the songs that are left out" {
+  play(() => {
+    ThreeSongs { elva, leaflet, tuljak, pohjamaa, .. } = open_three_songs()
+    elva.choose(pohjamaa, :named(leaflet))
+    elva.choose(tuljak, :not_sung)
+    tab = open_sheet(elva)
+    tab.click("Altos 2")
+    tab.set_printing(true)
+    expect tab.is_visible("For the altos only.")
+    expect tab.is_visible(css("h2 .printing", text: "Leaflet")) and tab.is_visible(css(".left-out"))
+    expect tab.texts(css(".song h2")) == ["Koit Lüdig Book", "Põhjamaa Vinter Leaflet"]
+  })
+}
+
+test "a dropped song isn't counted, and its mark comes back with the erasure that has come due" {
+  play(() => {
+    ThreeSongs { elva, festival, tuljak, in_tuljak, .. } = open_three_songs()
+    _ = elva.tick_in(tuljak)
+    elva.choose(tuljak, :not_sung)
+    expect tally(elva) == Tally { songs: 2, left: 1, unchecked: 1 }
+    expect festival.committee.open_tab("/corrections/{in_tuljak}").texts(css(".stats dd"))
+      == ["0", "0"]
+
+    before = elva.ann.send(Server.sheets.of_choir(elva.id))
+    festival.withdraw(in_tuljak)
+    expect elva.ann.send(Server.sheets.of_choir(elva.id)) == before and before.ticked.is_empty()
+
+    elva.choose(tuljak, :follow_main)
+    expect lines(elva) == [koit_in_book, "Tuljak in Book: F4, erase F♯4"]
+  })
+}
+
+test "marks stay with the books when a song or the whole choir changes printing" {
+  play(() => {
+    ThreeSongs { elva, book, leaflet, koit, tuljak, .. } = open_three_songs()
+    for song in [koit, tuljak] { _ = elva.tick_in(song) }
+    elva.choose(tuljak, :named(leaflet))
+    expect lines(elva) == [tuljak_in_leaflet]
+
+    elva.choose_printing(leaflet)
+    expect lines(elva) == [pohjamaa_in_leaflet, tuljak_in_leaflet]
+    elva.choose_printing(book)
+    expect lines(elva) == [tuljak_in_leaflet]
+    expect tally(elva) == Tally { songs: 3, left: 1, done: 1, unchecked: 1 }
+    expect elva.ann.send(Server.sheets.of_choir(elva.id)).ticked.map(it => copy it.song) == ["Koit"]
+
+    elva.choose(tuljak, :follow_main)
+    expect tally(elva) == Tally { songs: 3, done: 2, unchecked: 1 }
+  })
+}
+
+test "older readings are offered only for the books that a song is sung from" {
+  play(() => {
+    ThreeSongs { elva, festival, book, leaflet, koit, .. } = open_three_songs()
+    festival.revise(elva.sharp, "G4", first: "F4", second: "F#4")
+    (choice, printing_ids): (Choice, List<Text>) =
+      each((:follow_main, [book]), (:named(leaflet), []), (:not_sung, []))
+    elva.choose(koit, choice)
+    replaced = elva.ann.send(Server.sheets.of_choir(elva.id)).replaced
+    expect replaced.map(it => copy it.instruction.books.printing_id) == printing_ids
+  })
+}
+
+test "a tick goes to the books that the screen showed, and a line that has moved stops a press" {
+  play(() => {
+    ThreeSongs { elva, leaflet, tuljak, .. } = open_three_songs()
+    (bo, tab, has_caught_up) = (elva.second_conductor(), open_sheet(elva), each(false, true))
+    tick_off = "Tick off Tuljak, m. 12, Alto, pitch"
+    if not has_caught_up {
+      tab.set_network(:late_request(5s))
+      tab.click(tick_off)
+    }
+
+    bo.choose(tuljak, :named(leaflet))
+    tab.set_network(:ok)
+    wait(20s)
+    if has_caught_up {
+      tab.click(tick_off)
+      expect tab.has_text(css("body"), "That line changed while it was on your screen")
+    }
+
+    expect lines(elva) == [koit_in_book, tuljak_in_leaflet]
+    bo.choose(tuljak, :follow_main)
+    expect lines(elva)
+      == if has_caught_up { [koit_in_book, tuljak_in_book] } else { [koit_in_book] }
+  })
+}
+
+test "an old screen's tick for a dropped song counts once it's sung again" {
+  play(() => {
+    ThreeSongs { elva, koit, .. } = open_three_songs()
+    shown = elva.line_in(koit)
+    elva.choose(koit, :not_sung)
+    expect elva.ann.send(Server.ticks.tick(shown)) is not none and tally(elva).done == 0
+    elva.choose(koit, :follow_main)
+    expect lines(elva) == [tuljak_in_book] and tally(elva).done == 1
+  })
+}
+
+test "a choir that sings no song is told so, and doesn't count as having every correction" {
+  play(() => {
+    ThreeSongs { elva, festival, leaflet, koit, tuljak, pohjamaa, .. } = open_three_songs()
+    for song in [koit, tuljak, pohjamaa] { elva.choose(song, :not_sung) }
+    for path in ["/", "/choirs/{elva.id}"] {
+      expect elva.ann.open_tab(path).texts(css(".summary strong"))
+        == ["This choir sings none of the festival's songs"]
+    }
+
+    office = festival.committee.open_tab("/progress")
+    expect office.texts(css(".stats dd")) == ["1", "0", "0", "0"] and column(office, 8) == ["None"]
+
+    // The new song has no corrections, so Elva has all that it needs.
+    _ = festival.committee.send(Server.songs.add(SongDetails { title: "Öö", composer: "Saar" }, [
+      leaflet,
+    ]))
+    tartu = Rehearsal { ..elva, id: add_choir(elva.ann, "Tartu", leaflet) }
+    office.reload()
+    expect office.texts(css(".stats dd")) == ["2", "1", "1", "0"]
+      and column(office, 8) == ["1", "3"]
+    expect open_sheet(elva).has_text(css(".left-out"), "left out: Koit · Põhjamaa · Tuljak")
+    expect open_sheet(tartu).has_text(css(".left-out"), "left out: Öö")
+  })
+}
