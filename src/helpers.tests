@@ -217,6 +217,23 @@ pub fn column(tab: BrowserTab, number: Int) -> List<Text> {
   tab.texts(css("tbody tr > :nth-child({number})"))
 }
 
+// Forty songs in five books, for looking at the screens on a phone.
+pub fn forty_songs() -> Rehearsal {
+  elva = busy_rehearsal()
+  (kai, first) = (elva.festival.committee, elva.festival.first)
+  for name in ["Women's choirs", "Men's choirs", "Joint songs of the XXIX Song Celebration"] {
+    _ = add_printing(kai, name)
+  }
+
+  titles = ["Ta lendab mesipuu poole", "Ärkamise aeg", "Laul Põhjamaast", "Sind surmani"]
+  for number in 0..37 {
+    id = add_song(kai, "{titles[number % 4]} {number}", "Aleksander Kunileid")
+    if number % 3 != 0 { elva.festival.take_out(first, [id]) }
+  }
+
+  elva
+}
+
 // A fuller festival, for looking at the screens with `stet eval`.
 pub fn busy_rehearsal() -> Rehearsal {
   elva = open_rehearsal()

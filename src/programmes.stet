@@ -110,10 +110,7 @@ fn overtaken(db: State, song_id: Str, saved: Choice) -> CallError {
     :not_sung => "not to sing"
   }
 
-  calls.invalid(
-    "Someone else has just chosen {deed} {songs.label(db, song_id)}, so none of your changes were saved.",
-    field: song_id,
-  )
+  calls.invalid("Someone else has just chosen {deed} {songs.label(db, song_id)}.", field: song_id)
 }
 
 fn set(edit db: State, choir_id: Str, song_id: Str, choice: Choice) {

@@ -1,6 +1,7 @@
 import calls { Seen }
 import tasks
-import server/scenarios { anonymous }
+import test_tabs { css }
+import server/scenarios { anonymous, wait }
 import ./account { joined }
 import ./helpers { Rehearsal, ThreeSongs, add_choir, one_change, open_three_songs }
 import ./main { play }
@@ -129,5 +130,124 @@ test "two who make the same choice aren't refused" {
     dropping = Server.programmes.choose(elva.id, one_change(koit, :follow_main, :not_sung))
     for conductor in [elva.second_conductor().ann, copy elva.ann] { conductor.send(dropping) }
     expect choices(elva)[0] is :not_sung
+  })
+}
+
+// ## Through the page
+
+const koit_field = "Koit (Lüdig)"
+const save = "Save the programme"
+
+test "a conductor sets the whole programme in one save, from the printings that hold each song"
+    with test_tabs {
+  play(() => {
+    ThreeSongs { elva, festival, book, leaflet, pohjamaa, .. } = open_three_songs()
+    festival.take_out(book, [pohjamaa])
+    tab = elva.ann.open_tab("/choirs/{elva.id}")
+    tab.click("See the programme")
+    expect tab.texts(css(".unsung option")) == ["Not in main printing", "Leaflet", "Don't sing it"]
+    expect tab.is_visible("2 of 3 songs")
+
+    tab.type("Põhjamaa (Vinter)", "Leaflet")
+    expect tab.is_visible("3 of 3 songs")
+    tab.type(koit_field, "Don't sing it")
+    tab.type("Tuljak (Härma)", "Book")
+    expect tab.is_visible("2 of 3 songs") and choices(elva)[0] is :follow_main
+    tab.click(save)
+    expect choices(elva) == [:not_sung, :named(leaflet), :named(book)]
+    expect tab.texts(css(".song h2")) == ["Põhjamaa Vinter Leaflet", "Tuljak Härma Book"]
+
+    tab.click("Programme")
+    expect tab.texts(css("option:checked")) == ["Don't sing it", "Leaflet", "Book"]
+    tab.type(koit_field, "Main printing")
+    tab.click(save)
+    expect choices(elva) == [:follow_main, :named(leaflet), :named(book)]
+  })
+}
+
+test "two conductors who change different songs both keep their changes, with one press each"
+    with test_tabs {
+  play(() => {
+    elva = open_three_songs().elva
+    path = "/choirs/{elva.id}/programme"
+    (ann, bo) = (elva.ann.open_tab(path), elva.second_conductor().ann.open_tab(path))
+    bo.type("Põhjamaa (Vinter)", "Don't sing it")
+    ann.type(koit_field, "Don't sing it")
+    ann.click(save)
+    wait(each(0s, 3s))
+    bo.click(save)
+    expect choices(elva) == [:not_sung, :not_sung, :follow_main]
+  })
+}
+
+test "the later of two who change one song is told, whenever she chose, and overwrites nothing"
+    with test_tabs {
+  play(() => {
+    ThreeSongs { elva, leaflet, koit, tuljak, .. } = open_three_songs()
+    bo = elva.second_conductor().ann.open_tab("/choirs/{elva.id}/programme")
+    bo.type("Põhjamaa (Vinter)", "Don't sing it")
+    bo.type("Tuljak (Härma)", "Don't sing it")
+    chooses_first = each(true, false)
+    if chooses_first { bo.type(koit_field, "Leaflet") }
+    elva.choose(koit, :not_sung)
+    elva.choose(tuljak, :named(leaflet))
+    wait(each(0s, 3s))
+    if not chooses_first { bo.type(koit_field, "Leaflet") }
+    bo.click(save)
+    expect bo.texts(css(".form-error")) == [
+      "Someone else has just chosen not to sing Koit (Lüdig). "
+        + "Someone else has just chosen Leaflet for Tuljak (Härma). "
+        + "Nothing was saved. Look over the programme, and save it again.",
+    ]
+    expect choices(elva) == [:not_sung, :follow_main, :named(leaflet)]
+    expect bo.texts(css("option:checked")) == ["Don't sing it", "Don't sing it", "Leaflet"]
+
+    // Pressing again saves her other change. Koit only changes if she chooses it again.
+    insists = each(false, true)
+    if insists { bo.type(koit_field, "Leaflet") }
+    bo.click(save)
+    expect choices(elva)
+      == [if insists { :named(leaflet) } else { :not_sung }, :not_sung, :named(leaflet)]
+  })
+}
+
+test "a conductor is told if the printing that she picked has just lost that song" with test_tabs {
+  play(() => {
+    ThreeSongs { elva, festival, leaflet, koit, .. } = open_three_songs()
+    tab = elva.ann.open_tab("/choirs/{elva.id}/programme")
+    tab.type(koit_field, "Leaflet")
+    festival.take_out(leaflet, [koit])
+    wait(3s)
+    expect tab.texts(css("option:checked"))[0] == "A printing that no longer holds it"
+    tab.click(save)
+    expect tab.has_text(css(".form-error"), "Leaflet doesn't hold Koit (Lüdig).")
+      and choices(elva)[0] is :follow_main
+  })
+}
+
+test "a conductor is asked before she leaves choices unsaved, and not once she has taken them back"
+    with test_tabs {
+  play(() => {
+    elva = open_three_songs().elva
+    tab = elva.ann.open_tab("/choirs/{elva.id}/programme")
+    tab.type(koit_field, "Don't sing it")
+    tab.click("Back to the list")  // A test's tab says no.
+    expect tab.is_visible("2 of 3 songs")
+    tab.type(koit_field, "Main printing")
+    tab.click("Back to the list")
+    expect tab.address() == "/choirs/{elva.id}"
+  })
+}
+
+test "the committee is shown a programme with nothing to press, and a stranger is turned away"
+    with test_tabs {
+  play(() => {
+    ThreeSongs { elva, festival, koit, .. } = open_three_songs()
+    elva.choose(koit, :not_sung)
+    office = festival.committee.open_tab("/choirs/{elva.id}/programme")
+    expect office.texts(css("option:checked"))
+      == ["Don't sing it", "Main printing", "Main printing"]
+    expect office.is_disabled(koit_field) and office.count(css("main button")) == 0
+    expect joined("bo").open_tab("/choirs/{elva.id}/programme").count(css(".programme")) == 0
   })
 }

@@ -12,6 +12,7 @@ import ./layout { Layout }
 import ./new_choir_screen
 import ./new_report_screen
 import ./people_screen
+import ./programme_screen
 import ./progress_screen
 import ./record_screen
 import ./repertoire_screen

@@ -44,7 +44,10 @@ pub view ChoirEditor(choir: Choir, printings: [Printing]) {
 view ChoirFields(edit choir: Draft<ChoirDetails>, printings: [Printing]) {
   <Field label="Choir's name" value={edit @choir.name} required/>
   <fieldset>
-    <legend>"Which printing do your singers have?"</legend>
+    <legend>"Which is your main printing?"</legend>
+    <p class="muted">
+      "You'll sing the songs that it holds. On the programme you can drop any, or choose other books for them."
+    </p>
     for printing in printings {
       <label class="choice">
         <input

@@ -1,4 +1,4 @@
-// A choir's name, printing and conductors, and the way to remove it.
+// A choir's name, main printing and conductors, and the way to remove it.
 import calls
 import router
 import widgets/dialog
@@ -23,7 +23,7 @@ view ChoirSettingsScreen(id: Text) at "/choirs/{id}/settings" in Shell {
   <div class="columns">
     if @settings.may_conduct {
       <section class="stack">
-        <h2>"Name and printing"</h2>
+        <h2>"Name and main printing"</h2>
         <ChoirEditor choir={@settings.choir} printings={@printings}/>
       </section>
     }

@@ -27,7 +27,7 @@ view HomeScreen() at "/" in Shell {
   if @is_on_committee {
     <CommitteeDesk/>
   } else if @own.is_empty() and @asked.is_empty() {
-    <p class="empty">"Add your choir and choose its printing, to see what to pencil in."</p>
+    <p class="empty">"Add your choir and choose its main printing, to see what to pencil in."</p>
   }
   <ul class="choirs">
     for choir in @own {

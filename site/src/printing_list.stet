@@ -47,30 +47,32 @@ view PrintingRow(printing: Printing, songs: [Song], may_edit: Bool) {
   <li>
     <div><strong>{@name}</strong><small>{printing.details.description}</small></div>
     if may_edit {
-      <CheckLink id={printing.id}/>
-      if not songs.is_empty() {
-        <button
-          class="ghost small"
-          aria-label="Choose the songs in {@name}"
-          on.click={@is_choosing_songs = true}
-        >
-          "Songs"
-        </button>
-      }
-      <button class="ghost icon" aria-label="Edit {@name}" on.click={@is_editing = true}>
-        <Icon name={icons.square_pen}/>
-      </button>
-      <button
-        class="ghost icon"
-        aria-label="Remove {@name}"
-        on.click={
-          if await dialog.confirm("Remove {@name}?", accept: "Remove", is_destructive: true) {
-            await Server.printings.remove(@decision.seen)
-          }
+      <span class="row end">
+        <CheckLink id={printing.id}/>
+        if not songs.is_empty() {
+          <button
+            class="ghost small"
+            aria-label="Choose the songs in {@name}"
+            on.click={@is_choosing_songs = true}
+          >
+            "Songs"
+          </button>
         }
-      >
-        <Icon name={icons.trash_2}/>
-      </button>
+        <button class="ghost icon" aria-label="Edit {@name}" on.click={@is_editing = true}>
+          <Icon name={icons.square_pen}/>
+        </button>
+        <button
+          class="ghost icon"
+          aria-label="Remove {@name}"
+          on.click={
+            if await dialog.confirm("Remove {@name}?", accept: "Remove", is_destructive: true) {
+              await Server.printings.remove(@decision.seen)
+            }
+          }
+        >
+          <Icon name={icons.trash_2}/>
+        </button>
+      </span>
     }
     <Contents printing={printing} songs={songs}/>
     if @is_choosing_songs {

@@ -108,8 +108,8 @@ view WordingFields(
     <p class="muted">"Leave a printing blank if nobody has looked yet."</p>
     for i, line in @wording.printed {
       if lacks(printings, line.printing_id.text(), song_id) { continue }
-      printing = printings.first_where(it => it.id == line.printing_id.text())
-      name = printing?.details.name else "A printing that no longer holds the song"
+      name = printings.first_where(it => it.id == line.printing_id.text())?.details.name
+        else "A printing that no longer holds the song"
       <div class="reading-field">
         <ReadingField label={name} value={edit @wording.printed[i].says}/>
         <div class="row">

@@ -28,6 +28,9 @@ view SheetScreen(id: Text, edit section: Section? = none) at "/choirs/{id}" in S
         "Report a mistake"
       </a>
       <button class="ghost" on.click={Window.print()}><Icon name={icons.printer}/>"Print"</button>
+      <a class="button ghost" href="/choirs/{id}/programme">
+        <Icon name={icons.list_checks}/>"Programme"
+      </a>
       <a class="button ghost" href="/choirs/{id}/settings">
         <Icon name={icons.settings}/>"Settings"
       </a>
@@ -54,7 +57,7 @@ view SheetScreen(id: Text, edit section: Section? = none) at "/choirs/{id}" in S
   for song_lines in by_song(@lines) key song_lines[0].song.id {
     <SongPart lines={song_lines} may_tick={@sheet.may_tick} ticker={@ticker}/>
   }
-  <LeftOut sheet={@sheet}/>
+  <LeftOut choir_id={id} sheet={@sheet}/>
   <TickedList ticked={@sheet.ticked} may_undo={@sheet.may_tick}/>
   if @sheet.may_tick { <ReplacedList replaced={@sheet.replaced}/> }
 }
@@ -104,11 +107,13 @@ view SongPart(lines: [Line], may_tick: Bool, ticker: ticking_off) {
   </div>
 }
 
-view LeftOut(sheet: Sheet) {
+view LeftOut(choir_id: Text, sheet: Sheet) {
   if sheet.left_out.is_empty() { return }
 
   <p class="left-out">
     <strong>"Not on the programme, so left out: "</strong>
     {song_names.joined(sheet.left_out, sheet.sung + sheet.left_out)}
+    " "
+    <a class="screen-only" href="/choirs/{choir_id}/programme">"See the programme"</a>
   </p>
 }
