@@ -43,7 +43,6 @@ pub data Ticked {
 pub data Sheet {
   choir: Text,
   main_printing: Text,
-  main_printing_id: Text,
   may_tick: Bool,
   sung: List<Song> = [],
   left_out: List<Song> = [],
@@ -118,7 +117,6 @@ export query of_choir(user: User, db: State, choir_id: Text) -> Sheet {
   var sheet = Sheet {
     choir: choir.name,
     main_printing: printings.name_of(db, choir.printing_id),
-    main_printing_id: choir.printing_id,
     may_tick: access.may(db, user, choir_id, :conduct),
   }
 

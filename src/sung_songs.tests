@@ -189,3 +189,30 @@ test "a choir that sings no song is told so, and doesn't count as having every c
     expect open_sheet(tartu).has_text(css(".left-out"), "left out: Öö")
   })
 }
+
+test "a report begun from the list offers the printing that the chosen song is sung from" {
+  play(() => {
+    ThreeSongs { elva, festival, book, leaflet, tuljak, pohjamaa, .. } = open_three_songs()
+    festival.take_out(book, [pohjamaa])
+    elva.choose(pohjamaa, :named(leaflet))
+    elva.choose(tuljak, :not_sung)
+    tab = open_sheet(elva)
+    tab.click("Report a mistake")
+    offered = ["Põhjamaa (Vinter)", "Koit (Lüdig)", "Tuljak (Härma)", "Koit (Lüdig)"].map(song => {
+      tab.type("Song", song)
+      tab.value("Your printing")
+    })
+
+    expect offered == [leaflet, book, "", book]
+
+    // She may have another book in her hand.
+    tab.type("Your printing", "Leaflet")
+    tab.type("Measure", "3")
+    tab.type("Voice", "Alto")
+    tab.type("What's wrong", "Pitch")
+    tab.type("What it says", "A4")
+    if each(false, true) { tab.reload() }
+    tab.click("Send to the committee")
+    expect tab.texts(css("h1")) == ["Koit, m. 3, Alto"] and tab.is_visible("Leaflet says")
+  })
+}

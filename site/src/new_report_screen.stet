@@ -3,39 +3,78 @@ import editing { Draft }
 import router
 import ../../share/readings { preview }
 import ../../src/printings { Printing }
+import ../../src/programmes { Programme }
 import ../../src/reports { Mistake }
 import ../../src/songs { Song }
 import ./layout { ReadingField, SaveOrCancel, Shell }
 import ./notation { ReadingView }
 import ./place_fields { PlaceFields }
 
-// A choir's list links here with its own printing.
 view NewReportScreen(printing: Text = "") at "/reports/new" in Shell {
   live songs = await Server.songs.list()
   live printings = await Server.printings.list()
 
+  <NewReport songs={@songs} printings={@printings} usual_printing={printing}/>
+}
+
+// A choir's list links here.
+view ChoirReportScreen(choir_id: Text) at "/reports/new/{choir_id}" in Shell {
+  live programme = await Server.programmes.of_choir(choir_id)
+  live printings = await Server.printings.list()
+  live songs = @programme.entries.map(entry => copy entry.song)
+
+  <NewReport
+    songs={@songs}
+    printings={@printings}
+    usual_printing={@programme.main_printing_id}
+    programme={@programme}
+  />
+}
+
+view NewReport(
+  songs: [Song],
+  printings: [Printing],
+  usual_printing: Str,
+  programme: Programme? = none,
+) {
   <title>"Report a mistake"</title>
   <h1>"Report a mistake"</h1>
-  if @songs.is_empty() or @printings.is_empty() {
+  if songs.is_empty() or printings.is_empty() {
     <p class="empty">"The committee hasn't listed the songs and printings yet."</p>
   } else {
     <div class="card form-width">
-      <ReportForm songs={@songs} printings={@printings} usual_printing={printing}/>
+      <ReportForm
+        songs={songs}
+        printings={printings}
+        usual_printing={usual_printing}
+        programme={programme}
+      />
     </div>
   }
 }
 
-view ReportForm(songs: [Song], printings: [Printing], usual_printing: Str) {
+view ReportForm(songs: [Song], printings: [Printing], usual_printing: Str, programme: Programme?) {
   var draft = Draft<Mistake>.blank().preset((edit new) => {
     if printings.any(it => it.id == usual_printing) { new.printing_id.set(usual_printing) }
   })
 
   live aspect = @draft.place.aspect.value() else :other
   live voice = @draft.place.voice.value() else :all_voices
-  live holders = printings.filter(printing => not printing.lacks.has(@draft.place.song_id.text()))
+  live song_id = Text(@draft.place.song_id.text())
+  live holders = printings.filter(printing => not printing.lacks.has(@song_id))
 
-  fn offer_printing() {
-    if not @holders.any(it => it.id == @draft.printing_id.text()) { @draft.printing_id.set("") }
+  // If the song's field did this in its handler, a reload wouldn't put her typing back.
+  task offer_printing {
+    restart on @song_id
+
+    if @song_id.is_empty() { return }
+    if programme is some(own) {
+      @draft.printing_id.set(
+        own.entries.first_where(it => it.song.id == @song_id)?.sung_from else ""
+      )
+    } else if not @holders.any(it => it.id == @draft.printing_id.text()) {
+      @draft.printing_id.set("")
+    }
   }
 
   <form
@@ -46,7 +85,7 @@ view ReportForm(songs: [Song], printings: [Printing], usual_printing: Str) {
       router.replace("/reports/{id}")
     }
   >
-    <PlaceFields place={edit @draft.place} songs={songs} on.choose_song={offer_printing()}/>
+    <PlaceFields place={edit @draft.place} songs={songs}/>
     <div>
       <label>
         "Your printing"

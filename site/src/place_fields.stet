@@ -5,11 +5,11 @@ import ../../src/corrections { Listed }
 import ../../src/songs { Song }
 import ./layout { Field }
 
-pub view PlaceFields(edit place: Draft<Place>, songs: [Song], on.choose_song) {
+pub view PlaceFields(edit place: Draft<Place>, songs: [Song]) {
   <div>
     <label>
       "Song"
-      <select value={edit @place.song_id} on.change={on.choose_song()} required>
+      <select value={edit @place.song_id} required>
         <option value="">"Choose a song…"</option>
         for song in songs {
           <option value={song.id}>"{song.details.title} ({song.details.composer})"</option>

@@ -23,7 +23,7 @@ view SheetScreen(id: Text, edit section: Section? = none) at "/choirs/{id}" in S
       <p>"Main printing: {@sheet.main_printing}"</p>
     </hgroup>
     <div class="row screen-only">
-      <a class="button ghost" href="/reports/new?printing={@sheet.main_printing_id}">
+      <a class="button ghost" href="/reports/new/{id}">
         <Icon name={icons.flag}/>
         "Report a mistake"
       </a>
