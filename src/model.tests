@@ -5,7 +5,7 @@ import server/scenarios { TestClient }
 import ../share/places { Place, Voice }
 import ./account { joined }
 import ./choirs { ChoirDetails }
-import ./helpers { Festival, add_choir, open_festival, place_in }
+import ./helpers { Festival, add_choir, one_change, open_festival, place_in }
 import ./main { play }
 import ./pencil { Step }
 import ./reminders { Reminder }
@@ -13,7 +13,8 @@ import ./tallies { Tally }
 import ./ticks { Instruction, TickId }
 import ./checking
 import ./corrections
-import ./progress
+import ./programmes { Choice }
+import ./progress { Reach }
 import ./rulings
 import ./sheets { Line }
 
@@ -41,6 +42,17 @@ type PlaceNumber = Int where 0 <= it < 3
 
 data Event { choir: ChoirNumber, place: PlaceNumber, deed: Deed }
 
+// There are two songs, Koit and Tuljak, and two printings.
+type SongNumber = Int where 0 <= it < 2
+type BookNumber = Int where 0 <= it < 2
+
+type Pick = follow_main | named(BookNumber) | not_sung
+
+type Turn =
+  | at_a_place(Event)
+  | choose(choir: ChoirNumber, song: SongNumber, pick: Pick)
+  | take_out_or_put_back(book: BookNumber, song: SongNumber)
+
 // What the committee says about one place. `printed` has an item for each of the two printings.
 data Known {
   id: Text,
@@ -58,7 +70,8 @@ data Shown { book: Int, place: Int, step: Step, instruction: Instruction }
 data Choir {
   id: Text,
   conductor: TestClient,
-  in_hand: Int = 0,
+  main: Int = 0,
+  picks: [Pick; 2] = [:follow_main, :follow_main],
   marks: List<Mark> = [],
   shown: List<Shown> = [],
   ticks: List<TickId> = [],
@@ -91,7 +104,13 @@ fn Layout.are_neighbours(self, one: Int, other: Int) -> Bool {
 }
 
 // The choirs are in the order of their names.
-data Paper { festival: Festival, layout: Layout, places: List<Known>, choirs: List<Choir> }
+data Paper {
+  festival: Festival,
+  layout: Layout,
+  places: List<Known>,
+  choirs: List<Choir>,
+  holds: [[Bool; 2]; 2] = [[true, true], [true, true]],  // by printing and song
+}
 
 fn open_paper(layout: Layout) -> Paper {
   festival = open_festival()
@@ -116,7 +135,24 @@ fn Paper.printing_id(self, book: Int) -> Text {
   if book == 0 { copy @festival.first } else { copy @festival.second }
 }
 
+fn Paper.song_id(self, song: Int) -> Text {
+  if song == 0 { copy @festival.koit } else { copy @festival.tuljak }
+}
+
+fn Paper.song_at(self, place: Int) -> Int {
+  if @places[place].place.song_id == @festival.koit { 0 } else { 1 }
+}
+
 // ## What should be shown
+
+// The book that the singers open for a song, if they sing it.
+fn Paper.in_hand(self, choir: Choir, song: Int) -> Int? {
+  match choir.picks[song] {
+    :follow_main => if @holds[choir.main][song] { choir.main } else { none }
+    :named(book) => Int(book)
+    :not_sung => none
+  }
+}
 
 fn Choir.mark_at(self, book: Int, place: Int) -> Mark? {
   copy @marks.last_where(mark => mark.book == book and mark.place == place)
@@ -138,10 +174,10 @@ fn Paper.listing_order(self) -> List<Int> {
   [0, 1, 2].sorted_by(place => @layout is not :apart and not @places[place].is_withdrawn)
 }
 
-fn Paper.marks_to_keep(self, choir: Choir, erased: Int) -> List<Reminder> {
+fn Paper.marks_to_keep(self, choir: Choir, book: Int, erased: Int) -> List<Reminder> {
   [0, 1, 2].filter_map(other => {
     Known { id, place, right, is_withdrawn, .. } = @places[other]
-    mark = try choir.mark_at(choir.in_hand, other)?.pencil
+    mark = try choir.mark_at(book, other)?.pencil
     if not @layout.are_neighbours(erased, other) or is_withdrawn or mark != right.text {
       return none
     }
@@ -150,20 +186,22 @@ fn Paper.marks_to_keep(self, choir: Choir, erased: Int) -> List<Reminder> {
   })
 }
 
-data Expected { correction_id: Text, step: Step, keep: List<Reminder> }
+data Expected { correction_id: Text, printing_id: Text, step: Step, keep: List<Reminder> }
 
 fn Paper.expected(self, choir: Choir) -> (List<Expected>, Tally) {
-  var lines = List<Expected>(), tally = Tally { songs: 2 }
+  var lines = List<Expected>()
+  var tally = Tally { songs: [0, 1].count(song => @in_hand(choir, song) is not none) }
   for place in @listing_order() {
-    (known, mark) = (@places[place], choir.mark_at(choir.in_hand, place))
-    if known.step(choir.in_hand, mark?.pencil) is some(step) {
-      keep = if step.erase is none { [] } else { @marks_to_keep(choir, place) }
-      lines.push(Expected { correction_id: known.id, step, keep })
+    book = @in_hand(choir, @song_at(place)) else continue
+    (known, mark) = (@places[place], choir.mark_at(book, place))
+    if known.step(book, mark?.pencil) is some(step) {
+      keep = if step.erase is none { [] } else { @marks_to_keep(choir, book, place) }
+      lines.push(Expected { correction_id: known.id, printing_id: @printing_id(book), step, keep })
     } else if mark is not none {
       tally.done += 1
     }
 
-    is_blank = known.printed[choir.in_hand] is none and mark?.pencil is none
+    is_blank = known.printed[book] is none and mark?.pencil is none
     if is_blank and not known.is_withdrawn { tally.unchecked += 1 }
   }
 
@@ -179,15 +217,24 @@ fn Paper.look(edit self) {
     (lines, tally) = @expected(choir)
     sheet = choir.conductor.send(Server.sheets.of_choir(choir.id))
     expect lines == sheet.lines.map(line => {
-      Expected { correction_id: line.instruction.correction_id, step: line.step, keep: line.keep }
+      Expected {
+        correction_id: line.instruction.correction_id,
+        printing_id: line.instruction.books.printing_id,
+        step: line.step,
+        keep: line.keep,
+      }
     })
 
     expect sheet.tally == tally and choir.conductor.send(Server.choirs.mine())[0].tally == tally
     row = overview[number]
-    expect (row.left, row.erasures, row.done, row.unchecked)
-      == (tally.left, tally.erasures, tally.done, tally.unchecked)
+    expect (row.songs, row.left, row.erasures, row.done, row.unchecked)
+      == (tally.songs, tally.left, tally.erasures, tally.done, tally.unchecked)
 
-    marks = @listing_order().filter_map(place => choir.mark_at(choir.in_hand, place))
+    left_out = [0, 1].filter(song => @in_hand(choir, song) is none)
+    expect sheet.left_out.map(song => copy song.id) == left_out.map(song => @song_id(song))
+
+    marks = @listing_order()
+      .filter_map(place => choir.mark_at(try @in_hand(choir, @song_at(place)), place))
     expect sheet.ticked.map(it => (copy it.id, copy it.pencil))
       == marks.map(it => (copy it.tick, copy it.pencil))
 
@@ -199,7 +246,7 @@ fn Paper.look(edit self) {
 fn Paper.remember(edit self, choir: Int, step: Step, instruction: Instruction) {
   place =
     @places.find_where(known => known.id == instruction.correction_id) else panic("it's listed")
-  book = @choirs[choir].in_hand
+  book = @in_hand(@choirs[choir], @song_at(place)) else panic("only songs that are sung are listed")
   @choirs[choir].shown.push(Shown { book, place, step, instruction })
 }
 
@@ -228,7 +275,7 @@ fn Choir.undo(edit self, tick: TickId) {
 }
 
 fn Choir.change_printing(edit self, book: Int, printing_id: Str) {
-  @in_hand = book
+  @main = book
   saved = @conductor.send(Server.choirs.settings(@id)).choir.details
   _ = @conductor.send(Server.choirs.update(@id, Edit.of(saved, ChoirDetails {
     ..saved,
@@ -253,6 +300,7 @@ fn Paper.is_kept_out(self, place: Int) -> Bool {
 fn Paper.apply(edit self, event: Event) {
   var choir = copy @choirs[event.choir], known = copy @places[event.place]
   lines = choir.shown.filter(line => line.place == event.place)
+  song = @song_at(event.place)
   match event.deed {
     :revise(_, _, _) | :withdraw_or_reinstate if @is_kept_out(event.place) => {
       expect @festival.reinstate(known.id) fails e and e.kind is :invalid
@@ -260,17 +308,20 @@ fn Paper.apply(edit self, event: Event) {
     :follow_the_list | :follow_an_old_list(_) if lines.is_empty() => expect @layout is :on_one_beat
     :revise(right, first, second) => {
       if known.is_withdrawn { known.withdraw_or_reinstate(@festival.committee) }
-      (known.right, known.printed) = (right, [first, second])
-      @festival.revise(known.id, right.text, first?.text else "", second?.text else "")
+      known.right = right
+      var typed: [Pitch?; 2] = [first, second]
+      for book in 0..2 {
+        if @holds[book][song] { known.printed[book] = typed[book] } else { typed[book] = none }
+      }
+
+      @festival.revise(known.id, right.text, typed[0]?.text else "", typed[1]?.text else "")
     }
     :withdraw_or_reinstate => known.withdraw_or_reinstate(@festival.committee)
-    :look_up(pitch) => if known.printed[choir.in_hand] is none {
-      known.printed[choir.in_hand] = pitch
-      @festival.committee.send(
-        Server.checking.found(known.id, @printing_id(choir.in_hand), pitch.text)
-      )
+    :look_up(pitch) => if @in_hand(choir, song) is some(book) and known.printed[book] is none {
+      known.printed[book] = pitch
+      @festival.committee.send(Server.checking.found(known.id, @printing_id(book), pitch.text))
     }
-    :change_printing => choir.change_printing(1 - choir.in_hand, @printing_id(1 - choir.in_hand))
+    :change_printing => choir.change_printing(1 - choir.main, @printing_id(1 - choir.main))
     :follow_the_list => choir.follow(lines[lines.size - 1])
     :follow_an_old_list(choice) => choir.follow(lines[Int(choice) % lines.size])
     :undo_the_last_tick => if copy choir.ticks.last() is some(tick) { choir.undo(tick) }
@@ -280,6 +331,76 @@ fn Paper.apply(edit self, event: Event) {
   }
 
   (@choirs[event.choir], @places[event.place]) = (choir, known)
+}
+
+fn Paper.choice(self, pick: Pick) -> Choice {
+  match pick {
+    :follow_main => :follow_main
+    :named(book) => :named(@printing_id(book))
+    :not_sung => :not_sung
+  }
+}
+
+fn Paper.choose(edit self, number: Int, song: Int, pick: Pick) {
+  choir = copy @choirs[number]
+  changes = one_change(@song_id(song), @choice(choir.picks[song]), @choice(pick))
+  choosing = Server.programmes.choose(choir.id, changes)
+  if pick is :named(book) and not @holds[book][song] {
+    expect choir.conductor.send(choosing) fails e and e.message.contains("doesn't hold")
+    return
+  }
+
+  choir.conductor.send(choosing)
+  @choirs[number].picks[song] = pick
+}
+
+fn Paper.take_out_or_put_back(edit self, book: BookNumber, song: Int) {
+  (printing_id, song_id) = (@printing_id(book), @song_id(song))
+  is_needed = @choirs.any(choir => {
+    choir.picks[song] == :named(book)
+      or choir.marks.any(mark => mark.book == book and @song_at(mark.place) == song)
+  })
+
+  if not @holds[book][song] {
+    @festival.put_back(printing_id, [song_id])
+  } else if is_needed {
+    expect @festival.take_out(printing_id, [song_id]) fails e and e.message.contains("has to stay")
+    return
+  } else {
+    @festival.take_out(printing_id, [song_id])
+  }
+
+  @holds[book][song] = not @holds[book][song]
+}
+
+// What the committee is shown: each printing's checklist, and how far each correction has got.
+fn Paper.look_as_committee(self) {
+  kai = @festival.committee
+  for book in 0..2 {
+    unchecked = [0, 1, 2].filter(place => {
+      known = @places[place]
+      @holds[book][@song_at(place)] and known.printed[book] is none and not known.is_withdrawn
+    })
+
+    checklist = kai.send(Server.checking.checklist(@printing_id(book)))
+    expect checklist.unchecked.map(it => copy it.correction_id)
+      == unchecked.map(place => copy @places[place].id)
+  }
+
+  for place, known in @places {
+    var reach = Reach {}
+    for choir in @choirs {
+      book = @in_hand(choir, @song_at(place)) else continue
+      pencil = choir.mark_at(book, place)?.pencil
+      if known.step(book, pencil) is not none {
+        reach.left += 1
+      } else if pencil is not none {
+        reach.pencilled += 1
+      }
+    }
+
+    expect kai.send(Server.progress.of_correction(known.id)) == reach
+  }
 }
 
 fn play_events(layout: Layout, events: [Event]) {
@@ -304,6 +425,26 @@ test "the list always says just what's wrong with the paper" (deeds: [Deed; 24])
 test "what's done at one place, or by one choir, shows nowhere else" (events: [Event; 32]) {
   set_time_limit(5m)
   play_events(:apart, events)
+}
+
+test "lists, counts and checklists follow the programmes and what the printings hold" (
+  turns: [Turn; 40],
+) {
+  set_time_limit(5m)
+  play(() => {
+    var paper = open_paper(:apart)
+    paper.look()
+    for turn in turns {
+      match turn {
+        :at_a_place(event) => paper.apply(event)
+        :choose(choir, song, pick) => paper.choose(choir, song, pick)
+        :take_out_or_put_back(book, song) => paper.take_out_or_put_back(book, song)
+      }
+
+      paper.look()
+      paper.look_as_committee()
+    }
+  })
 }
 
 test "a line that erases names just the neighbouring marks that are still needed" (
