@@ -60,6 +60,44 @@ def add_choir(client, number, printing, corrections):
     return choir
 
 
+def give_programmes(client, choirs, printings, corrections):
+    """Every choir names a printing for every song: its own where it has ticks, or else the next."""
+    by_correction = {row["id"]: row["song"] for row in client.call("corrections/list")}
+    ticked = {by_correction[id] for id in corrections[:TICKS_PER_CHOIR]}
+    songs = client.call("songs/list")
+    for number, choir in enumerate(choirs):
+        changes = {}
+        for song in songs:
+            printing = printings[(number + (song["details"]["title"] not in ticked)) % PRINTINGS]
+            changes[song["id"]] = {"seen": "follow_main", "chosen": {"named": printing}}
+        (client.call if number else client.timed)("programmes/choose", choir_id=choir, changes=changes)
+    assert len(client.timed("programmes/of_choir", choir_id=choirs[0])["entries"]) == SONGS
+
+
+def change_contents(client, choirs):
+    """A new printing loses every song and gets them back. A song goes, with every choir's choice."""
+    ids = [song["id"] for song in client.call("songs/list")]
+    printing = client.call("printings/add", details={"name": "Late", "description": ""})
+    for is_held in [False, True]:
+        client.timed("contents/change", printing_id=printing, holds=dict.fromkeys(ids, is_held))
+
+    details = {"title": "Dropped", "composer": "Anon"}
+    song = client.call("songs/add", details=details)
+    for choir in choirs:
+        dropping = {song: {"seen": "follow_main", "chosen": "not_sung"}}
+        client.call("programmes/choose", choir_id=choir, changes=dropping)
+    client.timed("songs/remove", seen={"id": song, "details": details})
+
+
+def check_screens(client, choirs, corrections):
+    left = len(corrections) - TICKS_PER_CHOIR
+    assert len(client.timed("corrections/list")) == len(corrections)
+    assert len(client.timed("sheets/of_choir", choir_id=choirs[0])["lines"]) == left
+    assert client.timed("progress/of_correction", id=corrections[0])["pencilled"] == CHOIRS
+    progress = client.timed("progress/of_choirs")
+    assert [(row["left"], row["done"]) for row in progress] == [(left, TICKS_PER_CHOIR)] * CHOIRS
+
+
 def crowd_one_measure(client, printing):
     """Every other mark is withdrawn, so each erasure has a reminder of all the rest."""
     song = client.call("songs/add", details={"title": "Crowded", "composer": "Anon"})
@@ -91,12 +129,10 @@ def play(client):
         choirs = list(pool.map(add, range(CHOIRS)))
 
     client.local = threading.local()  # The first connection has been idle for too long.
-    left = len(corrections) - TICKS_PER_CHOIR
-    assert len(client.timed("corrections/list")) == len(corrections)
-    assert len(client.timed("sheets/of_choir", choir_id=choirs[0])["lines"]) == left
-    assert client.timed("progress/of_correction", id=corrections[0])["pencilled"] == CHOIRS
-    progress = client.timed("progress/of_choirs")
-    assert [(row["left"], row["done"]) for row in progress] == [(left, TICKS_PER_CHOIR)] * CHOIRS
+    check_screens(client, choirs, corrections)
+    give_programmes(client, choirs, printings, corrections)
+    check_screens(client, choirs, corrections)
+    change_contents(client, choirs)
     crowd_one_measure(client, printings[0])
 
 

@@ -1,8 +1,9 @@
 // A choir's list and counts follow its programme.
 import test_tabs { BrowserTab, css }
 import server/scenarios { wait }
-import ./helpers { Rehearsal, ThreeSongs, add_choir, column, open_three_songs }
+import ./helpers { Rehearsal, ThreeSongs, add_choir, column, open_three_songs, place_in }
 import ./main { play }
+import ./older_release { OlderCorrection, open_older_rehearsal }
 import ./programmes { Choice }
 import ./songs { SongDetails }
 import ./tallies { Tally }
@@ -10,6 +11,7 @@ import ./choirs
 import ./progress
 import ./sheets
 import ./ticks
+import ./printings
 
 with scenarios, test_tabs
 
@@ -214,5 +216,29 @@ test "a report begun from the list offers the printing that the chosen song is s
     if each(false, true) { tab.reload() }
     tab.click("Send to the committee")
     expect tab.texts(css("h1")) == ["Koit, m. 3, Alto"] and tab.is_visible("Leaflet says")
+  })
+}
+
+test "older data opens with every song held and following the main printing, and keeps its ticks" {
+  corrections = [12, 13].map(measure => OlderCorrection {
+    id: "{measure}",
+    place: place_in("koit", measure),
+    right: "F♯4",
+    first: "F4",
+    is_ticked: measure == 12,
+  })
+
+  older_release.play(corrections, () => {
+    festival = open_older_rehearsal().festival
+    kai = festival.committee
+    expect kai.send(Server.printings.list()).map(printing => printing.lacks.size) == [0, 0]
+    [koit] = kai.send(Server.programmes.of_choir("tartu")).entries else panic("there's one song")
+    expect koit.choice is :follow_main and koit.sung_from == "first"
+
+    sheet = kai.send(Server.sheets.of_choir("tartu"))
+    expect sheet.lines.map(it => it.place.measure) == [13]
+      and sheet.ticked.map(it => it.place.measure) == [12]
+    expect sheet.tally == Tally { songs: 1, left: 1, done: 1 }
+    expect festival.take_out("first", ["koit"]) fails e and e.message.contains("has a tick there")
   })
 }
