@@ -3,7 +3,7 @@ import calls
 import server/backend { Staff }
 import ./printings
 import ./songs
-import ./state { Omission, State }
+import ./state { Omission, OmissionKey, State }
 
 // Call this before saving anything new about a song in a printing.
 pub fn check_holds(db: State, printing_id: Str, song_id: Str, field: Str? = none) {
@@ -15,13 +15,14 @@ pub fn check_holds(db: State, printing_id: Str, song_id: Str, field: Str? = none
 
 // `holds` has just the songs that were ticked or unticked, so it undoes nobody's change to another.
 export mutation change(_: Staff, edit db: State, printing_id: Text, holds: Map<Text, Bool>) {
-  name = printings.name_of(db, printing_id)
   var refusals = List<Text>()
   for song_id, is_held in holds {
-    if not is_held and reason_to_stay(db, printing_id, song_id) is some(reason) {
-      refusals.push("{songs.label(db, song_id)} has to stay in {name}, since {reason}.")
-    } else {
-      set(edit db, printing_id, song_id, is_held)
+    invariant keeps_needed_songs(old db, db)
+
+    // It goes on after a song that has to stay, so as to name them all.
+    set(edit db, printing_id, song_id, is_held) catch refusal {
+      if refusal.kind is :not_found { fail refusal }
+      refusals.push(refusal.message)
     }
   }
 
@@ -39,11 +40,21 @@ fn reason_to_stay(db: State, printing_id: Str, song_id: Str) -> Str? {
   none
 }
 
+// Whether no song has been taken out of a printing that has a tick, a choice or a report about it.
+pub spec fn keeps_needed_songs(before: State, after: State) -> Bool {
+  every key: OmissionKey {
+    if before.omissions.row(key) is none and after.omissions.row(key) is not none {
+      reason_to_stay(before, key.0, key.1) is none
+    }
+  }
+}
+
 pub fn set(edit db: State, printing_id: Str, song_id: Str, is_held: Bool) {
-  printings.check_exists(db, printing_id)
-  songs.check_exists(db, song_id)
+  (printing, song) = (printings.name_of(db, printing_id), songs.label(db, song_id))
   if is_held {
     db.omissions.remove((printing_id, song_id))
+  } else if reason_to_stay(db, printing_id, song_id) is some(reason) {
+    fail calls.invalid("{song} has to stay in {printing}, since {reason}.")
   } else {
     db.omissions.put((printing_id, song_id), Omission {})
   }

@@ -9,7 +9,9 @@ import ../share/readings { Reading }
 import ./account { joined, signed_in }
 import ./helpers { Festival, Rehearsal, add_choir }
 import ./main { play_with }
-import ./state { Choir, Conductor, Correction, MemberKey, Printing, Revision, Ruling, Song, Tick, TickKey }
+import ./state {
+  Choir, Conductor, Correction, MemberKey, Printing, Revision, Ruling, Song, Tick, TickKey,
+}
 
 // The tables from before there were programmes, without their rules.
 type OlderState {
@@ -30,7 +32,13 @@ OlderState is saved_state.Stored {
 
 // `first` is what the first printing says. The second hasn't been checked. If any `is_ticked`,
 // there's also a choir "tartu", which has ticked it in the first printing.
-pub data OlderCorrection { id: Text, place: Place, right: Reading, first: Reading, is_ticked: Bool = false }
+pub data OlderCorrection {
+  id: Text,
+  place: Place,
+  right: Reading,
+  first: Reading,
+  is_ticked: Bool = false,
+}
 
 // The song's id is "koit". The scene begins with `open_older_rehearsal`.
 pub fn play(corrections: List<OlderCorrection>, scene: fn()) {

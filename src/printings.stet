@@ -54,7 +54,12 @@ export mutation add(
 ) -> Text {
   id = tx.new_id()
   _ = save(edit db, id, details)
-  for song_id in lacks { contents.set(edit db, id, song_id, is_held: false) }
+  for song_id in lacks {
+    invariant contents.keeps_needed_songs(old db, db)
+
+    contents.set(edit db, id, song_id, is_held: false)
+  }
+
   id
 }
 

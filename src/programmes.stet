@@ -8,7 +8,7 @@ import ./paper
 import ./printings
 import ./roles { Role }
 import ./songs { Song }
-import ./state { Books, State }
+import ./state { Books, ChoiceKey, State }
 
 // `named` has a printing's id.
 pub type Choice = follow_main | named(Text) | not_sung
@@ -88,9 +88,37 @@ pub data Change { seen: Choice, chosen: Choice }
 // programme would refuse her for a colleague's change to any other. A refusal's fields are the
 // songs' ids.
 export mutation choose(user: User, edit db: State, choir_id: Text, changes: Map<Text, Change>) {
+  // She gets what she chose, and replaces only what she saw.
+  claim if succeeds {
+    every song_id, change in changes {
+      was = shown((old db).chosen(choir_id, song_id))
+      shown(db.chosen(choir_id, song_id)) == change.chosen
+        and (was == change.seen or was == change.chosen)
+    }
+  }
+
+  // Nobody's choice for another song is undone.
+  claim every key: ChoiceKey {
+    (key.0 == choir_id and changes.has(key.1))
+      or identical(db.choices.row(key), (old db).choices.row(key))
+  }
+
   _ = access.choir(db, user, choir_id, :conduct)
   var refusals = List<CallError>()
   for song_id, change in changes {
+    invariant every key: ChoiceKey {
+      identical(db.choices.row(key), (old db).choices.row(key))
+        or (key.0 == choir_id and changes.has(key.1) and not _rest.has(key.1) and is_whole(db, key))
+    }
+
+    invariant every id, done in changes {
+      was = shown((old db).chosen(choir_id, id))
+      _rest.has(id)
+        or not refusals.is_empty()
+        or (shown(db.chosen(choir_id, id)) == done.chosen
+          and (was == done.seen or was == done.chosen))
+    }
+
     saved = shown(access.choice(db, user, choir_id, song_id))
     if saved == change.chosen { continue }
     if saved == change.seen {
@@ -101,6 +129,14 @@ export mutation choose(user: User, edit db: State, choir_id: Text, changes: Map<
   }
 
   if not refusals.is_empty() { fail calls.invalid_fields(refusals) }
+}
+
+// Whether any choice at this key is the choir's own, for a song, and from a printing that holds it.
+spec fn is_whole(db: State, key: ChoiceKey) -> Bool {
+  stored = db.choices.row(key) else return true
+  if stored.owner != key.0 or not db.songs.has(key.1) { return false }
+  printing_id = db.chosen(key.0, key.1)?.printing_id else return true
+  db.printings.has(printing_id) and db.holds(printing_id, key.1)
 }
 
 fn overtaken(db: State, song_id: Str, saved: Choice) -> CallError {

@@ -127,7 +127,11 @@ fn are_omitted_readings_unchanged(before: State, after: State) -> Bool {
   after.revisions.all_changes(before.revisions, ((id, _), _, row) => {
     printed = row?.ruling.printed else return true
     song_id = after.corrections.get(id)?.place.song_id else return false
-    earlier = before.last_revision(id)?.1.ruling.printed else Map<Text, Reading>()
+    if not before.corrections.has(id) {
+      return printed.all((printing_id, _) => after.holds(printing_id, song_id))
+    }
+
+    earlier = before.last_revision(id)?.1.ruling.printed else return false
     printed.all(
       (printing_id, says) => after.holds(printing_id, song_id) or earlier.get(printing_id) == says
     )

@@ -80,15 +80,31 @@ export mutation revise(
 ) -> Wording {
   current = in_force(db, id)
   (place, saved) = (current.place, current.revision.ruling)
-  var ruling = ruling_of(db, place, change.over(wording_of(db, place.song_id, saved)))
+  typed = ruling_of(db, place, change.over(wording_of(db, place.song_id, saved)))
+  revisions.add(edit db, tx, id, with_kept_readings(db, place.song_id, typed, saved))
+  wording_of(db, place.song_id, typed)
+}
 
-  // The form doesn't show these, which count again if the song is put back.
-  for printing_id, says in saved.printed {
-    if not db.holds(printing_id, place.song_id) { ruling.printed[printing_id] = says }
+// The form doesn't show the printings that lack the song. Their readings count again if it's put
+// back.
+fn with_kept_readings(db: State, song_id: Str, typed: Ruling, saved: Ruling) -> Ruling {
+  claim result.reading == typed.reading and result.is_withdrawn == typed.is_withdrawn
+  claim every id: Text {
+    is_kept = saved.printed.has(id) and not db.holds(id, song_id)
+    result.printed.get(id) == if is_kept { saved.printed.get(id) } else { typed.printed.get(id) }
   }
 
-  revisions.add(edit db, tx, id, ruling)
-  wording_of(db, place.song_id, ruling)
+  var printed = copy typed.printed
+  for printing_id, says in saved.printed {
+    invariant every id: Text {
+      is_kept = saved.printed.has(id) and not _rest.has(id) and not db.holds(id, song_id)
+      printed.get(id) == if is_kept { saved.printed.get(id) } else { typed.printed.get(id) }
+    }
+
+    if not db.holds(printing_id, song_id) { printed[printing_id] = says }
+  }
+
+  Ruling { ..typed, printed }
 }
 
 export mutation set_withdrawn(

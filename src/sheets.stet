@@ -104,6 +104,11 @@ export query of_choir(user: User, db: State, choir_id: Text) -> Sheet {
     }
   }
 
+  // The page tells a choir that it sings nothing by this count.
+  claim if succeeds {
+    (result.tally.songs > 0) == any id: Text { paper.books_of(db, choir_id, id) is not none }
+  }
+
   // No song goes missing unannounced.
   claim if succeeds {
     every id: Text {
@@ -122,6 +127,7 @@ export query of_choir(user: User, db: State, choir_id: Text) -> Sheet {
 
   repertoire = songs.by_title(db)
   for done, song in repertoire {
+    invariant sheet.is_true(db, choir_id)
     invariant every earlier in repertoire[..done] {
       every id: Text {
         if db.corrections.row(id)?.place.song_id == earlier.id

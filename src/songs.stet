@@ -48,7 +48,12 @@ export mutation add(
 ) -> Text {
   id = tx.new_id()
   _ = save(edit db, id, details)
-  for printing_id in not_in { contents.set(edit db, printing_id, id, is_held: false) }
+  for printing_id in not_in {
+    invariant contents.keeps_needed_songs(old db, db)
+
+    contents.set(edit db, printing_id, id, is_held: false)
+  }
+
   id
 }
 
@@ -70,7 +75,7 @@ export mutation remove(_: Staff, edit db: State, seen: Seen<Song>) {
   }
 
   db.songs.remove(id)
-  _ = db.choices.remove_range_by(it => it.song, :exactly(id))
+  for key in db.choices.all_with_key(it => it.song, id).keys() { db.choices.remove(key) }
   _ = db.omissions.remove_range_by(it => it.song, :exactly(id))
 }
 

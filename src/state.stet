@@ -305,7 +305,15 @@ pub fn State.is_ticked_in(self, printing_id: Str, song_id: Str) -> Bool {
   }
 
   ids = @corrections.all_with_key(it => it.song, song_id).keys()
-  ids.any(id => @ticks.count_by(it => it.place, (printing_id, id)) > 0)
+  ids.any(id => @has_tick_at(printing_id, id))
+}
+
+fn State.has_tick_at(self, printing_id: Str, correction_id: Str) -> Bool {
+  claim result == any key: TickKey {
+    @ticks.row(key) is not none and key.1 == printing_id and key.2 == correction_id
+  }
+
+  @ticks.count_by(it => it.place, (printing_id, correction_id)) > 0
 }
 
 pub fn State.is_named_for(self, printing_id: Str, song_id: Str) -> Bool {
