@@ -58,6 +58,7 @@ Admins also give out roles. A member of the committee may conduct a choir like a
 - Saving a printing's songs changes only those that were ticked or unticked. If any has to stay, nothing is saved, and the message names each such song and why. A tick that only erased a mark keeps a song in too.
 - A named printing, and a choice not to sing, stay when the main printing changes. The main printing can be named too.
 - A programme's save is refused whole if someone else has changed one of its songs since the screen was opened, even if the screen has caught up, unless both chose the same. That song then shows the other's choice, and can be chosen again. Her other changes stay on the screen, to be saved.
+- A conductor is asked before she leaves a programme with unsaved choices, which aren't kept.
 - A list names the songs that it leaves out, with the composer only where two songs share a title. Their ticks and older readings aren't shown until they're sung from those books again.
 - A report's form offers only the printings that hold the chosen song. If it was begun from a list, choosing a song chooses the printing that the choir sings it from, or none if the choir doesn't sing it.
 - A correction's history still names a printing that now lacks its song.

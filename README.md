@@ -1,9 +1,9 @@
 # Pencil Marks for Every Printing
 
-A song festival's shared list of score corrections, which tells each choir exactly what to pencil into the printing that it owns.
+A song festival's shared list of score corrections, which tells each choir exactly what to pencil into the books that it owns.
 
-- **Conductors** add their choir, choose its printing and tick off corrections as their singers mark them. The list shows what to erase when the committee changes its mind, and which neighbouring marks to keep. It draws pitches on a staff, and can be printed for each section. They also report mistakes.
-- **The repertoire committee** answers reports, records the right reading and what each printing says, and sees how far the choirs have got.
+- **Conductors** add their choir, choose its main printing and tick off corrections as their singers mark them. On the choir's programme they drop songs, or name another printing for them. The list shows what to erase when the committee changes its mind, and which neighbouring marks to keep. It draws pitches on a staff, and can be printed for each section. They also report mistakes.
+- **The repertoire committee** chooses which songs each printing holds, answers reports, records the right reading and what each printing says, and sees how far the choirs have got.
 - **Admins** are on the committee, and give out roles. Any admin can demote or disable another.
 
 NOTES.md has the rules, and any open question.
@@ -31,29 +31,33 @@ Open http://127.0.0.1:8081, sign in as that admin, and list the songs and printi
     stet prove                 # proves the claims
     stet test --scripts        # runs the tests, and opens the built app in Chromium
     stet accept                # records the saved types, after they change
-    stet build && python3 slow/large_festival.py tmp/main    # tries it with 1,000 choirs
+    stet build && python3 slow/large_festival.py tmp/main    # tries it with 1,000 choirs and their programmes
 
 ## What's proved, and what's only tested
 The numbers are those of the rules in NOTES.md.
 
 | Rules | Proved | Where the proof stops, and tests take over |
 |-|-|-|
-| 1, 2 | The list that the server sends has a correction exactly when the choir's books are known to differ from its latest revision, counting their latest tick. Doing what a line says leaves them right at that place. Nobody is told to copy out the print, write over a mark or erase one that isn't there. | The list's order, that no line comes twice, the titles and notes on it, the list of ticks, and that a conductor isn't refused her list. The proof takes each place for a different spot on the page, so for two corrections on the same note it promises only the reminders in the next row |
+| 1, 2, 18 | The list that the server sends has a correction exactly when the choir sings its song, and the books that it sings it from are known to differ from its latest revision, counting their latest tick. Each line names that printing, and the list names as left out exactly the songs that aren't sung. Doing what a line says leaves them right at that place. Nobody is told to copy out the print, write over a mark or erase one that isn't there. | The list's order, that no line comes twice, the titles and notes on it, that its ticks and older readings follow the programme, and that a conductor isn't refused her list. The proof takes each place for a different spot on the page, so for two corrections on the same note it promises only the reminders in the next row |
 | 16 | In the list that the server sends, a line that erases names each neighbour in force whose right reading the books have in pencil, by their latest tick, with its place and that mark. It names nothing else, and other lines name none. | Which voices of a section include which, the reminders' order, that none comes twice, and that the page shows and prints them |
-| 1 | A list's counts of places to mark and to erase match its lines, and it warns if any place hasn't been looked up. The function behind the front page's and the committee's counts gets all three right. | That those two screens ask about the right books, how many places a list warns of, the count of places done, and how many choirs a correction has reached |
+| 1, 18 | A list's counts of places to mark and to erase match its lines, and it warns if any place in a song that's sung hasn't been looked up. The function behind the front page's and the committee's counts gets all three right, for just the songs that are sung, each in its own books. Both count no songs exactly when the choir sings none. | That those two screens ask about the right choir and every correction, how many places a list warns of, the counts of places done and of songs, how many choirs a correction has reached, and what the page says of a choir that sings nothing |
 | 3, 5 | A line names a revision that asks for just what the line shows, and so does a row from an older list. Ticking saves that revision's mark in the conductor's own name, unless the books have it already, and changes no other tick. A mark is saved only if that revision or an earlier one told that printing's owners to write there. | That the page sends back the revision that it showed, that it stops a press on a line that has changed, which older rows are offered, and that a listed line's tick is accepted |
-| 4, 12 | Only a choir's own conductors tick for it, undo its ticks or choose its printing. Undoing removes just the tick that was named, and only if it's the latest at its place. The committee can remove a whole choir, ticks and all. | That they can do those things, and that others get a clear refusal |
-| 6, 7, 8 | Only the committee changes songs, printings and corrections. No revision is ever changed or removed, a new one is in its author's name, and no correction moves. | That a revision says what was typed, and that two people acting at once don't undo each other's work |
+| 4, 12 | Only a choir's own conductors tick for it, undo its ticks, choose its main printing or make its programme's choices. Undoing removes just the tick that was named, and only if it's the latest at its place. The committee can remove a whole choir, ticks and all, and a song with the choices about it. | That they can do those things, and that others get a clear refusal |
+| 6, 7, 8 | Only the committee changes songs, printings, what they hold, and corrections. No revision is ever changed or removed, a new one is in its author's name, and no correction moves. | That a revision says what was typed, and that two people acting at once don't undo each other's work |
 | 9, 10 | No change gives a place a second correction, or removes a song or a printing that's needed. A new correction has a song, a new report has a song and a printing, and a new tick has a choir and a printing. | Which places count as the same, as with "beat 3" and "Beat3", and that what isn't needed can be removed |
 | 17 | No mutation puts a correction in force, by recording or reinstating it, while a neighbour that stays in force has the very same detail, or neither has one. | Which differently typed details count as the same, which voices of a section include which, what the refusal says, and that other corrections and changes to an older pair are accepted |
 | 11 | Someone becomes a conductor of an existing choir only if they asked, and one of its conductors or someone else on the committee let them in. | The screens for that |
 | 13 | A report is sent and taken back only by its sender, and is never edited. Only the committee answers it, once, in the name of whoever did. If the answer is a correction, then at that moment it's in force, has the report's song, measure and kind of mistake, is for each section that the report is about, and says that the sender's printing needs pencil. | Which voices of a section include which, and that a fitting answer is accepted |
 | 14, 15 | No mutation saves a reading that tidying would change or refuse, unless it's carried over from the revision before. Two tidy pitch readings of the same notes are the same text. | Which note each spelling means, and which are unclear, for about 2,600 spellings. Also that each field saves the notes that were typed, that invisible characters are dropped, and how notes are drawn |
-| Who sees what | A choir's list is sent, and a saved tick is opened, only for its conductors or the committee. A report is opened only for its sender or the committee, and a conductor who asks for one learns nothing of anyone else's, even from a refusal. | That no other count, list or refusal gives away a tick, a report, an answer, a request to join or an email address |
+| 19 | No mutation that changes a programme, a main printing or what a printing holds changes a tick, apart from removing a whole choir. | That an old screen's tick is accepted after its song was dropped, moved or taken out |
+| 20, 21 | A printing is only named for a song that it holds. No song is taken out of a printing that has a tick in it, is named for it, or has a report about it waiting. Where a printing lacks a song, no report is added, and no reading is added, changed or lost. | That other songs can be taken out, what a refusal says, and that checklists, forms and corrections leave that printing out |
+| 22 | A programme's save that succeeds gives each of its songs the choice that was sent, and only where the saved one was what the conductor had seen, or was already that. It changes no other song or choir. | That the page sends just the songs that she changed, with what she had seen, that such a save is accepted, and that she's told of a refusal |
+| Who sees what | A choir's list or programme is sent, and a saved tick or choice is opened, only for its conductors or the committee. A report is opened only for its sender or the committee, and a conductor who asks for one learns nothing of anyone else's, even from a refusal. | That no other count, list or refusal gives away a tick, a choice, a report, an answer, a request to join or an email address |
 
 These aren't proved, but are checked each time, and a change that broke one wouldn't be saved:
 - A new tick sorts after the earlier ones at its place, which is what makes it the latest.
 - A choir has a printing and a conductor, and leaves no rows behind when it's removed.
+- A song or a printing that's removed leaves nothing behind in a programme, or in a printing's contents.
 - Only the committee sets someone else's name.
 - No two songs, printings or choirs share a name, in the sense that NOTES.md gives.
 - A new name or detail has no invisible character or stray space.
@@ -62,12 +66,12 @@ These aren't proved, but are checked each time, and a change that broke one woul
 
 The proofs about changes cover every mutation, including any that's added later. They trust Stet's store and its sign-in, and say nothing of a call that panics. Ticks, readings, answers and neighbours that an older release saved aren't tested against the rules for new ones. Nothing about the page is proved.
 
-The tests also cover lost replies, crashes, and random festivals played against a model of the paper, with three corrections, two choirs, old screens and undoing.
+The tests also cover lost replies, crashes, and random festivals played against a model of the paper, with three corrections, two choirs, their programmes, songs that are taken out and put back, old screens and undoing.
 
 ## The code
-Start with src/pencil.stet, which decides what a choir has to do at one place, and src/paper.stet, which says what the claims about a whole list mean. src/state.stet lists what's saved and its rules, and src/access.stet says who may see and do what. The other files in src/ export what the screens in site/src/ call, and share/ has what both sides need.
+Start with src/pencil.stet, which decides what a choir has to do at one place, and src/paper.stet, which says what the claims about a whole list mean. src/programmes.stet decides which books a song is sung from. src/state.stet lists what's saved and its rules, and src/access.stet says who may see and do what. The other files in src/ export what the screens in site/src/ call, and share/ has what both sides need.
 
-The page uses Stet's look, data tables, dialogs, menus, toasts, combobox and icons. It leaves out extra/diff_view, since a reading is a few notes or words that are replaced whole, and widgets/tabs, since choosing a section filters one list and doesn't switch panels. A choir's list doesn't use `calls.deciding_on` for its lines, since that forgets a change sooner than a rehearsal ends. Stet has no part for musical notation, so site/src/notation.stet draws it.
+The page uses Stet's look, data tables, dialogs, menus, toasts, combobox and icons. It leaves out extra/diff_view, since a reading is a few notes or words that are replaced whole, and widgets/tabs, since choosing a section filters one list and doesn't switch panels. A printing's songs are checkboxes and not a MultiSelect, since all 40 start out chosen and would be 40 chips. A programme is a list of selects and not a data table, since it's one form with nothing to sort or page through. Neither edits a draft, which would stop a save for someone else's change to another song. A choir's list doesn't use `calls.deciding_on` for its lines, since that forgets a change sooner than a rehearsal ends. Stet has no part for musical notation, so site/src/notation.stet draws it.
 
 ## Putting it online
 Stet's pages are experimental.

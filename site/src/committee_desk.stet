@@ -16,7 +16,7 @@ pub view CommitteeDesk() {
       <Job href="/repertoire" title="List the songs">"Conductors report mistakes by song."</Job>
     }
     if by_printing.is_empty() {
-      <Job href="/repertoire" title="List the printings">"Each choir chooses the one it owns."</Job>
+      <Job href="/repertoire" title="List the printings">"Each choir chooses those it owns."</Job>
     }
     if @waiting_reports is some(waiting) and waiting > 0 {
       <Job href="/reports" title="Answer {waiting.with_noun("report", "reports")}">
