@@ -42,6 +42,13 @@ For each song, a choir follows its main printing, names a printing, or doesn't s
 21. Where a printing lacks a song, nobody is asked what it says there, it isn't shown as unchecked or wrong, and no new reading or report is saved for it. Its readings are kept, even through a revision, and count again if the song is put back.
 22. Two conductors who change different songs both keep their changes. For the same song, the later is told, and overwrites nothing.
 
+### Ticking off a song
+A song's button ticks the lines that the screen showed for it, each as rules 3 to 5 say.
+
+23. A press is saved whole or not at all, and sending it twice ticks nothing twice.
+24. A press changes nothing in another song, another printing or another choir.
+25. A press's Undo takes back all of that press's ticks, and no earlier one. If one of those places has been ticked again since, rule 4 keeps that tick in, so the Undo is refused whole.
+
 ### Who sees what
 | | Visitor | Conductor | Committee and admins |
 |-|-|-|-|
@@ -78,8 +85,11 @@ Admins also give out roles. A member of the committee may conduct a choir like a
 - A line that erases gives the voice, detail and mark of each neighbour to keep, on the screen and in print, and all of them even for one section. If it has nothing to pencil in, it says to sing the print only where none of those applies. A reminder that comes or goes doesn't stop a press.
 - Pencil marks stay with the books. A choir that changes a song's printing starts with none there, even if it had only chosen the wrong one. If it changes back, or sings a dropped song again, its old marks count, with any erasure that has come due.
 - A tick is for the whole choir, even if the list is showing one section.
-- Ticking what the books already have changes nothing.
+- A song's heading has a button for all of its lines, or with a section chosen, for that section's own and not those for all voices. It's there only for two places or more, and only for the choir's conductors, and isn't printed. It asks for no confirmation.
+- Ticking what the books already have changes nothing. So a song's message counts, and its Undo takes back, only the places that nobody had ticked first. Each also has its own row under "Ticked off".
+- If any place of a song's press is refused, as when it has had its 100 ticks, none is ticked.
 - If a line or its printing changes while its list is open, the first press on it is stopped, however much later, so that nobody ticks a reading that they haven't read. Reloading or leaving the list forgets the change.
+- A song's button is stopped once in the same way if any of its lines has changed, or has joined the list while it was open. The message names their measures. A line that she brings back by undoing stops nothing, and nor does one that leaves.
 - On a printing's checklist, "It says that" is stopped once if the reading has just changed. It copies the right reading as it's saved, even one such as `F#` that no form would accept.
 - A conductor who worked from a printout can record a reading that the committee has since replaced.
 - No two choirs or printings share a name, and no two songs share both title and composer. Capitals don't count. A name or a detail is saved without invisible characters or stray spaces, but an older one keeps them until it's next saved.
