@@ -11,7 +11,7 @@ import ./people { invited }
 import ./reports { Mistake }
 import ./rulings { NewCorrection, PrintedAs, Version, Wording }
 import ./printings
-import ./ticks { Instruction }
+import ./ticks { Instruction, SongLines }
 import ./songs { Song, SongDetails }
 import ./state { Books }
 import ./conductors
@@ -237,6 +237,12 @@ fn set_up_choir(conductor: TestClient, name: Str, printing_id: Str, correction_i
   books = Books { choir_id: add_choir(conductor, "Choir {name.size}", printing_id), printing_id }
   ticking = Server.ticks.tick(Seen.of(Instruction { books, correction_id, revision: 1 }))
   conductor.send(Server.ticks.undo(conductor.send(ticking) else panic("it's a new mark")))
+  song_id = copy conductor.send(Server.corrections.one(correction_id)).place.song_id
+  song = SongLines { books, song_id, revisions: Map.of([correction_id], id => (Text(id), 1)) }
+  for id in conductor.send(Server.ticks.tick_song(Seen.of(song))) {
+    conductor.send(Server.ticks.undo(id))
+  }
+
   _ = conductor.send(ticking)
 
   for helper in ["assistant", "applicant"] {

@@ -11,7 +11,7 @@ import ./programmes { Change, Choice }
 import ./reports { Mistake }
 import ./rulings { NewCorrection, PrintedAs, Version, Wording }
 import ./songs { SongDetails }
-import ./ticks { Instruction, TickId }
+import ./ticks { Instruction, SongLines, TickId }
 import ./conductors
 import ./contents
 import ./corrections
@@ -190,6 +190,58 @@ pub fn Rehearsal.line_in(self, song_id: Str) -> Seen<Instruction> {
 
 pub fn Rehearsal.tick_in(self, song_id: Str) -> TickId? {
   @ann.send(Server.ticks.tick(@line_in(song_id)))
+}
+
+// Book, which is `first`, and Leaflet both hold both songs. Elva's main printing is Book.
+//
+//                               Right   Book   Leaflet
+//   Koit, m. 4, Alto            F♯4     F4     F4
+//   Koit, m. 8, Alto II         G4      E4     E4
+//   Koit, m. 12, All voices     D4      C4     D4
+//   Koit, m. 16, Bass           G2      A2     G2
+//   Koit, m. 20, Alto           A4      A4     A4
+//   Koit, m. 24, Alto           B4      ?      B4
+//   Tuljak, m. 1 and 2, Soprano F♯4     F4     F♯4
+pub data TwoSongs {
+  elva: Rehearsal,
+  festival: Festival,
+  koit: Text,
+  at: Map<Int, Text>,  // the corrections, by measure
+}
+
+pub fn open_two_songs() -> TwoSongs {
+  (committee, ann) = (signed_in("admin"), joined("ann"))
+  (book, leaflet) = (add_printing(committee, "Book"), add_printing(committee, "Leaflet"))
+  (koit, tuljak) = (add_song(committee, "Koit", "Lüdig"), add_song(committee, "Tuljak", "Härma"))
+  festival = Festival { committee, koit, tuljak, first: book, second: leaflet }
+  var at = Map<Int, Text>()
+  at[4] = festival.record(place_in(koit, 4), "F#4", "F4", "F4")
+  at[8] = festival.record(place_in(koit, 8, :alto_2), "G4", "E4", "E4")
+  at[12] = festival.record(place_in(koit, 12, :all_voices), "D4", "C4", "D4")
+  at[16] = festival.record(place_in(koit, 16, :bass), "G2", "A2", "G2")
+  at[20] = festival.record(place_in(koit, 20), "A4", "A4", "A4")
+  at[24] = festival.record(place_in(koit, 24), "B4", "", "B4")
+  for measure in [1, 2] {
+    at[measure] = festival.record(place_in(tuljak, measure, :soprano), "F#4", "F4", "F#4")
+  }
+
+  elva = Rehearsal { festival, id: add_choir(ann, "Elva", book), sharp: at[4], ann }
+  TwoSongs { elva, festival, koit, at }
+}
+
+// What a screen that's up to date would send for the whole song.
+pub fn Rehearsal.song_lines(self, song_id: Str) -> SongLines {
+  lines = @ann.send(Server.sheets.of_choir(@id)).lines.filter(it => it.song.id == song_id)
+  revisions = Map.of(lines, it => (copy it.instruction.correction_id, it.instruction.revision))
+  SongLines { books: lines[0].instruction.books, song_id, revisions }
+}
+
+pub fn Rehearsal.tick_song(self, shown: SongLines) -> List<TickId> {
+  @ann.send(Server.ticks.tick_song(Seen.of(shown)))
+}
+
+pub fn Rehearsal.measures_left(self) -> List<Int> {
+  @ann.send(Server.sheets.of_choir(@id)).lines.map(line => line.place.measure)
 }
 
 // Changes one song of the programme, from a screen that's up to date.

@@ -3,7 +3,7 @@ import calls { Seen }
 import test_tabs { css }
 import server/scenarios
 import ./account { joined }
-import ./helpers { add_choir, open_festival, open_rehearsal }
+import ./helpers { add_choir, open_festival, open_rehearsal, place_in }
 import ./main { play }
 import ./answers
 import ./conductors
@@ -67,6 +67,13 @@ test "a place can be ticked 100 times, and after that only by undoing a tick" {
     ticking = [Server.ticks.tick(elva.first_line()), Server.ticks.tick(sharp)]
     ids = List.filled_by(100, i => elva.ann.send(ticking[i % 2]) else panic("it's a new mark"))
     expect elva.tick_first() fails e and e.message.contains("100 times")
+
+    // The song's other place isn't ticked either.
+    koit = elva.festival.koit
+    other = elva.festival.record(place_in(koit, 1), "A4", first: "B4", second: "")
+    expect elva.tick_song(elva.song_lines(koit)) fails e and e.message.contains("100 times")
+    expect elva.measures_left() == [1, 12]
+    elva.festival.withdraw(other)
 
     elva.ann.send(Server.ticks.undo(ids[99]))
     expect elva.steps().is_empty()

@@ -11,6 +11,9 @@ import ./state { Books, State, Tick, TickKey }
 // long ago it was drawn.
 pub data Instruction { books: Books, correction_id: Text, revision: Int }
 
+// The lines that a screen showed for one song. `revisions` is by correction.
+pub data SongLines { books: Books, song_id: Text, revisions: Map<Text, Int> }
+
 pub data TickId { books: Books, correction_id: Text, id: Text }
 
 fn TickId.key(self) -> TickKey { @books.key(@correction_id, @id) }
@@ -43,9 +46,39 @@ export mutation tick(user: User, edit db: State, edit tx: Tx, seen: Seen<Instruc
       and seen.value.leaves(db, paper.mark(db, seen.value.books, seen.value.correction_id))
   }
 
-  Instruction { books, correction_id, revision } = seen.value
+  check_may_tick(db, user, seen.value.books)
+  record(edit db, edit tx, user, seen.value)
+}
+
+// Ticks each line as `tick` does, in one change. The result has just the ticks that are new.
+export mutation tick_song(
+  user: User,
+  edit db: State,
+  edit tx: Tx,
+  seen: Seen<SongLines>,
+) -> List<TickId> {
+  SongLines { books, song_id, revisions } = seen.value
+  check_may_tick(db, user, books)
+  var saved = List<TickId>()
+  for correction_id, revision in revisions {
+    if db.corrections.get(correction_id)?.place.song_id != song_id {
+      fail calls.not_found("That song has no such correction.")
+    }
+
+    instruction = Instruction { books, correction_id, revision }
+    if record(edit db, edit tx, user, instruction) is some(new) { saved.push(new) }
+  }
+
+  saved
+}
+
+fn check_may_tick(db: State, user: User, books: Books) {
   _ = access.choir(db, user, books.choir_id, :conduct)
   printings.check_exists(db, books.printing_id)
+}
+
+fn record(edit db: State, edit tx: Tx, user: User, instruction: Instruction) -> TickId? {
+  Instruction { books, correction_id, revision } = instruction
   shown = db.revisions.get((correction_id, revision))
     else fail calls.not_found("There's no such correction.")
 

@@ -1,8 +1,9 @@
 import tasks
 import server/scenarios { anonymous, kill, start, wait }
 import ./account { joined }
-import ./helpers { open_rehearsal, place_in }
+import ./helpers { Rehearsal, TwoSongs, add_choir, open_rehearsal, open_two_songs, place_in }
 import ./main { play }
+import ./programmes { Choice }
 import ./sheets
 import ./choirs
 
@@ -88,7 +89,7 @@ test "marks stay with the books that were shown when the choir changes printing"
 test "nobody but its conductor ticks for a choir or undoes its ticks, not even an admin" {
   play(() => {
     (elva, bo) = (open_rehearsal(), joined("bo"))
-    bos_choir = helpers.add_choir(bo, "Pärnu", elva.festival.first)
+    bos_choir = add_choir(bo, "Pärnu", elva.festival.first)
     ticking = Server.ticks.tick(elva.first_line())
     id = elva.tick_first() else panic("it's a new mark")
 
@@ -168,5 +169,122 @@ test "a choir's ticks go with it, and a late one is told why" {
     seen = Seen.of(elva.ann.send(Server.choirs.settings(elva.id)).choir)
     elva.festival.committee.send(Server.choirs.remove(seen))
     expect elva.ann.send(ticking) fails e and e.message == "That choir has been removed."
+  })
+}
+
+// ## A whole song
+
+const untouched: List<Int> = [4, 8, 12, 16, 1, 2]
+
+test "a song's press ticks its lines in this choir's books, and nothing else" {
+  play(() => {
+    TwoSongs { elva, festival, koit, at } = open_two_songs()
+    tartu = Rehearsal { ..elva, id: add_choir(elva.ann, "Tartu", festival.first) }
+    saved = elva.tick_song(elva.song_lines(koit))
+    expect saved.map(it => copy it.correction_id) == [4, 8, 12, 16].map(measure => copy at[measure])
+    expect elva.ann.send(Server.sheets.of_choir(elva.id)).ticked.map(it => copy it.id) == saved
+    expect elva.measures_left() == [1, 2] and tartu.measures_left() == untouched
+    elva.choose(koit, :named(festival.second))
+    expect elva.measures_left() == [4, 8, 1, 2]
+  })
+}
+
+test "a song's press skips what's ticked already, so sending it twice ticks nothing twice" {
+  play(() => {
+    TwoSongs { elva, koit, .. } = open_two_songs()
+    shown = elva.song_lines(koit)
+    _ = elva.second_conductor().tick_first()
+    expect elva.tick_song(shown).size == 3
+    expect elva.tick_song(shown).is_empty() and elva.measures_left() == [1, 2]
+  })
+}
+
+test "a song's press from an old screen records the readings and the books that were shown" {
+  play(() => {
+    TwoSongs { elva, festival, koit, at } = open_two_songs()
+    shown = elva.song_lines(koit)
+    festival.revise(at[4], "G4", first: "F4", second: "F4")
+    festival.withdraw(at[8])
+    festival.revise(at[24], "B4", first: "A4", second: "B4")
+    elva.choose(koit, each(Choice.follow_main, :named(festival.second), :not_sung))
+    expect elva.tick_song(shown).size == 4
+    elva.choose(koit, :follow_main)
+    expect elva.steps()[..3] == ["erase F♯4, write G4", "erase G4", "write B4"]
+    expect elva.measures_left() == [4, 8, 24, 1, 2]
+  })
+}
+
+test "a song's press ticks nothing if its last line is another song's, unchecked or made up" {
+  play(() => {
+    TwoSongs { elva, koit, at, .. } = open_two_songs()
+    (id, revision, kind): (Text, Int, calls.CallErrorKind) = each(
+      (copy at[1], 1, :not_found),
+      (copy at[24], 1, :invalid),
+      (copy at[16], 2, :not_found),
+      ("made up", 1, :not_found),
+    )
+
+    var forged = elva.song_lines(koit)
+    forged.revisions[id] = revision
+    expect elva.tick_song(forged) fails e and e.kind == kind
+    expect elva.measures_left() == untouched
+  })
+}
+
+test "a place that's right as printed gets no tick, even if a song's press names it" {
+  play(() => {
+    TwoSongs { elva, koit, at, .. } = open_two_songs()
+    var forged = elva.song_lines(koit)
+    forged.revisions[at[20]] = 1
+    expect elva.tick_song(forged).size == 4
+  })
+}
+
+test "neither the committee nor another choir's conductor can tick off a song" {
+  play(() => {
+    (TwoSongs { elva, festival, koit, .. }, bo) = (open_two_songs(), joined("bo"))
+    _ = add_choir(bo, "Pärnu", festival.first)
+    ticking = Server.ticks.tick_song(Seen.of(elva.song_lines(koit)))
+    for other in [copy bo, copy festival.committee] {
+      expect other.send(ticking) fails e and e.kind is :forbidden
+    }
+
+    expect anonymous().send(ticking) fails e and e.kind is :signed_out
+    expect elva.measures_left() == untouched
+  })
+}
+
+test "two presses on a song and one on its line, all at once, tick each place once" {
+  play(() => {
+    simulate(only: [], () => {
+      TwoSongs { elva, koit, .. } = open_two_songs()
+      (bo, song, line) = (elva.second_conductor(), elva.song_lines(koit), elva.first_line())
+      counts = tasks.map_index(3, i => match i {
+        0 => elva.tick_song(song).size
+        1 => bo.tick_song(song).size
+        else => if bo.ann.send(Server.ticks.tick(line)) is none { 0 } else { 1 }
+      })
+
+      expect counts.sum() == 4 and min(counts[0], counts[1]) == 0
+      expect elva.measures_left() == [1, 2]
+    })
+  })
+}
+
+test "a song's press is saved whole or not at all, even if the server crashes or its disk fails" {
+  play(() => {
+    TwoSongs { elva, koit, .. } = open_two_songs()
+    ticking = Server.ticks.tick_song(Seen.of(elva.song_lines(koit)))
+    retrying = elva.ann.with_header("idempotency-key", "song")
+    _ = simulate(() => retrying.post_call(ticking))
+    kill()
+    start([])
+    left = elva.measures_left()
+    expect left == untouched or left == [1, 2]
+
+    saved = retrying.send(ticking)
+    expect saved.size == 4 and elva.measures_left() == [1, 2]
+    for id in saved { elva.ann.send(Server.ticks.undo(id)) }
+    expect elva.measures_left() == untouched
   })
 }
