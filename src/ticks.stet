@@ -100,13 +100,31 @@ export mutation undo(user: User, edit db: State, tick_id: TickId) {
   claim db.ticks.differs_only_at((old db).ticks, tick_id.key())
   claim if succeeds { db.ticks.row(tick_id.key()) is none }
 
-  TickId { books, correction_id, id } = tick_id
-  _ = access.choir(db, user, books.choir_id, :conduct)
-  key = tick_id.key()
-  if not db.ticks.has(key) { return }
-  if access.latest_tick(db, user, books, correction_id)?.id != id {
+  if not is_free_to_undo(db, user, tick_id) {
     fail calls.invalid("That place has been ticked again since, so this tick can't be undone.")
   }
 
-  db.ticks.remove(key)
+  db.ticks.remove(tick_id.key())
+}
+
+// Takes back what `tick_song` saved, in one change.
+export mutation undo_all(user: User, edit db: State, tick_ids: List<TickId>) {
+  // All are tested before any goes, or one could uncover an earlier tick at its place.
+  for tick_id in tick_ids {
+    if not is_free_to_undo(db, user, tick_id) { fail calls.invalid(one_is_ticked_again) }
+  }
+
+  for tick_id in tick_ids { db.ticks.remove(tick_id.key()) }
+}
+
+const one_is_ticked_again =
+  "One of those places has been ticked again since, so nothing was undone. "
+    + "You can undo each place under “Ticked off”."
+
+// Whether the tick is the latest at its place, or has been undone already. It fails unless `user`
+// conducts that choir.
+fn is_free_to_undo(db: State, user: User, tick_id: TickId) -> Bool {
+  TickId { books, correction_id, id } = tick_id
+  _ = access.choir(db, user, books.choir_id, :conduct)
+  not db.ticks.has(tick_id.key()) or access.latest_tick(db, user, books, correction_id)?.id == id
 }

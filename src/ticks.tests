@@ -284,7 +284,50 @@ test "a song's press is saved whole or not at all, even if the server crashes or
 
     saved = retrying.send(ticking)
     expect saved.size == 4 and elva.measures_left() == [1, 2]
-    for id in saved { elva.ann.send(Server.ticks.undo(id)) }
+    elva.ann.send(Server.ticks.undo_all(saved))
     expect elva.measures_left() == untouched
+  })
+}
+
+test "undoing a song's press leaves earlier ticks, and minds none that's undone already" {
+  play(() => {
+    TwoSongs { elva, festival, koit, at } = open_two_songs()
+    for _ in 0..2 { _ = elva.tick_first() }
+    festival.revise(at[8], "A4", first: "E4", second: "E4")
+    before = elva.ann.send(Server.sheets.of_choir(elva.id))
+    saved = elva.tick_song(elva.song_lines(koit))
+    elva.ann.send(Server.ticks.undo(saved[1]))
+    for _ in 0..2 { elva.ann.send(Server.ticks.undo_all(saved)) }
+    expect elva.ann.send(Server.sheets.of_choir(elva.id)) == before
+    expect elva.steps()[0] == "erase G4, write A4" and elva.measures_left() == [8, 12, 16, 1, 2]
+  })
+}
+
+test "none of a song's press is undone if one of its places has been ticked again" {
+  play(() => {
+    TwoSongs { elva, festival, koit, at } = open_two_songs()
+    saved = elva.tick_song(elva.song_lines(koit))
+    festival.revise(at[16], "F2", first: "A2", second: "G2")
+    later = elva.second_conductor().tick_first() else panic("it's a new mark")
+    for ids in [copy saved, [later] + saved] {
+      expect elva.ann.send(Server.ticks.undo_all(ids)) fails e
+        and e.message.contains("nothing was undone")
+    }
+
+    expect elva.measures_left() == [1, 2]
+    elva.ann.send(Server.ticks.undo(later))
+    elva.ann.send(Server.ticks.undo_all(saved))
+    expect elva.measures_left() == untouched
+  })
+}
+
+test "nobody else can undo a song's press, even along with ticks of her own" {
+  play(() => {
+    (TwoSongs { elva, festival, koit, .. }, bo) = (open_two_songs(), joined("bo"))
+    parnu = Rehearsal { ..elva, ann: bo, id: add_choir(bo, "Pärnu", festival.first) }
+    (anns, bos) = (elva.tick_song(elva.song_lines(koit)), parnu.tick_song(parnu.song_lines(koit)))
+    expect festival.committee.send(Server.ticks.undo_all(anns)) fails e and e.kind is :forbidden
+    expect bo.send(Server.ticks.undo_all(bos + anns)) fails e and e.kind is :forbidden
+    expect elva.measures_left() == [1, 2] and parnu.measures_left() == [1, 2]
   })
 }
