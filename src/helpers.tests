@@ -229,6 +229,16 @@ pub fn open_two_songs() -> TwoSongs {
   TwoSongs { elva, festival, koit, at }
 }
 
+// One song with a long title and 50 places to mark, in a printing with a long name.
+pub fn open_fifty_places() -> Rehearsal {
+  (opened, ann) = (open_festival(), joined("ann"))
+  first = add_printing(opened.committee, "Joint songs of the XXIX Song Celebration")
+  festival = Festival { ..opened, first }
+  song_id = add_song(festival.committee, "Ta lendab mesipuu poole", "Peep Sarapik")
+  ids = List.filled_by(50, i => festival.record(place_in(song_id, i + 1), "F#4", "F4", ""))
+  Rehearsal { festival, id: add_choir(ann, "Elva", first), sharp: ids[0], ann }
+}
+
 // What a screen that's up to date would send for the whole song.
 pub fn Rehearsal.song_lines(self, song_id: Str) -> SongLines {
   lines = @ann.send(Server.sheets.of_choir(@id)).lines.filter(it => it.song.id == song_id)

@@ -10,3 +10,6 @@
 .song h2 .printing { margin-inline-start: auto; font-weight: 600; color: inherit; overflow-wrap: anywhere }
 .left-out { font-size: .875rem; color: var(--muted-foreground); overflow-wrap: anywhere }
 .lines { display: grid; gap: .6rem; margin: 0; padding: 0; list-style: none }
+
+/* It's blue, round and at the far side from the lines' buttons, so that it isn't taken for one. */
+.whole-song { justify-self: start; border: 1px solid; border-radius: 99rem; color: var(--primary-text) }

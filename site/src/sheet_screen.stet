@@ -55,7 +55,7 @@ view SheetScreen(id: Text, edit section: Section? = none) at "/choirs/{id}" in S
     }
   }
   for song_lines in by_song(@lines) key song_lines[0].song.id {
-    <SongPart lines={song_lines} may_tick={@sheet.may_tick} ticker={@ticker}/>
+    <SongPart lines={song_lines} section={@section} may_tick={@sheet.may_tick} ticker={@ticker}/>
   }
   <LeftOut choir_id={id} sheet={@sheet}/>
   <TickedList ticked={@sheet.ticked} may_undo={@sheet.may_tick}/>
@@ -90,7 +90,7 @@ view SectionPicker(lines: [Line], edit chosen: Section?) {
   </div>
 }
 
-view SongPart(lines: [Line], may_tick: Bool, ticker: ticking_off) {
+view SongPart(lines: [Line], section: Section?, may_tick: Bool, ticker: ticking_off) {
   first = lines.first() else return
 
   <div class="song">
@@ -99,12 +99,31 @@ view SongPart(lines: [Line], may_tick: Bool, ticker: ticking_off) {
         {first.song.details.composer}
       </small> <small class="printing">{first.printing}</small>
     </h2>
+    if may_tick { <SongButton lines={lines} section={section} ticker={ticker}/> }
     <ol class="lines">
       for line in lines key line.instruction.correction_id {
         <LineCard line={line} may_tick={may_tick} ticker={ticker}/>
       }
     </ol>
   </div>
+}
+
+// A section's button leaves the lines for all voices, which the others may not have marked yet.
+view SongButton(lines: [Line], section: Section?, ticker: ticking_off) {
+  live own = lines.filter(line => section is none or line.place.voice.section == section)
+  live whose = if section is some(chosen) { "the {chosen.name}’" } else { "all" }
+  live label = "Tick off {@whose} {@own.size}"
+
+  if @own.size < 2 { return }
+
+  <button
+    class="whole-song ghost screen-only"
+    aria-label="{@label} in {lines[0].song.details.title}"
+    on.click={await ticker.press_song(@own)}
+  >
+    <Icon name={icons.check_check}/>
+    {@label}
+  </button>
 }
 
 view LeftOut(choir_id: Text, sheet: Sheet) {

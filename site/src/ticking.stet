@@ -1,8 +1,8 @@
-// Sends a tick, and offers to undo it.
+// Sends a line's tick or a whole song's, and offers to undo it.
 import calls { Seen }
 import widgets/toasts
 import ../../src/sheets { Line }
-import ../../src/ticks { Instruction, TickId }
+import ../../src/ticks { Instruction, SongLines, TickId }
 
 // If a line changes while the list is open, the singers may have marked the earlier reading. So the
 // next press on it is stopped once, even at the end of the rehearsal, and even if the line has been
@@ -35,6 +35,18 @@ pub helper ticking_off(lines: [Line]) {
     forget(instruction)
   }
 
+  // `shown` has one song's lines, and at least one.
+  pub fn press_song(shown: [Line]) {
+    unread = shown.filter(line => @known.get(line.instruction.correction_id) != line.instruction)
+    if not unread.is_empty() {
+      for line in unread { @known[line.instruction.correction_id] = line.instruction }
+      fail calls.invalid(song_has_changed(unread))
+    }
+
+    await tick_song(shown)
+    for line in shown { forget(line.instruction) }
+  }
+
   // If the place stays on the list, the tick was overtaken by a change that she has yet to read.
   action forget(ticked: Instruction) {
     overlap if running
@@ -48,6 +60,17 @@ pub helper ticking_off(lines: [Line]) {
 const line_has_changed = "That line changed while it was on your screen, so it wasn't ticked. "
   + "Press again once your singers have what it says now."
 
+fn song_has_changed(unread: [Line]) -> Text {
+  var measures = List<Text>()
+  for line in unread {
+    measure = "m. {line.place.measure}"
+    if measures.last() != measure { measures.push(measure) }
+  }
+
+  "{unread[0].song.details.title} changed at {measures.join(", ")} while it was on your screen, "
+    + "so nothing was ticked. Press again once your singers have what it says now."
+}
+
 pub fn tick(seen: Seen<Instruction>, confirmation: Text) {
   saved = await Server.ticks.tick(seen) catch refusal {
     if refusal.code != "changed_elsewhere" { fail refusal }
@@ -55,20 +78,34 @@ pub fn tick(seen: Seen<Instruction>, confirmation: Text) {
   }
 
   match saved {
-    some(id) => offer_undo(id, confirmation)
+    some(id) => offer_undo([id], confirmation)
     none => toasts.show("That had already been ticked off.")
   }
 }
 
-// This outlives the line that was ticked. Only the latest offer stays on the screen.
-action offer_undo(id: TickId, confirmation: Text) {
-  restart if running
+fn tick_song(lines: [Line]) {
+  (song, books) = (lines[0].song, lines[0].instruction.books)
+  revisions = Map.of(lines, it => (copy it.instruction.correction_id, it.instruction.revision))
 
-  if await toasts.show_with_button(confirmation, "Undo", kind: :success) { undo(id) }
+  // allow(unchecked-edit): The test in `press_song` takes the place of `calls.deciding_on`.
+  saved = await Server.ticks.tick_song(Seen.of(SongLines { books, song_id: song.id, revisions }))
+  if saved.is_empty() {
+    toasts.show("Those places in {song.details.title} had already been ticked off.")
+  } else {
+    count = saved.size.with_noun("place", "places")
+    offer_undo(saved, "Ticked off {count} in {song.details.title}")
+  }
 }
 
-action undo(id: TickId) {
+// This outlives the lines that were ticked. Only the latest offer stays on the screen.
+action offer_undo(ids: List<TickId>, confirmation: Text) {
+  restart if running
+
+  if await toasts.show_with_button(confirmation, "Undo", kind: :success) { undo(ids) }
+}
+
+action undo(ids: List<TickId>) {
   overlap if running
 
-  await Server.ticks.undo(id)
+  if ids is [id] { await Server.ticks.undo(id) } else { await Server.ticks.undo_all(ids) }
 }
