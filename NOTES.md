@@ -89,7 +89,7 @@ Admins also give out roles. A member of the committee may conduct a choir like a
 - Ticking what the books already have changes nothing. So a song's message counts, and its Undo takes back, only the places that nobody had ticked first. Each also has its own row under "Ticked off".
 - If any place of a song's press is refused, as when it has had its 100 ticks, none is ticked.
 - If a line or its printing changes while its list is open, the first press on it is stopped, however much later, so that nobody ticks a reading that they haven't read. Reloading or leaving the list forgets the change.
-- A song's button is stopped once in the same way if any of its lines has changed, or has joined the list while it was open. The message names their measures. A line that she brings back by undoing stops nothing, and nor does one that leaves.
+- A song's button is stopped once in the same way if any of its lines has changed, or is new since the list was opened. The message names their measures. A line that leaves stops nothing, and nor does one that she brings back by undoing, if it still says what was ticked.
 - On a printing's checklist, "It says that" is stopped once if the reading has just changed. It copies the right reading as it's saved, even one such as `F#` that no form would accept.
 - A conductor who worked from a printout can record a reading that the committee has since replaced.
 - No two choirs or printings share a name, and no two songs share both title and composer. Capitals don't count. A name or a detail is saved without invisible characters or stray spaces, but an older one keeps them until it's next saved.

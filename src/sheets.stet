@@ -32,6 +32,7 @@ pub data Line {
 // The latest tick at a place. It's outdated if the committee has since asked for something else.
 pub data Ticked {
   id: TickId,
+  revision: Int,  // the one that it recorded
   song: Text,
   place: Place,
   pencil: Text?,
@@ -203,6 +204,7 @@ fn Sheet.add(
   if saved is some(SavedTick { id, tick }) {
     @ticked.push(Ticked {
       id: TickId { books, correction_id: correction.id, id },
+      revision: tick.revision,
       song: song.details.title,
       place: correction.place,
       pencil: tick.pencil,

@@ -1,10 +1,11 @@
 // The button at a song's heading, which ticks off all that's left in it.
 import test_tabs { BrowserTab, css }
 import server/scenarios { becomes_true, wait }
-import ./helpers { Rehearsal, TwoSongs, add_choir, open_fifty_places, open_two_songs }
+import ./helpers { Rehearsal, TwoSongs, add_choir, open_fifty_places, open_two_songs, place_in }
 import ./main { play }
 import ./checking
 import ./progress
+import ./ticks
 
 with scenarios, test_tabs
 
@@ -168,6 +169,65 @@ test "a line that has changed on the screen stops its song's first press, and no
     expect elva.measures_left() == [4, 8, 12, 16]
     tab.click(all_of_koit)
     expect elva.measures_left().is_empty()
+  })
+}
+
+type Arrival = recorded | looked_up | revised_after_her_tick | undone_by_a_colleague
+
+test "a line that has joined the open list stops its song's first press" {
+  play(() => {
+    TwoSongs { elva, festival, koit, at } = open_two_songs()
+    (bo, arrival) = (elva.second_conductor(), each(Arrival.all))
+    bos_tick = bo.tick_first() else panic("it's a new mark")
+    tab = open_sheet(elva)
+    tab.click("Tick off Koit, m. 8, Alto II, pitch")
+    match arrival {
+      :recorded => _ = festival.record(place_in(koit, 30), "A4", "G4", "")
+      :looked_up => festival.committee.send(Server.checking.found(at[24], festival.first, "A4"))
+      :revised_after_her_tick => festival.revise(at[8], "A4", first: "E4", second: "E4")
+      :undone_by_a_colleague => bo.ann.send(Server.ticks.undo(bos_tick))
+    }
+
+    wait(15m)
+    tab.click("Tick off all 3 in Koit")
+    expect tab.has_text(css("body"), "Koit changed at m. {[30, 24, 8, 4][Int(arrival)]} while")
+    expect elva.measures_left().size == 5
+    tab.click("Tick off all 3 in Koit")
+    expect elva.measures_left() == [1, 2]
+  })
+}
+
+test "a song's press isn't stopped by a line that left, that she brought back, or that isn't its own" {
+  play(() => {
+    TwoSongs { elva, festival, koit, at } = open_two_songs()
+    _ = elva.tick_first()
+    _ = festival.record(place_in(koit, 30), "A4", "G4", "")
+    tab = open_sheet(elva)
+    tab.click("Ticked off (1)")
+    tab.click("Undo Koit, m. 4, Alto, pitch")
+    festival.withdraw(at[8])
+    festival.revise(at[12], "E4", first: "C4", second: "D4")
+    wait(3s)
+    tab.click("Altos 3")
+    tab.click("Tick off the altos’ 2 in Koit")
+    expect elva.measures_left() == [12, 16, 1, 2]
+
+    tab.click("Everyone")
+    tab.click("Tick off all 2 in Koit")
+    expect tab.has_text(css("body"), "Koit changed at m. 12 while")
+  })
+}
+
+test "a new line's own button isn't stopped, and nor is its song's once she has undone that" {
+  play(() => {
+    TwoSongs { elva, festival, koit, .. } = open_two_songs()
+    tab = open_sheet(elva)
+    _ = festival.record(place_in(koit, 30), "A4", "G4", "")
+    wait(3s)
+    tab.click("Tick off Koit, m. 30, Alto, pitch")
+    press_undo(tab)
+    tab.click("Tick off all 5 in Koit")
+    expect elva.measures_left() == [1, 2]
   })
 }
 

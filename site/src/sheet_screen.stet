@@ -58,7 +58,7 @@ view SheetScreen(id: Text, edit section: Section? = none) at "/choirs/{id}" in S
     <SongPart lines={song_lines} section={@section} may_tick={@sheet.may_tick} ticker={@ticker}/>
   }
   <LeftOut choir_id={id} sheet={@sheet}/>
-  <TickedList ticked={@sheet.ticked} may_undo={@sheet.may_tick}/>
+  <TickedList ticked={@sheet.ticked} may_undo={@sheet.may_tick} ticker={@ticker}/>
   if @sheet.may_tick { <ReplacedList replaced={@sheet.replaced}/> }
 }
 

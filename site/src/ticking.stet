@@ -1,7 +1,7 @@
 // Sends a line's tick or a whole song's, and offers to undo it.
 import calls { Seen }
 import widgets/toasts
-import ../../src/sheets { Line }
+import ../../src/sheets { Line, Ticked }
 import ../../src/ticks { Instruction, SongLines, TickId }
 
 // If a line changes while the list is open, the singers may have marked the earlier reading. So the
@@ -14,6 +14,10 @@ pub helper ticking_off(lines: [Line]) {
   // This is a var since an action that has waited still has the `lines` that it began with.
   var listed = List<Instruction>()
 
+  // What the list began with, and what a press has been about since. A song's button would tick any
+  // other line along with those, though the singers may never have heard of it.
+  var familiar = Set.of(lines.map(line => copy line.instruction))
+
   task note_new_lines {
     restart on lines
 
@@ -25,6 +29,7 @@ pub helper ticking_off(lines: [Line]) {
 
   pub fn press(instruction: Instruction, confirmation: Text) {
     id = instruction.correction_id
+    _ = @familiar.add(instruction)
     if @known.get(id) != instruction {
       @known[id] = instruction
       fail calls.invalid(line_has_changed)
@@ -37,14 +42,28 @@ pub helper ticking_off(lines: [Line]) {
 
   // `shown` has one song's lines, and at least one.
   pub fn press_song(shown: [Line]) {
-    unread = shown.filter(line => @known.get(line.instruction.correction_id) != line.instruction)
+    unread = shown.filter(line => {
+      @known.get(line.instruction.correction_id) != line.instruction
+        or not @familiar.has(line.instruction)
+    })
+
     if not unread.is_empty() {
-      for line in unread { @known[line.instruction.correction_id] = line.instruction }
+      for line in unread {
+        @known[line.instruction.correction_id] = line.instruction
+        _ = @familiar.add(line.instruction)
+      }
+
       fail calls.invalid(song_has_changed(unread))
     }
 
     await tick_song(shown)
     for line in shown { forget(line.instruction) }
+  }
+
+  pub fn press_undo(ticked: Ticked) {
+    TickId { books, correction_id, .. } = ticked.id
+    _ = @familiar.add(Instruction { books, correction_id, revision: ticked.revision })
+    await Server.ticks.undo(ticked.id)
   }
 
   // If the place stays on the list, the tick was overtaken by a change that she has yet to read.
