@@ -16,6 +16,13 @@ fn buttons(tab: BrowserTab) -> List<Text> { tab.texts(css(".whole-song")) }
 fn measures(tab: BrowserTab) -> Text { tab.texts(css(".measure")).join(" ") }
 fn press_undo(tab: BrowserTab) { tab.click(css(".toast button", text: "Undo")) }
 
+fn is_stopped(tab: BrowserTab, at: Str) -> Bool {
+  becomes_true(
+    1s,
+    () => tab.has_text(css("body"), "Koit changed at {at} while it was on your screen"),
+  )
+}
+
 // The captions and readings on the lines that erase, as in "Erase F♯4 Pencil in G4".
 fn erasures(tab: BrowserTab) -> Text {
   tab.texts(css(".erasing .side > small, .erasing .side .reading")).join(" ")
@@ -165,7 +172,7 @@ test "a line that has changed on the screen stops its song's first press, and no
     wait(15m)
     tab.click("Tick off all 2 in Tuljak")
     tab.click(all_of_koit)
-    expect tab.has_text(css("body"), "Koit changed at m. 8, m. 16 while it was on your screen")
+    expect is_stopped(tab, at: "m. 8, m. 16")
     expect elva.measures_left() == [4, 8, 12, 16]
     tab.click(all_of_koit)
     expect elva.measures_left().is_empty()
@@ -190,7 +197,7 @@ test "a line that has joined the open list stops its song's first press" {
 
     wait(15m)
     tab.click("Tick off all 3 in Koit")
-    expect tab.has_text(css("body"), "Koit changed at m. {[30, 24, 8, 4][Int(arrival)]} while")
+    expect is_stopped(tab, at: "m. {[30, 24, 8, 4][Int(arrival)]}")
     expect elva.measures_left().size == 5
     tab.click("Tick off all 3 in Koit")
     expect elva.measures_left() == [1, 2]
@@ -214,7 +221,7 @@ test "a song's press isn't stopped by a line that left, that she brought back, o
 
     tab.click("Everyone")
     tab.click("Tick off all 2 in Koit")
-    expect tab.has_text(css("body"), "Koit changed at m. 12 while")
+    expect is_stopped(tab, at: "m. 12")
   })
 }
 
@@ -238,6 +245,17 @@ test "a double click doesn't also tick the song that moves up" {
     tab.resize(390, 800)
     tab.double_click(all_of_koit)
     expect elva.measures_left() == [1, 2]
+  })
+}
+
+test "a double click doesn't get past a line that has changed" {
+  play(() => {
+    TwoSongs { elva, festival, at, .. } = open_two_songs()
+    tab = open_sheet(elva)
+    festival.revise(at[8], "A4", first: "E4", second: "E4")
+    wait(3s)
+    tab.double_click(all_of_koit)
+    expect is_stopped(tab, at: "m. 8") and elva.measures_left() == [4, 8, 12, 16, 1, 2]
   })
 }
 

@@ -53,6 +53,8 @@ pub helper ticking_off(lines: [Line]) {
         _ = @familiar.add(line.instruction)
       }
 
+      // The button is busy meanwhile, or the rest of a double tap would count as pressing again.
+      await sleep(500ms)
       fail calls.invalid(song_has_changed(unread))
     }
 
