@@ -10,7 +10,7 @@ import ./main { play }
 import ./pencil { Step }
 import ./reminders { Reminder }
 import ./tallies { Tally }
-import ./ticks { Instruction, TickId }
+import ./ticks { Instruction, SongLines, TickId }
 import ./checking
 import ./corrections
 import ./programmes { Choice }
@@ -53,6 +53,13 @@ type Turn =
   | choose(choir: ChoirNumber, song: SongNumber, pick: Pick)
   | take_out_or_put_back(book: BookNumber, song: SongNumber)
 
+// These numbers also choose among all that have been seen so far.
+type SongTurn =
+  | anything_else(Turn)
+  | by_one_choir(place: PlaceNumber, deed: Deed)
+  | tick_off_a_song(screen: u8)
+  | undo_a_song(press: u8)
+
 // What the committee says about one place. `printed` has an item for each of the two printings.
 data Known {
   id: Text,
@@ -75,6 +82,8 @@ data Choir {
   marks: List<Mark> = [],
   shown: List<Shown> = [],
   ticks: List<TickId> = [],
+  songs_shown: List<List<Shown>> = [],  // each song's lines, whenever it had a button
+  presses: List<List<TickId>> = [],     // on those buttons
 }
 
 type Layout = apart | in_one_measure | on_one_beat
@@ -240,6 +249,13 @@ fn Paper.look(edit self) {
 
     for older in sheet.replaced { @remember(number, older.step, older.instruction) }
     for line in sheet.lines { @remember(number, line.step, line.instruction) }
+    listed = copy @choirs[number].shown[@choirs[number].shown.size - lines.size..]
+    for song in 0..2 {
+      in_song = listed.filter(line => @song_at(line.place) == song)
+      if in_song.size >= 2 and @choirs[number].songs_shown.last() != in_song {
+        @choirs[number].songs_shown.push(in_song)
+      }
+    }
   }
 }
 
@@ -272,6 +288,38 @@ fn Choir.undo(edit self, tick: TickId) {
 
   @conductor.send(undoing)
   @marks.retain(mark => mark.tick != tick)
+}
+
+fn Choir.follow_song(edit self, song_id: Str, lines: [Shown]) {
+  revisions = Map.of(lines, it => (copy it.instruction.correction_id, it.instruction.revision))
+  shown = SongLines { books: lines[0].instruction.books, song_id, revisions }
+  saved = @conductor.send(Server.ticks.tick_song(Seen.of(shown)))
+  new = lines.filter(line => @mark_at(line.book, line.place)?.pencil != line.step.write)
+  expect saved.size == new.size
+  for i, line in new {
+    @marks.push(Mark {
+      book: line.book,
+      place: line.place,
+      pencil: line.step.write,
+      tick: saved[i],
+    })
+  }
+
+  @ticks.extend(saved)
+  @presses.push(saved)
+}
+
+fn Choir.undo_song(edit self, press: [TickId]) {
+  undoing = Server.ticks.undo_all(press)
+  if @marks.any(
+    mark => press.has(mark.tick) and @mark_at(mark.book, mark.place)?.tick != mark.tick
+  ) {
+    expect @conductor.send(undoing) fails e and e.message.contains("ticked again")
+    return
+  }
+
+  @conductor.send(undoing)
+  @marks.retain(mark => not press.has(mark.tick))
 }
 
 fn Choir.change_printing(edit self, book: Int, printing_id: Str) {
@@ -373,6 +421,30 @@ fn Paper.take_out_or_put_back(edit self, book: BookNumber, song: Int) {
   @holds[book][song] = not @holds[book][song]
 }
 
+fn Paper.take_turn(edit self, turn: Turn) {
+  match turn {
+    :at_a_place(event) => @apply(event)
+    :choose(choir, song, pick) => @choose(choir, song, pick)
+    :take_out_or_put_back(book, song) => @take_out_or_put_back(book, song)
+  }
+}
+
+fn Paper.take_song_turn(edit self, turn: SongTurn) {
+  match turn {
+    :anything_else(other) => @take_turn(other)
+    :by_one_choir(place, deed) => @apply(Event { choir: 0, place, deed })
+    :tick_off_a_song(screen) => {
+      lines = copy @choirs[0].songs_shown[Int(screen) % @choirs[0].songs_shown.size]
+      song_id = @song_id(@song_at(lines[0].place))
+      @choirs[0].follow_song(song_id, lines)
+    }
+    :undo_a_song(press) => if not @choirs[0].presses.is_empty() {
+      ticks = copy @choirs[0].presses[Int(press) % @choirs[0].presses.size]
+      @choirs[0].undo_song(ticks)
+    }
+  }
+}
+
 // What the committee is shown: each printing's checklist, and how far each correction has got.
 fn Paper.look_as_committee(self) {
   kai = @festival.committee
@@ -435,15 +507,26 @@ test "lists, counts and checklists follow the programmes and what the printings 
     var paper = open_paper(:apart)
     paper.look()
     for turn in turns {
-      match turn {
-        :at_a_place(event) => paper.apply(event)
-        :choose(choir, song, pick) => paper.choose(choir, song, pick)
-        :take_out_or_put_back(book, song) => paper.take_out_or_put_back(book, song)
-      }
-
+      paper.take_turn(turn)
       paper.look()
       paper.look_as_committee()
     }
+  })
+}
+
+test "a song's press and its Undo change just its lines, from however old a screen" (
+  turns: [SongTurn; 32],
+) {
+  set_time_limit(5m)
+  play(() => {
+    var paper = open_paper(:apart)
+    paper.look()
+    for turn in turns {
+      paper.take_song_turn(turn)
+      paper.look()
+    }
+
+    paper.look_as_committee()
   })
 }
 
