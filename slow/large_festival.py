@@ -15,6 +15,7 @@ from concurrent.futures import ThreadPoolExecutor
 
 SONGS, MEASURES, PRINTINGS, CHOIRS, TICKS_PER_CHOIR = 40, 5, 4, 1000, 100
 CROWD = 500  # corrections in one measure, for which there is no limit
+LONG_SONG = 9999  # measures, which is the limit, with a correction in each
 ADMIN = {"email": "admin@example.com", "password": "a-long-test-password"}
 
 
@@ -119,6 +120,27 @@ def crowd_one_measure(client, printing):
     client.timed("rulings/set_withdrawn", seen=version | {"number": 2}, is_withdrawn=False)
 
 
+def tick_off_a_long_song(client, printing):
+    """One press ticks every measure, a second ticks none, and one Undo brings them all back."""
+    song = client.call("songs/add", details={"title": "Long", "composer": "Anon"})
+    wording = {"reading": "F#4", "printed": [{"printing_id": printing, "says": "F4"}], "note": ""}
+    choir = client.call("choirs/add", details={"name": "Patient", "printing_id": printing})
+    revisions = {}
+    for measure in range(1, LONG_SONG + 1):
+        place = dict(song_id=song, measure=measure, voice="alto", aspect="pitch", detail="")
+        revisions[client.call("rulings/record", correction={"place": place, "wording": wording})] = 1
+
+    left = lambda: client.call("sheets/of_choir", choir_id=choir)["tally"]["left"]
+    before = left()
+    books = {"choir_id": choir, "printing_id": printing}
+    shown = {"books": books, "song_id": song, "revisions": revisions}
+    ticks = client.timed("ticks/tick_song", seen=shown)
+    assert len(ticks["ids"]) == LONG_SONG and left() == before - LONG_SONG
+    assert client.timed("ticks/tick_song", seen=shown)["ids"] == {}
+    client.timed("ticks/undo_song", saved=ticks)
+    assert left() == before
+
+
 def play(client):
     client.call("account/sign_in", **ADMIN)
     names = [f"Printing {number}" for number in range(PRINTINGS)]
@@ -134,6 +156,7 @@ def play(client):
     check_screens(client, choirs, corrections)
     change_contents(client, choirs)
     crowd_one_measure(client, printings[0])
+    tick_off_a_long_song(client, printings[0])
 
 
 def wait_until_open(port):

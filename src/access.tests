@@ -239,7 +239,7 @@ fn set_up_choir(conductor: TestClient, name: Str, printing_id: Str, correction_i
   conductor.send(Server.ticks.undo(conductor.send(ticking) else panic("it's a new mark")))
   song_id = copy conductor.send(Server.corrections.one(correction_id)).place.song_id
   song = SongLines { books, song_id, revisions: Map.of([correction_id], id => (Text(id), 1)) }
-  conductor.send(Server.ticks.undo_all(conductor.send(Server.ticks.tick_song(Seen.of(song)))))
+  conductor.send(Server.ticks.undo_song(conductor.send(Server.ticks.tick_song(Seen.of(song)))))
   _ = conductor.send(ticking)
 
   for helper in ["assistant", "applicant"] {

@@ -11,7 +11,7 @@ import ./programmes { Change, Choice }
 import ./reports { Mistake }
 import ./rulings { NewCorrection, PrintedAs, Version, Wording }
 import ./songs { SongDetails }
-import ./ticks { Instruction, SongLines, TickId }
+import ./ticks { Instruction, SongLines, SongTicks, TickId }
 import ./conductors
 import ./contents
 import ./corrections
@@ -246,8 +246,12 @@ pub fn Rehearsal.song_lines(self, song_id: Str) -> SongLines {
   SongLines { books: lines[0].instruction.books, song_id, revisions }
 }
 
-pub fn Rehearsal.tick_song(self, shown: SongLines) -> List<TickId> {
+pub fn Rehearsal.tick_song(self, shown: SongLines) -> SongTicks {
   @ann.send(Server.ticks.tick_song(Seen.of(shown)))
+}
+
+pub fn each_tick(saved: SongTicks) -> List<TickId> {
+  saved.ids.map((correction_id, id) => TickId { books: saved.books, correction_id, id })
 }
 
 pub fn Rehearsal.measures_left(self) -> List<Int> {

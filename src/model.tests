@@ -5,12 +5,12 @@ import server/scenarios { TestClient }
 import ../share/places { Place, Voice }
 import ./account { joined }
 import ./choirs { ChoirDetails }
-import ./helpers { Festival, add_choir, one_change, open_festival, place_in }
+import ./helpers { Festival, add_choir, each_tick, one_change, open_festival, place_in }
 import ./main { play }
 import ./pencil { Step }
 import ./reminders { Reminder }
 import ./tallies { Tally }
-import ./ticks { Instruction, SongLines, TickId }
+import ./ticks { Instruction, SongLines, SongTicks, TickId }
 import ./checking
 import ./corrections
 import ./programmes { Choice }
@@ -83,7 +83,7 @@ data Choir {
   shown: List<Shown> = [],
   ticks: List<TickId> = [],
   songs_shown: List<List<Shown>> = [],  // each song's lines, whenever it had a button
-  presses: List<List<TickId>> = [],     // on those buttons
+  presses: List<SongTicks> = [],        // on those buttons
 }
 
 type Layout = apart | in_one_measure | on_one_beat
@@ -293,7 +293,8 @@ fn Choir.undo(edit self, tick: TickId) {
 fn Choir.follow_song(edit self, song_id: Str, lines: [Shown]) {
   revisions = Map.of(lines, it => (copy it.instruction.correction_id, it.instruction.revision))
   shown = SongLines { books: lines[0].instruction.books, song_id, revisions }
-  saved = @conductor.send(Server.ticks.tick_song(Seen.of(shown)))
+  press = @conductor.send(Server.ticks.tick_song(Seen.of(shown)))
+  saved = each_tick(press)
   new = lines.filter(line => @mark_at(line.book, line.place)?.pencil != line.step.write)
   expect saved.size == new.size
   for i, line in new {
@@ -306,20 +307,20 @@ fn Choir.follow_song(edit self, song_id: Str, lines: [Shown]) {
   }
 
   @ticks.extend(saved)
-  @presses.push(saved)
+  @presses.push(press)
 }
 
-fn Choir.undo_song(edit self, press: [TickId]) {
-  undoing = Server.ticks.undo_all(press)
+fn Choir.undo_song(edit self, press: SongTicks) {
+  (undoing, ticks) = (Server.ticks.undo_song(press), each_tick(press))
   if @marks.any(
-    mark => press.has(mark.tick) and @mark_at(mark.book, mark.place)?.tick != mark.tick
+    mark => ticks.has(mark.tick) and @mark_at(mark.book, mark.place)?.tick != mark.tick
   ) {
     expect @conductor.send(undoing) fails e and e.message.contains("ticked again")
     return
   }
 
   @conductor.send(undoing)
-  @marks.retain(mark => not press.has(mark.tick))
+  @marks.retain(mark => not ticks.has(mark.tick))
 }
 
 fn Choir.change_printing(edit self, book: Int, printing_id: Str) {
@@ -439,8 +440,8 @@ fn Paper.take_song_turn(edit self, turn: SongTurn) {
       @choirs[0].follow_song(song_id, lines)
     }
     :undo_a_song(press) => if not @choirs[0].presses.is_empty() {
-      ticks = copy @choirs[0].presses[Int(press) % @choirs[0].presses.size]
-      @choirs[0].undo_song(ticks)
+      saved = copy @choirs[0].presses[Int(press) % @choirs[0].presses.size]
+      @choirs[0].undo_song(saved)
     }
   }
 }

@@ -18,6 +18,9 @@ pub data TickId { books: Books, correction_id: Text, id: Text }
 
 fn TickId.key(self) -> TickKey { @books.key(@correction_id, @id) }
 
+// What one press on a song saved. `ids` is by correction.
+pub data SongTicks { books: Books, ids: Map<Text, Text> }
+
 // Whether singers who follow this instruction are left with that mark.
 spec fn Instruction.leaves(self, db: State, mark: Text?) -> Bool {
   db.revisions.row((@correction_id, @revision)) is some(shown)
@@ -56,20 +59,20 @@ export mutation tick_song(
   edit db: State,
   edit tx: Tx,
   seen: Seen<SongLines>,
-) -> List<TickId> {
+) -> SongTicks {
   SongLines { books, song_id, revisions } = seen.value
   check_may_tick(db, user, books)
-  var saved = List<TickId>()
+  var ids = Map<Text, Text>()
   for correction_id, revision in revisions {
     if db.corrections.get(correction_id)?.place.song_id != song_id {
       fail calls.not_found("That song has no such correction.")
     }
 
     instruction = Instruction { books, correction_id, revision }
-    if record(edit db, edit tx, user, instruction) is some(new) { saved.push(new) }
+    if record(edit db, edit tx, user, instruction) is some(new) { ids[correction_id] = new.id }
   }
 
-  saved
+  SongTicks { books, ids }
 }
 
 fn check_may_tick(db: State, user: User, books: Books) {
@@ -100,7 +103,8 @@ export mutation undo(user: User, edit db: State, tick_id: TickId) {
   claim db.ticks.differs_only_at((old db).ticks, tick_id.key())
   claim if succeeds { db.ticks.row(tick_id.key()) is none }
 
-  if not is_free_to_undo(db, user, tick_id) {
+  _ = access.choir(db, user, tick_id.books.choir_id, :conduct)
+  if not may_undo(db, user, tick_id) {
     fail calls.invalid("That place has been ticked again since, so this tick can't be undone.")
   }
 
@@ -108,23 +112,22 @@ export mutation undo(user: User, edit db: State, tick_id: TickId) {
 }
 
 // Takes back what `tick_song` saved, in one change.
-export mutation undo_all(user: User, edit db: State, tick_ids: List<TickId>) {
-  // All are tested before any goes, or one could uncover an earlier tick at its place.
-  for tick_id in tick_ids {
-    if not is_free_to_undo(db, user, tick_id) { fail calls.invalid(one_is_ticked_again) }
+export mutation undo_song(user: User, edit db: State, saved: SongTicks) {
+  SongTicks { books, ids } = saved
+  _ = access.choir(db, user, books.choir_id, :conduct)
+  if not ids.all((correction_id, id) => may_undo(db, user, TickId { books, correction_id, id })) {
+    fail calls.invalid(one_is_ticked_again)
   }
 
-  for tick_id in tick_ids { db.ticks.remove(tick_id.key()) }
+  for correction_id, id in ids { db.ticks.remove(books.key(correction_id, id)) }
 }
 
 const one_is_ticked_again =
   "One of those places has been ticked again since, so nothing was undone. "
     + "You can undo each place under “Ticked off”."
 
-// Whether the tick is the latest at its place, or has been undone already. It fails unless `user`
-// conducts that choir.
-fn is_free_to_undo(db: State, user: User, tick_id: TickId) -> Bool {
+// Whether the tick is the latest at its place, or has been undone already.
+fn may_undo(db: State, user: User, tick_id: TickId) -> Bool {
   TickId { books, correction_id, id } = tick_id
-  _ = access.choir(db, user, books.choir_id, :conduct)
   not db.ticks.has(tick_id.key()) or access.latest_tick(db, user, books, correction_id)?.id == id
 }

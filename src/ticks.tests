@@ -1,7 +1,9 @@
 import tasks
 import server/scenarios { anonymous, kill, start, wait }
 import ./account { joined }
-import ./helpers { Rehearsal, TwoSongs, add_choir, open_rehearsal, open_two_songs, place_in }
+import ./helpers {
+  Rehearsal, TwoSongs, add_choir, each_tick, open_rehearsal, open_two_songs, place_in,
+}
 import ./main { play }
 import ./programmes { Choice }
 import ./sheets
@@ -181,8 +183,9 @@ test "a song's press ticks its lines in this choir's books, and nothing else" {
     TwoSongs { elva, festival, koit, at } = open_two_songs()
     tartu = Rehearsal { ..elva, id: add_choir(elva.ann, "Tartu", festival.first) }
     saved = elva.tick_song(elva.song_lines(koit))
-    expect saved.map(it => copy it.correction_id) == [4, 8, 12, 16].map(measure => copy at[measure])
-    expect elva.ann.send(Server.sheets.of_choir(elva.id)).ticked.map(it => copy it.id) == saved
+    expect saved.ids.keys() == [4, 8, 12, 16].map(measure => copy at[measure])
+    expect elva.ann.send(Server.sheets.of_choir(elva.id)).ticked.map(it => copy it.id)
+      == each_tick(saved)
     expect elva.measures_left() == [1, 2] and tartu.measures_left() == untouched
     elva.choose(koit, :named(festival.second))
     expect elva.measures_left() == [4, 8, 1, 2]
@@ -194,8 +197,8 @@ test "a song's press skips what's ticked already, so sending it twice ticks noth
     TwoSongs { elva, koit, .. } = open_two_songs()
     shown = elva.song_lines(koit)
     _ = elva.second_conductor().tick_first()
-    expect elva.tick_song(shown).size == 3
-    expect elva.tick_song(shown).is_empty() and elva.measures_left() == [1, 2]
+    expect elva.tick_song(shown).ids.size == 3
+    expect elva.tick_song(shown).ids.is_empty() and elva.measures_left() == [1, 2]
   })
 }
 
@@ -207,7 +210,7 @@ test "a song's press from an old screen records the readings and the books that 
     festival.withdraw(at[8])
     festival.revise(at[24], "B4", first: "A4", second: "B4")
     elva.choose(koit, each(Choice.follow_main, :named(festival.second), :not_sung))
-    expect elva.tick_song(shown).size == 4
+    expect elva.tick_song(shown).ids.size == 4
     elva.choose(koit, :follow_main)
     expect elva.steps()[..3] == ["erase F♯4, write G4", "erase G4", "write B4"]
     expect elva.measures_left() == [4, 8, 24, 1, 2]
@@ -236,7 +239,7 @@ test "a place that's right as printed gets no tick, even if a song's press names
     TwoSongs { elva, koit, at, .. } = open_two_songs()
     var forged = elva.song_lines(koit)
     forged.revisions[at[20]] = 1
-    expect elva.tick_song(forged).size == 4
+    expect elva.tick_song(forged).ids.size == 4
   })
 }
 
@@ -260,8 +263,8 @@ test "two presses on a song and one on its line, all at once, tick each place on
       TwoSongs { elva, koit, .. } = open_two_songs()
       (bo, song, line) = (elva.second_conductor(), elva.song_lines(koit), elva.first_line())
       counts = tasks.map_index(3, i => match i {
-        0 => elva.tick_song(song).size
-        1 => bo.tick_song(song).size
+        0 => elva.tick_song(song).ids.size
+        1 => bo.tick_song(song).ids.size
         else => if bo.ann.send(Server.ticks.tick(line)) is none { 0 } else { 1 }
       })
 
@@ -283,8 +286,8 @@ test "a song's press is saved whole or not at all, even if the server crashes or
     expect left == untouched or left == [1, 2]
 
     saved = retrying.send(ticking)
-    expect saved.size == 4 and elva.measures_left() == [1, 2]
-    elva.ann.send(Server.ticks.undo_all(saved))
+    expect saved.ids.size == 4 and elva.measures_left() == [1, 2]
+    elva.ann.send(Server.ticks.undo_song(saved))
     expect elva.measures_left() == untouched
   })
 }
@@ -296,8 +299,8 @@ test "undoing a song's press leaves earlier ticks, and minds none that's undone 
     festival.revise(at[8], "A4", first: "E4", second: "E4")
     before = elva.ann.send(Server.sheets.of_choir(elva.id))
     saved = elva.tick_song(elva.song_lines(koit))
-    elva.ann.send(Server.ticks.undo(saved[1]))
-    for _ in 0..2 { elva.ann.send(Server.ticks.undo_all(saved)) }
+    elva.ann.send(Server.ticks.undo(each_tick(saved)[1]))
+    for _ in 0..2 { elva.ann.send(Server.ticks.undo_song(saved)) }
     expect elva.ann.send(Server.sheets.of_choir(elva.id)) == before
     expect elva.steps()[0] == "erase G4, write A4" and elva.measures_left() == [8, 12, 16, 1, 2]
   })
@@ -309,25 +312,25 @@ test "none of a song's press is undone if one of its places has been ticked agai
     saved = elva.tick_song(elva.song_lines(koit))
     festival.revise(at[16], "F2", first: "A2", second: "G2")
     later = elva.second_conductor().tick_first() else panic("it's a new mark")
-    for ids in [copy saved, [later] + saved] {
-      expect elva.ann.send(Server.ticks.undo_all(ids)) fails e
-        and e.message.contains("nothing was undone")
-    }
-
+    expect elva.ann.send(Server.ticks.undo_song(saved)) fails e
+      and e.message.contains("nothing was undone")
     expect elva.measures_left() == [1, 2]
     elva.ann.send(Server.ticks.undo(later))
-    elva.ann.send(Server.ticks.undo_all(saved))
+    elva.ann.send(Server.ticks.undo_song(saved))
     expect elva.measures_left() == untouched
   })
 }
 
-test "nobody else can undo a song's press, even along with ticks of her own" {
+test "nobody else can undo a song's press, even by naming books of her own" {
   play(() => {
     (TwoSongs { elva, festival, koit, .. }, bo) = (open_two_songs(), joined("bo"))
-    parnu = Rehearsal { ..elva, ann: bo, id: add_choir(bo, "Pärnu", festival.first) }
-    (anns, bos) = (elva.tick_song(elva.song_lines(koit)), parnu.tick_song(parnu.song_lines(koit)))
-    expect festival.committee.send(Server.ticks.undo_all(anns)) fails e and e.kind is :forbidden
-    expect bo.send(Server.ticks.undo_all(bos + anns)) fails e and e.kind is :forbidden
-    expect elva.measures_left() == [1, 2] and parnu.measures_left() == [1, 2]
+    saved = elva.tick_song(elva.song_lines(koit))
+    books = Books { ..saved.books, choir_id: add_choir(bo, "Pärnu", festival.first) }
+    for other in [copy bo, copy festival.committee] {
+      expect other.send(Server.ticks.undo_song(saved)) fails e and e.kind is :forbidden
+    }
+
+    bo.send(Server.ticks.undo_song(SongTicks { ..saved, books }))
+    expect elva.measures_left() == [1, 2]
   })
 }

@@ -99,7 +99,9 @@ view SongPart(lines: [Line], section: Section?, may_tick: Bool, ticker: ticking_
         {first.song.details.composer}
       </small> <small class="printing">{first.printing}</small>
     </h2>
-    if may_tick { <SongButton lines={lines} section={section} ticker={ticker}/> }
+    if may_tick {
+      <SongButton lines={lines} section={section} ticker={ticker}/>
+    }
     <ol class="lines">
       for line in lines key line.instruction.correction_id {
         <LineCard line={line} may_tick={may_tick} ticker={ticker}/>

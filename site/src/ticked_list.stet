@@ -9,7 +9,9 @@ pub view TickedList(ticked: [Ticked], may_undo: Bool, ticker: ticking_off) {
   <details class="screen-only">
     <summary>"Ticked off ({ticked.size})"</summary>
     <ul class="list ticked">
-      for row in ticked key row.id.id { <TickedRow ticked={row} may_undo={may_undo} ticker={ticker}/> }
+      for row in ticked key row.id.id {
+        <TickedRow ticked={row} may_undo={may_undo} ticker={ticker}/>
+      }
     </ul>
   </details>
 }

@@ -2,7 +2,7 @@
 import calls { Seen }
 import widgets/toasts
 import ../../src/sheets { Line, Ticked }
-import ../../src/ticks { Instruction, SongLines, TickId }
+import ../../src/ticks { Instruction, SongLines, SongTicks, TickId }
 
 // If a line changes while the list is open, the singers may have marked the earlier reading. So the
 // next press on it is stopped once, even at the end of the rehearsal, and even if the line has been
@@ -99,7 +99,7 @@ pub fn tick(seen: Seen<Instruction>, confirmation: Text) {
   }
 
   match saved {
-    some(id) => offer_undo([id], confirmation)
+    some(id) => offer_undo(:line(id), confirmation)
     none => toasts.show("That had already been ticked off.")
   }
 }
@@ -110,23 +110,28 @@ fn tick_song(lines: [Line]) {
 
   // allow(unchecked-edit): The test in `press_song` takes the place of `calls.deciding_on`.
   saved = await Server.ticks.tick_song(Seen.of(SongLines { books, song_id: song.id, revisions }))
-  if saved.is_empty() {
+  if saved.ids.is_empty() {
     toasts.show("Those places in {song.details.title} had already been ticked off.")
   } else {
-    count = saved.size.with_noun("place", "places")
-    offer_undo(saved, "Ticked off {count} in {song.details.title}")
+    count = saved.ids.size.with_noun("place", "places")
+    offer_undo(:song(saved), "Ticked off {count} in {song.details.title}")
   }
 }
 
+type Press = line(TickId) | song(SongTicks)
+
 // This outlives the lines that were ticked. Only the latest offer stays on the screen.
-action offer_undo(ids: List<TickId>, confirmation: Text) {
+action offer_undo(press: Press, confirmation: Text) {
   restart if running
 
-  if await toasts.show_with_button(confirmation, "Undo", kind: :success) { undo(ids) }
+  if await toasts.show_with_button(confirmation, "Undo", kind: :success) { undo(press) }
 }
 
-action undo(ids: List<TickId>) {
+action undo(press: Press) {
   overlap if running
 
-  if ids is [id] { await Server.ticks.undo(id) } else { await Server.ticks.undo_all(ids) }
+  match press {
+    :line(id) => await Server.ticks.undo(id)
+    :song(saved) => await Server.ticks.undo_song(saved)
+  }
 }
