@@ -2,7 +2,7 @@
 
 A song festival's shared list of score corrections, which tells each choir exactly what to pencil into the books that it owns.
 
-- **Conductors** add their choir, choose its main printing and tick off corrections as their singers mark them. On the choir's programme they drop songs, or name another printing for them. The list shows what to erase when the committee changes its mind, and which neighbouring marks to keep. It draws pitches on a staff, and can be printed for each section. They also report mistakes.
+- **Conductors** add their choir, choose its main printing and tick off corrections as their singers mark them, a place or a whole song at a time. On the choir's programme they drop songs, or name another printing for them. The list shows what to erase when the committee changes its mind, and which neighbouring marks to keep. It draws pitches on a staff, and can be printed for each section. They also report mistakes.
 - **The repertoire committee** chooses which songs each printing holds, answers reports, records the right reading and what each printing says, and sees how far the choirs have got.
 - **Admins** are on the committee, and give out roles. Any admin can demote or disable another.
 
@@ -31,7 +31,7 @@ Open http://127.0.0.1:8081, sign in as that admin, and list the songs and printi
     stet prove                 # proves the claims
     stet test --scripts        # runs the tests, and opens the built app in Chromium
     stet accept                # records the saved types, after they change
-    stet build && python3 slow/large_festival.py tmp/main    # tries it with 1,000 choirs and their programmes
+    stet build && python3 slow/large_festival.py tmp/main    # tries it with 1,000 choirs, and a song of 9,999 places
 
 ## What's proved, and what's only tested
 The numbers are those of the rules in NOTES.md.
@@ -52,10 +52,12 @@ The numbers are those of the rules in NOTES.md.
 | 19 | No mutation that changes a programme, a main printing or what a printing holds changes a tick, apart from removing a whole choir. | That an old screen's tick is accepted after its song was dropped, moved or taken out |
 | 20, 21 | A printing is only named for a song that it holds. No song is taken out of a printing that has a tick in it, is named for it, or has a report about it waiting. Where a printing lacks a song, no report is added, and no reading is added, changed or lost. | That other songs can be taken out, what a refusal says, and that checklists, forms and corrections leave that printing out |
 | 22 | A programme's save that succeeds gives each of its songs the choice that was sent, and only where the saved one was what the conductor had seen, or was already that. It changes no other song or choir. | That the page sends just the songs that she changed, with what she had seen, that such a save is accepted, and that she's told of a refusal |
+| 23, 24 | A song's press that succeeds saves one tick for each line that was sent, with the mark that its revision asked for, except where the books have that mark already. It changes no other tick and no other table, and nothing in another song, printing or choir. | That the page sends just the song's lines, or the section's own, that it stops a press if one has changed or is new, that a listed song's press is accepted, and that a crash or a lost reply leaves all of its ticks or none. Who gets the button, and what it and its message say |
+| 25 | A press's reply names just the ticks that it added. Its Undo removes all of the ticks that it's sent or none, and no others, and only if each that's still there is the latest at its place. | That the page sends back that reply, that such an Undo is accepted, and what a refusal says |
 | Who sees what | A choir's list or programme is sent, and a saved tick or choice is opened, only for its conductors or the committee. A report is opened only for its sender or the committee, and a conductor who asks for one learns nothing of anyone else's, even from a refusal. | That no other count, list or refusal gives away a tick, a choice, a report, an answer, a request to join or an email address |
 
 These aren't proved, but are checked each time, and a change that broke one wouldn't be saved:
-- A new tick sorts after the earlier ones at its place, which is what makes it the latest.
+- A new tick sorts after the earlier ones at its place, which is what makes it the latest, and so keeps a second press from ticking it again.
 - A choir has a printing and a conductor, and leaves no rows behind when it's removed.
 - A song or a printing that's removed leaves nothing behind in a programme, or in a printing's contents.
 - Only the committee sets someone else's name.
@@ -66,7 +68,7 @@ These aren't proved, but are checked each time, and a change that broke one woul
 
 The proofs about changes cover every mutation, including any that's added later. They trust Stet's store and its sign-in, and say nothing of a call that panics. Ticks, readings, answers and neighbours that an older release saved aren't tested against the rules for new ones. Nothing about the page is proved.
 
-The tests also cover lost replies, crashes, and random festivals played against a model of the paper, with three corrections, two choirs, their programmes, songs that are taken out and put back, old screens and undoing.
+The tests also cover lost replies, crashes, and random festivals played against a model of the paper, with three corrections, two choirs, their programmes, songs that are taken out and put back, old screens, whole songs' presses and undoing.
 
 ## The code
 Start with src/pencil.stet, which decides what a choir has to do at one place, and src/paper.stet, which says what the claims about a whole list mean. src/programmes.stet decides which books a song is sung from. src/state.stet lists what's saved and its rules, and src/access.stet says who may see and do what. The other files in src/ export what the screens in site/src/ call, and share/ has what both sides need.
