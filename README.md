@@ -34,41 +34,48 @@ Open http://127.0.0.1:8081, sign in as that admin, and list the songs and printi
     stet build && python3 slow/large_festival.py tmp/main    # tries it with 1,000 choirs, and a song of 9,999 places
 
 ## What's proved, and what's only tested
-The numbers are those of the rules in NOTES.md.
+The numbers are those of the rules in NOTES.md. These gaps apply to every row of the table:
 
-| Rules | Proved | Where the proof stops, and tests take over |
+- **Only the server is proved.** What the page shows, prints and sends is only tested. So is its stopping a press on a line that has changed, where REVIEWS.md has found two holes.
+- **The proofs say what can't go wrong, and not that a request is accepted.** That people can do what they're allowed to, and what a refusal says, is only tested.
+- **Who is on the committee isn't proved.** That only admins give out roles is only tested, and Stet's sign-in and store are trusted.
+- **Which voices include which is only tested,** as that "All voices" includes Alto, and Alto includes Alto II. So is which details count as the same, such as "beat 3" and "Beat3". Rules 9, 13, 16 and 17 depend on these.
+- **A request that crashes on a bug isn't covered.** Nor are ticks, readings, answers and neighbours that an older release saved checked against the rules for new ones.
+
+| Rules | Proved | Only tested |
 |-|-|-|
-| 1, 2, 18 | The list that the server sends has a correction exactly when the choir sings its song, and the books that it sings it from are known to differ from its latest revision, counting their latest tick. Each line names that printing, and the list names as left out exactly the songs that aren't sung. Doing what a line says leaves them right at that place. Nobody is told to copy out the print, write over a mark or erase one that isn't there. | The list's order, that no line comes twice, the titles and notes on it, that its ticks and older readings follow the programme, and that a conductor isn't refused her list. The proof takes each place for a different spot on the page, so for two corrections on the same note it promises only the reminders in the next row |
-| 16 | In the list that the server sends, a line that erases names each neighbour in force whose right reading the books have in pencil, by their latest tick, with its place and that mark. It names nothing else, and other lines name none. | Which voices of a section include which, the reminders' order, that none comes twice, and that the page shows and prints them |
-| 1, 18 | A list's counts of places to mark and to erase match its lines, and it warns if any place in a song that's sung hasn't been looked up. The function behind the front page's and the committee's counts gets all three right, for just the songs that are sung, each in its own books. Both count no songs exactly when the choir sings none. | That those two screens ask about the right choir and every correction, how many places a list warns of, the counts of places done and of songs, how many choirs a correction has reached, and what the page says of a choir that sings nothing |
-| 3, 5 | A line names a revision that asks for just what the line shows, and so does a row from an older list. Ticking saves that revision's mark in the conductor's own name, unless the books have it already, and changes no other tick. A mark is saved only if that revision or an earlier one told that printing's owners to write there. | That the page sends back the revision that it showed, that it stops a press on a line that has changed, which older rows are offered, and that a listed line's tick is accepted |
-| 4, 12 | Only a choir's own conductors tick for it, undo its ticks, choose its main printing or make its programme's choices. Undoing removes just the tick that was named, and only if it's the latest at its place. The committee can remove a whole choir, ticks and all, and a song with the choices about it. | That they can do those things, and that others get a clear refusal |
-| 6, 7, 8 | Only the committee changes songs, printings, what they hold, and corrections. No revision is ever changed or removed, a new one is in its author's name, and no correction moves. | That a revision says what was typed, and that two people acting at once don't undo each other's work |
-| 9, 10 | No change gives a place a second correction, or removes a song or a printing that's needed. A new correction has a song, a new report has a song and a printing, and a new tick has a choir and a printing. | Which places count as the same, as with "beat 3" and "Beat3", and that what isn't needed can be removed |
-| 17 | No mutation puts a correction in force, by recording or reinstating it, while a neighbour that stays in force has the very same detail, or neither has one. | Which differently typed details count as the same, which voices of a section include which, what the refusal says, and that other corrections and changes to an older pair are accepted |
-| 11 | Someone becomes a conductor of an existing choir only if they asked, and one of its conductors or someone else on the committee let them in. | The screens for that |
-| 13 | A report is sent and taken back only by its sender, and is never edited. Only the committee answers it, once, in the name of whoever did. If the answer is a correction, then at that moment it's in force, has the report's song, measure and kind of mistake, is for each section that the report is about, and says that the sender's printing needs pencil. | Which voices of a section include which, and that a fitting answer is accepted |
-| 14, 15 | No mutation saves a reading that tidying would change or refuse, unless it's carried over from the revision before. Two tidy pitch readings of the same notes are the same text. | Which note each spelling means, and which are unclear, for about 2,600 spellings. Also that each field saves the notes that were typed, that invisible characters are dropped, and how notes are drawn |
-| 19 | No mutation that changes a programme, a main printing or what a printing holds changes a tick, apart from removing a whole choir. | That an old screen's tick is accepted after its song was dropped, moved or taken out |
-| 20, 21 | A printing is only named for a song that it holds. No song is taken out of a printing that has a tick in it, is named for it, or has a report about it waiting. Where a printing lacks a song, no report is added, and no reading is added, changed or lost. | That other songs can be taken out, what a refusal says, and that checklists, forms and corrections leave that printing out |
-| 22 | A programme's save that succeeds gives each of its songs the choice that was sent, and only where the saved one was what the conductor had seen, or was already that. It changes no other song or choir. | That the page sends just the songs that she changed, with what she had seen, that such a save is accepted, and that she's told of a refusal |
-| 23, 24 | A song's press that succeeds saves one tick for each line that was sent, with the mark that its revision asked for, except where the books have that mark already. It changes no other tick and no other table, and nothing in another song, printing or choir. | That the page sends just the song's lines, or the section's own, that it stops a press if one has changed or is new, that a listed song's press is accepted, and that a crash or a lost reply leaves all of its ticks or none. Who gets the button, and what it and its message say |
-| 25 | A press's reply names just the ticks that it added. Its Undo removes all of the ticks that it's sent or none, and no others, and only if each that's still there is the latest at its place. | That the page sends back that reply, that such an Undo is accepted, and what a refusal says |
-| Who sees what | A choir's list or programme is sent, and a saved tick or choice is opened, only for its conductors or the committee. A report is opened only for its sender or the committee, and a conductor who asks for one learns nothing of anyone else's, even from a refusal. | That no other count, list or refusal gives away a tick, a choice, a report, an answer, a request to join or an email address |
+| 1, 2 | In each song that a choir sings, a correction is listed exactly when its books are known to differ from the current reading, counting their latest tick. Doing what a line says leaves that place right, unless another correction is on the same note. No line says to copy out the print, to write over that place's mark, or to erase one that wasn't ticked. | The list's order, titles and notes, and that no line comes twice |
+| 18 | Each line is for the printing that the choir sings its song from, and names it. The list names just the songs that it leaves out. | That "Ticked off" and the older readings follow the programme |
+| 16 | A line that erases names just the neighbouring marks that the choir has ticked and still needs. A mark that hasn't been ticked yet gets no reminder. | The reminders' order, and that none comes twice |
+| 1, 18 | A list's counts of places to mark and to erase match its lines. It warns if a place that has no pencil mark hasn't been looked up. The front page and the committee's overview count those three things correctly for the choir and the corrections that they're given. A choir is counted as singing no songs exactly when it sings none. | That those two screens are given the right choir and every correction. The number in a list's warning, the counts of places done and of songs, and how many choirs a correction has reached |
+| 3, 5 | A tick records the mark that its line asked for, however old the line is, in the conductor's own name. It changes no other tick. A mark is only recorded where the committee has asked for one in that printing. | Which older readings are offered |
+| 4, 12 | Only a choir's own conductors tick for it, undo its ticks, or choose its main printing and programme. Only the latest tick at a place is undone, and no other goes with it. The exceptions are removing a whole choir, which takes its ticks and programme, and removing a song, which takes the choices about it. The committee may do either. | |
+| 6, 7, 8 | Only the committee changes songs, printings, what they hold, and corrections. A revision is in its author's name, and is never changed or removed. No correction moves. | That a revision says what was typed, and that two people acting at once don't undo each other's work |
+| 9, 10 | No place gets a second correction. A song that has a correction or a report is never removed, and nor is a printing that a choir, a tick or a report uses. A new correction or report has a song, and a new report or tick has a printing. | |
+| 17 | No correction is recorded or reinstated while a neighbour in force has the very same detail, or while neither has one. | |
+| 11 | An account becomes a conductor of an existing choir only if it asked, and another account let it in: one of the choir's conductors, or one on the committee. | |
+| 13 | Only its sender sends a report or takes it back, and nobody edits it. Only the committee answers it, once, in the name of whoever did. A correction that's given as the answer is then in force, is for the report's song, measure, kind of mistake and section, and says that the reported printing needs pencil. | That a report says what was typed |
+| 14, 15 | Two readings that are nothing but the same notes are saved alike, so they never put a line on a list. No newly typed pitch is saved in a spelling that the app finds unclear. | **That the note which is saved and drawn is the one that was typed,** and which spellings are unclear. About 2,600 spellings are tried. Also that invisible characters are dropped |
+| 19 | Changing a programme, a main printing or what a printing holds changes no tick. | That an old screen's tick is accepted after its song was dropped, moved or taken out |
+| 20, 21 | A choir can name a printing only for a song that it holds. A song isn't taken out of a printing while a choir has a tick there or has named it, or a report about it is waiting. Where a printing lacks a song, no report is added, and no reading is added, changed or lost. | That checklists, forms and corrections leave that printing out |
+| 22 | Saving a programme gives each song the choice that was sent, and never replaces a choice that the conductor hadn't seen. It changes no other song or choir. | That the page sends just the songs that she changed, with what she had seen |
+| 23, 24 | A song's press ticks every line that was sent, except where the books have that mark already. It changes nothing else, in that song or in another song, printing or choir. | That the page sends just the song's lines, or the section's own, and that a crash or a lost reply leaves all of the ticks or none |
+| 25 | A press's Undo is for just the ticks that the press added, and takes back all of them or none. It takes back none if one has a later tick over it. | |
+| Who sees what | A choir's list and programme are sent only to its conductors and the committee. Only its sender and the committee can open a report, and another conductor who tries can't tell whether it exists. | That no other screen, count or refusal gives away a choir's conductors, ticks, programme or requests to join, or a report, an answer or an email address |
 
-These aren't proved, but are checked each time, and a change that broke one wouldn't be saved:
-- A new tick sorts after the earlier ones at its place, which is what makes it the latest, and so keeps a second press from ticking it again.
-- A choir has a printing and a conductor, and leaves no rows behind when it's removed.
+The proofs of who may change what, and of what's never changed or removed, will also cover any request that's added later. Those about a list, a tick, an Undo or a programme's save are about today's code for that job.
+
+These aren't proved, but are checked on every change, and one that broke them wouldn't be saved:
+- A new tick becomes the latest at its place. That's what keeps a second press from ticking it again.
+- A choir has a printing and a conductor, and leaves nothing behind when it's removed.
 - A song or a printing that's removed leaves nothing behind in a programme, or in a printing's contents.
 - Only the committee sets someone else's name.
 - No two songs, printings or choirs share a name, in the sense that NOTES.md gives.
-- A new name or detail has no invisible character or stray space.
-- No account goes past the limits on choirs, waiting reports and ticks.
-- Tidying a reading a second time changes nothing.
+- A new name for a song, composer, printing or choir has no invisible character or stray space, and nor has a correction's detail. People's names aren't checked.
+- Nobody goes past the limits in NOTES.md on choirs, waiting reports and ticks.
+- A newly typed reading is saved in a spelling that would stay the same if it were typed again.
 
-The proofs about changes cover every mutation, including any that's added later. They trust Stet's store and its sign-in, and say nothing of a call that panics. Ticks, readings, answers and neighbours that an older release saved aren't tested against the rules for new ones. Nothing about the page is proved.
-
-The tests also cover lost replies, crashes, and random festivals played against a model of the paper, with three corrections, two choirs, their programmes, songs that are taken out and put back, old screens, whole songs' presses and undoing.
+The tests also cover lost replies and crashes. They play random festivals too, and compare the lists with a model of what's on the paper. Those have two choirs and three corrections, with changing programmes and printings, old screens, whole songs' presses and undoing.
 
 ## The code
 Start with src/pencil.stet, which decides what a choir has to do at one place, and src/paper.stet, which says what the claims about a whole list mean. src/programmes.stet decides which books a song is sung from. src/state.stet lists what's saved and its rules, and src/access.stet says who may see and do what. The other files in src/ export what the screens in site/src/ call, and share/ has what both sides need.
