@@ -229,6 +229,36 @@ pub fn open_two_songs() -> TwoSongs {
   TwoSongs { elva, festival, koit, at }
 }
 
+// Book, which is `first`, and Leaflet both hold Koit. Elva's main printing is Book, and `bo` is the
+// same choir with its second conductor.
+//
+//                     Right   Book   Leaflet
+//   m. 4, Alto        F♯4     F4     F4
+//   m. 8, Alto II     G4      E4     E4
+//   m. 24, Alto       B4      ?      B4
+//   m. 28, Bass       G2      ?      G2
+pub data OneSong {
+  elva: Rehearsal,
+  bo: Rehearsal,
+  festival: Festival,
+  koit: Text,
+  at: Map<Int, Text>,  // the corrections, by measure
+}
+
+pub fn open_one_song() -> OneSong {
+  (committee, ann) = (signed_in("admin"), joined("ann"))
+  (book, leaflet) = (add_printing(committee, "Book"), add_printing(committee, "Leaflet"))
+  koit = add_song(committee, "Koit", "Lüdig")
+  festival = Festival { committee, koit, tuljak: "", first: book, second: leaflet }
+  var at = Map<Int, Text>()
+  at[4] = festival.record(place_in(koit, 4), "F#4", "F4", "F4")
+  at[8] = festival.record(place_in(koit, 8, :alto_2), "G4", "E4", "E4")
+  at[24] = festival.record(place_in(koit, 24), "B4", "", "B4")
+  at[28] = festival.record(place_in(koit, 28, :bass), "G2", "", "G2")
+  elva = Rehearsal { festival, id: add_choir(ann, "Elva", book), sharp: at[4], ann }
+  OneSong { bo: elva.second_conductor(), elva, festival, koit, at }
+}
+
 // One song with a long title and 50 places to mark, in a printing with a long name.
 pub fn open_fifty_places() -> Rehearsal {
   (opened, ann) = (open_festival(), joined("ann"))
