@@ -4,12 +4,14 @@ import test_tabs { BrowserTab, css }
 import server/scenarios { wait }
 import ./helpers { OneSong, Rehearsal, open_one_song }
 import ./main { play }
+import ./pencil { Step }
 import ./sheets
-import ./ticks
+import ./ticks { Instruction }
 
 with scenarios, test_tabs
 
 const measure_4 = "Tick off Koit, m. 4, Alto, pitch"
+const undo_measure_8 = "Undo Koit, m. 8, Alto II, pitch"
 const whole_song = "Tick off all 2 in Koit"
 
 fn open_sheet(elva: Rehearsal) -> BrowserTab { elva.ann.open_tab("/choirs/{elva.id}") }
@@ -22,18 +24,18 @@ fn Gesture.make(self, tab: BrowserTab, button: Str) {
   match self {
     :click => tab.click(button)
     :double_click => tab.double_click(button)
-    :two_quick_clicks => twice(() => tab.click(button))
-    :double_tap => twice(() => tab.tap(button))
-    :two_quick_enters => twice(() => tab.press_in(button, "enter"))
+    :two_quick_clicks => twice(tab, button, () => tab.click(button))
+    :double_tap => twice(tab, button, () => tab.tap(button))
+    :two_quick_enters => twice(tab, button, () => tab.press_in(button, "enter"))
   }
 
   wait(2s)
 }
 
-fn twice(step: fn()) {
-  step()
+fn twice(tab: BrowserTab, button: Str, press: fn()) {
+  press()
   wait(150ms)
-  step()
+  if tab.is_visible(button) { press() }
 }
 
 test "a double press on a line that has changed ticks nothing, and the next press ticks it" {
@@ -74,4 +76,120 @@ test "a line that gains an erasure stops the first press on it, or on its song" 
     tab.click(button)
     expect not elva.measures_left().has(4)
   })
+}
+
+// ## Whatever changes a line, and however she presses
+
+table Pitch | text: Str {
+  printed   | "F4"
+  f_sharp   | "F#4"
+  g         | "G4"
+}
+
+// A number chooses among all that the line has said so far.
+type Event =
+  | revise(Pitch)
+  | withdraw_or_reinstate
+  | change_books
+  | a_colleague_ticks(screen: u8)
+  | a_colleague_undoes
+
+data Press { is_for_song: Bool, is_double: Bool = false }
+data Turn { event: Event? = none, press: Press? = none }
+
+// What a conductor who is watching measure 4 has been shown, and what she's owed.
+data Watch {
+  song: OneSong,
+  tab: BrowserTab,
+  screens: List<Instruction> = [],
+  is_withdrawn: Bool = false,
+  has_leaflet: Bool = false,
+  step: Step? = none,  // what the line last said, unless she has ticked it since
+  is_listed: Bool = true,
+  is_unread: Bool = false,     // It has said something else since she was last stopped.
+  is_disturbed: Bool = false,  // Anything at all has happened since then.
+}
+
+fn Watch.look(edit self) {
+  lines = @song.elva.ann.send(Server.sheets.of_choir(@song.elva.id)).lines
+  found = lines.first_where(line => line.place.measure == 4)
+  @is_listed = found is not none
+  line = found else return
+  if @step is not none and @step != line.step { @is_unread = true }
+  @step = line.step
+  @screens.push(line.instruction)
+}
+
+fn Watch.press(edit self, press: Press) {
+  if not @is_listed { return }
+  gesture: Gesture = if press.is_double { :two_quick_clicks } else { :click }
+  gesture.make(@tab, if press.is_for_song { whole_song } else { measure_4 })
+  is_ticked = not @song.elva.measures_left().has(4)
+  expect is_ticked != is_told(@tab)
+  expect not (is_ticked and @is_unread)
+  expect is_ticked or @is_disturbed
+  (@is_unread, @is_disturbed) = (false, false)
+  if not is_ticked { return }
+  @step = none
+
+  // The song needs a second line to keep its button.
+  if not press.is_for_song { return }
+  if not @tab.is_visible(undo_measure_8) { @tab.click(css("summary", showing: "Ticked off")) }
+  @tab.click(undo_measure_8)
+}
+
+fn Watch.apply(edit self, event: Event) {
+  OneSong { bo, festival, koit, at, .. } = copy @song
+  match event {
+    :revise(right) => if not @is_withdrawn { festival.revise(at[4], right.text, "F4", "F4") }
+    :withdraw_or_reinstate => {
+      if @is_withdrawn { festival.reinstate(at[4]) } else { festival.withdraw(at[4]) }
+      @is_withdrawn = not @is_withdrawn
+    }
+    :change_books => {
+      bo.choose(koit, if @has_leaflet { :follow_main } else { :named(festival.second) })
+      @has_leaflet = not @has_leaflet
+    }
+    :a_colleague_ticks(screen) => {
+      _ = bo.ann.send(Server.ticks.tick(Seen.of(@screens[Int(screen) % @screens.size])))
+    }
+    :a_colleague_undoes => {
+      ticked = bo.ann.send(Server.sheets.of_choir(bo.id)).ticked
+      if ticked.first() is some(last) { bo.ann.send(Server.ticks.undo(last.id)) }
+    }
+  }
+
+  @is_disturbed = true
+  wait(3s)
+}
+
+fn watch(turns: [Turn]) {
+  play(() => {
+    song = open_one_song()
+    var watching = Watch { tab: open_sheet(song.elva), song }
+    watching.look()
+    for turn in turns {
+      if turn.event is some(event) { watching.apply(event) }
+      watching.look()
+      if turn.press is some(press) { watching.press(press) }
+      watching.look()
+    }
+  })
+}
+
+test "a line that has said something else is only ticked after she has been stopped" (
+  turns: [Turn; 10],
+) {
+  set_time_limit(5m)
+  watch(turns)
+}
+
+test "a line that changes and changes back under the same revision still stops a press" {
+  press = Press { is_for_song: each(false, true) }
+  watch([
+    Turn { event: :revise(:g), press },
+    Turn { event: :a_colleague_ticks(0) },
+    Turn { event: :a_colleague_undoes, press },
+    Turn { press },
+  ])
 }
