@@ -49,6 +49,9 @@ A song's button ticks the lines that the screen showed for it, each as rules 3 t
 24. A press changes nothing in another song, another printing or another choir.
 25. A press's Undo takes back all of that press's ticks, and no earlier one. If one of those places has been ticked again since, rule 4 keeps that tick in, so the Undo is refused whole.
 
+### On the screen
+26. If what a line says to erase or pencil in changes while my list is open, it isn't ticked until I've been stopped and have pressed again. A double click or a double tap is one press.
+
 ### Who sees what
 | | Visitor | Conductor | Committee and admins |
 |-|-|-|-|
@@ -88,7 +91,8 @@ Admins also give out roles. A member of the committee may conduct a choir like a
 - A song's heading has a button for all of its lines, or with a section chosen, for that section's own and not those for all voices. It's there only for two places or more, and only for the choir's conductors, and isn't printed. It asks for no confirmation.
 - Ticking what the books already have changes nothing. So a song's message counts, and its Undo takes back, only the places that nobody had ticked first. Each also has its own row under "Ticked off".
 - If any place of a song's press is refused, as when it has had its 100 ticks, none is ticked.
-- If a line or its printing changes while its list is open, the first press on it is stopped, however much later, so that nobody ticks a reading that they haven't read. Reloading or leaving the list forgets the change.
+- If a line or its printing changes while its list is open, the first press on it is stopped, however much later, so that nobody ticks a reading that they haven't read. That's so whoever changed it, as by ticking an older reading or undoing, and even if it has changed back. The stop takes half a second, in which the button takes no other press. Reloading or leaving the list forgets the change.
+- A line that she has ticked off is finished. If its place comes back, that's a new line, whose own button isn't stopped.
 - A song's button is stopped once in the same way if any of its lines has changed, or is new since the list was opened. The message names their measures. A line that leaves stops nothing, and nor does one that she brings back by undoing, if it still says what was ticked.
 - On a printing's checklist, "It says that" is stopped once if the reading has just changed. It copies the right reading as it's saved, even one such as `F#` that no form would accept.
 - A conductor who worked from a printout can record a reading that the committee has since replaced.

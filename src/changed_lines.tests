@@ -106,8 +106,9 @@ data Watch {
   has_leaflet: Bool = false,
   step: Step? = none,  // what the line last said, unless she has ticked it since
   is_listed: Bool = true,
-  is_unread: Bool = false,     // It has said something else since she was last stopped.
-  is_disturbed: Bool = false,  // Anything at all has happened since then.
+  is_unread: Bool = false,       // It has said something else since she was last stopped.
+  is_disturbed: Bool = false,    // Anything at all has happened since then.
+  has_song_moved: Bool = false,  // Measure 8 has changed books since she last pressed on the song.
 }
 
 fn Watch.look(edit self) {
@@ -127,7 +128,8 @@ fn Watch.press(edit self, press: Press) {
   is_ticked = not @song.elva.measures_left().has(4)
   expect is_ticked != is_told(@tab)
   expect not (is_ticked and @is_unread)
-  expect is_ticked or @is_disturbed
+  expect is_ticked or @is_disturbed or (press.is_for_song and @has_song_moved)
+  if press.is_for_song { @has_song_moved = false }
   (@is_unread, @is_disturbed) = (false, false)
   if not is_ticked { return }
   @step = none
@@ -148,7 +150,7 @@ fn Watch.apply(edit self, event: Event) {
     }
     :change_books => {
       bo.choose(koit, if @has_leaflet { :follow_main } else { :named(festival.second) })
-      @has_leaflet = not @has_leaflet
+      (@has_leaflet, @has_song_moved) = (not @has_leaflet, true)
     }
     :a_colleague_ticks(screen) => {
       _ = bo.ann.send(Server.ticks.tick(Seen.of(@screens[Int(screen) % @screens.size])))

@@ -154,6 +154,7 @@ test "a tick that's overtaken by a change of mind records what the screen showed
 
     // She may think that the first press didn't take.
     tab.click(mark_the_sharp)
+    wait(1s)
     expect changes(tab) == "Erase F♯4 Pencil in G4"
     tab.click(mark_the_sharp)
     expect elva.steps().is_empty()
@@ -168,6 +169,7 @@ test "a line that changes on the screen stops the first press, unless it's for a
     wait(3s)
     tab.click(mark_the_sharp)
     if is_new_reading {
+      wait(1s)
       expect tab.has_text(css("body"), "That line changed while it was on your screen")
       expect elva.steps() == ["write G4"]
       tab.click(mark_the_sharp)
@@ -186,6 +188,7 @@ test "a line that changed early in a rehearsal still stops the first press at it
     wait(15m)
     tab.click("Tick off Koit, m. 3, Alto, pitch")
     tab.click(mark_the_sharp)
+    wait(1s)
     expect elva.steps() == ["write G4"]
     expect tab.has_text(css("body"), "That line changed while it was on your screen")
   })
@@ -248,6 +251,7 @@ fn OpenList.press(edit self) {
   if not @is_listed() { return }
   @tab.click("Everyone")
   @tab.click(mark_the_sharp)
+  wait(1s)
   expect @elva.steps().is_empty() == not @is_unread
   if not @is_unread { (@in_books, @was_listed) = (@right, false) }
   @is_unread = false

@@ -146,6 +146,7 @@ test "a tick goes to the books that the screen showed, and a line that has moved
     wait(20s)
     if has_caught_up {
       tab.click(tick_off)
+      wait(1s)
       expect tab.has_text(css("body"), "That line changed while it was on your screen")
     }
 

@@ -50,7 +50,7 @@ pub view LineCard(line: Line, may_tick: Bool, ticker: ticking_off) {
       <button
         class="screen-only"
         aria-label="Tick off {@label}, {@place.aspect.name}"
-        on.click={await ticker.press(line.instruction, "{@verb} {@label}")}
+        on.click={await ticker.press(line, "{@verb} {@label}")}
       >
         <Icon name={icons.square}/>
         "Tick off"

@@ -1,80 +1,90 @@
 // Sends a line's tick or a whole song's, and offers to undo it.
 import calls { Seen }
 import widgets/toasts
+import ../../src/pencil { Step }
 import ../../src/sheets { Line, Ticked }
 import ../../src/ticks { Instruction, SongLines, SongTicks, TickId }
+
+// What a line tells the singers. A tick can change `step` though the instruction stays the same.
+data Said { instruction: Instruction, step: Step }
+
+fn said_by(line: Line) -> Said { Said { instruction: line.instruction, step: line.step } }
 
 // If a line changes while the list is open, the singers may have marked the earlier reading. So the
 // next press on it is stopped once, even at the end of the rehearsal, and even if the line has been
 // out of sight. `calls.deciding_on` would have forgotten by then.
 pub helper ticking_off(lines: [Line]) {
   // By correction: what its line said when it was first listed, or when a press was last stopped.
-  var known = Map<Text, Instruction>()
+  // That's none once it has said anything else, so that changing back doesn't hide a change.
+  var known = Map<Text, Said?>()
 
   // This is a var since an action that has waited still has the `lines` that it began with.
-  var listed = List<Instruction>()
+  var listed = List<Said>()
 
   // What the list began with, and what a press has been about since. A song's button would tick any
   // other line along with those, though the singers may never have heard of it.
-  var familiar = Set.of(lines.map(line => copy line.instruction))
+  var familiar = Set.of(lines.map(said_by))
 
-  task note_new_lines {
+  task note_changes {
     restart on lines
 
-    @listed = lines.map(line => copy line.instruction)
-    for instruction in @listed {
-      _ = @known.get_or_insert(instruction.correction_id, instruction)
+    @listed = lines.map(said_by)
+    for said in @listed {
+      id = said.instruction.correction_id
+      if @known.get_or_insert(id, said) != said { @known[id] = none }
     }
   }
 
-  pub fn press(instruction: Instruction, confirmation: Text) {
-    id = instruction.correction_id
-    _ = @familiar.add(instruction)
-    if @known.get(id) != instruction {
-      @known[id] = instruction
-      fail calls.invalid(line_has_changed)
-    }
+  fn has_changed(line: Line) -> Bool {
+    (@known.get(line.instruction.correction_id) else none) != said_by(line)
+  }
+
+  pub fn press(line: Line, confirmation: Text) {
+    if has_changed(line) { await stop([line], line_has_changed) }
+    _ = @familiar.add(said_by(line))
 
     // allow(unchecked-edit): The test above takes the place of `calls.deciding_on`.
-    await tick(Seen.of(instruction), confirmation)
-    forget(instruction)
+    await tick(Seen.of(line.instruction), confirmation)
+    forget(said_by(line))
   }
 
   // `shown` has one song's lines, and at least one.
   pub fn press_song(shown: [Line]) {
-    unread = shown.filter(line => {
-      @known.get(line.instruction.correction_id) != line.instruction
-        or not @familiar.has(line.instruction)
-    })
+    unread = shown.filter(line => has_changed(line) or not @familiar.has(said_by(line)))
+    if not unread.is_empty() { await stop(unread, song_has_changed(unread)) }
+    await tick_song(shown)
+    for line in shown { forget(said_by(line)) }
+  }
 
-    if not unread.is_empty() {
-      for line in unread {
-        @known[line.instruction.correction_id] = line.instruction
-        _ = @familiar.add(line.instruction)
-      }
-
-      // The button is busy meanwhile, or the rest of a double tap would count as pressing again.
-      await sleep(500ms)
-      fail calls.invalid(song_has_changed(unread))
+  // Refuses this press, and lets the next one through.
+  fn stop(unread: [Line], message: Text) {
+    // The button is busy meanwhile, or the rest of a double tap would count as pressing again.
+    await sleep(500ms)
+    for line in unread {
+      @known[line.instruction.correction_id] = said_by(line)
+      _ = @familiar.add(said_by(line))
     }
 
-    await tick_song(shown)
-    for line in shown { forget(line.instruction) }
+    fail calls.invalid(message)
   }
 
   pub fn press_undo(ticked: Ticked) {
     TickId { books, correction_id, .. } = ticked.id
-    _ = @familiar.add(Instruction { books, correction_id, revision: ticked.revision })
+    undone = Instruction { books, correction_id, revision: ticked.revision }
     await Server.ticks.undo(ticked.id)
+    await next_draw()
+    if @listed.first_where(it => it.instruction == undone) is some(said) { _ = @familiar.add(said) }
   }
 
   // If the place stays on the list, the tick was overtaken by a change that she has yet to read.
-  action forget(ticked: Instruction) {
+  action forget(ticked: Said) {
     overlap if running
 
     await until not @listed.has(ticked)
-    id = ticked.correction_id
-    if not @listed.any(other => other.correction_id == id) { _ = @known.swap_remove(id) }
+    id = ticked.instruction.correction_id
+    if not @listed.any(other => other.instruction.correction_id == id) {
+      _ = @known.swap_remove(id)
+    }
   }
 }
 
