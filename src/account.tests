@@ -15,14 +15,26 @@ pub fn joined(name: Str) -> TestClient {
   as_user(name).with_login(post_join(name, mailed_code(name, since)))
 }
 
+// For a scene in which the name and the address have nothing to do with each other.
+pub fn joined_as(name: Str, email: Str) -> TestClient {
+  since = checkpoint()
+  _ = anonymous().post_call(Server.account.join(name, email, "a-password", none))
+  joining = Server.account.join(name, email, "a-password", code_mailed_to(email, since))
+  as_user(email).with_login(anonymous().post_call(joining))
+}
+
 fn post_join(name: Str, code: Text?) -> Reply {
   anonymous().post_call(Server.account.join(name, "{name}@example.com", "a-password", code))
 }
 
+pub fn mailed_code(name: Str, since: Checkpoint) -> Text {
+  code_mailed_to("{name}@example.com", since)
+}
+
 // Returns the code in the newest mail to them, which starts with that or with a link that ends in
 // it.
-pub fn mailed_code(name: Str, since: Checkpoint) -> Text {
-  to_them: Text = "MAIL {name.lower_ascii()}@example.com"
+fn code_mailed_to(email: Str, since: Checkpoint) -> Text {
+  to_them: Text = "MAIL {email.lower_ascii()}"
   expect becomes_true(20s, () => not since.outgoing_calls(to_them).is_empty())
   line = copy last_as_reply(since.outgoing_calls(to_them)).body.lines()[0]
   Text(line.cut('#').1 else line)
