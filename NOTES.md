@@ -51,6 +51,7 @@ A song's button ticks the lines that the screen showed for it, each as rules 3 t
 
 ### On the screen
 26. If what a line says to erase or pencil in changes while my list is open, it isn't ticked until I've been stopped and have pressed again. A double click or a double tap is one press.
+27. Where I have to choose between rows, the words that tell them apart are never cut off, at any width from 360 pixels.
 
 ### Who sees what
 | | Visitor | Conductor | Committee and admins |
@@ -102,4 +103,5 @@ Admins also give out roles. A member of the committee may conduct a choir like a
 - A report can be taken back until it's answered. It's answered with a new correction, with one that's already there, or with a reason for declining it. An answer stands even if its correction is later revised or withdrawn, or an older release saved it against rule 13.
 - If a report names the wrong measure or too many voices, the committee records the correction by itself, and declines the report with a reason that says so.
 - A correction for all voices covers a report for any voice, and one for the altos covers Alto I and Alto II. Bass doesn't cover Baritone. Details such as "beat 3" aren't compared.
+- On a tablet, a table's last columns, such as its dates and counts, may have to be scrolled to. A closed select may shorten its choice, and shows it whole when it's opened.
 - A conductor who leaves or is removed loses her access at once, and her ticks stay.

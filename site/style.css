@@ -42,9 +42,18 @@ dialog.roomy { width: 40rem }
 .fields { display: grid; grid-template-columns: repeat(auto-fit, minmax(8.5rem, 1fr)); gap: 1rem }
 .reading-field { display: grid; grid-template-columns: repeat(auto-fit, minmax(14rem, 1fr)); align-items: end; gap: .25rem 1rem }
 .reading-field > .row { min-height: 2.25rem }
+.list .field-error { color: var(--destructive) }
 
-/* A list cuts its small print to one line, which would hide most of a message. */
-.list .field-error { white-space: normal; color: var(--destructive) }
+/* Two rows may differ only in their last letter, so their words wrap, and are never cut short. */
+main, dialog { overflow-wrap: anywhere }
+.list small, .wraps, [role=option], [role^=menuitem] { white-space: normal }
+td.wraps { min-width: 6rem }
+
+/* The top bar has to fit a tablet, or every screen would scroll sideways. */
+.account-name { max-width: 8rem; overflow: hidden; text-overflow: ellipsis }
+@media (48rem < width < 64rem) {
+  .account-name, .shell > header nav svg { display: none }
+}
 
 /* Paper */
 @media print { .screen-only, .shell > header { display: none !important } }

@@ -58,12 +58,12 @@ view CorrectionsScreen(
 fn correction_columns() -> List<data_table.Column> {
   statuses = Status.all.map(status => FilterOption { value: status.name, label: status.label })
   [
-    data_table.column("song", "Song", filter: true),
+    data_table.column("song", "Song", filter: true, cell_class: "wraps"),
     data_table.column("measure", "Measure", numeric: true),
     data_table.column("voice", "Voice", filter: true),
-    data_table.column("subject", "What"),
-    data_table.column("reading", "Right reading"),
-    data_table.column("wrong_in", "Wrong in"),
+    data_table.column("subject", "What", cell_class: "wraps"),
+    data_table.column("reading", "Right reading", cell_class: "wraps"),
+    data_table.column("wrong_in", "Wrong in", cell_class: "wraps"),
     data_table.column("status", "Status", filter: true, options: statuses),
     data_table.column("changed", "Changed", searchable: false),
   ]

@@ -81,7 +81,7 @@ view AccountMenu(name: Str, is_on_committee: Bool) {
   <menus.Menu aria-label="Account menu" class="ghost">
     view label() {
       <Avatar name={name}/>
-      <span class="wide-only">{name}</span>
+      <span class="wide-only account-name">{name}</span>
     }
     <menus.MenuLink href="/account">"Your account"</menus.MenuLink>
     if is_on_committee { <menus.MenuLink href="/people">"People"</menus.MenuLink> }

@@ -11,8 +11,8 @@ view PeopleScreen() at "/people" in Shell {
   live everyone = await Server.people.list()
   live is_admin = await Server.account.is_admin()
   live columns = [
-    data_table.column("name", "Name"),
-    data_table.column("email", "Email"),
+    data_table.column("name", "Name", cell_class: "wraps"),
+    data_table.column("email", "Email", cell_class: "wraps"),
     data_table.column("role", "Role", filter: true),
     data_table.actions_column("Actions", width: 100),
   ]

@@ -6,9 +6,9 @@ import ./layout { Shell }
 view ProgressScreen() at "/progress" in Shell {
   live choirs = await Server.progress.of_choirs()
   live columns = [
-    data_table.column("name", "Choir"),
-    data_table.column("conductors", "Conductors"),
-    data_table.column("printing", "Main printing", filter: true),
+    data_table.column("name", "Choir", cell_class: "wraps"),
+    data_table.column("conductors", "Conductors", cell_class: "wraps"),
+    data_table.column("printing", "Main printing", filter: true, cell_class: "wraps"),
     data_table.column("left", "To mark", numeric: true),
     data_table.column("erasures", "Of those, to erase", numeric: true),
     data_table.column("done", "Done", numeric: true),

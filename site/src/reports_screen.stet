@@ -61,12 +61,12 @@ view ReportsScreen(
 fn report_columns(shows_sender: Bool) -> List<data_table.Column> {
   outcomes = Outcome.all.map(outcome => FilterOption { value: outcome.name, label: outcome.label })
   [
-    data_table.column("song", "Song", filter: true),
+    data_table.column("song", "Song", filter: true, cell_class: "wraps"),
     data_table.column("measure", "Measure", numeric: true),
     data_table.column("voice", "Voice"),
-    data_table.column("subject", "What"),
-    data_table.column("printing", "Printing"),
-    data_table.column("sender", "From", hidden: not shows_sender),
+    data_table.column("subject", "What", cell_class: "wraps"),
+    data_table.column("printing", "Printing", cell_class: "wraps"),
+    data_table.column("sender", "From", hidden: not shows_sender, cell_class: "wraps"),
     data_table.column("sent", "Sent", searchable: false),
     data_table.column("outcome", "Answer", filter: true, options: outcomes),
   ]

@@ -23,11 +23,15 @@ pub view TeamView(choir_id: Text, team: Team) {
 }
 
 view ApplicantRow(choir_id: Text, applicant: Applicant) {
-  <li>
+  <li class="applicant">
     <Avatar name={applicant.name}/>
-    <div><strong>{applicant.name}</strong><small>"Asks to join · {applicant.email}"</small></div>
+    <div>
+      <strong>{applicant.name}</strong>
+      <span class="address">{applicant.email}</span>
+      <small>"Asks to join"</small>
+    </div>
     <button
-      class="ghost"
+      class="ghost end"
       aria-label="Turn away {applicant.email}"
       on.click={await Server.conductors.turn_away(choir_id, applicant.id)}
     >
