@@ -1,8 +1,9 @@
-import test_tabs { css }
+import test_tabs { BrowserTab, css }
 import server/scenarios { wait }
-import ./helpers { add_printing, open_rehearsal, place_in }
+import ./helpers { OneSong, add_printing, open_one_song, open_rehearsal, place_in }
 import ./main { play }
 import ./sheets
+import ./corrections
 
 with scenarios
 
@@ -68,5 +69,52 @@ test "a reading that changes on the checklist stops the first press, so the book
 
     tab.click("It says that at Koit, m. 12, Alto, pitch")
     expect tab.is_visible("Every correction has been checked in this printing.")
+  })
+}
+
+// ## What's typed beside "It says that"
+
+const at_24 = "Koit, m. 24, Alto, pitch"
+const at_28 = "Koit, m. 28, Bass, pitch"
+
+fn open_checklist(song: OneSong) -> BrowserTab {
+  song.festival.committee.open_tab("/repertoire/printings/{song.festival.first}")
+}
+
+fn in_book(song: OneSong, measure: Int) -> Text? {
+  printed = song.festival.committee.send(Server.corrections.one(song.at[measure])).wording.printed
+  printed.first_where(it => it.printing_id == song.festival.first)?.says
+}
+
+fn is_told_to_save_or_clear(tab: BrowserTab) -> Bool {
+  tab.has_text(css("body"), "Save it or clear it")
+}
+
+test "“It says that” saves nothing while its box has a reading, which can then be saved"
+    with test_tabs {
+  play(() => {
+    song = open_one_song()
+    tab = open_checklist(song)
+    tab.type("What it says at {at_24}", "A4")
+    tab.click("It says that at {at_24}")
+    expect in_book(song, 24) is none and is_told_to_save_or_clear(tab)
+    expect tab.value("What it says at {at_24}") == "A4"
+
+    tab.click("Save {at_24}")
+    expect in_book(song, 24) == "A4" and not is_told_to_save_or_clear(tab)
+    expect song.elva.steps() == ["write F♯4", "write G4", "write B4"]
+  })
+}
+
+test "neither spaces nor another row's box stop “It says that”" with test_tabs {
+  play(() => {
+    song = open_one_song()
+    tab = open_checklist(song)
+    tab.type("What it says at {at_28}", "A2")
+    tab.type("What it says at {at_24}", "  ")
+    tab.click("It says that at {at_24}")
+    expect in_book(song, 24) == "B4" and song.elva.measures_left() == [4, 8]
+    expect tab.value("What it says at {at_28}") == "A2" and in_book(song, 28) is none
+    expect tab.texts(css("[role=alert]")).all(text => text.is_empty())
   })
 }
