@@ -118,3 +118,54 @@ test "neither spaces nor another row's box stop “It says that”" with test_ta
     expect tab.texts(css("[role=alert]")).all(text => text.is_empty())
   })
 }
+
+// `saved` is what "Save" records for it, and is empty if that refuses it.
+table Entry  | text: Str  | saved: Str | is_blank: Bool {
+  nothing    | ""         | ""         | true
+  spaces     | " \u{a0} " | ""         | true
+  other_note | " a1"      | "A4"       | false
+  right_note | "B4"       | "B4"       | false
+  unclear    | "A"        | ""         | false
+}
+
+type Deed = type_in(Entry) | reload | look_at_the_correction | say_that | save
+
+data Turn { is_at_24: Bool, deed: Deed }
+
+test "a printing is recorded as saying what's in its row's box, or if that's blank, what's shown" (
+  turns: [Turn; 10],
+) with test_tabs {
+  set_time_limit(5m)
+  play(() => {
+    song = open_one_song()
+    tab = open_checklist(song)
+    for Turn { is_at_24, deed } in turns {
+      (measure, label, shown) = if is_at_24 { (24, at_24, "B4") } else { (28, at_28, "G2") }
+      if in_book(song, measure) is not none { continue }
+      box = "What it says at {label}"
+      typed = tab.value(box)
+      entry = Entry.all.first_where(it => it.text == typed) else panic("it was typed")
+      var expected = ""
+      match deed {
+        :type_in(next) => tab.type(box, next.text)
+        :reload => tab.reload()
+        :look_at_the_correction => {
+          tab.click("Koit, m. {measure}")
+          tab.back()
+        }
+        :say_that => {
+          tab.click("It says that at {label}")
+          expect is_told_to_save_or_clear(tab) == not entry.is_blank
+          if entry.is_blank { expected = shown } else { expect tab.value(box) == typed }
+        }
+        :save => {
+          tab.click("Save {label}")
+          expected = entry.saved
+        }
+      }
+
+      wait(1s)
+      expect (in_book(song, measure) else "") == expected
+    }
+  })
+}
