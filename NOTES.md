@@ -95,7 +95,7 @@ Admins also give out roles. A member of the committee may conduct a choir like a
 - If a line or its printing changes while its list is open, the first press on it is stopped, however much later, so that nobody ticks a reading that they haven't read. That's so whoever changed it, as by ticking an older reading or undoing, and even if it has changed back. The stop takes half a second, in which the button takes no other press. Reloading or leaving the list forgets the change.
 - A line that she has ticked off is finished. If its place comes back, that's a new line, whose own button isn't stopped.
 - A song's button is stopped once in the same way if any of its lines has changed, or is new since the list was opened. The message names their measures. A line that leaves stops nothing, and nor does one that she brings back by undoing, if it still says what was ticked.
-- On a printing's checklist, "It says that" is stopped once if the reading has just changed. It copies the right reading as it's saved, even one such as `F#` that no form would accept.
+- On a printing's checklist, "It says that" is stopped once if the reading has just changed. It copies the right reading as it's saved, even one such as `F#` that no form would accept. While its row's box holds anything but spaces, it saves nothing, keeps the text, and says to save that or clear it.
 - A conductor who worked from a printout can record a reading that the committee has since replaced.
 - No two choirs or printings share a name, and no two songs share both title and composer. Capitals don't count. A name or a detail is saved without invisible characters or stray spaces, but an older one keeps them until it's next saved.
 - A conductor may have 50 choirs, counting those that she asks to join, and the committee any number. Anyone may have 500 reports waiting. One place in a choir's books may have 100 ticks.

@@ -86,6 +86,8 @@ fn in_book(song: OneSong, measure: Int) -> Text? {
   printed.first_where(it => it.printing_id == song.festival.first)?.says
 }
 
+fn has_message(tab: BrowserTab) -> Bool { tab.texts(css("[role=alert]")).any(it => it != "") }
+
 fn is_told_to_save_or_clear(tab: BrowserTab) -> Bool {
   tab.has_text(css("body"), "Save it or clear it")
 }
@@ -98,10 +100,10 @@ test "“It says that” saves nothing while its box has a reading, which can th
     tab.type("What it says at {at_24}", "A4")
     tab.click("It says that at {at_24}")
     expect in_book(song, 24) is none and is_told_to_save_or_clear(tab)
-    expect tab.value("What it says at {at_24}") == "A4"
+    expect tab.value("What it says at {at_24}") == "A4" and has_message(tab)
 
     tab.click("Save {at_24}")
-    expect in_book(song, 24) == "A4" and not is_told_to_save_or_clear(tab)
+    expect in_book(song, 24) == "A4" and not has_message(tab)
     expect song.elva.steps() == ["write F♯4", "write G4", "write B4"]
   })
 }
@@ -115,7 +117,24 @@ test "neither spaces nor another row's box stop “It says that”" with test_ta
     tab.click("It says that at {at_24}")
     expect in_book(song, 24) == "B4" and song.elva.measures_left() == [4, 8]
     expect tab.value("What it says at {at_28}") == "A2" and in_book(song, 28) is none
-    expect tab.texts(css("[role=alert]")).all(text => text.is_empty())
+    expect not has_message(tab)
+  })
+}
+
+test "being told to clear the box doesn't use up the stop for a reading that has changed"
+    with test_tabs {
+  play(() => {
+    song = open_one_song()
+    tab = open_checklist(song)
+    tab.type("What it says at {at_24}", "A4")
+    song.festival.revise(song.at[24], "C5", first: "", second: "B4")
+    wait(3s)
+    tab.click("It says that at {at_24}")
+    tab.type("What it says at {at_24}", "")
+    tab.click("It says that at {at_24}")
+    expect in_book(song, 24) is none and has_message(tab)
+    tab.click("It says that at {at_24}")
+    expect in_book(song, 24) == "C5"
   })
 }
 
@@ -156,7 +175,7 @@ test "a printing is recorded as saying what's in its row's box, or if that's bla
         :say_that => {
           tab.click("It says that at {label}")
           expect is_told_to_save_or_clear(tab) == not entry.is_blank
-          if entry.is_blank { expected = shown } else { expect tab.value(box) == typed }
+          if entry.is_blank { expected = shown }
         }
         :save => {
           tab.click("Save {label}")
@@ -166,6 +185,9 @@ test "a printing is recorded as saying what's in its row's box, or if that's bla
 
       wait(1s)
       expect (in_book(song, measure) else "") == expected
+      if expected == "" and not entry.is_blank and deed is not :type_in(_) {
+        expect tab.value(box) == typed
+      }
     }
   })
 }

@@ -50,6 +50,7 @@ test "a printing is found to have a saved unclear reading by the button, but not
     tab.click("Save {place}")
     expect tab.has_text(css(".field-error"), "“F#” doesn't settle")
 
+    tab.type("What it says at {place}", "")
     tab.click("It says that at {place}")
     expect tab.is_visible("Every correction has been checked in this printing.")
     expect elva.steps().is_empty()

@@ -1,5 +1,6 @@
 // The places that nobody has looked up in one printing yet. It's for the committee.
 import calls
+import ../../share/typed { is_filled }
 import ../../src/checking { Unchecked }
 import ./layout { ReadingInput, Shell }
 import ./notation { ReadingView }
@@ -30,6 +31,15 @@ view UncheckedRow(printing_id: Text, unchecked: Unchecked) {
 
   // If the reading changes while the book is open, the book was compared with the earlier one.
   live decision = calls.deciding_on(unchecked.right)
+  var typed = ""
+
+  fn confirm_as_shown() {
+    if is_filled(@typed) {
+      fail calls.invalid("You've typed “{@typed}” there, so nothing was saved. Save it or clear it.")
+    }
+
+    await Server.checking.found_as_shown(@id, printing_id, @decision.seen)
+  }
 
   <li>
     <div>
@@ -39,7 +49,7 @@ view UncheckedRow(printing_id: Text, unchecked: Unchecked) {
     <ReadingView reading={unchecked.right} aspect={@place.aspect} voice={@place.voice}/>
     <button
       aria-label="It says that at {@label}"
-      on.click={await Server.checking.found_as_shown(@id, printing_id, @decision.seen)}
+      on.click={await confirm_as_shown()}
     >
       "It says that"
     </button>
@@ -50,6 +60,7 @@ view UncheckedRow(printing_id: Text, unchecked: Unchecked) {
           aria-label="What it says at {@label}"
           placeholder="Or it says…"
           required
+          on.input={@typed = value}
         />
       </div>
       <button aria-label="Save {@label}">"Save"</button>
