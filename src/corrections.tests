@@ -106,3 +106,19 @@ test "details are listed as a person would sort them, on every screen" with test
     expect column(tab, 4) == subjects
   })
 }
+
+test "a withdrawn correction's page says what's printed, and calls no printing right"
+    with test_tabs {
+  play(() => {
+    festival = open_festival()
+    id = festival.record(place_in(festival.koit, 40, :bass), "F#4", first: "F4", second: "F4")
+    tab = festival.committee.open_tab("/corrections/{id}")
+    tab.click("Withdraw")
+    expect tab.has_text(css("dialog"), "no longer ask for a mark")
+    expect not tab.has_text(css("dialog"), "as printed")
+    tab.click("Withdraw it")
+    expect tab.has_text(css(".alert"), "no longer asks for a mark")
+    expect tab.texts(css(".printed .reading")) == ["F4", "F4"]
+    expect not tab.has_text(css("main"), "as printed")
+  })
+}

@@ -1,0 +1,56 @@
+// In a measure, a list has the singers erase before they pencil in.
+import test_tabs { BrowserTab, css }
+import server/scenarios
+import ../share/places { Place, Voice }
+import ./helpers { OneSong, open_one_song, place_in }
+import ./main { play }
+
+with scenarios, test_tabs
+
+// Each line's measure and voice, and then its captions and readings.
+fn lines_on(tab: BrowserTab) -> List<Text> {
+  parts = tab.texts(css(".measure, .where strong, .side > small, .side .reading")).join(" ")
+  parts.split_text("m.").list()[1..].map(line => Text(line.trim()))
+}
+
+test "a mark that's revised away is erased before the one that replaces it is written" {
+  play(() => {
+    OneSong { elva, festival, koit, at, .. } = open_one_song()
+    _ = elva.tick_first()
+    festival.revise(at[4], "F4", first: "F4", second: "F4")
+    place = Place { ..place_in(koit, 4, :all_voices), detail: "beat 3" }
+    _ = festival.record(place, "F#4", first: "F4", second: "F4")
+
+    tab = elva.ann.open_tab("/choirs/{elva.id}")
+    if each(false, true) { tab.click("Altos 3") }
+    if each(false, true) { tab.set_printing(true) }
+    expect lines_on(tab) == [
+      "4 Alto Erase F♯4 Sing as printed F4",
+      "4 All voices Printed F4 Pencil in F♯4",
+      "8 Alto II Printed E4 Pencil in G4",
+    ]
+  })
+}
+
+test "a measure's lines erase, then erase and pencil in, and then pencil in" {
+  play(() => {
+    OneSong { elva, festival, koit, .. } = open_one_song()
+    voices: List<Voice> = [:soprano, :alto, :tenor, :bass]
+    ids = voices.map(voice => festival.record(place_in(koit, 40, voice), "F#4", "F4", "F4"))
+    var shown = elva.song_lines(koit)
+    shown.revisions.retain((id, _) => ids[1..].has(id))
+    _ = elva.tick_song(shown)
+    festival.revise(ids[1], "G4", first: "F4", second: "F4")
+    festival.revise(ids[2], "F4", first: "F4", second: "F4")
+    festival.withdraw(ids[3])
+
+    expect lines_on(elva.ann.open_tab("/choirs/{elva.id}")) == [
+      "4 Alto Printed F4 Pencil in F♯4",
+      "8 Alto II Printed E4 Pencil in G4",
+      "40 Bass Erase F♯4 Sing as printed F4",
+      "40 Tenor Erase F♯4 Sing as printed F4",
+      "40 Alto Erase F♯4 Pencil in G4",
+      "40 Soprano Printed F4 Pencil in F♯4",
+    ]
+  })
+}
