@@ -122,3 +122,19 @@ test "a withdrawn correction's page says what's printed, and calls no printing r
     expect not tab.has_text(css("main"), "as printed")
   })
 }
+
+test "a printing is called right just where a correction in force has what it prints"
+    with test_tabs {
+  (is_withdrawn, printed) = (each(false, true), each("F#4", "F4", ""))
+  play(() => {
+    festival = open_festival()
+    id = festival.record(place_in(festival.koit, 12), "F#4", first: printed, second: printed)
+    if is_withdrawn { festival.withdraw(id) }
+    for reader in [joined("ann"), copy festival.committee] {
+      tab = reader.open_tab("/corrections/{id}")
+      expect tab.has_text(css("main"), "as printed") == (not is_withdrawn and printed == "F#4")
+      expect tab.has_text(css("main"), "Needs pencil") == (not is_withdrawn and printed == "F4")
+      expect tab.has_text(css("main"), "Not checked") == (printed == "")
+    }
+  })
+}

@@ -178,7 +178,7 @@ fn Known.step(self, book: Int, mark: Text?) -> Step? {
   if print is none or print == wanted { none } else { Step { erase: none, write: wanted } }
 }
 
-// A measure's withdrawn corrections come first.
+// A measure's withdrawn corrections come first, under "Ticked off" and in each group of lines.
 fn Paper.listing_order(self) -> List<Int> {
   [0, 1, 2].sorted_by(place => @layout is not :apart and not @places[place].is_withdrawn)
 }
@@ -212,6 +212,12 @@ fn Paper.expected(self, choir: Choir) -> (List<Expected>, Tally) {
 
     is_blank = known.printed[book] is none and mark?.pencil is none
     if is_blank and not known.is_withdrawn { tally.unchecked += 1 }
+  }
+
+  if @layout is not :apart {
+    lines = lines.filter(line => line.step.write is none)
+      + lines.filter(line => line.step.erase is not none and line.step.write is not none)
+      + lines.filter(line => line.step.erase is none)
   }
 
   (tally.left, tally.erasures) = (lines.size, lines.count(line => line.step.erase is not none))

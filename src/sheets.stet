@@ -80,6 +80,14 @@ spec fn Sheet.is_true(self, db: State, choir_id: Str) -> Bool {
     and @tally.unchecked >= 0
 }
 
+// Two corrections in a measure may be on one note. So a line that just erases never follows one that
+// writes there, and one that erases at all never follows one that just writes.
+spec fn Line.may_follow(self, earlier: Line) -> Bool {
+  (@song.id, @place.measure) != (earlier.song.id, earlier.place.measure)
+    or ((@step.write is not none or earlier.step.write is none)
+      and (@step.erase is none or earlier.step.erase is not none))
+}
+
 // Whether the sheet lists this correction if the books differ, and warns if there's no telling.
 spec fn Sheet.accounts_for(self, db: State, books: Books, id: Str) -> Bool {
   is_listed = any line in @lines { line.instruction.correction_id == id }
@@ -102,6 +110,13 @@ export query of_choir(user: User, db: State, choir_id: Text) -> Sheet {
           and paper.books_of(db, choir_id, correction.place.song_id) is some(books) {
         result.accounts_for(db, books, id)
       }
+    }
+  }
+
+  // Singers who work down the page erase before they write.
+  claim if succeeds {
+    every later in 0..result.lines.size {
+      every earlier in 0..later { result.lines[later].may_follow(result.lines[earlier]) }
     }
   }
 
