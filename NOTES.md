@@ -52,6 +52,7 @@ A song's button ticks the lines that the screen showed for it, each as rules 3 t
 ### On the screen
 26. If what a line says to erase or pencil in changes while my list is open, it isn't ticked until I've been stopped and have pressed again. A double click or a double tap is one press.
 27. Where I have to choose between rows, the words that tell them apart are never cut off, at any width from 360 pixels.
+28. Within a measure, lines that only erase come first, then those that erase and pencil in, and then those that only pencil in. That's so for one section and in print too.
 
 ### Who sees what
 | | Visitor | Conductor | Committee and admins |
@@ -83,9 +84,9 @@ Admins also give out roles. A member of the committee may conduct a choir like a
 - A saved reading that no form would accept, such as `F#`, is shown and compared as text. It has to be retyped to revise its correction, or to accept its report. One in a printing that lacks the song stays as it is.
 - A saved reading that has an invisible character keeps it until its correction is next revised on a form that shows it. Choirs that pencilled it are then told to write it again.
 - Phones are told not to capitalize or correct any reading, whatever is wrong at the place.
-- Withdrawing a correction means that every printing stands as printed, so its pencil marks have to be erased.
+- A withdrawn correction no longer asks for a mark, so its pencil marks have to be erased. Its page still shows what each printing says, but calls none right, since another correction may be on that note.
 - Places are listed by song, measure, voice and detail. No detail comes first, capitals and accents don't count, and a run of digits counts as its number, with or without a space before it.
-- On a choir's list, a measure's withdrawn corrections come first, so that an old mark is erased before its replacement is written.
+- In each of rule 28's groups, and under "Ticked off", a measure's withdrawn corrections come first, and the rest are in the order of places.
 - A line that erases gives the voice, detail and mark of each neighbour to keep, on the screen and in print, and all of them even for one section. If it has nothing to pencil in, it says to sing the print only where none of those applies. A reminder that comes or goes doesn't stop a press.
 - Pencil marks stay with the books. A choir that changes a song's printing starts with none there, even if it had only chosen the wrong one. If it changes back, or sings a dropped song again, its old marks count, with any erasure that has come due.
 - A tick is for the whole choir, even if the list is showing one section.

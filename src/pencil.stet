@@ -2,7 +2,7 @@
 
 // What the committee says about one place in one printing.
 pub data Verdict {
-  right: Text?,    // none if the correction is withdrawn, so that the print stands
+  right: Text?,    // none if the correction is withdrawn, so that it asks for no mark
   printed: Text?,  // none if nobody has looked it up in this printing
 }
 

@@ -120,7 +120,7 @@ test "the committee records a correction, revises it, withdraws it and reinstate
 
     tab.click("Withdraw")
     tab.click("Withdraw it")
-    expect tab.texts(css(".printed .badge")) == ["Right as printed", "Right as printed"]
+    expect tab.texts(css(".printed .badge")) == []
     tab.click("Reinstate")
     expect tab.texts(css(".history p"))[..2] == ["Reinstated it.", "Withdrew it."]
   })

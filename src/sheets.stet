@@ -47,7 +47,7 @@ pub data Sheet {
   may_tick: Bool,
   sung: List<Song> = [],
   left_out: List<Song> = [],
-  lines: List<Line> = [],  // by song, and then by measure
+  lines: List<Line> = [],  // by song, then by measure, and then with erasing first
   ticked: List<Ticked> = [],
   replaced: List<Replaced> = [],
   tally: Tally = Tally {},
@@ -80,12 +80,18 @@ spec fn Sheet.is_true(self, db: State, choir_id: Str) -> Bool {
     and @tally.unchecked >= 0
 }
 
-// Two corrections in a measure may be on one note. So a line that just erases never follows one that
-// writes there, and one that erases at all never follows one that just writes.
+// Two corrections in a measure may be on one note. So a line that just erases never follows one
+// that writes there, and one that erases at all never follows one that just writes.
 spec fn Line.may_follow(self, earlier: Line) -> Bool {
   (@song.id, @place.measure) != (earlier.song.id, earlier.place.measure)
     or ((@step.write is not none or earlier.step.write is none)
       and (@step.erase is none or earlier.step.erase is not none))
+}
+
+spec fn are_in_working_order(lines: [Line]) -> Bool {
+  every later in 0..lines.size {
+    every earlier in 0..later { lines[later].may_follow(lines[earlier]) }
+  }
 }
 
 // Whether the sheet lists this correction if the books differ, and warns if there's no telling.
@@ -114,11 +120,7 @@ export query of_choir(user: User, db: State, choir_id: Text) -> Sheet {
   }
 
   // Singers who work down the page erase before they write.
-  claim if succeeds {
-    every later in 0..result.lines.size {
-      every earlier in 0..later { result.lines[later].may_follow(result.lines[earlier]) }
-    }
-  }
+  claim if succeeds { are_in_working_order(result.lines) }
 
   // The page tells a choir that it sings nothing by this count.
   claim if succeeds {
@@ -156,10 +158,25 @@ export query of_choir(user: User, db: State, choir_id: Text) -> Sheet {
     if sung_from.get(song.id) is some(books) { sheet.add_song(db, user, books, song) }
   }
 
+  sheet.lines = erasing_first(sheet.lines, repertoire)
   sheet.sung = repertoire.filter(song => sung_from.has(song.id))
   sheet.left_out = repertoire.filter(song => not sung_from.has(song.id))
   sheet.tally.songs = sung_from.size
   sheet
+}
+
+// The sort is stable, so lines of one kind keep their order.
+fn erasing_first(lines: [Line], repertoire: [Song]) -> List<Line> {
+  proved require every line in lines { line.step.erase != line.step.write }
+  claim is_permutation(result, lines)
+  claim are_in_working_order(result)
+
+  var positions = Map<Text, Int>()
+  for position, song in repertoire { positions[song.id] = position }
+  lines.sorted_by(line => {
+    Step { erase, write } = line.step
+    (positions[line.song.id], line.place.measure, erase is none, write is not none)
+  })
 }
 
 fn Sheet.add_song(edit self, db: State, user: User, books: Books, song: Song) {
@@ -178,8 +195,7 @@ fn Sheet.add_song(edit self, db: State, user: User, books: Books, song: Song) {
     }
   }
 
-  // A correction is moved by withdrawing it and recording another, perhaps for the very same note.
-  // So a measure's withdrawn ones come first, or singers would erase what they'd just written.
+  // A correction is moved by withdrawing it and recording another, so withdrawn ones come first.
   corrections = revisions.latest_in(db, song.id).sorted_by(correction => {
     (correction.place.measure, not correction.revision.ruling.is_withdrawn)
   })

@@ -35,7 +35,9 @@ view UncheckedRow(printing_id: Text, unchecked: Unchecked) {
 
   fn confirm_as_shown() {
     if is_filled(@typed) {
-      fail calls.invalid("You've typed “{@typed}” there, so nothing was saved. Save it or clear it.")
+      fail calls.invalid(
+        "You've typed “{@typed}” there, so nothing was saved. Save it or clear it."
+      )
     }
 
     await Server.checking.found_as_shown(@id, printing_id, @decision.seen)
@@ -47,10 +49,7 @@ view UncheckedRow(printing_id: Text, unchecked: Unchecked) {
       <small>"{@place.voice.label} · {@place.subject()}"</small>
     </div>
     <ReadingView reading={unchecked.right} aspect={@place.aspect} voice={@place.voice}/>
-    <button
-      aria-label="It says that at {@label}"
-      on.click={await confirm_as_shown()}
-    >
+    <button aria-label="It says that at {@label}" on.click={await confirm_as_shown()}>
       "It says that"
     </button>
     <form class="row" on.submit={await Server.checking.found(@id, printing_id, form)}>

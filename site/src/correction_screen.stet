@@ -24,7 +24,7 @@ view CorrectionScreen(id: Text) at "/corrections/{id}" in Shell {
   </header>
   if @correction.is_withdrawn {
     <p class="alert warning">
-      "The committee has withdrawn this correction. Every printing stands as printed."
+      "The committee has withdrawn this correction, so it no longer asks for a mark. Another may ask for one in the same place, so go by your choir's list."
     </p>
   }
   <div class="columns">
@@ -72,10 +72,13 @@ view Printings(correction: Correction) {
             aspect={correction.place.aspect}
             voice={correction.place.voice}
           />
-          if correction.is_withdrawn or reading == correction.wording.reading {
-            <span class="badge success">"Right as printed"</span>
-          } else {
-            <span class="badge danger">"Needs pencil"</span>
+          // Another correction may be on this note, so a withdrawn one can't call the print right.
+          if not correction.is_withdrawn {
+            if reading == correction.wording.reading {
+              <span class="badge success">"Right as printed"</span>
+            } else {
+              <span class="badge danger">"Needs pencil"</span>
+            }
           }
         } else {
           <span></span>

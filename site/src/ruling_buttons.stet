@@ -13,7 +13,7 @@ pub view RulingButtons(correction: Correction) {
   fn withdraw() {
     is_sure = await dialog.confirm(
       "Withdraw this correction?",
-      detail: "Every printing will stand as printed, and choirs that have pencilled it in will be told to erase it.",
+      detail: "It will no longer ask for a mark, and choirs that have pencilled it in will be told to erase it.",
       accept: "Withdraw it",
       is_destructive: true,
     )
