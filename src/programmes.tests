@@ -3,7 +3,9 @@ import tasks
 import test_tabs { css }
 import server/scenarios { anonymous, wait }
 import ./account { joined }
-import ./helpers { Rehearsal, ThreeSongs, add_choir, one_change, open_three_songs }
+import ./helpers {
+  OneSong, Rehearsal, ThreeSongs, add_choir, add_song, one_change, open_one_song, open_three_songs,
+}
 import ./main { play }
 import ./songs { SongDetails }
 import ./choirs
@@ -208,6 +210,49 @@ test "the later of two who change one song is told, whenever she chose, and over
     bo.click(save)
     expect choices(elva)
       == [if insists { :named(leaflet) } else { :not_sung }, :not_sung, :named(leaflet)]
+  })
+}
+
+test "a colleague's choice for a song that's new to the screen is named, and isn't replaced"
+    with test_tabs {
+  play(() => {
+    OneSong { elva, bo, festival, .. } = open_one_song()
+    tab = elva.ann.open_tab("/choirs/{elva.id}/programme")
+    kungla = add_song(festival.committee, "Kungla", "Hermann")
+    _ = add_song(festival.committee, "Tuljak", "Härma")
+    bo.choose(kungla, :named(festival.second))
+    wait(3s)
+    for song in ["Kungla (Hermann)", "Tuljak (Härma)"] { tab.type(song, "Don't sing it") }
+    if each(false, true) { tab.double_click(save) } else { tab.click(save) }
+    wait(2s)
+    expect choices(elva) == [:follow_main, :named(festival.second), :follow_main]
+    expect tab.has_text(
+      css(".form-error"),
+      "chosen Leaflet for Kungla (Hermann). Nothing was saved",
+    )
+    expect tab.texts(css("option:checked")) == ["Main printing", "Leaflet", "Don't sing it"]
+
+    tab.click(save)
+    expect choices(elva) == [:follow_main, :named(festival.second), :not_sung]
+  })
+}
+
+test "after a refusal, she counts as having seen just the choice that it named" with test_tabs {
+  play(() => {
+    OneSong { elva, bo, festival, koit, .. } = open_one_song()
+    tab = elva.ann.open_tab("/choirs/{elva.id}/programme")
+    for (name, printing_id) in [("Leaflet", copy festival.second), ("Book", copy festival.first)] {
+      bo.choose(koit, :named(printing_id))
+      wait(3s)
+      tab.type(koit_field, "Don't sing it")
+      tab.click(save)
+      expect choices(elva) == [:named(printing_id)]
+      expect tab.has_text(css(".form-error"), "chosen {name} for Koit")
+    }
+
+    tab.type(koit_field, "Don't sing it")
+    tab.click(save)
+    expect choices(elva) == [:not_sung]
   })
 }
 
