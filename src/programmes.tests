@@ -270,6 +270,21 @@ test "a conductor is told if the printing that she picked has just lost that son
   })
 }
 
+test "a refusal that names no choice doesn't count as telling her of one" with test_tabs {
+  play(() => {
+    ThreeSongs { elva, festival, book, leaflet, koit, .. } = open_three_songs()
+    tab = elva.ann.open_tab("/choirs/{elva.id}/programme")
+    tab.type(koit_field, "Leaflet")
+    festival.take_out(leaflet, [koit])
+    tab.click(save)
+    elva.second_conductor().choose(koit, :named(book))
+    wait(3s)
+    tab.type(koit_field, "Don't sing it")
+    tab.click(save)
+    expect choices(elva)[0] == :named(book) and tab.has_text(css(".form-error"), "Book for Koit")
+  })
+}
+
 test "a conductor is asked before she leaves choices unsaved, and not once she has taken them back"
     with test_tabs {
   play(() => {
