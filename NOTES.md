@@ -40,7 +40,7 @@ For each song, a choir follows its main printing, names a printing, or doesn't s
 19. Changing a programme, or what a printing holds, never changes a tick.
 20. A printing that's named for a song holds it. A song isn't taken out of a printing while a choir has a tick there or has named that printing for it, or a report about it there is waiting.
 21. Where a printing lacks a song, nobody is asked what it says there, it isn't shown as unchecked or wrong, and no new reading or report is saved for it. Its readings are kept, even through a revision, and count again if the song is put back.
-22. Two conductors who change different songs both keep their changes. For the same song, the later is told, and overwrites nothing.
+22. Two conductors who change different songs both keep their changes. For the same song, the later is told, and overwrites nothing. A save never replaces a colleague's newer choice without first telling me of it.
 
 ### Ticking off a song
 A song's button ticks the lines that the screen showed for it, each as rules 3 to 5 say.
@@ -69,7 +69,8 @@ Admins also give out roles. A member of the committee may conduct a choir like a
 - A new song is in every printing, and a new printing holds every song, apart from those that were unticked on its form. A song may be in no printing, and a printing may hold none.
 - Saving a printing's songs changes only those that were ticked or unticked. If any has to stay, nothing is saved, and the message names each such song and why. A tick that only erased a mark keeps a song in too.
 - A named printing, and a choice not to sing, stay when the main printing changes. The main printing can be named too.
-- A programme's save is refused whole if someone else has changed one of its songs since the screen was opened, even if the screen has caught up, unless both chose the same. That song then shows the other's choice, and can be chosen again. Her other changes stay on the screen, to be saved.
+- A programme's save is refused whole if one of its songs has a choice other than the one that she has seen, even if the screen has caught up, unless both chose the same. That song then shows the other's choice, and can be chosen again. Her other changes stay on the screen, to be saved.
+- She counts as having seen the choice that a song had when she opened the programme, or the last that a refusal named. A song that was added since counts as having followed the main printing. A choice that was changed and changed back refuses nothing.
 - A conductor is asked before she leaves a programme with unsaved choices, which aren't kept.
 - A list names the songs that it leaves out, with the composer only where two songs share a title. Their ticks and older readings aren't shown until they're sung from those books again.
 - A report's form offers only the printings that hold the chosen song. If it was begun from a list, choosing a song chooses the printing that the choir sings it from, or none if the choir doesn't sing it.

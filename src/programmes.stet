@@ -1,5 +1,6 @@
 // Which songs a choir sings, and from which of its books.
 import calls { CallError }
+import json { Json }
 import server/backend { User }
 import server/private_rows { Private }
 import ./access
@@ -12,6 +13,8 @@ import ./state { Books, ChoiceKey, State }
 
 // `named` has a printing's id.
 pub type Choice = follow_main | named(Text) | not_sung
+
+pub Choice is Json
 
 fn shown(saved: state.Choice?) -> Choice {
   choice = saved else return :follow_main
@@ -86,7 +89,7 @@ pub data Change { seen: Choice, chosen: Choice }
 
 // `changes` is by song, and has just those that she changed. One `calls.Edit` of the whole
 // programme would refuse her for a colleague's change to any other. A refusal's fields are the
-// songs' ids.
+// songs' ids. If it names a colleague's choices, its code has them too, by song, as JSON.
 export mutation choose(user: User, edit db: State, choir_id: Text, changes: Map<Text, Change>) {
   // She gets what she chose, and replaces only what she saw.
   claim if succeeds {
@@ -104,7 +107,7 @@ export mutation choose(user: User, edit db: State, choir_id: Text, changes: Map<
   }
 
   _ = access.choir(db, user, choir_id, :conduct)
-  var refusals = List<CallError>()
+  var newer = Map<Text, Choice>()
   for song_id, change in changes {
     invariant every key: ChoiceKey {
       identical(db.choices.row(key), (old db).choices.row(key))
@@ -114,7 +117,7 @@ export mutation choose(user: User, edit db: State, choir_id: Text, changes: Map<
     invariant every id, done in changes {
       was = shown((old db).chosen(choir_id, id))
       _rest.has(id)
-        or not refusals.is_empty()
+        or not newer.is_empty()
         or (shown(db.chosen(choir_id, id)) == done.chosen
           and (was == done.seen or was == done.chosen))
     }
@@ -124,11 +127,14 @@ export mutation choose(user: User, edit db: State, choir_id: Text, changes: Map<
     if saved == change.seen {
       set(edit db, choir_id, song_id, change.chosen)
     } else {
-      refusals.push(overtaken(db, song_id, saved))
+      newer[song_id] = saved
     }
   }
 
-  if not refusals.is_empty() { fail calls.invalid_fields(refusals) }
+  if not newer.is_empty() {
+    refusals = newer.map((song_id, saved) => overtaken(db, song_id, saved))
+    fail calls.invalid_fields(refusals).with_code(json.encode(newer))
+  }
 }
 
 // Whether any choice at this key is the choir's own, for a song, and from a printing that holds it.

@@ -4,7 +4,8 @@ import test_tabs { css }
 import server/scenarios { anonymous, wait }
 import ./account { joined }
 import ./helpers {
-  OneSong, Rehearsal, ThreeSongs, add_choir, add_song, one_change, open_one_song, open_three_songs,
+  OneSong, Rehearsal, ThreeSongs, add_choir, add_song, forty_songs, one_change, open_one_song,
+  open_three_songs,
 }
 import ./main { play }
 import ./songs { SongDetails }
@@ -267,6 +268,38 @@ test "a conductor is told if the printing that she picked has just lost that son
     tab.click(save)
     expect tab.has_text(css(".form-error"), "Leaflet doesn't hold Koit (Lüdig).")
       and choices(elva)[0] is :follow_main
+  })
+}
+
+test "one refusal tells her of a colleague's choices for forty songs" with test_tabs {
+  set_time_limit(2m)
+  play(() => {
+    elva = forty_songs()
+    (bo, tab) = (elva.second_conductor(), elva.ann.open_tab("/choirs/{elva.id}/programme"))
+    songs = elva.ann.send(Server.programmes.of_choir(elva.id)).entries.map(it => copy it.song)
+    for song in songs { bo.choose(song.id, :named(elva.festival.second)) }
+    wait(3s)
+    for expected in [Choice.named(elva.festival.second), :not_sung] {
+      for song in songs {
+        tab.type("{song.details.title} ({song.details.composer})", "Don't sing it")
+      }
+
+      tab.click(save)
+      expect choices(elva) == List.filled(40, expected)
+    }
+  })
+}
+
+test "a reload doesn't bring her unsaved choice back over a colleague's" with test_tabs {
+  play(() => {
+    OneSong { elva, bo, festival, koit, .. } = open_one_song()
+    tab = elva.ann.open_tab("/choirs/{elva.id}/programme")
+    tab.type(koit_field, "Don't sing it")
+    bo.choose(koit, :named(festival.second))
+    wait(each(0s, 3s))
+    tab.reload()
+    tab.click(save)
+    expect choices(elva) == [:named(festival.second)]
   })
 }
 

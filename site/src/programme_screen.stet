@@ -1,5 +1,6 @@
 // A choir's programme: which songs it sings, and from which printing.
 import calls { CallError, Problem }
+import json
 import router
 import widgets/toasts
 import ../../src/printings { Printing }
@@ -9,6 +10,10 @@ import ./layout { Shell }
 view ProgrammeScreen(id: Text) at "/choirs/{id}/programme" in Shell {
   live programme = await Server.programmes.of_choir(id)
   live printings = await Server.printings.list()
+
+  // By song: its choice when the screen was opened, or the last that a refusal named. This doesn't
+  // follow a colleague's save, which she may not have noticed, and it outlasts the form.
+  var seen = Map.of(@programme.entries, entry => (copy entry.song.id, copy entry.choice))
 
   <title>"Programme for {@programme.choir}"</title>
   <header>
@@ -23,15 +28,25 @@ view ProgrammeScreen(id: Text) at "/choirs/{id}/programme" in Shell {
   if @programme.entries.is_empty() {
     <p class="empty">"The committee hasn't listed any songs yet."</p>
   } else if @printings.first_where(it => it.id == @programme.main_printing_id) is some(main) {
-    <ProgrammeForm choir_id={id} programme={@programme} main={main} printings={@printings}/>
+    <ProgrammeForm
+      choir_id={id}
+      programme={@programme}
+      main={main}
+      printings={@printings}
+      seen={edit @seen}
+    />
   }
 }
 
 // This doesn't edit a draft, which would stop her save for a colleague's change to any song.
-view ProgrammeForm(choir_id: Text, programme: Programme, main: Printing, printings: [Printing]) {
-  // These are by song. `seen` doesn't follow a colleague's save, which she may not have noticed.
-  var seen = Map.of(programme.entries, entry => (copy entry.song.id, copy entry.choice))
-  var picked = Map<Text, Choice>()
+view ProgrammeForm(
+  choir_id: Text,
+  programme: Programme,
+  main: Printing,
+  printings: [Printing],
+  edit seen: Map<Text, Choice>,
+) {
+  var picked = Map<Text, Choice>()  // by song
 
   live sung = programme.entries.count(entry => {
     is_sung(@picked.get(entry.song.id) else entry.choice, entry.song.id, main)
@@ -46,7 +61,6 @@ view ProgrammeForm(choir_id: Text, programme: Programme, main: Printing, printin
 
   fn pick(entry: Entry, choice: Choice) {
     id = entry.song.id
-    _ = @seen.get_or_insert(id, entry.choice)
     if choice == entry.choice { _ = @picked.swap_remove(id) } else { @picked[id] = choice }
   }
 
@@ -54,7 +68,10 @@ view ProgrammeForm(choir_id: Text, programme: Programme, main: Printing, printin
     var changes = Map<Text, Change>()
     for entry in programme.entries {
       id = entry.song.id
-      if @picked.get(id) is some(chosen) { changes[id] = Change { seen: @seen[id], chosen } }
+      chosen = @picked.get(id) else continue
+
+      // A song that's new to the screen began by following the main printing.
+      changes[id] = Change { seen: @seen.get(id) else :follow_main, chosen }
     }
 
     await Server.programmes.choose(choir_id, changes) catch refusal {
@@ -62,9 +79,12 @@ view ProgrammeForm(choir_id: Text, programme: Programme, main: Printing, printin
 
       // The refused songs go back to what's saved, which would wipe a message at their fields.
       problems = problems_in(refusal)
+      named = json.decode<Map<Text, Choice>>(refusal.code else `{}`)
       for id in problems.filter_map(problem => copy problem.field) {
         _ = @picked.swap_remove(id)
-        _ = @seen.swap_remove(id)
+
+        // The screen may show a later choice by now, which she hasn't been told of.
+        if named.get(id) is some(choice) { @seen[id] = choice }
       }
 
       reasons = problems.map(problem => copy problem.message).join(" ")
