@@ -19,7 +19,7 @@ Other spellings, such as `B`, `F#`, `Fis1`, `f#2` and `c3`, don't settle which n
 ## Two corrections in one measure
 Two corrections are neighbours if they have the same song, measure and kind of mistake, and one's voice is or includes the other's. A correction can't be recorded or reinstated while a neighbour in force has the same detail, such as "beat 3", or while neither has one.
 
-A detail and no detail count as different, so the committee can always add a second mistake without withdrawing the first. The app therefore can't tell if "Alto" and "Alto, beat 3" are on the same note, and won't stop them from giving it two readings. Pairs that an older release saved stay in force, and can be revised, checked and withdrawn.
+A detail and no detail count as different, so the committee can always add a second mistake without withdrawing the first. The app therefore can't tell if "Alto" and "Alto, beat 3" are on the same note, and won't stop them from giving it two readings. A list has the singers erase before they pencil in, but if two of a measure's lines pencil in on one note, the later one wins. Pairs that an older release saved stay in force, and can be revised, checked and withdrawn.
 
 ## Starting it
 It needs Node 22.15 or later.
@@ -36,7 +36,7 @@ Open http://127.0.0.1:8081, sign in as that admin, and list the songs and printi
 ## What's proved, and what's only tested
 The numbers are those of the rules in NOTES.md. These gaps apply to every row of the table:
 
-- **Only the server is proved.** What the page shows, prints and sends is only tested. So is its stopping a press on a line that has changed, where REVIEWS.md has found two holes.
+- **Only the server is proved.** What the page shows, prints and sends is only tested.
 - **The proofs say what can't go wrong, and not that a request is accepted.** That people can do what they're allowed to, and what a refusal says, is only tested.
 - **Who is on the committee isn't proved.** That only admins give out roles is only tested, and Stet's sign-in and store are trusted.
 - **Which voices include which is only tested,** as that "All voices" includes Alto, and Alto includes Alto II. So is which details count as the same, such as "beat 3" and "Beat3". Rules 9, 13, 16 and 17 depend on these.
@@ -44,7 +44,8 @@ The numbers are those of the rules in NOTES.md. These gaps apply to every row of
 
 | Rules | Proved | Only tested |
 |-|-|-|
-| 1, 2 | In each song that a choir sings, a correction is listed exactly when its books are known to differ from the current reading, counting their latest tick. Doing what a line says leaves that place right, unless another correction is on the same note. No line says to copy out the print, to write over that place's mark, or to erase one that wasn't ticked. | The list's order, titles and notes, and that no line comes twice |
+| 1, 2 | In each song that a choir sings, a correction is listed exactly when its books are known to differ from the current reading, counting their latest tick. Doing what a line says leaves that place right, unless another correction is on the same note. No line says to copy out the print, to write over that place's mark, or to erase one that wasn't ticked. | The order of songs and measures, the titles and notes, and that no line comes twice |
+| 28 | Within a measure, the lines that only erase come first, and those that only pencil in come last. | The order within each of the three groups, and that a withdrawn correction's page calls no printing right |
 | 18 | Each line is for the printing that the choir sings its song from, and names it. The list names just the songs that it leaves out. | That "Ticked off" and the older readings follow the programme |
 | 16 | A line that erases names just the neighbouring marks that the choir has ticked and still needs. A mark that hasn't been ticked yet gets no reminder. | The reminders' order, and that none comes twice |
 | 1, 18 | A list's counts of places to mark and to erase match its lines. It warns if a place that has no pencil mark hasn't been looked up. The front page and the committee's overview count those three things correctly for the choir and the corrections that they're given. A choir is counted as singing no songs exactly when it sings none. | That those two screens are given the right choir and every correction. The number in a list's warning, the counts of places done and of songs, and how many choirs a correction has reached |
@@ -58,9 +59,10 @@ The numbers are those of the rules in NOTES.md. These gaps apply to every row of
 | 14, 15 | Two readings that are nothing but the same notes are saved alike, so they never put a line on a list. No newly typed pitch is saved in a spelling that the app finds unclear. | **That the note which is saved and drawn is the one that was typed,** and which spellings are unclear. About 2,600 spellings are tried. Also that invisible characters are dropped |
 | 19 | Changing a programme, a main printing or what a printing holds changes no tick. | That an old screen's tick is accepted after its song was dropped, moved or taken out |
 | 20, 21 | A choir can name a printing only for a song that it holds. A song isn't taken out of a printing while a choir has a tick there or has named it, or a report about it is waiting. Where a printing lacks a song, no report is added, and no reading is added, changed or lost. | That checklists, forms and corrections leave that printing out |
-| 22 | Saving a programme gives each song the choice that was sent, and never replaces a choice that the conductor hadn't seen. It changes no other song or choir. | That the page sends just the songs that she changed, with what she had seen |
+| 22 | Saving a programme gives each song the choice that was sent, and never replaces a choice other than the one that the page says she had seen. It changes no other song or choir. | That the page sends just the songs that she changed, and **what it counts as seen,** which the server takes from it. Also that a refusal names the colleague's choice |
 | 23, 24 | A song's press ticks every line that was sent, except where the books have that mark already. It changes nothing else, in that song or in another song, printing or choir. | That the page sends just the song's lines, or the section's own, and that a crash or a lost reply leaves all of the ticks or none |
 | 25 | A press's Undo is for just the ticks that the press added, and takes back all of them or none. It takes back none if one has a later tick over it. | |
+| 26, 27 | | That a changed line stops a press, even a double one, and that no row's words are cut off. Rows are measured in Chromium, with the longest texts, at six widths from 360 pixels |
 | Who sees what | A choir's list and programme are sent only to its conductors and the committee. Only its sender and the committee can open a report, and another conductor who tries can't tell whether it exists. | That no other screen, count or refusal gives away a choir's conductors, ticks, programme or requests to join, or a report, an answer or an email address |
 
 The proofs of who may change what, and of what's never changed or removed, will also cover any request that's added later. Those about a list, a tick, an Undo or a programme's save are about today's code for that job.
@@ -75,7 +77,7 @@ These aren't proved, but are checked on every change, and one that broke them wo
 - Nobody goes past the limits in NOTES.md on choirs, waiting reports and ticks.
 - A newly typed reading is saved in a spelling that would stay the same if it were typed again.
 
-The tests also cover lost replies and crashes. They play random festivals too, and compare the lists with a model of what's on the paper. Those have two choirs and three corrections, with changing programmes and printings, old screens, whole songs' presses and undoing.
+The tests also cover lost replies and crashes. They play random festivals too, and compare the lists with a model of what's on the paper. Those have two choirs and three corrections, with changing programmes and printings, old screens, whole songs' presses and undoing. Other random runs go through the page: presses on a line that keeps changing, typing on a checklist, and a programme's saves against a colleague's.
 
 ## The code
 Start with src/pencil.stet, which decides what a choir has to do at one place, and src/paper.stet, which says what the claims about a whole list mean. src/programmes.stet decides which books a song is sung from. src/state.stet lists what's saved and its rules, and src/access.stet says who may see and do what. The other files in src/ export what the screens in site/src/ call, and share/ has what both sides need.

@@ -1,4 +1,5 @@
 # Reviews
+The bugs below have since been fixed, except the first review's third. Of the cases for the owner, the order of lines in the first review's 2 has changed, and so have the second review's 2 and 10. The rest stay as they are.
 
 ## 2027-01-09, at 0dcb43b
 Three bugs, all on the page of a choir's list. None was found in the server.
