@@ -46,7 +46,8 @@ test "a double press on a line that has changed ticks nothing, and the next pres
     wait(3s)
     each(Gesture.all).make(tab, measure_4)
     expect elva.measures_left() == [4, 8] and is_told(tab)
-    expect tab.count(css(".replaced li")) == 1
+    tab.click("Did you mark from an older list?")
+    expect tab.texts(css(".replaced button")) == ["We pencilled in “F♯4”"]
 
     tab.click(measure_4)
     expect elva.ann.send(Server.sheets.of_choir(elva.id)).ticked.map(it => copy it.pencil)

@@ -72,6 +72,8 @@ pub helper ticking_off(lines: [Line]) {
     TickId { books, correction_id, .. } = ticked.id
     undone = Instruction { books, correction_id, revision: ticked.revision }
     await Server.ticks.undo(ticked.id)
+
+    // What the line erases is only known once it's back on the list.
     await next_draw()
     if @listed.first_where(it => it.instruction == undone) is some(said) { _ = @familiar.add(said) }
   }
