@@ -79,6 +79,75 @@ test "a line that gains an erasure stops the first press on it, or on its song" 
   })
 }
 
+test "a line that changes again during its stop stops the next press too" {
+  play(() => {
+    OneSong { elva, festival, at, .. } = open_one_song()
+    tab = open_sheet(elva)
+    festival.revise(at[4], "G4", first: "F4", second: "F4")
+    wait(3s)
+    tab.click(measure_4)
+    wait(100ms)
+    festival.revise(at[4], "A4", first: "F4", second: "F4")
+    expect not is_told(tab)
+    wait(5s)
+    Gesture.click.make(tab, measure_4)
+    expect elva.measures_left() == [4, 8] and is_told(tab)
+
+    tab.click(measure_4)
+    expect elva.ann.send(Server.sheets.of_choir(elva.id)).ticked.map(it => copy it.pencil)
+      == [some("A4")]
+  })
+}
+
+test "a stop on a song's button counts for its line's own button too" {
+  play(() => {
+    OneSong { elva, festival, at, .. } = open_one_song()
+    tab = open_sheet(elva)
+    festival.revise(at[4], "G4", first: "F4", second: "F4")
+    wait(3s)
+    Gesture.click.make(tab, whole_song)
+    expect tab.has_text(css("body"), "Koit changed at m. 4 while")
+    Gesture.click.make(tab, measure_4)
+    expect elva.measures_left() == [8] and not is_told(tab)
+  })
+}
+
+test "an older reading whose song has moved to other books stops the first press on it" {
+  play(() => {
+    OneSong { elva, bo, festival, koit, at } = open_one_song()
+    festival.revise(at[4], "G4", first: "F4", second: "F4")
+    (tab, older) = (open_sheet(elva), "We pencilled in “F♯4” at Koit, m. 4, Alto")
+    tab.click("Did you mark from an older list?")
+    bo.choose(koit, :named(festival.second))
+    wait(each(3s, 15m))
+    Gesture.click.make(tab, older)
+    expect tab.has_text(css("body"), "That line changed while it was on your screen")
+    expect elva.steps() == ["write G4", "write G4"]
+
+    tab.click(older)
+    expect elva.steps() == ["erase F♯4, write G4", "write G4"]
+    bo.choose(koit, :follow_main)
+    expect elva.steps() == ["write G4", "write G4"]
+  })
+}
+
+test "a song's stop doesn't name a line that's back as she ticked it, whatever came between" {
+  play(() => {
+    OneSong { elva, bo, festival, koit, .. } = open_one_song()
+    tab = open_sheet(elva)
+    Gesture.click.make(tab, measure_4)
+    in_book = copy bo.ann.send(Server.sheets.of_choir(bo.id)).ticked[0].id
+    bo.choose(koit, :named(festival.second))
+    wait(3s)
+    Gesture.click.make(tab, measure_4)
+    bo.ann.send(Server.ticks.undo(in_book))
+    bo.choose(koit, :follow_main)
+    wait(3s)
+    Gesture.click.make(tab, whole_song)
+    expect tab.has_text(css("body"), "Koit changed at m. 8 while")
+  })
+}
+
 // ## Whatever changes a line, and however she presses
 
 table Pitch | text: Str {

@@ -4,6 +4,7 @@ import server/scenarios
 import ../share/places { Place, Voice }
 import ./helpers { OneSong, open_one_song, place_in }
 import ./main { play }
+import ./sheets
 
 with scenarios, test_tabs
 
@@ -52,5 +53,34 @@ test "a measure's lines erase, then erase and pencil in, and then pencil in" {
       "40 Alto Erase F♯4 Pencil in G4",
       "40 Soprano Printed F4 Pencil in F♯4",
     ]
+  })
+}
+
+test "ticks and older readings go by measure, then withdrawn first, then by voice and detail" {
+  play(() => {
+    OneSong { elva, festival, koit, .. } = open_one_song()
+    places: List<Place> = [
+      place_in(koit, 41, :soprano),
+      Place { ..place_in(koit, 40, :alto), detail: "beat 10" },
+      place_in(koit, 40, :bass),
+      Place { ..place_in(koit, 40, :alto), detail: "beat 2" },
+      place_in(koit, 40, :soprano),
+    ]
+
+    ids = places.map(place => festival.record(place, "F#4", "F4", "F4"))
+    _ = elva.tick_song(elva.song_lines(koit))
+    for id in ids {
+      for right in ["G4", "A4"] { festival.revise(id, right, "F4", "F4") }
+    }
+
+    festival.revise(ids[1], "F4", "F4", "F4")
+    for id in [copy ids[0], copy ids[2]] { festival.withdraw(id) }
+
+    sheet = elva.ann.send(Server.sheets.of_choir(elva.id))
+    in_order = [2, 4, 3, 1, 0].map(number => copy places[number])
+    expect sheet.ticked.map(it => copy it.place)[2..] == in_order
+    expect sheet.replaced.filter(it => it.step.write == "G4").map(it => copy it.place) == in_order
+    expect sheet.lines.map(it => copy it.place)
+      == [2, 1, 4, 3, 0].map(number => copy places[number])
   })
 }

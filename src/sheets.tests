@@ -2,7 +2,7 @@ import test_tabs { BrowserTab, css }
 import server/scenarios { becomes_true, wait }
 import ../share/places { Place }
 import ./account { joined }
-import ./helpers { Rehearsal, open_rehearsal, place_in }
+import ./helpers { OneSong, Rehearsal, open_one_song, open_rehearsal, place_in }
 import ./main { play }
 import ./rulings { NewCorrection, Wording }
 
@@ -70,6 +70,28 @@ test "a natural sign is drawn where it cancels the print's sharp, or an earlier 
   })
 }
 
+test "eight notes are drawn on a staff, and nine are only named" {
+  play(() => {
+    OneSong { elva, festival, at, .. } = open_one_song()
+    festival.revise(at[4], "c1 d1 e1 f1 g1 a1 h1 c2 d2", "C4 D4 E4 F4 G4 A4 B4 C5", second: "F4")
+    tab = open_sheet(elva)
+    expect tab.count(css(".line:first-child .side:first-child .staff ellipse")) == 8
+    expect tab.count(css(".line:first-child .write .staff")) == 0
+    expect tab.texts(css(".line:first-child .write .notation :is(.reading, small)"))
+      == ["C4 D4 E4 F4 G4 A4 B4 C5 D5", "c¹ d¹ e¹ f¹ g¹ a¹ h¹ c² d²"]
+  })
+}
+
+test "a section that has nothing to mark is told so, under the whole choir's counts" {
+  play(() => {
+    tab = open_sheet(open_one_song().elva)
+    tab.click("Tenors 0")
+    expect tab.count(css(".line, .whole-song")) == 0
+    expect tab.texts(css(".summary > :is(strong, span), .empty"))
+      == ["2 places to mark", "0 of 2 done", "There's nothing for the tenors to mark."]
+  })
+}
+
 test "a conductor ticks a line off, and can undo that at once or later" {
   play(() => {
     tab = open_sheet(open_rehearsal())
@@ -128,6 +150,24 @@ test "each change of mind tells the choir what to erase" {
     wait(1s)
     tab.click("Tick off Koit, m. 12, Alto, pitch")
     expect tab.is_visible("The books have every correction")
+  })
+}
+
+test "a mark counts as done while its print is unknown, and is erased if it's then withdrawn" {
+  play(() => {
+    OneSong { elva, festival, at, .. } = open_one_song()
+    _ = elva.tick_first()
+    festival.revise(at[4], "F#4", first: "", second: "F4")
+    expect festival.committee.open_tab("/corrections/{at[4]}")
+        .texts(css(".history li:first-child p"))
+      == ["Left Book to be checked again."]
+    expect elva.ann.send(Server.sheets.of_choir(elva.id)).tally
+      == Tally { songs: 1, left: 1, done: 1, unchecked: 2 }
+
+    wait(24h)
+    festival.withdraw(at[4])
+    expect open_sheet(elva).texts(css(".erasing :is(.side > small, .reading, p)"))
+      == ["Erase", "F♯4", "Sing as printed", "The committee withdrew this correction on Mar 2."]
   })
 }
 

@@ -1,10 +1,14 @@
 // The button at a song's heading, which ticks off all that's left in it.
 import test_tabs { BrowserTab, css }
 import server/scenarios { becomes_true, wait }
-import ./helpers { Rehearsal, TwoSongs, add_choir, open_fifty_places, open_two_songs, place_in }
+import ./helpers {
+  OneSong, Rehearsal, TwoSongs, add_choir, add_song, open_fifty_places, open_one_song,
+  open_two_songs, place_in,
+}
 import ./main { play }
 import ./checking
 import ./progress
+import ./sheets
 import ./ticks
 
 with scenarios, test_tabs
@@ -65,6 +69,43 @@ test "Undo takes back the press and no earlier tick, and each place can be undon
     tab.click("Ticked off (4)")
     tab.click("Undo Koit, m. 8, Alto II, pitch")
     expect measures(tab) == "m.8 m.1 m.2"
+  })
+}
+
+test "Undo takes back nothing once a colleague has ticked one of the places again, and says so" {
+  play(() => {
+    OneSong { elva, bo, festival, at, .. } = open_one_song()
+    tab = open_sheet(elva)
+    tab.click("Tick off all 2 in Koit")
+    festival.revise(at[4], "G4", first: "F4", second: "F4")
+    _ = bo.tick_first()
+    wait(2s)
+    press_undo(tab)
+    expect tab.has_text(
+      css("body"),
+      "One of those places has been ticked again since, so nothing was undone. "
+        + "You can undo each place under “Ticked off”.",
+    )
+
+    ticked = elva.ann.send(Server.sheets.of_choir(elva.id)).ticked
+    expect measures(tab) == ""
+    expect ticked.map(it => "{it.place.measure} {it.pencil else ""}") == ["4 G4", "8 G4"]
+  })
+}
+
+test "two songs that share a title each have their own heading, lines and button" {
+  play(() => {
+    OneSong { elva, festival, .. } = open_one_song()
+    other = add_song(festival.committee, "Koit", "Mägi")
+    for measure in [2, 4] {
+      _ = festival.record(place_in(other, measure), "A4", "G4", "G4")
+    }
+
+    tab = open_sheet(elva)
+    expect tab.texts(css(".song h2, .whole-song, .measure")) == [
+      "Koit Lüdig Book", "Tick off all 2", "m.4", "m.8",
+      "Koit Mägi Book", "Tick off all 2", "m.2", "m.4",
+    ]
   })
 }
 
