@@ -2,7 +2,8 @@
 import calls
 import locale
 import ../../src/replaced { Replaced }
-import ./ticking { tick }
+import ./saving_ticks { tick }
+import ./ticking { line_has_changed }
 
 pub view ReplacedList(replaced: [Replaced]) {
   if replaced.is_empty() { return }
@@ -28,6 +29,14 @@ view ReplacedRow(replaced: Replaced) {
     none => "erased our mark"
   }
 
+  fn record() {
+    await tick(@decision.seen, "Recorded for {@label}") catch refusal {
+      // This comes from `deciding_on` and not from the server, as when the song has changed books.
+      if refusal.code == "changed_elsewhere" { fail calls.invalid(line_has_changed) }
+      fail refusal
+    }
+  }
+
   <li>
     <div>
       <a href="/corrections/{replaced.instruction.correction_id}">{@label}</a>
@@ -36,7 +45,7 @@ view ReplacedRow(replaced: Replaced) {
     <button
       class="small"
       aria-label="We {@deed} at {@label}"
-      on.click={await tick(@decision.seen, "Recorded for {@label}")}
+      on.click={await record()}
     >
       "We {@deed}"
     </button>

@@ -1,9 +1,9 @@
-// Sends a line's tick or a whole song's, and offers to undo it.
+// The presses on a choir's open list, which are stopped if she may not have read what they'd tick.
 import calls { Seen }
-import widgets/toasts
 import ../../src/pencil { Step }
 import ../../src/sheets { Line, Ticked }
-import ../../src/ticks { Instruction, SongLines, SongTicks, TickId }
+import ../../src/ticks { Instruction, TickId }
+import ./saving_ticks { tick, tick_song }
 
 // What a line tells the singers. A tick can change `step` though the instruction stays the same.
 data Said { instruction: Instruction, step: Step }
@@ -90,7 +90,7 @@ pub helper ticking_off(lines: [Line]) {
   }
 }
 
-const line_has_changed = "That line changed while it was on your screen, so it wasn't ticked. "
+pub const line_has_changed = "That line changed while it was on your screen, so it wasn't ticked. "
   + "Press again once your singers have what it says now."
 
 fn song_has_changed(unread: [Line]) -> Text {
@@ -102,48 +102,4 @@ fn song_has_changed(unread: [Line]) -> Text {
 
   "{unread[0].song.details.title} changed at {measures.join(", ")} while it was on your screen, "
     + "so nothing was ticked. Press again once your singers have what it says now."
-}
-
-pub fn tick(seen: Seen<Instruction>, confirmation: Text) {
-  saved = await Server.ticks.tick(seen) catch refusal {
-    if refusal.code != "changed_elsewhere" { fail refusal }
-    fail calls.invalid(line_has_changed)
-  }
-
-  match saved {
-    some(id) => offer_undo(:line(id), confirmation)
-    none => toasts.show("That had already been ticked off.")
-  }
-}
-
-fn tick_song(lines: [Line]) {
-  (song, books) = (lines[0].song, lines[0].instruction.books)
-  revisions = Map.of(lines, it => (copy it.instruction.correction_id, it.instruction.revision))
-
-  // allow(unchecked-edit): The test in `press_song` takes the place of `calls.deciding_on`.
-  saved = await Server.ticks.tick_song(Seen.of(SongLines { books, song_id: song.id, revisions }))
-  if saved.ids.is_empty() {
-    toasts.show("Those places in {song.details.title} had already been ticked off.")
-  } else {
-    count = saved.ids.size.with_noun("place", "places")
-    offer_undo(:song(saved), "Ticked off {count} in {song.details.title}")
-  }
-}
-
-type Press = line(TickId) | song(SongTicks)
-
-// This outlives the lines that were ticked. Only the latest offer stays on the screen.
-action offer_undo(press: Press, confirmation: Text) {
-  restart if running
-
-  if await toasts.show_with_button(confirmation, "Undo", kind: :success) { undo(press) }
-}
-
-action undo(press: Press) {
-  overlap if running
-
-  match press {
-    :line(id) => await Server.ticks.undo(id)
-    :song(saved) => await Server.ticks.undo_song(saved)
-  }
 }
