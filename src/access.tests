@@ -66,9 +66,9 @@ test "another conductor can't tell what a choir has ticked" {
     _ = add_choir(bo, "Pärnu", elva.festival.first)
     ticking = Server.ticks.tick(elva.first_line())
     _ = worlds.secretly(
-      owner: elva.ann,
+      owner: elva.conductor,
       outsiders: [bo, anonymous()],
-      () => elva.ann.post_call(ticking),
+      () => elva.conductor.post_call(ticking),
     )
   })
 }
@@ -81,9 +81,9 @@ test "another conductor can't tell what a choir has chosen to sing" {
     changes = one_change(elva.festival.koit, :follow_main, :named(elva.festival.second))
     choosing = Server.programmes.choose(elva.id, changes)
     _ = worlds.secretly(
-      owner: elva.ann,
+      owner: elva.conductor,
       outsiders: [bo, anonymous()],
-      () => elva.ann.post_call(choosing),
+      () => elva.conductor.post_call(choosing),
     )
   })
 }
@@ -124,7 +124,7 @@ test "another conductor can't tell who has asked to join a choir" {
   two_worlds.run(play, worlds => {
     (elva, (bo, _), (cy, cy_id)) = (open_rehearsal(), invited("bo"), invited("cy"))
     _ = worlds.secretly(
-      owner: elva.ann,
+      owner: elva.conductor,
       outsiders: [bo, anonymous()],
       () => cy.post_call(Server.conductors.ask(elva.id)),
     )

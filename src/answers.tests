@@ -12,9 +12,9 @@ with scenarios, test_tabs
 test "a report becomes a correction, which reaches the sender's list" {
   play(() => {
     elva = open_rehearsal()
-    id = elva.festival.report(elva.ann, measure: 30)
+    id = elva.festival.report(elva.conductor, measure: 30)
     (ann, office) =
-      (elva.ann.open_tab("/reports/{id}"), elva.festival.committee.open_tab("/reports"))
+      (elva.conductor.open_tab("/reports/{id}"), elva.festival.committee.open_tab("/reports"))
     expect office.texts(css("nav .badge")) == ["1"] and ann.count(css(".answer button")) == 0
 
     office.click("Koit")
@@ -50,7 +50,7 @@ test "a report isn't answered with a correction for another place" {
   play(() => {
     elva = open_rehearsal()
     (festival, kai) = (elva.festival, elva.festival.committee)
-    (id, reported) = (festival.report(elva.ann, measure: 30), place_in(festival.koit, 30))
+    (id, reported) = (festival.report(elva.conductor, measure: 30), place_in(festival.koit, 30))
     place = each(
       Place { ..reported, song_id: festival.tuljak },
       Place { ..reported, measure: 31 },
@@ -65,7 +65,7 @@ test "a report isn't answered with a correction for another place" {
       and e.message.contains("Keep the report's")
     other = kai.send(Server.rulings.record(new))  // so the refused one wasn't saved
     expect kai.send(Server.answers.refer(id, other)) fails e and e.message.contains("another place")
-    expect elva.ann.send(Server.reports.one(id)).outcome is :waiting
+    expect elva.conductor.send(Server.reports.one(id)).outcome is :waiting
   })
 }
 
@@ -73,13 +73,13 @@ test "a report isn't answered with a correction that asks nothing of the sender'
   play(() => {
     elva = open_rehearsal()
     (festival, kai) = (elva.festival, elva.festival.committee)
-    (id, place) = (festival.report(elva.ann, measure: 30), place_in(festival.koit, 30))
+    (id, place) = (festival.report(elva.conductor, measure: 30), place_in(festival.koit, 30))
     (first, reason) = each(("", "what the sender's printing has"), ("fis1", "printing is right"))
     new = NewCorrection { place, wording: festival.wording("F#4", first, second: "F4") }
     expect kai.send(Server.answers.accept(id, new)) fails e and e.message.contains(reason)
     other = kai.send(Server.rulings.record(new))
     expect kai.send(Server.answers.refer(id, other)) fails e and e.message.contains(reason)
-    expect elva.ann.send(Server.reports.one(id)).outcome is :waiting
+    expect elva.conductor.send(Server.reports.one(id)).outcome is :waiting
   })
 }
 
@@ -101,7 +101,7 @@ test "the page says why an answer wouldn't reach the sender's list, and keeps wh
   play(() => {
     elva = open_rehearsal()
     _ = elva.festival.record(place_in(elva.festival.koit, 30, :bass), "A2", "G2", second: "")
-    office = elva.festival.committee.open_tab("/reports/{elva.festival.report(elva.ann, 30)}")
+    office = elva.festival.committee.open_tab("/reports/{elva.festival.report(elva.conductor, 30)}")
     office.click("Answer with Bass · Pitch · A2")
     expect office.has_text(css("body"), "That correction is for another place")
 

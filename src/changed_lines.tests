@@ -14,7 +14,7 @@ const measure_4 = "Tick off Koit, m. 4, Alto, pitch"
 const undo_measure_8 = "Undo Koit, m. 8, Alto II, pitch"
 const whole_song = "Tick off all 2 in Koit"
 
-fn open_sheet(elva: Rehearsal) -> BrowserTab { elva.ann.open_tab("/choirs/{elva.id}") }
+fn open_sheet(elva: Rehearsal) -> BrowserTab { elva.conductor.open_tab("/choirs/{elva.id}") }
 fn is_told(tab: BrowserTab) -> Bool { tab.has_text(css("body"), "while it was on your screen") }
 
 type Gesture = click | double_click | two_quick_clicks | double_tap | two_quick_enters
@@ -50,7 +50,7 @@ test "a double press on a line that has changed ticks nothing, and the next pres
     expect tab.texts(css(".replaced button")) == ["We pencilled in “F♯4”"]
 
     tab.click(measure_4)
-    expect elva.ann.send(Server.sheets.of_choir(elva.id)).ticked.map(it => copy it.pencil)
+    expect elva.conductor.send(Server.sheets.of_choir(elva.id)).ticked.map(it => copy it.pencil)
       == [some("G4")]
   })
 }
@@ -70,7 +70,7 @@ test "a line that gains an erasure stops the first press on it, or on its song" 
     printout = elva.first_line()
     festival.revise(at[4], "G4", first: "F4", second: "F4")
     (tab, button) = (open_sheet(elva), each(measure_4, whole_song))
-    _ = bo.ann.send(Server.ticks.tick(printout))
+    _ = bo.conductor.send(Server.ticks.tick(printout))
     wait(15m)
     Gesture.click.make(tab, button)
     expect elva.steps() == ["erase F♯4, write G4", "write G4"] and is_told(tab)
@@ -94,7 +94,7 @@ test "a line that changes again during its stop stops the next press too" {
     expect elva.measures_left() == [4, 8] and is_told(tab)
 
     tab.click(measure_4)
-    expect elva.ann.send(Server.sheets.of_choir(elva.id)).ticked.map(it => copy it.pencil)
+    expect elva.conductor.send(Server.sheets.of_choir(elva.id)).ticked.map(it => copy it.pencil)
       == [some("A4")]
   })
 }
@@ -136,11 +136,11 @@ test "a song's stop doesn't name a line that's back as she ticked it, whatever c
     OneSong { elva, bo, festival, koit, .. } = open_one_song()
     tab = open_sheet(elva)
     Gesture.click.make(tab, measure_4)
-    in_book = copy bo.ann.send(Server.sheets.of_choir(bo.id)).ticked[0].id
+    in_book = copy bo.conductor.send(Server.sheets.of_choir(bo.id)).ticked[0].id
     bo.choose(koit, :named(festival.second))
     wait(3s)
     Gesture.click.make(tab, measure_4)
-    bo.ann.send(Server.ticks.undo(in_book))
+    bo.conductor.send(Server.ticks.undo(in_book))
     bo.choose(koit, :follow_main)
     wait(3s)
     Gesture.click.make(tab, whole_song)
@@ -182,7 +182,7 @@ data Watch {
 }
 
 fn Watch.look(edit self) {
-  lines = @song.elva.ann.send(Server.sheets.of_choir(@song.elva.id)).lines
+  lines = @song.elva.conductor.send(Server.sheets.of_choir(@song.elva.id)).lines
   found = lines.first_where(line => line.place.measure == 4)
   @is_listed = found is not none
   line = found else return
@@ -223,11 +223,11 @@ fn Watch.apply(edit self, event: Event) {
       (@has_leaflet, @has_song_moved) = (not @has_leaflet, true)
     }
     :a_colleague_ticks(screen) => {
-      _ = bo.ann.send(Server.ticks.tick(Seen.of(@screens[Int(screen) % @screens.size])))
+      _ = bo.conductor.send(Server.ticks.tick(Seen.of(@screens[Int(screen) % @screens.size])))
     }
     :a_colleague_undoes => {
-      ticked = bo.ann.send(Server.sheets.of_choir(bo.id)).ticked
-      if ticked.first() is some(last) { bo.ann.send(Server.ticks.undo(last.id)) }
+      ticked = bo.conductor.send(Server.sheets.of_choir(bo.id)).ticked
+      if ticked.first() is some(last) { bo.conductor.send(Server.ticks.undo(last.id)) }
     }
   }
 

@@ -40,7 +40,7 @@ test "a late check keeps a newer reading, and doesn't overwrite what someone els
 
     overwriting = Server.checking.found(elva.sharp, first, "G4")
     expect kai.send(overwriting) fails e and e.message.contains("has found “F♯4” there")
-    expect elva.ann.send(overwriting) fails e and e.kind is :forbidden
+    expect elva.conductor.send(overwriting) fails e and e.kind is :forbidden
   })
 }
 
@@ -49,9 +49,9 @@ test "a printing that's found to be right from an old checklist says what that s
     elva = open_rehearsal()
     elva.festival.revise(elva.sharp, "G4", first: "", second: "")
     finding = Server.checking.found_as_shown(elva.sharp, elva.festival.first, Seen.of("F♯4"))
-    expect elva.ann.send(finding) fails e and e.kind is :forbidden
+    expect elva.conductor.send(finding) fails e and e.kind is :forbidden
     elva.festival.committee.send(finding)
-    expect elva.ann.send(Server.sheets.of_choir(elva.id)).lines[0].verdict.printed == "F♯4"
+    expect elva.conductor.send(Server.sheets.of_choir(elva.id)).lines[0].verdict.printed == "F♯4"
   })
 }
 
@@ -65,7 +65,7 @@ test "a reading that changes on the checklist stops the first press, so the book
     wait(3s)
     tab.click("It says that at Koit, m. 12, Alto, pitch")
     expect tab.texts(css(".unchecked .reading")) == ["G4"]
-    expect elva.ann.send(Server.sheets.of_choir(elva.id)).tally.unchecked == 1
+    expect elva.conductor.send(Server.sheets.of_choir(elva.id)).tally.unchecked == 1
 
     tab.click("It says that at Koit, m. 12, Alto, pitch")
     expect tab.is_visible("Every correction has been checked in this printing.")

@@ -89,14 +89,14 @@ test "the front page counts each choir's own places" with test_tabs {
   play(() => {
     elva = open_rehearsal()
     (festival, tuljak) = (elva.festival, elva.festival.tuljak)
-    _ = add_choir(elva.ann, "Tartu", festival.first)
+    _ = add_choir(elva.conductor, "Tartu", festival.first)
     _ = festival.record(place_in(tuljak, 1), "A4", first: "G4", second: "")
     for _ in 0..2 { _ = elva.tick_first() }
     festival.revise(elva.sharp, "G4", first: "F4", second: "")
     _ = festival.record(place_in(tuljak, 2), "A4", first: "G4", second: "")
     _ = festival.record(place_in(tuljak, 3), "A4", first: "A4", second: "G4")
 
-    tab = elva.ann.open_tab("/")
+    tab = elva.conductor.open_tab("/")
     expect tab.texts(css(".choirs h2")) == ["Elva", "Tartu"]
     expect tab.texts(css(".summary strong")) == ["2 places to mark", "3 places to mark"]
     expect tab.texts(css(".summary .muted")) == ["1 of 3 done", "0 of 3 done"]

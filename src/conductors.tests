@@ -26,11 +26,12 @@ test "a second conductor can tick from when she's let in until she's removed" {
     expect bo.send(ticking) fails e and e.kind is :forbidden
     expect bo.send(Server.conductors.team(elva.id)) fails e and e.kind is :forbidden
 
-    each(copy elva.ann, copy elva.festival.committee).send(Server.conductors.let_in(elva.id, bo_id))
+    each(copy elva.conductor, copy elva.festival.committee)
+      .send(Server.conductors.let_in(elva.id, bo_id))
     id = bo.send(ticking) else panic("it's a new mark")
     expect bo.send(Server.conductors.ask(elva.id)) fails e and e.message.contains("already")
 
-    elva.ann.send(Server.conductors.remove(elva.id, bo_id))
+    elva.conductor.send(Server.conductors.remove(elva.id, bo_id))
     expect bo.send(Server.ticks.undo(id)) fails e and e.kind is :forbidden
     expect elva.steps().is_empty()
   })
@@ -43,7 +44,8 @@ test "nobody lets themselves in, not even an admin" {
       letting_in = Server.conductors.let_in(elva.id, ask_to_join(elva, newcomer))
       expect newcomer.send(letting_in) fails e and e.kind is :forbidden
       newcomer.send(Server.conductors.stop_asking(elva.id))
-      expect elva.ann.send(letting_in) fails e and e.message == "They're no longer asking to join."
+      expect elva.conductor.send(letting_in) fails e
+        and e.message == "They're no longer asking to join."
     }
   })
 }
@@ -62,8 +64,8 @@ test "if both conductors leave at once, one of them stays" {
   play(() => {
     simulate(only: [], () => {
       (elva, bo) = (open_rehearsal(), joined("bo"))
-      elva.ann.send(Server.conductors.let_in(elva.id, ask_to_join(elva, bo)))
-      (clients, both) = ([copy elva.ann, bo], team_of(elva).conductors)
+      elva.conductor.send(Server.conductors.let_in(elva.id, ask_to_join(elva, bo)))
+      (clients, both) = ([copy elva.conductor, bo], team_of(elva).conductors)
       replies =
         tasks.map_index(2, i => clients[i].post_call(Server.conductors.remove(elva.id, both[i].id)))
       expect replies.count(reply => reply.contains("A choir needs a conductor")) == 1
@@ -76,8 +78,8 @@ test "a request to join goes with its choir" {
   play(() => {
     (elva, bo) = (open_rehearsal(), joined("bo"))
     _ = ask_to_join(elva, bo)
-    seen = calls.Seen.of(elva.ann.send(Server.choirs.settings(elva.id)).choir)
-    elva.ann.send(Server.choirs.remove(seen))
+    seen = calls.Seen.of(elva.conductor.send(Server.choirs.settings(elva.id)).choir)
+    elva.conductor.send(Server.choirs.remove(seen))
     expect bo.send(Server.conductors.asked()).is_empty()
     expect bo.send(Server.conductors.ask(elva.id)) fails e and e.kind is :not_found
   })
@@ -88,8 +90,8 @@ test "a request to join goes with its choir" {
 test "a conductor finds her choir, is let in, and later leaves" with test_tabs {
   play(() => {
     elva = open_rehearsal()
-    _ = add_choir(elva.ann, "Tartu", elva.festival.first)
-    (ann, bo) = (elva.ann.open_tab("/"), joined("bo").open_tab("/choirs/new"))
+    _ = add_choir(elva.conductor, "Tartu", elva.festival.first)
+    (ann, bo) = (elva.conductor.open_tab("/"), joined("bo").open_tab("/choirs/new"))
     bo.type("Find your choir", "elv")
     bo.click(role(:option, "Elva"))
     bo.click("Ask to join")
@@ -113,7 +115,7 @@ test "someone who is turned away stops waiting" with test_tabs {
   play(() => {
     (elva, bo) = (open_rehearsal(), joined("bo"))
     _ = ask_to_join(elva, bo)
-    ann = elva.ann.open_tab("/choirs/{elva.id}/settings")
+    ann = elva.conductor.open_tab("/choirs/{elva.id}/settings")
     ann.click("Turn away bo@example.com")
     expect ann.texts(css(".team strong")) == ["ann"] and ann.count(css(".team button")) == 0
     expect bo.send(Server.conductors.asked()).is_empty()

@@ -36,7 +36,7 @@ test "the committee takes songs out and puts them back, many in one save, and a 
     expect held(festival) == ["Book: Tuljak", "Leaflet: Koit, Põhjamaa, Tuljak"]
 
     swapping = Server.contents.change(book, Map.of([koit, tuljak], id => (copy id, id == koit)))
-    expect elva.ann.send(swapping) fails e and e.kind is :forbidden
+    expect elva.conductor.send(swapping) fails e and e.kind is :forbidden
     festival.committee.send(swapping)
     expect held(festival)[0] == "Book: Koit"
   })
@@ -81,7 +81,7 @@ test "a tick keeps its song in that printing, and the rest of the save is refuse
     expect held(festival) == all_held
 
     festival.take_out(leaflet, [koit])
-    elva.ann.send(Server.ticks.undo(id))
+    elva.conductor.send(Server.ticks.undo(id))
     festival.take_out(book, [koit, pohjamaa])
   })
 }
@@ -89,7 +89,7 @@ test "a tick keeps its song in that printing, and the rest of the save is refuse
 test "a report keeps its song in that printing until it's answered" {
   play(() => {
     ThreeSongs { elva, festival, book, leaflet, koit, tuljak, .. } = open_three_songs()
-    id = elva.ann.send(Server.reports.send(mistake_in(tuljak, leaflet)))
+    id = elva.conductor.send(Server.reports.send(mistake_in(tuljak, leaflet)))
     expect festival.take_out(leaflet, [tuljak]) fails e
       and e.message.starts_with("Tuljak (Härma) has to stay in Leaflet, since a report")
     festival.take_out(leaflet, [koit])
@@ -106,12 +106,12 @@ test "an old screen's tick is recorded after its song was taken out, and counts 
     ThreeSongs { elva, festival, book, koit, .. } = open_three_songs()
     shown = elva.line_in(koit)
     festival.take_out(book, [koit])
-    expect elva.ann.send(Server.ticks.tick(shown)) is not none
+    expect elva.conductor.send(Server.ticks.tick(shown)) is not none
     festival.take_out(book, [koit])  // It's out already, so the tick doesn't refuse this.
 
     festival.put_back(book, [koit])
     expect elva.steps() == ["write F♯4"]
-    expect elva.ann.send(Server.ticks.tick(shown)) is none
+    expect elva.conductor.send(Server.ticks.tick(shown)) is none
   })
 }
 
@@ -146,7 +146,7 @@ test "a new report or reading is refused" {
     ThreeSongs { elva, festival, leaflet, tuljak, in_tuljak, .. } = open_three_songs()
     (kai, refusal) = (festival.committee, "Leaflet doesn't hold Tuljak (Härma).")
     festival.take_out(leaflet, [tuljak])
-    expect elva.ann.send(Server.reports.send(mistake_in(tuljak, leaflet))) fails e
+    expect elva.conductor.send(Server.reports.send(mistake_in(tuljak, leaflet))) fails e
       and e.message == refusal
     expect festival.record(place_in(tuljak, 3), "G4", first: "F4", second: "F4") fails e
       and e.message == refusal
@@ -173,7 +173,7 @@ test "its reading outlasts a revision, and counts again when the song is put bac
       == ["Changed the reading from “F♯4” to “G4”."]
 
     festival.put_back(leaflet, [tuljak])
-    sheet = elva.ann.send(Server.sheets.of_choir(add_choir(elva.ann, "Tartu", leaflet)))
+    sheet = elva.conductor.send(Server.sheets.of_choir(add_choir(elva.conductor, "Tartu", leaflet)))
     line = sheet.lines.first_where(it => it.song.id == tuljak) else panic("it's listed")
     expect line.verdict.printed == "E4" and line.step.write == "G4"
     expect festival.committee.send(Server.checking.checklist(leaflet)).unchecked.is_empty()
@@ -233,7 +233,7 @@ test "a report's form doesn't offer it" with test_tabs {
   play(() => {
     ThreeSongs { elva, festival, book, tuljak, .. } = open_three_songs()
     festival.take_out(book, [tuljak])
-    tab = elva.ann.open_tab("/reports/new")
+    tab = elva.conductor.open_tab("/reports/new")
     tab.type("Your printing", "Book")
     tab.type("Song", "Koit (Lüdig)")
     expect tab.value("Your printing") == book
@@ -261,7 +261,7 @@ test "the committee chooses a printing's songs in one save, and a conductor read
     tab.click("Save")
     expect tab.count(css("dialog")) == 0
 
-    ann = elva.ann.open_tab("/repertoire")
+    ann = elva.conductor.open_tab("/repertoire")
     expect ann.texts(css(".contents summary")) == ["Holds 2 of 3 songs", "Holds 3 of 3 songs"]
     ann.click("Holds 2 of 3 songs")
     expect ann.is_visible("Koit · Tuljak") and ann.count(css("main button")) == 0

@@ -93,11 +93,11 @@ test "details are listed as a person would sort them, on every screen" with test
     _ = elva.tick_first()
     details: List<Text> = ["", "beat 1", "beat 2", "Beat 3", "beat 10"]
     sheet = Server.sheets.of_choir(elva.id)
-    expect elva.ann.send(sheet).lines.map(it => copy it.place.detail) == details
+    expect elva.conductor.send(sheet).lines.map(it => copy it.place.detail) == details
     checklist = kai.send(Server.checking.checklist(festival.second))
     expect checklist.unchecked.map(it => copy it.place.detail) == details
     for _ in details { _ = elva.tick_first() }
-    expect elva.ann.send(sheet).ticked[1..].map(it => copy it.place.detail) == details
+    expect elva.conductor.send(sheet).ticked[1..].map(it => copy it.place.detail) == details
 
     subjects = details.map(detail => if detail == "" { "Pitch" } else { "Pitch, {detail}" })
     in_measure = kai.send(Server.corrections.in_measure(festival.tuljak, 12))

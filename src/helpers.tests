@@ -97,7 +97,7 @@ pub fn Festival.report(self, sender: TestClient, measure: Int) -> Text {
 }
 
 // Ann conducts the choir Elva, which has the first printing and hasn't marked the F sharp yet.
-pub data Rehearsal { festival: Festival, ann: TestClient, id: Text, sharp: Text }
+pub data Rehearsal { festival: Festival, conductor: TestClient, id: Text, sharp: Text }
 
 pub fn open_rehearsal() -> Rehearsal {
   (festival, ann) = (open_festival(), joined("ann"))
@@ -105,13 +105,13 @@ pub fn open_rehearsal() -> Rehearsal {
     id: add_choir(ann, "Elva", festival.first),
     sharp: festival.record_f_sharp(),
     festival,
-    ann,
+    conductor: ann,
   }
 }
 
 // The choir's list, as in "erase F♯4, write G4".
 pub fn Rehearsal.steps(self) -> List<Text> {
-  @ann.send(Server.sheets.of_choir(@id)).lines.map(line => {
+  @conductor.send(Server.sheets.of_choir(@id)).lines.map(line => {
     var parts = List<Text>()
     if line.step.erase is some(mark) { parts.push("erase {mark}") }
     if line.step.write is some(mark) { parts.push("write {mark}") }
@@ -120,14 +120,17 @@ pub fn Rehearsal.steps(self) -> List<Text> {
 }
 
 pub fn Rehearsal.first_line(self) -> Seen<Instruction> {
-  Seen.of(@ann.send(Server.sheets.of_choir(@id)).lines[0].instruction)
+  Seen.of(@conductor.send(Server.sheets.of_choir(@id)).lines[0].instruction)
 }
 
-pub fn Rehearsal.tick_first(self) -> TickId? { @ann.send(Server.ticks.tick(@first_line())) }
+pub fn Rehearsal.tick_first(self) -> TickId? { @conductor.send(Server.ticks.tick(@first_line())) }
 
 pub fn Rehearsal.choose_printing(self, printing_id: Str) {
-  saved = @ann.send(Server.choirs.settings(@id)).choir.details
-  _ = @ann.send(Server.choirs.update(@id, Edit.of(saved, ChoirDetails { ..saved, printing_id })))
+  saved = @conductor.send(Server.choirs.settings(@id)).choir.details
+  _ = @conductor.send(Server.choirs.update(@id, Edit.of(saved, ChoirDetails {
+    ..saved,
+    printing_id,
+  })))
 }
 
 pub fn Festival.take_out(self, printing_id: Str, song_ids: [Str]) {
@@ -168,7 +171,7 @@ pub fn open_three_songs() -> ThreeSongs {
       festival,
       id: add_choir(ann, "Elva", book),
       sharp: festival.record_f_sharp(),
-      ann,
+      conductor: ann,
     },
     in_tuljak: festival.record(place_in(tuljak, 12), "F#4", first: "F4", second: "E4"),
     in_pohjamaa: festival.record(place_in(pohjamaa, 12), "F#4", first: "", second: "G4"),
@@ -183,13 +186,13 @@ pub fn open_three_songs() -> ThreeSongs {
 
 // The line of the one correction that the song has on the list.
 pub fn Rehearsal.line_in(self, song_id: Str) -> Seen<Instruction> {
-  lines = @ann.send(Server.sheets.of_choir(@id)).lines
+  lines = @conductor.send(Server.sheets.of_choir(@id)).lines
   [line] = lines.filter(it => it.song.id == song_id) else panic("it has one line")
   Seen.of(line.instruction)
 }
 
 pub fn Rehearsal.tick_in(self, song_id: Str) -> TickId? {
-  @ann.send(Server.ticks.tick(@line_in(song_id)))
+  @conductor.send(Server.ticks.tick(@line_in(song_id)))
 }
 
 // Book, which is `first`, and Leaflet both hold both songs. Elva's main printing is Book.
@@ -225,7 +228,7 @@ pub fn open_two_songs() -> TwoSongs {
     at[measure] = festival.record(place_in(tuljak, measure, :soprano), "F#4", "F4", "F#4")
   }
 
-  elva = Rehearsal { festival, id: add_choir(ann, "Elva", book), sharp: at[4], ann }
+  elva = Rehearsal { festival, id: add_choir(ann, "Elva", book), sharp: at[4], conductor: ann }
   TwoSongs { elva, festival, koit, at }
 }
 
@@ -255,7 +258,7 @@ pub fn open_one_song() -> OneSong {
   at[8] = festival.record(place_in(koit, 8, :alto_2), "G4", "E4", "E4")
   at[24] = festival.record(place_in(koit, 24), "B4", "", "B4")
   at[28] = festival.record(place_in(koit, 28, :bass), "G2", "", "G2")
-  elva = Rehearsal { festival, id: add_choir(ann, "Elva", book), sharp: at[4], ann }
+  elva = Rehearsal { festival, id: add_choir(ann, "Elva", book), sharp: at[4], conductor: ann }
   OneSong { bo: elva.second_conductor(), elva, festival, koit, at }
 }
 
@@ -266,18 +269,18 @@ pub fn open_fifty_places() -> Rehearsal {
   festival = Festival { ..opened, first }
   song_id = add_song(festival.committee, "Ta lendab mesipuu poole", "Peep Sarapik")
   ids = List.filled_by(50, i => festival.record(place_in(song_id, i + 1), "F#4", "F4", ""))
-  Rehearsal { festival, id: add_choir(ann, "Elva", first), sharp: ids[0], ann }
+  Rehearsal { festival, id: add_choir(ann, "Elva", first), sharp: ids[0], conductor: ann }
 }
 
 // What a screen that's up to date would send for the whole song.
 pub fn Rehearsal.song_lines(self, song_id: Str) -> SongLines {
-  lines = @ann.send(Server.sheets.of_choir(@id)).lines.filter(it => it.song.id == song_id)
+  lines = @conductor.send(Server.sheets.of_choir(@id)).lines.filter(it => it.song.id == song_id)
   revisions = Map.of(lines, it => (copy it.instruction.correction_id, it.instruction.revision))
   SongLines { books: lines[0].instruction.books, song_id, revisions }
 }
 
 pub fn Rehearsal.tick_song(self, shown: SongLines) -> SongTicks {
-  @ann.send(Server.ticks.tick_song(Seen.of(shown)))
+  @conductor.send(Server.ticks.tick_song(Seen.of(shown)))
 }
 
 pub fn each_tick(saved: SongTicks) -> List<TickId> {
@@ -285,14 +288,14 @@ pub fn each_tick(saved: SongTicks) -> List<TickId> {
 }
 
 pub fn Rehearsal.measures_left(self) -> List<Int> {
-  @ann.send(Server.sheets.of_choir(@id)).lines.map(line => line.place.measure)
+  @conductor.send(Server.sheets.of_choir(@id)).lines.map(line => line.place.measure)
 }
 
 // Changes one song of the programme, from a screen that's up to date.
 pub fn Rehearsal.choose(self, song_id: Str, chosen: Choice) {
-  entries = @ann.send(Server.programmes.of_choir(@id)).entries
+  entries = @conductor.send(Server.programmes.of_choir(@id)).entries
   seen = entries.first_where(entry => entry.song.id == song_id)?.choice else :follow_main
-  @ann.send(Server.programmes.choose(@id, one_change(song_id, seen, chosen)))
+  @conductor.send(Server.programmes.choose(@id, one_change(song_id, seen, chosen)))
 }
 
 pub fn one_change(song_id: Str, seen: Choice, chosen: Choice) -> Map<Text, Change> {
@@ -303,9 +306,9 @@ pub fn one_change(song_id: Str, seen: Choice, chosen: Choice) -> Map<Text, Chang
 pub fn Rehearsal.second_conductor(self) -> Rehearsal {
   bo = joined("bo")
   bo.send(Server.conductors.ask(@id))
-  applicant = copy @ann.send(Server.conductors.team(@id)).applicants[0]
-  @ann.send(Server.conductors.let_in(@id, applicant.id))
-  Rehearsal { ..self, ann: bo }
+  applicant = copy @conductor.send(Server.conductors.team(@id)).applicants[0]
+  @conductor.send(Server.conductors.let_in(@id, applicant.id))
+  Rehearsal { ..self, conductor: bo }
 }
 
 // What a column of the screen's table holds. The first is 1.
@@ -350,6 +353,6 @@ pub fn busy_rehearsal() -> Rehearsal {
     first: "two quarters",
     second: "two quarters",
   )
-  _ = add_choir(elva.ann, "Tartu Ülikooli Akadeemiline Naiskoor", festival.second)
+  _ = add_choir(elva.conductor, "Tartu Ülikooli Akadeemiline Naiskoor", festival.second)
   elva
 }

@@ -65,7 +65,10 @@ test "a place can be ticked 100 times, and after that only by undoing a tick" {
     sharp = elva.first_line()
     elva.festival.revise(elva.sharp, "G4", first: "F4", second: "")
     ticking = [Server.ticks.tick(elva.first_line()), Server.ticks.tick(sharp)]
-    ids = List.filled_by(100, i => elva.ann.send(ticking[i % 2]) else panic("it's a new mark"))
+    ids = List.filled_by(
+      100,
+      i => elva.conductor.send(ticking[i % 2]) else panic("it's a new mark"),
+    )
     expect elva.tick_first() fails e and e.message.contains("100 times")
 
     // The song's other place isn't ticked either.
@@ -75,8 +78,8 @@ test "a place can be ticked 100 times, and after that only by undoing a tick" {
     expect elva.measures_left() == [1, 12]
     elva.festival.withdraw(other)
 
-    elva.ann.send(Server.ticks.undo(ids[99]))
+    elva.conductor.send(Server.ticks.undo(ids[99]))
     expect elva.steps().is_empty()
-    expect elva.ann.send(ticking[1]) is not none
+    expect elva.conductor.send(ticking[1]) is not none
   })
 }

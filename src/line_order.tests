@@ -22,7 +22,7 @@ test "a mark that's revised away is erased before the one that replaces it is wr
     place = Place { ..place_in(koit, 4, :all_voices), detail: "beat 3" }
     _ = festival.record(place, "F#4", first: "F4", second: "F4")
 
-    tab = elva.ann.open_tab("/choirs/{elva.id}")
+    tab = elva.conductor.open_tab("/choirs/{elva.id}")
     if each(false, true) { tab.click("Altos 3") }
     if each(false, true) { tab.set_printing(true) }
     expect lines_on(tab) == [
@@ -45,7 +45,7 @@ test "a measure's lines erase, then erase and pencil in, and then pencil in" {
     festival.revise(ids[2], "F4", first: "F4", second: "F4")
     festival.withdraw(ids[3])
 
-    expect lines_on(elva.ann.open_tab("/choirs/{elva.id}")) == [
+    expect lines_on(elva.conductor.open_tab("/choirs/{elva.id}")) == [
       "4 Alto Printed F4 Pencil in F♯4",
       "8 Alto II Printed E4 Pencil in G4",
       "40 Bass Erase F♯4 Sing as printed F4",
@@ -76,7 +76,7 @@ test "ticks and older readings go by measure, then withdrawn first, then by voic
     festival.revise(ids[1], "F4", "F4", "F4")
     for id in [copy ids[0], copy ids[2]] { festival.withdraw(id) }
 
-    sheet = elva.ann.send(Server.sheets.of_choir(elva.id))
+    sheet = elva.conductor.send(Server.sheets.of_choir(elva.id))
     in_order = [2, 4, 3, 1, 0].map(number => copy places[number])
     expect sheet.ticked.map(it => copy it.place)[2..] == in_order
     expect sheet.replaced.filter(it => it.step.write == "G4").map(it => copy it.place) == in_order

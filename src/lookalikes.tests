@@ -25,7 +25,7 @@ test "a choir isn't told to pencil in what looks just like the print" {
 test "a conductor who types a space twice is still told that her choir is already here" {
   play(() => {
     elva = open_rehearsal()
-    _ = add_choir(elva.ann, "Tartu Poistekoor", elva.festival.first)
+    _ = add_choir(elva.conductor, "Tartu Poistekoor", elva.festival.first)
     expect add_choir(joined("bo"), "Tartu  Poistekoor", elva.festival.first) fails e
       and e.message.contains("already here")
   })
@@ -48,7 +48,7 @@ fn enter(elva: Rehearsal, field: NameField, typed: Name, spare: Name) {
     :new_title => _ = add_song(kai, typed, "Anon")
     :new_composer => _ = add_song(kai, "Laul", typed)
     :new_printing => _ = add_printing(kai, typed)
-    :new_choir => _ = add_choir(elva.ann, typed, festival.first)
+    :new_choir => _ = add_choir(elva.conductor, typed, festival.first)
     :renamed_song => {
       saved = SongDetails { title: spare, composer: "Anon" }
       change = Edit.of(saved, SongDetails { ..saved, title: typed })
@@ -66,8 +66,8 @@ fn enter(elva: Rehearsal, field: NameField, typed: Name, spare: Name) {
     :renamed_choir => {
       saved = ChoirDetails { name: spare, printing_id: festival.first }
       change = Edit.of(saved, ChoirDetails { ..saved, name: typed })
-      id = elva.ann.send(Server.choirs.add(saved))
-      returned = elva.ann.send(Server.choirs.update(id, change))
+      id = elva.conductor.send(Server.choirs.add(saved))
+      returned = elva.conductor.send(Server.choirs.update(id, change))
       expect returned.name == "Uus laul"
     }
     :detail => {

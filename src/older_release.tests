@@ -81,6 +81,6 @@ pub fn open_older_rehearsal() -> Rehearsal {
     festival: Festival { committee, koit: "koit", tuljak: "", first: "first", second: "second" },
     id: add_choir(ann, "Elva", "first"),
     sharp: "sharp",
-    ann,
+    conductor: ann,
   }
 }

@@ -87,7 +87,7 @@ fn Desk.she_saves(edit self, during: Choosing?) {
   @tab.click("Save the programme")
   @colleague_chooses(during)
   wait(5s)
-  entries = @bo.ann.send(Server.programmes.of_choir(@bo.id)).entries
+  entries = @bo.conductor.send(Server.programmes.of_choir(@bo.id)).entries
   expect entries.map(it => copy it.choice)
     == Title.all.filter_map(title => some(@choice(try @songs.get(title)?.saved)))
 
@@ -107,10 +107,10 @@ fn play_rounds(rounds: [Round]) {
     (committee, ann) = (signed_in("admin"), joined("ann"))
     (first, second) = (add_printing(committee, "Book"), add_printing(committee, "Leaflet"))
     festival = Festival { committee, koit: "", tuljak: "", first, second }
-    elva = Rehearsal { festival, id: add_choir(ann, "Elva", first), sharp: "", ann }
+    elva = Rehearsal { festival, id: add_choir(ann, "Elva", first), sharp: "", conductor: ann }
     var desk = Desk {
       bo: elva.second_conductor(),
-      tab: elva.ann.open_tab("/choirs/{elva.id}/programme"),
+      tab: elva.conductor.open_tab("/choirs/{elva.id}/programme"),
     }
 
     for round in rounds {

@@ -15,11 +15,12 @@ with scenarios
 
 // For Koit, Põhjamaa and Tuljak.
 fn choices(elva: Rehearsal) -> List<Choice> {
-  elva.ann.send(Server.programmes.of_choir(elva.id)).entries.map(entry => copy entry.choice)
+  elva.conductor.send(Server.programmes.of_choir(elva.id)).entries.map(entry => copy entry.choice)
 }
 
 fn sung_from(elva: Rehearsal) -> List<Text> {
-  elva.ann.send(Server.programmes.of_choir(elva.id)).entries.map(entry => entry.sung_from else "")
+  elva.conductor.send(Server.programmes.of_choir(elva.id)).entries
+    .map(entry => entry.sung_from else "")
 }
 
 test "every song starts by following the main printing, and other choices outlast a change of it" {
@@ -43,7 +44,7 @@ test "a printing is only named for a song that it holds, or else nothing is save
     festival.take_out(book, [pohjamaa])
     var changes = one_change(koit, :follow_main, :not_sung)
     changes[pohjamaa] = Change { seen: :follow_main, chosen: :named(book) }
-    expect elva.ann.send(Server.programmes.choose(elva.id, changes)) fails e
+    expect elva.conductor.send(Server.programmes.choose(elva.id, changes)) fails e
       and e.message == "Book doesn't hold Põhjamaa (Vinter)."
     expect elva.choose(koit, :named("made up")) fails e and e.kind is :not_found
     expect elva.choose("made up", :not_sung) fails e and e.kind is :not_found
@@ -88,7 +89,7 @@ test "the committee sees a programme but can't change it, and another conductor 
   play(() => {
     ThreeSongs { elva, festival, book, koit, tuljak, .. } = open_three_songs()
     (kai, bo, reading) = (festival.committee, joined("bo"), Server.programmes.of_choir(elva.id))
-    parnu = Rehearsal { ..elva, id: add_choir(bo, "Pärnu", book), ann: bo }
+    parnu = Rehearsal { ..elva, id: add_choir(bo, "Pärnu", book), conductor: bo }
     elva.choose(koit, :not_sung)
     expect kai.send(reading).entries[0].choice is :not_sung and not kai.send(reading).may_choose
     expect bo.send(reading) fails e and e.kind is :forbidden
@@ -106,9 +107,9 @@ test "of changes that are sent at once, each song keeps one, and whoever lost is
   play(() => {
     simulate(only: [], () => {
       ThreeSongs { elva, leaflet, koit, pohjamaa, .. } = open_three_songs()
-      bo = elva.second_conductor().ann
+      bo = elva.second_conductor().conductor
       replies = tasks.map_index(3, i => match i {
-        0 => elva.ann.post_call(
+        0 => elva.conductor.post_call(
           Server.programmes.choose(elva.id, one_change(koit, :follow_main, :not_sung))
         )
         1 => bo.post_call(
@@ -131,7 +132,10 @@ test "two who make the same choice aren't refused" {
   play(() => {
     ThreeSongs { elva, koit, .. } = open_three_songs()
     dropping = Server.programmes.choose(elva.id, one_change(koit, :follow_main, :not_sung))
-    for conductor in [elva.second_conductor().ann, copy elva.ann] { conductor.send(dropping) }
+    for conductor in [elva.second_conductor().conductor, copy elva.conductor] {
+      conductor.send(dropping)
+    }
+
     expect choices(elva)[0] is :not_sung
   })
 }
@@ -146,7 +150,7 @@ test "a conductor sets the whole programme in one save, from the printings that 
   play(() => {
     ThreeSongs { elva, festival, book, leaflet, pohjamaa, .. } = open_three_songs()
     festival.take_out(book, [pohjamaa])
-    tab = elva.ann.open_tab("/choirs/{elva.id}")
+    tab = elva.conductor.open_tab("/choirs/{elva.id}")
     tab.click("See the programme")
     expect tab.texts(css(".unsung option")) == ["Not in main printing", "Leaflet", "Don't sing it"]
     expect tab.is_visible("2 of 3 songs")
@@ -173,7 +177,7 @@ test "two conductors who change different songs both keep their changes, with on
   play(() => {
     elva = open_three_songs().elva
     path = "/choirs/{elva.id}/programme"
-    (ann, bo) = (elva.ann.open_tab(path), elva.second_conductor().ann.open_tab(path))
+    (ann, bo) = (elva.conductor.open_tab(path), elva.second_conductor().conductor.open_tab(path))
     bo.type("Põhjamaa (Vinter)", "Don't sing it")
     ann.type(koit_field, "Don't sing it")
     ann.click(save)
@@ -187,7 +191,7 @@ test "the later of two who change one song is told, whenever she chose, and over
     with test_tabs {
   play(() => {
     ThreeSongs { elva, leaflet, koit, tuljak, .. } = open_three_songs()
-    bo = elva.second_conductor().ann.open_tab("/choirs/{elva.id}/programme")
+    bo = elva.second_conductor().conductor.open_tab("/choirs/{elva.id}/programme")
     bo.type("Põhjamaa (Vinter)", "Don't sing it")
     bo.type("Tuljak (Härma)", "Don't sing it")
     chooses_first = each(true, false)
@@ -218,7 +222,7 @@ test "a colleague's choice for a song that's new to the screen is named, and isn
     with test_tabs {
   play(() => {
     OneSong { elva, bo, festival, .. } = open_one_song()
-    tab = elva.ann.open_tab("/choirs/{elva.id}/programme")
+    tab = elva.conductor.open_tab("/choirs/{elva.id}/programme")
     kungla = add_song(festival.committee, "Kungla", "Hermann")
     _ = add_song(festival.committee, "Tuljak", "Härma")
     bo.choose(kungla, :named(festival.second))
@@ -241,7 +245,7 @@ test "a colleague's choice for a song that's new to the screen is named, and isn
 test "after a refusal, she counts as having seen just the choice that it named" with test_tabs {
   play(() => {
     OneSong { elva, bo, festival, koit, .. } = open_one_song()
-    tab = elva.ann.open_tab("/choirs/{elva.id}/programme")
+    tab = elva.conductor.open_tab("/choirs/{elva.id}/programme")
     for (name, printing_id) in [("Leaflet", copy festival.second), ("Book", copy festival.first)] {
       bo.choose(koit, :named(printing_id))
       wait(3s)
@@ -260,7 +264,7 @@ test "after a refusal, she counts as having seen just the choice that it named" 
 test "a conductor is told if the printing that she picked has just lost that song" with test_tabs {
   play(() => {
     ThreeSongs { elva, festival, leaflet, koit, .. } = open_three_songs()
-    tab = elva.ann.open_tab("/choirs/{elva.id}/programme")
+    tab = elva.conductor.open_tab("/choirs/{elva.id}/programme")
     tab.type(koit_field, "Leaflet")
     festival.take_out(leaflet, [koit])
     wait(3s)
@@ -275,8 +279,8 @@ test "one refusal tells her of a colleague's choices for forty songs" with test_
   set_time_limit(2m)
   play(() => {
     elva = forty_songs()
-    (bo, tab) = (elva.second_conductor(), elva.ann.open_tab("/choirs/{elva.id}/programme"))
-    songs = elva.ann.send(Server.programmes.of_choir(elva.id)).entries.map(it => copy it.song)
+    (bo, tab) = (elva.second_conductor(), elva.conductor.open_tab("/choirs/{elva.id}/programme"))
+    songs = elva.conductor.send(Server.programmes.of_choir(elva.id)).entries.map(it => copy it.song)
     for song in songs { bo.choose(song.id, :named(elva.festival.second)) }
     wait(3s)
     for expected in [Choice.named(elva.festival.second), :not_sung] {
@@ -293,7 +297,7 @@ test "one refusal tells her of a colleague's choices for forty songs" with test_
 test "a reload doesn't bring her unsaved choice back over a colleague's" with test_tabs {
   play(() => {
     OneSong { elva, bo, festival, koit, .. } = open_one_song()
-    tab = elva.ann.open_tab("/choirs/{elva.id}/programme")
+    tab = elva.conductor.open_tab("/choirs/{elva.id}/programme")
     tab.type(koit_field, "Don't sing it")
     bo.choose(koit, :named(festival.second))
     wait(each(0s, 3s))
@@ -306,7 +310,7 @@ test "a reload doesn't bring her unsaved choice back over a colleague's" with te
 test "a refusal that names no choice doesn't count as telling her of one" with test_tabs {
   play(() => {
     ThreeSongs { elva, festival, book, leaflet, koit, .. } = open_three_songs()
-    tab = elva.ann.open_tab("/choirs/{elva.id}/programme")
+    tab = elva.conductor.open_tab("/choirs/{elva.id}/programme")
     tab.type(koit_field, "Leaflet")
     festival.take_out(leaflet, [koit])
     tab.click(save)
@@ -322,7 +326,7 @@ test "a conductor is asked before she leaves choices unsaved, and not once she h
     with test_tabs {
   play(() => {
     elva = open_three_songs().elva
-    tab = elva.ann.open_tab("/choirs/{elva.id}/programme")
+    tab = elva.conductor.open_tab("/choirs/{elva.id}/programme")
     tab.type(koit_field, "Don't sing it")
     tab.click("Back to the list")  // A test's tab says no.
     expect tab.is_visible("2 of 3 songs")

@@ -36,7 +36,7 @@ test "the committee sees how far each choir has got" {
 test "before changing its mind, the committee sees who has already pencilled the reading" {
   play(() => {
     elva = four_choirs()
-    _ = add_choir(elva.ann, "Rakvere", elva.festival.first)
+    _ = add_choir(elva.conductor, "Rakvere", elva.festival.first)
     tab = elva.festival.committee.open_tab("/corrections/{elva.sharp}")
     expect tab.texts(css(".stats dd")) == ["1", "2"]
 
@@ -50,8 +50,9 @@ test "before changing its mind, the committee sees who has already pencilled the
 test "a conductor can't see how other choirs are doing" {
   play(() => {
     elva = open_rehearsal()
-    expect elva.ann.send(Server.progress.of_choirs()) fails e and e.kind is :forbidden
-    expect elva.ann.send(Server.progress.of_correction(elva.sharp)) fails e and e.kind is :forbidden
-    expect not elva.ann.open_tab("/").is_visible("Progress")
+    expect elva.conductor.send(Server.progress.of_choirs()) fails e and e.kind is :forbidden
+    expect elva.conductor.send(Server.progress.of_correction(elva.sharp)) fails e
+      and e.kind is :forbidden
+    expect not elva.conductor.open_tab("/").is_visible("Progress")
   })
 }

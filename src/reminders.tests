@@ -28,7 +28,7 @@ fn open_widened_rehearsal() -> Rehearsal {
 test "a conductor who ticks the new mark first is told to keep it when she erases the old one" {
   play(() => {
     elva = open_widened_rehearsal()
-    tab = elva.ann.open_tab("/choirs/{elva.id}")
+    tab = elva.conductor.open_tab("/choirs/{elva.id}")
     untouched: List<Text> = [
       "Erase", "F♯4", "Sing as printed", "F4", "Printed", "F4", "Pencil in", "F♯4",
     ]
@@ -53,7 +53,7 @@ test "a conductor who ticks the new mark first is told to keep it when she erase
 test "the altos' printout says what to keep" {
   play(() => {
     elva = open_widened_rehearsal()
-    tab = elva.ann.open_tab("/choirs/{elva.id}")
+    tab = elva.conductor.open_tab("/choirs/{elva.id}")
     tab.click("Tick off Koit, m. 12, All voices, pitch")
     tab.click("Altos 1")
     tab.set_printing(true)
@@ -66,14 +66,14 @@ test "a line names just the neighbouring marks that this choir has ticked and st
   play(() => {
     elva = open_rehearsal()
     (festival, alto, bo) = (elva.festival, place_in(elva.festival.koit, 12), joined("bo"))
-    parnu = Rehearsal { ..elva, ann: bo, id: add_choir(bo, "Pärnu", festival.first) }
+    parnu = Rehearsal { ..elva, conductor: bo, id: add_choir(bo, "Pärnu", festival.first) }
     on_beat_3 = festival.record(Place { ..alto, detail: "beat 3" }, "F#4", "F4", "")
     _ = festival.record(Place { ..alto, voice: :tenor }, "F#4", "F4", "")
     for _ in 0..3 { _ = elva.tick_first() }
     _ = parnu.tick_first()
 
     festival.revise(elva.sharp, "G4", first: "F4", second: "")
-    tab = elva.ann.open_tab("/choirs/{elva.id}")
+    tab = elva.conductor.open_tab("/choirs/{elva.id}")
     keep = "Alto, beat 3: the pencilled F♯4 must still be there afterwards."
     expect lines_on(tab) == ["Erase", "F♯4", "Pencil in", "G4", keep]
     expect parnu.steps()[0] == "erase F♯4, write G4"
@@ -96,7 +96,7 @@ test "of two marks that differ only in detail, the one that stays is named when 
     (withdrawn, kept) = each((copy elva.sharp, "Alto, beat 3"), (copy on_beat_3, "Alto"))
     elva.festival.withdraw(withdrawn)
     keep = "{kept}: the pencilled F♯4 must still be there afterwards."
-    expect lines_on(elva.ann.open_tab("/choirs/{elva.id}"))
+    expect lines_on(elva.conductor.open_tab("/choirs/{elva.id}"))
       == ["Erase", "F♯4", print_elsewhere, keep]
   })
 }
@@ -113,7 +113,7 @@ test "a line for all voices names every voice's mark, whether or not the print i
 
     festival.revise(everyone, "G4", first: "", second: "")
     festival.withdraw(everyone)
-    expect lines_on(elva.ann.open_tab("/choirs/{elva.id}?section=altos")) == [
+    expect lines_on(elva.conductor.open_tab("/choirs/{elva.id}?section=altos")) == [
       "Erase",
       "G4",
       "Sing the print only where no mark below applies.",

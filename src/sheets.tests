@@ -10,7 +10,7 @@ with scenarios, test_tabs
 
 const mark_the_sharp = "Tick off Koit, m. 12, Alto, pitch"
 
-fn open_sheet(elva: Rehearsal) -> BrowserTab { elva.ann.open_tab("/choirs/{elva.id}") }
+fn open_sheet(elva: Rehearsal) -> BrowserTab { elva.conductor.open_tab("/choirs/{elva.id}") }
 
 // The captions and readings on every line, as in "Printed F4 Pencil in F♯4".
 fn changes(tab: BrowserTab) -> Text {
@@ -161,7 +161,7 @@ test "a mark counts as done while its print is unknown, and is erased if it's th
     expect festival.committee.open_tab("/corrections/{at[4]}")
         .texts(css(".history li:first-child p"))
       == ["Left Book to be checked again."]
-    expect elva.ann.send(Server.sheets.of_choir(elva.id)).tally
+    expect elva.conductor.send(Server.sheets.of_choir(elva.id)).tally
       == Tally { songs: 1, left: 1, done: 1, unchecked: 2 }
 
     wait(24h)

@@ -67,7 +67,7 @@ fn enter(elva: Rehearsal, report_id: Str, entrance: Entrance, typed: Reading) {
   match entrance {
     :reported_print | :reported_right => {
       mistake = Mistake { place, printing_id: festival.first, says: print, should_be: right }
-      _ = elva.ann.send(Server.reports.send(mistake))
+      _ = elva.conductor.send(Server.reports.send(mistake))
     }
     :recorded_right | :recorded_print => _ = festival.record(place, right, "", second: print)
     :accepted_right | :accepted_print => {
@@ -91,7 +91,7 @@ test "whichever field a pitch is typed in, it's saved as the note that was meant
   play(() => {
     elva = open_rehearsal()
     elva.festival.revise(elva.sharp, "G4", first: "", second: "")
-    report_id = elva.festival.report(elva.ann, measure: 1)
+    report_id = elva.festival.report(elva.conductor, measure: 1)
     before = saved_rows()
     for typed in ["F", "F#", "fis", "H", "Fis1", "F1", "f#2", "bb3", "c3", "C7"] {
       expect enter(elva, report_id, entrance, typed) fails e
@@ -141,11 +141,11 @@ test "a correction is refused at the field whose note is unclear, until that's s
     expect tab.count(css(".staff")) == 1 and tab.texts(css("form .badge")) == ["Not checked"]
     tab.click("Record the correction")
     expect is_refused(tab, "First printing", "Bb")
-    expect elva.ann.send(Server.corrections.list()).size == 1
+    expect elva.conductor.send(Server.corrections.list()).size == 1
 
     tab.type("First printing", "Bb4")
     tab.click("Record the correction")
-    list = elva.ann.open_tab("/choirs/{elva.id}")
+    list = elva.conductor.open_tab("/choirs/{elva.id}")
     expect list.texts(css(".side > small")) == ["Printed", "Pencil in"]
     expect list.texts(css(".side .reading")) == ["B♭4", "B4"]
   })
@@ -154,7 +154,7 @@ test "a correction is refused at the field whose note is unclear, until that's s
 test "a report with an unclear note is refused, and its form keeps what was typed" with test_tabs {
   play(() => {
     elva = open_rehearsal()
-    tab = elva.ann.open_tab("/reports/new?printing={elva.festival.first}")
+    tab = elva.conductor.open_tab("/reports/new?printing={elva.festival.first}")
     choose_place(tab, "Pitch")
     tab.type("What it says", "f")
     tab.type("What it should say, if you know", "fis1")
@@ -179,7 +179,7 @@ test "a report with an unclear note is refused, and its form keeps what was type
 test "a report on dynamics is sent as it was typed" with test_tabs {
   play(() => {
     elva = open_rehearsal()
-    tab = elva.ann.open_tab("/reports/new?printing={elva.festival.first}")
+    tab = elva.conductor.open_tab("/reports/new?printing={elva.festival.first}")
     choose_place(tab, "Dynamics")
     tab.type("What it says", "f")
     tab.type("What it should say, if you know", "p")
@@ -192,7 +192,7 @@ test "a report isn't accepted with an unclear note" with test_tabs {
   label = each("Right reading", "Second printing")
   play(() => {
     elva = open_rehearsal()
-    tab = elva.festival.committee.open_tab("/reports/{elva.festival.report(elva.ann, 1)}")
+    tab = elva.festival.committee.open_tab("/reports/{elva.festival.report(elva.conductor, 1)}")
     tab.click("Record a correction")
     tab.type(label, "F#")
     tab.click("Record the correction")
@@ -209,7 +209,7 @@ test "a revision with an unclear note adds nothing to the history" with test_tab
     tab.type(label, "G")
     tab.click("Save the revision")
     expect is_refused(tab, label, "G")
-    expect elva.ann.send(Server.corrections.one(elva.sharp)).history.size == 1
+    expect elva.conductor.send(Server.corrections.one(elva.sharp)).history.size == 1
   })
 }
 
@@ -231,7 +231,7 @@ test "a place stays unchecked until its note is spelled out" with test_tabs {
     tab.type("What it says at {place}", "G3")
     tab.click("Save {place}")
     expect tab.texts(css(".unchecked a")) == ["Koit, m. 1"]
-    expect elva.ann.send(Server.sheets.of_choir(elva.id)).lines[0].verdict.printed == "G3"
+    expect elva.conductor.send(Server.sheets.of_choir(elva.id)).lines[0].verdict.printed == "G3"
   })
 }
 
@@ -239,7 +239,7 @@ test "a pitch reading that isn't only note names is saved as typed, with no staf
   play(() => {
     elva = open_rehearsal()
     id = elva.festival.record(place_in(elva.festival.koit, 1), "a quarter rest", "F##4", "F#4 tied")
-    tab = elva.ann.open_tab("/corrections/{id}")
+    tab = elva.conductor.open_tab("/corrections/{id}")
     expect tab.texts(css(".reading")) == ["a quarter rest", "F##4", "F#4 tied"]
     expect tab.count(css(".staff")) == 0
   })

@@ -15,11 +15,11 @@ import ./printings
 
 with scenarios, test_tabs
 
-fn open_sheet(elva: Rehearsal) -> BrowserTab { elva.ann.open_tab("/choirs/{elva.id}") }
+fn open_sheet(elva: Rehearsal) -> BrowserTab { elva.conductor.open_tab("/choirs/{elva.id}") }
 
 // As in "Koit in Book: F4, erase F♯4, write G4", where F4 is what's printed.
 fn lines(elva: Rehearsal) -> List<Text> {
-  (listed, steps) = (elva.ann.send(Server.sheets.of_choir(elva.id)).lines, elva.steps())
+  (listed, steps) = (elva.conductor.send(Server.sheets.of_choir(elva.id)).lines, elva.steps())
   List.filled_by(listed.size, i => {
     line = listed[i]
     "{line.song.details.title} in {line.printing}: {line.verdict.printed else "?"}, {steps[i]}"
@@ -28,8 +28,8 @@ fn lines(elva: Rehearsal) -> List<Text> {
 
 // The list, the front page and the overview have to agree on this.
 fn tally(elva: Rehearsal) -> Tally {
-  on_list = elva.ann.send(Server.sheets.of_choir(elva.id)).tally
-  [own] = elva.ann.send(Server.choirs.mine()) else panic("she has one choir")
+  on_list = elva.conductor.send(Server.sheets.of_choir(elva.id)).tally
+  [own] = elva.conductor.send(Server.choirs.mine()) else panic("she has one choir")
   [row] = elva.festival.committee.send(Server.progress.of_choirs()) else panic("there's one choir")
   expect own.tally == on_list
   expect Tally {
@@ -91,9 +91,10 @@ test "a dropped song isn't counted, and its mark comes back with the erasure tha
     expect festival.committee.open_tab("/corrections/{in_tuljak}").texts(css(".stats dd"))
       == ["0", "0"]
 
-    before = elva.ann.send(Server.sheets.of_choir(elva.id))
+    before = elva.conductor.send(Server.sheets.of_choir(elva.id))
     festival.withdraw(in_tuljak)
-    expect elva.ann.send(Server.sheets.of_choir(elva.id)) == before and before.ticked.is_empty()
+    expect elva.conductor.send(Server.sheets.of_choir(elva.id)) == before
+      and before.ticked.is_empty()
 
     elva.choose(tuljak, :follow_main)
     expect lines(elva) == [koit_in_book, "Tuljak in Book: F4, erase F♯4"]
@@ -112,7 +113,8 @@ test "marks stay with the books when a song or the whole choir changes printing"
     elva.choose_printing(book)
     expect lines(elva) == [tuljak_in_leaflet]
     expect tally(elva) == Tally { songs: 3, left: 1, done: 1, unchecked: 1 }
-    expect elva.ann.send(Server.sheets.of_choir(elva.id)).ticked.map(it => copy it.song) == ["Koit"]
+    expect elva.conductor.send(Server.sheets.of_choir(elva.id)).ticked.map(it => copy it.song)
+      == ["Koit"]
 
     elva.choose(tuljak, :follow_main)
     expect tally(elva) == Tally { songs: 3, done: 2, unchecked: 1 }
@@ -126,7 +128,7 @@ test "older readings are offered only for the books that a song is sung from" {
     (choice, printing_ids): (Choice, List<Text>) =
       each((:follow_main, [book]), (:named(leaflet), []), (:not_sung, []))
     elva.choose(koit, choice)
-    replaced = elva.ann.send(Server.sheets.of_choir(elva.id)).replaced
+    replaced = elva.conductor.send(Server.sheets.of_choir(elva.id)).replaced
     expect replaced.map(it => copy it.instruction.books.printing_id) == printing_ids
   })
 }
@@ -162,7 +164,7 @@ test "an old screen's tick for a dropped song counts once it's sung again" {
     ThreeSongs { elva, koit, .. } = open_three_songs()
     shown = elva.line_in(koit)
     elva.choose(koit, :not_sung)
-    expect elva.ann.send(Server.ticks.tick(shown)) is not none and tally(elva).done == 0
+    expect elva.conductor.send(Server.ticks.tick(shown)) is not none and tally(elva).done == 0
     elva.choose(koit, :follow_main)
     expect lines(elva) == [tuljak_in_book] and tally(elva).done == 1
   })
@@ -173,7 +175,7 @@ test "a choir that sings no song is told so, and doesn't count as having every c
     ThreeSongs { elva, festival, leaflet, koit, tuljak, pohjamaa, .. } = open_three_songs()
     for song in [koit, tuljak, pohjamaa] { elva.choose(song, :not_sung) }
     for path in ["/", "/choirs/{elva.id}"] {
-      expect elva.ann.open_tab(path).texts(css(".summary strong"))
+      expect elva.conductor.open_tab(path).texts(css(".summary strong"))
         == ["This choir sings none of the festival's songs"]
     }
 
@@ -184,7 +186,7 @@ test "a choir that sings no song is told so, and doesn't count as having every c
     _ = festival.committee.send(Server.songs.add(SongDetails { title: "Öö", composer: "Saar" }, [
       leaflet,
     ]))
-    tartu = Rehearsal { ..elva, id: add_choir(elva.ann, "Tartu", leaflet) }
+    tartu = Rehearsal { ..elva, id: add_choir(elva.conductor, "Tartu", leaflet) }
     office.reload()
     expect office.texts(css(".stats dd")) == ["2", "1", "1", "0"]
       and column(office, 8) == ["1", "3"]

@@ -17,7 +17,7 @@ test "a tick takes a correction off the list, and undoing it brings it back" {
     expect elva.steps() == ["write F♯4"]
     id = elva.tick_first() else panic("it's a new mark")
     expect elva.steps().is_empty()
-    for _ in 0..2 { elva.ann.send(Server.ticks.undo(id)) }
+    for _ in 0..2 { elva.conductor.send(Server.ticks.undo(id)) }
     expect elva.steps() == ["write F♯4"]
   })
 }
@@ -28,7 +28,7 @@ test "a tick from an old screen records the reading that was shown" {
     shown = elva.first_line()
     elva.festival.revise(elva.sharp, "G4", first: "F4", second: "F#4")
     wait(3h)
-    _ = elva.ann.send(Server.ticks.tick(shown))
+    _ = elva.conductor.send(Server.ticks.tick(shown))
     expect elva.steps() == ["erase F♯4, write G4"]
   })
 }
@@ -39,7 +39,7 @@ test "a tick for a correction that has since been withdrawn leaves a mark to era
     shown = elva.first_line()
     elva.festival.withdraw(elva.sharp)
     expect elva.steps().is_empty()
-    _ = elva.ann.send(Server.ticks.tick(shown))
+    _ = elva.conductor.send(Server.ticks.tick(shown))
     expect elva.steps() == ["erase F♯4"]
     _ = elva.tick_first()
     expect elva.steps().is_empty()
@@ -54,7 +54,7 @@ test "an old screen's erasing counts too, if the committee has changed its mind 
     erasing = elva.first_line()
     elva.festival.revise(elva.sharp, "F#4", first: "F4", second: "F#4")
     expect elva.steps().is_empty()
-    _ = elva.ann.send(Server.ticks.tick(erasing))
+    _ = elva.conductor.send(Server.ticks.tick(erasing))
     expect elva.steps() == ["write F♯4"]
   })
 }
@@ -65,8 +65,9 @@ test "only the latest tick at a place can be undone, which restores the mark bef
     first = elva.tick_first() else panic("it's a new mark")
     elva.festival.revise(elva.sharp, "G4", first: "F4", second: "F#4")
     second = elva.tick_first() else panic("it's a new mark")
-    expect elva.ann.send(Server.ticks.undo(first)) fails e and e.message.contains("ticked again")
-    elva.ann.send(Server.ticks.undo(second))
+    expect elva.conductor.send(Server.ticks.undo(first)) fails e
+      and e.message.contains("ticked again")
+    elva.conductor.send(Server.ticks.undo(second))
     expect elva.steps() == ["erase F♯4, write G4"]
   })
 }
@@ -77,10 +78,10 @@ test "marks stay with the books that were shown when the choir changes printing"
     elva.festival.revise(elva.sharp, "F#4", first: "F4", second: "E4")
     shown = elva.first_line()
     elva.choose_printing(elva.festival.second)
-    _ = elva.ann.send(Server.ticks.tick(shown))
+    _ = elva.conductor.send(Server.ticks.tick(shown))
     expect elva.steps() == ["write F♯4"]
 
-    first_printing = Seen.of(elva.ann.send(Server.printings.list())[0])
+    first_printing = Seen.of(elva.conductor.send(Server.printings.list())[0])
     expect elva.festival.committee.send(Server.printings.remove(first_printing)) fails e
       and e.message.contains("in use")
     elva.choose_printing(elva.festival.first)
@@ -116,7 +117,7 @@ test "a tick for something that was never shown is refused" {
       Instruction { ..real, correction_id: "made up" },
       Instruction { ..real, books: Books { ..real.books, printing_id: "made up" } },
     )
-    expect elva.ann.send(Server.ticks.tick(Seen.of(forged))) fails e and e.kind is :not_found
+    expect elva.conductor.send(Server.ticks.tick(Seen.of(forged))) fails e and e.kind is :not_found
   })
 }
 
@@ -126,8 +127,8 @@ test "a place that nobody has looked up in the choir's printing can't be ticked"
     real = elva.first_line().value
     id = elva.festival.record(place_in(elva.festival.koit, 1), "G4", first: "", second: "F4")
     ticking = Server.ticks.tick(Seen.of(Instruction { ..real, correction_id: id }))
-    expect elva.ann.send(ticking) fails e and e.kind is :invalid
-    expect elva.ann.send(Server.sheets.of_choir(elva.id)).tally.unchecked == 1
+    expect elva.conductor.send(ticking) fails e and e.kind is :invalid
+    expect elva.conductor.send(Server.sheets.of_choir(elva.id)).tally.unchecked == 1
   })
 }
 
@@ -137,7 +138,7 @@ test "three ticks and a change of mind at once leave one mark, which has to be r
       elva = open_rehearsal()
       ticking = Server.ticks.tick(elva.first_line())
       are_new = tasks.map_index(4, i => {
-        if i != 1 { return elva.ann.send(ticking) is not none }
+        if i != 1 { return elva.conductor.send(ticking) is not none }
         elva.festival.revise(elva.sharp, "G4", first: "F4", second: "F#4")
         false
       })
@@ -152,13 +153,13 @@ test "a tick is saved once, even if the server crashes or its disk fails" {
   play(() => {
     elva = open_rehearsal()
     (ticking, retrying) =
-      (Server.ticks.tick(elva.first_line()), elva.ann.with_header("idempotency-key", "tick"))
+      (Server.ticks.tick(elva.first_line()), elva.conductor.with_header("idempotency-key", "tick"))
     _ = simulate(() => retrying.post_call(ticking))
     id = retrying.send(ticking) else panic("a repeated call gets the first one's answer")
     kill()
     start([])
     expect elva.steps().is_empty()
-    elva.ann.send(Server.ticks.undo(id))
+    elva.conductor.send(Server.ticks.undo(id))
     expect elva.steps() == ["write F♯4"]
   })
 }
@@ -167,10 +168,10 @@ test "a choir's ticks go with it, and a late one is told why" {
   play(() => {
     elva = open_rehearsal()
     ticking = Server.ticks.tick(elva.first_line())
-    _ = elva.ann.send(ticking)
-    seen = Seen.of(elva.ann.send(Server.choirs.settings(elva.id)).choir)
+    _ = elva.conductor.send(ticking)
+    seen = Seen.of(elva.conductor.send(Server.choirs.settings(elva.id)).choir)
     elva.festival.committee.send(Server.choirs.remove(seen))
-    expect elva.ann.send(ticking) fails e and e.message == "That choir has been removed."
+    expect elva.conductor.send(ticking) fails e and e.message == "That choir has been removed."
   })
 }
 
@@ -181,10 +182,10 @@ const untouched: List<Int> = [4, 8, 12, 16, 1, 2]
 test "a song's press ticks its lines in this choir's books, and nothing else" {
   play(() => {
     TwoSongs { elva, festival, koit, at } = open_two_songs()
-    tartu = Rehearsal { ..elva, id: add_choir(elva.ann, "Tartu", festival.first) }
+    tartu = Rehearsal { ..elva, id: add_choir(elva.conductor, "Tartu", festival.first) }
     saved = elva.tick_song(elva.song_lines(koit))
     expect saved.ids.keys() == [4, 8, 12, 16].map(measure => copy at[measure])
-    expect elva.ann.send(Server.sheets.of_choir(elva.id)).ticked.map(it => copy it.id)
+    expect elva.conductor.send(Server.sheets.of_choir(elva.id)).ticked.map(it => copy it.id)
       == each_tick(saved)
     expect elva.measures_left() == [1, 2] and tartu.measures_left() == untouched
     elva.choose(koit, :named(festival.second))
@@ -265,7 +266,7 @@ test "two presses on a song and one on its line, all at once, tick each place on
       counts = tasks.map_index(3, i => match i {
         0 => elva.tick_song(song).ids.size
         1 => bo.tick_song(song).ids.size
-        else => if bo.ann.send(Server.ticks.tick(line)) is none { 0 } else { 1 }
+        else => if bo.conductor.send(Server.ticks.tick(line)) is none { 0 } else { 1 }
       })
 
       expect counts.sum() == 4 and min(counts[0], counts[1]) == 0
@@ -278,7 +279,7 @@ test "a song's press is saved whole or not at all, even if the server crashes or
   play(() => {
     TwoSongs { elva, koit, .. } = open_two_songs()
     ticking = Server.ticks.tick_song(Seen.of(elva.song_lines(koit)))
-    retrying = elva.ann.with_header("idempotency-key", "song")
+    retrying = elva.conductor.with_header("idempotency-key", "song")
     _ = simulate(() => retrying.post_call(ticking))
     kill()
     start([])
@@ -287,7 +288,7 @@ test "a song's press is saved whole or not at all, even if the server crashes or
 
     saved = retrying.send(ticking)
     expect saved.ids.size == 4 and elva.measures_left() == [1, 2]
-    elva.ann.send(Server.ticks.undo_song(saved))
+    elva.conductor.send(Server.ticks.undo_song(saved))
     expect elva.measures_left() == untouched
   })
 }
@@ -297,11 +298,11 @@ test "undoing a song's press leaves earlier ticks, and minds none that's undone 
     TwoSongs { elva, festival, koit, at } = open_two_songs()
     for _ in 0..2 { _ = elva.tick_first() }
     festival.revise(at[8], "A4", first: "E4", second: "E4")
-    before = elva.ann.send(Server.sheets.of_choir(elva.id))
+    before = elva.conductor.send(Server.sheets.of_choir(elva.id))
     saved = elva.tick_song(elva.song_lines(koit))
-    elva.ann.send(Server.ticks.undo(each_tick(saved)[1]))
-    for _ in 0..2 { elva.ann.send(Server.ticks.undo_song(saved)) }
-    expect elva.ann.send(Server.sheets.of_choir(elva.id)) == before
+    elva.conductor.send(Server.ticks.undo(each_tick(saved)[1]))
+    for _ in 0..2 { elva.conductor.send(Server.ticks.undo_song(saved)) }
+    expect elva.conductor.send(Server.sheets.of_choir(elva.id)) == before
     expect elva.steps()[0] == "erase G4, write A4" and elva.measures_left() == [8, 12, 16, 1, 2]
   })
 }
@@ -312,11 +313,11 @@ test "none of a song's press is undone if one of its places has been ticked agai
     saved = elva.tick_song(elva.song_lines(koit))
     festival.revise(at[16], "F2", first: "A2", second: "G2")
     later = elva.second_conductor().tick_first() else panic("it's a new mark")
-    expect elva.ann.send(Server.ticks.undo_song(saved)) fails e
+    expect elva.conductor.send(Server.ticks.undo_song(saved)) fails e
       and e.message.contains("nothing was undone")
     expect elva.measures_left() == [1, 2]
-    elva.ann.send(Server.ticks.undo(later))
-    elva.ann.send(Server.ticks.undo_song(saved))
+    elva.conductor.send(Server.ticks.undo(later))
+    elva.conductor.send(Server.ticks.undo_song(saved))
     expect elva.measures_left() == untouched
   })
 }

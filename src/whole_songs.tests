@@ -15,7 +15,7 @@ with scenarios, test_tabs
 
 const all_of_koit = "Tick off all 4 in Koit"
 
-fn open_sheet(elva: Rehearsal) -> BrowserTab { elva.ann.open_tab("/choirs/{elva.id}") }
+fn open_sheet(elva: Rehearsal) -> BrowserTab { elva.conductor.open_tab("/choirs/{elva.id}") }
 fn buttons(tab: BrowserTab) -> List<Text> { tab.texts(css(".whole-song")) }
 fn measures(tab: BrowserTab) -> Text { tab.texts(css(".measure")).join(" ") }
 fn press_undo(tab: BrowserTab) { tab.click(css(".toast button", text: "Undo")) }
@@ -40,7 +40,7 @@ test "one press ticks off a song, and every count follows" {
     tab.click(all_of_koit)
     expect tab.texts(css(".song h2")) == ["Tuljak Härma Book"]
     expect tab.count(css(".toast")) == 1 and tab.is_visible("Ticked off 4 places in Koit")
-    for screen in [tab, elva.ann.open_tab("/")] {
+    for screen in [tab, elva.conductor.open_tab("/")] {
       expect screen.is_visible("2 places to mark") and screen.is_visible("4 of 6 done")
       expect screen.has_text(css(".summary"), "yet to check 1 place")
     }
@@ -87,7 +87,7 @@ test "Undo takes back nothing once a colleague has ticked one of the places agai
         + "You can undo each place under “Ticked off”.",
     )
 
-    ticked = elva.ann.send(Server.sheets.of_choir(elva.id)).ticked
+    ticked = elva.conductor.send(Server.sheets.of_choir(elva.id)).ticked
     expect measures(tab) == ""
     expect ticked.map(it => "{it.place.measure} {it.pencil else ""}") == ["4 G4", "8 G4"]
   })
@@ -146,7 +146,7 @@ test "a section's button is for its own places, and leaves those for all voices"
 test "a press is for the printing that the song is sung from, and for one choir" {
   play(() => {
     TwoSongs { elva, festival, koit, .. } = open_two_songs()
-    tartu = open_sheet(Rehearsal { ..elva, id: add_choir(elva.ann, "Tartu", festival.first) })
+    tartu = open_sheet(Rehearsal { ..elva, id: add_choir(elva.conductor, "Tartu", festival.first) })
     elva.choose(koit, :named(festival.second))
     tab = open_sheet(elva)
     tab.click("Tick off all 2 in Koit")
@@ -233,7 +233,7 @@ test "a line that has joined the open list stops its song's first press" {
       :recorded => _ = festival.record(place_in(koit, 30), "A4", "G4", "")
       :looked_up => festival.committee.send(Server.checking.found(at[24], festival.first, "A4"))
       :revised_after_her_tick => festival.revise(at[8], "A4", first: "E4", second: "E4")
-      :undone_by_a_colleague => bo.ann.send(Server.ticks.undo(bos_tick))
+      :undone_by_a_colleague => bo.conductor.send(Server.ticks.undo(bos_tick))
     }
 
     wait(15m)

@@ -27,7 +27,7 @@ test "each address that asks to join is whole, with its own buttons" {
       joined_as("Kadri Tamm", email).send(Server.conductors.ask(elva.id))
     }
 
-    tab = elva.ann.open_tab("/choirs/{elva.id}/settings")
+    tab = elva.conductor.open_tab("/choirs/{elva.id}/settings")
     for width in widths {
       tab.resize(width, 800)
       expect not tab.overflows_horizontally(css("html, .team li, .team li *"))
@@ -70,7 +70,7 @@ fn wordy_screens(filler: Str) -> List<Visit> {
   })
 
   ids = places.map(place => festival.record(place, right, printed, ""))
-  elva = Rehearsal { festival, ann, id: add_choir(ann, one, first), sharp: ids[0] }
+  elva = Rehearsal { festival, conductor: ann, id: add_choir(ann, one, first), sharp: ids[0] }
   _ = elva.tick_first()
   for id in ids[..2] { festival.revise(id, revised, printed, "") }
   bo.send(Server.conductors.ask(elva.id))

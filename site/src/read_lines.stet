@@ -30,7 +30,7 @@ type Course =
 
 // All that's remembered about one place.
 data Memory {
-  line: Said? = none,  // what the list has there now
+  line: Said? = none,       // what the list has there now
   is_ticked: Bool = false,  // whether she has ticked that line, so that it's about to leave
   course: Course = :unlisted,
   familiar: List<Said> = [],  // Undo or a change of printing can bring any of these back.

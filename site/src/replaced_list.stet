@@ -42,11 +42,7 @@ view ReplacedRow(replaced: Replaced) {
       <a href="/corrections/{replaced.instruction.correction_id}">{@label}</a>
       <small>"Replaced {locale.date_time(replaced.until)}"</small>
     </div>
-    <button
-      class="small"
-      aria-label="We {@deed} at {@label}"
-      on.click={await record()}
-    >
+    <button class="small" aria-label="We {@deed} at {@label}" on.click={await record()}>
       "We {@deed}"
     </button>
   </li>
