@@ -78,7 +78,7 @@ test "another conductor can't tell what a choir has chosen to sing" {
   two_worlds.run(play, worlds => {
     (elva, (bo, _)) = (open_rehearsal(), invited("bo"))
     _ = add_choir(bo, "Pärnu", elva.festival.first)
-    changes = one_change(elva.festival.koit, :follow_main, :named(elva.festival.second))
+    changes = one_change(elva.festival.koit(), :follow_main, :named(elva.festival.second))
     choosing = Server.programmes.choose(elva.id, changes)
     _ = worlds.secretly(
       owner: elva.conductor,
@@ -92,7 +92,7 @@ test "another conductor can't tell that a mistake has been reported" {
   set_time_limit(5m)
   two_worlds.run(play, worlds => {
     (festival, ann, (bo, _)) = (open_festival(), joined("ann"), invited("bo"))
-    place = place_in(festival.koit, 1)
+    place = place_in(festival.koit(), 1)
     sending = Server.reports.send(Mistake {
       place,
       printing_id: festival.first,

@@ -50,14 +50,14 @@ test "a report isn't answered with a correction for another place" {
   play(() => {
     elva = open_rehearsal()
     (festival, kai) = (elva.festival, elva.festival.committee)
-    (id, reported) = (festival.report(elva.conductor, measure: 30), place_in(festival.koit, 30))
+    (id, reported) = (festival.report(elva.conductor, measure: 30), place_in(festival.koit(), 30))
     place = each(
-      Place { ..reported, song_id: festival.tuljak },
+      Place { ..reported, song_id: festival.tuljak() },
       Place { ..reported, measure: 31 },
       Place { ..reported, voice: :tenor },
       Place { ..reported, voice: :alto_2 },
       Place { ..reported, aspect: :rhythm },
-      place_in(festival.koit, 5, :bass, :dynamics),
+      place_in(festival.koit(), 5, :bass, :dynamics),
     )
 
     new = NewCorrection { place, wording: festival.wording("F#4", first: "F4", second: "") }
@@ -73,7 +73,7 @@ test "a report isn't answered with a correction that asks nothing of the sender'
   play(() => {
     elva = open_rehearsal()
     (festival, kai) = (elva.festival, elva.festival.committee)
-    (id, place) = (festival.report(elva.conductor, measure: 30), place_in(festival.koit, 30))
+    (id, place) = (festival.report(elva.conductor, measure: 30), place_in(festival.koit(), 30))
     (first, reason) = each(("", "what the sender's printing has"), ("fis1", "printing is right"))
     new = NewCorrection { place, wording: festival.wording("F#4", first, second: "F4") }
     expect kai.send(Server.answers.accept(id, new)) fails e and e.message.contains(reason)
@@ -88,7 +88,7 @@ test "an answer may be for more voices than the report, or say more exactly wher
     (festival, ann) = (open_festival(), joined("ann"))
     (kai, choir_id) = (festival.committee, add_choir(ann, "Elva", festival.first))
     ids = [festival.report(ann, measure: 30), festival.report(ann, measure: 30)]
-    reported = place_in(festival.koit, 30)
+    reported = place_in(festival.koit(), 30)
     place = each(Place { ..reported, voice: :all_voices }, Place { ..reported, detail: "beat 3" })
     new = NewCorrection { place, wording: festival.wording("G4", first: "E4", second: "") }
     kai.send(Server.answers.refer(ids[1], kai.send(Server.answers.accept(ids[0], new))))
@@ -100,7 +100,7 @@ test "an answer may be for more voices than the report, or say more exactly wher
 test "the page says why an answer wouldn't reach the sender's list, and keeps what was typed" {
   play(() => {
     elva = open_rehearsal()
-    _ = elva.festival.record(place_in(elva.festival.koit, 30, :bass), "A2", "G2", second: "")
+    _ = elva.festival.record(place_in(elva.festival.koit(), 30, :bass), "A2", "G2", second: "")
     office = elva.festival.committee.open_tab("/reports/{elva.festival.report(elva.conductor, 30)}")
     office.click("Answer with Bass · Pitch · A2")
     expect office.has_text(css("body"), "That correction is for another place")
@@ -139,8 +139,8 @@ test "the committee's front page says what needs doing" {
 
     festival = open_festival()
     _ = festival.report(joined("ann"), measure: 1)
-    _ = festival.record(place_in(festival.koit, 2), "G4", first: "", second: "")
-    _ = festival.record(place_in(festival.koit, 3), "G4", first: "F4", second: "")
+    _ = festival.record(place_in(festival.koit(), 2), "G4", first: "", second: "")
+    _ = festival.record(place_in(festival.koit(), 3), "G4", first: "F4", second: "")
     office.reload()
     expect office.texts(css(".desk strong"))
       == ["Answer 1 report", "Check 3 places", "Record a correction"]

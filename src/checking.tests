@@ -12,8 +12,8 @@ test "the committee checks a printing that turns up late, and its choirs get the
   play(() => {
     elva = open_rehearsal()
     festival = elva.festival
-    _ = festival.record(place_in(festival.koit, 3), "A4", first: "G4", second: "")
-    festival.withdraw(festival.record(place_in(festival.koit, 5), "A4", first: "G4", second: ""))
+    _ = festival.record(place_in(festival.koit(), 3), "A4", first: "G4", second: "")
+    festival.withdraw(festival.record(place_in(festival.koit(), 5), "A4", first: "G4", second: ""))
     elva.choose_printing(add_printing(festival.committee, "Third printing"))
     expect elva.steps().is_empty()
 

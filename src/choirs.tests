@@ -88,7 +88,7 @@ test "a conductor adds her choir, changes its printing and removes it" with test
 test "the front page counts each choir's own places" with test_tabs {
   play(() => {
     elva = open_rehearsal()
-    (festival, tuljak) = (elva.festival, elva.festival.tuljak)
+    (festival, tuljak) = (elva.festival, elva.festival.tuljak())
     _ = add_choir(elva.conductor, "Tartu", festival.first)
     _ = festival.record(place_in(tuljak, 1), "A4", first: "G4", second: "")
     for _ in 0..2 { _ = elva.tick_first() }

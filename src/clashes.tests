@@ -19,7 +19,7 @@ with scenarios
 
 // A pitch in measure 12, where the first printing says F4.
 fn record(festival: Festival, voice: Voice, right: Str, detail: Str = "") -> Text {
-  festival.record(Place { ..place_in(festival.koit, 12, voice), detail }, right, "F4", "")
+  festival.record(Place { ..place_in(festival.koit(), 12, voice), detail }, right, "F4", "")
 }
 
 // What a refusal says is in the way.
@@ -41,7 +41,7 @@ test "a correction is refused if a neighbour in force has its detail, or neither
     }
 
     _ = record(festival, :tenor, "A4")
-    _ = festival.record(place_in(festival.koit, 12, :all_voices, :words), "koit", "kolt", "")
+    _ = festival.record(place_in(festival.koit(), 12, :all_voices, :words), "koit", "kolt", "")
     _ = record(festival, :alto_2, "A4", detail: "beat 3")
     expect record(festival, :all_voices, "A4", detail: "Beat3") fails e
       and named_in(e.message) == "Alto II, beat 3 (“A4”)"
@@ -69,7 +69,7 @@ test "of two who record for the same singers at once, one succeeds" {
       wording = festival.wording("G4", "F4", "")
       members = [(copy festival.committee, Voice.alto), (kai, Voice.all_voices)]
       replies = tasks.map(members, ((member, voice)) => {
-        place = place_in(festival.koit, 13, voice)
+        place = place_in(festival.koit(), 13, voice)
         member.post_call(Server.rulings.record(NewCorrection { place, wording }))
       })
 
@@ -86,7 +86,7 @@ test "accepting a report and reinstating are refused likewise, and save nothing"
     id = festival.report(ann, measure: 12)
     wording = festival.wording("F#4", "F4", "")
     accepting =
-      Server.answers.accept(id, NewCorrection { place: place_in(festival.koit, 12), wording })
+      Server.answers.accept(id, NewCorrection { place: place_in(festival.koit(), 12), wording })
     expect kai.send(accepting) fails e and named_in(e.message) == "Alto I (“G4”)"
     expect ann.send(Server.reports.one(id)).outcome is :waiting and count_saved(festival) == 1
 

@@ -15,10 +15,10 @@ test "the shared list is in score order, and says which printings are wrong" wit
     tab = joined("ann").open_tab("/corrections")
     expect tab.is_visible("The committee hasn't recorded any corrections yet.")
 
-    _ = festival.record(place_in(festival.tuljak, 2), "A4", first: "G4", second: "B4")
+    _ = festival.record(place_in(festival.tuljak(), 2), "A4", first: "G4", second: "B4")
     _ = festival.record_f_sharp()
-    _ = festival.record(place_in(festival.koit, 9, :bass), "D3", first: "", second: "E3")
-    festival.withdraw(festival.record(place_in(festival.koit, 9), "C4", first: "D4", second: ""))
+    _ = festival.record(place_in(festival.koit(), 9, :bass), "D3", first: "", second: "E3")
+    festival.withdraw(festival.record(place_in(festival.koit(), 9), "C4", first: "D4", second: ""))
     tab.reload()
 
     expect tab.texts(css("tbody a")) == ["Koit", "Koit", "Koit", "Tuljak"]
@@ -34,7 +34,7 @@ test "the shared list is in score order, and says which printings are wrong" wit
 test "a correction shows what each printing says, and how the committee got there" with test_tabs {
   play(() => {
     festival = open_festival()
-    id = festival.record(place_in(festival.koit, 12), "G4", first: "F4", second: "")
+    id = festival.record(place_in(festival.koit(), 12), "G4", first: "F4", second: "")
     festival.revise(id, "F#4", first: "F4", second: "F#4")
     festival.revise(id, "fis1", first: "f1", second: "fis1")  // This changes nothing.
     _ = add_printing(festival.committee, "Third printing")
@@ -56,14 +56,14 @@ test "a correction shows what each printing says, and how the committee got ther
 test "pitches are drawn in the voice's clef, and other readings aren't drawn" with test_tabs {
   play(() => {
     (festival, ann) = (open_festival(), joined("ann"))
-    id = festival.record(place_in(festival.koit, 1, :bass_2), "Bb2 C4", first: "", second: "")
+    id = festival.record(place_in(festival.koit(), 1, :bass_2), "Bb2 C4", first: "", second: "")
     tab = ann.open_tab("/corrections/{id}")
     expect tab.attribute(css(".staff.bass ellipse:nth-of-type(1)"), "cy") == "24"
     expect tab.attribute(css(".staff.bass ellipse:nth-of-type(2)"), "cy") == "-8"
     expect tab.count(css(".staff .flat")) == 1 and tab.count(css(".staff .sharp")) == 0
     expect tab.is_visible("B c¹")
 
-    forte = festival.record(place_in(festival.koit, 1, :bass, :dynamics), "f", "p", "f")
+    forte = festival.record(place_in(festival.koit(), 1, :bass, :dynamics), "f", "p", "f")
     tab.visit("/corrections/{forte}")
     expect tab.texts(css(".reading")) == ["f", "p", "f"] and tab.count(css(".staff")) == 0
   })
@@ -83,7 +83,7 @@ test "details are listed as a person would sort them, on every screen" with test
     (festival, kai) = (elva.festival, elva.festival.committee)
     for detail in ["beat 10", "beat 2", "Beat 3", "beat 1", ""] {
       _ = festival.record(
-        Place { ..place_in(festival.tuljak, 12), detail },
+        Place { ..place_in(festival.tuljak(), 12), detail },
         "F#4",
         "F4",
         second: "",
@@ -100,7 +100,7 @@ test "details are listed as a person would sort them, on every screen" with test
     expect elva.conductor.send(sheet).ticked[1..].map(it => copy it.place.detail) == details
 
     subjects = details.map(detail => if detail == "" { "Pitch" } else { "Pitch, {detail}" })
-    in_measure = kai.send(Server.corrections.in_measure(festival.tuljak, 12))
+    in_measure = kai.send(Server.corrections.in_measure(festival.tuljak(), 12))
     expect in_measure.map(it => copy it.subject) == subjects
     tab = kai.open_tab("/corrections?search=tuljak{each("", "&sort=subject")}")
     expect column(tab, 4) == subjects
@@ -111,7 +111,7 @@ test "a withdrawn correction's page says what's printed, and calls no printing r
     with test_tabs {
   play(() => {
     festival = open_festival()
-    id = festival.record(place_in(festival.koit, 40, :bass), "F#4", first: "F4", second: "F4")
+    id = festival.record(place_in(festival.koit(), 40, :bass), "F#4", first: "F4", second: "F4")
     tab = festival.committee.open_tab("/corrections/{id}")
     tab.click("Withdraw")
     expect tab.has_text(css("dialog"), "no longer ask for a mark")
@@ -128,7 +128,7 @@ test "a printing is called right just where a correction in force has what it pr
   (is_withdrawn, printed) = (each(false, true), each("F#4", "F4", ""))
   play(() => {
     festival = open_festival()
-    id = festival.record(place_in(festival.koit, 12), "F#4", first: printed, second: printed)
+    id = festival.record(place_in(festival.koit(), 12), "F#4", first: printed, second: printed)
     if is_withdrawn { festival.withdraw(id) }
     for reader in [joined("ann"), copy festival.committee] {
       tab = reader.open_tab("/corrections/{id}")

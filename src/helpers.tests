@@ -17,18 +17,31 @@ import ./contents
 import ./corrections
 import ./sheets
 
-// The committee's client, and the ids of two songs and two printings.
-pub data Festival { committee: TestClient, koit: Text, tuljak: Text, first: Text, second: Text }
+// The committee's client, and the ids of two printings. `songs` has ids too, by title.
+pub data Festival {
+  committee: TestClient,
+  first: Text,
+  second: Text,
+  songs: Map<Text, Text> = Map(),
+}
 
-pub fn open_festival() -> Festival {
+pub fn Festival.koit(self) -> Text { copy @songs["Koit"] }
+pub fn Festival.tuljak(self) -> Text { copy @songs["Tuljak"] }
+
+// Each song has a title and a composer, and both printings hold them all.
+pub fn festival_of(first: Str, second: Str, songs: [(Text, Text)]) -> Festival {
   committee = signed_in("admin")
   Festival {
-    tuljak: add_song(committee, "Tuljak", "Miina Härma"),
-    koit: add_song(committee, "Koit", "Mihkel Lüdig"),
-    first: add_printing(committee, "First printing"),
-    second: add_printing(committee, "Second printing"),
+    songs: Map.of(songs, ((title, composer)) => (copy title, add_song(committee, title, composer))),
+    first: add_printing(committee, first),
+    second: add_printing(committee, second),
     committee,
   }
+}
+
+pub fn open_festival() -> Festival {
+  songs: List<(Text, Text)> = [("Tuljak", "Miina Härma"), ("Koit", "Mihkel Lüdig")]
+  festival_of("First printing", "Second printing", songs)
 }
 
 pub fn add_song(committee: TestClient, title: Str, composer: Str) -> Text {
@@ -69,7 +82,7 @@ pub fn Festival.record(self, place: Place, right: Str, first: Str, second: Str) 
 
 // The correction that most scenes use. Only the first printing is wrong.
 pub fn Festival.record_f_sharp(self) -> Text {
-  @record(place_in(@koit, 12), "F#4", first: "F4", second: "F#4")
+  @record(place_in(@koit(), 12), "F#4", first: "F4", second: "F#4")
 }
 
 pub fn Festival.revise(self, id: Str, right: Str, first: Str, second: Str) {
@@ -87,7 +100,7 @@ fn Festival.set_withdrawn(self, id: Str, is_withdrawn: Bool) {
 
 // Reports that the first printing of Koit lacks a sharp in the altos' part.
 pub fn Festival.report(self, sender: TestClient, measure: Int) -> Text {
-  place = place_in(@koit, measure)
+  place = place_in(@koit(), measure)
   sender.send(Server.reports.send(Mistake {
     place,
     printing_id: @first,
@@ -160,12 +173,10 @@ pub data ThreeSongs {
 }
 
 pub fn open_three_songs() -> ThreeSongs {
-  (committee, ann) = (signed_in("admin"), joined("ann"))
-  (book, leaflet) = (add_printing(committee, "Book"), add_printing(committee, "Leaflet"))
-  koit = add_song(committee, "Koit", "Lüdig")
-  tuljak = add_song(committee, "Tuljak", "Härma")
-  pohjamaa = add_song(committee, "Põhjamaa", "Vinter")
-  festival = Festival { committee, koit, tuljak, first: book, second: leaflet }
+  festival =
+    festival_of("Book", "Leaflet", [("Koit", "Lüdig"), ("Tuljak", "Härma"), ("Põhjamaa", "Vinter")])
+  (ann, book, leaflet) = (joined("ann"), copy festival.first, copy festival.second)
+  (koit, tuljak, pohjamaa) = (festival.koit(), festival.tuljak(), copy festival.songs["Põhjamaa"])
   ThreeSongs {
     elva: Rehearsal {
       festival,
@@ -213,10 +224,9 @@ pub data TwoSongs {
 }
 
 pub fn open_two_songs() -> TwoSongs {
-  (committee, ann) = (signed_in("admin"), joined("ann"))
-  (book, leaflet) = (add_printing(committee, "Book"), add_printing(committee, "Leaflet"))
-  (koit, tuljak) = (add_song(committee, "Koit", "Lüdig"), add_song(committee, "Tuljak", "Härma"))
-  festival = Festival { committee, koit, tuljak, first: book, second: leaflet }
+  festival = festival_of("Book", "Leaflet", [("Koit", "Lüdig"), ("Tuljak", "Härma")])
+  (ann, book, koit, tuljak) =
+    (joined("ann"), copy festival.first, festival.koit(), festival.tuljak())
   var at = Map<Int, Text>()
   at[4] = festival.record(place_in(koit, 4), "F#4", "F4", "F4")
   at[8] = festival.record(place_in(koit, 8, :alto_2), "G4", "E4", "E4")
@@ -249,10 +259,8 @@ pub data OneSong {
 }
 
 pub fn open_one_song() -> OneSong {
-  (committee, ann) = (signed_in("admin"), joined("ann"))
-  (book, leaflet) = (add_printing(committee, "Book"), add_printing(committee, "Leaflet"))
-  koit = add_song(committee, "Koit", "Lüdig")
-  festival = Festival { committee, koit, tuljak: "", first: book, second: leaflet }
+  festival = festival_of("Book", "Leaflet", [("Koit", "Lüdig")])
+  (ann, book, koit) = (joined("ann"), copy festival.first, festival.koit())
   var at = Map<Int, Text>()
   at[4] = festival.record(place_in(koit, 4), "F#4", "F4", "F4")
   at[8] = festival.record(place_in(koit, 8, :alto_2), "G4", "E4", "E4")
@@ -336,7 +344,7 @@ pub fn forty_songs() -> Rehearsal {
 // A fuller festival, for looking at the screens with `stet eval`.
 pub fn busy_rehearsal() -> Rehearsal {
   elva = open_rehearsal()
-  (festival, koit, tuljak) = (elva.festival, elva.festival.koit, elva.festival.tuljak)
+  (festival, koit, tuljak) = (elva.festival, elva.festival.koit(), elva.festival.tuljak())
   isamaa = add_song(festival.committee, "Mu isamaa on minu arm", "Gustav Ernesaks")
   _ = elva.tick_first()
   festival.revise(elva.sharp, "G4", first: "F4", second: "F#4")

@@ -72,7 +72,7 @@ test "a place can be ticked 100 times, and after that only by undoing a tick" {
     expect elva.tick_first() fails e and e.message.contains("100 times")
 
     // The song's other place isn't ticked either.
-    koit = elva.festival.koit
+    koit = elva.festival.koit()
     other = elva.festival.record(place_in(koit, 1), "A4", first: "B4", second: "")
     expect elva.tick_song(elva.song_lines(koit)) fails e and e.message.contains("100 times")
     expect elva.measures_left() == [1, 12]

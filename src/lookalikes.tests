@@ -15,7 +15,7 @@ with scenarios
 test "a choir isn't told to pencil in what looks just like the print" {
   play(() => {
     elva = open_rehearsal()
-    (festival, koit) = (elva.festival, elva.festival.koit)
+    (festival, koit) = (elva.festival, elva.festival.koit())
     _ = festival.record(place_in(koit, 1, :alto, :words), "kal\u{ad}lis", "kallis", second: "")
     _ = festival.record(place_in(koit, 2), "F♯\u{fe0e}4", first: "fis1", second: "")
     expect elva.steps() == ["write F♯4"]
@@ -71,7 +71,7 @@ fn enter(elva: Rehearsal, field: NameField, typed: Name, spare: Name) {
       expect returned.name == "Uus laul"
     }
     :detail => {
-      _ = festival.record(Place { ..place_in(festival.koit, 1), detail: typed }, "G4", "F4", "")
+      _ = festival.record(Place { ..place_in(festival.koit(), 1), detail: typed }, "G4", "F4", "")
     }
   }
 }
@@ -98,7 +98,7 @@ test "a name or a reading that's wholly invisible is asked for again" {
         and e.message == "Enter a name."
     }
 
-    expect elva.festival.record(place_in(elva.festival.koit, 1), "\u{ad}", "F4", "") fails e
+    expect elva.festival.record(place_in(elva.festival.koit(), 1), "\u{ad}", "F4", "") fails e
       and (e.message, e.field) == ("Enter a reading.", "wording.reading")
   })
 }

@@ -92,17 +92,17 @@ type Layout = apart | in_one_measure | on_one_beat
 fn Layout.places(self, festival: Festival) -> List<Place> {
   match self {
     :apart => [
-      place_in(festival.koit, 3),
-      place_in(festival.koit, 12),
-      place_in(festival.tuljak, 3),
+      place_in(festival.koit(), 3),
+      place_in(festival.koit(), 12),
+      place_in(festival.tuljak(), 3),
     ]
     :in_one_measure | :on_one_beat => [
       Place {
-        ..place_in(festival.koit, 12, :all_voices),
+        ..place_in(festival.koit(), 12, :all_voices),
         detail: if self is :on_one_beat { "Beat3" } else { "" },
       },
-      Place { ..place_in(festival.koit, 12, :alto_1), detail: "beat 3" },
-      Place { ..place_in(festival.koit, 12, :alto_2), detail: "beat 3" },
+      Place { ..place_in(festival.koit(), 12, :alto_1), detail: "beat 3" },
+      Place { ..place_in(festival.koit(), 12, :alto_2), detail: "beat 3" },
     ]
   }
 }
@@ -145,11 +145,11 @@ fn Paper.printing_id(self, book: Int) -> Text {
 }
 
 fn Paper.song_id(self, song: Int) -> Text {
-  if song == 0 { copy @festival.koit } else { copy @festival.tuljak }
+  if song == 0 { @festival.koit() } else { @festival.tuljak() }
 }
 
 fn Paper.song_at(self, place: Int) -> Int {
-  if @places[place].place.song_id == @festival.koit { 0 } else { 1 }
+  if @places[place].place.song_id == @festival.koit() { 0 } else { 1 }
 }
 
 // ## What should be shown
@@ -565,7 +565,7 @@ test "wherever a correction is moved to, singers who follow the list from the to
     (festival, ann) = (open_festival(), joined("ann"))
     list = Server.sheets.of_choir(add_choir(ann, "Elva", festival.first))
     moves = Voice.all.map(new_voice => {
-      place = place_in(festival.koit, 1 + Int(new_voice), old_voice)
+      place = place_in(festival.koit(), 1 + Int(new_voice), old_voice)
       (
         Place { ..place, detail: old_detail },
         Place { ..place, voice: new_voice, detail: new_detail },

@@ -78,7 +78,7 @@ pub fn open_older_rehearsal() -> Rehearsal {
   start([])
   (committee, ann) = (signed_in("admin"), joined("ann"))
   Rehearsal {
-    festival: Festival { committee, koit: "koit", tuljak: "", first: "first", second: "second" },
+    festival: Festival { committee, first: "first", second: "second" },
     id: add_choir(ann, "Elva", "first"),
     sharp: "sharp",
     conductor: ann,

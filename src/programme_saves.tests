@@ -2,8 +2,8 @@
 // told.
 import test_tabs { BrowserTab, css }
 import server/scenarios { wait }
-import ./account { joined, signed_in }
-import ./helpers { Festival, Rehearsal, add_choir, add_printing, add_song }
+import ./account { joined }
+import ./helpers { Rehearsal, add_choir, add_song, festival_of }
 import ./main { play }
 import ./programmes { Choice }
 
@@ -104,10 +104,14 @@ fn Desk.she_saves(edit self, during: Choosing?) {
 
 fn play_rounds(rounds: [Round]) {
   play(() => {
-    (committee, ann) = (signed_in("admin"), joined("ann"))
-    (first, second) = (add_printing(committee, "Book"), add_printing(committee, "Leaflet"))
-    festival = Festival { committee, koit: "", tuljak: "", first, second }
-    elva = Rehearsal { festival, id: add_choir(ann, "Elva", first), sharp: "", conductor: ann }
+    (festival, ann) = (festival_of("Book", "Leaflet", songs: []), joined("ann"))
+    elva = Rehearsal {
+      festival,
+      id: add_choir(ann, "Elva", festival.first),
+      sharp: "",
+      conductor: ann,
+    }
+
     var desk = Desk {
       bo: elva.second_conductor(),
       tab: elva.conductor.open_tab("/choirs/{elva.id}/programme"),

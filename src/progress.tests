@@ -20,7 +20,7 @@ test "the committee sees how far each choir has got" {
   play(() => {
     elva = four_choirs()
     festival = elva.festival
-    _ = festival.record(place_in(festival.koit, 20), "A4", first: "B4", second: "A4")
+    _ = festival.record(place_in(festival.koit(), 20), "A4", first: "B4", second: "A4")
     _ = elva.tick_first()
     festival.revise(elva.sharp, "G4", first: "F4", second: "G4")
 

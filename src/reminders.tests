@@ -21,7 +21,7 @@ fn open_widened_rehearsal() -> Rehearsal {
   elva = open_rehearsal()
   _ = elva.tick_first()
   elva.festival.withdraw(elva.sharp)
-  _ = elva.festival.record(place_in(elva.festival.koit, 12, :all_voices), "F#4", "F4", "")
+  _ = elva.festival.record(place_in(elva.festival.koit(), 12, :all_voices), "F#4", "F4", "")
   elva
 }
 
@@ -65,7 +65,7 @@ test "the altos' printout says what to keep" {
 test "a line names just the neighbouring marks that this choir has ticked and still needs" {
   play(() => {
     elva = open_rehearsal()
-    (festival, alto, bo) = (elva.festival, place_in(elva.festival.koit, 12), joined("bo"))
+    (festival, alto, bo) = (elva.festival, place_in(elva.festival.koit(), 12), joined("bo"))
     parnu = Rehearsal { ..elva, conductor: bo, id: add_choir(bo, "Pärnu", festival.first) }
     on_beat_3 = festival.record(Place { ..alto, detail: "beat 3" }, "F#4", "F4", "")
     _ = festival.record(Place { ..alto, voice: :tenor }, "F#4", "F4", "")
@@ -89,7 +89,7 @@ test "a line names just the neighbouring marks that this choir has ticked and st
 test "of two marks that differ only in detail, the one that stays is named when the other goes" {
   play(() => {
     elva = open_rehearsal()
-    place = Place { ..place_in(elva.festival.koit, 12), detail: "beat 3" }
+    place = Place { ..place_in(elva.festival.koit(), 12), detail: "beat 3" }
     on_beat_3 = elva.festival.record(place, "F#4", "F4", "")
     for _ in 0..2 { _ = elva.tick_first() }
 
@@ -104,7 +104,7 @@ test "of two marks that differ only in detail, the one that stays is named when 
 test "a line for all voices names every voice's mark, whether or not the print is still known" {
   play(() => {
     elva = open_rehearsal()
-    (festival, alto) = (elva.festival, place_in(elva.festival.koit, 12))
+    (festival, alto) = (elva.festival, place_in(elva.festival.koit(), 12))
     everyone =
       festival.record(Place { ..alto, voice: :all_voices, detail: "beat 1" }, "G4", "F4", "")
     _ = festival.record(Place { ..alto, voice: :bass }, "A2", "F4", "")

@@ -43,7 +43,7 @@ test "a conductor can't answer a report, even her own" {
     (festival, ann) = (open_festival(), joined("ann"))
     (id, sharp) = (festival.report(ann, 1), festival.record_f_sharp())
     new = NewCorrection {
-      place: place_in(festival.koit, 1),
+      place: place_in(festival.koit(), 1),
       wording: festival.wording("G4", "", ""),
     }
 
@@ -58,7 +58,7 @@ test "if a report is accepted and declined at once, one answer stands and nothin
     simulate(only: [], () => {
       (festival, ann) = (open_festival(), joined("ann"))
       (kai, id) = (festival.committee, festival.report(ann, 12))
-      (place, wording) = (place_in(festival.koit, 12), festival.wording("F#4", "F4", ""))
+      (place, wording) = (place_in(festival.koit(), 12), festival.wording("F#4", "F4", ""))
       replies = tasks.map_index(2, i => match i {
         0 => kai.post_call(Server.answers.accept(id, NewCorrection { place, wording }))
         else => kai.post_call(Server.answers.decline(id, "No"))
@@ -81,7 +81,7 @@ test "a report keeps its song and printing, and isn't referred to a correction t
     removing = Server.printings.remove(Seen.of(kai.send(Server.printings.list())[0]))
     expect kai.send(removing) fails e and e.message.contains("has to stay")
 
-    sharp = festival.record(place_in(festival.koit, 12), "F#4", first: "", second: "F4")
+    sharp = festival.record(place_in(festival.koit(), 12), "F#4", first: "", second: "F4")
     expect kai.send(Server.answers.refer(id, sharp)) fails e
       and e.message.contains("Revise it first")
     festival.withdraw(sharp)
@@ -125,7 +125,7 @@ test "waiting reports are listed first, and a conductor reads why hers was decli
     (festival, ann) = (open_festival(), joined("ann"))
     ids = [1, 2, 3, 4].map(measure => festival.report(ann, measure))
     festival.committee.send(Server.answers.decline(ids[3], "It's so in the manuscript."))
-    sharp = festival.record(place_in(festival.koit, 2), "F#4", first: "F4", second: "")
+    sharp = festival.record(place_in(festival.koit(), 2), "F#4", first: "F4", second: "")
     festival.committee.send(Server.answers.refer(ids[1], sharp))
 
     tab = ann.open_tab("/reports")

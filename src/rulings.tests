@@ -20,7 +20,7 @@ test "readings are saved in one spelling" {
 test "a reading that's too long once it's spelled out is refused" {
   play(() => {
     festival = open_festival()
-    expect festival.record(place_in(festival.koit, 1), "b1 ".repeat(40), "", "") fails e
+    expect festival.record(place_in(festival.koit(), 1), "b1 ".repeat(40), "", "") fails e
       and e.message.contains("too long")
   })
 }
@@ -29,7 +29,7 @@ test "of three who record the same place at once, one succeeds" {
   play(() => {
     simulate(only: [], () => {
       festival = open_festival()
-      (place, wording) = (place_in(festival.koit, 12), festival.wording("G4", "F4", ""))
+      (place, wording) = (place_in(festival.koit(), 12), festival.wording("G4", "F4", ""))
       recording = Server.rulings.record(NewCorrection { place, wording })
       replies = tasks.map_index(3, _ => festival.committee.post_call(recording))
       expect replies.count(reply => reply.status() == 200) == 1
@@ -68,7 +68,7 @@ test "a conductor can't record, revise or withdraw a correction" {
   play(() => {
     (festival, ann) = (open_festival(), joined("ann"))
     (id, wording) = (festival.record_f_sharp(), festival.wording("F♯4", "F4", "F♯4"))
-    new = NewCorrection { place: place_in(festival.koit, 3), wording }
+    new = NewCorrection { place: place_in(festival.koit(), 3), wording }
     seen = Seen.of(Version { correction_id: id, number: 1 })
     expect ann.send(Server.rulings.record(new)) fails e and e.kind is :forbidden
     expect ann.send(Server.rulings.set_withdrawn(seen, true)) fails e and e.kind is :forbidden

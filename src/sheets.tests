@@ -20,8 +20,8 @@ fn changes(tab: BrowserTab) -> Text {
 test "the list has just what's wrong in the choir's printing, by song and measure" {
   play(() => {
     elva = open_rehearsal()
-    (festival, koit) = (elva.festival, elva.festival.koit)
-    _ = festival.record(place_in(festival.tuljak, 2, :bass, :dynamics), "pp", "p", "pp")
+    (festival, koit) = (elva.festival, elva.festival.koit())
+    _ = festival.record(place_in(festival.tuljak(), 2, :bass, :dynamics), "pp", "p", "pp")
     _ = festival.record(place_in(koit, 9, :all_voices, :words), "koit", "kolt", "koit")
     _ = festival.record(place_in(koit, 20), "A4", first: "A4", second: "B4")
     _ = festival.record(place_in(koit, 21), "A4", first: "", second: "B4")
@@ -47,7 +47,7 @@ test "the list has just what's wrong in the choir's printing, by song and measur
 test "a line has the committee's note, and a tick that's been overtaken says so" {
   play(() => {
     elva = open_rehearsal()
-    place = Place { ..place_in(elva.festival.koit, 30, :tenor, :rhythm), detail: "beat 3" }
+    place = Place { ..place_in(elva.festival.koit(), 30, :tenor, :rhythm), detail: "beat 3" }
     wording = Wording { ..elva.festival.wording("half", "quarter", ""), note: "As in 1923." }
     _ = elva.festival.committee.send(Server.rulings.record(NewCorrection { place, wording }))
     tab = open_sheet(elva)
@@ -111,7 +111,7 @@ test "a conductor ticks a line off, and can undo that at once or later" {
 test "after two quick ticks, the one Undo that's offered is for the second" {
   play(() => {
     elva = open_rehearsal()
-    _ = elva.festival.record(place_in(elva.festival.koit, 30), "A4", first: "B4", second: "")
+    _ = elva.festival.record(place_in(elva.festival.koit(), 30), "A4", first: "B4", second: "")
     tab = open_sheet(elva)
     tab.click(mark_the_sharp)
     tab.click("Tick off Koit, m. 30, Alto, pitch")
@@ -132,7 +132,7 @@ test "a choir isn't told that its books are right while a place is unchecked" {
 test "each change of mind tells the choir what to erase" {
   play(() => {
     elva = open_rehearsal()
-    _ = elva.festival.record(place_in(elva.festival.koit, 30), "A4", first: "B4", second: "")
+    _ = elva.festival.record(place_in(elva.festival.koit(), 30), "A4", first: "B4", second: "")
     tab = open_sheet(elva)
     tab.click(mark_the_sharp)
     tab.click("Tick off Koit, m. 30, Alto, pitch")
@@ -176,7 +176,7 @@ test "a correction that's recorded again for more voices is erased before it's w
     elva = open_rehearsal()
     _ = elva.tick_first()
     elva.festival.withdraw(elva.sharp)
-    _ = elva.festival.record(place_in(elva.festival.koit, 12, :all_voices), "F#4", "F4", "")
+    _ = elva.festival.record(place_in(elva.festival.koit(), 12, :all_voices), "F#4", "F4", "")
     expect elva.steps() == ["erase F♯4", "write F♯4"]
   })
 }
@@ -222,7 +222,7 @@ test "a line that changes on the screen stops the first press, unless it's for a
 test "a line that changed early in a rehearsal still stops the first press at its end" {
   play(() => {
     elva = open_rehearsal()
-    _ = elva.festival.record(place_in(elva.festival.koit, 3), "A4", first: "G4", second: "")
+    _ = elva.festival.record(place_in(elva.festival.koit(), 3), "A4", first: "G4", second: "")
     tab = open_sheet(elva)
     elva.festival.revise(elva.sharp, "G4", first: "F4", second: "")
     wait(15m)
@@ -298,7 +298,7 @@ fn OpenList.press(edit self) {
 }
 
 fn OpenList.tick_another_line(self) {
-  _ = @elva.festival.record(place_in(@elva.festival.koit, 3), "A4", "G4", "")
+  _ = @elva.festival.record(place_in(@elva.festival.koit(), 3), "A4", "G4", "")
   wait(3s)
   @tab.click("Tick off Koit, m. 3, Alto, pitch")
 }

@@ -26,7 +26,7 @@ test "a pitch that doesn't say which note is meant never reaches a choir's list"
   play(() => {
     elva = open_rehearsal()
     _ = elva.tick_first()
-    place = place_in(elva.festival.koit, 1)
+    place = place_in(elva.festival.koit(), 1)
     expect elva.festival.record(place, right, first: printed, second: "") fails e
       and e.message.contains("“{named}”")
     expect elva.steps().is_empty()
@@ -37,7 +37,7 @@ test "two spellings of the same notes put nothing on the list" {
   (right, printed) = each(("fis2", "F#5"), ("b1, h1", "bb4 B♮4"), ("H3 c³", "B3 c6"))
   play(() => {
     elva = open_rehearsal()
-    _ = elva.festival.record(place_in(elva.festival.koit, 1), right, first: printed, second: "")
+    _ = elva.festival.record(place_in(elva.festival.koit(), 1), right, first: printed, second: "")
     expect elva.steps() == ["write F♯4"]
   })
 }
@@ -63,7 +63,7 @@ fn enter(elva: Rehearsal, report_id: Str, entrance: Entrance, typed: Reading) {
   (festival, kai) = (elva.festival, elva.festival.committee)
   is_right = entrance is :reported_right | :recorded_right | :accepted_right | :revised_right
   (right, print): (Reading, Reading) = if is_right { (typed, "D4") } else { ("D4", typed) }
-  place = place_in(festival.koit, 1)
+  place = place_in(festival.koit(), 1)
   match entrance {
     :reported_print | :reported_right => {
       mistake = Mistake { place, printing_id: festival.first, says: print, should_be: right }
@@ -218,7 +218,7 @@ test "a place stays unchecked until its note is spelled out" with test_tabs {
     elva = open_rehearsal()
     festival = elva.festival
     for measure in [1, 2] {
-      _ = festival.record(place_in(festival.koit, measure), "A3", "", "")
+      _ = festival.record(place_in(festival.koit(), measure), "A3", "", "")
     }
 
     tab = festival.committee.open_tab("/repertoire/printings/{festival.first}")
@@ -238,7 +238,12 @@ test "a place stays unchecked until its note is spelled out" with test_tabs {
 test "a pitch reading that isn't only note names is saved as typed, with no staff" with test_tabs {
   play(() => {
     elva = open_rehearsal()
-    id = elva.festival.record(place_in(elva.festival.koit, 1), "a quarter rest", "F##4", "F#4 tied")
+    id = elva.festival.record(
+      place_in(elva.festival.koit(), 1),
+      "a quarter rest",
+      "F##4",
+      "F#4 tied",
+    )
     tab = elva.conductor.open_tab("/corrections/{id}")
     expect tab.texts(css(".reading")) == ["a quarter rest", "F##4", "F#4 tied"]
     expect tab.count(css(".staff")) == 0
@@ -260,7 +265,7 @@ test "a phone is told not to capitalize or correct a reading" with test_tabs {
     tab.visit("/corrections/new")
     expect is_left_as_typed(tab, "Right reading") and is_left_as_typed(tab, "Second printing")
 
-    _ = festival.record(place_in(festival.koit, 1), "A3", "", "")
+    _ = festival.record(place_in(festival.koit(), 1), "A3", "", "")
     tab.visit("/repertoire/printings/{festival.first}")
     expect is_left_as_typed(tab, "What it says at Koit, m. 1, Alto, pitch")
   })

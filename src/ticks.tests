@@ -125,7 +125,7 @@ test "a place that nobody has looked up in the choir's printing can't be ticked"
   play(() => {
     elva = open_rehearsal()
     real = elva.first_line().value
-    id = elva.festival.record(place_in(elva.festival.koit, 1), "G4", first: "", second: "F4")
+    id = elva.festival.record(place_in(elva.festival.koit(), 1), "G4", first: "", second: "F4")
     ticking = Server.ticks.tick(Seen.of(Instruction { ..real, correction_id: id }))
     expect elva.conductor.send(ticking) fails e and e.kind is :invalid
     expect elva.conductor.send(Server.sheets.of_choir(elva.id)).tally.unchecked == 1

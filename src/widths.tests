@@ -58,14 +58,14 @@ fn wordy_screens(filler: Str) -> List<Visit> {
   (one, other) = (name + "1", name + "2")
   ann = joined_as(name, longest("m", 50, "1@example.com"))
   bo = joined_as(name, longest("m", 50, "2@example.com"))
-  (koit, tuljak) = (add_song(committee, one, one), add_song(committee, other, other))
+  (song_id, _) = (add_song(committee, one, one), add_song(committee, other, other))
   first = committee.send(Server.printings.add(PrintingDetails { name: one, description: one }))
   second = committee.send(Server.printings.add(PrintingDetails { name: other, description: other }))
-  festival = Festival { committee, koit, tuljak, first, second }
+  festival = Festival { committee, first, second }
   (printed, right, revised) =
     (longest(filler, 120, "1"), longest(filler, 120, "2"), longest(filler, 120, "3"))
   places = ["1", "2", "3"].map(end => Place {
-    ..place_in(koit, 9999, :soprano_2, :dynamics),
+    ..place_in(song_id, 9999, :soprano_2, :dynamics),
     detail: longest(filler, 40, end),
   })
 
