@@ -2,7 +2,7 @@
 import calls { Seen }
 import test_tabs { BrowserTab, css }
 import server/scenarios { wait }
-import ./helpers { OneSong, Rehearsal, open_one_song }
+import ./helpers { Rehearsal, open_one_song }
 import ./main { play }
 import ./pencil { Step }
 import ./sheets
@@ -40,9 +40,9 @@ fn twice(tab: BrowserTab, button: Str, press: fn()) {
 
 test "a double press on a line that has changed ticks nothing, and the next press ticks it" {
   play(() => {
-    OneSong { elva, festival, at, .. } = open_one_song()
+    elva = open_one_song()
     tab = open_sheet(elva)
-    festival.revise(at[4], "G4", first: "F4", second: "F4")
+    elva.festival.revise(elva.at(4), "G4", first: "F4", second: "F4")
     wait(3s)
     each(Gesture.all).make(tab, measure_4)
     expect elva.measures_left() == [4, 8] and is_told(tab)
@@ -57,7 +57,7 @@ test "a double press on a line that has changed ticks nothing, and the next pres
 
 test "a double click on a line that hasn't changed ticks it once" {
   play(() => {
-    elva = open_one_song().elva
+    elva = open_one_song()
     tab = open_sheet(elva)
     Gesture.double_click.make(tab, "Tick off Koit, m. 8, Alto II, pitch")
     expect elva.measures_left() == [4] and tab.is_visible("Ticked off (1)") and not is_told(tab)
@@ -66,9 +66,10 @@ test "a double click on a line that hasn't changed ticks it once" {
 
 test "a line that gains an erasure stops the first press on it, or on its song" {
   play(() => {
-    OneSong { elva, bo, festival, at, .. } = open_one_song()
+    elva = open_one_song()
+    bo = elva.second_conductor()
     printout = elva.first_line()
-    festival.revise(at[4], "G4", first: "F4", second: "F4")
+    elva.festival.revise(elva.at(4), "G4", first: "F4", second: "F4")
     (tab, button) = (open_sheet(elva), each(measure_4, whole_song))
     _ = bo.conductor.send(Server.ticks.tick(printout))
     wait(15m)
@@ -81,13 +82,14 @@ test "a line that gains an erasure stops the first press on it, or on its song" 
 
 test "a line that changes again during its stop stops the next press too" {
   play(() => {
-    OneSong { elva, festival, at, .. } = open_one_song()
+    elva = open_one_song()
+    festival = elva.festival
     tab = open_sheet(elva)
-    festival.revise(at[4], "G4", first: "F4", second: "F4")
+    festival.revise(elva.at(4), "G4", first: "F4", second: "F4")
     wait(3s)
     tab.click(measure_4)
     wait(100ms)
-    festival.revise(at[4], "A4", first: "F4", second: "F4")
+    festival.revise(elva.at(4), "A4", first: "F4", second: "F4")
     expect not is_told(tab)
     wait(5s)
     Gesture.click.make(tab, measure_4)
@@ -101,9 +103,9 @@ test "a line that changes again during its stop stops the next press too" {
 
 test "a stop on a song's button counts for its line's own button too" {
   play(() => {
-    OneSong { elva, festival, at, .. } = open_one_song()
+    elva = open_one_song()
     tab = open_sheet(elva)
-    festival.revise(at[4], "G4", first: "F4", second: "F4")
+    elva.festival.revise(elva.at(4), "G4", first: "F4", second: "F4")
     wait(3s)
     Gesture.click.make(tab, whole_song)
     expect tab.has_text(css("body"), "Koit changed at m. 4 while")
@@ -114,8 +116,9 @@ test "a stop on a song's button counts for its line's own button too" {
 
 test "an older reading whose song has moved to other books stops the first press on it" {
   play(() => {
-    OneSong { elva, bo, festival, koit, at } = open_one_song()
-    festival.revise(at[4], "G4", first: "F4", second: "F4")
+    elva = open_one_song()
+    (festival, bo, koit) = (elva.festival, elva.second_conductor(), elva.festival.koit())
+    festival.revise(elva.at(4), "G4", first: "F4", second: "F4")
     (tab, older) = (open_sheet(elva), "We pencilled in “F♯4” at Koit, m. 4, Alto")
     tab.click("Did you mark from an older list?")
     bo.choose(koit, :named(festival.second))
@@ -133,11 +136,12 @@ test "an older reading whose song has moved to other books stops the first press
 
 test "a song's stop doesn't name a line that's back as she ticked it, whatever came between" {
   play(() => {
-    OneSong { elva, bo, festival, koit, .. } = open_one_song()
+    elva = open_one_song()
+    (bo, koit) = (elva.second_conductor(), elva.festival.koit())
     tab = open_sheet(elva)
     Gesture.click.make(tab, measure_4)
     in_book = copy bo.conductor.send(Server.sheets.of_choir(bo.id)).ticked[0].id
-    bo.choose(koit, :named(festival.second))
+    bo.choose(koit, :named(elva.festival.second))
     wait(3s)
     Gesture.click.make(tab, measure_4)
     bo.conductor.send(Server.ticks.undo(in_book))
@@ -169,7 +173,8 @@ data Turn { event: Event? = none, press: Press? = none }
 
 // What a conductor who is watching measure 4 has been shown, and what she's owed.
 data Watch {
-  song: OneSong,
+  elva: Rehearsal,
+  bo: Rehearsal,
   tab: BrowserTab,
   screens: List<Instruction> = [],
   is_withdrawn: Bool = false,
@@ -182,7 +187,7 @@ data Watch {
 }
 
 fn Watch.look(edit self) {
-  lines = @song.elva.conductor.send(Server.sheets.of_choir(@song.elva.id)).lines
+  lines = @elva.conductor.send(Server.sheets.of_choir(@elva.id)).lines
   found = lines.first_where(line => line.place.measure == 4)
   @is_listed = found is not none
   line = found else return
@@ -195,7 +200,7 @@ fn Watch.press(edit self, press: Press) {
   if not @is_listed { return }
   gesture: Gesture = if press.is_double { :two_quick_clicks } else { :click }
   gesture.make(@tab, if press.is_for_song { whole_song } else { measure_4 })
-  is_ticked = not @song.elva.measures_left().has(4)
+  is_ticked = not @elva.measures_left().has(4)
   expect is_ticked != is_told(@tab)
   expect not (is_ticked and @is_unread)
   expect is_ticked or @is_disturbed or (press.is_for_song and @has_song_moved)
@@ -211,15 +216,15 @@ fn Watch.press(edit self, press: Press) {
 }
 
 fn Watch.apply(edit self, event: Event) {
-  OneSong { bo, festival, koit, at, .. } = copy @song
+  (bo, festival, id) = (copy @bo, copy @elva.festival, @elva.at(4))
   match event {
-    :revise(right) => if not @is_withdrawn { festival.revise(at[4], right.text, "F4", "F4") }
+    :revise(right) => if not @is_withdrawn { festival.revise(id, right.text, "F4", "F4") }
     :withdraw_or_reinstate => {
-      if @is_withdrawn { festival.reinstate(at[4]) } else { festival.withdraw(at[4]) }
+      if @is_withdrawn { festival.reinstate(id) } else { festival.withdraw(id) }
       @is_withdrawn = not @is_withdrawn
     }
     :change_books => {
-      bo.choose(koit, if @has_leaflet { :follow_main } else { :named(festival.second) })
+      bo.choose(festival.koit(), if @has_leaflet { :follow_main } else { :named(festival.second) })
       (@has_leaflet, @has_song_moved) = (not @has_leaflet, true)
     }
     :a_colleague_ticks(screen) => {
@@ -237,8 +242,8 @@ fn Watch.apply(edit self, event: Event) {
 
 fn watch(turns: [Turn]) {
   play(() => {
-    song = open_one_song()
-    var watching = Watch { tab: open_sheet(song.elva), song }
+    elva = open_one_song()
+    var watching = Watch { bo: elva.second_conductor(), tab: open_sheet(elva), elva }
     watching.look()
     for turn in turns {
       if turn.event is some(event) { watching.apply(event) }

@@ -1,6 +1,6 @@
 import test_tabs { BrowserTab, css }
 import server/scenarios { wait }
-import ./helpers { OneSong, add_printing, open_one_song, open_rehearsal, place_in }
+import ./helpers { Rehearsal, add_printing, open_one_song, open_rehearsal, place_in }
 import ./main { play }
 import ./sheets
 import ./corrections
@@ -33,12 +33,12 @@ test "a late check keeps a newer reading, and doesn't overwrite what someone els
   play(() => {
     elva = open_rehearsal()
     (kai, first) = (elva.festival.committee, elva.festival.first)
-    elva.festival.revise(elva.sharp, "G4", first: "", second: "")
-    kai.send(Server.checking.found(elva.sharp, first, "F♯4"))
-    kai.send(Server.checking.found(elva.sharp, first, "fis1"))
+    elva.festival.revise(elva.sharp(), "G4", first: "", second: "")
+    kai.send(Server.checking.found(elva.sharp(), first, "F♯4"))
+    kai.send(Server.checking.found(elva.sharp(), first, "fis1"))
     expect elva.steps() == ["write G4"]
 
-    overwriting = Server.checking.found(elva.sharp, first, "G4")
+    overwriting = Server.checking.found(elva.sharp(), first, "G4")
     expect kai.send(overwriting) fails e and e.message.contains("has found “F♯4” there")
     expect elva.conductor.send(overwriting) fails e and e.kind is :forbidden
   })
@@ -47,8 +47,8 @@ test "a late check keeps a newer reading, and doesn't overwrite what someone els
 test "a printing that's found to be right from an old checklist says what that showed" {
   play(() => {
     elva = open_rehearsal()
-    elva.festival.revise(elva.sharp, "G4", first: "", second: "")
-    finding = Server.checking.found_as_shown(elva.sharp, elva.festival.first, Seen.of("F♯4"))
+    elva.festival.revise(elva.sharp(), "G4", first: "", second: "")
+    finding = Server.checking.found_as_shown(elva.sharp(), elva.festival.first, Seen.of("F♯4"))
     expect elva.conductor.send(finding) fails e and e.kind is :forbidden
     elva.festival.committee.send(finding)
     expect elva.conductor.send(Server.sheets.of_choir(elva.id)).lines[0].verdict.printed == "F♯4"
@@ -59,9 +59,9 @@ test "a reading that changes on the checklist stops the first press, so the book
     with test_tabs {
   play(() => {
     elva = open_rehearsal()
-    elva.festival.revise(elva.sharp, "F#4", first: "", second: "")
+    elva.festival.revise(elva.sharp(), "F#4", first: "", second: "")
     tab = elva.festival.committee.open_tab("/repertoire/printings/{elva.festival.first}")
-    elva.festival.revise(elva.sharp, "G4", first: "", second: "")
+    elva.festival.revise(elva.sharp(), "G4", first: "", second: "")
     wait(3s)
     tab.click("It says that at Koit, m. 12, Alto, pitch")
     expect tab.texts(css(".unchecked .reading")) == ["G4"]
@@ -77,13 +77,13 @@ test "a reading that changes on the checklist stops the first press, so the book
 const at_24 = "Koit, m. 24, Alto, pitch"
 const at_28 = "Koit, m. 28, Bass, pitch"
 
-fn open_checklist(song: OneSong) -> BrowserTab {
-  song.festival.committee.open_tab("/repertoire/printings/{song.festival.first}")
+fn open_checklist(elva: Rehearsal) -> BrowserTab {
+  elva.festival.committee.open_tab("/repertoire/printings/{elva.festival.first}")
 }
 
-fn in_book(song: OneSong, measure: Int) -> Text? {
-  printed = song.festival.committee.send(Server.corrections.one(song.at[measure])).wording.printed
-  printed.first_where(it => it.printing_id == song.festival.first)?.says
+fn in_book(elva: Rehearsal, measure: Int) -> Text? {
+  printed = elva.festival.committee.send(Server.corrections.one(elva.at(measure))).wording.printed
+  printed.first_where(it => it.printing_id == elva.festival.first)?.says
 }
 
 fn has_message(tab: BrowserTab) -> Bool { tab.texts(css("[role=alert]")).any(it => it != "") }
@@ -95,28 +95,28 @@ fn is_told_to_save_or_clear(tab: BrowserTab) -> Bool {
 test "“It says that” saves nothing while its box has a reading, which can then be saved"
     with test_tabs {
   play(() => {
-    song = open_one_song()
-    tab = open_checklist(song)
+    elva = open_one_song()
+    tab = open_checklist(elva)
     tab.type("What it says at {at_24}", "A4")
     tab.click("It says that at {at_24}")
-    expect in_book(song, 24) is none and is_told_to_save_or_clear(tab)
+    expect in_book(elva, 24) is none and is_told_to_save_or_clear(tab)
     expect tab.value("What it says at {at_24}") == "A4" and has_message(tab)
 
     tab.click("Save {at_24}")
-    expect in_book(song, 24) == "A4" and not has_message(tab)
-    expect song.elva.steps() == ["write F♯4", "write G4", "write B4"]
+    expect in_book(elva, 24) == "A4" and not has_message(tab)
+    expect elva.steps() == ["write F♯4", "write G4", "write B4"]
   })
 }
 
 test "neither spaces nor another row's box stop “It says that”" with test_tabs {
   play(() => {
-    song = open_one_song()
-    tab = open_checklist(song)
+    elva = open_one_song()
+    tab = open_checklist(elva)
     tab.type("What it says at {at_28}", "A2")
     tab.type("What it says at {at_24}", "  ")
     tab.click("It says that at {at_24}")
-    expect in_book(song, 24) == "B4" and song.elva.measures_left() == [4, 8]
-    expect tab.value("What it says at {at_28}") == "A2" and in_book(song, 28) is none
+    expect in_book(elva, 24) == "B4" and elva.measures_left() == [4, 8]
+    expect tab.value("What it says at {at_28}") == "A2" and in_book(elva, 28) is none
     expect not has_message(tab)
   })
 }
@@ -124,17 +124,17 @@ test "neither spaces nor another row's box stop “It says that”" with test_ta
 test "being told to clear the box doesn't use up the stop for a reading that has changed"
     with test_tabs {
   play(() => {
-    song = open_one_song()
-    tab = open_checklist(song)
+    elva = open_one_song()
+    tab = open_checklist(elva)
     tab.type("What it says at {at_24}", "A4")
-    song.festival.revise(song.at[24], "C5", first: "", second: "B4")
+    elva.festival.revise(elva.at(24), "C5", first: "", second: "B4")
     wait(3s)
     tab.click("It says that at {at_24}")
     tab.type("What it says at {at_24}", "")
     tab.click("It says that at {at_24}")
-    expect in_book(song, 24) is none and has_message(tab)
+    expect in_book(elva, 24) is none and has_message(tab)
     tab.click("It says that at {at_24}")
-    expect in_book(song, 24) == "C5"
+    expect in_book(elva, 24) == "C5"
   })
 }
 
@@ -156,11 +156,11 @@ test "a printing is recorded as saying what's in its row's box, or if that's bla
 ) with test_tabs {
   set_time_limit(5m)
   play(() => {
-    song = open_one_song()
-    tab = open_checklist(song)
+    elva = open_one_song()
+    tab = open_checklist(elva)
     for Turn { is_at_24, deed } in turns {
       (measure, label, shown) = if is_at_24 { (24, at_24, "B4") } else { (28, at_28, "G2") }
-      if in_book(song, measure) is not none { continue }
+      if in_book(elva, measure) is not none { continue }
       box = "What it says at {label}"
       typed = tab.value(box)
       entry = Entry.all.first_where(it => it.text == typed) else panic("it was typed")
@@ -184,7 +184,7 @@ test "a printing is recorded as saying what's in its row's box, or if that's bla
       }
 
       wait(1s)
-      expect (in_book(song, measure) else "") == expected
+      expect (in_book(elva, measure) else "") == expected
       if expected == "" and not entry.is_blank and deed is not :type_in(_) {
         expect tab.value(box) == typed
       }

@@ -92,7 +92,7 @@ test "the front page counts each choir's own places" with test_tabs {
     _ = add_choir(elva.conductor, "Tartu", festival.first)
     _ = festival.record(place_in(tuljak, 1), "A4", first: "G4", second: "")
     for _ in 0..2 { _ = elva.tick_first() }
-    festival.revise(elva.sharp, "G4", first: "F4", second: "")
+    festival.revise(elva.sharp(), "G4", first: "F4", second: "")
     _ = festival.record(place_in(tuljak, 2), "A4", first: "G4", second: "")
     _ = festival.record(place_in(tuljak, 3), "A4", first: "A4", second: "G4")
 

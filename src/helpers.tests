@@ -27,9 +27,10 @@ pub data Festival {
 
 pub fn Festival.koit(self) -> Text { copy @songs["Koit"] }
 pub fn Festival.tuljak(self) -> Text { copy @songs["Tuljak"] }
+pub fn Festival.pohjamaa(self) -> Text { copy @songs["Põhjamaa"] }
 
 // Each song has a title and a composer, and both printings hold them all.
-pub fn festival_of(first: Str, second: Str, songs: [(Text, Text)]) -> Festival {
+fn festival_of(first: Str, second: Str, songs: [(Text, Text)]) -> Festival {
   committee = signed_in("admin")
   Festival {
     songs: Map.of(songs, ((title, composer)) => (copy title, add_song(committee, title, composer))),
@@ -109,18 +110,91 @@ pub fn Festival.report(self, sender: TestClient, measure: Int) -> Text {
   }))
 }
 
-// Ann conducts the choir Elva, which has the first printing and hasn't marked the F sharp yet.
-pub data Rehearsal { festival: Festival, conductor: TestClient, id: Text, sharp: Text }
+// ## Rehearsals to start from
 
-pub fn open_rehearsal() -> Rehearsal {
-  (festival, ann) = (open_festival(), joined("ann"))
-  Rehearsal {
-    id: add_choir(ann, "Elva", festival.first),
-    sharp: festival.record_f_sharp(),
-    festival,
-    conductor: ann,
-  }
+// A choir, by its id, and one of its conductors.
+pub data Rehearsal {
+  festival: Festival,
+  conductor: TestClient,
+  id: Text,
+  corrections: Map<(Text, Int), Text> = Map(),  // those that it opened with, by title and measure
 }
+
+pub fn Rehearsal.at(self, measure: Int, title: Str = "Koit") -> Text {
+  copy @corrections[(Text(title), measure)]
+}
+
+// A correction of pitch: its song's title, measure and voice, what's right, and what the first and
+// the second printing say.
+type Misprint = (Text, Int, Voice, Text, Text, Text)
+
+// Ann conducts the choir Elva, whose main printing is the first, and hasn't marked anything yet.
+pub fn Festival.open_elva(self, misprints: [Misprint] = []) -> Rehearsal {
+  ann = joined("ann")
+  var elva = Rehearsal { festival: copy self, id: add_choir(ann, "Elva", @first), conductor: ann }
+  for (title, measure, voice, right, first, second) in misprints {
+    place = place_in(@songs[title], measure, voice)
+    elva.corrections[(copy title, measure)] = @record(place, right, first, second)
+  }
+
+  elva
+}
+
+// Most scenes start here, with one line on the list.
+pub fn open_rehearsal() -> Rehearsal {
+  open_festival().open_elva([("Koit", 12, :alto, "F#4", "F4", "F#4")])
+}
+
+// That line's correction.
+pub fn Rehearsal.sharp(self) -> Text { @at(12) }
+
+// The first printing is Book, and the second is Leaflet.
+pub fn book_and_leaflet(song_count: Int) -> Festival {
+  songs: List<(Text, Text)> = [("Koit", "Lüdig"), ("Tuljak", "Härma"), ("Põhjamaa", "Vinter")]
+  festival_of("Book", "Leaflet", songs[..song_count])
+}
+
+// Two lines, and two places that nobody has looked up in Book.
+pub fn open_one_song() -> Rehearsal {
+  book_and_leaflet(song_count: 1).open_elva([
+    ("Koit", 4, :alto, "F#4", "F4", "F4"),
+    ("Koit", 8, :alto_2, "G4", "E4", "E4"),
+    ("Koit", 24, :alto, "B4", "", "B4"),
+    ("Koit", 28, :bass, "G2", "", "G2"),
+  ])
+}
+
+// Four lines in Koit, for several sections, and two in Tuljak.
+pub fn open_two_songs() -> Rehearsal {
+  book_and_leaflet(song_count: 2).open_elva([
+    ("Koit", 4, :alto, "F#4", "F4", "F4"),
+    ("Koit", 8, :alto_2, "G4", "E4", "E4"),
+    ("Koit", 12, :all_voices, "D4", "C4", "D4"),
+    ("Koit", 16, :bass, "G2", "A2", "G2"),
+    ("Koit", 20, :alto, "A4", "A4", "A4"),
+    ("Koit", 24, :alto, "B4", "", "B4"),
+    ("Tuljak", 1, :soprano, "F#4", "F4", "F#4"),
+    ("Tuljak", 2, :soprano, "F#4", "F4", "F#4"),
+  ])
+}
+
+// In each song, what's listed depends on the printing.
+pub fn open_three_songs() -> Rehearsal {
+  book_and_leaflet(song_count: 3).open_elva([
+    ("Koit", 12, :alto, "F#4", "F4", "F#4"),
+    ("Tuljak", 12, :alto, "F#4", "F4", "E4"),
+    ("Põhjamaa", 12, :alto, "F#4", "", "G4"),
+  ])
+}
+
+// One song with a long title and 50 places to mark, in a printing with a long name.
+pub fn open_fifty_places() -> Rehearsal {
+  (printing, title) = ("Joint songs of the XXIX Song Celebration", "Ta lendab mesipuu poole")
+  misprints: List<Misprint> = List.filled_by(50, i => (title, i + 1, :alto, "F#4", "F4", ""))
+  festival_of(printing, "Leaflet", [(title, "Peep Sarapik")]).open_elva(misprints)
+}
+
+// ## What a conductor sees and does, through the server
 
 // The choir's list, as in "erase F♯4, write G4".
 pub fn Rehearsal.steps(self) -> List<Text> {
@@ -154,47 +228,6 @@ pub fn Festival.put_back(self, printing_id: Str, song_ids: [Str]) {
   @committee.send(Server.contents.change(printing_id, Map.of(song_ids, id => (Text(id), true))))
 }
 
-// Three songs with an F♯4 each, in two printings. Elva's main printing is Book, which is `first`.
-//
-//              Book   Leaflet
-//   Koit       F4     F♯4
-//   Tuljak     F4     E4
-//   Põhjamaa   ?      G4
-pub data ThreeSongs {
-  elva: Rehearsal,
-  festival: Festival,
-  book: Text,
-  leaflet: Text,
-  koit: Text,
-  tuljak: Text,
-  pohjamaa: Text,
-  in_tuljak: Text,  // These two are corrections, and Koit's is `elva.sharp`.
-  in_pohjamaa: Text,
-}
-
-pub fn open_three_songs() -> ThreeSongs {
-  festival =
-    festival_of("Book", "Leaflet", [("Koit", "Lüdig"), ("Tuljak", "Härma"), ("Põhjamaa", "Vinter")])
-  (ann, book, leaflet) = (joined("ann"), copy festival.first, copy festival.second)
-  (koit, tuljak, pohjamaa) = (festival.koit(), festival.tuljak(), copy festival.songs["Põhjamaa"])
-  ThreeSongs {
-    elva: Rehearsal {
-      festival,
-      id: add_choir(ann, "Elva", book),
-      sharp: festival.record_f_sharp(),
-      conductor: ann,
-    },
-    in_tuljak: festival.record(place_in(tuljak, 12), "F#4", first: "F4", second: "E4"),
-    in_pohjamaa: festival.record(place_in(pohjamaa, 12), "F#4", first: "", second: "G4"),
-    festival,
-    book,
-    leaflet,
-    koit,
-    tuljak,
-    pohjamaa,
-  }
-}
-
 // The line of the one correction that the song has on the list.
 pub fn Rehearsal.line_in(self, song_id: Str) -> Seen<Instruction> {
   lines = @conductor.send(Server.sheets.of_choir(@id)).lines
@@ -204,80 +237,6 @@ pub fn Rehearsal.line_in(self, song_id: Str) -> Seen<Instruction> {
 
 pub fn Rehearsal.tick_in(self, song_id: Str) -> TickId? {
   @conductor.send(Server.ticks.tick(@line_in(song_id)))
-}
-
-// Book, which is `first`, and Leaflet both hold both songs. Elva's main printing is Book.
-//
-//                               Right   Book   Leaflet
-//   Koit, m. 4, Alto            F♯4     F4     F4
-//   Koit, m. 8, Alto II         G4      E4     E4
-//   Koit, m. 12, All voices     D4      C4     D4
-//   Koit, m. 16, Bass           G2      A2     G2
-//   Koit, m. 20, Alto           A4      A4     A4
-//   Koit, m. 24, Alto           B4      ?      B4
-//   Tuljak, m. 1 and 2, Soprano F♯4     F4     F♯4
-pub data TwoSongs {
-  elva: Rehearsal,
-  festival: Festival,
-  koit: Text,
-  at: Map<Int, Text>,  // the corrections, by measure
-}
-
-pub fn open_two_songs() -> TwoSongs {
-  festival = festival_of("Book", "Leaflet", [("Koit", "Lüdig"), ("Tuljak", "Härma")])
-  (ann, book, koit, tuljak) =
-    (joined("ann"), copy festival.first, festival.koit(), festival.tuljak())
-  var at = Map<Int, Text>()
-  at[4] = festival.record(place_in(koit, 4), "F#4", "F4", "F4")
-  at[8] = festival.record(place_in(koit, 8, :alto_2), "G4", "E4", "E4")
-  at[12] = festival.record(place_in(koit, 12, :all_voices), "D4", "C4", "D4")
-  at[16] = festival.record(place_in(koit, 16, :bass), "G2", "A2", "G2")
-  at[20] = festival.record(place_in(koit, 20), "A4", "A4", "A4")
-  at[24] = festival.record(place_in(koit, 24), "B4", "", "B4")
-  for measure in [1, 2] {
-    at[measure] = festival.record(place_in(tuljak, measure, :soprano), "F#4", "F4", "F#4")
-  }
-
-  elva = Rehearsal { festival, id: add_choir(ann, "Elva", book), sharp: at[4], conductor: ann }
-  TwoSongs { elva, festival, koit, at }
-}
-
-// Book, which is `first`, and Leaflet both hold Koit, and there's no Tuljak. Elva's main printing
-// is Book, and `bo` is the same choir with its second conductor.
-//
-//                     Right   Book   Leaflet
-//   m. 4, Alto        F♯4     F4     F4
-//   m. 8, Alto II     G4      E4     E4
-//   m. 24, Alto       B4      ?      B4
-//   m. 28, Bass       G2      ?      G2
-pub data OneSong {
-  elva: Rehearsal,
-  bo: Rehearsal,
-  festival: Festival,
-  koit: Text,
-  at: Map<Int, Text>,  // the corrections, by measure
-}
-
-pub fn open_one_song() -> OneSong {
-  festival = festival_of("Book", "Leaflet", [("Koit", "Lüdig")])
-  (ann, book, koit) = (joined("ann"), copy festival.first, festival.koit())
-  var at = Map<Int, Text>()
-  at[4] = festival.record(place_in(koit, 4), "F#4", "F4", "F4")
-  at[8] = festival.record(place_in(koit, 8, :alto_2), "G4", "E4", "E4")
-  at[24] = festival.record(place_in(koit, 24), "B4", "", "B4")
-  at[28] = festival.record(place_in(koit, 28, :bass), "G2", "", "G2")
-  elva = Rehearsal { festival, id: add_choir(ann, "Elva", book), sharp: at[4], conductor: ann }
-  OneSong { bo: elva.second_conductor(), elva, festival, koit, at }
-}
-
-// One song with a long title and 50 places to mark, in a printing with a long name.
-pub fn open_fifty_places() -> Rehearsal {
-  (opened, ann) = (open_festival(), joined("ann"))
-  first = add_printing(opened.committee, "Joint songs of the XXIX Song Celebration")
-  festival = Festival { ..opened, first }
-  song_id = add_song(festival.committee, "Ta lendab mesipuu poole", "Peep Sarapik")
-  ids = List.filled_by(50, i => festival.record(place_in(song_id, i + 1), "F#4", "F4", ""))
-  Rehearsal { festival, id: add_choir(ann, "Elva", first), sharp: ids[0], conductor: ann }
 }
 
 // What a screen that's up to date would send for the whole song.
@@ -347,7 +306,7 @@ pub fn busy_rehearsal() -> Rehearsal {
   (festival, koit, tuljak) = (elva.festival, elva.festival.koit(), elva.festival.tuljak())
   isamaa = add_song(festival.committee, "Mu isamaa on minu arm", "Gustav Ernesaks")
   _ = elva.tick_first()
-  festival.revise(elva.sharp, "G4", first: "F4", second: "F#4")
+  festival.revise(elva.sharp(), "G4", first: "F4", second: "F#4")
   _ = festival.record(place_in(koit, 4, :soprano_1, :dynamics), "mp", first: "mf", second: "mp")
   _ = elva.tick_first()
   _ = festival.record(place_in(koit, 27, :bass_2), "Bb2 A2 G2", first: "B2 A2 G2", second: "")

@@ -63,7 +63,7 @@ test "a place can be ticked 100 times, and after that only by undoing a tick" {
   play(() => {
     elva = open_rehearsal()
     sharp = elva.first_line()
-    elva.festival.revise(elva.sharp, "G4", first: "F4", second: "")
+    elva.festival.revise(elva.sharp(), "G4", first: "F4", second: "")
     ticking = [Server.ticks.tick(elva.first_line()), Server.ticks.tick(sharp)]
     ids = List.filled_by(
       100,

@@ -2,7 +2,7 @@
 import test_tabs { BrowserTab, css }
 import server/scenarios
 import ../share/places { Place, Voice }
-import ./helpers { OneSong, open_one_song, place_in }
+import ./helpers { open_one_song, place_in }
 import ./main { play }
 import ./sheets
 
@@ -16,10 +16,11 @@ fn lines_on(tab: BrowserTab) -> List<Text> {
 
 test "a mark that's revised away is erased before the one that replaces it is written" {
   play(() => {
-    OneSong { elva, festival, koit, at, .. } = open_one_song()
+    elva = open_one_song()
+    festival = elva.festival
     _ = elva.tick_first()
-    festival.revise(at[4], "F4", first: "F4", second: "F4")
-    place = Place { ..place_in(koit, 4, :all_voices), detail: "beat 3" }
+    festival.revise(elva.at(4), "F4", first: "F4", second: "F4")
+    place = Place { ..place_in(festival.koit(), 4, :all_voices), detail: "beat 3" }
     _ = festival.record(place, "F#4", first: "F4", second: "F4")
 
     tab = elva.conductor.open_tab("/choirs/{elva.id}")
@@ -35,7 +36,8 @@ test "a mark that's revised away is erased before the one that replaces it is wr
 
 test "a measure's lines erase, then erase and pencil in, and then pencil in" {
   play(() => {
-    OneSong { elva, festival, koit, .. } = open_one_song()
+    elva = open_one_song()
+    (festival, koit) = (elva.festival, elva.festival.koit())
     voices: List<Voice> = [:soprano, :alto, :tenor, :bass]
     ids = voices.map(voice => festival.record(place_in(koit, 40, voice), "F#4", "F4", "F4"))
     var shown = elva.song_lines(koit)
@@ -58,7 +60,8 @@ test "a measure's lines erase, then erase and pencil in, and then pencil in" {
 
 test "ticks and older readings go by measure, then withdrawn first, then by voice and detail" {
   play(() => {
-    OneSong { elva, festival, koit, .. } = open_one_song()
+    elva = open_one_song()
+    (festival, koit) = (elva.festival, elva.festival.koit())
     places: List<Place> = [
       place_in(koit, 41, :soprano),
       Place { ..place_in(koit, 40, :alto), detail: "beat 10" },

@@ -6,8 +6,8 @@ import server/scenarios { run_command, start }
 import server/store { Table }
 import ../share/places { Place }
 import ../share/readings { Reading }
-import ./account { joined, signed_in }
-import ./helpers { Festival, Rehearsal, add_choir }
+import ./account { signed_in }
+import ./helpers { Festival, Rehearsal }
 import ./main { play_with }
 import ./state {
   Choir, Conductor, Correction, MemberKey, Printing, Revision, Ruling, Song, Tick, TickKey,
@@ -76,11 +76,5 @@ fn save_older_festival(corrections: [OlderCorrection]) {
 pub fn open_older_rehearsal() -> Rehearsal {
   expect run_command("DATA=data", program: "older release").exit_code == 0
   start([])
-  (committee, ann) = (signed_in("admin"), joined("ann"))
-  Rehearsal {
-    festival: Festival { committee, first: "first", second: "second" },
-    id: add_choir(ann, "Elva", "first"),
-    sharp: "sharp",
-    conductor: ann,
-  }
+  Festival { committee: signed_in("admin"), first: "first", second: "second" }.open_elva()
 }

@@ -2,8 +2,7 @@
 // told.
 import test_tabs { BrowserTab, css }
 import server/scenarios { wait }
-import ./account { joined }
-import ./helpers { Rehearsal, add_choir, add_song, festival_of }
+import ./helpers { Rehearsal, add_song, book_and_leaflet }
 import ./main { play }
 import ./programmes { Choice }
 
@@ -104,14 +103,7 @@ fn Desk.she_saves(edit self, during: Choosing?) {
 
 fn play_rounds(rounds: [Round]) {
   play(() => {
-    (festival, ann) = (festival_of("Book", "Leaflet", songs: []), joined("ann"))
-    elva = Rehearsal {
-      festival,
-      id: add_choir(ann, "Elva", festival.first),
-      sharp: "",
-      conductor: ann,
-    }
-
+    elva = book_and_leaflet(song_count: 0).open_elva()
     var desk = Desk {
       bo: elva.second_conductor(),
       tab: elva.conductor.open_tab("/choirs/{elva.id}/programme"),

@@ -4,8 +4,7 @@ import test_tabs { css }
 import server/scenarios { anonymous, wait }
 import ./account { joined }
 import ./helpers {
-  OneSong, Rehearsal, ThreeSongs, add_choir, add_song, forty_songs, one_change, open_one_song,
-  open_three_songs,
+  Rehearsal, add_choir, add_song, forty_songs, one_change, open_one_song, open_three_songs,
 }
 import ./main { play }
 import ./songs { SongDetails }
@@ -25,25 +24,27 @@ fn sung_from(elva: Rehearsal) -> List<Text> {
 
 test "every song starts by following the main printing, and other choices outlast a change of it" {
   play(() => {
-    ThreeSongs { elva, festival, book, leaflet, koit, tuljak, pohjamaa, .. } = open_three_songs()
-    festival.take_out(book, [pohjamaa])
+    elva = open_three_songs()
+    festival = elva.festival
+    festival.take_out(festival.first, [festival.pohjamaa()])
     expect choices(elva) == [:follow_main, :follow_main, :follow_main]
-    expect sung_from(elva) == [book, "", book]
+    expect sung_from(elva) == [festival.first, "", festival.first]
 
-    elva.choose(koit, :not_sung)
-    elva.choose(tuljak, :named(book))
-    elva.choose_printing(leaflet)
-    expect choices(elva) == [:not_sung, :follow_main, :named(book)]
-    expect sung_from(elva) == ["", leaflet, book]
+    elva.choose(festival.koit(), :not_sung)
+    elva.choose(festival.tuljak(), :named(festival.first))
+    elva.choose_printing(festival.second)
+    expect choices(elva) == [:not_sung, :follow_main, :named(festival.first)]
+    expect sung_from(elva) == ["", festival.second, festival.first]
   })
 }
 
 test "a printing is only named for a song that it holds, or else nothing is saved" {
   play(() => {
-    ThreeSongs { elva, festival, book, koit, pohjamaa, .. } = open_three_songs()
-    festival.take_out(book, [pohjamaa])
+    elva = open_three_songs()
+    (festival, koit, pohjamaa) = (elva.festival, elva.festival.koit(), elva.festival.pohjamaa())
+    festival.take_out(festival.first, [pohjamaa])
     var changes = one_change(koit, :follow_main, :not_sung)
-    changes[pohjamaa] = Change { seen: :follow_main, chosen: :named(book) }
+    changes[pohjamaa] = Change { seen: :follow_main, chosen: :named(festival.first) }
     expect elva.conductor.send(Server.programmes.choose(elva.id, changes)) fails e
       and e.message == "Book doesn't hold Põhjamaa (Vinter)."
     expect elva.choose(koit, :named("made up")) fails e and e.kind is :not_found
@@ -54,49 +55,55 @@ test "a printing is only named for a song that it holds, or else nothing is save
 
 test "a named printing keeps that song, and can't be removed" {
   play(() => {
-    ThreeSongs { elva, festival, leaflet, koit, tuljak, .. } = open_three_songs()
+    elva = open_three_songs()
+    (festival, koit, tuljak) = (elva.festival, elva.festival.koit(), elva.festival.tuljak())
     kai = festival.committee
-    elva.choose(tuljak, :named(leaflet))
+    elva.choose(tuljak, :named(festival.second))
     elva.choose(koit, :not_sung)
-    expect festival.take_out(leaflet, [tuljak]) fails e
+    expect festival.take_out(festival.second, [tuljak]) fails e
       and e.message.starts_with("Tuljak (Härma) has to stay in Leaflet, since a choir has named")
-    festival.take_out(leaflet, [koit])
+    festival.take_out(festival.second, [koit])
     expect kai.send(Server.printings.remove(Seen.of(kai.send(Server.printings.list())[1]))) fails e
       and e.message.contains("in use")
 
     elva.choose(tuljak, each(:follow_main, :not_sung))
-    festival.take_out(leaflet, [tuljak])
+    festival.take_out(festival.second, [tuljak])
     kai.send(Server.printings.remove(Seen.of(kai.send(Server.printings.list())[1])))
   })
 }
 
 test "a choice doesn't stop its song or its choir from being removed" {
   play(() => {
-    ThreeSongs { elva, festival, book, leaflet, tuljak, .. } = open_three_songs()
+    elva = open_three_songs()
+    (festival, tuljak) = (elva.festival, elva.festival.tuljak())
     kai = festival.committee
-    id = kai.send(Server.songs.add(SongDetails { title: "Aeg", composer: "Saar" }, [leaflet]))
-    elva.choose(id, each(:not_sung, :named(book)))
-    elva.choose(tuljak, :named(leaflet))
+    id = kai.send(Server.songs.add(SongDetails { title: "Aeg", composer: "Saar" }, [
+      festival.second,
+    ]))
+    elva.choose(id, each(:not_sung, :named(festival.first)))
+    elva.choose(tuljak, :named(festival.second))
     kai.send(Server.songs.remove(Seen.of(kai.send(Server.songs.list())[0])))
-    expect choices(elva) == [:follow_main, :follow_main, :named(leaflet)]
+    expect choices(elva) == [:follow_main, :follow_main, :named(festival.second)]
 
     kai.send(Server.choirs.remove(Seen.of(kai.send(Server.choirs.settings(elva.id)).choir)))
-    festival.take_out(leaflet, [tuljak])
+    festival.take_out(festival.second, [tuljak])
   })
 }
 
 test "the committee sees a programme but can't change it, and another conductor can do neither" {
   play(() => {
-    ThreeSongs { elva, festival, book, koit, tuljak, .. } = open_three_songs()
+    elva = open_three_songs()
+    festival = elva.festival
     (kai, bo, reading) = (festival.committee, joined("bo"), Server.programmes.of_choir(elva.id))
-    parnu = Rehearsal { ..elva, id: add_choir(bo, "Pärnu", book), conductor: bo }
-    elva.choose(koit, :not_sung)
+    parnu = Rehearsal { ..elva, id: add_choir(bo, "Pärnu", festival.first), conductor: bo }
+    elva.choose(festival.koit(), :not_sung)
     expect kai.send(reading).entries[0].choice is :not_sung and not kai.send(reading).may_choose
     expect bo.send(reading) fails e and e.kind is :forbidden
     expect anonymous().send(reading) fails e and e.kind is :signed_out
     expect choices(parnu)[0] is :follow_main
 
-    dropping = Server.programmes.choose(elva.id, one_change(tuljak, :follow_main, :not_sung))
+    dropping =
+      Server.programmes.choose(elva.id, one_change(festival.tuljak(), :follow_main, :not_sung))
     for other in [copy kai, copy bo] {
       expect other.send(dropping) fails e and e.kind is :forbidden
     }
@@ -106,32 +113,37 @@ test "the committee sees a programme but can't change it, and another conductor 
 test "of changes that are sent at once, each song keeps one, and whoever lost is told" {
   play(() => {
     simulate(only: [], () => {
-      ThreeSongs { elva, leaflet, koit, pohjamaa, .. } = open_three_songs()
+      elva = open_three_songs()
+      (festival, koit) = (elva.festival, elva.festival.koit())
       bo = elva.second_conductor().conductor
       replies = tasks.map_index(3, i => match i {
         0 => elva.conductor.post_call(
           Server.programmes.choose(elva.id, one_change(koit, :follow_main, :not_sung))
         )
         1 => bo.post_call(
-          Server.programmes.choose(elva.id, one_change(koit, :follow_main, :named(leaflet)))
+          Server.programmes.choose(elva.id, one_change(koit, :follow_main, :named(festival.second)))
         )
         else => bo.post_call(
-          Server.programmes.choose(elva.id, one_change(pohjamaa, :follow_main, :not_sung))
+          Server.programmes.choose(
+            elva.id,
+            one_change(festival.pohjamaa(), :follow_main, :not_sung),
+          )
         )
       })
 
       are_told = replies.map(reply => reply.contains("Someone else has just chosen"))
       expect are_told[0] != are_told[1] and not are_told[2]
       expect choices(elva)
-        == [if are_told[1] { :not_sung } else { :named(leaflet) }, :not_sung, :follow_main]
+        == [if are_told[1] { :not_sung } else { :named(festival.second) }, :not_sung, :follow_main]
     })
   })
 }
 
 test "two who make the same choice aren't refused" {
   play(() => {
-    ThreeSongs { elva, koit, .. } = open_three_songs()
-    dropping = Server.programmes.choose(elva.id, one_change(koit, :follow_main, :not_sung))
+    elva = open_three_songs()
+    dropping =
+      Server.programmes.choose(elva.id, one_change(elva.festival.koit(), :follow_main, :not_sung))
     for conductor in [elva.second_conductor().conductor, copy elva.conductor] {
       conductor.send(dropping)
     }
@@ -148,8 +160,9 @@ const save = "Save the programme"
 test "a conductor sets the whole programme in one save, from the printings that hold each song"
     with test_tabs {
   play(() => {
-    ThreeSongs { elva, festival, book, leaflet, pohjamaa, .. } = open_three_songs()
-    festival.take_out(book, [pohjamaa])
+    elva = open_three_songs()
+    festival = elva.festival
+    festival.take_out(festival.first, [festival.pohjamaa()])
     tab = elva.conductor.open_tab("/choirs/{elva.id}")
     tab.click("See the programme")
     expect tab.texts(css(".unsung option")) == ["Not in main printing", "Leaflet", "Don't sing it"]
@@ -161,21 +174,21 @@ test "a conductor sets the whole programme in one save, from the printings that 
     tab.type("Tuljak (Härma)", "Book")
     expect tab.is_visible("2 of 3 songs") and choices(elva)[0] is :follow_main
     tab.click(save)
-    expect choices(elva) == [:not_sung, :named(leaflet), :named(book)]
+    expect choices(elva) == [:not_sung, :named(festival.second), :named(festival.first)]
     expect tab.texts(css(".song h2")) == ["Põhjamaa Vinter Leaflet", "Tuljak Härma Book"]
 
     tab.click("Programme")
     expect tab.texts(css("option:checked")) == ["Don't sing it", "Leaflet", "Book"]
     tab.type(koit_field, "Main printing")
     tab.click(save)
-    expect choices(elva) == [:follow_main, :named(leaflet), :named(book)]
+    expect choices(elva) == [:follow_main, :named(festival.second), :named(festival.first)]
   })
 }
 
 test "two conductors who change different songs both keep their changes, with one press each"
     with test_tabs {
   play(() => {
-    elva = open_three_songs().elva
+    elva = open_three_songs()
     path = "/choirs/{elva.id}/programme"
     (ann, bo) = (elva.conductor.open_tab(path), elva.second_conductor().conductor.open_tab(path))
     bo.type("Põhjamaa (Vinter)", "Don't sing it")
@@ -190,14 +203,15 @@ test "two conductors who change different songs both keep their changes, with on
 test "the later of two who change one song is told, whenever she chose, and overwrites nothing"
     with test_tabs {
   play(() => {
-    ThreeSongs { elva, leaflet, koit, tuljak, .. } = open_three_songs()
+    elva = open_three_songs()
+    festival = elva.festival
     bo = elva.second_conductor().conductor.open_tab("/choirs/{elva.id}/programme")
     bo.type("Põhjamaa (Vinter)", "Don't sing it")
     bo.type("Tuljak (Härma)", "Don't sing it")
     chooses_first = each(true, false)
     if chooses_first { bo.type(koit_field, "Leaflet") }
-    elva.choose(koit, :not_sung)
-    elva.choose(tuljak, :named(leaflet))
+    elva.choose(festival.koit(), :not_sung)
+    elva.choose(festival.tuljak(), :named(festival.second))
     wait(each(0s, 3s))
     if not chooses_first { bo.type(koit_field, "Leaflet") }
     bo.click(save)
@@ -206,22 +220,26 @@ test "the later of two who change one song is told, whenever she chose, and over
         + "Someone else has just chosen Leaflet for Tuljak (Härma). "
         + "Nothing was saved. Look over the programme, and save it again.",
     ]
-    expect choices(elva) == [:not_sung, :follow_main, :named(leaflet)]
+    expect choices(elva) == [:not_sung, :follow_main, :named(festival.second)]
     expect bo.texts(css("option:checked")) == ["Don't sing it", "Don't sing it", "Leaflet"]
 
     // Pressing again saves her other change. Koit only changes if she chooses it again.
     insists = each(false, true)
     if insists { bo.type(koit_field, "Leaflet") }
     bo.click(save)
-    expect choices(elva)
-      == [if insists { :named(leaflet) } else { :not_sung }, :not_sung, :named(leaflet)]
+    expect choices(elva) == [
+      if insists { :named(festival.second) } else { :not_sung },
+      :not_sung,
+      :named(festival.second),
+    ]
   })
 }
 
 test "a colleague's choice for a song that's new to the screen is named, and isn't replaced"
     with test_tabs {
   play(() => {
-    OneSong { elva, bo, festival, .. } = open_one_song()
+    elva = open_one_song()
+    (festival, bo) = (elva.festival, elva.second_conductor())
     tab = elva.conductor.open_tab("/choirs/{elva.id}/programme")
     kungla = add_song(festival.committee, "Kungla", "Hermann")
     _ = add_song(festival.committee, "Tuljak", "Härma")
@@ -244,10 +262,11 @@ test "a colleague's choice for a song that's new to the screen is named, and isn
 
 test "after a refusal, she counts as having seen just the choice that it named" with test_tabs {
   play(() => {
-    OneSong { elva, bo, festival, koit, .. } = open_one_song()
+    elva = open_one_song()
+    (festival, bo) = (elva.festival, elva.second_conductor())
     tab = elva.conductor.open_tab("/choirs/{elva.id}/programme")
     for (name, printing_id) in [("Leaflet", copy festival.second), ("Book", copy festival.first)] {
-      bo.choose(koit, :named(printing_id))
+      bo.choose(festival.koit(), :named(printing_id))
       wait(3s)
       tab.type(koit_field, "Don't sing it")
       tab.click(save)
@@ -263,10 +282,11 @@ test "after a refusal, she counts as having seen just the choice that it named" 
 
 test "a conductor is told if the printing that she picked has just lost that song" with test_tabs {
   play(() => {
-    ThreeSongs { elva, festival, leaflet, koit, .. } = open_three_songs()
+    elva = open_three_songs()
+    festival = elva.festival
     tab = elva.conductor.open_tab("/choirs/{elva.id}/programme")
     tab.type(koit_field, "Leaflet")
-    festival.take_out(leaflet, [koit])
+    festival.take_out(festival.second, [festival.koit()])
     wait(3s)
     expect tab.texts(css("option:checked"))[0] == "A printing that no longer holds it"
     tab.click(save)
@@ -296,10 +316,11 @@ test "one refusal tells her of a colleague's choices for forty songs" with test_
 
 test "a reload doesn't bring her unsaved choice back over a colleague's" with test_tabs {
   play(() => {
-    OneSong { elva, bo, festival, koit, .. } = open_one_song()
+    elva = open_one_song()
+    (festival, bo) = (elva.festival, elva.second_conductor())
     tab = elva.conductor.open_tab("/choirs/{elva.id}/programme")
     tab.type(koit_field, "Don't sing it")
-    bo.choose(koit, :named(festival.second))
+    bo.choose(festival.koit(), :named(festival.second))
     wait(each(0s, 3s))
     tab.reload()
     tab.click(save)
@@ -309,23 +330,25 @@ test "a reload doesn't bring her unsaved choice back over a colleague's" with te
 
 test "a refusal that names no choice doesn't count as telling her of one" with test_tabs {
   play(() => {
-    ThreeSongs { elva, festival, book, leaflet, koit, .. } = open_three_songs()
+    elva = open_three_songs()
+    (festival, koit) = (elva.festival, elva.festival.koit())
     tab = elva.conductor.open_tab("/choirs/{elva.id}/programme")
     tab.type(koit_field, "Leaflet")
-    festival.take_out(leaflet, [koit])
+    festival.take_out(festival.second, [koit])
     tab.click(save)
-    elva.second_conductor().choose(koit, :named(book))
+    elva.second_conductor().choose(koit, :named(festival.first))
     wait(3s)
     tab.type(koit_field, "Don't sing it")
     tab.click(save)
-    expect choices(elva)[0] == :named(book) and tab.has_text(css(".form-error"), "Book for Koit")
+    expect choices(elva)[0] == :named(festival.first)
+      and tab.has_text(css(".form-error"), "Book for Koit")
   })
 }
 
 test "a conductor is asked before she leaves choices unsaved, and not once she has taken them back"
     with test_tabs {
   play(() => {
-    elva = open_three_songs().elva
+    elva = open_three_songs()
     tab = elva.conductor.open_tab("/choirs/{elva.id}/programme")
     tab.type(koit_field, "Don't sing it")
     tab.click("Back to the list")  // A test's tab says no.
@@ -339,8 +362,9 @@ test "a conductor is asked before she leaves choices unsaved, and not once she h
 test "the committee is shown a programme with nothing to press, and a stranger is turned away"
     with test_tabs {
   play(() => {
-    ThreeSongs { elva, festival, koit, .. } = open_three_songs()
-    elva.choose(koit, :not_sung)
+    elva = open_three_songs()
+    festival = elva.festival
+    elva.choose(festival.koit(), :not_sung)
     office = festival.committee.open_tab("/choirs/{elva.id}/programme")
     expect office.texts(css("option:checked"))
       == ["Don't sing it", "Main printing", "Main printing"]

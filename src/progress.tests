@@ -22,7 +22,7 @@ test "the committee sees how far each choir has got" {
     festival = elva.festival
     _ = festival.record(place_in(festival.koit(), 20), "A4", first: "B4", second: "A4")
     _ = elva.tick_first()
-    festival.revise(elva.sharp, "G4", first: "F4", second: "G4")
+    festival.revise(elva.sharp(), "G4", first: "F4", second: "G4")
 
     tab = festival.committee.open_tab("/progress")
     expect tab.texts(css("tbody a")) == ["Elva", "Pärnu", "Tartu", "Võru"]
@@ -37,11 +37,11 @@ test "before changing its mind, the committee sees who has already pencilled the
   play(() => {
     elva = four_choirs()
     _ = add_choir(elva.conductor, "Rakvere", elva.festival.first)
-    tab = elva.festival.committee.open_tab("/corrections/{elva.sharp}")
+    tab = elva.festival.committee.open_tab("/corrections/{elva.sharp()}")
     expect tab.texts(css(".stats dd")) == ["1", "2"]
 
     // Elva's mark is now wrong, and Tartu's print is too.
-    elva.festival.revise(elva.sharp, "G4", first: "F4", second: "F#4")
+    elva.festival.revise(elva.sharp(), "G4", first: "F4", second: "F#4")
     tab.reload()
     expect tab.texts(css(".stats dd")) == ["0", "4"]
   })
@@ -51,7 +51,7 @@ test "a conductor can't see how other choirs are doing" {
   play(() => {
     elva = open_rehearsal()
     expect elva.conductor.send(Server.progress.of_choirs()) fails e and e.kind is :forbidden
-    expect elva.conductor.send(Server.progress.of_correction(elva.sharp)) fails e
+    expect elva.conductor.send(Server.progress.of_correction(elva.sharp())) fails e
       and e.kind is :forbidden
     expect not elva.conductor.open_tab("/").is_visible("Progress")
   })

@@ -20,7 +20,7 @@ const print_elsewhere = "Sing the printed “F4” only where no mark below appl
 fn open_widened_rehearsal() -> Rehearsal {
   elva = open_rehearsal()
   _ = elva.tick_first()
-  elva.festival.withdraw(elva.sharp)
+  elva.festival.withdraw(elva.sharp())
   _ = elva.festival.record(place_in(elva.festival.koit(), 12, :all_voices), "F#4", "F4", "")
   elva
 }
@@ -72,7 +72,7 @@ test "a line names just the neighbouring marks that this choir has ticked and st
     for _ in 0..3 { _ = elva.tick_first() }
     _ = parnu.tick_first()
 
-    festival.revise(elva.sharp, "G4", first: "F4", second: "")
+    festival.revise(elva.sharp(), "G4", first: "F4", second: "")
     tab = elva.conductor.open_tab("/choirs/{elva.id}")
     keep = "Alto, beat 3: the pencilled F♯4 must still be there afterwards."
     expect lines_on(tab) == ["Erase", "F♯4", "Pencil in", "G4", keep]
@@ -93,7 +93,7 @@ test "of two marks that differ only in detail, the one that stays is named when 
     on_beat_3 = elva.festival.record(place, "F#4", "F4", "")
     for _ in 0..2 { _ = elva.tick_first() }
 
-    (withdrawn, kept) = each((copy elva.sharp, "Alto, beat 3"), (copy on_beat_3, "Alto"))
+    (withdrawn, kept) = each((elva.sharp(), "Alto, beat 3"), (copy on_beat_3, "Alto"))
     elva.festival.withdraw(withdrawn)
     keep = "{kept}: the pencilled F♯4 must still be there afterwards."
     expect lines_on(elva.conductor.open_tab("/choirs/{elva.id}"))

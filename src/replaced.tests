@@ -14,13 +14,13 @@ fn offered(elva: Rehearsal) -> List<Text> {
 test "each replaced reading is offered once, until the choir ticks a later one" {
   play(() => {
     elva = open_rehearsal()
-    for right in ["G4", "F#4", "F4", "A4"] { elva.festival.revise(elva.sharp, right, "F4", "") }
-    elva.festival.revise(elva.sharp, "A4", first: "F4", second: "A4")
+    for right in ["G4", "F#4", "F4", "A4"] { elva.festival.revise(elva.sharp(), right, "F4", "") }
+    elva.festival.revise(elva.sharp(), "A4", first: "F4", second: "A4")
     expect offered(elva) == ["F♯4", "G4"]
 
     _ = elva.tick_first()
     expect offered(elva).is_empty()
-    for right in ["F4", "A4"] { elva.festival.revise(elva.sharp, right, "F4", "") }
+    for right in ["F4", "A4"] { elva.festival.revise(elva.sharp(), right, "F4", "") }
     expect offered(elva) == ["erase"] and elva.steps().is_empty()
   })
 }
@@ -30,7 +30,7 @@ test "a conductor records a withdrawn reading from her printout, and is told to 
   play(() => {
     elva = open_rehearsal()
     wait(24h)
-    elva.festival.withdraw(elva.sharp)
+    elva.festival.withdraw(elva.sharp())
     tab = elva.conductor.open_tab("/choirs/{elva.id}")
     tab.click("Did you mark from an older list?")
     expect tab.has_text(css(".replaced small"), "Replaced Mar 2, 2027")
@@ -44,7 +44,7 @@ test "a line says so if a printout may have had another reading" with test_tabs 
     elva = open_rehearsal()
     tab = elva.conductor.open_tab("/choirs/{elva.id}")
     expect tab.count(css(".reason")) == 0
-    elva.festival.revise(elva.sharp, "G4", first: "F4", second: "")
+    elva.festival.revise(elva.sharp(), "G4", first: "F4", second: "")
     tab.reload()
     expect tab.texts(css(".reason")) == ["The committee revised this on Mar 1."]
   })

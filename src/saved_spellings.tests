@@ -21,15 +21,15 @@ test "a saved correction with an unclear note is listed and ticked as it is, unt
     expect list.texts(css(".side .reading")) == ["F2", "F#"]
       and list.count(css(".write .staff")) == 0
     list.click("Tick off Koit, m. 12, Alto, pitch")
-    kai.send(Server.checking.found(elva.sharp, festival.second, "f1"))
+    kai.send(Server.checking.found("sharp", festival.second, "f1"))
     expect elva.steps().is_empty()
 
-    festival.withdraw(elva.sharp)
+    festival.withdraw("sharp")
     expect elva.steps() == ["erase F#"]
-    festival.reinstate(elva.sharp)
+    festival.reinstate("sharp")
     expect elva.steps().is_empty()
 
-    office = kai.open_tab("/corrections/{elva.sharp}")
+    office = kai.open_tab("/corrections/sharp")
     office.click("Revise")
     office.type("First printing", "F4")
     office.click("Save the revision")

@@ -2,7 +2,7 @@ import test_tabs { BrowserTab, css }
 import server/scenarios { becomes_true, wait }
 import ../share/places { Place }
 import ./account { joined }
-import ./helpers { OneSong, Rehearsal, open_one_song, open_rehearsal, place_in }
+import ./helpers { Rehearsal, open_one_song, open_rehearsal, place_in }
 import ./main { play }
 import ./rulings { NewCorrection, Wording }
 
@@ -54,7 +54,7 @@ test "a line has the committee's note, and a tick that's been overtaken says so"
     expect tab.texts(css(".reason")) == ["As in 1923."] and tab.is_visible("Rhythm, beat 3")
 
     for _ in 0..2 { _ = elva.tick_first() }
-    elva.festival.revise(elva.sharp, "G4", first: "F4", second: "")
+    elva.festival.revise(elva.sharp(), "G4", first: "F4", second: "")
     tab.reload()
     tab.click("Ticked off (2)")
     expect tab.texts(css(".ticked li:has(.badge) a")) == ["Koit, m. 12, Alto"]
@@ -64,7 +64,7 @@ test "a line has the committee's note, and a tick that's been overtaken says so"
 test "a natural sign is drawn where it cancels the print's sharp, or an earlier note's" {
   play(() => {
     elva = open_rehearsal()
-    elva.festival.revise(elva.sharp, "F4 G#4 G4 A4", first: "F#4 G#4 G#4 A4", second: "")
+    elva.festival.revise(elva.sharp(), "F4 G#4 G4 A4", first: "F#4 G#4 G#4 A4", second: "")
     tab = open_sheet(elva)
     expect tab.count(css(".write .natural")) == 2 and tab.count(css(".natural")) == 2
   })
@@ -72,8 +72,13 @@ test "a natural sign is drawn where it cancels the print's sharp, or an earlier 
 
 test "eight notes are drawn on a staff, and nine are only named" {
   play(() => {
-    OneSong { elva, festival, at, .. } = open_one_song()
-    festival.revise(at[4], "c1 d1 e1 f1 g1 a1 h1 c2 d2", "C4 D4 E4 F4 G4 A4 B4 C5", second: "F4")
+    elva = open_one_song()
+    elva.festival.revise(
+      elva.at(4),
+      "c1 d1 e1 f1 g1 a1 h1 c2 d2",
+      "C4 D4 E4 F4 G4 A4 B4 C5",
+      second: "F4",
+    )
     tab = open_sheet(elva)
     expect tab.count(css(".line:first-child .side:first-child .staff ellipse")) == 8
     expect tab.count(css(".line:first-child .write .staff")) == 0
@@ -84,7 +89,7 @@ test "eight notes are drawn on a staff, and nine are only named" {
 
 test "a section that has nothing to mark is told so, under the whole choir's counts" {
   play(() => {
-    tab = open_sheet(open_one_song().elva)
+    tab = open_sheet(open_one_song())
     tab.click("Tenors 0")
     expect tab.count(css(".line, .whole-song")) == 0
     expect tab.texts(css(".summary > :is(strong, span), .empty"))
@@ -123,7 +128,7 @@ test "after two quick ticks, the one Undo that's offered is for the second" {
 test "a choir isn't told that its books are right while a place is unchecked" {
   play(() => {
     elva = open_rehearsal()
-    elva.festival.revise(elva.sharp, "F#4", first: "", second: "F4")
+    elva.festival.revise(elva.sharp(), "F#4", first: "", second: "F4")
     tab = open_sheet(elva)
     expect tab.texts(css(".summary strong")) == ["Nothing to mark for now"] and changes(tab) == ""
   })
@@ -138,14 +143,14 @@ test "each change of mind tells the choir what to erase" {
     tab.click("Tick off Koit, m. 30, Alto, pitch")
     wait(48h)
 
-    elva.festival.revise(elva.sharp, "G4", first: "F4", second: "F#4")
+    elva.festival.revise(elva.sharp(), "G4", first: "F4", second: "F#4")
     expect becomes_true(5s, () => changes(tab) == "Erase F♯4 Pencil in G4")
     expect tab.is_visible("1 of 2 done") and tab.is_visible("The committee revised this on Mar 3.")
     expect tab.is_visible("Bring erasers: the committee has changed its mind at 1 place.")
     wait(1s)
     tab.click(mark_the_sharp)
 
-    elva.festival.withdraw(elva.sharp)
+    elva.festival.withdraw(elva.sharp())
     expect becomes_true(5s, () => changes(tab) == "Erase G4 Sing as printed F4")
     wait(1s)
     tab.click("Tick off Koit, m. 12, Alto, pitch")
@@ -155,17 +160,18 @@ test "each change of mind tells the choir what to erase" {
 
 test "a mark counts as done while its print is unknown, and is erased if it's then withdrawn" {
   play(() => {
-    OneSong { elva, festival, at, .. } = open_one_song()
+    elva = open_one_song()
+    festival = elva.festival
     _ = elva.tick_first()
-    festival.revise(at[4], "F#4", first: "", second: "F4")
-    expect festival.committee.open_tab("/corrections/{at[4]}")
+    festival.revise(elva.at(4), "F#4", first: "", second: "F4")
+    expect festival.committee.open_tab("/corrections/{elva.at(4)}")
         .texts(css(".history li:first-child p"))
       == ["Left Book to be checked again."]
     expect elva.conductor.send(Server.sheets.of_choir(elva.id)).tally
       == Tally { songs: 1, left: 1, done: 1, unchecked: 2 }
 
     wait(24h)
-    festival.withdraw(at[4])
+    festival.withdraw(elva.at(4))
     expect open_sheet(elva).texts(css(".erasing :is(.side > small, .reading, p)"))
       == ["Erase", "F♯4", "Sing as printed", "The committee withdrew this correction on Mar 2."]
   })
@@ -175,7 +181,7 @@ test "a correction that's recorded again for more voices is erased before it's w
   play(() => {
     elva = open_rehearsal()
     _ = elva.tick_first()
-    elva.festival.withdraw(elva.sharp)
+    elva.festival.withdraw(elva.sharp())
     _ = elva.festival.record(place_in(elva.festival.koit(), 12, :all_voices), "F#4", "F4", "")
     expect elva.steps() == ["erase F♯4", "write F♯4"]
   })
@@ -187,7 +193,7 @@ test "a tick that's overtaken by a change of mind records what the screen showed
     tab = open_sheet(elva)
     tab.set_network(:late_request(5s))
     tab.click(mark_the_sharp)
-    elva.festival.revise(elva.sharp, "G4", first: "F4", second: "F#4")
+    elva.festival.revise(elva.sharp(), "G4", first: "F4", second: "F#4")
     tab.set_network(:ok)
     wait(20s)
     expect changes(tab) == "Erase F♯4 Pencil in G4"
@@ -205,7 +211,12 @@ test "a line that changes on the screen stops the first press, unless it's for a
   play(() => {
     elva = open_rehearsal()
     (tab, is_new_reading) = (open_sheet(elva), each(true, false))
-    elva.festival.revise(elva.sharp, if is_new_reading { "G4" } else { "F#4" }, "F4", second: "E4")
+    elva.festival.revise(
+      elva.sharp(),
+      if is_new_reading { "G4" } else { "F#4" },
+      "F4",
+      second: "E4",
+    )
     wait(3s)
     tab.click(mark_the_sharp)
     if is_new_reading {
@@ -224,7 +235,7 @@ test "a line that changed early in a rehearsal still stops the first press at it
     elva = open_rehearsal()
     _ = elva.festival.record(place_in(elva.festival.koit(), 3), "A4", first: "G4", second: "")
     tab = open_sheet(elva)
-    elva.festival.revise(elva.sharp, "G4", first: "F4", second: "")
+    elva.festival.revise(elva.sharp(), "G4", first: "F4", second: "")
     wait(15m)
     tab.click("Tick off Koit, m. 3, Alto, pitch")
     tab.click(mark_the_sharp)
@@ -282,7 +293,7 @@ fn OpenList.is_listed(self) -> Bool { @right != @in_books }
 fn OpenList.revise(edit self, right: Int) {
   if right == @right { return }
   @right = right
-  @elva.festival.revise(@elva.sharp, readings[right], first: "F4", second: "")
+  @elva.festival.revise(@elva.sharp(), readings[right], first: "F4", second: "")
   wait(3s)
   if @is_listed() { (@is_unread, @was_listed) = (@was_listed, true) }
 }

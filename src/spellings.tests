@@ -74,10 +74,10 @@ fn enter(elva: Rehearsal, report_id: Str, entrance: Entrance, typed: Reading) {
       wording = festival.wording(right, first: "E4", second: print)
       _ = kai.send(Server.answers.accept(report_id, NewCorrection { place, wording }))
     }
-    :revised_right | :revised_print => festival.revise(elva.sharp, right, "", second: print)
-    :checked_print => kai.send(Server.checking.found(elva.sharp, festival.second, print))
+    :revised_right | :revised_print => festival.revise(elva.sharp(), right, "", second: print)
+    :checked_print => kai.send(Server.checking.found(elva.sharp(), festival.second, print))
     :shown_print =>
-      kai.send(Server.checking.found_as_shown(elva.sharp, festival.second, Seen.of(print)))
+      kai.send(Server.checking.found_as_shown(elva.sharp(), festival.second, Seen.of(print)))
   }
 }
 
@@ -90,7 +90,7 @@ test "whichever field a pitch is typed in, it's saved as the note that was meant
   entrance = each(Entrance.all)
   play(() => {
     elva = open_rehearsal()
-    elva.festival.revise(elva.sharp, "G4", first: "", second: "")
+    elva.festival.revise(elva.sharp(), "G4", first: "", second: "")
     report_id = elva.festival.report(elva.conductor, measure: 1)
     before = saved_rows()
     for typed in ["F", "F#", "fis", "H", "Fis1", "F1", "f#2", "bb3", "c3", "C7"] {
@@ -204,12 +204,12 @@ test "a revision with an unclear note adds nothing to the history" with test_tab
   label = each("Right reading", "Second printing")
   play(() => {
     elva = open_rehearsal()
-    tab = elva.festival.committee.open_tab("/corrections/{elva.sharp}")
+    tab = elva.festival.committee.open_tab("/corrections/{elva.sharp()}")
     tab.click("Revise")
     tab.type(label, "G")
     tab.click("Save the revision")
     expect is_refused(tab, label, "G")
-    expect elva.conductor.send(Server.corrections.one(elva.sharp)).history.size == 1
+    expect elva.conductor.send(Server.corrections.one(elva.sharp())).history.size == 1
   })
 }
 

@@ -1,7 +1,7 @@
 // A choir's list and counts follow its programme.
 import test_tabs { BrowserTab, css }
 import server/scenarios { wait }
-import ./helpers { Rehearsal, ThreeSongs, add_choir, column, open_three_songs, place_in }
+import ./helpers { Rehearsal, add_choir, column, open_three_songs, place_in }
 import ./main { play }
 import ./older_release { OlderCorrection, open_older_rehearsal }
 import ./programmes { Choice }
@@ -50,17 +50,18 @@ const pohjamaa_in_leaflet = "Põhjamaa in Leaflet: G4, write F♯4"
 
 test "a song that the main printing lacks is named as left out, until another is named for it" {
   play(() => {
-    ThreeSongs { elva, festival, book, leaflet, pohjamaa, .. } = open_three_songs()
+    elva = open_three_songs()
+    (festival, pohjamaa) = (elva.festival, elva.festival.pohjamaa())
     tab = open_sheet(elva)
     expect lines(elva) == [koit_in_book, tuljak_in_book] and tab.count(css(".left-out")) == 0
     expect tab.has_text(css(".summary"), "yet to check 1 place")
 
-    festival.take_out(book, [pohjamaa])
+    festival.take_out(festival.first, [pohjamaa])
     tab.reload()
     expect tab.count(css(".summary .warning")) == 0 and tally(elva) == Tally { songs: 2, left: 2 }
     expect tab.has_text(css(".left-out"), "left out: Põhjamaa")
 
-    elva.choose(pohjamaa, :named(leaflet))
+    elva.choose(pohjamaa, :named(festival.second))
     expect lines(elva) == [koit_in_book, pohjamaa_in_leaflet, tuljak_in_book]
     tab.reload()
     headings: List<Text> = ["Koit Lüdig Book", "Põhjamaa Vinter Leaflet", "Tuljak Härma Book"]
@@ -70,9 +71,10 @@ test "a song that the main printing lacks is named as left out, until another is
 
 test "the altos' printout names each song's printing, and the songs that are left out" {
   play(() => {
-    ThreeSongs { elva, leaflet, tuljak, pohjamaa, .. } = open_three_songs()
-    elva.choose(pohjamaa, :named(leaflet))
-    elva.choose(tuljak, :not_sung)
+    elva = open_three_songs()
+    festival = elva.festival
+    elva.choose(festival.pohjamaa(), :named(festival.second))
+    elva.choose(festival.tuljak(), :not_sung)
     tab = open_sheet(elva)
     tab.click("Altos 2")
     tab.set_printing(true)
@@ -84,7 +86,8 @@ test "the altos' printout names each song's printing, and the songs that are lef
 
 test "a dropped song isn't counted, and its mark comes back with the erasure that has come due" {
   play(() => {
-    ThreeSongs { elva, festival, tuljak, in_tuljak, .. } = open_three_songs()
+    elva = open_three_songs()
+    (festival, tuljak, in_tuljak) = (elva.festival, elva.festival.tuljak(), elva.at(12, "Tuljak"))
     _ = elva.tick_in(tuljak)
     elva.choose(tuljak, :not_sung)
     expect tally(elva) == Tally { songs: 2, left: 1, unchecked: 1 }
@@ -103,14 +106,15 @@ test "a dropped song isn't counted, and its mark comes back with the erasure tha
 
 test "marks stay with the books when a song or the whole choir changes printing" {
   play(() => {
-    ThreeSongs { elva, book, leaflet, koit, tuljak, .. } = open_three_songs()
-    for song in [koit, tuljak] { _ = elva.tick_in(song) }
-    elva.choose(tuljak, :named(leaflet))
+    elva = open_three_songs()
+    (festival, tuljak) = (elva.festival, elva.festival.tuljak())
+    for song in [festival.koit(), tuljak] { _ = elva.tick_in(song) }
+    elva.choose(tuljak, :named(festival.second))
     expect lines(elva) == [tuljak_in_leaflet]
 
-    elva.choose_printing(leaflet)
+    elva.choose_printing(festival.second)
     expect lines(elva) == [pohjamaa_in_leaflet, tuljak_in_leaflet]
-    elva.choose_printing(book)
+    elva.choose_printing(festival.first)
     expect lines(elva) == [tuljak_in_leaflet]
     expect tally(elva) == Tally { songs: 3, left: 1, done: 1, unchecked: 1 }
     expect elva.conductor.send(Server.sheets.of_choir(elva.id)).ticked.map(it => copy it.song)
@@ -123,11 +127,12 @@ test "marks stay with the books when a song or the whole choir changes printing"
 
 test "older readings are offered only for the books that a song is sung from" {
   play(() => {
-    ThreeSongs { elva, festival, book, leaflet, koit, .. } = open_three_songs()
-    festival.revise(elva.sharp, "G4", first: "F4", second: "F#4")
+    elva = open_three_songs()
+    festival = elva.festival
+    festival.revise(elva.sharp(), "G4", first: "F4", second: "F#4")
     (choice, printing_ids): (Choice, List<Text>) =
-      each((:follow_main, [book]), (:named(leaflet), []), (:not_sung, []))
-    elva.choose(koit, choice)
+      each((:follow_main, [festival.first]), (:named(festival.second), []), (:not_sung, []))
+    elva.choose(festival.koit(), choice)
     replaced = elva.conductor.send(Server.sheets.of_choir(elva.id)).replaced
     expect replaced.map(it => copy it.instruction.books.printing_id) == printing_ids
   })
@@ -135,7 +140,8 @@ test "older readings are offered only for the books that a song is sung from" {
 
 test "a tick goes to the books that the screen showed, and a line that has moved stops a press" {
   play(() => {
-    ThreeSongs { elva, leaflet, tuljak, .. } = open_three_songs()
+    elva = open_three_songs()
+    tuljak = elva.festival.tuljak()
     (bo, tab, has_caught_up) = (elva.second_conductor(), open_sheet(elva), each(false, true))
     tick_off = "Tick off Tuljak, m. 12, Alto, pitch"
     if not has_caught_up {
@@ -143,7 +149,7 @@ test "a tick goes to the books that the screen showed, and a line that has moved
       tab.click(tick_off)
     }
 
-    bo.choose(tuljak, :named(leaflet))
+    bo.choose(tuljak, :named(elva.festival.second))
     tab.set_network(:ok)
     wait(20s)
     if has_caught_up {
@@ -161,7 +167,8 @@ test "a tick goes to the books that the screen showed, and a line that has moved
 
 test "an old screen's tick for a dropped song counts once it's sung again" {
   play(() => {
-    ThreeSongs { elva, koit, .. } = open_three_songs()
+    elva = open_three_songs()
+    koit = elva.festival.koit()
     shown = elva.line_in(koit)
     elva.choose(koit, :not_sung)
     expect elva.conductor.send(Server.ticks.tick(shown)) is not none and tally(elva).done == 0
@@ -172,8 +179,12 @@ test "an old screen's tick for a dropped song counts once it's sung again" {
 
 test "a choir that sings no song is told so, and doesn't count as having every correction" {
   play(() => {
-    ThreeSongs { elva, festival, leaflet, koit, tuljak, pohjamaa, .. } = open_three_songs()
-    for song in [koit, tuljak, pohjamaa] { elva.choose(song, :not_sung) }
+    elva = open_three_songs()
+    festival = elva.festival
+    for song in [festival.koit(), festival.tuljak(), festival.pohjamaa()] {
+      elva.choose(song, :not_sung)
+    }
+
     for path in ["/", "/choirs/{elva.id}"] {
       expect elva.conductor.open_tab(path).texts(css(".summary strong"))
         == ["This choir sings none of the festival's songs"]
@@ -184,9 +195,9 @@ test "a choir that sings no song is told so, and doesn't count as having every c
 
     // The new song has no corrections, so Elva has all that it needs.
     _ = festival.committee.send(Server.songs.add(SongDetails { title: "Öö", composer: "Saar" }, [
-      leaflet,
+      festival.second,
     ]))
-    tartu = Rehearsal { ..elva, id: add_choir(elva.conductor, "Tartu", leaflet) }
+    tartu = Rehearsal { ..elva, id: add_choir(elva.conductor, "Tartu", festival.second) }
     office.reload()
     expect office.texts(css(".stats dd")) == ["2", "1", "1", "0"]
       and column(office, 8) == ["1", "3"]
@@ -197,10 +208,11 @@ test "a choir that sings no song is told so, and doesn't count as having every c
 
 test "a report begun from the list offers the printing that the chosen song is sung from" {
   play(() => {
-    ThreeSongs { elva, festival, book, leaflet, tuljak, pohjamaa, .. } = open_three_songs()
-    festival.take_out(book, [pohjamaa])
-    elva.choose(pohjamaa, :named(leaflet))
-    elva.choose(tuljak, :not_sung)
+    elva = open_three_songs()
+    (festival, pohjamaa) = (elva.festival, elva.festival.pohjamaa())
+    festival.take_out(festival.first, [pohjamaa])
+    elva.choose(pohjamaa, :named(festival.second))
+    elva.choose(festival.tuljak(), :not_sung)
     tab = open_sheet(elva)
     tab.click("Report a mistake")
     offered = ["Põhjamaa (Vinter)", "Koit (Lüdig)", "Tuljak (Härma)", "Koit (Lüdig)"].map(song => {
@@ -208,7 +220,7 @@ test "a report begun from the list offers the printing that the chosen song is s
       tab.value("Your printing")
     })
 
-    expect offered == [leaflet, book, "", book]
+    expect offered == [festival.second, festival.first, "", festival.first]
 
     // She may have another book in her hand.
     tab.type("Your printing", "Leaflet")

@@ -1,9 +1,7 @@
 import tasks
 import server/scenarios { anonymous, kill, start, wait }
 import ./account { joined }
-import ./helpers {
-  Rehearsal, TwoSongs, add_choir, each_tick, open_rehearsal, open_two_songs, place_in,
-}
+import ./helpers { Rehearsal, add_choir, each_tick, open_rehearsal, open_two_songs, place_in }
 import ./main { play }
 import ./programmes { Choice }
 import ./sheets
@@ -26,7 +24,7 @@ test "a tick from an old screen records the reading that was shown" {
   play(() => {
     elva = open_rehearsal()
     shown = elva.first_line()
-    elva.festival.revise(elva.sharp, "G4", first: "F4", second: "F#4")
+    elva.festival.revise(elva.sharp(), "G4", first: "F4", second: "F#4")
     wait(3h)
     _ = elva.conductor.send(Server.ticks.tick(shown))
     expect elva.steps() == ["erase F♯4, write G4"]
@@ -37,7 +35,7 @@ test "a tick for a correction that has since been withdrawn leaves a mark to era
   play(() => {
     elva = open_rehearsal()
     shown = elva.first_line()
-    elva.festival.withdraw(elva.sharp)
+    elva.festival.withdraw(elva.sharp())
     expect elva.steps().is_empty()
     _ = elva.conductor.send(Server.ticks.tick(shown))
     expect elva.steps() == ["erase F♯4"]
@@ -50,9 +48,9 @@ test "an old screen's erasing counts too, if the committee has changed its mind 
   play(() => {
     elva = open_rehearsal()
     _ = elva.tick_first()
-    elva.festival.revise(elva.sharp, "F4", first: "F4", second: "F#4")
+    elva.festival.revise(elva.sharp(), "F4", first: "F4", second: "F#4")
     erasing = elva.first_line()
-    elva.festival.revise(elva.sharp, "F#4", first: "F4", second: "F#4")
+    elva.festival.revise(elva.sharp(), "F#4", first: "F4", second: "F#4")
     expect elva.steps().is_empty()
     _ = elva.conductor.send(Server.ticks.tick(erasing))
     expect elva.steps() == ["write F♯4"]
@@ -63,7 +61,7 @@ test "only the latest tick at a place can be undone, which restores the mark bef
   play(() => {
     elva = open_rehearsal()
     first = elva.tick_first() else panic("it's a new mark")
-    elva.festival.revise(elva.sharp, "G4", first: "F4", second: "F#4")
+    elva.festival.revise(elva.sharp(), "G4", first: "F4", second: "F#4")
     second = elva.tick_first() else panic("it's a new mark")
     expect elva.conductor.send(Server.ticks.undo(first)) fails e
       and e.message.contains("ticked again")
@@ -75,7 +73,7 @@ test "only the latest tick at a place can be undone, which restores the mark bef
 test "marks stay with the books that were shown when the choir changes printing" {
   play(() => {
     elva = open_rehearsal()
-    elva.festival.revise(elva.sharp, "F#4", first: "F4", second: "E4")
+    elva.festival.revise(elva.sharp(), "F#4", first: "F4", second: "E4")
     shown = elva.first_line()
     elva.choose_printing(elva.festival.second)
     _ = elva.conductor.send(Server.ticks.tick(shown))
@@ -139,7 +137,7 @@ test "three ticks and a change of mind at once leave one mark, which has to be r
       ticking = Server.ticks.tick(elva.first_line())
       are_new = tasks.map_index(4, i => {
         if i != 1 { return elva.conductor.send(ticking) is not none }
-        elva.festival.revise(elva.sharp, "G4", first: "F4", second: "F#4")
+        elva.festival.revise(elva.sharp(), "G4", first: "F4", second: "F#4")
         false
       })
 
@@ -181,10 +179,11 @@ const untouched: List<Int> = [4, 8, 12, 16, 1, 2]
 
 test "a song's press ticks its lines in this choir's books, and nothing else" {
   play(() => {
-    TwoSongs { elva, festival, koit, at } = open_two_songs()
+    elva = open_two_songs()
+    (festival, koit) = (elva.festival, elva.festival.koit())
     tartu = Rehearsal { ..elva, id: add_choir(elva.conductor, "Tartu", festival.first) }
     saved = elva.tick_song(elva.song_lines(koit))
-    expect saved.ids.keys() == [4, 8, 12, 16].map(measure => copy at[measure])
+    expect saved.ids.keys() == [4, 8, 12, 16].map(measure => elva.at(measure))
     expect elva.conductor.send(Server.sheets.of_choir(elva.id)).ticked.map(it => copy it.id)
       == each_tick(saved)
     expect elva.measures_left() == [1, 2] and tartu.measures_left() == untouched
@@ -195,8 +194,8 @@ test "a song's press ticks its lines in this choir's books, and nothing else" {
 
 test "a song's press skips what's ticked already, so sending it twice ticks nothing twice" {
   play(() => {
-    TwoSongs { elva, koit, .. } = open_two_songs()
-    shown = elva.song_lines(koit)
+    elva = open_two_songs()
+    shown = elva.song_lines(elva.festival.koit())
     _ = elva.second_conductor().tick_first()
     expect elva.tick_song(shown).ids.size == 3
     expect elva.tick_song(shown).ids.is_empty() and elva.measures_left() == [1, 2]
@@ -205,11 +204,12 @@ test "a song's press skips what's ticked already, so sending it twice ticks noth
 
 test "a song's press from an old screen records the readings and the books that were shown" {
   play(() => {
-    TwoSongs { elva, festival, koit, at } = open_two_songs()
+    elva = open_two_songs()
+    (festival, koit) = (elva.festival, elva.festival.koit())
     shown = elva.song_lines(koit)
-    festival.revise(at[4], "G4", first: "F4", second: "F4")
-    festival.withdraw(at[8])
-    festival.revise(at[24], "B4", first: "A4", second: "B4")
+    festival.revise(elva.at(4), "G4", first: "F4", second: "F4")
+    festival.withdraw(elva.at(8))
+    festival.revise(elva.at(24), "B4", first: "A4", second: "B4")
     elva.choose(koit, each(Choice.follow_main, :named(festival.second), :not_sung))
     expect elva.tick_song(shown).ids.size == 4
     elva.choose(koit, :follow_main)
@@ -220,15 +220,15 @@ test "a song's press from an old screen records the readings and the books that 
 
 test "a song's press ticks nothing if its last line is another song's, unchecked or made up" {
   play(() => {
-    TwoSongs { elva, koit, at, .. } = open_two_songs()
+    elva = open_two_songs()
     (id, revision, kind): (Text, Int, calls.CallErrorKind) = each(
-      (copy at[1], 1, :not_found),
-      (copy at[24], 1, :invalid),
-      (copy at[16], 2, :not_found),
+      (elva.at(1, "Tuljak"), 1, :not_found),
+      (elva.at(24), 1, :invalid),
+      (elva.at(16), 2, :not_found),
       ("made up", 1, :not_found),
     )
 
-    var forged = elva.song_lines(koit)
+    var forged = elva.song_lines(elva.festival.koit())
     forged.revisions[id] = revision
     expect elva.tick_song(forged) fails e and e.kind == kind
     expect elva.measures_left() == untouched
@@ -237,18 +237,20 @@ test "a song's press ticks nothing if its last line is another song's, unchecked
 
 test "a place that's right as printed gets no tick, even if a song's press names it" {
   play(() => {
-    TwoSongs { elva, koit, at, .. } = open_two_songs()
-    var forged = elva.song_lines(koit)
-    forged.revisions[at[20]] = 1
+    elva = open_two_songs()
+    var forged = elva.song_lines(elva.festival.koit())
+    forged.revisions[elva.at(20)] = 1
     expect elva.tick_song(forged).ids.size == 4
   })
 }
 
 test "neither the committee nor another choir's conductor can tick off a song" {
   play(() => {
-    (TwoSongs { elva, festival, koit, .. }, bo) = (open_two_songs(), joined("bo"))
+    elva = open_two_songs()
+    festival = elva.festival
+    bo = joined("bo")
     _ = add_choir(bo, "Pärnu", festival.first)
-    ticking = Server.ticks.tick_song(Seen.of(elva.song_lines(koit)))
+    ticking = Server.ticks.tick_song(Seen.of(elva.song_lines(festival.koit())))
     for other in [copy bo, copy festival.committee] {
       expect other.send(ticking) fails e and e.kind is :forbidden
     }
@@ -261,8 +263,9 @@ test "neither the committee nor another choir's conductor can tick off a song" {
 test "two presses on a song and one on its line, all at once, tick each place once" {
   play(() => {
     simulate(only: [], () => {
-      TwoSongs { elva, koit, .. } = open_two_songs()
-      (bo, song, line) = (elva.second_conductor(), elva.song_lines(koit), elva.first_line())
+      elva = open_two_songs()
+      (bo, song, line) =
+        (elva.second_conductor(), elva.song_lines(elva.festival.koit()), elva.first_line())
       counts = tasks.map_index(3, i => match i {
         0 => elva.tick_song(song).ids.size
         1 => bo.tick_song(song).ids.size
@@ -277,8 +280,8 @@ test "two presses on a song and one on its line, all at once, tick each place on
 
 test "a song's press is saved whole or not at all, even if the server crashes or its disk fails" {
   play(() => {
-    TwoSongs { elva, koit, .. } = open_two_songs()
-    ticking = Server.ticks.tick_song(Seen.of(elva.song_lines(koit)))
+    elva = open_two_songs()
+    ticking = Server.ticks.tick_song(Seen.of(elva.song_lines(elva.festival.koit())))
     retrying = elva.conductor.with_header("idempotency-key", "song")
     _ = simulate(() => retrying.post_call(ticking))
     kill()
@@ -295,11 +298,12 @@ test "a song's press is saved whole or not at all, even if the server crashes or
 
 test "undoing a song's press leaves earlier ticks, and minds none that's undone already" {
   play(() => {
-    TwoSongs { elva, festival, koit, at } = open_two_songs()
+    elva = open_two_songs()
+    festival = elva.festival
     for _ in 0..2 { _ = elva.tick_first() }
-    festival.revise(at[8], "A4", first: "E4", second: "E4")
+    festival.revise(elva.at(8), "A4", first: "E4", second: "E4")
     before = elva.conductor.send(Server.sheets.of_choir(elva.id))
-    saved = elva.tick_song(elva.song_lines(koit))
+    saved = elva.tick_song(elva.song_lines(festival.koit()))
     elva.conductor.send(Server.ticks.undo(each_tick(saved)[1]))
     for _ in 0..2 { elva.conductor.send(Server.ticks.undo_song(saved)) }
     expect elva.conductor.send(Server.sheets.of_choir(elva.id)) == before
@@ -309,9 +313,10 @@ test "undoing a song's press leaves earlier ticks, and minds none that's undone 
 
 test "none of a song's press is undone if one of its places has been ticked again" {
   play(() => {
-    TwoSongs { elva, festival, koit, at } = open_two_songs()
-    saved = elva.tick_song(elva.song_lines(koit))
-    festival.revise(at[16], "F2", first: "A2", second: "G2")
+    elva = open_two_songs()
+    festival = elva.festival
+    saved = elva.tick_song(elva.song_lines(festival.koit()))
+    festival.revise(elva.at(16), "F2", first: "A2", second: "G2")
     later = elva.second_conductor().tick_first() else panic("it's a new mark")
     expect elva.conductor.send(Server.ticks.undo_song(saved)) fails e
       and e.message.contains("nothing was undone")
@@ -324,8 +329,10 @@ test "none of a song's press is undone if one of its places has been ticked agai
 
 test "nobody else can undo a song's press, even by naming books of her own" {
   play(() => {
-    (TwoSongs { elva, festival, koit, .. }, bo) = (open_two_songs(), joined("bo"))
-    saved = elva.tick_song(elva.song_lines(koit))
+    elva = open_two_songs()
+    festival = elva.festival
+    bo = joined("bo")
+    saved = elva.tick_song(elva.song_lines(festival.koit()))
     books = Books { ..saved.books, choir_id: add_choir(bo, "Pärnu", festival.first) }
     for other in [copy bo, copy festival.committee] {
       expect other.send(Server.ticks.undo_song(saved)) fails e and e.kind is :forbidden

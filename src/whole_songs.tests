@@ -2,8 +2,7 @@
 import test_tabs { BrowserTab, css }
 import server/scenarios { becomes_true, wait }
 import ./helpers {
-  OneSong, Rehearsal, TwoSongs, add_choir, add_song, open_fifty_places, open_one_song,
-  open_two_songs, place_in,
+  Rehearsal, add_choir, add_song, open_fifty_places, open_one_song, open_two_songs, place_in,
 }
 import ./main { play }
 import ./checking
@@ -34,7 +33,8 @@ fn erasures(tab: BrowserTab) -> Text {
 
 test "one press ticks off a song, and every count follows" {
   play(() => {
-    TwoSongs { elva, festival, at, .. } = open_two_songs()
+    elva = open_two_songs()
+    festival = elva.festival
     tab = open_sheet(elva)
     expect buttons(tab) == ["Tick off all 4", "Tick off all 2"]
     tab.click(all_of_koit)
@@ -51,7 +51,7 @@ test "one press ticks off a song, and every count follows" {
     expect tab.texts(css(".ticked small"))
       == ["F♯4", "G4", "D4", "G2"].map(mark => "Pencilled “{mark}” · ann · Mar 1")
 
-    festival.committee.send(Server.checking.found(at[24], festival.first, "A4"))
+    festival.committee.send(Server.checking.found(elva.at(24), festival.first, "A4"))
     expect becomes_true(5s, () => measures(tab) == "m.24 m.1 m.2")
     expect buttons(tab) == ["Tick off all 2"] and tab.is_visible("Tick off all 2 in Tuljak")
   })
@@ -59,7 +59,7 @@ test "one press ticks off a song, and every count follows" {
 
 test "Undo takes back the press and no earlier tick, and each place can be undone by itself" {
   play(() => {
-    tab = open_sheet(open_two_songs().elva)
+    tab = open_sheet(open_two_songs())
     tab.click("Tick off Koit, m. 4, Alto, pitch")
     tab.click("Tick off all 3 in Koit")
     press_undo(tab)
@@ -74,10 +74,11 @@ test "Undo takes back the press and no earlier tick, and each place can be undon
 
 test "Undo takes back nothing once a colleague has ticked one of the places again, and says so" {
   play(() => {
-    OneSong { elva, bo, festival, at, .. } = open_one_song()
+    elva = open_one_song()
+    bo = elva.second_conductor()
     tab = open_sheet(elva)
     tab.click("Tick off all 2 in Koit")
-    festival.revise(at[4], "G4", first: "F4", second: "F4")
+    elva.festival.revise(elva.at(4), "G4", first: "F4", second: "F4")
     _ = bo.tick_first()
     wait(2s)
     press_undo(tab)
@@ -95,7 +96,8 @@ test "Undo takes back nothing once a colleague has ticked one of the places agai
 
 test "two songs that share a title each have their own heading, lines and button" {
   play(() => {
-    OneSong { elva, festival, .. } = open_one_song()
+    elva = open_one_song()
+    festival = elva.festival
     other = add_song(festival.committee, "Koit", "Mägi")
     for measure in [2, 4] {
       _ = festival.record(place_in(other, measure), "A4", "G4", "G4")
@@ -111,12 +113,13 @@ test "two songs that share a title each have their own heading, lines and button
 
 test "one press erases and pencils in, and Undo brings the same lines back" {
   play(() => {
-    TwoSongs { elva, festival, at, .. } = open_two_songs()
+    elva = open_two_songs()
+    festival = elva.festival
     yesterday = open_sheet(elva)
     yesterday.click(all_of_koit)
     yesterday.close()
-    festival.revise(at[4], "G4", first: "F4", second: "F4")
-    festival.withdraw(at[8])
+    festival.revise(elva.at(4), "G4", first: "F4", second: "F4")
+    festival.withdraw(elva.at(8))
     wait(24h)
 
     tab = open_sheet(elva)
@@ -131,7 +134,7 @@ test "one press erases and pencils in, and Undo brings the same lines back" {
 
 test "a section's button is for its own places, and leaves those for all voices" {
   play(() => {
-    tab = open_sheet(open_two_songs().elva)
+    tab = open_sheet(open_two_songs())
     tab.click("Basses 2")
     expect measures(tab) == "m.12 m.16" and buttons(tab).is_empty()
     tab.click("Altos 3")
@@ -145,7 +148,8 @@ test "a section's button is for its own places, and leaves those for all voices"
 
 test "a press is for the printing that the song is sung from, and for one choir" {
   play(() => {
-    TwoSongs { elva, festival, koit, .. } = open_two_songs()
+    elva = open_two_songs()
+    (festival, koit) = (elva.festival, elva.festival.koit())
     tartu = open_sheet(Rehearsal { ..elva, id: add_choir(elva.conductor, "Tartu", festival.first) })
     elva.choose(koit, :named(festival.second))
     tab = open_sheet(elva)
@@ -160,8 +164,8 @@ test "a press is for the printing that the song is sung from, and for one choir"
 
 test "the committee has no button for a song, and nor has a printout" {
   play(() => {
-    TwoSongs { elva, festival, .. } = open_two_songs()
-    office = festival.committee.open_tab("/choirs/{elva.id}")
+    elva = open_two_songs()
+    office = elva.festival.committee.open_tab("/choirs/{elva.id}")
     expect office.is_visible("6 places to mark") and office.count(css(".song button")) == 0
     tab = open_sheet(elva)
     tab.set_printing(true)
@@ -171,7 +175,7 @@ test "the committee has no button for a song, and nor has a printout" {
 
 test "a press is saved once whatever the network does, and can still be undone" {
   play(() => {
-    elva = open_two_songs().elva
+    elva = open_two_songs()
     tab = open_sheet(elva)
     tab.set_network(each(:lost_request(1), :lost_reply(1), :repeat(5s)))
     tab.click(all_of_koit)
@@ -185,7 +189,7 @@ test "a press is saved once whatever the network does, and can still be undone" 
 
 test "a colleague's tick that gets there first isn't counted, or undone" {
   play(() => {
-    elva = open_two_songs().elva
+    elva = open_two_songs()
     (bo, tab) = (elva.second_conductor(), open_sheet(elva))
     tab.set_network(:late_request(5s))
     tab.click(all_of_koit)
@@ -206,10 +210,11 @@ test "a colleague's tick that gets there first isn't counted, or undone" {
 
 test "a line that has changed on the screen stops its song's first press, and no other's" {
   play(() => {
-    TwoSongs { elva, festival, at, .. } = open_two_songs()
+    elva = open_two_songs()
+    festival = elva.festival
     tab = open_sheet(elva)
-    festival.revise(at[8], "A4", first: "E4", second: "E4")
-    festival.revise(at[16], "F2", first: "A2", second: "G2")
+    festival.revise(elva.at(8), "A4", first: "E4", second: "E4")
+    festival.revise(elva.at(16), "F2", first: "A2", second: "G2")
     wait(15m)
     tab.click("Tick off all 2 in Tuljak")
     tab.click(all_of_koit)
@@ -224,15 +229,17 @@ type Arrival = recorded | looked_up | revised_after_her_tick | undone_by_a_colle
 
 test "a line that has joined the open list stops its song's first press" {
   play(() => {
-    TwoSongs { elva, festival, koit, at } = open_two_songs()
+    elva = open_two_songs()
+    festival = elva.festival
     (bo, arrival) = (elva.second_conductor(), each(Arrival.all))
     bos_tick = bo.tick_first() else panic("it's a new mark")
     tab = open_sheet(elva)
     tab.click("Tick off Koit, m. 8, Alto II, pitch")
     match arrival {
-      :recorded => _ = festival.record(place_in(koit, 30), "A4", "G4", "")
-      :looked_up => festival.committee.send(Server.checking.found(at[24], festival.first, "A4"))
-      :revised_after_her_tick => festival.revise(at[8], "A4", first: "E4", second: "E4")
+      :recorded => _ = festival.record(place_in(festival.koit(), 30), "A4", "G4", "")
+      :looked_up =>
+        festival.committee.send(Server.checking.found(elva.at(24), festival.first, "A4"))
+      :revised_after_her_tick => festival.revise(elva.at(8), "A4", first: "E4", second: "E4")
       :undone_by_a_colleague => bo.conductor.send(Server.ticks.undo(bos_tick))
     }
 
@@ -247,14 +254,15 @@ test "a line that has joined the open list stops its song's first press" {
 
 test "a song's press isn't stopped by a line that left, that she brought back, or that isn't its own" {
   play(() => {
-    TwoSongs { elva, festival, koit, at } = open_two_songs()
+    elva = open_two_songs()
+    festival = elva.festival
     _ = elva.tick_first()
-    _ = festival.record(place_in(koit, 30), "A4", "G4", "")
+    _ = festival.record(place_in(festival.koit(), 30), "A4", "G4", "")
     tab = open_sheet(elva)
     tab.click("Ticked off (1)")
     tab.click("Undo Koit, m. 4, Alto, pitch")
-    festival.withdraw(at[8])
-    festival.revise(at[12], "E4", first: "C4", second: "D4")
+    festival.withdraw(elva.at(8))
+    festival.revise(elva.at(12), "E4", first: "C4", second: "D4")
     wait(3s)
     tab.click("Altos 3")
     tab.click("Tick off the altos’ 2 in Koit")
@@ -268,9 +276,10 @@ test "a song's press isn't stopped by a line that left, that she brought back, o
 
 test "a new line's own button isn't stopped, and nor is its song's once she has undone that" {
   play(() => {
-    TwoSongs { elva, festival, koit, .. } = open_two_songs()
+    elva = open_two_songs()
+    festival = elva.festival
     tab = open_sheet(elva)
-    _ = festival.record(place_in(koit, 30), "A4", "G4", "")
+    _ = festival.record(place_in(festival.koit(), 30), "A4", "G4", "")
     wait(3s)
     tab.click("Tick off Koit, m. 30, Alto, pitch")
     press_undo(tab)
@@ -281,7 +290,7 @@ test "a new line's own button isn't stopped, and nor is its song's once she has 
 
 test "a double click doesn't also tick the song that moves up" {
   play(() => {
-    elva = open_two_songs().elva
+    elva = open_two_songs()
     tab = open_sheet(elva)
     tab.resize(390, 800)
     tab.double_click(all_of_koit)
@@ -291,9 +300,9 @@ test "a double click doesn't also tick the song that moves up" {
 
 test "a double click doesn't get past a line that has changed" {
   play(() => {
-    TwoSongs { elva, festival, at, .. } = open_two_songs()
+    elva = open_two_songs()
     tab = open_sheet(elva)
-    festival.revise(at[8], "A4", first: "E4", second: "E4")
+    elva.festival.revise(elva.at(8), "A4", first: "E4", second: "E4")
     wait(3s)
     tab.double_click(all_of_koit)
     expect is_stopped(tab, at: "m. 8") and elva.measures_left() == [4, 8, 12, 16, 1, 2]

@@ -22,7 +22,8 @@ const addresses: List<Text> = [
 
 test "each address that asks to join is whole, with its own buttons" {
   play(() => {
-    elva = open_one_song().elva
+    elva = open_one_song()
+    _ = elva.second_conductor()
     for email in addresses {
       joined_as("Kadri Tamm", email).send(Server.conductors.ask(elva.id))
     }
@@ -70,7 +71,7 @@ fn wordy_screens(filler: Str) -> List<Visit> {
   })
 
   ids = places.map(place => festival.record(place, right, printed, ""))
-  elva = Rehearsal { festival, conductor: ann, id: add_choir(ann, one, first), sharp: ids[0] }
+  elva = Rehearsal { festival, conductor: ann, id: add_choir(ann, one, first) }
   _ = elva.tick_first()
   for id in ids[..2] { festival.revise(id, revised, printed, "") }
   bo.send(Server.conductors.ask(elva.id))
