@@ -5,7 +5,6 @@ import server/scenarios { wait }
 import ./helpers { Rehearsal, open_one_song }
 import ./main { play }
 import ./pencil { Step }
-import ./sheets
 import ./ticks { Instruction }
 
 with scenarios, test_tabs
@@ -14,7 +13,6 @@ const measure_4 = "Tick off Koit, m. 4, Alto, pitch"
 const undo_measure_8 = "Undo Koit, m. 8, Alto II, pitch"
 const whole_song = "Tick off all 2 in Koit"
 
-fn open_sheet(elva: Rehearsal) -> BrowserTab { elva.conductor.open_tab("/choirs/{elva.id}") }
 fn is_told(tab: BrowserTab) -> Bool { tab.has_text(css("body"), "while it was on your screen") }
 
 type Gesture = click | double_click | two_quick_clicks | double_tap | two_quick_enters
@@ -41,7 +39,7 @@ fn twice(tab: BrowserTab, button: Str, press: fn()) {
 test "a double press on a line that has changed ticks nothing, and the next press ticks it" {
   play(() => {
     elva = open_one_song()
-    tab = open_sheet(elva)
+    tab = elva.open_sheet()
     elva.festival.revise(elva.at(4), "G4", first: "F4", second: "F4")
     wait(3s)
     each(Gesture.all).make(tab, measure_4)
@@ -50,15 +48,14 @@ test "a double press on a line that has changed ticks nothing, and the next pres
     expect tab.texts(css(".replaced button")) == ["We pencilled in “F♯4”"]
 
     tab.click(measure_4)
-    expect elva.conductor.send(Server.sheets.of_choir(elva.id)).ticked.map(it => copy it.pencil)
-      == [some("G4")]
+    expect elva.sheet().ticked.map(it => copy it.pencil) == [some("G4")]
   })
 }
 
 test "a double click on a line that hasn't changed ticks it once" {
   play(() => {
     elva = open_one_song()
-    tab = open_sheet(elva)
+    tab = elva.open_sheet()
     Gesture.double_click.make(tab, "Tick off Koit, m. 8, Alto II, pitch")
     expect elva.measures_left() == [4] and tab.is_visible("Ticked off (1)") and not is_told(tab)
   })
@@ -70,7 +67,7 @@ test "a line that gains an erasure stops the first press on it, or on its song" 
     bo = elva.second_conductor()
     printout = elva.first_line()
     elva.festival.revise(elva.at(4), "G4", first: "F4", second: "F4")
-    (tab, button) = (open_sheet(elva), each(measure_4, whole_song))
+    (tab, button) = (elva.open_sheet(), each(measure_4, whole_song))
     _ = bo.conductor.send(Server.ticks.tick(printout))
     wait(15m)
     Gesture.click.make(tab, button)
@@ -84,7 +81,7 @@ test "a line that changes again during its stop stops the next press too" {
   play(() => {
     elva = open_one_song()
     festival = elva.festival
-    tab = open_sheet(elva)
+    tab = elva.open_sheet()
     festival.revise(elva.at(4), "G4", first: "F4", second: "F4")
     wait(3s)
     tab.click(measure_4)
@@ -96,15 +93,14 @@ test "a line that changes again during its stop stops the next press too" {
     expect elva.measures_left() == [4, 8] and is_told(tab)
 
     tab.click(measure_4)
-    expect elva.conductor.send(Server.sheets.of_choir(elva.id)).ticked.map(it => copy it.pencil)
-      == [some("A4")]
+    expect elva.sheet().ticked.map(it => copy it.pencil) == [some("A4")]
   })
 }
 
 test "a stop on a song's button counts for its line's own button too" {
   play(() => {
     elva = open_one_song()
-    tab = open_sheet(elva)
+    tab = elva.open_sheet()
     elva.festival.revise(elva.at(4), "G4", first: "F4", second: "F4")
     wait(3s)
     Gesture.click.make(tab, whole_song)
@@ -119,7 +115,7 @@ test "an older reading whose song has moved to other books stops the first press
     elva = open_one_song()
     (festival, bo, koit) = (elva.festival, elva.second_conductor(), elva.festival.koit())
     festival.revise(elva.at(4), "G4", first: "F4", second: "F4")
-    (tab, older) = (open_sheet(elva), "We pencilled in “F♯4” at Koit, m. 4, Alto")
+    (tab, older) = (elva.open_sheet(), "We pencilled in “F♯4” at Koit, m. 4, Alto")
     tab.click("Did you mark from an older list?")
     bo.choose(koit, :named(festival.second))
     wait(each(3s, 15m))
@@ -138,9 +134,9 @@ test "a song's stop doesn't name a line that's back as she ticked it, whatever c
   play(() => {
     elva = open_one_song()
     (bo, koit) = (elva.second_conductor(), elva.festival.koit())
-    tab = open_sheet(elva)
+    tab = elva.open_sheet()
     Gesture.click.make(tab, measure_4)
-    in_book = copy bo.conductor.send(Server.sheets.of_choir(bo.id)).ticked[0].id
+    in_book = copy bo.sheet().ticked[0].id
     bo.choose(koit, :named(elva.festival.second))
     wait(3s)
     Gesture.click.make(tab, measure_4)
@@ -187,7 +183,7 @@ data Watch {
 }
 
 fn Watch.look(edit self) {
-  lines = @elva.conductor.send(Server.sheets.of_choir(@elva.id)).lines
+  lines = @elva.sheet().lines
   found = lines.first_where(line => line.place.measure == 4)
   @is_listed = found is not none
   line = found else return
@@ -231,7 +227,7 @@ fn Watch.apply(edit self, event: Event) {
       _ = bo.conductor.send(Server.ticks.tick(Seen.of(@screens[Int(screen) % @screens.size])))
     }
     :a_colleague_undoes => {
-      ticked = bo.conductor.send(Server.sheets.of_choir(bo.id)).ticked
+      ticked = bo.sheet().ticked
       if ticked.first() is some(last) { bo.conductor.send(Server.ticks.undo(last.id)) }
     }
   }
@@ -243,7 +239,7 @@ fn Watch.apply(edit self, event: Event) {
 fn watch(turns: [Turn]) {
   play(() => {
     elva = open_one_song()
-    var watching = Watch { bo: elva.second_conductor(), tab: open_sheet(elva), elva }
+    var watching = Watch { bo: elva.second_conductor(), tab: elva.open_sheet(), elva }
     watching.look()
     for turn in turns {
       if turn.event is some(event) { watching.apply(event) }

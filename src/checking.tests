@@ -2,7 +2,6 @@ import test_tabs { BrowserTab, css }
 import server/scenarios { wait }
 import ./helpers { Rehearsal, add_printing, open_one_song, open_rehearsal, place_in }
 import ./main { play }
-import ./sheets
 import ./corrections
 
 with scenarios
@@ -51,7 +50,7 @@ test "a printing that's found to be right from an old checklist says what that s
     finding = Server.checking.found_as_shown(elva.sharp(), elva.festival.first, Seen.of("F♯4"))
     expect elva.conductor.send(finding) fails e and e.kind is :forbidden
     elva.festival.committee.send(finding)
-    expect elva.conductor.send(Server.sheets.of_choir(elva.id)).lines[0].verdict.printed == "F♯4"
+    expect elva.sheet().lines[0].verdict.printed == "F♯4"
   })
 }
 
@@ -65,7 +64,7 @@ test "a reading that changes on the checklist stops the first press, so the book
     wait(3s)
     tab.click("It says that at Koit, m. 12, Alto, pitch")
     expect tab.texts(css(".unchecked .reading")) == ["G4"]
-    expect elva.conductor.send(Server.sheets.of_choir(elva.id)).tally.unchecked == 1
+    expect elva.sheet().tally.unchecked == 1
 
     tab.click("It says that at Koit, m. 12, Alto, pitch")
     expect tab.is_visible("Every correction has been checked in this printing.")

@@ -152,7 +152,7 @@ test "a pair that an older release saved stays in force, until one is withdrawn"
     expect elva.steps().is_empty()
 
     festival.withdraw("sharp")
-    expect elva.conductor.open_tab("/choirs/{elva.id}").texts(css(".keep li"))
+    expect elva.open_sheet().texts(css(".keep li"))
       == ["All voices: the pencilled F♯4 must still be there afterwards."]
     expect festival.reinstate("sharp") fails e and named_in(e.message) == "All voices (“F♯4”)"
     festival.withdraw("everyone")

@@ -10,12 +10,12 @@ import ./printings { PrintingDetails }
 import ./programmes { Change, Choice }
 import ./reports { Mistake }
 import ./rulings { NewCorrection, PrintedAs, Version, Wording }
+import ./sheets { Sheet }
 import ./songs { SongDetails }
 import ./ticks { Instruction, SongLines, SongTicks, TickId }
 import ./conductors
 import ./contents
 import ./corrections
-import ./sheets
 
 // The committee's client, and the ids of two printings. `songs` has ids too, by title.
 pub data Festival {
@@ -97,6 +97,14 @@ pub fn Festival.reinstate(self, id: Str) { @set_withdrawn(id, false) }
 fn Festival.set_withdrawn(self, id: Str, is_withdrawn: Bool) {
   seen = Seen.of(@committee.send(Server.corrections.one(id)).version)
   @committee.send(Server.rulings.set_withdrawn(seen, is_withdrawn))
+}
+
+pub fn Festival.take_out(self, printing_id: Str, song_ids: [Str]) {
+  @committee.send(Server.contents.change(printing_id, Map.of(song_ids, id => (Text(id), false))))
+}
+
+pub fn Festival.put_back(self, printing_id: Str, song_ids: [Str]) {
+  @committee.send(Server.contents.change(printing_id, Map.of(song_ids, id => (Text(id), true))))
 }
 
 // Reports that the first printing of Koit lacks a sharp in the altos' part.
@@ -196,9 +204,11 @@ pub fn open_fifty_places() -> Rehearsal {
 
 // ## What a conductor sees and does, through the server
 
+pub fn Rehearsal.sheet(self) -> Sheet { @conductor.send(Server.sheets.of_choir(@id)) }
+
 // The choir's list, as in "erase F♯4, write G4".
 pub fn Rehearsal.steps(self) -> List<Text> {
-  @conductor.send(Server.sheets.of_choir(@id)).lines.map(line => {
+  @sheet().lines.map(line => {
     var parts = List<Text>()
     if line.step.erase is some(mark) { parts.push("erase {mark}") }
     if line.step.write is some(mark) { parts.push("write {mark}") }
@@ -206,9 +216,7 @@ pub fn Rehearsal.steps(self) -> List<Text> {
   })
 }
 
-pub fn Rehearsal.first_line(self) -> Seen<Instruction> {
-  Seen.of(@conductor.send(Server.sheets.of_choir(@id)).lines[0].instruction)
-}
+pub fn Rehearsal.first_line(self) -> Seen<Instruction> { Seen.of(@sheet().lines[0].instruction) }
 
 pub fn Rehearsal.tick_first(self) -> TickId? { @conductor.send(Server.ticks.tick(@first_line())) }
 
@@ -220,17 +228,9 @@ pub fn Rehearsal.choose_printing(self, printing_id: Str) {
   })))
 }
 
-pub fn Festival.take_out(self, printing_id: Str, song_ids: [Str]) {
-  @committee.send(Server.contents.change(printing_id, Map.of(song_ids, id => (Text(id), false))))
-}
-
-pub fn Festival.put_back(self, printing_id: Str, song_ids: [Str]) {
-  @committee.send(Server.contents.change(printing_id, Map.of(song_ids, id => (Text(id), true))))
-}
-
 // The line of the one correction that the song has on the list.
 pub fn Rehearsal.line_in(self, song_id: Str) -> Seen<Instruction> {
-  lines = @conductor.send(Server.sheets.of_choir(@id)).lines
+  lines = @sheet().lines
   [line] = lines.filter(it => it.song.id == song_id) else panic("it has one line")
   Seen.of(line.instruction)
 }
@@ -241,7 +241,7 @@ pub fn Rehearsal.tick_in(self, song_id: Str) -> TickId? {
 
 // What a screen that's up to date would send for the whole song.
 pub fn Rehearsal.song_lines(self, song_id: Str) -> SongLines {
-  lines = @conductor.send(Server.sheets.of_choir(@id)).lines.filter(it => it.song.id == song_id)
+  lines = @sheet().lines.filter(it => it.song.id == song_id)
   revisions = Map.of(lines, it => (copy it.instruction.correction_id, it.instruction.revision))
   SongLines { books: lines[0].instruction.books, song_id, revisions }
 }
@@ -254,9 +254,7 @@ pub fn each_tick(saved: SongTicks) -> List<TickId> {
   saved.ids.map((correction_id, id) => TickId { books: saved.books, correction_id, id })
 }
 
-pub fn Rehearsal.measures_left(self) -> List<Int> {
-  @conductor.send(Server.sheets.of_choir(@id)).lines.map(line => line.place.measure)
-}
+pub fn Rehearsal.measures_left(self) -> List<Int> { @sheet().lines.map(line => line.place.measure) }
 
 // Changes one song of the programme, from a screen that's up to date.
 pub fn Rehearsal.choose(self, song_id: Str, chosen: Choice) {
@@ -278,10 +276,31 @@ pub fn Rehearsal.second_conductor(self) -> Rehearsal {
   Rehearsal { ..self, conductor: bo }
 }
 
+// ## Reading a screen
+
+pub fn Rehearsal.open_sheet(self) -> BrowserTab { @conductor.open_tab("/choirs/{@id}") }
+
+// What each line of a list says, as in "m.4 Alto Erase F♯4 Pencil in G4", and then its reminders.
+// `only` can narrow them, as ".erasing" does.
+pub fn lines_on(tab: BrowserTab, only: Str = "") -> List<Text> {
+  parts = ".measure, .where strong, .side > small, .side .reading, p.side, .keep li"
+  var lines = List<Text>()
+  for words in tab.texts(css(".line{only} :is({parts})")) {
+    if words.starts_with("m.") { lines.push(words) } else { lines[lines.size - 1] += " {words}" }
+  }
+
+  lines
+}
+
+// The Undo that's offered just after a tick.
+pub fn press_undo(tab: BrowserTab) { tab.click(css(".toast button", text: "Undo")) }
+
 // What a column of the screen's table holds. The first is 1.
 pub fn column(tab: BrowserTab, number: Int) -> List<Text> {
   tab.texts(css("tbody tr > :nth-child({number})"))
 }
+
+// ## For screenshots
 
 // Forty songs in five books, for looking at the screens on a phone.
 pub fn forty_songs() -> Rehearsal {

@@ -1,18 +1,11 @@
 // In a measure, a list has the singers erase before they pencil in.
-import test_tabs { BrowserTab, css }
+import test_tabs
 import server/scenarios
 import ../share/places { Place, Voice }
-import ./helpers { open_one_song, place_in }
+import ./helpers { lines_on, open_one_song, place_in }
 import ./main { play }
-import ./sheets
 
 with scenarios, test_tabs
-
-// Each line's measure and voice, and then its captions and readings.
-fn lines_on(tab: BrowserTab) -> List<Text> {
-  parts = tab.texts(css(".measure, .where strong, .side > small, .side .reading")).join(" ")
-  parts.split_text("m.").list()[1..].map(line => Text(line.trim()))
-}
 
 test "a mark that's revised away is erased before the one that replaces it is written" {
   play(() => {
@@ -23,13 +16,13 @@ test "a mark that's revised away is erased before the one that replaces it is wr
     place = Place { ..place_in(festival.koit(), 4, :all_voices), detail: "beat 3" }
     _ = festival.record(place, "F#4", first: "F4", second: "F4")
 
-    tab = elva.conductor.open_tab("/choirs/{elva.id}")
+    tab = elva.open_sheet()
     if each(false, true) { tab.click("Altos 3") }
     if each(false, true) { tab.set_printing(true) }
     expect lines_on(tab) == [
-      "4 Alto Erase F♯4 Sing as printed F4",
-      "4 All voices Printed F4 Pencil in F♯4",
-      "8 Alto II Printed E4 Pencil in G4",
+      "m.4 Alto Erase F♯4 Sing as printed F4",
+      "m.4 All voices Printed F4 Pencil in F♯4",
+      "m.8 Alto II Printed E4 Pencil in G4",
     ]
   })
 }
@@ -47,13 +40,13 @@ test "a measure's lines erase, then erase and pencil in, and then pencil in" {
     festival.revise(ids[2], "F4", first: "F4", second: "F4")
     festival.withdraw(ids[3])
 
-    expect lines_on(elva.conductor.open_tab("/choirs/{elva.id}")) == [
-      "4 Alto Printed F4 Pencil in F♯4",
-      "8 Alto II Printed E4 Pencil in G4",
-      "40 Bass Erase F♯4 Sing as printed F4",
-      "40 Tenor Erase F♯4 Sing as printed F4",
-      "40 Alto Erase F♯4 Pencil in G4",
-      "40 Soprano Printed F4 Pencil in F♯4",
+    expect lines_on(elva.open_sheet()) == [
+      "m.4 Alto Printed F4 Pencil in F♯4",
+      "m.8 Alto II Printed E4 Pencil in G4",
+      "m.40 Bass Erase F♯4 Sing as printed F4",
+      "m.40 Tenor Erase F♯4 Sing as printed F4",
+      "m.40 Alto Erase F♯4 Pencil in G4",
+      "m.40 Soprano Printed F4 Pencil in F♯4",
     ]
   })
 }
@@ -79,7 +72,7 @@ test "ticks and older readings go by measure, then withdrawn first, then by voic
     festival.revise(ids[1], "F4", "F4", "F4")
     for id in [copy ids[0], copy ids[2]] { festival.withdraw(id) }
 
-    sheet = elva.conductor.send(Server.sheets.of_choir(elva.id))
+    sheet = elva.sheet()
     in_order = [2, 4, 3, 1, 0].map(number => copy places[number])
     expect sheet.ticked.map(it => copy it.place)[2..] == in_order
     expect sheet.replaced.filter(it => it.step.write == "G4").map(it => copy it.place) == in_order

@@ -163,7 +163,7 @@ test "a conductor sets the whole programme in one save, from the printings that 
     elva = open_three_songs()
     festival = elva.festival
     festival.take_out(festival.first, [festival.pohjamaa()])
-    tab = elva.conductor.open_tab("/choirs/{elva.id}")
+    tab = elva.open_sheet()
     tab.click("See the programme")
     expect tab.texts(css(".unsung option")) == ["Not in main printing", "Leaflet", "Don't sing it"]
     expect tab.is_visible("2 of 3 songs")

@@ -1,17 +1,12 @@
 // A line that erases says which neighbouring marks to keep.
-import test_tabs { BrowserTab, css }
+import test_tabs { css }
 import server/scenarios { wait }
 import ../share/places { Place }
 import ./account { joined }
-import ./helpers { Rehearsal, add_choir, open_rehearsal, place_in }
+import ./helpers { Rehearsal, add_choir, lines_on, open_rehearsal, place_in, press_undo }
 import ./main { play }
 
 with scenarios, test_tabs
-
-// Each line's captions and readings, and then its reminders.
-fn lines_on(tab: BrowserTab) -> List<Text> {
-  tab.texts(css(".side > small, .side .reading, p.side, .keep li"))
-}
 
 const keep_for_all = "All voices: the pencilled F♯4 must still be there afterwards."
 const print_elsewhere = "Sing the printed “F4” only where no mark below applies."
@@ -28,19 +23,20 @@ fn open_widened_rehearsal() -> Rehearsal {
 test "a conductor who ticks the new mark first is told to keep it when she erases the old one" {
   play(() => {
     elva = open_widened_rehearsal()
-    tab = elva.conductor.open_tab("/choirs/{elva.id}")
+    tab = elva.open_sheet()
     untouched: List<Text> = [
-      "Erase", "F♯4", "Sing as printed", "F4", "Printed", "F4", "Pencil in", "F♯4",
+      "m.12 Alto Erase F♯4 Sing as printed F4",
+      "m.12 All voices Printed F4 Pencil in F♯4",
     ]
     expect lines_on(tab) == untouched
 
     tab.click("Tick off Koit, m. 12, All voices, pitch")
-    expect lines_on(tab) == ["Erase", "F♯4", print_elsewhere, keep_for_all]
+    expect lines_on(tab) == ["m.12 Alto Erase F♯4 {print_elsewhere} {keep_for_all}"]
     expect tab.is_visible("1 place to mark")
 
     undoes = each(true, false)
     if undoes {
-      tab.click(css(".toast button", text: "Undo"))
+      press_undo(tab)
       expect lines_on(tab) == untouched
     }
 
@@ -53,12 +49,12 @@ test "a conductor who ticks the new mark first is told to keep it when she erase
 test "the altos' printout says what to keep" {
   play(() => {
     elva = open_widened_rehearsal()
-    tab = elva.conductor.open_tab("/choirs/{elva.id}")
+    tab = elva.open_sheet()
     tab.click("Tick off Koit, m. 12, All voices, pitch")
     tab.click("Altos 1")
     tab.set_printing(true)
     expect tab.is_visible("For the altos only.")
-    expect lines_on(tab) == ["Erase", "F♯4", print_elsewhere, keep_for_all]
+    expect lines_on(tab) == ["m.12 Alto Erase F♯4 {print_elsewhere} {keep_for_all}"]
   })
 }
 
@@ -73,16 +69,16 @@ test "a line names just the neighbouring marks that this choir has ticked and st
     _ = parnu.tick_first()
 
     festival.revise(elva.sharp(), "G4", first: "F4", second: "")
-    tab = elva.conductor.open_tab("/choirs/{elva.id}")
+    tab = elva.open_sheet()
     keep = "Alto, beat 3: the pencilled F♯4 must still be there afterwards."
-    expect lines_on(tab) == ["Erase", "F♯4", "Pencil in", "G4", keep]
+    expect lines_on(tab) == ["m.12 Alto Erase F♯4 Pencil in G4 {keep}"]
     expect parnu.steps()[0] == "erase F♯4, write G4"
     expect bo.open_tab("/choirs/{parnu.id}").count(css(".keep")) == 0
 
     festival.withdraw(on_beat_3)
     wait(3s)
     expect lines_on(tab)
-      == ["Erase", "F♯4", "Sing as printed", "F4", "Erase", "F♯4", "Pencil in", "G4"]
+      == ["m.12 Alto Erase F♯4 Sing as printed F4", "m.12 Alto Erase F♯4 Pencil in G4"]
   })
 }
 
@@ -96,8 +92,7 @@ test "of two marks that differ only in detail, the one that stays is named when 
     (withdrawn, kept) = each((elva.sharp(), "Alto, beat 3"), (copy on_beat_3, "Alto"))
     elva.festival.withdraw(withdrawn)
     keep = "{kept}: the pencilled F♯4 must still be there afterwards."
-    expect lines_on(elva.conductor.open_tab("/choirs/{elva.id}"))
-      == ["Erase", "F♯4", print_elsewhere, keep]
+    expect lines_on(elva.open_sheet()) == ["m.12 Alto Erase F♯4 {print_elsewhere} {keep}"]
   })
 }
 
@@ -114,11 +109,9 @@ test "a line for all voices names every voice's mark, whether or not the print i
     festival.revise(everyone, "G4", first: "", second: "")
     festival.withdraw(everyone)
     expect lines_on(elva.conductor.open_tab("/choirs/{elva.id}?section=altos")) == [
-      "Erase",
-      "G4",
-      "Sing the print only where no mark below applies.",
-      "Alto: the pencilled F♯4 must still be there afterwards.",
-      "Bass: the pencilled A2 must still be there afterwards.",
+      "m.12 All voices Erase G4 Sing the print only where no mark below applies. "
+        + "Alto: the pencilled F♯4 must still be there afterwards. "
+        + "Bass: the pencilled A2 must still be there afterwards.",
     ]
   })
 }

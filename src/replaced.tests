@@ -2,13 +2,11 @@ import test_tabs { css }
 import server/scenarios { wait }
 import ./helpers { Rehearsal, open_rehearsal }
 import ./main { play }
-import ./sheets
 
 with scenarios
 
 fn offered(elva: Rehearsal) -> List<Text> {
-  elva.conductor.send(Server.sheets.of_choir(elva.id)).replaced
-    .map(it => it.step.write else "erase")
+  elva.sheet().replaced.map(it => it.step.write else "erase")
 }
 
 test "each replaced reading is offered once, until the choir ticks a later one" {
@@ -31,7 +29,7 @@ test "a conductor records a withdrawn reading from her printout, and is told to 
     elva = open_rehearsal()
     wait(24h)
     elva.festival.withdraw(elva.sharp())
-    tab = elva.conductor.open_tab("/choirs/{elva.id}")
+    tab = elva.open_sheet()
     tab.click("Did you mark from an older list?")
     expect tab.has_text(css(".replaced small"), "Replaced Mar 2, 2027")
     tab.click("We pencilled in “F♯4” at Koit, m. 12, Alto")
@@ -42,7 +40,7 @@ test "a conductor records a withdrawn reading from her printout, and is told to 
 test "a line says so if a printout may have had another reading" with test_tabs {
   play(() => {
     elva = open_rehearsal()
-    tab = elva.conductor.open_tab("/choirs/{elva.id}")
+    tab = elva.open_sheet()
     expect tab.count(css(".reason")) == 0
     elva.festival.revise(elva.sharp(), "G4", first: "F4", second: "")
     tab.reload()

@@ -94,7 +94,7 @@ test "a report keeps its song and printing, and isn't referred to a correction t
 test "a conductor reports a mistake from her list, and takes it back" with test_tabs {
   play(() => {
     elva = open_rehearsal()
-    tab = elva.conductor.open_tab("/choirs/{elva.id}")
+    tab = elva.open_sheet()
     tab.click("Report a mistake")
     tab.type("Song", "Koit (Mihkel Lüdig)")
     tab.type("Measure", "12")

@@ -17,7 +17,7 @@ test "a saved correction with an unclear note is listed and ticked as it is, unt
   play(() => {
     elva = open_older_rehearsal()
     (festival, kai) = (elva.festival, elva.festival.committee)
-    list = elva.conductor.open_tab("/choirs/{elva.id}")
+    list = elva.open_sheet()
     expect list.texts(css(".side .reading")) == ["F2", "F#"]
       and list.count(css(".write .staff")) == 0
     list.click("Tick off Koit, m. 12, Alto, pitch")

@@ -2,20 +2,13 @@ import test_tabs { BrowserTab, css }
 import server/scenarios { becomes_true, wait }
 import ../share/places { Place }
 import ./account { joined }
-import ./helpers { Rehearsal, open_one_song, open_rehearsal, place_in }
+import ./helpers { Rehearsal, lines_on, open_one_song, open_rehearsal, place_in, press_undo }
 import ./main { play }
 import ./rulings { NewCorrection, Wording }
 
 with scenarios, test_tabs
 
 const mark_the_sharp = "Tick off Koit, m. 12, Alto, pitch"
-
-fn open_sheet(elva: Rehearsal) -> BrowserTab { elva.conductor.open_tab("/choirs/{elva.id}") }
-
-// The captions and readings on every line, as in "Printed F4 Pencil in F♯4".
-fn changes(tab: BrowserTab) -> Text {
-  tab.texts(css(".lines .side > small, .lines .side .reading")).join(" ")
-}
 
 test "the list has just what's wrong in the choir's printing, by song and measure" {
   play(() => {
@@ -26,13 +19,14 @@ test "the list has just what's wrong in the choir's printing, by song and measur
     _ = festival.record(place_in(koit, 20), "A4", first: "A4", second: "B4")
     _ = festival.record(place_in(koit, 21), "A4", first: "", second: "B4")
 
-    tab = open_sheet(elva)
+    tab = elva.open_sheet()
     expect tab.texts(css(".song h2"))
       == ["Koit Mihkel Lüdig First printing", "Tuljak Miina Härma First printing"]
-    expect tab.texts(css(".measure")) == ["m.9", "m.12", "m.2"]
-    expect changes(tab)
-      == "Printed kolt Pencil in koit Printed F4 Pencil in F♯4 Printed p Pencil in pp"
-    expect tab.texts(css(".where strong")) == ["All voices", "Alto", "Bass"]
+    expect lines_on(tab) == [
+      "m.9 All voices Printed kolt Pencil in koit",
+      "m.12 Alto Printed F4 Pencil in F♯4",
+      "m.2 Bass Printed p Pencil in pp",
+    ]
     expect tab.is_visible("3 places to mark") and tab.is_visible("0 of 3 done")
     expect tab.has_text(css(".summary"), "yet to check 1 place in these books")
 
@@ -50,7 +44,7 @@ test "a line has the committee's note, and a tick that's been overtaken says so"
     place = Place { ..place_in(elva.festival.koit(), 30, :tenor, :rhythm), detail: "beat 3" }
     wording = Wording { ..elva.festival.wording("half", "quarter", ""), note: "As in 1923." }
     _ = elva.festival.committee.send(Server.rulings.record(NewCorrection { place, wording }))
-    tab = open_sheet(elva)
+    tab = elva.open_sheet()
     expect tab.texts(css(".reason")) == ["As in 1923."] and tab.is_visible("Rhythm, beat 3")
 
     for _ in 0..2 { _ = elva.tick_first() }
@@ -65,7 +59,7 @@ test "a natural sign is drawn where it cancels the print's sharp, or an earlier 
   play(() => {
     elva = open_rehearsal()
     elva.festival.revise(elva.sharp(), "F4 G#4 G4 A4", first: "F#4 G#4 G#4 A4", second: "")
-    tab = open_sheet(elva)
+    tab = elva.open_sheet()
     expect tab.count(css(".write .natural")) == 2 and tab.count(css(".natural")) == 2
   })
 }
@@ -79,7 +73,7 @@ test "eight notes are drawn on a staff, and nine are only named" {
       "C4 D4 E4 F4 G4 A4 B4 C5",
       second: "F4",
     )
-    tab = open_sheet(elva)
+    tab = elva.open_sheet()
     expect tab.count(css(".line:first-child .side:first-child .staff ellipse")) == 8
     expect tab.count(css(".line:first-child .write .staff")) == 0
     expect tab.texts(css(".line:first-child .write .notation :is(.reading, small)"))
@@ -89,7 +83,7 @@ test "eight notes are drawn on a staff, and nine are only named" {
 
 test "a section that has nothing to mark is told so, under the whole choir's counts" {
   play(() => {
-    tab = open_sheet(open_one_song())
+    tab = open_one_song().open_sheet()
     tab.click("Tenors 0")
     expect tab.count(css(".line, .whole-song")) == 0
     expect tab.texts(css(".summary > :is(strong, span), .empty"))
@@ -99,11 +93,11 @@ test "a section that has nothing to mark is told so, under the whole choir's cou
 
 test "a conductor ticks a line off, and can undo that at once or later" {
   play(() => {
-    tab = open_sheet(open_rehearsal())
+    tab = open_rehearsal().open_sheet()
     tab.click(mark_the_sharp)
-    expect changes(tab) == "" and tab.is_visible("The books have every correction")
-    tab.click(css(".toast button", text: "Undo"))
-    expect changes(tab) == "Printed F4 Pencil in F♯4"
+    expect lines_on(tab).is_empty() and tab.is_visible("The books have every correction")
+    press_undo(tab)
+    expect lines_on(tab) == ["m.12 Alto Printed F4 Pencil in F♯4"]
 
     tab.click(mark_the_sharp)
     tab.click("Ticked off (1)")
@@ -117,10 +111,10 @@ test "after two quick ticks, the one Undo that's offered is for the second" {
   play(() => {
     elva = open_rehearsal()
     _ = elva.festival.record(place_in(elva.festival.koit(), 30), "A4", first: "B4", second: "")
-    tab = open_sheet(elva)
+    tab = elva.open_sheet()
     tab.click(mark_the_sharp)
     tab.click("Tick off Koit, m. 30, Alto, pitch")
-    tab.click(css(".toast button", text: "Undo"))
+    press_undo(tab)
     expect elva.steps() == ["write A4"]
   })
 }
@@ -129,8 +123,9 @@ test "a choir isn't told that its books are right while a place is unchecked" {
   play(() => {
     elva = open_rehearsal()
     elva.festival.revise(elva.sharp(), "F#4", first: "", second: "F4")
-    tab = open_sheet(elva)
-    expect tab.texts(css(".summary strong")) == ["Nothing to mark for now"] and changes(tab) == ""
+    tab = elva.open_sheet()
+    expect tab.texts(css(".summary strong")) == ["Nothing to mark for now"]
+      and lines_on(tab).is_empty()
   })
 }
 
@@ -138,20 +133,20 @@ test "each change of mind tells the choir what to erase" {
   play(() => {
     elva = open_rehearsal()
     _ = elva.festival.record(place_in(elva.festival.koit(), 30), "A4", first: "B4", second: "")
-    tab = open_sheet(elva)
+    tab = elva.open_sheet()
     tab.click(mark_the_sharp)
     tab.click("Tick off Koit, m. 30, Alto, pitch")
     wait(48h)
 
     elva.festival.revise(elva.sharp(), "G4", first: "F4", second: "F#4")
-    expect becomes_true(5s, () => changes(tab) == "Erase F♯4 Pencil in G4")
+    expect becomes_true(5s, () => lines_on(tab) == ["m.12 Alto Erase F♯4 Pencil in G4"])
     expect tab.is_visible("1 of 2 done") and tab.is_visible("The committee revised this on Mar 3.")
     expect tab.is_visible("Bring erasers: the committee has changed its mind at 1 place.")
     wait(1s)
     tab.click(mark_the_sharp)
 
     elva.festival.withdraw(elva.sharp())
-    expect becomes_true(5s, () => changes(tab) == "Erase G4 Sing as printed F4")
+    expect becomes_true(5s, () => lines_on(tab) == ["m.12 Alto Erase G4 Sing as printed F4"])
     wait(1s)
     tab.click("Tick off Koit, m. 12, Alto, pitch")
     expect tab.is_visible("The books have every correction")
@@ -167,12 +162,11 @@ test "a mark counts as done while its print is unknown, and is erased if it's th
     expect festival.committee.open_tab("/corrections/{elva.at(4)}")
         .texts(css(".history li:first-child p"))
       == ["Left Book to be checked again."]
-    expect elva.conductor.send(Server.sheets.of_choir(elva.id)).tally
-      == Tally { songs: 1, left: 1, done: 1, unchecked: 2 }
+    expect elva.sheet().tally == Tally { songs: 1, left: 1, done: 1, unchecked: 2 }
 
     wait(24h)
     festival.withdraw(elva.at(4))
-    expect open_sheet(elva).texts(css(".erasing :is(.side > small, .reading, p)"))
+    expect elva.open_sheet().texts(css(".erasing :is(.side > small, .reading, p)"))
       == ["Erase", "F♯4", "Sing as printed", "The committee withdrew this correction on Mar 2."]
   })
 }
@@ -190,18 +184,18 @@ test "a correction that's recorded again for more voices is erased before it's w
 test "a tick that's overtaken by a change of mind records what the screen showed" {
   play(() => {
     elva = open_rehearsal()
-    tab = open_sheet(elva)
+    tab = elva.open_sheet()
     tab.set_network(:late_request(5s))
     tab.click(mark_the_sharp)
     elva.festival.revise(elva.sharp(), "G4", first: "F4", second: "F#4")
     tab.set_network(:ok)
     wait(20s)
-    expect changes(tab) == "Erase F♯4 Pencil in G4"
+    expect lines_on(tab) == ["m.12 Alto Erase F♯4 Pencil in G4"]
 
     // She may think that the first press didn't take.
     tab.click(mark_the_sharp)
     wait(1s)
-    expect changes(tab) == "Erase F♯4 Pencil in G4"
+    expect lines_on(tab) == ["m.12 Alto Erase F♯4 Pencil in G4"]
     tab.click(mark_the_sharp)
     expect elva.steps().is_empty()
   })
@@ -210,7 +204,7 @@ test "a tick that's overtaken by a change of mind records what the screen showed
 test "a line that changes on the screen stops the first press, unless it's for another printing" {
   play(() => {
     elva = open_rehearsal()
-    (tab, is_new_reading) = (open_sheet(elva), each(true, false))
+    (tab, is_new_reading) = (elva.open_sheet(), each(true, false))
     elva.festival.revise(
       elva.sharp(),
       if is_new_reading { "G4" } else { "F#4" },
@@ -234,7 +228,7 @@ test "a line that changed early in a rehearsal still stops the first press at it
   play(() => {
     elva = open_rehearsal()
     _ = elva.festival.record(place_in(elva.festival.koit(), 3), "A4", first: "G4", second: "")
-    tab = open_sheet(elva)
+    tab = elva.open_sheet()
     elva.festival.revise(elva.sharp(), "G4", first: "F4", second: "")
     wait(15m)
     tab.click("Tick off Koit, m. 3, Alto, pitch")
@@ -248,7 +242,7 @@ test "a line that changed early in a rehearsal still stops the first press at it
 test "a tick is saved once whatever the network does, and stays on the list if it can't be" {
   play(() => {
     elva = open_rehearsal()
-    tab = open_sheet(elva)
+    tab = elva.open_sheet()
     tab.set_network(:offline)
     tab.click(mark_the_sharp)
     wait(1m)
@@ -267,7 +261,8 @@ test "the committee can look at a choir's list but has no button, and a stranger
   play(() => {
     elva = open_rehearsal()
     office = elva.festival.committee.open_tab("/choirs/{elva.id}")
-    expect changes(office) == "Printed F4 Pencil in F♯4" and office.count(css(".line button")) == 0
+    expect lines_on(office) == ["m.12 Alto Printed F4 Pencil in F♯4"]
+      and office.count(css(".line button")) == 0
     stranger = joined("bo").open_tab("/choirs/{elva.id}")
     expect stranger.is_visible("Only this choir's conductors can see its list.")
   })
@@ -322,7 +317,7 @@ test "whatever happens while a list is open, a press is stopped just if its line
   revisions: List<Int> = each([], [2], [0], [0, 2], [0, 1], [2, 1], [2, 1, 2])
   play(() => {
     elva = open_rehearsal()
-    var list = OpenList { tab: open_sheet(elva), elva }
+    var list = OpenList { tab: elva.open_sheet(), elva }
     if has_ticked { list.press() }
     for right in revisions {
       if meanwhile is :she_looks_at_the_tenors and list.is_listed() { list.tab.click("Tenors 0") }

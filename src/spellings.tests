@@ -10,7 +10,6 @@ import ./rulings { NewCorrection }
 import ./answers
 import ./checking
 import ./corrections
-import ./sheets
 
 with scenarios
 
@@ -145,7 +144,7 @@ test "a correction is refused at the field whose note is unclear, until that's s
 
     tab.type("First printing", "Bb4")
     tab.click("Record the correction")
-    list = elva.conductor.open_tab("/choirs/{elva.id}")
+    list = elva.open_sheet()
     expect list.texts(css(".side > small")) == ["Printed", "Pencil in"]
     expect list.texts(css(".side .reading")) == ["B♭4", "B4"]
   })
@@ -231,7 +230,7 @@ test "a place stays unchecked until its note is spelled out" with test_tabs {
     tab.type("What it says at {place}", "G3")
     tab.click("Save {place}")
     expect tab.texts(css(".unchecked a")) == ["Koit, m. 1"]
-    expect elva.conductor.send(Server.sheets.of_choir(elva.id)).lines[0].verdict.printed == "G3"
+    expect elva.sheet().lines[0].verdict.printed == "G3"
   })
 }
 

@@ -1,5 +1,5 @@
 // A choir's list and counts follow its programme.
-import test_tabs { BrowserTab, css }
+import test_tabs { css }
 import server/scenarios { wait }
 import ./helpers { Rehearsal, add_choir, column, open_three_songs, place_in }
 import ./main { play }
@@ -15,11 +15,9 @@ import ./printings
 
 with scenarios, test_tabs
 
-fn open_sheet(elva: Rehearsal) -> BrowserTab { elva.conductor.open_tab("/choirs/{elva.id}") }
-
 // As in "Koit in Book: F4, erase F♯4, write G4", where F4 is what's printed.
 fn lines(elva: Rehearsal) -> List<Text> {
-  (listed, steps) = (elva.conductor.send(Server.sheets.of_choir(elva.id)).lines, elva.steps())
+  (listed, steps) = (elva.sheet().lines, elva.steps())
   List.filled_by(listed.size, i => {
     line = listed[i]
     "{line.song.details.title} in {line.printing}: {line.verdict.printed else "?"}, {steps[i]}"
@@ -28,7 +26,7 @@ fn lines(elva: Rehearsal) -> List<Text> {
 
 // The list, the front page and the overview have to agree on this.
 fn tally(elva: Rehearsal) -> Tally {
-  on_list = elva.conductor.send(Server.sheets.of_choir(elva.id)).tally
+  on_list = elva.sheet().tally
   [own] = elva.conductor.send(Server.choirs.mine()) else panic("she has one choir")
   [row] = elva.festival.committee.send(Server.progress.of_choirs()) else panic("there's one choir")
   expect own.tally == on_list
@@ -52,7 +50,7 @@ test "a song that the main printing lacks is named as left out, until another is
   play(() => {
     elva = open_three_songs()
     (festival, pohjamaa) = (elva.festival, elva.festival.pohjamaa())
-    tab = open_sheet(elva)
+    tab = elva.open_sheet()
     expect lines(elva) == [koit_in_book, tuljak_in_book] and tab.count(css(".left-out")) == 0
     expect tab.has_text(css(".summary"), "yet to check 1 place")
 
@@ -75,7 +73,7 @@ test "the altos' printout names each song's printing, and the songs that are lef
     festival = elva.festival
     elva.choose(festival.pohjamaa(), :named(festival.second))
     elva.choose(festival.tuljak(), :not_sung)
-    tab = open_sheet(elva)
+    tab = elva.open_sheet()
     tab.click("Altos 2")
     tab.set_printing(true)
     expect tab.is_visible("For the altos only.")
@@ -94,10 +92,9 @@ test "a dropped song isn't counted, and its mark comes back with the erasure tha
     expect festival.committee.open_tab("/corrections/{in_tuljak}").texts(css(".stats dd"))
       == ["0", "0"]
 
-    before = elva.conductor.send(Server.sheets.of_choir(elva.id))
+    before = elva.sheet()
     festival.withdraw(in_tuljak)
-    expect elva.conductor.send(Server.sheets.of_choir(elva.id)) == before
-      and before.ticked.is_empty()
+    expect elva.sheet() == before and before.ticked.is_empty()
 
     elva.choose(tuljak, :follow_main)
     expect lines(elva) == [koit_in_book, "Tuljak in Book: F4, erase F♯4"]
@@ -117,8 +114,7 @@ test "marks stay with the books when a song or the whole choir changes printing"
     elva.choose_printing(festival.first)
     expect lines(elva) == [tuljak_in_leaflet]
     expect tally(elva) == Tally { songs: 3, left: 1, done: 1, unchecked: 1 }
-    expect elva.conductor.send(Server.sheets.of_choir(elva.id)).ticked.map(it => copy it.song)
-      == ["Koit"]
+    expect elva.sheet().ticked.map(it => copy it.song) == ["Koit"]
 
     elva.choose(tuljak, :follow_main)
     expect tally(elva) == Tally { songs: 3, done: 2, unchecked: 1 }
@@ -133,7 +129,7 @@ test "older readings are offered only for the books that a song is sung from" {
     (choice, printing_ids): (Choice, List<Text>) =
       each((:follow_main, [festival.first]), (:named(festival.second), []), (:not_sung, []))
     elva.choose(festival.koit(), choice)
-    replaced = elva.conductor.send(Server.sheets.of_choir(elva.id)).replaced
+    replaced = elva.sheet().replaced
     expect replaced.map(it => copy it.instruction.books.printing_id) == printing_ids
   })
 }
@@ -142,7 +138,7 @@ test "a tick goes to the books that the screen showed, and a line that has moved
   play(() => {
     elva = open_three_songs()
     tuljak = elva.festival.tuljak()
-    (bo, tab, has_caught_up) = (elva.second_conductor(), open_sheet(elva), each(false, true))
+    (bo, tab, has_caught_up) = (elva.second_conductor(), elva.open_sheet(), each(false, true))
     tick_off = "Tick off Tuljak, m. 12, Alto, pitch"
     if not has_caught_up {
       tab.set_network(:late_request(5s))
@@ -201,8 +197,8 @@ test "a choir that sings no song is told so, and doesn't count as having every c
     office.reload()
     expect office.texts(css(".stats dd")) == ["2", "1", "1", "0"]
       and column(office, 8) == ["1", "3"]
-    expect open_sheet(elva).has_text(css(".left-out"), "left out: Koit · Põhjamaa · Tuljak")
-    expect open_sheet(tartu).has_text(css(".left-out"), "left out: Öö")
+    expect elva.open_sheet().has_text(css(".left-out"), "left out: Koit · Põhjamaa · Tuljak")
+    expect tartu.open_sheet().has_text(css(".left-out"), "left out: Öö")
   })
 }
 
@@ -213,7 +209,7 @@ test "a report begun from the list offers the printing that the chosen song is s
     festival.take_out(festival.first, [pohjamaa])
     elva.choose(pohjamaa, :named(festival.second))
     elva.choose(festival.tuljak(), :not_sung)
-    tab = open_sheet(elva)
+    tab = elva.open_sheet()
     tab.click("Report a mistake")
     offered = ["Põhjamaa (Vinter)", "Koit (Lüdig)", "Tuljak (Härma)", "Koit (Lüdig)"].map(song => {
       tab.type("Song", song)

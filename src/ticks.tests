@@ -126,7 +126,7 @@ test "a place that nobody has looked up in the choir's printing can't be ticked"
     id = elva.festival.record(place_in(elva.festival.koit(), 1), "G4", first: "", second: "F4")
     ticking = Server.ticks.tick(Seen.of(Instruction { ..real, correction_id: id }))
     expect elva.conductor.send(ticking) fails e and e.kind is :invalid
-    expect elva.conductor.send(Server.sheets.of_choir(elva.id)).tally.unchecked == 1
+    expect elva.sheet().tally.unchecked == 1
   })
 }
 
@@ -184,8 +184,7 @@ test "a song's press ticks its lines in this choir's books, and nothing else" {
     tartu = Rehearsal { ..elva, id: add_choir(elva.conductor, "Tartu", festival.first) }
     saved = elva.tick_song(elva.song_lines(koit))
     expect saved.ids.keys() == [4, 8, 12, 16].map(measure => elva.at(measure))
-    expect elva.conductor.send(Server.sheets.of_choir(elva.id)).ticked.map(it => copy it.id)
-      == each_tick(saved)
+    expect elva.sheet().ticked.map(it => copy it.id) == each_tick(saved)
     expect elva.measures_left() == [1, 2] and tartu.measures_left() == untouched
     elva.choose(koit, :named(festival.second))
     expect elva.measures_left() == [4, 8, 1, 2]
@@ -302,11 +301,11 @@ test "undoing a song's press leaves earlier ticks, and minds none that's undone 
     festival = elva.festival
     for _ in 0..2 { _ = elva.tick_first() }
     festival.revise(elva.at(8), "A4", first: "E4", second: "E4")
-    before = elva.conductor.send(Server.sheets.of_choir(elva.id))
+    before = elva.sheet()
     saved = elva.tick_song(elva.song_lines(festival.koit()))
     elva.conductor.send(Server.ticks.undo(each_tick(saved)[1]))
     for _ in 0..2 { elva.conductor.send(Server.ticks.undo_song(saved)) }
-    expect elva.conductor.send(Server.sheets.of_choir(elva.id)) == before
+    expect elva.sheet() == before
     expect elva.steps()[0] == "erase G4, write A4" and elva.measures_left() == [8, 12, 16, 1, 2]
   })
 }

@@ -2,22 +2,20 @@
 import test_tabs { BrowserTab, css }
 import server/scenarios { becomes_true, wait }
 import ./helpers {
-  Rehearsal, add_choir, add_song, open_fifty_places, open_one_song, open_two_songs, place_in,
+  Rehearsal, add_choir, add_song, lines_on, open_fifty_places, open_one_song, open_two_songs,
+  place_in, press_undo,
 }
 import ./main { play }
 import ./checking
 import ./progress
-import ./sheets
 import ./ticks
 
 with scenarios, test_tabs
 
 const all_of_koit = "Tick off all 4 in Koit"
 
-fn open_sheet(elva: Rehearsal) -> BrowserTab { elva.conductor.open_tab("/choirs/{elva.id}") }
 fn buttons(tab: BrowserTab) -> List<Text> { tab.texts(css(".whole-song")) }
 fn measures(tab: BrowserTab) -> Text { tab.texts(css(".measure")).join(" ") }
-fn press_undo(tab: BrowserTab) { tab.click(css(".toast button", text: "Undo")) }
 
 fn is_stopped(tab: BrowserTab, at: Str) -> Bool {
   becomes_true(
@@ -26,16 +24,11 @@ fn is_stopped(tab: BrowserTab, at: Str) -> Bool {
   )
 }
 
-// The captions and readings on the lines that erase, as in "Erase F♯4 Pencil in G4".
-fn erasures(tab: BrowserTab) -> Text {
-  tab.texts(css(".erasing .side > small, .erasing .side .reading")).join(" ")
-}
-
 test "one press ticks off a song, and every count follows" {
   play(() => {
     elva = open_two_songs()
     festival = elva.festival
-    tab = open_sheet(elva)
+    tab = elva.open_sheet()
     expect buttons(tab) == ["Tick off all 4", "Tick off all 2"]
     tab.click(all_of_koit)
     expect tab.texts(css(".song h2")) == ["Tuljak Härma Book"]
@@ -59,7 +52,7 @@ test "one press ticks off a song, and every count follows" {
 
 test "Undo takes back the press and no earlier tick, and each place can be undone by itself" {
   play(() => {
-    tab = open_sheet(open_two_songs())
+    tab = open_two_songs().open_sheet()
     tab.click("Tick off Koit, m. 4, Alto, pitch")
     tab.click("Tick off all 3 in Koit")
     press_undo(tab)
@@ -76,7 +69,7 @@ test "Undo takes back nothing once a colleague has ticked one of the places agai
   play(() => {
     elva = open_one_song()
     bo = elva.second_conductor()
-    tab = open_sheet(elva)
+    tab = elva.open_sheet()
     tab.click("Tick off all 2 in Koit")
     elva.festival.revise(elva.at(4), "G4", first: "F4", second: "F4")
     _ = bo.tick_first()
@@ -88,7 +81,7 @@ test "Undo takes back nothing once a colleague has ticked one of the places agai
         + "You can undo each place under “Ticked off”.",
     )
 
-    ticked = elva.conductor.send(Server.sheets.of_choir(elva.id)).ticked
+    ticked = elva.sheet().ticked
     expect measures(tab) == ""
     expect ticked.map(it => "{it.place.measure} {it.pencil else ""}") == ["4 G4", "8 G4"]
   })
@@ -103,7 +96,7 @@ test "two songs that share a title each have their own heading, lines and button
       _ = festival.record(place_in(other, measure), "A4", "G4", "G4")
     }
 
-    tab = open_sheet(elva)
+    tab = elva.open_sheet()
     expect tab.texts(css(".song h2, .whole-song, .measure")) == [
       "Koit Lüdig Book", "Tick off all 2", "m.4", "m.8",
       "Koit Mägi Book", "Tick off all 2", "m.2", "m.4",
@@ -115,26 +108,29 @@ test "one press erases and pencils in, and Undo brings the same lines back" {
   play(() => {
     elva = open_two_songs()
     festival = elva.festival
-    yesterday = open_sheet(elva)
+    yesterday = elva.open_sheet()
     yesterday.click(all_of_koit)
     yesterday.close()
     festival.revise(elva.at(4), "G4", first: "F4", second: "F4")
     festival.withdraw(elva.at(8))
     wait(24h)
 
-    tab = open_sheet(elva)
-    to_erase = "Erase F♯4 Pencil in G4 Erase G4 Sing as printed E4"
-    expect erasures(tab) == to_erase
+    tab = elva.open_sheet()
+    to_erase: List<Text> = [
+      "m.4 Alto Erase F♯4 Pencil in G4",
+      "m.8 Alto II Erase G4 Sing as printed E4",
+    ]
+    expect lines_on(tab, only: ".erasing") == to_erase
     tab.click("Tick off all 2 in Koit")
     expect measures(tab) == "m.1 m.2" and not tab.has_text(css(".summary"), "erasers")
     press_undo(tab)
-    expect erasures(tab) == to_erase and measures(tab) == "m.4 m.8 m.1 m.2"
+    expect lines_on(tab, only: ".erasing") == to_erase and measures(tab) == "m.4 m.8 m.1 m.2"
   })
 }
 
 test "a section's button is for its own places, and leaves those for all voices" {
   play(() => {
-    tab = open_sheet(open_two_songs())
+    tab = open_two_songs().open_sheet()
     tab.click("Basses 2")
     expect measures(tab) == "m.12 m.16" and buttons(tab).is_empty()
     tab.click("Altos 3")
@@ -150,9 +146,10 @@ test "a press is for the printing that the song is sung from, and for one choir"
   play(() => {
     elva = open_two_songs()
     (festival, koit) = (elva.festival, elva.festival.koit())
-    tartu = open_sheet(Rehearsal { ..elva, id: add_choir(elva.conductor, "Tartu", festival.first) })
+    tartu =
+      Rehearsal { ..elva, id: add_choir(elva.conductor, "Tartu", festival.first) }.open_sheet()
     elva.choose(koit, :named(festival.second))
-    tab = open_sheet(elva)
+    tab = elva.open_sheet()
     tab.click("Tick off all 2 in Koit")
     wait(3s)
     expect measures(tab) == "m.1 m.2" and tartu.is_visible("6 places to mark")
@@ -167,7 +164,7 @@ test "the committee has no button for a song, and nor has a printout" {
     elva = open_two_songs()
     office = elva.festival.committee.open_tab("/choirs/{elva.id}")
     expect office.is_visible("6 places to mark") and office.count(css(".song button")) == 0
-    tab = open_sheet(elva)
+    tab = elva.open_sheet()
     tab.set_printing(true)
     expect buttons(tab).is_empty() and tab.texts(css(".song h2")).size == 2
   })
@@ -176,7 +173,7 @@ test "the committee has no button for a song, and nor has a printout" {
 test "a press is saved once whatever the network does, and can still be undone" {
   play(() => {
     elva = open_two_songs()
-    tab = open_sheet(elva)
+    tab = elva.open_sheet()
     tab.set_network(each(:lost_request(1), :lost_reply(1), :repeat(5s)))
     tab.click(all_of_koit)
     expect becomes_true(30s, () => tab.is_visible("Ticked off 4 places in Koit"))
@@ -190,7 +187,7 @@ test "a press is saved once whatever the network does, and can still be undone" 
 test "a colleague's tick that gets there first isn't counted, or undone" {
   play(() => {
     elva = open_two_songs()
-    (bo, tab) = (elva.second_conductor(), open_sheet(elva))
+    (bo, tab) = (elva.second_conductor(), elva.open_sheet())
     tab.set_network(:late_request(5s))
     tab.click(all_of_koit)
     (bos_count, message) = each(
@@ -212,7 +209,7 @@ test "a line that has changed on the screen stops its song's first press, and no
   play(() => {
     elva = open_two_songs()
     festival = elva.festival
-    tab = open_sheet(elva)
+    tab = elva.open_sheet()
     festival.revise(elva.at(8), "A4", first: "E4", second: "E4")
     festival.revise(elva.at(16), "F2", first: "A2", second: "G2")
     wait(15m)
@@ -233,7 +230,7 @@ test "a line that has joined the open list stops its song's first press" {
     festival = elva.festival
     (bo, arrival) = (elva.second_conductor(), each(Arrival.all))
     bos_tick = bo.tick_first() else panic("it's a new mark")
-    tab = open_sheet(elva)
+    tab = elva.open_sheet()
     tab.click("Tick off Koit, m. 8, Alto II, pitch")
     match arrival {
       :recorded => _ = festival.record(place_in(festival.koit(), 30), "A4", "G4", "")
@@ -258,7 +255,7 @@ test "a song's press isn't stopped by a line that left, that she brought back, o
     festival = elva.festival
     _ = elva.tick_first()
     _ = festival.record(place_in(festival.koit(), 30), "A4", "G4", "")
-    tab = open_sheet(elva)
+    tab = elva.open_sheet()
     tab.click("Ticked off (1)")
     tab.click("Undo Koit, m. 4, Alto, pitch")
     festival.withdraw(elva.at(8))
@@ -278,7 +275,7 @@ test "a new line's own button isn't stopped, and nor is its song's once she has 
   play(() => {
     elva = open_two_songs()
     festival = elva.festival
-    tab = open_sheet(elva)
+    tab = elva.open_sheet()
     _ = festival.record(place_in(festival.koit(), 30), "A4", "G4", "")
     wait(3s)
     tab.click("Tick off Koit, m. 30, Alto, pitch")
@@ -291,7 +288,7 @@ test "a new line's own button isn't stopped, and nor is its song's once she has 
 test "a double click doesn't also tick the song that moves up" {
   play(() => {
     elva = open_two_songs()
-    tab = open_sheet(elva)
+    tab = elva.open_sheet()
     tab.resize(390, 800)
     tab.double_click(all_of_koit)
     expect elva.measures_left() == [1, 2]
@@ -301,7 +298,7 @@ test "a double click doesn't also tick the song that moves up" {
 test "a double click doesn't get past a line that has changed" {
   play(() => {
     elva = open_two_songs()
-    tab = open_sheet(elva)
+    tab = elva.open_sheet()
     elva.festival.revise(elva.at(8), "A4", first: "E4", second: "E4")
     wait(3s)
     tab.double_click(all_of_koit)
@@ -312,7 +309,7 @@ test "a double click doesn't get past a line that has changed" {
 test "a long heading and its button fit on a phone, and one press ticks 50 places" {
   play(() => {
     elva = open_fifty_places()
-    tab = open_sheet(elva)
+    tab = elva.open_sheet()
     tab.resize(390, 800)
     button = "Tick off all 50 in Ta lendab mesipuu poole"
     expect not tab.overflows_horizontally(css("html"))
