@@ -1,25 +1,29 @@
 // A line that changes while its list is open stops a press, so nobody ticks what she hasn't read.
-import calls { Seen }
+// open_lists.tests plays longer stories against the same rule.
 import test_tabs { BrowserTab, css }
 import server/scenarios { wait }
-import ./helpers { Rehearsal, open_one_song }
+import ./helpers {
+  lines_on, open_one_song, open_rehearsal, open_three_songs, open_two_songs, place_in, press_undo,
+}
 import ./main { play }
-import ./pencil { Step }
-import ./ticks { Instruction }
+import ./checking
+import ./ticks
 
 with scenarios, test_tabs
 
-const measure_4 = "Tick off Koit, m. 4, Alto, pitch"
-const undo_measure_8 = "Undo Koit, m. 8, Alto II, pitch"
-const whole_song = "Tick off all 2 in Koit"
+pub const line_stop = "That line changed while it was on your screen, so it wasn't ticked. "
+  + "Press again once your singers have what it says now."
 
-fn is_told(tab: BrowserTab) -> Bool { tab.has_text(css("body"), "while it was on your screen") }
+pub fn song_stop(at: Str) -> Text {
+  "Koit changed at {at} while it was on your screen, so nothing was ticked. "
+    + "Press again once your singers have what it says now."
+}
 
-type Gesture = click | double_click | two_quick_clicks | double_tap | two_quick_enters
+pub type Gesture = click | double_click | two_quick_clicks | double_tap | two_quick_enters
 
-// It returns once the page has had time to answer.
-fn Gesture.make(self, tab: BrowserTab, button: Str) {
-  match self {
+// Returns what the page then warns of, which is empty if the press went through.
+pub fn try_press(tab: BrowserTab, button: Str, gesture: Gesture = :click) -> Text {
+  match gesture {
     :click => tab.click(button)
     :double_click => tab.double_click(button)
     :two_quick_clicks => twice(tab, button, () => tab.click(button))
@@ -27,7 +31,8 @@ fn Gesture.make(self, tab: BrowserTab, button: Str) {
     :two_quick_enters => twice(tab, button, () => tab.press_in(button, "enter"))
   }
 
-  wait(2s)
+  wait(1s)
+  warning_on(tab)
 }
 
 fn twice(tab: BrowserTab, button: Str, press: fn()) {
@@ -36,28 +41,44 @@ fn twice(tab: BrowserTab, button: Str, press: fn()) {
   if tab.is_visible(button) { press() }
 }
 
-test "a double press on a line that has changed ticks nothing, and the next press ticks it" {
-  play(() => {
-    elva = open_one_song()
-    tab = elva.open_sheet()
-    elva.festival.revise(elva.at(4), "G4", first: "F4", second: "F4")
-    wait(3s)
-    each(Gesture.all).make(tab, measure_4)
-    expect elva.measures_left() == [4, 8] and is_told(tab)
-    tab.click("Did you mark from an older list?")
-    expect tab.texts(css(".replaced button")) == ["We pencilled in “F♯4”"]
+fn warning_on(tab: BrowserTab) -> Text {
+  tab.texts(css("[role=alert]")).join("").replace(" Dismiss", "")
+}
 
-    tab.click(measure_4)
-    expect elva.sheet().ticked.map(it => copy it.pencil) == [some("G4")]
+pub const measure_4 = "Tick off Koit, m. 4, Alto, pitch"
+pub const measure_12 = "Tick off Koit, m. 12, Alto, pitch"
+pub const both_lines = "Tick off all 2 in Koit"
+const all_four = "Tick off all 4 in Koit"
+
+// ## A line's own button
+
+test "a line that changes on the screen stops the first press, unless it's for another printing" {
+  play(() => {
+    elva = open_rehearsal()
+    (tab, is_new_reading) = (elva.open_sheet(), each(true, false))
+    right = if is_new_reading { "G4" } else { "F#4" }
+    elva.festival.revise(elva.sharp(), right, first: "F4", second: "E4")
+    wait(3s)
+    if is_new_reading {
+      expect try_press(tab, measure_12) == line_stop
+      expect elva.steps() == ["write G4"]
+    }
+
+    tab.click(measure_12)
+    expect elva.steps().is_empty()
   })
 }
 
-test "a double click on a line that hasn't changed ticks it once" {
+test "a line that changed early in a rehearsal still stops the first press at its end" {
   play(() => {
-    elva = open_one_song()
+    elva = open_rehearsal()
+    _ = elva.festival.record(place_in(elva.festival.koit(), 3), "A4", first: "G4", second: "")
     tab = elva.open_sheet()
-    Gesture.double_click.make(tab, "Tick off Koit, m. 8, Alto II, pitch")
-    expect elva.measures_left() == [4] and tab.is_visible("Ticked off (1)") and not is_told(tab)
+    elva.festival.revise(elva.sharp(), "G4", first: "F4", second: "")
+    wait(15m)
+    tab.click("Tick off Koit, m. 3, Alto, pitch")
+    expect try_press(tab, measure_12) == line_stop
+    expect elva.steps() == ["write G4"]
   })
 }
 
@@ -67,13 +88,46 @@ test "a line that gains an erasure stops the first press on it, or on its song" 
     bo = elva.second_conductor()
     printout = elva.first_line()
     elva.festival.revise(elva.at(4), "G4", first: "F4", second: "F4")
-    (tab, button) = (elva.open_sheet(), each(measure_4, whole_song))
+    tab = elva.open_sheet()
+    (button, stop): (Str, Text) = each((measure_4, line_stop), (both_lines, song_stop(at: "m. 4")))
     _ = bo.conductor.send(Server.ticks.tick(printout))
     wait(15m)
-    Gesture.click.make(tab, button)
-    expect elva.steps() == ["erase F♯4, write G4", "write G4"] and is_told(tab)
+    expect try_press(tab, button) == stop
+    expect elva.steps() == ["erase F♯4, write G4", "write G4"]
     tab.click(button)
     expect not elva.measures_left().has(4)
+  })
+}
+
+test "a line that has moved to another printing stops a press, which ticks it in neither" {
+  play(() => {
+    elva = open_three_songs()
+    (bo, tab, tuljak) = (elva.second_conductor(), elva.open_sheet(), elva.festival.tuljak())
+    bo.choose(tuljak, :named(elva.festival.second))
+    wait(20s)
+    expect try_press(tab, "Tick off Tuljak, m. 12, Alto, pitch") == line_stop
+    expect lines_on(tab)
+      == ["m.12 Alto Printed F4 Pencil in F♯4", "m.12 Alto Printed E4 Pencil in F♯4"]
+    bo.choose(tuljak, :follow_main)
+    expect elva.sheet().lines.map(it => copy it.printing) == ["Book", "Book"]
+  })
+}
+
+test "a tick that's overtaken by a change of mind leaves a line that stops the next press" {
+  play(() => {
+    elva = open_rehearsal()
+    tab = elva.open_sheet()
+    tab.set_network(:late_request(5s))
+    tab.click(measure_12)
+    elva.festival.revise(elva.sharp(), "G4", first: "F4", second: "F#4")
+    tab.set_network(:ok)
+    wait(20s)
+
+    // She may think that the first press didn't take.
+    expect try_press(tab, measure_12) == line_stop
+    expect lines_on(tab) == ["m.12 Alto Erase F♯4 Pencil in G4"]
+    tab.click(measure_12)
+    expect elva.steps().is_empty()
   })
 }
 
@@ -87,13 +141,93 @@ test "a line that changes again during its stop stops the next press too" {
     tab.click(measure_4)
     wait(100ms)
     festival.revise(elva.at(4), "A4", first: "F4", second: "F4")
-    expect not is_told(tab)
+    expect warning_on(tab) == ""
     wait(5s)
-    Gesture.click.make(tab, measure_4)
-    expect elva.measures_left() == [4, 8] and is_told(tab)
+    expect try_press(tab, measure_4) == line_stop
+    expect elva.measures_left() == [4, 8]
 
     tab.click(measure_4)
     expect elva.sheet().ticked.map(it => copy it.pencil) == [some("A4")]
+  })
+}
+
+// ## A song's button
+
+test "a line that has changed on the screen stops its song's first press, and no other's" {
+  play(() => {
+    elva = open_two_songs()
+    festival = elva.festival
+    tab = elva.open_sheet()
+    festival.revise(elva.at(8), "A4", first: "E4", second: "E4")
+    festival.revise(elva.at(16), "F2", first: "A2", second: "G2")
+    wait(15m)
+    tab.click("Tick off all 2 in Tuljak")
+    expect try_press(tab, all_four) == song_stop(at: "m. 8, m. 16")
+    expect elva.measures_left() == [4, 8, 12, 16]
+    tab.click(all_four)
+    expect elva.measures_left().is_empty()
+  })
+}
+
+type Arrival = recorded | looked_up | revised_after_her_tick | undone_by_a_colleague
+
+test "a line that has joined the open list stops its song's first press" {
+  play(() => {
+    elva = open_two_songs()
+    festival = elva.festival
+    (bo, arrival) = (elva.second_conductor(), each(Arrival.all))
+    bos_tick = bo.tick_first() else panic("it's a new mark")
+    tab = elva.open_sheet()
+    tab.click("Tick off Koit, m. 8, Alto II, pitch")
+    match arrival {
+      :recorded => _ = festival.record(place_in(festival.koit(), 30), "A4", "G4", "")
+      :looked_up =>
+        festival.committee.send(Server.checking.found(elva.at(24), festival.first, "A4"))
+      :revised_after_her_tick => festival.revise(elva.at(8), "A4", first: "E4", second: "E4")
+      :undone_by_a_colleague => bo.conductor.send(Server.ticks.undo(bos_tick))
+    }
+
+    wait(15m)
+    expect try_press(tab, "Tick off all 3 in Koit")
+      == song_stop(at: "m. {[30, 24, 8, 4][Int(arrival)]}")
+    expect elva.measures_left().size == 5
+    tab.click("Tick off all 3 in Koit")
+    expect elva.measures_left() == [1, 2]
+  })
+}
+
+test "a song's press isn't stopped by a line that left, that she brought back, or that isn't its own" {
+  play(() => {
+    elva = open_two_songs()
+    festival = elva.festival
+    _ = elva.tick_first()
+    _ = festival.record(place_in(festival.koit(), 30), "A4", "G4", "")
+    tab = elva.open_sheet()
+    tab.click("Ticked off (1)")
+    tab.click("Undo Koit, m. 4, Alto, pitch")
+    festival.withdraw(elva.at(8))
+    festival.revise(elva.at(12), "E4", first: "C4", second: "D4")
+    wait(3s)
+    tab.click("Altos 3")
+    tab.click("Tick off the altos’ 2 in Koit")
+    expect elva.measures_left() == [12, 16, 1, 2]
+
+    tab.click("Everyone")
+    expect try_press(tab, both_lines) == song_stop(at: "m. 12")
+  })
+}
+
+test "a new line's own button isn't stopped, and nor is its song's once she has undone that" {
+  play(() => {
+    elva = open_two_songs()
+    festival = elva.festival
+    tab = elva.open_sheet()
+    _ = festival.record(place_in(festival.koit(), 30), "A4", "G4", "")
+    wait(3s)
+    tab.click("Tick off Koit, m. 30, Alto, pitch")
+    press_undo(tab)
+    tab.click("Tick off all 5 in Koit")
+    expect elva.measures_left() == [1, 2]
   })
 }
 
@@ -103,12 +237,68 @@ test "a stop on a song's button counts for its line's own button too" {
     tab = elva.open_sheet()
     elva.festival.revise(elva.at(4), "G4", first: "F4", second: "F4")
     wait(3s)
-    Gesture.click.make(tab, whole_song)
-    expect tab.has_text(css("body"), "Koit changed at m. 4 while")
-    Gesture.click.make(tab, measure_4)
-    expect elva.measures_left() == [8] and not is_told(tab)
+    expect try_press(tab, both_lines) == song_stop(at: "m. 4")
+    expect try_press(tab, measure_4) == ""
+    expect elva.measures_left() == [8]
   })
 }
+
+test "a song's stop doesn't name a line that's back as she ticked it, whatever came between" {
+  play(() => {
+    elva = open_one_song()
+    (bo, koit) = (elva.second_conductor(), elva.festival.koit())
+    tab = elva.open_sheet()
+    expect try_press(tab, measure_4) == ""
+    in_book = copy bo.sheet().ticked[0].id
+    bo.choose(koit, :named(elva.festival.second))
+    wait(3s)
+    expect try_press(tab, measure_4) == ""
+    bo.conductor.send(Server.ticks.undo(in_book))
+    bo.choose(koit, :follow_main)
+    wait(3s)
+    expect try_press(tab, both_lines) == song_stop(at: "m. 8")
+  })
+}
+
+// ## Double presses
+
+test "a double press on a line that has changed ticks nothing, and the next press ticks it" {
+  play(() => {
+    elva = open_one_song()
+    tab = elva.open_sheet()
+    elva.festival.revise(elva.at(4), "G4", first: "F4", second: "F4")
+    wait(3s)
+    expect try_press(tab, measure_4, each(Gesture.all)) == line_stop
+    expect elva.measures_left() == [4, 8]
+    tab.click("Did you mark from an older list?")
+    expect tab.texts(css(".replaced button")) == ["We pencilled in “F♯4”"]
+
+    tab.click(measure_4)
+    expect elva.sheet().ticked.map(it => copy it.pencil) == [some("G4")]
+  })
+}
+
+test "a double click on a line that hasn't changed ticks it once" {
+  play(() => {
+    elva = open_one_song()
+    tab = elva.open_sheet()
+    expect try_press(tab, "Tick off Koit, m. 8, Alto II, pitch", :double_click) == ""
+    expect elva.measures_left() == [4] and tab.is_visible("Ticked off (1)")
+  })
+}
+
+test "a double click doesn't get past a line that has changed" {
+  play(() => {
+    elva = open_two_songs()
+    tab = elva.open_sheet()
+    elva.festival.revise(elva.at(8), "A4", first: "E4", second: "E4")
+    wait(3s)
+    expect try_press(tab, all_four, :double_click) == song_stop(at: "m. 8")
+    expect elva.measures_left() == [4, 8, 12, 16, 1, 2]
+  })
+}
+
+// ## An older reading's button
 
 test "an older reading whose song has moved to other books stops the first press on it" {
   play(() => {
@@ -119,8 +309,7 @@ test "an older reading whose song has moved to other books stops the first press
     tab.click("Did you mark from an older list?")
     bo.choose(koit, :named(festival.second))
     wait(each(3s, 15m))
-    Gesture.click.make(tab, older)
-    expect tab.has_text(css("body"), "That line changed while it was on your screen")
+    expect try_press(tab, older) == line_stop
     expect elva.steps() == ["write G4", "write G4"]
 
     tab.click(older)
@@ -128,141 +317,4 @@ test "an older reading whose song has moved to other books stops the first press
     bo.choose(koit, :follow_main)
     expect elva.steps() == ["write G4", "write G4"]
   })
-}
-
-test "a song's stop doesn't name a line that's back as she ticked it, whatever came between" {
-  play(() => {
-    elva = open_one_song()
-    (bo, koit) = (elva.second_conductor(), elva.festival.koit())
-    tab = elva.open_sheet()
-    Gesture.click.make(tab, measure_4)
-    in_book = copy bo.sheet().ticked[0].id
-    bo.choose(koit, :named(elva.festival.second))
-    wait(3s)
-    Gesture.click.make(tab, measure_4)
-    bo.conductor.send(Server.ticks.undo(in_book))
-    bo.choose(koit, :follow_main)
-    wait(3s)
-    Gesture.click.make(tab, whole_song)
-    expect tab.has_text(css("body"), "Koit changed at m. 8 while")
-  })
-}
-
-// ## Whatever changes a line, and however she presses
-
-table Pitch | text: Str {
-  printed   | "F4"
-  f_sharp   | "F#4"
-  g         | "G4"
-}
-
-// A number chooses among all that the line has said so far.
-type Event =
-  | revise(Pitch)
-  | withdraw_or_reinstate
-  | change_books
-  | a_colleague_ticks(screen: u8)
-  | a_colleague_undoes
-
-data Press { is_for_song: Bool, is_double: Bool = false }
-data Turn { event: Event? = none, press: Press? = none }
-
-// What a conductor who is watching measure 4 has been shown, and what she's owed.
-data Watch {
-  elva: Rehearsal,
-  bo: Rehearsal,
-  tab: BrowserTab,
-  screens: List<Instruction> = [],
-  is_withdrawn: Bool = false,
-  has_leaflet: Bool = false,
-  step: Step? = none,  // what the line last said, unless she has ticked it since
-  is_listed: Bool = true,
-  is_unread: Bool = false,       // It has said something else since she was last stopped.
-  is_disturbed: Bool = false,    // Anything at all has happened since then.
-  has_song_moved: Bool = false,  // Measure 8 has changed books since she last pressed on the song.
-}
-
-fn Watch.look(edit self) {
-  lines = @elva.sheet().lines
-  found = lines.first_where(line => line.place.measure == 4)
-  @is_listed = found is not none
-  line = found else return
-  if @step is not none and @step != line.step { @is_unread = true }
-  @step = line.step
-  @screens.push(line.instruction)
-}
-
-fn Watch.press(edit self, press: Press) {
-  if not @is_listed { return }
-  gesture: Gesture = if press.is_double { :two_quick_clicks } else { :click }
-  gesture.make(@tab, if press.is_for_song { whole_song } else { measure_4 })
-  is_ticked = not @elva.measures_left().has(4)
-  expect is_ticked != is_told(@tab)
-  expect not (is_ticked and @is_unread)
-  expect is_ticked or @is_disturbed or (press.is_for_song and @has_song_moved)
-  if press.is_for_song { @has_song_moved = false }
-  (@is_unread, @is_disturbed) = (false, false)
-  if not is_ticked { return }
-  @step = none
-
-  // The song needs a second line to keep its button.
-  if not press.is_for_song { return }
-  if not @tab.is_visible(undo_measure_8) { @tab.click(css("summary", showing: "Ticked off")) }
-  @tab.click(undo_measure_8)
-}
-
-fn Watch.apply(edit self, event: Event) {
-  (bo, festival, id) = (copy @bo, copy @elva.festival, @elva.at(4))
-  match event {
-    :revise(right) => if not @is_withdrawn { festival.revise(id, right.text, "F4", "F4") }
-    :withdraw_or_reinstate => {
-      if @is_withdrawn { festival.reinstate(id) } else { festival.withdraw(id) }
-      @is_withdrawn = not @is_withdrawn
-    }
-    :change_books => {
-      bo.choose(festival.koit(), if @has_leaflet { :follow_main } else { :named(festival.second) })
-      (@has_leaflet, @has_song_moved) = (not @has_leaflet, true)
-    }
-    :a_colleague_ticks(screen) => {
-      _ = bo.conductor.send(Server.ticks.tick(Seen.of(@screens[Int(screen) % @screens.size])))
-    }
-    :a_colleague_undoes => {
-      ticked = bo.sheet().ticked
-      if ticked.first() is some(last) { bo.conductor.send(Server.ticks.undo(last.id)) }
-    }
-  }
-
-  @is_disturbed = true
-  wait(3s)
-}
-
-fn watch(turns: [Turn]) {
-  play(() => {
-    elva = open_one_song()
-    var watching = Watch { bo: elva.second_conductor(), tab: elva.open_sheet(), elva }
-    watching.look()
-    for turn in turns {
-      if turn.event is some(event) { watching.apply(event) }
-      watching.look()
-      if turn.press is some(press) { watching.press(press) }
-      watching.look()
-    }
-  })
-}
-
-test "a line that has said something else is only ticked after she has been stopped" (
-  turns: [Turn; 10],
-) {
-  set_time_limit(5m)
-  watch(turns)
-}
-
-test "a line that changes and changes back under the same revision still stops a press" {
-  press = Press { is_for_song: each(false, true) }
-  watch([
-    Turn { event: :revise(:g), press },
-    Turn { event: :a_colleague_ticks(0) },
-    Turn { event: :a_colleague_undoes, press },
-    Turn { press },
-  ])
 }

@@ -1,8 +1,8 @@
-import test_tabs { BrowserTab, css }
+import test_tabs { css }
 import server/scenarios { becomes_true, wait }
 import ../share/places { Place }
 import ./account { joined }
-import ./helpers { Rehearsal, lines_on, open_one_song, open_rehearsal, place_in, press_undo }
+import ./helpers { lines_on, open_one_song, open_rehearsal, place_in, press_undo }
 import ./main { play }
 import ./rulings { NewCorrection, Wording }
 
@@ -191,51 +191,6 @@ test "a tick that's overtaken by a change of mind records what the screen showed
     tab.set_network(:ok)
     wait(20s)
     expect lines_on(tab) == ["m.12 Alto Erase F♯4 Pencil in G4"]
-
-    // She may think that the first press didn't take.
-    tab.click(mark_the_sharp)
-    wait(1s)
-    expect lines_on(tab) == ["m.12 Alto Erase F♯4 Pencil in G4"]
-    tab.click(mark_the_sharp)
-    expect elva.steps().is_empty()
-  })
-}
-
-test "a line that changes on the screen stops the first press, unless it's for another printing" {
-  play(() => {
-    elva = open_rehearsal()
-    (tab, is_new_reading) = (elva.open_sheet(), each(true, false))
-    elva.festival.revise(
-      elva.sharp(),
-      if is_new_reading { "G4" } else { "F#4" },
-      "F4",
-      second: "E4",
-    )
-    wait(3s)
-    tab.click(mark_the_sharp)
-    if is_new_reading {
-      wait(1s)
-      expect tab.has_text(css("body"), "That line changed while it was on your screen")
-      expect elva.steps() == ["write G4"]
-      tab.click(mark_the_sharp)
-    }
-
-    expect elva.steps().is_empty()
-  })
-}
-
-test "a line that changed early in a rehearsal still stops the first press at its end" {
-  play(() => {
-    elva = open_rehearsal()
-    _ = elva.festival.record(place_in(elva.festival.koit(), 3), "A4", first: "G4", second: "")
-    tab = elva.open_sheet()
-    elva.festival.revise(elva.sharp(), "G4", first: "F4", second: "")
-    wait(15m)
-    tab.click("Tick off Koit, m. 3, Alto, pitch")
-    tab.click(mark_the_sharp)
-    wait(1s)
-    expect elva.steps() == ["write G4"]
-    expect tab.has_text(css("body"), "That line changed while it was on your screen")
   })
 }
 
@@ -265,70 +220,5 @@ test "the committee can look at a choir's list but has no button, and a stranger
       and office.count(css(".line button")) == 0
     stranger = joined("bo").open_tab("/choirs/{elva.id}")
     expect stranger.is_visible("Only this choir's conductors can see its list.")
-  })
-}
-
-// ## A list that stays open
-
-// The test goes by their positions. The first is what's printed.
-const readings: List<Text> = ["F4", "F♯4", "G4"]
-
-// What a conductor who has had the list open could believe about the altos' line.
-data OpenList {
-  elva: Rehearsal,
-  tab: BrowserTab,
-  right: Int = 1,
-  in_books: Int = 0,
-  was_listed: Bool = true,  // since she last ticked it
-  is_unread: Bool = false,
-}
-
-fn OpenList.is_listed(self) -> Bool { @right != @in_books }
-
-fn OpenList.revise(edit self, right: Int) {
-  if right == @right { return }
-  @right = right
-  @elva.festival.revise(@elva.sharp(), readings[right], first: "F4", second: "")
-  wait(3s)
-  if @is_listed() { (@is_unread, @was_listed) = (@was_listed, true) }
-}
-
-fn OpenList.press(edit self) {
-  if not @is_listed() { return }
-  @tab.click("Everyone")
-  @tab.click(mark_the_sharp)
-  wait(1s)
-  expect @elva.steps().is_empty() == not @is_unread
-  if not @is_unread { (@in_books, @was_listed) = (@right, false) }
-  @is_unread = false
-}
-
-fn OpenList.tick_another_line(self) {
-  _ = @elva.festival.record(place_in(@elva.festival.koit(), 3), "A4", "G4", "")
-  wait(3s)
-  @tab.click("Tick off Koit, m. 3, Alto, pitch")
-}
-
-type Meanwhile = nothing | she_looks_at_the_tenors | she_rehearses_and_ticks_another_line
-
-test "whatever happens while a list is open, a press is stopped just if its line has changed" {
-  set_time_limit(2m)
-  (has_ticked, meanwhile) = (each(false, true), each(Meanwhile.all))
-  revisions: List<Int> = each([], [2], [0], [0, 2], [0, 1], [2, 1], [2, 1, 2])
-  play(() => {
-    elva = open_rehearsal()
-    var list = OpenList { tab: elva.open_sheet(), elva }
-    if has_ticked { list.press() }
-    for right in revisions {
-      if meanwhile is :she_looks_at_the_tenors and list.is_listed() { list.tab.click("Tenors 0") }
-      list.revise(right)
-    }
-
-    if meanwhile is :she_rehearses_and_ticks_another_line {
-      wait(11m)
-      list.tick_another_line()
-    }
-
-    for _ in 0..2 { list.press() }
   })
 }

@@ -134,30 +134,18 @@ test "older readings are offered only for the books that a song is sung from" {
   })
 }
 
-test "a tick goes to the books that the screen showed, and a line that has moved stops a press" {
+test "a tick that's overtaken by a change of printing goes to the books that the screen showed" {
   play(() => {
     elva = open_three_songs()
-    tuljak = elva.festival.tuljak()
-    (bo, tab, has_caught_up) = (elva.second_conductor(), elva.open_sheet(), each(false, true))
-    tick_off = "Tick off Tuljak, m. 12, Alto, pitch"
-    if not has_caught_up {
-      tab.set_network(:late_request(5s))
-      tab.click(tick_off)
-    }
-
+    (bo, tab, tuljak) = (elva.second_conductor(), elva.open_sheet(), elva.festival.tuljak())
+    tab.set_network(:late_request(5s))
+    tab.click("Tick off Tuljak, m. 12, Alto, pitch")
     bo.choose(tuljak, :named(elva.festival.second))
     tab.set_network(:ok)
     wait(20s)
-    if has_caught_up {
-      tab.click(tick_off)
-      wait(1s)
-      expect tab.has_text(css("body"), "That line changed while it was on your screen")
-    }
-
     expect lines(elva) == [koit_in_book, tuljak_in_leaflet]
     bo.choose(tuljak, :follow_main)
-    expect lines(elva)
-      == if has_caught_up { [koit_in_book, tuljak_in_book] } else { [koit_in_book] }
+    expect lines(elva) == [koit_in_book]
   })
 }
 

@@ -17,13 +17,6 @@ const all_of_koit = "Tick off all 4 in Koit"
 fn buttons(tab: BrowserTab) -> List<Text> { tab.texts(css(".whole-song")) }
 fn measures(tab: BrowserTab) -> Text { tab.texts(css(".measure")).join(" ") }
 
-fn is_stopped(tab: BrowserTab, at: Str) -> Bool {
-  becomes_true(
-    1s,
-    () => tab.has_text(css("body"), "Koit changed at {at} while it was on your screen"),
-  )
-}
-
 test "one press ticks off a song, and every count follows" {
   play(() => {
     elva = open_two_songs()
@@ -205,86 +198,6 @@ test "a colleague's tick that gets there first isn't counted, or undone" {
   })
 }
 
-test "a line that has changed on the screen stops its song's first press, and no other's" {
-  play(() => {
-    elva = open_two_songs()
-    festival = elva.festival
-    tab = elva.open_sheet()
-    festival.revise(elva.at(8), "A4", first: "E4", second: "E4")
-    festival.revise(elva.at(16), "F2", first: "A2", second: "G2")
-    wait(15m)
-    tab.click("Tick off all 2 in Tuljak")
-    tab.click(all_of_koit)
-    expect is_stopped(tab, at: "m. 8, m. 16")
-    expect elva.measures_left() == [4, 8, 12, 16]
-    tab.click(all_of_koit)
-    expect elva.measures_left().is_empty()
-  })
-}
-
-type Arrival = recorded | looked_up | revised_after_her_tick | undone_by_a_colleague
-
-test "a line that has joined the open list stops its song's first press" {
-  play(() => {
-    elva = open_two_songs()
-    festival = elva.festival
-    (bo, arrival) = (elva.second_conductor(), each(Arrival.all))
-    bos_tick = bo.tick_first() else panic("it's a new mark")
-    tab = elva.open_sheet()
-    tab.click("Tick off Koit, m. 8, Alto II, pitch")
-    match arrival {
-      :recorded => _ = festival.record(place_in(festival.koit(), 30), "A4", "G4", "")
-      :looked_up =>
-        festival.committee.send(Server.checking.found(elva.at(24), festival.first, "A4"))
-      :revised_after_her_tick => festival.revise(elva.at(8), "A4", first: "E4", second: "E4")
-      :undone_by_a_colleague => bo.conductor.send(Server.ticks.undo(bos_tick))
-    }
-
-    wait(15m)
-    tab.click("Tick off all 3 in Koit")
-    expect is_stopped(tab, at: "m. {[30, 24, 8, 4][Int(arrival)]}")
-    expect elva.measures_left().size == 5
-    tab.click("Tick off all 3 in Koit")
-    expect elva.measures_left() == [1, 2]
-  })
-}
-
-test "a song's press isn't stopped by a line that left, that she brought back, or that isn't its own" {
-  play(() => {
-    elva = open_two_songs()
-    festival = elva.festival
-    _ = elva.tick_first()
-    _ = festival.record(place_in(festival.koit(), 30), "A4", "G4", "")
-    tab = elva.open_sheet()
-    tab.click("Ticked off (1)")
-    tab.click("Undo Koit, m. 4, Alto, pitch")
-    festival.withdraw(elva.at(8))
-    festival.revise(elva.at(12), "E4", first: "C4", second: "D4")
-    wait(3s)
-    tab.click("Altos 3")
-    tab.click("Tick off the altos’ 2 in Koit")
-    expect elva.measures_left() == [12, 16, 1, 2]
-
-    tab.click("Everyone")
-    tab.click("Tick off all 2 in Koit")
-    expect is_stopped(tab, at: "m. 12")
-  })
-}
-
-test "a new line's own button isn't stopped, and nor is its song's once she has undone that" {
-  play(() => {
-    elva = open_two_songs()
-    festival = elva.festival
-    tab = elva.open_sheet()
-    _ = festival.record(place_in(festival.koit(), 30), "A4", "G4", "")
-    wait(3s)
-    tab.click("Tick off Koit, m. 30, Alto, pitch")
-    press_undo(tab)
-    tab.click("Tick off all 5 in Koit")
-    expect elva.measures_left() == [1, 2]
-  })
-}
-
 test "a double click doesn't also tick the song that moves up" {
   play(() => {
     elva = open_two_songs()
@@ -292,17 +205,6 @@ test "a double click doesn't also tick the song that moves up" {
     tab.resize(390, 800)
     tab.double_click(all_of_koit)
     expect elva.measures_left() == [1, 2]
-  })
-}
-
-test "a double click doesn't get past a line that has changed" {
-  play(() => {
-    elva = open_two_songs()
-    tab = elva.open_sheet()
-    elva.festival.revise(elva.at(8), "A4", first: "E4", second: "E4")
-    wait(3s)
-    tab.double_click(all_of_koit)
-    expect is_stopped(tab, at: "m. 8") and elva.measures_left() == [4, 8, 12, 16, 1, 2]
   })
 }
 
