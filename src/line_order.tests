@@ -1,11 +1,22 @@
-// In a measure, a list has the singers erase before they pencil in.
+// The order of a list. In a measure, it has the singers erase before they pencil in.
 import test_tabs
 import server/scenarios
 import ../share/places { Place, Voice }
-import ./helpers { lines_on, open_one_song, place_in }
+import ./helpers { lines_on, open_festival, open_one_song, open_rehearsal, place_in }
 import ./main { play }
+import ./sheets { Line }
 
 with scenarios, test_tabs
+
+test "a correction that's recorded again for more voices is erased before it's written" {
+  play(() => {
+    elva = open_rehearsal()
+    _ = elva.tick_first()
+    elva.festival.withdraw(elva.sharp())
+    _ = elva.festival.record(place_in(elva.festival.koit(), 12, :all_voices), "F#4", "F4", "")
+    expect elva.steps() == ["erase F♯4", "write F♯4"]
+  })
+}
 
 test "a mark that's revised away is erased before the one that replaces it is written" {
   play(() => {
@@ -48,6 +59,42 @@ test "a measure's lines erase, then erase and pencil in, and then pencil in" {
       "m.40 Alto Erase F♯4 Pencil in G4",
       "m.40 Soprano Printed F4 Pencil in F♯4",
     ]
+  })
+}
+
+// Each singer keeps to her own part, so a place for more voices is the same note in her book.
+fn mark_after(lines: [Line], singer: Place, mark: Text?) -> Text? {
+  own_lines = lines.filter(line => line.place.covers(singer))
+  if own_lines.last() is some(last) { copy last.step.write } else { mark }
+}
+
+test "wherever a correction is moved to, singers who follow the list from the top end up right" {
+  (old_voice, (old_detail, new_detail)) = (each(Voice.all), each(("", "beat 3"), ("beat 3", "")))
+  play(() => {
+    festival = open_festival()
+    elva = festival.open_elva()
+    moves = Voice.all.map(new_voice => {
+      place = place_in(festival.koit(), 1 + Int(new_voice), old_voice)
+      (
+        Place { ..place, detail: old_detail },
+        Place { ..place, voice: new_voice, detail: new_detail },
+      )
+    })
+
+    ids = moves.map(((from, _)) => festival.record(from, "F#4", first: "F4", second: ""))
+    _ = elva.tick_song(elva.song_lines(festival.koit()))
+    for id in ids { festival.withdraw(id) }
+    for (_, to) in moves { _ = festival.record(to, "F#4", first: "F4", second: "") }
+
+    lines = elva.sheet().lines
+    expect lines.map(line => line.place.measure) == lines.map(line => line.place.measure).sorted()
+    for (from, to) in moves {
+      for voice in Voice.all {
+        singer = Place { ..to, voice }
+        had: Text? = if from.covers(singer) { "F♯4" } else { none }
+        expect (mark_after(lines, singer, had) == "F♯4") == to.covers(singer)
+      }
+    }
   })
 }
 

@@ -2,7 +2,7 @@
 // Singers do what some screen said, however old, and their conductor ticks it or takes a tick back.
 import calls { Edit, Seen }
 import server/scenarios { TestClient }
-import ../share/places { Place, Voice }
+import ../share/places { Place }
 import ./account { joined }
 import ./choirs { ChoirDetails }
 import ./helpers { Festival, add_choir, each_tick, one_change, open_festival, place_in }
@@ -16,7 +16,7 @@ import ./corrections
 import ./programmes { Choice }
 import ./progress { Reach }
 import ./rulings
-import ./sheets { Line }
+import ./sheets
 
 with scenarios
 
@@ -551,40 +551,4 @@ test "a correction is reinstated just if no neighbour with its detail is in forc
   set_time_limit(5m)
   swap = [0, 1, 2, 0].map(place => Event { choir: 0, place, deed: :withdraw_or_reinstate })
   play_events(:on_one_beat, swap + events)
-}
-
-// Each singer keeps to her own part, so a place for more voices is the same note in her book.
-fn mark_after(lines: [Line], singer: Place, mark: Text?) -> Text? {
-  own_lines = lines.filter(line => line.place.covers(singer))
-  if own_lines.last() is some(last) { copy last.step.write } else { mark }
-}
-
-test "wherever a correction is moved to, singers who follow the list from the top end up right" {
-  (old_voice, (old_detail, new_detail)) = (each(Voice.all), each(("", "beat 3"), ("beat 3", "")))
-  play(() => {
-    (festival, ann) = (open_festival(), joined("ann"))
-    list = Server.sheets.of_choir(add_choir(ann, "Elva", festival.first))
-    moves = Voice.all.map(new_voice => {
-      place = place_in(festival.koit(), 1 + Int(new_voice), old_voice)
-      (
-        Place { ..place, detail: old_detail },
-        Place { ..place, voice: new_voice, detail: new_detail },
-      )
-    })
-
-    ids = moves.map(((from, _)) => festival.record(from, "F#4", first: "F4", second: ""))
-    for line in ann.send(list).lines { _ = ann.send(Server.ticks.tick(Seen.of(line.instruction))) }
-    for id in ids { festival.withdraw(id) }
-    for (_, to) in moves { _ = festival.record(to, "F#4", first: "F4", second: "") }
-
-    lines = ann.send(list).lines
-    expect lines.map(line => line.place.measure) == lines.map(line => line.place.measure).sorted()
-    for (from, to) in moves {
-      for voice in Voice.all {
-        singer = Place { ..to, voice }
-        had: Text? = if from.covers(singer) { "F♯4" } else { none }
-        expect (mark_after(lines, singer, had) == "F♯4") == to.covers(singer)
-      }
-    }
-  })
 }

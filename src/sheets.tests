@@ -171,16 +171,6 @@ test "a mark counts as done while its print is unknown, and is erased if it's th
   })
 }
 
-test "a correction that's recorded again for more voices is erased before it's written" {
-  play(() => {
-    elva = open_rehearsal()
-    _ = elva.tick_first()
-    elva.festival.withdraw(elva.sharp())
-    _ = elva.festival.record(place_in(elva.festival.koit(), 12, :all_voices), "F#4", "F4", "")
-    expect elva.steps() == ["erase F♯4", "write F♯4"]
-  })
-}
-
 test "a tick that's overtaken by a change of mind records what the screen showed" {
   play(() => {
     elva = open_rehearsal()
