@@ -40,23 +40,19 @@ type Deed =
 type ChoirNumber = Int where 0 <= it < 2
 type PlaceNumber = Int where 0 <= it < 3
 
-data Event { choir: ChoirNumber, place: PlaceNumber, deed: Deed }
-
 // There are two songs, Koit and Tuljak, and two printings.
 type SongNumber = Int where 0 <= it < 2
 type BookNumber = Int where 0 <= it < 2
 
 type Pick = follow_main | named(BookNumber) | not_sung
 
+// The last three are the first choir's, so that its songs' presses meet its other ticks often.
+// Their numbers also choose among all that have been seen so far.
 type Turn =
-  | at_a_place(Event)
+  | at_a_place(choir: ChoirNumber, place: PlaceNumber, deed: Deed)
   | choose(choir: ChoirNumber, song: SongNumber, pick: Pick)
   | take_out_or_put_back(book: BookNumber, song: SongNumber)
-
-// These numbers also choose among all that have been seen so far.
-type SongTurn =
-  | anything_else(Turn)
-  | by_one_choir(place: PlaceNumber, deed: Deed)
+  | by_the_first_choir(place: PlaceNumber, deed: Deed)
   | tick_off_a_song(screen: u8)
   | undo_a_song(press: u8)
 
@@ -352,12 +348,12 @@ fn Paper.is_kept_out(self, place: Int) -> Bool {
     )
 }
 
-fn Paper.apply(edit self, event: Event) {
-  var choir = copy @choirs[event.choir], known = copy @places[event.place]
-  lines = choir.shown.filter(line => line.place == event.place)
-  song = @song_at(event.place)
-  match event.deed {
-    :revise(_, _, _) | :withdraw_or_reinstate if @is_kept_out(event.place) => {
+fn Paper.act_at(edit self, number: Int, place: Int, deed: Deed) {
+  var choir = copy @choirs[number], known = copy @places[place]
+  lines = choir.shown.filter(line => line.place == place)
+  song = @song_at(place)
+  match deed {
+    :revise(_, _, _) | :withdraw_or_reinstate if @is_kept_out(place) => {
       expect @festival.reinstate(known.id) fails e and e.kind is :invalid
     }
     :follow_the_list | :follow_an_old_list(_) if lines.is_empty() => expect @layout is :on_one_beat
@@ -385,7 +381,7 @@ fn Paper.apply(edit self, event: Event) {
     }
   }
 
-  (@choirs[event.choir], @places[event.place]) = (choir, known)
+  (@choirs[number], @places[place]) = (choir, known)
 }
 
 fn Paper.choice(self, pick: Pick) -> Choice {
@@ -430,16 +426,10 @@ fn Paper.take_out_or_put_back(edit self, book: BookNumber, song: Int) {
 
 fn Paper.take_turn(edit self, turn: Turn) {
   match turn {
-    :at_a_place(event) => @apply(event)
+    :at_a_place(choir, place, deed) => @act_at(choir, place, deed)
     :choose(choir, song, pick) => @choose(choir, song, pick)
     :take_out_or_put_back(book, song) => @take_out_or_put_back(book, song)
-  }
-}
-
-fn Paper.take_song_turn(edit self, turn: SongTurn) {
-  match turn {
-    :anything_else(other) => @take_turn(other)
-    :by_one_choir(place, deed) => @apply(Event { choir: 0, place, deed })
+    :by_the_first_choir(place, deed) => @act_at(0, place, deed)
     :tick_off_a_song(screen) => {
       lines = copy @choirs[0].songs_shown[Int(screen) % @choirs[0].songs_shown.size]
       song_id = @song_id(@song_at(lines[0].place))
@@ -482,36 +472,9 @@ fn Paper.look_as_committee(self) {
   }
 }
 
-fn play_events(layout: Layout, events: [Event]) {
+fn play_turns(layout: Layout, turns: [Turn]) {
   play(() => {
     var paper = open_paper(layout)
-    paper.look()
-    for event in events {
-      paper.apply(event)
-      paper.look()
-    }
-  })
-}
-
-// ## The tests
-
-// Ticks and changes of mind meet most often if they're all at one place.
-test "the list always says just what's wrong with the paper" (deeds: [Deed; 24]) {
-  set_time_limit(5m)
-  play_events(:apart, deeds.map(deed => Event { choir: 0, place: 1, deed }))
-}
-
-test "what's done at one place, or by one choir, shows nowhere else" (events: [Event; 32]) {
-  set_time_limit(5m)
-  play_events(:apart, events)
-}
-
-test "lists, counts and checklists follow the programmes and what the printings hold" (
-  turns: [Turn; 40],
-) {
-  set_time_limit(5m)
-  play(() => {
-    var paper = open_paper(:apart)
     paper.look()
     for turn in turns {
       paper.take_turn(turn)
@@ -521,34 +484,54 @@ test "lists, counts and checklists follow the programmes and what the printings 
   })
 }
 
-test "a song's press and its Undo change just its lines, from however old a screen" (
-  turns: [SongTurn; 32],
+// ## The tests
+
+fn at_places(drawn: [(ChoirNumber, PlaceNumber, Deed)]) -> List<Turn> {
+  drawn.map(((choir, place, deed)) => Turn.at_a_place(choir, place, deed))
+}
+
+// Ticks and changes of mind meet most often if they're all at one place.
+test "the list always says just what's wrong with the paper" (deeds: [Deed; 24]) {
+  set_time_limit(5m)
+  play_turns(:apart, deeds.map(deed => Turn.by_the_first_choir(1, deed)))
+}
+
+test "what's done at one place, or by one choir, shows nowhere else" (
+  deeds: [(ChoirNumber, PlaceNumber, Deed); 32],
 ) {
   set_time_limit(5m)
-  play(() => {
-    var paper = open_paper(:apart)
-    paper.look()
-    for turn in turns {
-      paper.take_song_turn(turn)
-      paper.look()
-    }
+  play_turns(:apart, at_places(deeds))
+}
 
-    paper.look_as_committee()
-  })
+// This keeps about half of the turns, since more ticks would seldom let a song be taken out.
+test "lists, counts and checklists follow the programmes and what the printings hold" (
+  turns: [Turn; 80],
+) {
+  set_time_limit(5m)
+  play_turns(:apart, turns.filter(turn => {
+    turn is :at_a_place(_, _, _) | :choose(_, _, _) | :take_out_or_put_back(_, _)
+  }))
+}
+
+test "a song's press and its Undo change just its lines, from however old a screen" (
+  turns: [Turn; 48],
+) {
+  set_time_limit(5m)
+  play_turns(:apart, turns)
 }
 
 test "a line that erases names just the neighbouring marks that are still needed" (
-  events: [Event; 24],
+  deeds: [(ChoirNumber, PlaceNumber, Deed); 24],
 ) {
   set_time_limit(5m)
-  ticks = [0, 1, 2].map(place => Event { choir: 0, place, deed: :follow_the_list })
-  play_events(:in_one_measure, ticks + events)
+  ticks = [0, 1, 2].map(place => Turn.by_the_first_choir(place, :follow_the_list))
+  play_turns(:in_one_measure, ticks + at_places(deeds))
 }
 
 test "a correction is reinstated just if no neighbour with its detail is in force" (
-  events: [Event; 24],
+  deeds: [(ChoirNumber, PlaceNumber, Deed); 24],
 ) {
   set_time_limit(5m)
-  swap = [0, 1, 2, 0].map(place => Event { choir: 0, place, deed: :withdraw_or_reinstate })
-  play_events(:on_one_beat, swap + events)
+  swap = [0, 1, 2, 0].map(place => Turn.by_the_first_choir(place, :withdraw_or_reinstate))
+  play_turns(:on_one_beat, swap + at_places(deeds))
 }
