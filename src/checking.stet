@@ -28,7 +28,7 @@ export query counts(_: Staff, db: State) -> Map<Text, Int> {
 export query checklist(_: Staff, db: State, printing_id: Text) -> Checklist {
   var list = Checklist { printing: printings.find(db, printing_id), unchecked: [] }
   for song in songs.by_title(db) {
-    for latest in revisions.latest_in(db, song.id) {
+    for latest in revisions.in_score_order(db, song.id) {
       if not needs_checking(db, latest, printing_id) { continue }
       list.unchecked.push(Unchecked {
         correction_id: latest.id,

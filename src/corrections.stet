@@ -34,14 +34,14 @@ pub Listed is fields.Fields
 export query list(_: User, db: State) -> List<Listed> {
   songs.by_title(db).flat_map(song => {
     holders = printings.holding(db, song.id)
-    revisions.latest_in(db, song.id).map(latest => listed(song, holders, latest))
+    revisions.in_score_order(db, song.id).map(latest => listed(song, holders, latest))
   })
 }
 
 // What's been recorded in one measure, so that nobody reports or records it a second time.
 export query in_measure(_: User, db: State, song_id: Text, measure: Int) -> List<Listed> {
   (song, holders) = (songs.find(db, song_id), printings.holding(db, song_id))
-  found = revisions.latest_in(db, song_id).filter(latest => latest.place.measure == measure)
+  found = revisions.in_score_order(db, song_id).filter(latest => latest.place.measure == measure)
   found.map(latest => listed(song, holders, latest))
 }
 

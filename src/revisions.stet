@@ -31,6 +31,13 @@ pub fn all_latest(db: State) -> List<Latest> {
 }
 
 // A song's corrections, as a singer meets them.
+pub fn in_score_order(db: State, song_id: Str) -> List<Latest> {
+  claim is_permutation(result, latest_in(db, song_id))
+
+  latest_in(db, song_id).sorted_by(correction => correction.place.score_order())
+}
+
+// A song's corrections, in the order that they were recorded.
 pub fn latest_in(db: State, song_id: Str) -> List<Latest> {
   claim every correction in result {
     correction.is_current(db) and correction.place.song_id == song_id
@@ -43,8 +50,7 @@ pub fn latest_in(db: State, song_id: Str) -> List<Latest> {
   }
 
   rows = db.corrections.all_with_key(it => it.song, song_id).to_list()
-  found = rows.map(((id, correction)) => latest_at(db, id, correction.place))
-  found.sorted_by(correction => correction.place.score_order())
+  rows.map(((id, correction)) => latest_at(db, id, correction.place))
 }
 
 fn latest_at(db: State, id: Str, place: Place) -> Latest {

@@ -25,8 +25,8 @@ pub data Line {
   step: Step,
   note: Text,
   since: Moment,
-  is_revised: Bool = false,  // whether an older list may have said something else
-  keep: List<Reminder>,      // the neighbouring marks that have to outlast its erasing
+  is_revised: Bool,      // whether an older list may have said something else
+  keep: List<Reminder>,  // the neighbouring marks that have to outlast its erasing
 }
 
 // The latest tick at a place. It's outdated if the committee has since asked for something else.
@@ -47,7 +47,7 @@ pub data Sheet {
   may_tick: Bool,
   sung: List<Song> = [],
   left_out: List<Song> = [],
-  lines: List<Line> = [],  // by song, then by measure, and then with erasing first
+  lines: List<Line> = [],
   ticked: List<Ticked> = [],
   replaced: List<Replaced> = [],
   tally: Tally = Tally {},
@@ -158,26 +158,45 @@ export query of_choir(user: User, db: State, choir_id: Text) -> Sheet {
     if sung_from.get(song.id) is some(books) { sheet.add_song(db, user, books, song) }
   }
 
-  sheet.lines = erasing_first(sheet.lines, repertoire)
+  sheet.lines = in_working_order(sheet.lines, repertoire)
   sheet.sung = repertoire.filter(song => sung_from.has(song.id))
   sheet.left_out = repertoire.filter(song => not sung_from.has(song.id))
   sheet.tally.songs = sung_from.size
   sheet
 }
 
-// The sort is stable, so lines of one kind keep their order.
-fn erasing_first(lines: [Line], repertoire: [Song]) -> List<Line> {
+// ## The order
+//
+// All of a sheet goes by song, in the order of their titles, and then by measure. In a measure:
+//
+// - "Ticked off" and the older readings have withdrawn corrections first, and then go by voice, by
+//   detail and by which was recorded first.
+// - The lines are in three groups: those that only erase, those that erase and pencil in, and those
+//   that only pencil in. Each group is in the same order as "Ticked off".
+
+// One song's corrections. Withdrawn ones come first, since that's how a correction is moved.
+fn in_place_order(corrections: [Latest]) -> List<Latest> {
+  corrections.sorted_by(it => {
+    (it.place.measure, not it.revision.ruling.is_withdrawn, it.place.score_order())
+  })
+}
+
+// `lines` are in place order, and each group keeps that, since the sort is stable.
+fn in_working_order(lines: [Line], repertoire: [Song]) -> List<Line> {
   proved require every line in lines { line.step.erase != line.step.write }
   claim is_permutation(result, lines)
   claim are_in_working_order(result)
 
   var positions = Map<Text, Int>()
   for position, song in repertoire { positions[song.id] = position }
-  lines.sorted_by(line => {
-    Step { erase, write } = line.step
-    (positions[line.song.id], line.place.measure, erase is none, write is not none)
-  })
+  lines.sorted_by(line => (positions[line.song.id], line.place.measure, group_of(line.step)))
 }
+
+fn group_of(step: Step) -> Int {
+  if step.write is none { 0 } else if step.erase is not none { 1 } else { 2 }
+}
+
+// ## Filling it in
 
 fn Sheet.add_song(edit self, db: State, user: User, books: Books, song: Song) {
   proved require @is_true(db, books.choir_id)
@@ -195,11 +214,7 @@ fn Sheet.add_song(edit self, db: State, user: User, books: Books, song: Song) {
     }
   }
 
-  // A correction is moved by withdrawing it and recording another, so withdrawn ones come first.
-  corrections = revisions.latest_in(db, song.id).sorted_by(correction => {
-    (correction.place.measure, not correction.revision.ruling.is_withdrawn)
-  })
-
+  corrections = in_place_order(revisions.latest_in(db, song.id))
   for done, correction in corrections {
     invariant every earlier in corrections[..done] { @accounts_for(db, books, earlier.id) }
 
@@ -229,27 +244,35 @@ fn Sheet.add(
 
   claim if succeeds { @accounts_for(db, books, correction.id) }
 
-  line = current_line(db, user, books, song, correction, saved?.tick.pencil)
   older = replaced.at(db, books, song.details.title, correction, saved?.tick)
-  @tally.add(correction.revision.ruling.verdict(books.printing_id), saved?.tick)
-  if saved is some(SavedTick { id, tick }) {
-    @ticked.push(Ticked {
-      id: TickId { books, correction_id: correction.id, id },
-      revision: tick.revision,
-      song: song.details.title,
-      place: correction.place,
-      pencil: tick.pencil,
-      conductor: account.name_of(db, tick.conductor_id),
-      at: tick.at,
-      is_outdated: line is not none,
-    })
+  line = current_line(db, user, books, song, correction, saved?.tick.pencil, older)
+  if saved is some(latest) {
+    @ticked.push(ticked_row(db, books, song, correction, latest, is_outdated: line is not none))
   }
 
-  if line is some(open) {
-    @lines.push(Line { ..open, is_revised: open.step.erase is not none or not older.is_empty() })
-  }
-
+  if take line is some(open) { @lines.push(open) }
   @replaced.append(older)
+  @tally.add(correction.revision.ruling.verdict(books.printing_id), saved?.tick)
+}
+
+fn ticked_row(
+  db: State,
+  books: Books,
+  song: Song,
+  correction: Latest,
+  saved: SavedTick,
+  is_outdated: Bool,
+) -> Ticked {
+  Ticked {
+    id: TickId { books, correction_id: correction.id, id: saved.id },
+    revision: saved.tick.revision,
+    song: song.details.title,
+    place: correction.place,
+    pencil: saved.tick.pencil,
+    conductor: account.name_of(db, saved.tick.conductor_id),
+    at: saved.tick.at,
+    is_outdated,
+  }
 }
 
 // A line names the revision that first gave its verdict. So it doesn't seem to have changed when
@@ -261,6 +284,7 @@ fn current_line(
   song: Song,
   correction: Latest,
   pencil: Text?,
+  older: [Replaced],
 ) -> Line? {
   proved require correction.is_current(db)
 
@@ -277,6 +301,7 @@ fn current_line(
     step,
     note: correction.revision.ruling.note,
     since,
+    is_revised: step.erase is not none or not older.is_empty(),
     keep,
   }
 }
