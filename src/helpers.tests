@@ -4,10 +4,11 @@ import test_tabs { BrowserTab, css }
 import server/scenarios { TestClient }
 import ../share/places { Aspect, Place, Voice }
 import ../share/readings { Reading }
+import ../share/selections { Selection }
 import ./account { joined, signed_in }
 import ./choirs { ChoirDetails }
 import ./printings { PrintingDetails }
-import ./programmes { Change, Choice }
+import ./programmes { Change }
 import ./reports { Mistake }
 import ./rulings { NewCorrection, PrintedAs, Version, Wording }
 import ./sheets { Sheet }
@@ -257,13 +258,13 @@ pub fn each_tick(saved: SongTicks) -> List<TickId> {
 pub fn Rehearsal.measures_left(self) -> List<Int> { @sheet().lines.map(line => line.place.measure) }
 
 // Changes one song of the programme, from a screen that's up to date.
-pub fn Rehearsal.choose(self, song_id: Str, chosen: Choice) {
+pub fn Rehearsal.choose(self, song_id: Str, chosen: Selection) {
   entries = @conductor.send(Server.programmes.of_choir(@id)).entries
   seen = entries.first_where(entry => entry.song.id == song_id)?.choice else :follow_main
   @conductor.send(Server.programmes.choose(@id, one_change(song_id, seen, chosen)))
 }
 
-pub fn one_change(song_id: Str, seen: Choice, chosen: Choice) -> Map<Text, Change> {
+pub fn one_change(song_id: Str, seen: Selection, chosen: Selection) -> Map<Text, Change> {
   Map.of([song_id], id => (Text(id), Change { seen, chosen }))
 }
 

@@ -3,6 +3,7 @@
 import calls { Edit, Seen }
 import server/scenarios { TestClient }
 import ../share/places { Place }
+import ../share/selections { Selection }
 import ./account { joined }
 import ./choirs { ChoirDetails }
 import ./helpers { Festival, add_choir, each_tick, one_change, open_festival, place_in }
@@ -13,10 +14,10 @@ import ./tallies { Tally }
 import ./ticks { Instruction, SongLines, SongTicks, TickId }
 import ./checking
 import ./corrections
-import ./programmes { Choice }
 import ./progress { Reach }
 import ./rulings
 import ./sheets
+import ./programmes
 
 with scenarios
 
@@ -384,7 +385,7 @@ fn Paper.act_at(edit self, number: Int, place: Int, deed: Deed) {
   (@choirs[number], @places[place]) = (choir, known)
 }
 
-fn Paper.choice(self, pick: Pick) -> Choice {
+fn Paper.choice(self, pick: Pick) -> Selection {
   match pick {
     :follow_main => :follow_main
     :named(book) => :named(@printing_id(book))

@@ -2,9 +2,10 @@
 // told.
 import test_tabs { BrowserTab, css }
 import server/scenarios { wait }
+import ../share/selections { Selection }
 import ./helpers { Rehearsal, add_song, book_and_leaflet }
 import ./main { play }
-import ./programmes { Choice }
+import ./programmes
 
 with scenarios, test_tabs
 
@@ -34,7 +35,7 @@ data Song { id: Text, saved: Pick = :main, told: Pick = :main, picked: Pick? = n
 
 data Desk { bo: Rehearsal, tab: BrowserTab, songs: Map<Title, Song> = Map() }
 
-fn Desk.choice(self, pick: Pick) -> Choice {
+fn Desk.choice(self, pick: Pick) -> Selection {
   match pick {
     :main => :follow_main
     :book => :named(@bo.festival.first)

@@ -1,8 +1,8 @@
 // Which songs a choir sings, and from which of its books.
 import calls { CallError }
-import json { Json }
 import server/backend { User }
 import server/private_rows { Private }
+import ../share/selections { Selection }
 import ./access
 import ./contents
 import ./paper
@@ -11,12 +11,7 @@ import ./roles { Role }
 import ./songs { Song }
 import ./state { Books, ChoiceKey, State }
 
-// `named` has a printing's id.
-pub type Choice = follow_main | named(Text) | not_sung
-
-pub Choice is Json
-
-fn shown(saved: state.Choice?) -> Choice {
+fn shown(saved: state.Choice?) -> Selection {
   choice = saved else return :follow_main
   if choice.printing_id is some(id) { :named(id) } else { :not_sung }
 }
@@ -59,7 +54,7 @@ pub fn books_by_song(db: State, user: User, main: Books) -> Map<Text, Books> {
 }
 
 // `sung_from` is a printing's id, or none if the choir doesn't sing the song.
-pub data Entry { song: Song, choice: Choice, sung_from: Text? }
+pub data Entry { song: Song, choice: Selection, sung_from: Text? }
 
 pub data Programme { choir: Text, main_printing_id: Text, may_choose: Bool, entries: List<Entry> }
 
@@ -85,11 +80,11 @@ export query of_choir(user: User, db: State, choir_id: Text) -> Programme {
 }
 
 // `seen` is what the conductor took the song's choice to be.
-pub data Change { seen: Choice, chosen: Choice }
+pub data Change { seen: Selection, chosen: Selection }
 
 // `changes` is by song, and has just those that she changed. One `calls.Edit` of the whole
-// programme would refuse her for a colleague's change to any other. A refusal's fields are the
-// songs' ids. If it names a colleague's choices, its code has them too, by song, as JSON.
+// programme would refuse her for a colleague's change to any other. The page reads a refusal with
+// `selections.refusal_in`.
 export mutation choose(user: User, edit db: State, choir_id: Text, changes: Map<Text, Change>) {
   // She gets what she chose, and replaces only what she saw.
   claim if succeeds {
@@ -107,7 +102,7 @@ export mutation choose(user: User, edit db: State, choir_id: Text, changes: Map<
   }
 
   _ = access.choir(db, user, choir_id, :conduct)
-  var newer = Map<Text, Choice>()
+  var newer = Map<Text, Selection>()
   for song_id, change in changes {
     invariant every key: ChoiceKey {
       identical(db.choices.row(key), (old db).choices.row(key))
@@ -132,8 +127,8 @@ export mutation choose(user: User, edit db: State, choir_id: Text, changes: Map<
   }
 
   if not newer.is_empty() {
-    refusals = newer.map((song_id, saved) => overtaken(db, song_id, saved))
-    fail calls.invalid_fields(refusals).with_code(json.encode(newer))
+    problems = newer.map((song_id, saved) => overtaken(db, song_id, saved))
+    fail selections.refusal_as_error(problems, newer)
   }
 }
 
@@ -145,7 +140,7 @@ spec fn is_whole(db: State, key: ChoiceKey) -> Bool {
   db.printings.has(printing_id) and db.holds(printing_id, key.1)
 }
 
-fn overtaken(db: State, song_id: Str, saved: Choice) -> CallError {
+fn overtaken(db: State, song_id: Str, saved: Selection) -> CallError {
   deed = match saved {
     :follow_main => "to follow the main printing for"
     :named(printing_id) => "{printings.name_of(db, printing_id)} for"
@@ -155,7 +150,7 @@ fn overtaken(db: State, song_id: Str, saved: Choice) -> CallError {
   calls.invalid("Someone else has just chosen {deed} {songs.label(db, song_id)}.", field: song_id)
 }
 
-fn set(edit db: State, choir_id: Str, song_id: Str, choice: Choice) {
+fn set(edit db: State, choir_id: Str, song_id: Str, choice: Selection) {
   songs.check_exists(db, song_id)
   key = (Text(choir_id), Text(song_id))
   match choice {

@@ -4,7 +4,8 @@ import test_tabs { css }
 import server/scenarios { anonymous, wait }
 import ./account { joined }
 import ./helpers {
-  Rehearsal, add_choir, add_song, forty_songs, one_change, open_one_song, open_three_songs,
+  Rehearsal, add_choir, add_song, book_and_leaflet, forty_songs, one_change, open_one_song,
+  open_three_songs,
 }
 import ./main { play }
 import ./songs { SongDetails }
@@ -13,7 +14,7 @@ import ./choirs
 with scenarios
 
 // For Koit, Põhjamaa and Tuljak.
-fn choices(elva: Rehearsal) -> List<Choice> {
+fn choices(elva: Rehearsal) -> List<Selection> {
   elva.conductor.send(Server.programmes.of_choir(elva.id)).entries.map(entry => copy entry.choice)
 }
 
@@ -303,7 +304,7 @@ test "one refusal tells her of a colleague's choices for forty songs" with test_
     songs = elva.conductor.send(Server.programmes.of_choir(elva.id)).entries.map(it => copy it.song)
     for song in songs { bo.choose(song.id, :named(elva.festival.second)) }
     wait(3s)
-    for expected in [Choice.named(elva.festival.second), :not_sung] {
+    for expected in [Selection.named(elva.festival.second), :not_sung] {
       for song in songs {
         tab.type("{song.details.title} ({song.details.composer})", "Don't sing it")
       }
@@ -354,6 +355,21 @@ test "a conductor is asked before she leaves choices unsaved, and not once she h
     tab.click("Back to the list")  // A test's tab says no.
     expect tab.is_visible("2 of 3 songs")
     tab.type(koit_field, "Main printing")
+    tab.click("Back to the list")
+    expect tab.address() == "/choirs/{elva.id}"
+  })
+}
+
+test "a conductor isn't asked about a choice that went with the festival's only song"
+    with test_tabs {
+  play(() => {
+    elva = book_and_leaflet(song_count: 1).open_elva()
+    (kai, tab) = (elva.festival.committee, elva.conductor.open_tab("/choirs/{elva.id}/programme"))
+    tab.type(koit_field, "Don't sing it")
+    kai.send(Server.songs.remove(Seen.of(kai.send(Server.songs.list())[0])))
+    wait(3s)
+    _ = add_song(kai, "Kungla", "Hermann")
+    wait(3s)
     tab.click("Back to the list")
     expect tab.address() == "/choirs/{elva.id}"
   })

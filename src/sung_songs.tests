@@ -1,10 +1,10 @@
 // A choir's list and counts follow its programme.
 import test_tabs { css }
 import server/scenarios { wait }
+import ../share/selections { Selection }
 import ./helpers { Rehearsal, add_choir, column, open_three_songs, place_in }
 import ./main { play }
 import ./older_release { OlderCorrection, open_older_rehearsal }
-import ./programmes { Choice }
 import ./songs { SongDetails }
 import ./tallies { Tally }
 import ./choirs
@@ -12,6 +12,7 @@ import ./progress
 import ./sheets
 import ./ticks
 import ./printings
+import ./programmes
 
 with scenarios, test_tabs
 
@@ -126,7 +127,7 @@ test "older readings are offered only for the books that a song is sung from" {
     elva = open_three_songs()
     festival = elva.festival
     festival.revise(elva.sharp(), "G4", first: "F4", second: "F#4")
-    (choice, printing_ids): (Choice, List<Text>) =
+    (choice, printing_ids): (Selection, List<Text>) =
       each((:follow_main, [festival.first]), (:named(festival.second), []), (:not_sung, []))
     elva.choose(festival.koit(), choice)
     replaced = elva.sheet().replaced

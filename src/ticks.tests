@@ -1,9 +1,9 @@
 import tasks
 import server/scenarios { anonymous, kill, start, wait }
+import ../share/selections { Selection }
 import ./account { joined }
 import ./helpers { Rehearsal, add_choir, each_tick, open_rehearsal, open_two_songs, place_in }
 import ./main { play }
-import ./programmes { Choice }
 import ./sheets
 import ./choirs
 
@@ -209,7 +209,7 @@ test "a song's press from an old screen records the readings and the books that 
     festival.revise(elva.at(4), "G4", first: "F4", second: "F4")
     festival.withdraw(elva.at(8))
     festival.revise(elva.at(24), "B4", first: "A4", second: "B4")
-    elva.choose(koit, each(Choice.follow_main, :named(festival.second), :not_sung))
+    elva.choose(koit, each(Selection.follow_main, :named(festival.second), :not_sung))
     expect elva.tick_song(shown).ids.size == 4
     elva.choose(koit, :follow_main)
     expect elva.steps()[..3] == ["erase F♯4, write G4", "erase G4", "write B4"]

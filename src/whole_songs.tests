@@ -8,7 +8,6 @@ import ./helpers {
 import ./main { play }
 import ./checking
 import ./progress
-import ./ticks
 
 with scenarios, test_tabs
 

@@ -9,28 +9,28 @@ import ./layout { SaveOrCancel }
 import ./place_fields { summary }
 import ./ruling_forms { NewCorrectionForm }
 
-type Choice = undecided | recording | declining
+type Stage = undecided | recording | declining
 
 pub view Answering(report: Report, songs: [Song], printings: [Printing]) {
-  var choice = Choice.undecided
+  var stage = Stage.undecided
 
-  if @choice is :recording {
+  if @stage is :recording {
     <NewCorrectionForm
       songs={songs}
       printings={printings}
       reported={report.mistake}
       on.save={_ = await Server.answers.accept(report.id, value)}
-      on.cancel={@choice = :undecided}
+      on.cancel={@stage = :undecided}
     />
   } else {
     <Referrals report={report}/>
     <div class="row">
-      <button class="primary" on.click={@choice = :recording}>"Record a correction"</button>
-      <button on.click={@choice = :declining}>"Decline"</button>
+      <button class="primary" on.click={@stage = :recording}>"Record a correction"</button>
+      <button on.click={@stage = :declining}>"Decline"</button>
     </div>
   }
-  if @choice is :declining {
-    <DeclineDialog id={report.id} on.close={@choice = :undecided}/>
+  if @stage is :declining {
+    <DeclineDialog id={report.id} on.close={@stage = :undecided}/>
   }
 }
 

@@ -1,19 +1,26 @@
 // A choir's programme: which songs it sings, and from which printing.
-import calls { CallError, Problem }
-import json
+import calls
 import router
 import widgets/toasts
+import ../../share/selections { Selection }
 import ../../src/printings { Printing }
-import ../../src/programmes { Change, Choice, Entry, Programme }
+import ../../src/programmes { Entry, Programme }
 import ./layout { Shell }
+import ./programme_draft { ProgrammeDraft }
 
 view ProgrammeScreen(id: Text) at "/choirs/{id}/programme" in Shell {
   live programme = await Server.programmes.of_choir(id)
   live printings = await Server.printings.list()
+  live main = copy @printings.first_where(it => it.id == @programme.main_printing_id)
 
-  // By song: its choice when the screen was opened, or the last that a refusal named. This doesn't
-  // follow a colleague's save, which she may not have noticed, and it outlasts the form.
-  var seen = Map.of(@programme.entries, entry => (copy entry.song.id, copy entry.choice))
+  // What she has seen outlasts the form, which isn't drawn while the festival has no songs.
+  var draft = ProgrammeDraft(@programme.entries)
+
+  task drop_picks_with_the_form {
+    run while @programme.entries.is_empty() or @main is none
+
+    @draft.drop_picks()
+  }
 
   <title>"Programme for {@programme.choir}"</title>
   <header>
@@ -27,67 +34,43 @@ view ProgrammeScreen(id: Text) at "/choirs/{id}/programme" in Shell {
   }
   if @programme.entries.is_empty() {
     <p class="empty">"The committee hasn't listed any songs yet."</p>
-  } else if @printings.first_where(it => it.id == @programme.main_printing_id) is some(main) {
+  } else if @main is some(main) {
     <ProgrammeForm
       choir_id={id}
       programme={@programme}
       main={main}
       printings={@printings}
-      seen={edit @seen}
+      draft={edit @draft}
     />
   }
 }
 
-// This doesn't edit a draft, which would stop her save for a colleague's change to any song.
+// This doesn't use `editing.Draft`, which would stop her save for a colleague's change to any song.
 view ProgrammeForm(
   choir_id: Text,
   programme: Programme,
   main: Printing,
   printings: [Printing],
-  edit seen: Map<Text, Choice>,
+  edit draft: ProgrammeDraft,
 ) {
-  var picked = Map<Text, Choice>()  // by song
-
   live sung = programme.entries.count(entry => {
-    is_sung(@picked.get(entry.song.id) else entry.choice, entry.song.id, main)
+    is_sung(@draft.picked.get(entry.song.id) else entry.choice, entry.song.id, main)
   })
 
   // On a phone, the nav is just under the button that saves.
   task keep_unsaved_choices {
-    run while not @picked.is_empty()
+    run while not @draft.picked.is_empty()
 
     await router.ask_before_leaving("Leave without saving the programme?")
   }
 
-  fn pick(entry: Entry, choice: Choice) {
-    id = entry.song.id
-    if choice == entry.choice { _ = @picked.swap_remove(id) } else { @picked[id] = choice }
-  }
-
   fn save() {
-    var changes = Map<Text, Change>()
-    for entry in programme.entries {
-      id = entry.song.id
-      chosen = @picked.get(id) else continue
+    await Server.programmes.choose(choir_id, @draft.changes(programme.entries)) catch error {
+      refusal = selections.refusal_in(error) else fail error
+      @draft.note_refusal(refusal)
 
-      // A song that's new to the screen began by following the main printing.
-      changes[id] = Change { seen: @seen.get(id) else :follow_main, chosen }
-    }
-
-    await Server.programmes.choose(choir_id, changes) catch refusal {
-      if refusal.field is none { fail refusal }
-
-      // The refused songs go back to what's saved, which would wipe a message at their fields.
-      problems = problems_in(refusal)
-      named = json.decode<Map<Text, Choice>>(refusal.code else `{}`)
-      for id in problems.filter_map(problem => copy problem.field) {
-        _ = @picked.swap_remove(id)
-
-        // The screen may show a later choice by now, which she hasn't been told of.
-        if named.get(id) is some(choice) { @seen[id] = choice }
-      }
-
-      reasons = problems.map(problem => copy problem.message).join(" ")
+      // This names no field, since putting the refused songs back would wipe a message there.
+      reasons = refusal.reasons.join(" ")
       fail calls.invalid("{reasons} Nothing was saved. Look over the programme, and save it again.")
     }
 
@@ -101,13 +84,13 @@ view ProgrammeForm(
     </p>
     <ul class="programme">
       for entry in programme.entries key entry.song.id {
-        <SongChoice
+        <SongRow
           entry={entry}
-          picked={@picked.get(entry.song.id)}
+          picked={@draft.picked.get(entry.song.id)}
           main={main}
           printings={printings}
           may_choose={programme.may_choose}
-          on.pick={pick(entry, value)}
+          on.pick={@draft.pick(entry, value)}
         />
       }
     </ul>
@@ -118,13 +101,7 @@ view ProgrammeForm(
   </form>
 }
 
-fn problems_in(refusal: CallError) -> List<Problem> {
-  var problems: List<Problem> = [Problem { field: refusal.field, message: refusal.message }]
-  if refusal.others is some(others) { problems.extend(others) }
-  problems
-}
-
-fn is_sung(choice: Choice, song_id: Str, main: Printing) -> Bool {
+fn is_sung(choice: Selection, song_id: Str, main: Printing) -> Bool {
   match choice {
     :follow_main => not main.lacks.has(song_id)
     :named(_) => true
@@ -132,13 +109,13 @@ fn is_sung(choice: Choice, song_id: Str, main: Printing) -> Bool {
   }
 }
 
-view SongChoice(
+view SongRow(
   entry: Entry,
-  picked: Choice?,
+  picked: Selection?,
   main: Printing,
   printings: [Printing],
   may_choose: Bool,
-  on.pick: Choice,
+  on.pick: Selection,
 ) {
   live song = entry.song
   live choice = picked else entry.choice
@@ -168,7 +145,7 @@ view SongChoice(
   </li>
 }
 
-data Option { choice: Choice, label: Text }
+data Option { choice: Selection, label: Text }
 
 fn options_for(song_id: Str, main: Printing, printings: [Printing]) -> List<Option> {
   following = if main.lacks.has(song_id) { "Not in main printing" } else { "Main printing" }
@@ -182,7 +159,7 @@ fn options_for(song_id: Str, main: Printing, printings: [Printing]) -> List<Opti
   options
 }
 
-fn option_value(choice: Choice) -> Text {
+fn option_value(choice: Selection) -> Text {
   match choice {
     :follow_main => "main"
     :named(printing_id) => "from {printing_id}"
