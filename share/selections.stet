@@ -13,10 +13,11 @@ pub data Refusal { song_ids: List<Text>, reasons: List<Text>, newer: Map<Text, S
 
 // Each of `problems` has a song's id as its field.
 //
-// The page has to know just which choices she was told of, and it can't ask again, since a colleague
-// may have chosen once more by then. A refused save fails, so that none of it is kept, and then only
-// a CallError reaches the page. Its messages are words for her to read, and the values that
-// `with_value` puts in them don't arrive. That leaves `code`, so the choices go there as JSON.
+// The page has to know just which choices she was told of, and it can't ask again, since a
+// colleague may have chosen once more by then. A refused save fails, so that none of it is kept,
+// and then only a CallError reaches the page. Its messages are words for her to read, and the
+// values that `with_value` puts in them don't arrive. That leaves `code`, so the choices go there
+// as JSON.
 pub fn refusal_as_error(problems: [CallError], newer: Map<Text, Selection>) -> CallError {
   calls.invalid_fields(problems).with_code(json.encode(newer))
 }

@@ -5,8 +5,9 @@ import ../share/places { Place }
 import ../share/readings { Reading }
 import ./contents
 import ./printings { Printing }
-import ./revisions { Latest, tidy_reading }
+import ./revisions { Latest }
 import ./songs
+import ./spellings { tidy_reading }
 import ./state { State }
 
 pub data Unchecked { key correction_id: Text, song: Text, place: Place, right: Reading }

@@ -10,8 +10,8 @@ import ./access
 import ./account
 import ./contents
 import ./printings
-import ./revisions { tidy_reading }
 import ./songs { Song }
+import ./spellings { tidy_reading }
 import ./state { State }
 
 // `should_be` is none if the sender can only tell that something is wrong.

@@ -6,8 +6,9 @@ import ../share/readings { is_tidy, Reading }
 import ../share/typed { Remark }
 import ./contents
 import ./printings
-import ./revisions { Latest, tidy_reading }
+import ./revisions { Latest }
 import ./songs
+import ./spellings { tidy_reading }
 import ./state { Ruling, State }
 
 // `says` is none if nobody has looked it up yet.
