@@ -31,7 +31,7 @@
 fieldset[name=code] { display: contents }
 
 /* A reading, wherever it's shown */
-.reading { font-family: var(--font-heading); font-size: 1.2rem; font-weight: 600; overflow-wrap: anywhere }
+.reading { font-family: var(--font-heading); font-size: 1.2rem; font-weight: 600 }
 
 /* Forms */
 .form-width { width: 100%; max-width: 44rem }

@@ -12,5 +12,5 @@
 
 .history p { margin: 0 }
 .history { display: grid; gap: 1rem; padding: 0; margin: 0; list-style: none }
-.history li { padding-inline-start: 1rem; border-inline-start: 2px solid var(--border); overflow-wrap: anywhere }
+.history li { padding-inline-start: 1rem; border-inline-start: 2px solid var(--border) }
 .history li:first-child { border-color: var(--primary) }

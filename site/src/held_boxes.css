@@ -1,1 +1,1 @@
-.held label { padding-block: .2rem; overflow-wrap: anywhere }
+.held label { padding-block: .2rem }

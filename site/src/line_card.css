@@ -4,7 +4,7 @@
 }
 .erasing { border-inline-start: 4px solid var(--destructive); padding-inline-start: calc(1.25rem - 3px) }
 
-.where { display: flex; align-items: center; gap: .9rem; color: inherit; text-decoration: none; overflow-wrap: anywhere }
+.where { display: flex; align-items: center; gap: .9rem; color: inherit; text-decoration: none }
 .where:hover strong { text-decoration: underline }
 .where small { display: block; color: var(--muted-foreground) }
 .measure { flex: none; min-width: 3.6rem; font: 600 1.75rem var(--font-heading) }
@@ -12,16 +12,16 @@
 
 .change { display: grid; grid-template-columns: minmax(0, 1fr) auto minmax(0, 1fr); align-items: center; gap: .75rem; max-width: 36rem }
 .change > :global(svg) { color: var(--muted-foreground) }
-.side { display: grid; padding: .4rem .7rem; border-radius: var(--radius); overflow-wrap: anywhere }
+.side { display: grid; padding: .4rem .7rem; border-radius: var(--radius) }
 .side > small { font-size: .72rem; font-weight: 600; letter-spacing: .05em; text-transform: uppercase; color: var(--muted-foreground) }
 
 .write, .keep { background: var(--pencil) }
 .erase { background: var(--eraser) }
 .erase :global(.reading) { text-decoration: line-through 1px }
 
-.keep { max-width: 36rem; margin: .4rem 0 0; padding: .4rem .7rem; border-radius: var(--radius); list-style: none; overflow-wrap: anywhere }
+.keep { max-width: 36rem; margin: .4rem 0 0; padding: .4rem .7rem; border-radius: var(--radius); list-style: none }
 
-.reason { margin-block-start: .3rem; padding-inline: .7rem; font-size: .875rem; color: var(--muted-foreground); overflow-wrap: anywhere }
+.reason { margin-block-start: .3rem; padding-inline: .7rem; font-size: .875rem; color: var(--muted-foreground) }
 .box { width: 1.4rem; height: 1.4rem; border: 1.5px solid; border-radius: 3px }
 
 @media screen and (max-width: 50rem) {

@@ -1,6 +1,6 @@
 .programme { margin: 0; padding: 0; list-style: none }
 .programme li { padding: .4rem .5rem; border-block-end: 1px solid var(--border) }
-.programme label { display: grid; grid-template-columns: minmax(0, 1fr) min(18rem, 54%); align-items: center; gap: .75rem; overflow-wrap: anywhere }
+.programme label { display: grid; grid-template-columns: minmax(0, 1fr) min(18rem, 54%); align-items: center; gap: .75rem }
 .programme label > * { grid-column: auto }
 .programme label small { display: block; color: var(--muted-foreground) }
 .programme select { width: 100%; scroll-margin-block: 8rem; text-overflow: ellipsis }

@@ -7,8 +7,8 @@
 .song { display: grid; gap: .6rem; margin-block-start: .75rem }
 .song h2 { display: flex; flex-wrap: wrap; align-items: baseline; gap: 0 .6rem; margin: 0; font: 600 1.5rem var(--font-heading); break-after: avoid }
 .song h2 small { font: 400 .9rem var(--font-sans); color: var(--muted-foreground) }
-.song h2 .printing { margin-inline-start: auto; font-weight: 600; color: inherit; overflow-wrap: anywhere }
-.left-out { font-size: .875rem; color: var(--muted-foreground); overflow-wrap: anywhere }
+.song h2 .printing { margin-inline-start: auto; font-weight: 600; color: inherit }
+.left-out { font-size: .875rem; color: var(--muted-foreground) }
 .lines { display: grid; gap: .6rem; margin: 0; padding: 0; list-style: none }
 
 /* It's blue, round and at the far side from the lines' buttons, so that it isn't taken for one. */
