@@ -158,7 +158,7 @@ export query of_choir(user: User, db: State, choir_id: Text) -> Sheet {
     if sung_from.get(song.id) is some(books) { sheet.add_song(db, user, books, song) }
   }
 
-  sheet.lines = in_working_order(sheet.lines, repertoire)
+  sheet.lines = erasing_first(sheet.lines, repertoire)
   sheet.sung = repertoire.filter(song => sung_from.has(song.id))
   sheet.left_out = repertoire.filter(song => not sung_from.has(song.id))
   sheet.tally.songs = sung_from.size
@@ -182,7 +182,7 @@ fn in_place_order(corrections: [Latest]) -> List<Latest> {
 }
 
 // `lines` are in place order, and each group keeps that, since the sort is stable.
-fn in_working_order(lines: [Line], repertoire: [Song]) -> List<Line> {
+fn erasing_first(lines: [Line], repertoire: [Song]) -> List<Line> {
   proved require every line in lines { line.step.erase != line.step.write }
   claim is_permutation(result, lines)
   claim are_in_working_order(result)
