@@ -122,12 +122,32 @@ test "a tick that's overtaken by a change of mind leaves a line that stops the n
     elva.festival.revise(elva.sharp(), "G4", first: "F4", second: "F#4")
     tab.set_network(:ok)
     wait(20s)
+    if each(false, true) {
+      // The line leaves for a while, which doesn't count as her having ticked it off.
+      for right in ["F#4", "G4"] {
+        elva.festival.revise(elva.sharp(), right, first: "F4", second: "F#4")
+        wait(3s)
+      }
+    }
 
     // She may think that the first press didn't take.
     expect try_press(tab, measure_12) == line_stop
     expect lines_on(tab) == ["m.12 Alto Erase F♯4 Pencil in G4"]
     tab.click(measure_12)
     expect elva.steps().is_empty()
+  })
+}
+
+test "a place that she has ticked off comes back as a new line, however late the tick's answer" {
+  play(() => {
+    elva = open_rehearsal()
+    tab = elva.open_sheet()
+    tab.set_network(:late_reply(each(10ms, 3s)), only: "/_calls/ticks/tick")
+    tab.click(measure_12)
+    wait(10s)
+    elva.festival.revise(elva.sharp(), "G4", first: "F4", second: "F#4")
+    wait(3s)
+    expect try_press(tab, measure_12) == "" and elva.steps().is_empty()
   })
 }
 
